@@ -1,0 +1,125 @@
+// The factory's ducts, gates, machines and fans, as its plant file describes them. Other modules
+// refer to each by its position in the Plant's list.
+import json { Json }
+import time
+
+// Air flow, in whichever unit the plant file uses throughout.
+pub type Flow = Int where 1 <= it <= 1_000_000_000
+
+// ## The file
+
+// What a duct's `into` says if the duct leads straight to the fans.
+const fan_inlet = "fans"
+
+type Name = Text where not it.is_blank(), "can't be blank"
+type Period = time.Seconds where it > 0s, "must be more than 0"
+
+data DuctRow { name: Name, into: Name, min_flow: Flow }
+data MachineRow { name: Name, duct: Name, flow: Flow, clear_seconds: Period }
+data GateRow { name: Name, duct: Name, flow: Flow }
+
+data PlantFile is Json {
+  ducts: List<DuctRow>,
+  machines: List<MachineRow>,
+  extra_gates: List<GateRow> = [],
+  fans: List<Fan>,
+  gate_seconds: Period = 10s,
+  fan_seconds: Period = 20s,
+  retry_seconds: Period = 60s,
+}
+
+pub type Mistake = repeated_name(Text) | unknown_duct(Text) | duct_out_of_order(Text) | no_fans
+
+pub Mistake is Shown {
+  fn text(self) -> LogLine {
+    match self {
+      :repeated_name(name) => "the name {name} is already taken"
+      :unknown_duct(name) => "there's no duct named {name}"
+      :duct_out_of_order(name) => "duct {name} has to lead into \"fans\" or a duct listed above it"
+      :no_fans => "there has to be a fan"
+    }
+  }
+}
+
+// ## The plant
+
+// `into` is the next duct on the way to the fans, if there is one.
+pub data Duct { name: Text, into: Size?, min_flow: Flow }
+
+// When it's open, a gate draws `flow` through every duct on its `path`, which starts at `duct`.
+pub data Gate { name: Text, duct: Size, path: List<Size>, flow: Flow }
+
+pub data Machine { name: Text, gate: Size, clear_time: Duration }
+pub data Fan { name: Name, capacity: Flow }
+
+pub data Timing {
+  gate_travel: Duration,  // A gate that takes longer to move is stuck.
+  fan_change: Duration,   // A fan that takes longer to start or stop has failed.
+  retry_after: Duration,  // How long faulty gates and fans are left alone.
+}
+
+pub type Plant {
+  pub readonly ducts: List<Duct>,
+  pub readonly gates: List<Gate>,
+  pub readonly machines: List<Machine>,
+  pub readonly fans: List<Fan>,
+  pub readonly timing: Timing,
+}
+
+pub fn parse(text: [u8]) -> Plant {
+  file = json.decode_strict<PlantFile>(text)
+  if file.fans.is_empty() { fail Mistake.no_fans }
+  check_names(file.ducts.map(row => row.name) + [fan_inlet])
+  check_names(file.machines.map(row => row.name) + file.extra_gates.map(row => row.name))
+  check_names(file.fans.map(fan => fan.name))
+
+  ducts = link_ducts(file.ducts)
+  var gates = List<Gate>(), machines = List<Machine>()
+  for row in file.machines {
+    machines.push(Machine { name: row.name, gate: gates.size, clear_time: row.clear_seconds })
+    gates.push(place_gate(ducts, GateRow { name: row.name, duct: row.duct, flow: row.flow }))
+  }
+
+  for row in file.extra_gates { gates.push(place_gate(ducts, row)) }
+
+  timing = Timing {
+    gate_travel: file.gate_seconds,
+    fan_change: file.fan_seconds,
+    retry_after: file.retry_seconds,
+  }
+
+  Plant { ducts, gates, machines, fans: file.fans, timing }
+}
+
+fn check_names(names: [Text]) {
+  var seen = Set<Text>()
+  for name in names {
+    if not seen.add(name) { fail Mistake.repeated_name(name) }
+  }
+}
+
+// A duct can only lead into an earlier one, which rules out loops.
+fn link_ducts(rows: [DuctRow]) -> List<Duct> {
+  var ducts = List<Duct>()
+  for row in rows {
+    into = ducts.find_where(duct => duct.name == row.into)
+    if into is none and row.into != fan_inlet { fail Mistake.duct_out_of_order(row.name) }
+    ducts.push(Duct { name: row.name, into, min_flow: row.min_flow })
+  }
+
+  ducts
+}
+
+fn place_gate(ducts: [Duct], row: GateRow) -> Gate {
+  duct = ducts.find_where(each => each.name == row.duct) else fail Mistake.unknown_duct(row.duct)
+  Gate { name: row.name, duct, path: path_from(ducts, duct), flow: row.flow }
+}
+
+fn path_from(ducts: [Duct], first: Size) -> List<Size> {
+  var path: List<Size> = [first]
+  while ducts[path[path.size - 1]].into is some(next) { path.push(next) }
+  path
+}
+
+// The ducts that carry a machine's dust, from its gate to the fans.
+pub fn Plant.path_of(self, machine: Size) -> [Size] { @gates[@machines[machine].gate].path }

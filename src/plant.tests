@@ -1,0 +1,43 @@
+import ./helpers { demo, demo_with }
+
+test "a machine's path leads from its own duct to the fans" {
+  plant = demo()
+  expect plant.path_of(0).map(duct => plant.ducts[duct].name) == ["saw-drop", "east", "main"]
+  expect plant.gates.map(gate => gate.name) == ["saw", "sander", "planer", "east-end", "main-end"]
+  expect plant.machines[1] == Machine { name: "sander", gate: 1, clear_time: 20s }
+}
+
+test "the times have defaults, which the file can change" {
+  expect demo().timing == Timing { gate_travel: 10s, fan_change: 20s, retry_after: 1m }
+  times = `"gate_seconds": 1.5, "fan_seconds": 4, "retry_seconds": 9, "fans": [`
+  expect parse(demo_with(`"fans": [`, times)).timing
+    == Timing { gate_travel: 1500ms, fan_change: 4s, retry_after: 9s }
+}
+
+test "ducts that loop or lead nowhere are refused" {
+  into = each(`"main"`, `"east"`, `"nowhere"`)
+  expect parse(demo_with(`"into": "fans"`, "\"into\": {into}")) fails Mistake.duct_out_of_order(
+    "main"
+  )
+}
+
+test "a gate has to be on a duct" {
+  expect parse(demo_with(`"duct": "west"`, `"duct": "north"`)) fails Mistake.unknown_duct("north")
+}
+
+test "a name can't be used twice" {
+  expect parse(demo_with(`"east-end"`, `"saw"`)) fails Mistake.repeated_name("saw")
+  expect parse(demo_with(`"large"`, `"small"`)) fails Mistake.repeated_name("small")
+  expect parse(demo_with(`"west"`, `"fans"`)) fails Mistake.repeated_name("fans")
+}
+
+test "a plant needs a fan" {
+  expect parse(`{"ducts": [], "machines": [], "fans": []}`) fails Mistake.no_fans
+}
+
+test "a number that's out of range or missing, or a misspelled field, is refused" {
+  expect parse(demo_with("2500", each("0", "-1", "1000000001"))) fails json.Error { .. }
+  expect parse(demo_with(`"clear_seconds": 20`, `"clear_seconds": 0`)) fails json.Error { .. }
+  expect parse(demo_with(`, "min_flow": 2500`, "")) fails json.Error { .. }
+  expect parse(demo_with("extra_gates", "extra_gate")) fails json.Error { .. }
+}
