@@ -65,6 +65,17 @@ pub type Plant {
   pub readonly fans: List<Fan>,
   pub readonly timing: Timing,
 }
+  claim every machine in @machines { machine.gate < @gates.size }
+  claim every gate in @gates { is_path(@ducts, gate.duct, gate.path) }
+
+// The path starts at `first`, and follows the ducts all the way to the fans without skipping any.
+spec fn is_path(ducts: [Duct], first: Size, path: [Size]) -> Bool {
+  path.size > 0
+    and path[0] == first
+    and every duct in path { duct < ducts.size }
+    and every at in 1..path.size { ducts[path[at - 1]].into == path[at] }
+    and ducts[path[path.size - 1]].into is none
+}
 
 pub fn parse(text: [u8]) -> Plant {
   file = json.decode_strict<PlantFile>(text)
@@ -116,8 +127,18 @@ fn place_gate(ducts: [Duct], row: GateRow) -> Gate {
 }
 
 fn path_from(ducts: [Duct], first: Size) -> List<Size> {
+  claim is_path(ducts, first, result)
+
   var path: List<Size> = [first]
-  while ducts[path[path.size - 1]].into is some(next) { path.push(next) }
+  while ducts[path[path.size - 1]].into is some(next) {
+    invariant path.size > 0 and path[0] == first
+    invariant every at in 1..path.size {
+      path[at - 1] < ducts.size and ducts[path[at - 1]].into == path[at]
+    }
+
+    path.push(next)
+  }
+
   path
 }
 

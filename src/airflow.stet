@@ -1,0 +1,102 @@
+// Works out which machines have enough air.
+//
+// An open gate draws its rated flow, as long as the fans can supply all the gates that draw. Gates
+// and fans take time to obey, so each answer is for the worst moment between a reading and the
+// `next` lineup.
+import ./plant { Plant }
+import ./readings { Lineup, Reading }
+
+// ## The rule
+
+// A gate is counted on only if it's open, and neither the last order nor the next closes it.
+spec fn stays_open(reading: Reading, next: Lineup, gate: Int) -> Bool {
+  reading.gates[gate].position is :on and reading.gates[gate].is_ordered_on and next.gates[gate]
+}
+
+spec fn least_flow(plant: Plant, reading: Reading, next: Lineup, duct: Int) -> Int {
+  range_list(0, plant.gates.size).sum(gate => {
+    passes = stays_open(reading, next, gate) and plant.gates[gate].path.has(duct)
+    if passes { plant.gates[gate].flow } else { 0 }
+  })
+}
+
+spec fn most_demand(plant: Plant, reading: Reading, next: Lineup) -> Int {
+  range_list(0, plant.gates.size).sum(gate => {
+    now = reading.gates[gate]
+    stays_closed = now.position is :off and not now.is_ordered_on and not next.gates[gate]
+    if stays_closed { 0 } else { plant.gates[gate].flow }
+  })
+}
+
+spec fn least_supply(plant: Plant, reading: Reading, next: Lineup) -> Int {
+  range_list(0, plant.fans.size).sum(fan => {
+    now = reading.fans[fan]
+    keeps_running = now.position is :on and now.is_ordered_on and next.fans[fan]
+    if keeps_running { plant.fans[fan].capacity } else { 0 }
+  })
+}
+
+// The machine's gate is open, the fans supply every gate that may draw, and every duct on the
+// machine's path meets its minimum.
+pub spec fn has_air(plant: Plant, reading: Reading, next: Lineup, machine: Int) -> Bool {
+  gate = plant.machines[machine].gate
+  stays_open(reading, next, gate)
+    and most_demand(plant, reading, next) <= least_supply(plant, reading, next)
+    and every duct in plant.gates[gate].path {
+      least_flow(plant, reading, next, duct) >= plant.ducts[duct].min_flow
+    }
+}
+
+// ## The code
+
+pub fn can_fans_keep_up(plant: Plant, reading: Reading, next: Lineup) -> Bool {
+  require reading.fits(plant), next.fits(plant)
+  claim result == (most_demand(plant, reading, next) <= least_supply(plant, reading, next))
+
+  var demand = 0, supply = 0
+  for at, gate in plant.gates {
+    if next.gates[at] or not reading.gates[at].is_steadily_off() { demand += gate.flow }
+  }
+
+  for at, fan in plant.fans {
+    if next.fans[at] and reading.fans[at].is_steadily_on() { supply += fan.capacity }
+  }
+
+  demand <= supply
+}
+
+fn duct_flow(plant: Plant, reading: Reading, next: Lineup, duct: Size) -> Int {
+  require reading.fits(plant), next.fits(plant)
+  claim result == least_flow(plant, reading, next, duct)
+
+  var flow = 0
+  for at, gate in plant.gates {
+    if next.gates[at] and reading.gates[at].is_steadily_on() and gate.path.has(duct) {
+      flow += gate.flow
+    }
+  }
+
+  flow
+}
+
+// Returns, for each machine, whether it has air.
+pub fn machines_with_air(plant: Plant, reading: Reading, next: Lineup) -> List<Bool> {
+  require reading.fits(plant), next.fits(plant)
+  claim result.size == plant.machines.size
+  claim every machine in 0..result.size {
+    result[machine] == has_air(plant, reading, next, machine)
+  }
+
+  is_supplied = can_fans_keep_up(plant, reading, next)
+  is_fast_enough = List.filled_by(
+    plant.ducts.size,
+    duct => duct_flow(plant, reading, next, duct) >= plant.ducts[duct].min_flow,
+  )
+
+  plant.machines.map(machine => {
+    is_supplied
+      and next.gates[machine.gate]
+      and reading.gates[machine.gate].is_steadily_on()
+      and plant.gates[machine.gate].path.all(duct => is_fast_enough[duct])
+  })
+}

@@ -1,0 +1,35 @@
+// What one poll of the controller says about the plant.
+import ./plant { Plant }
+
+// A gate is on when it's fully open, and a fan when it's at full speed.
+pub type Position = off | moving | on
+
+// A gate or a fan: what it was last told to do, and where its sensors say it is.
+pub data Device { is_ordered_on: Bool = false, position: Position = :off }
+
+pub fn Device.is_steadily_on(self) -> Bool { @is_ordered_on and @position is :on }
+pub fn Device.is_steadily_off(self) -> Bool { not @is_ordered_on and @position is :off }
+
+// The lists are in the same order as the Plant's.
+pub data Reading { is_running: List<Bool>, gates: List<Device>, fans: List<Device> }
+
+pub fn Reading.fits(self, plant: Plant) -> Bool {
+  @is_running.size == plant.machines.size
+    and @gates.size == plant.gates.size
+    and @fans.size == plant.fans.size
+}
+
+// Which gates are to be open, and which fans are to run.
+pub data Lineup { gates: List<Bool>, fans: List<Bool> }
+
+pub fn Lineup.fits(self, plant: Plant) -> Bool {
+  @gates.size == plant.gates.size and @fans.size == plant.fans.size
+}
+
+// What the controller is holding the gates and fans to.
+pub fn Reading.lineup(self) -> Lineup {
+  Lineup {
+    gates: @gates.map(gate => gate.is_ordered_on),
+    fans: @fans.map(fan => fan.is_ordered_on),
+  }
+}
