@@ -1,0 +1,94 @@
+// Moves the plant toward a target lineup, one safe step at each poll. Only this module can make
+// Orders, so its claims cover whatever is sent to the controller, whichever target was chosen.
+import ./airflow { can_fans_keep_up, has_air }
+import ./plant { Plant }
+import ./readings { Lineup, Reading }
+
+pub type Orders { pub readonly lineup: Lineup, pub readonly is_cleared: List<Bool> }
+
+spec fn keeps_a_gate_open(reading: Reading, next: Lineup) -> Bool {
+  any at in 0..reading.gates.size {
+    reading.gates[at].position is :on and reading.gates[at].is_ordered_on and next.gates[at]
+  }
+}
+
+spec fn closes_a_gate(reading: Reading, next: Lineup) -> Bool {
+  any at in 0..reading.gates.size { reading.gates[at].is_ordered_on and not next.gates[at] }
+}
+
+// `is_in_use` says that a machine relies on the air that's moving now, so the step mustn't overload
+// the fans even for a moment.
+pub fn toward(plant: Plant, reading: Reading, target: Lineup, is_in_use: Bool) -> Orders {
+  require reading.fits(plant), target.fits(plant)
+  claim result.lineup.fits(plant) and result.is_cleared.size == plant.machines.size
+
+  // A fan is never started, or kept running, against closed gates.
+  claim if result.lineup.fans.has(true) { keeps_a_gate_open(reading, result.lineup) }
+
+  // The last open gate is never closed on a fan that may be turning.
+  claim if closes_a_gate(reading, result.lineup) and not keeps_a_gate_open(reading, result.lineup) {
+    every fan in reading.fans { fan.position is :off and not fan.is_ordered_on }
+  }
+
+  // New gates open before old ones close.
+  claim if closes_a_gate(reading, result.lineup) {
+    every at in 0..plant.gates.size {
+      if target.gates[at] or result.lineup.gates[at] { reading.gates[at].position is :on }
+    }
+  }
+
+  // A machine is cleared exactly when it's switched on and every duct on its path has its minimum.
+  claim every machine in 0..plant.machines.size {
+    result.is_cleared[machine]
+      == (reading.is_running[machine] and has_air(plant, reading, result.lineup, machine))
+  }
+
+  lineup = next_lineup(plant, reading, target, is_in_use)
+  with_air = airflow.machines_with_air(plant, reading, lineup)
+  Orders { lineup, is_cleared: both(reading.is_running, with_air) }
+}
+
+fn next_lineup(plant: Plant, reading: Reading, target: Lineup, is_in_use: Bool) -> Lineup {
+  require reading.fits(plant), target.fits(plant)
+
+  held = reading.lineup()
+  open = reading.gates.map(gate => gate.is_steadily_on())
+  are_gates_ready = every at in 0..open.size { open[at] or not target.gates[at] }
+  may_close =
+    are_gates_ready and (target.gates.has(true) or reading.fans.all(fan => fan.is_steadily_off()))
+  gates = if may_close { target.gates } else { either(held.gates, target.gates) }
+
+  has_inlet = any at in 0..open.size { open[at] and gates[at] }
+  if not has_inlet {
+    return Lineup { gates, fans: List.filled(plant.fans.size, false) }
+  }
+
+  if not is_in_use {
+    // There's no flow to keep up, so no fan starts until all the gates are open.
+    return Lineup {
+      gates,
+      fans: if are_gates_ready { target.fans } else { both(held.fans, target.fans) },
+    }
+  }
+
+  // Old fans stop, and new gates open, only once the fans that are at speed can spare the air.
+  on_new_fans = Lineup { gates, fans: target.fans }
+  if can_fans_keep_up(plant, reading, on_new_fans) { return on_new_fans }
+
+  on_all_fans = Lineup { gates, fans: either(held.fans, target.fans) }
+  if can_fans_keep_up(plant, reading, on_all_fans) { return on_all_fans }
+
+  Lineup { gates: held.gates, fans: on_all_fans.fans }
+}
+
+fn both(a: [Bool], b: [Bool]) -> List<Bool> {
+  require a.size == b.size
+
+  List.filled_by(a.size, at => a[at] and b[at])
+}
+
+fn either(a: [Bool], b: [Bool]) -> List<Bool> {
+  require a.size == b.size
+
+  List.filled_by(a.size, at => a[at] or b[at])
+}
