@@ -64,6 +64,8 @@ pub type Plant {
   pub readonly machines: List<Machine>,
   pub readonly fans: List<Fan>,
   pub readonly timing: Timing,
+  // For each duct, the gates whose air flows through it.
+  pub readonly gates_feeding: List<List<Size>>,
 }
   claim every machine in @machines { machine.gate < @gates.size }
   claim every gate in @gates { is_path(@ducts, gate.duct, gate.path) }
@@ -99,7 +101,14 @@ pub fn parse(text: [u8]) -> Plant {
     retry_after: file.retry_seconds,
   }
 
-  Plant { ducts, gates, machines, fans: file.fans, timing }
+  Plant {
+    gates_feeding: gates_by_duct(ducts.size, gates),
+    ducts,
+    gates,
+    machines,
+    fans: file.fans,
+    timing,
+  }
 }
 
 fn check_names(names: [Text]) {
@@ -140,6 +149,15 @@ fn path_from(ducts: [Duct], first: Size) -> List<Size> {
   }
 
   path
+}
+
+fn gates_by_duct(duct_count: Size, gates: [Gate]) -> List<List<Size>> {
+  var feeding = List.filled(duct_count, List<Size>())
+  for at, gate in gates {
+    for duct in gate.path { feeding[duct].push(at) }
+  }
+
+  feeding
 }
 
 // The ducts that carry a machine's dust, from its gate to the fans.

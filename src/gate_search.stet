@@ -1,0 +1,99 @@
+// Chooses the gates to open for a group of machines: their own, and enough others to bring every
+// duct on their paths up to its minimum.
+import ./plant { Plant }
+
+// Fitting gates within the fans' capacity is a subset-sum problem. So that a poll never takes long,
+// the search gives up after undoing this many choices, which is enough to try every combination of
+// eight gates.
+const max_undone = 256
+
+// What it would take to use a gate.
+pub table Offer   | is_usable: Bool | adds_demand: Bool {
+  available       | true            | true
+  already_drawing | true            | false
+  stuck_open      | true            | false
+  unusable        | false           | false
+}
+
+type Search {
+  offers: List<Offer>,
+  // The ducts that carry dust, each one before the duct that it leads into.
+  ducts: List<Size>,
+  is_open: List<Bool>,
+  flows: List<Int>,
+  spare: Int,
+  undone: Int = 0,
+}
+
+// Returns which gates to open, or none if no choice was found that adds at most `spare` demand.
+pub fn choose(plant: Plant, machines: [Size], offers: [Offer], spare: Int) -> List<Bool>? {
+  require offers.size == plant.gates.size
+
+  var search = Search {
+    offers,
+    ducts: [],
+    is_open: List.filled(plant.gates.size, false),
+    flows: List.filled(plant.ducts.size, 0),
+    spare,
+  }
+
+  for machine in machines {
+    gate = plant.machines[machine].gate
+    if not search.can_open(plant, gate) { return none }
+    search.set_gate(plant, gate, true)
+  }
+
+  for duct in reverse 0..plant.ducts.size {
+    if search.flows[duct] > 0 { search.ducts.push(duct) }
+  }
+
+  if search.top_up(plant) { search.is_open } else { none }
+}
+
+// Opens gates until no duct is too slow. If it can't, it leaves the gates as they were.
+// Branches come first, since air that's let into one also flows through the ducts below it.
+fn Search.top_up(edit self, plant: Plant) -> Bool {
+  slow = @ducts.find_where(duct => @flows[duct] < plant.ducts[duct].min_flow) else return true
+  gate = @best_gate(plant, @ducts[slow]) else return false
+  @set_gate(plant, gate, true)
+  if @top_up(plant) { return true }
+
+  @set_gate(plant, gate, false)
+  if @undone >= max_undone { return false }
+  @undone += 1
+  offer = replace(edit @offers[gate], :unusable)
+  is_found = @top_up(plant)
+  @offers[gate] = offer
+  is_found
+}
+
+// Returns none if even all the gates that are left wouldn't be enough for this duct.
+fn Search.best_gate(self, plant: Plant, duct: Size) -> Size? {
+  shortfall = plant.ducts[duct].min_flow - @flows[duct]
+  gates = plant.gates_feeding[duct].filter(gate => @can_open(plant, gate))
+  if gates.sum(gate => plant.gates[gate].flow) < shortfall { return none }
+
+  gates.min_by(
+    gate => (@offers[gate] is not :stuck_open, misfit(plant.gates[gate].flow, shortfall))
+  )
+}
+
+// Orders the ways to make up a shortfall: the smallest that's enough, and failing that the largest.
+pub fn misfit(flow: Int, shortfall: Int) -> (Bool, Int) {
+  (flow < shortfall, (flow - shortfall).abs())
+}
+
+fn Search.can_open(self, plant: Plant, gate: Size) -> Bool {
+  not @is_open[gate] and @offers[gate].is_usable and @demand_of(plant, gate) <= @spare
+}
+
+fn Search.demand_of(self, plant: Plant, gate: Size) -> Int {
+  if @offers[gate].adds_demand { plant.gates[gate].flow } else { 0 }
+}
+
+fn Search.set_gate(edit self, plant: Plant, gate: Size, is_open: Bool) {
+  sign = if is_open { 1 } else { -1 }
+  @is_open[gate] = is_open
+  @spare -= sign * @demand_of(plant, gate)
+  for duct in plant.gates[gate].path { @flows[duct] += sign * plant.gates[gate].flow }
+}

@@ -1,0 +1,76 @@
+import random
+import ./helpers { demo, is_path_swept, lineup, random_plant }
+
+const saw = 0
+const sander = 1
+const planer = 2
+
+fn gates_for(
+  machines: [Size],
+  offers: [Offer] = [:available; 5],
+  spare: Int = 8000,
+) -> List<Bool>? {
+  choose(demo(), machines, offers, spare)
+}
+
+test "extra gates open only where a duct would be too slow" {
+  expect gates_for([]) == lineup("").gates
+  expect gates_for([saw]) == lineup("saw east-end main-end").gates
+  expect gates_for([planer]) == lineup("planer east-end").gates
+  expect gates_for([saw, sander, planer]) == lineup("saw sander planer").gates
+}
+
+test "an idle machine's gate stands in for an extra gate that's stuck" {
+  expect gates_for([saw], [:available, :available, :available, :unusable, :available])
+    == lineup("saw sander main-end").gates
+}
+
+test "a gate that's stuck open is used before any other is opened" {
+  expect gates_for([planer], [:stuck_open, :available, :available, :available, :available])
+    == lineup("planer saw").gates
+}
+
+test "the gates have to fit within the spare air" {
+  expect gates_for([saw], spare: 2500) is not none
+  expect gates_for([saw], spare: 2499) is none
+}
+
+test "in a small plant, a choice is found whenever there is one" (seed: u64) {
+  var rng = random.new(seed)
+  for _ in 0..20 {
+    plant = random_plant(edit rng)
+    var offers = List<Offer>(), machines = List<Size>()
+    for _ in plant.gates {
+      offers.push(if rng.below(3) > 0 { :available } else { Offer.all[rng.below(4)] })
+    }
+
+    for machine in 0..4 {
+      if rng.below(3) == 0 { machines.push(machine) }
+    }
+
+    spare = rng.below(25)
+    if choose(plant, machines, offers, spare) is some(gates) {
+      expect is_good(plant, machines, offers, spare, gates)
+    } else {
+      for bits in 0..128 {
+        expect not is_good(
+          plant,
+          machines,
+          offers,
+          spare,
+          List.filled_by(7, at => (bits >> at) % 2 == 1),
+        )
+      }
+    }
+  }
+}
+
+fn is_good(plant: Plant, machines: [Size], offers: [Offer], spare: Int, is_open: [Bool]) -> Bool {
+  var demand = 0
+  for at, gate in plant.gates {
+    if is_open[at] and offers[at] is :unusable { return false }
+    if is_open[at] and offers[at] is :available { demand += gate.flow }
+  }
+
+  demand <= spare and machines.all(machine => is_path_swept(plant, is_open, machine))
+}
