@@ -1,0 +1,148 @@
+// Decides which machines get air, and with which gates and fans. A plan is only a proposal: the
+// orders module decides each step toward it, and who is cleared.
+import ./airflow
+import ./gate_search { Offer }
+import ./plant { Plant }
+import ./readings { Lineup, Reading }
+
+// The machines that need air, in the order that they get it.
+pub data Queue {
+  served: List<Size> = [],   // Those that the last plan served.
+  waiting: List<Size> = [],  // The others, oldest first.
+}
+
+// The gates and fans that have failed lately, and aren't expected to obey.
+pub data SetAside { gates: List<Bool>, fans: List<Bool> }
+
+pub type Refusal = gate_stuck | duct_too_slow(duct: Size) | too_little_air
+
+pub data Plan {
+  target: Lineup,
+  is_in_use: Bool,  // A machine in the queue has air now.
+  served: List<Size>,
+  refused: Map<Size, Refusal>,  // The rest of the queue, in order.
+}
+
+pub fn make(plant: Plant, reading: Reading, queue: Queue, set_aside: SetAside) -> Plan {
+  has_air = airflow.machines_with_air(plant, reading, reading.lineup())
+  in_order = queue.served + queue.waiting
+  var served = in_order.filter(machine => has_air[machine])
+  is_in_use = not served.is_empty()
+  budget = Budget.new(plant, reading, set_aside, is_in_use)
+
+  // Machines that have air keep it, if need be with the very gates that are open now.
+  var gates = budget.gates_for(plant, served) else reading.gates.map(gate => gate.is_steadily_on())
+  var refused = Map<Size, Refusal>(), is_making_room = false
+  for place, machine in in_order {
+    if has_air[machine] { continue }
+
+    must_yield = is_making_room and place >= queue.served.size
+    if not must_yield and budget.gates_for(plant, served + [machine]) is some(wider) {
+      gates = wider
+      served.push(machine)
+      continue
+    }
+
+    refusal = budget.refusal(plant, machine)
+    refused[machine] = refusal
+
+    // The air that old gates are about to give up mustn't go to someone further back.
+    if refusal is :too_little_air and budget.has_gate_to_close(gates) { is_making_room = true }
+  }
+
+  var fans = List.filled(plant.fans.size, false)
+  if not served.is_empty() { fans = budget.fans_for(plant, reading, gates) }
+  Plan { target: Lineup { gates, fans }, is_in_use, served, refused }
+}
+
+// What a plan has to work with.
+type Budget {
+  offers: List<Offer>,
+  usable_fans: List<Size>,
+  // The gates that draw air, or may, whatever the plan says.
+  is_leaking: List<Bool>,
+  // What the usable fans can supply besides.
+  spare: Int,
+}
+
+// New gates open before old ones close. So while the air is in use, the fans have to supply both,
+// and every gate that isn't closed yet counts against the budget.
+fn Budget.new(plant: Plant, reading: Reading, set_aside: SetAside, is_in_use: Bool) -> Budget {
+  var offers = List<Offer>(), is_leaking = List<Bool>(), usable_fans = List<Size>(), spare = 0
+  for at, gate in reading.gates {
+    is_stuck = set_aside.gates[at]
+    is_drawing = is_in_use and not gate.is_steadily_off()
+    offers.push(offer(is_stuck, gate.position is :on, is_drawing))
+    is_leaking.push(is_stuck and gate.position is not :off)
+    if is_leaking[at] or is_drawing { spare -= plant.gates[at].flow }
+  }
+
+  for at, fan in reading.fans {
+    // A fan that wouldn't stop is still good for air.
+    if set_aside.fans[at] and fan.position is not :on { continue }
+    usable_fans.push(at)
+    spare += plant.fans[at].capacity
+  }
+
+  Budget { offers, usable_fans, is_leaking, spare }
+}
+
+table offer(is_stuck: Bool, is_open: Bool, is_drawing: Bool) -> Offer {
+  true  | true  | _     => :stuck_open
+  true  | false | _     => :unusable
+  false | _     | true  => :already_drawing
+  false | _     | false => :available
+}
+
+fn Budget.gates_for(self, plant: Plant, machines: [Size]) -> List<Bool>? {
+  gate_search.choose(plant, machines, @offers, @spare)
+}
+
+fn Budget.has_gate_to_close(self, gates: [Bool]) -> Bool {
+  any at in 0..gates.size { @offers[at] is :already_drawing and not gates[at] }
+}
+
+fn Budget.refusal(self, plant: Plant, machine: Size) -> Refusal {
+  if not @offers[plant.machines[machine].gate].is_usable { return :gate_stuck }
+  for duct in plant.path_of(machine) {
+    usable = plant.gates_feeding[duct].filter(gate => @offers[gate].is_usable)
+    if usable.sum(gate => plant.gates[gate].flow) < plant.ducts[duct].min_flow {
+      return :duct_too_slow(duct)
+    }
+  }
+
+  :too_little_air
+}
+
+// Chooses the fewest fans that supply these gates, and then any that are needed just until the old
+// gates have closed.
+fn Budget.fans_for(self, plant: Plant, reading: Reading, gates: [Bool]) -> List<Bool> {
+  var lasting = 0, passing = 0
+  for at, gate in plant.gates {
+    if gates[at] or @is_leaking[at] {
+      lasting += gate.flow
+    } else if @offers[at] is :already_drawing {
+      passing += gate.flow
+    }
+  }
+
+  var fans = List.filled(plant.fans.size, false), supply = 0
+  while supply < lasting + passing {
+    is_passing = supply >= lasting
+    shortfall = (if is_passing { lasting + passing } else { lasting }) - supply
+    best = @usable_fans.filter(fan => not fans[fan]).min_by(fan => {
+      needs_start = not reading.fans[fan].is_ordered_on
+      (
+        is_passing and needs_start,
+        gate_search.misfit(plant.fans[fan].capacity, shortfall),
+        needs_start,
+      )
+    })
+
+    fan = best else panic("the budget keeps the gates within what the fans can supply")
+    fans[fan] = true
+    supply += plant.fans[fan].capacity
+  }
+
+  fans
+}

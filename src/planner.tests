@@ -1,0 +1,72 @@
+import ./helpers { demo, demo_with, lineup, steady }
+import ./plant
+import ./readings { Device }
+
+const saw = 0
+const sander = 1
+const planer = 2
+
+fn plan(reading: Reading, waiting: List<Size>, faulty: Str = "", layout: Plant = demo()) -> Plan {
+  Lineup { gates, fans } = lineup(faulty)
+  make(layout, reading, Queue { waiting }, SetAside { gates, fans })
+}
+
+test "the fewest and smallest fans supply the total airflow" {
+  expect plan(steady(""), []).target == lineup("")
+  expect plan(steady(""), [saw]).target == lineup("saw east-end main-end small")
+  expect plan(steady(""), [saw, sander, planer]).target == lineup("saw sander planer large")
+
+  weaker = plant.parse(demo_with("5000", "3500"))
+  expect plan(steady(""), [saw, sander, planer], layout: weaker).target
+    == lineup("saw sander planer small large")
+}
+
+test "of two equal fans, the one that's running stays" {
+  twins = plant.parse(demo_with("5000", "3000"))
+  now = "planer east-end {each("small", "large")}"
+  expect plan(steady(now), [planer], layout: twins).target == lineup(now)
+}
+
+test "a second fan carries the changeover, and is then let go" {
+  expect plan(steady("saw east-end main-end small"), [saw, sander]).target
+    == lineup("saw sander east-end small large")
+  expect plan(steady("saw sander east-end small large"), [saw, sander]).target
+    == lineup("saw sander east-end small")
+}
+
+test "when air is short, it goes to whoever asked first" {
+  (first, second) = each((saw, planer), (planer, saw))
+  short = plan(steady(""), [first, second], faulty: "large")
+  expect short.served == [first] and short.refused[second] == :too_little_air
+}
+
+test "a machine that has air keeps it, wherever it is in the queue" {
+  short = plan(steady("planer east-end small"), [saw, planer], faulty: "large")
+  expect short.served == [planer] and short.target == lineup("planer east-end small")
+}
+
+test "a newcomer waits if the fans can't supply the old gates and the new together" {
+  short = plan(steady("saw east-end main-end small"), [saw, sander], faulty: "large")
+  expect short.served == [saw] and short.refused[sander] == :too_little_air
+}
+
+test "nobody jumps the queue while an old gate is closing" {
+  // Once the extra gate has closed there's room for the saw or the sander, but not for both.
+  layout = plant.parse(demo_with("5000", "4000").replace("1400", "600").replace("2500", "2000"))
+  closing = plan(steady("planer main-end large"), [planer, saw, sander], "small", layout)
+  expect closing.served == [planer] and closing.target == lineup("planer large")
+  expect plan(steady("planer large"), [planer, saw, sander], "small", layout).served
+    == [planer, saw]
+}
+
+test "a refusal names a stuck gate or a duct that can't be made fast enough" {
+  expect plan(steady(""), [saw], faulty: "saw").refused[saw] == :gate_stuck
+  expect plan(steady(""), [saw], faulty: "sander east-end").refused[saw] == :duct_too_slow(1)
+  expect plan(steady(""), [saw], faulty: "small large").refused[saw] == :too_little_air
+}
+
+test "a gate that's stuck partway takes air, and is never counted on" {
+  var reading = steady("")
+  reading.gates[saw] = Device { position: :moving }
+  expect plan(reading, [planer], faulty: "saw").target == lineup("planer east-end large")
+}
