@@ -1,0 +1,154 @@
+// A model of the factory floor, with gates and fans that take time to move and that can break. It
+// checks the rules at every order and every tick, and calls none of the keeper's code to do so.
+import ./helpers { is_path_swept }
+import ./plant { Plant }
+import ./readings { Device, Lineup, Reading }
+
+pub const tick = 500ms
+
+// A jammed part doesn't move. A dead one is off, like a fan that has tripped or a gate that has
+// fallen shut.
+pub type Health = sound | jammed | dead
+
+// A gate or a fan, which is fully on once `progress` reaches `travel`.
+pub data Part {
+  travel: Int,
+  progress: Int = 0,
+  is_ordered_on: Bool = false,
+  health: Health = :sound,
+}
+
+pub fn Part.is_on(self) -> Bool { @progress == @travel }
+
+pub data Station {
+  is_switched_on: Bool = false,
+  is_cleared: Bool = false,
+  // How much longer its ducts need air, to be rid of its dust.
+  dust: Duration = 0s,
+  // It was cleared, and nothing has broken since, so it has to have air until its dust is gone.
+  is_promised_air: Bool = false,
+}
+
+pub data Factory { plant: Plant, stations: List<Station>, gates: List<Part>, fans: List<Part> }
+
+pub fn Factory.new(plant: Plant) -> Factory {
+  Factory {
+    plant,
+    stations: List.filled(plant.machines.size, Station {}),
+    gates: List.filled_by(plant.gates.size, at => Part { travel: 2 + at % 3 }),
+    fans: List.filled_by(plant.fans.size, at => Part { travel: 4 + at }),
+  }
+}
+
+pub fn Factory.reading(self) -> Reading {
+  Reading {
+    is_running: @stations.map(station => station.is_switched_on),
+    gates: @gates.map(gate => gate.sense()),
+    fans: @fans.map(fan => fan.sense()),
+  }
+}
+
+fn Part.sense(self) -> Device {
+  Device {
+    is_ordered_on: @is_ordered_on,
+    position: if @is_on() { :on } else if @progress == 0 { :off } else { :moving },
+  }
+}
+
+pub fn Factory.obey(edit self, lineup: Lineup, is_cleared: [Bool]) {
+  starts_a_fan = any at in 0..@fans.size { lineup.fans[at] and not @fans[at].is_ordered_on }
+  closes_a_gate = any at in 0..@gates.size { @gates[at].is_ordered_on and not lineup.gates[at] }
+  for at, edit gate in @gates { gate.is_ordered_on = lineup.gates[at] }
+  for at, edit fan in @fans { fan.is_ordered_on = lineup.fans[at] }
+
+  has_inlet = @gates.any(gate => gate.is_ordered_on and gate.is_on())
+  if starts_a_fan { expect has_inlet }  // Rule 1.
+  if closes_a_gate {
+    expect has_inlet or @fans.all(fan => fan.progress == 0)            // Rule 1.
+    expect @gates.all(gate => gate.is_on() or not gate.is_ordered_on)  // Rule 2.
+  }
+
+  for at in 0..@stations.size {
+    @stations[at].is_cleared = is_cleared[at]
+    if is_cleared[at] {
+      expect @has_air(at)  // Rule 3.
+      @stations[at].is_promised_air = true
+      @stations[at].dust = @plant.machines[at].clear_time
+    }
+  }
+}
+
+pub fn Factory.pass_a_tick(edit self) {
+  for edit gate in @gates { gate.move() }
+  for edit fan in @fans { fan.move() }
+  for at in 0..@stations.size {
+    has_air = @has_air(at)
+    edit station = @stations[at]
+    if station.is_promised_air { expect has_air }  // Rules 4 and 5.
+    if station.is_cleared and station.is_switched_on {
+      station.dust = @plant.machines[at].clear_time
+    } else if has_air {
+      station.dust = max(station.dust - tick, 0s)
+    }
+
+    if station.dust == 0s { station.is_promised_air = false }
+  }
+}
+
+fn Part.move(edit self) {
+  if @health is :sound {
+    @progress = (@progress + if @is_ordered_on { 1 } else { -1 }).clamp(0, @travel)
+  }
+}
+
+fn Factory.has_air(self, machine: Size) -> Bool {
+  var spare = 0
+  for at, fan in @fans {
+    if fan.is_on() { spare += @plant.fans[at].capacity }
+  }
+
+  for at, gate in @gates {
+    if gate.progress > 0 { spare -= @plant.gates[at].flow }
+  }
+
+  spare >= 0 and is_path_swept(@plant, @gates.map(gate => gate.is_on()), machine)
+}
+
+// Leaves just these machines switched on.
+pub fn Factory.switch_on(edit self, names: Str) {
+  for at, machine in @plant.machines {
+    @stations[at].is_switched_on = names.words().has(machine.name)
+  }
+}
+
+pub fn Factory.set_health(edit self, name: Str, health: Health) {
+  edit part = if @plant.gates.find_where(gate => gate.name == name) is some(at) {
+    @gates[at]
+  } else {
+    @fans[@plant.fans.find_where(fan => fan.name == name) else panic("there's no such part")]
+  }
+
+  part.health = health
+  if health is :dead {
+    part.progress = 0
+    for edit station in @stations { station.is_promised_air = false }
+  }
+}
+
+// The gates and fans that aren't fully off, and then the machines that are cleared.
+pub fn Factory.summary(self) -> Text {
+  var names = List<Text>()
+  for at, gate in @plant.gates {
+    if @gates[at].progress > 0 { names.push(gate.name) }
+  }
+
+  for at, fan in @plant.fans {
+    if @fans[at].progress > 0 { names.push(fan.name) }
+  }
+
+  for at, machine in @plant.machines {
+    if @stations[at].is_cleared { names.push("+{machine.name}") }
+  }
+
+  names.join(" ")
+}
