@@ -1,5 +1,6 @@
-import ./factory { Factory, tick }
-import ./helpers { demo }
+import random
+import ./factory { Factory, Health, tick }
+import ./helpers { demo, is_path_swept, random_plant }
 
 // A keeper that's wired straight to the model, which checks the rules as it runs.
 type Rig { floor: Factory, keeper: Keeper, now: MonotonicTime = MonotonicTime.distant_past() + 1h }
@@ -94,4 +95,101 @@ test "time without readings doesn't count as clearing" {
   _ = rig.run(1s)
   rig.now += 1m
   expect rig.run(10s) == "saw east-end main-end small"
+}
+
+// ## Random days in random plants
+
+fn Rig.live_through_events(edit self, edit rng: random.Rng, has_faults: Bool) {
+  parts = @floor.plant.gates.map(gate => gate.name) + @floor.plant.fans.map(fan => fan.name)
+  for _ in 0..30 {
+    if has_faults and rng.below(3) == 0 {
+      @floor.set_health(parts[rng.below(parts.size)], Health.all[rng.below(3)])
+    } else {
+      edit station = @floor.stations[rng.below(4)]
+      station.is_switched_on = not station.is_switched_on
+    }
+
+    _ = @run(tick * if rng.below(4) == 0 { rng.below(60) } else { rng.below(6) })
+  }
+}
+
+fn Rig.mend_everything(edit self) {
+  for edit gate in @floor.gates { gate.health = :sound }
+  for edit fan in @floor.fans { fan.health = :sound }
+}
+
+// Could the machine have air, by opening more of the sound gates and running all the sound fans?
+fn has_room_for(floor: Factory, machine: Size) -> Bool {
+  var capacity = 0
+  for at, fan in floor.fans {
+    if fan.health is :sound { capacity += floor.plant.fans[at].capacity }
+  }
+
+  is_busy = floor.stations.any(station => station.is_promised_air)
+  for bits in 0..128 {
+    is_open = List.filled_by(7, at => (bits >> at) % 2 == 1)
+    var demand = 0, is_possible = true
+    for at, gate in floor.gates {
+      if is_open[at] and gate.health is not :sound { is_possible = false }
+      is_held = is_busy or gate.health is not :sound
+      if is_open[at] or (is_held and gate.progress > 0) { demand += floor.plant.gates[at].flow }
+    }
+
+    keeps_the_others = every other in 0..4 {
+      not floor.stations[other].is_cleared or is_path_swept(floor.plant, is_open, other)
+    }
+
+    if is_possible
+        and demand <= capacity
+        and keeps_the_others
+        and is_path_swept(floor.plant, is_open, machine) {
+      return true
+    }
+  }
+
+  false
+}
+
+test "the rules hold all day, and once all is mended the plant settles and nobody waits needlessly" (
+  seed: u64,
+  has_faults: Bool,
+) {
+  var rng = random.new(seed)
+  var rig = Rig(random_plant(edit rng))
+  rig.live_through_events(edit rng, has_faults)
+  rig.mend_everything()
+
+  settled = rig.run(3m)
+  for _ in 0..20 { expect rig.run(tick) == settled }
+  for machine, station in rig.floor.stations {
+    if station.is_switched_on and not station.is_cleared {
+      expect not has_room_for(rig.floor, machine)
+    }
+  }
+
+  rig.floor.switch_on("")
+  expect rig.run(2m) == ""
+  expect rig.floor.stations.all(station => station.dust == 0s)
+}
+
+test "gates and fans that stay broken don't keep a machine from air that it could have" (
+  seed: u64,
+) {
+  var rng = random.new(seed)
+  var rig = Rig(random_plant(edit rng))
+  rig.live_through_events(edit rng, true)
+  _ = rig.run(5m)
+
+  // A retry may borrow the spare air for a while, so it's enough to be cleared at some point.
+  var is_left_out = rig.floor.stations.map(station => station.is_switched_on)
+  for _ in 0..90 {
+    _ = rig.run(2s)
+    for machine, station in rig.floor.stations {
+      if is_left_out[machine] and (station.is_cleared or not has_room_for(rig.floor, machine)) {
+        is_left_out[machine] = false
+      }
+    }
+  }
+
+  expect not is_left_out.has(true)
 }
