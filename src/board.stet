@@ -1,0 +1,107 @@
+// What supervisors see: a row for the controller, and for each machine, gate and fan.
+import unicode
+import ./keeper { Keeper, Need }
+import ./orders { Orders }
+import ./planner { Plan, Refusal }
+import ./plant { Plant }
+import ./readings { Device, Position, Reading }
+
+pub type Board { rows: List<Row> }
+data Row { subject: Text, status: Text }
+
+pub fn Board.empty() -> Board { Board { rows: [] } }
+
+// The board after the controller has accepted these orders.
+pub fn Board.of_step(
+  plant: Plant,
+  reading: Reading,
+  keeper: Keeper,
+  plan: Plan,
+  sent: Orders,
+) -> Board {
+  var rows: List<Row> = [Row { subject: "controller", status: "in contact" }]
+  for at, machine in plant.machines {
+    reason = hold_up(plant, plan.refused.get(at))
+    status = machine_status(keeper.needs[at], sent.is_cleared[at], reason)
+    rows.push(Row { subject: "machine {machine.name}", status })
+  }
+
+  for at, gate in plant.gates {
+    status = gate_motion(reading.gates[at]) + gate_fault(keeper.faults.missed_by_gate(at))
+    rows.push(Row { subject: "gate {gate.name}", status })
+  }
+
+  for at, fan in plant.fans {
+    status = fan_motion(reading.fans[at]) + fan_fault(keeper.faults.missed_by_fan(at))
+    rows.push(Row { subject: "fan {fan.name}", status })
+  }
+
+  Board { rows }
+}
+
+// The board while the keeper isn't in control, when no machine is cleared.
+pub fn Board.out_of_control(plant: Plant, why: Str) -> Board {
+  status = "must wait: the keeper isn't in control"
+  machines = plant.machines.map(machine => Row { subject: "machine {machine.name}", status })
+  Board { rows: [Row { subject: "controller", status: why }] + machines }
+}
+
+fn machine_status(need: Need, is_cleared: Bool, reason: Str) -> Text {
+  match need {
+    :idle => "idle"
+    :running => if is_cleared { "cleared to run" } else { "must wait: {reason}" }
+    :dusty => "stopped, and its ducts are waiting to be cleared: {reason}"
+    :clearing(_) => "stopped, and its ducts are being cleared"
+  }
+}
+
+fn hold_up(plant: Plant, refusal: Refusal?) -> Text {
+  match refusal {
+    none => "the gates and fans are getting ready"
+    some(:gate_stuck) => "its gate is stuck"
+    some(:duct_too_slow(duct)) => "duct {plant.ducts[duct].name} can't reach its minimum flow"
+    some(:too_little_air) => "the fans have too little air to spare"
+  }
+}
+
+fn gate_motion(gate: Device) -> Str {
+  if gate.is_ordered_on {
+    if gate.position is :on { "open" } else { "opening" }
+  } else {
+    if gate.position is :off { "closed" } else { "closing" }
+  }
+}
+
+fn fan_motion(fan: Device) -> Str {
+  if fan.is_ordered_on {
+    if fan.position is :on { "running" } else { "starting" }
+  } else {
+    if fan.position is :off { "stopped" } else { "stopping" }
+  }
+}
+
+fn gate_fault(missed: Position?) -> Str {
+  position = missed else return ""
+  if position is :on { " (STUCK: won't open)" } else { " (STUCK: won't close)" }
+}
+
+fn fan_fault(missed: Position?) -> Str {
+  position = missed else return ""
+  if position is :on { " (FAILED: won't run)" } else { " (FAILED: won't stop)" }
+}
+
+// The whole board, as a table.
+pub fn Board.page(self, now: Moment) -> Text {
+  "As of {now}\n\n" + unicode.format_table(@rows.map(row => [row.subject, row.status]), [])
+}
+
+// A line for each row that's new or has changed.
+pub fn Board.news_since(self, earlier: Board, now: Moment) -> Text {
+  known = Set.of(earlier.rows)
+  var news = ""
+  for row in @rows {
+    if not known.has(row) { news.add("{now} {row.subject}: {row.status}\n") }
+  }
+
+  news
+}
