@@ -1,20 +1,39 @@
-// dust-keeper PLANT
+// dust-keeper PLANT --controller URL
 //
-// Checks a plant file.
+// Opens duct gates and runs extraction fans as machines start and stop, until it's told to stop.
 import cli
+import client
 import io
-import ./plant
+import settings
+import tasks
+import ./control
+import ./controller { Controller }
+import ./displays { Latest, Posted }
+import ./plant { Plant }
 
 // Keeps enough air moving through a factory's dust extraction ducts.
 data Options {
-  plant: cli.File,  // the ducts, machines, gates and fans, in JSON
+  plant: cli.File,          // the ducts, machines, gates and fans, in JSON
+  controller: cli.Setting,  // the address of the plant's controller
 }
 
-Options is cli.Cli { plant as "PLANT" }
+Options is cli.Cli { plant as "PLANT", controller as "--controller URL" }
+
+fn keep(layout: Plant, link: Controller) {
+  // The pool is quiet because the board reports failed calls, and a log can block.
+  with Posted = Latest(), Http = client.new_pool(quiet: true) {
+    _ = tasks.all(() => control.run(layout, link), displays.print_news)
+  }
+}
 
 fn main() -> u8 {
   options = cli.read<Options>("dust-keeper") catch e { return cli.report(e) }
   text = io.read(options.plant.path()) catch e { return io.report(2, "dust-keeper: {e}") }
-  _ = plant.parse(text) catch e { return io.report(2, "dust-keeper: {options.plant}: {e}") }
+  layout = plant.parse(text) catch e { return io.report(2, "dust-keeper: {options.plant}: {e}") }
+  url = settings.parse_url(options.controller.setting())
+    else return io.report(2, "dust-keeper: --controller has to be an http or https URL")
+  link = Controller.at(url) catch e { return io.report(2, "dust-keeper: --controller: {e}") }
+
+  keep(layout, link)
   0
 }

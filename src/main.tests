@@ -1,21 +1,199 @@
-// These tests run the real main on a simulated machine.
-import server/scenarios { CommandResult, run_command }
-import ./helpers { demo_file, demo_with }
+// These tests run the real main on a simulated machine, against the model factory behind a fake
+// controller. The model checks the rules at every order and every tick.
+import json
+import server/scenarios {
+  CommandResult, FakeResponse, HostProcess, PeerRequest, Peers, peer_address, run_command, set_peer,
+  start_command, wait,
+}
+import ./factory { Factory, tick }
+import ./helpers { demo, demo_file, demo_with }
+import ./readings { Device, Lineup }
 
 with scenarios
 
-test "a mistake in the plant file is reported" {
+// ## The fake controller
+
+shared type FakeController {
+  floor: Factory,
+  started: Moment? = none,
+  ticks: Int = 0,
+  revision: Int = 0,
+  expires_ms: Int = 0,
+}
+
+data Put is json.Json {
+  revision: Int,
+  expires_ms: Int,
+  gates: List<Text>,
+  fans: List<Text>,
+  cleared: List<Text>,
+}
+
+FakeController is Peers {
+  fn respond(edit self, request: PeerRequest) -> FakeResponse {
+    clock_ms = @catch_up(request.at)
+    match request.route {
+      ["GET", "state"] => FakeResponse { body: @state(clock_ms) }
+      ["PUT", "orders"] => {
+        put = json.try_decode<Put>(request.body) else panic("the orders are malformed")
+        if put.revision != @revision or put.expires_ms <= clock_ms {
+          return FakeResponse { status: 409 }
+        }
+
+        @accept(put)
+        FakeResponse { status: 204 }
+      }
+      else => FakeResponse { status: 404 }
+    }
+  }
+}
+
+// Runs the floor up to this time, and returns the controller's clock.
+fn FakeController.catch_up(edit self, now: Moment) -> Int {
+  started = @started else now
+  @started = started
+  while started + tick * (@ticks + 1) <= now {
+    @ticks += 1
+    if (tick * @ticks).ms() >= @expires_ms {
+      for edit station in @floor.stations { station.is_cleared = false }
+    }
+
+    @floor.pass_a_tick()
+  }
+
+  (now - started).ms()
+}
+
+fn FakeController.state(self, clock_ms: Int) -> Text {
+  plant = @floor.plant
+  reading = @floor.reading()
+  var running = json.object(), gates = json.object(), fans = json.object()
+  for at, machine in plant.machines { running = running.put(machine.name, reading.is_running[at]) }
+  for at, gate in plant.gates { gates = gates.raw(gate.name, device_json(reading.gates[at])) }
+  for at, fan in plant.fans { fans = fans.raw(fan.name, device_json(reading.fans[at])) }
+  json.object()
+    .put("revision", @revision)
+    .put("clock_ms", clock_ms)
+    .raw("running", running.finish())
+    .raw("gates", gates.finish())
+    .raw("fans", fans.finish())
+    .finish()
+}
+
+fn device_json(device: Device) -> Text {
+  json.object()
+    .put("ordered_on", device.is_ordered_on)
+    .put("position", device.position.name)
+    .finish()
+}
+
+fn FakeController.accept(edit self, put: Put) {
+  @revision += 1
+  @expires_ms = put.expires_ms
+  lineup = Lineup {
+    gates: @floor.plant.gates.map(gate => put.gates.has(gate.name)),
+    fans: @floor.plant.fans.map(fan => put.fans.has(fan.name)),
+  }
+
+  @floor.obey(lineup, @floor.plant.machines.map(machine => put.cleared.has(machine.name)))
+}
+
+with Peers = FakeController { floor: Factory(demo() catch _ { panic("the demo is valid") }) }
+
+// ## Running the keeper
+
+fn in_factory(scene: fn()) {
   broken = demo_with(`"duct": "west"`, `"duct": "north"`)
-  scenarios.run(main, autostart: false, files: [("good", demo_file), ("broken", broken)], () => {
-    expect run_command("good") == CommandResult {}
-    expect run_command("broken") == CommandResult {
+  scenarios.run(main, autostart: false, files: [("plant", demo_file), ("broken", broken)], scene)
+}
+
+fn start_keeper(options: Str = "") -> HostProcess {
+  start_command("plant --controller {peer_address("controller")} {options}")
+}
+
+// Waits, and says what's on and who is cleared.
+fn after(time: Duration) -> Text {
+  wait(time)
+  _ = Peers.catch_up(Clock.now())
+  Peers.floor.summary()
+}
+
+// What has been printed about one subject, in order.
+fn news(keeper: HostProcess, subject: Str) -> List<Text> {
+  keeper.stdout().lines().filter_map(line => copy try line.cut_text("Z {subject}: ").1)
+}
+
+// ## Tests
+
+test "a mistake in the plant file or the options is reported" {
+  in_factory(() => {
+    expect run_command("broken --controller http://plant") == CommandResult {
       exit_code: 2,
       stderr: "dust-keeper: broken: there's no duct named north\n",
     }
 
-    expect run_command("missing") == CommandResult {
+    expect run_command("missing --controller http://plant") == CommandResult {
       exit_code: 2,
       stderr: "dust-keeper: \"missing\": no such file or folder\n",
     }
+
+    expect run_command("plant --controller plant") == CommandResult {
+      exit_code: 2,
+      stderr: "dust-keeper: --controller has to be an http or https URL\n",
+    }
+  })
+}
+
+test "a supervisor can follow a machine from its start until its ducts are clear" {
+  in_factory(() => {
+    keeper = start_keeper()
+    expect after(2s) == ""
+    Peers.floor.switch_on("saw")
+    expect after(10s) == "saw east-end main-end small +saw"
+    Peers.floor.switch_on("")
+    expect after(20s) == ""
+    expect news(keeper, "machine saw") == [
+      "idle",
+      "must wait: the gates and fans are getting ready",
+      "cleared to run",
+      "stopped, and its ducts are being cleared",
+      "idle",
+    ]
+  })
+}
+
+test "a fan that won't start causes a new plan, in which one machine waits" {
+  in_factory(() => {
+    Peers.floor.set_health("large", :jammed)
+    Peers.floor.switch_on("saw planer")
+    keeper = start_keeper()
+    expect after(35s) == "saw east-end main-end small +saw"
+    expect news(keeper, "machine planer").last()
+      == "must wait: the fans have too little air to spare"
+    expect news(keeper, "fan large").last() == "stopped (FAILED: won't run)"
+  })
+}
+
+test "while the controller is out of reach, nobody is cleared and the air keeps moving" {
+  in_factory(() => {
+    Peers.floor.switch_on("planer")
+    keeper = start_keeper()
+    expect after(10s) == "planer east-end small +planer"
+    set_peer("controller", each(:down, :stall, :status(500)))
+    expect after(7s) == "planer east-end small"
+    expect news(keeper, "machine planer").last() == "must wait: the keeper isn't in control"
+    set_peer("controller", :ok)
+    expect after(3s) == "planer east-end small +planer"
+    expect news(keeper, "machine planer").last() == "cleared to run"
+  })
+}
+
+test "if the keeper is killed, its clearances lapse" {
+  in_factory(() => {
+    Peers.floor.switch_on("planer")
+    keeper = start_keeper()
+    expect after(10s) == "planer east-end small +planer"
+    keeper.signal(:kill)
+    expect after(5500ms) == "planer east-end small"
   })
 }

@@ -37,12 +37,13 @@ pub fn make(plant: Plant, reading: Reading, queue: Queue, set_aside: SetAside) -
     if has_air[machine] { continue }
 
     must_yield = is_making_room and place >= queue.served.size
-    if not must_yield and budget.gates_for(plant, served + [machine]) is some(wider) {
+    served.push(machine)
+    if not must_yield and budget.gates_for(plant, served) is some(wider) {
       gates = wider
-      served.push(machine)
       continue
     }
 
+    _ = served.pop()
     refusal = budget.refusal(plant, machine)
     refused[machine] = refusal
 

@@ -1,4 +1,4 @@
 #!/bin/sh
 # Tests the built program, $PROGRAM. It runs in an empty folder.
 set -e
-"$PROGRAM" "$(dirname "$0")/../demo/plant.json"
+"$PROGRAM" --help | grep -q -- --controller

@@ -1,0 +1,37 @@
+// The control loop: read the plant, take one step, send the orders, and post the board.
+import tasks
+import ./board { Board }
+import ./controller { Controller }
+import ./displays { Posted }
+import ./keeper { Keeper }
+import ./plant { Plant }
+
+const poll_pause = 500ms
+
+// Runs until it's canceled. It waits for nothing but the controller, so it never prints or saves.
+pub fn run(plant: Plant, link: Controller) {
+  var keeper = Keeper(plant), cleared_until = MonotonicTime.distant_past()
+  loop {
+    started = Clock.monotonic()
+    {
+      Posted.post(poll(edit keeper, plant, link))
+      cleared_until = started + controller.lease
+    } catch e {
+      if tasks.is_canceled() { return }
+
+      // A missed poll changes nothing on the floor until the clearances lapse.
+      if Clock.monotonic() >= cleared_until {
+        Posted.post(Board.out_of_control(plant, "out of contact: {e}"))
+      }
+    }
+
+    if tasks.sleep(poll_pause) is not :woke { return }
+  }
+}
+
+fn poll(edit keeper: Keeper, plant: Plant, link: Controller) -> Board {
+  (reading, stamp) = link.read(plant)
+  (plan, next) = keeper.step(plant, reading, Clock.monotonic())
+  link.send(plant, next, stamp)
+  Board.of_step(plant, reading, keeper, plan, next)
+}
