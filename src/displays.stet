@@ -1,8 +1,12 @@
 // Shows the board to supervisors. Each display is a task of its own that follows the latest board,
 // so one that's slow or broken holds up neither the others nor the control loop.
+import cores
 import io
 import tasks
 import ./board { Board }
+
+// The board's file is rewritten at least this often, so its time shows that the keeper is alive.
+const refresh = 5s
 
 const changed = tasks.Notify.new()
 
@@ -33,4 +37,30 @@ pub fn print_news() {
 
     shown = latest
   }
+}
+
+// Keeps the whole board in a file, until it's canceled.
+pub fn keep_in_file(path: Path) {
+  var was_failing = false
+  while not tasks.is_canceled() {
+    latest = Posted.board()
+    {
+      save_page(path, latest)
+      was_failing = false
+    } catch e {
+      if not was_failing and not tasks.is_canceled() {
+        Log.line("dust-keeper: can't save the board: {e}")
+      }
+
+      was_failing = true
+    }
+
+    _ = changed.wait_until(refresh, () => Posted.differs_from(latest))
+  }
+}
+
+// Other threads make the calls, or a disk that hangs would stop every task.
+pub fn save_page(path: Path, board: Board) {
+  page = board.page(Clock.now())
+  cores.without_blocking(() => io.save(path, page, durable: false))
 }

@@ -1,4 +1,4 @@
-// dust-keeper PLANT --controller URL
+// dust-keeper PLANT --controller URL [--board FILE]
 //
 // Opens duct gates and runs extraction fans as machines start and stop, until it's told to stop.
 import cli
@@ -15,14 +15,21 @@ import ./plant { Plant }
 data Options {
   plant: cli.File,          // the ducts, machines, gates and fans, in JSON
   controller: cli.Setting,  // the address of the plant's controller
+  board: cli.File?,         // keep the whole board in this file, for supervisors
 }
 
-Options is cli.Cli { plant as "PLANT", controller as "--controller URL" }
+Options is cli.Cli {
+  plant as "PLANT", controller as "--controller URL", board as "--board FILE"
+}
 
-fn keep(layout: Plant, link: Controller) {
+fn keep(layout: Plant, link: Controller, board_file: Path?) {
   // The pool is quiet because the board reports failed calls, and a log can block.
   with Posted = Latest(), Http = client.new_pool(quiet: true) {
-    _ = tasks.all(() => control.run(layout, link), displays.print_news)
+    _ = tasks.all(
+      () => control.run(layout, link),
+      displays.print_news,
+      () => if board_file is some(path) { displays.keep_in_file(path) },
+    )
   }
 }
 
@@ -34,6 +41,14 @@ fn main() -> u8 {
     else return io.report(2, "dust-keeper: --controller has to be an http or https URL")
   link = Controller.at(url) catch e { return io.report(2, "dust-keeper: --controller: {e}") }
 
-  keep(layout, link)
+  board_file = options.board?.path()
+  if board_file is some(path)
+      and (io.is_same_file(path, options.plant.path()) catch e {
+        return io.report(2, "dust-keeper: {e}")
+      }) {
+    return io.report(2, "dust-keeper: --board would overwrite the plant file")
+  }
+
+  keep(layout, link, board_file)
   0
 }

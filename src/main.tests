@@ -2,8 +2,8 @@
 // controller. The model checks the rules at every order and every tick.
 import json
 import server/scenarios {
-  CommandResult, FakeResponse, HostProcess, PeerRequest, Peers, peer_address, run_command, set_peer,
-  start_command, wait,
+  CommandResult, FakeResponse, HostProcess, PeerRequest, Peers, peer_address, read_file,
+  run_command, set_peer, start_command, wait,
 }
 import ./factory { Factory, tick }
 import ./helpers { demo, demo_file, demo_with }
@@ -195,5 +195,39 @@ test "if the keeper is killed, its clearances lapse" {
     expect after(10s) == "planer east-end small +planer"
     keeper.signal(:kill)
     expect after(5500ms) == "planer east-end small"
+  })
+}
+
+test "the board's file follows the plant, and is refreshed even when nothing changes" {
+  in_factory(() => {
+    Peers.floor.switch_on("planer")
+    _ = start_keeper("--board board")
+    wait(10s)
+    page = read_file("board") else panic("there's no board")
+    expect page.contains("machine planer  cleared to run\n")
+    wait(6s)
+    later = read_file("board") else panic("there's no board")
+    expect later != page and later.lines()[1..] == page.lines()[1..]
+  })
+}
+
+test "the board can't be saved over the plant file" {
+  in_factory(() => {
+    expect run_command("plant --controller http://plant --board ./plant") == CommandResult {
+      exit_code: 2,
+      stderr: "dust-keeper: --board would overwrite the plant file\n",
+    }
+  })
+}
+
+test "extraction goes on when both displays are broken" {
+  in_factory(() => {
+    keeper = start_keeper("--board missing/board")
+    keeper.close_output()
+    wait(2s)
+    Peers.floor.switch_on("planer")
+    expect after(20s) == "planer east-end small +planer"
+    expect keeper.stderr().count("can't save the board") == 1
+    expect keeper.stderr().count("carrying on without printing") == 1
   })
 }
