@@ -4,7 +4,9 @@ import ./board { Board }
 import ./controller { Controller }
 import ./displays { Posted }
 import ./keeper { Keeper }
+import ./orders
 import ./plant { Plant }
+import ./readings { Reading }
 
 const poll_pause = 500ms
 
@@ -34,4 +36,16 @@ fn poll(edit keeper: Keeper, plant: Plant, link: Controller) -> Board {
   (plan, next) = keeper.step(plant, reading, Clock.monotonic())
   link.send(plant, next, stamp)
   Board.of_step(plant, reading, keeper, plan, next)
+}
+
+// Withdraws every clearance. The air is left moving, since there may be dust in the ducts.
+pub fn stand_down(plant: Plant, link: Controller) {
+  // The loop's last orders may still be on their way, and get in between the read and the send.
+  withdraw_clearances(plant, link) catch _ { withdraw_clearances(plant, link) }
+}
+
+fn withdraw_clearances(plant: Plant, link: Controller) {
+  (reading, stamp) = link.read(plant)
+  all_stopped = Reading { ..reading, is_running: List.filled(plant.machines.size, false) }
+  link.send(plant, orders.toward(plant, all_stopped, reading.lineup(), is_in_use: true), stamp)
 }

@@ -5,7 +5,9 @@ import cli
 import client
 import io
 import settings
+import sockets
 import tasks
+import ./board { Board }
 import ./control
 import ./controller { Controller }
 import ./displays { Latest, Posted }
@@ -22,6 +24,9 @@ Options is cli.Cli {
   plant as "PLANT", controller as "--controller URL", board as "--board FILE"
 }
 
+// How long the keeper has to stand down, after a signal.
+const grace = 8s
+
 fn keep(layout: Plant, link: Controller, board_file: Path?) {
   // The pool is quiet because the board reports failed calls, and a log can block.
   with Posted = Latest(), Http = client.new_pool(quiet: true) {
@@ -30,6 +35,23 @@ fn keep(layout: Plant, link: Controller, board_file: Path?) {
       displays.print_news,
       () => if board_file is some(path) { displays.keep_in_file(path) },
     )
+
+    tasks.uncanceled(grace, () => finish(layout, link, board_file))
+  }
+}
+
+fn finish(layout: Plant, link: Controller, board_file: Path?) {
+  control.stand_down(layout, link) catch e {
+    Log.line(
+      "dust-keeper: any clearances will lapse within {controller.lease}, as withdrawing them failed: {e}"
+    )
+  }
+
+  Log.line("dust-keeper: stopped, leaving the gates and fans as they are")
+  if board_file is some(path) {
+    displays.save_page(path, Board.out_of_control(layout, "the keeper has stopped")) catch e {
+      Log.line("dust-keeper: can't save the board: {e}")
+    }
   }
 }
 
@@ -49,6 +71,8 @@ fn main() -> u8 {
     return io.report(2, "dust-keeper: --board would overwrite the plant file")
   }
 
-  keep(layout, link, board_file)
+  (_, received) =
+    sockets.until_signal([:int, :term, :hup], grace, () => keep(layout, link, board_file))
+  if received is some(signal) { Signals.exit_with_signal(signal) }
   0
 }

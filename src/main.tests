@@ -1,6 +1,7 @@
 // These tests run the real main on a simulated machine, against the model factory behind a fake
 // controller. The model checks the rules at every order and every tick.
 import json
+import unix
 import server/scenarios {
   CommandResult, FakeResponse, HostProcess, PeerRequest, Peers, peer_address, read_file,
   run_command, set_peer, start_command, wait,
@@ -229,5 +230,29 @@ test "extraction goes on when both displays are broken" {
     expect after(20s) == "planer east-end small +planer"
     expect keeper.stderr().count("can't save the board") == 1
     expect keeper.stderr().count("carrying on without printing") == 1
+  })
+}
+
+test "a signal withdraws the clearances at once, and leaves the air moving" {
+  in_factory(() => {
+    Peers.floor.switch_on("planer")
+    keeper = start_keeper("--board board")
+    expect after(10s) == "planer east-end small +planer"
+    (signal, exit_code) = each((unix.SignalKind.term, 143), (unix.SignalKind.int, 130))
+    keeper.signal(signal)
+    expect keeper.wait_for_exit(1s) == exit_code
+    expect after(0s) == "planer east-end small"
+    expect read_file("board") is some(page) and page.contains("the keeper has stopped")
+  })
+}
+
+test "a signal ends the keeper even if the controller hangs" {
+  in_factory(() => {
+    keeper = start_keeper()
+    wait(2s)
+    set_peer("controller", :stall)
+    keeper.signal(:term)
+    expect keeper.wait_for_exit(5s) == 143
+    expect keeper.stderr().contains("any clearances will lapse within 5s")
   })
 }
