@@ -39,9 +39,9 @@ pub fn Board.of_step(
   Board { rows }
 }
 
-// The board while the keeper isn't in control, when no machine is cleared.
+// The board while the keeper isn't in control, and so can't vouch for any machine.
 pub fn Board.out_of_control(plant: Plant, why: Str) -> Board {
-  status = "must wait: the keeper isn't in control"
+  status = "not cleared by this keeper"
   machines = plant.machines.map(machine => Row { subject: "machine {machine.name}", status })
   Board { rows: [Row { subject: "controller", status: why }] + machines }
 }

@@ -23,7 +23,8 @@ pub fn run(plant: Plant, link: Controller) {
 
       // A missed poll changes nothing on the floor until the clearances lapse.
       if Clock.monotonic() >= cleared_until {
-        Posted.post(Board.out_of_control(plant, "out of contact: {e}"))
+        trouble = if e is controller.Occupied(_) { "standing by" } else { "out of contact" }
+        Posted.post(Board.out_of_control(plant, "{trouble}: {e}"))
       }
     }
 
@@ -38,14 +39,14 @@ fn poll(edit keeper: Keeper, plant: Plant, link: Controller) -> Board {
   Board.of_step(plant, reading, keeper, plan, next)
 }
 
-// Withdraws every clearance. The air is left moving, since there may be dust in the ducts.
+// Withdraws this keeper's clearances. The air is left moving, since there may be dust in the ducts.
 pub fn stand_down(plant: Plant, link: Controller) {
   // The loop's last orders may still be on their way, and get in between the read and the send.
   withdraw_clearances(plant, link) catch _ { withdraw_clearances(plant, link) }
 }
 
 fn withdraw_clearances(plant: Plant, link: Controller) {
-  (reading, stamp) = link.read(plant)
+  (reading, stamp) = link.read(plant) catch controller.Occupied(_) { return }
   all_stopped = Reading { ..reading, is_running: List.filled(plant.machines.size, false) }
   link.send(plant, orders.toward(plant, all_stopped, reading.lineup(), is_in_use: true), stamp)
 }

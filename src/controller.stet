@@ -1,21 +1,24 @@
 // The HTTP interface of the controller that's wired to the machines, gates and fans. README.md
 // describes it.
 import json { Json }
+import uuid
 import web
 import ./orders { Orders }
 import ./plant { Plant }
 import ./readings { Device, Position, Reading }
 
-// Clearances lapse this long after the reading that they were based on.
+// Clearances lapse this long after the reading that they were based on, and so does the keeper's
+// hold on the controller.
 pub const lease = 5s
 
 const call_timeout = 1s
 
-pub type Controller { api: web.Client }
+pub type Controller { api: web.Client, keeper_id: Text }
 
 pub fn Controller.at(url: Url) -> Controller {
   // Nothing is sent twice. The next poll starts again from a fresh reading.
-  Controller { api: web.Client { site: web.site(url), timeout: call_timeout } }
+  api = web.Client { site: web.site(url), timeout: call_timeout }
+  Controller { api, keeper_id: "{uuid.v4(Random.bytes(16))}" }
 }
 
 // Says which reading some orders are based on, so that the controller can refuse them if they
@@ -27,6 +30,9 @@ type ClockMs = Int where 0 <= it <= 1 << 53
 data StateReply is Json {
   revision: Int,
   clock_ms: ClockMs,
+  // These two are from the last orders that it accepted.
+  keeper: Text,
+  expires_ms: Int,
   running: Map<Text, Bool>,
   gates: Map<Text, DeviceReply>,
   fans: Map<Text, DeviceReply>,
@@ -36,6 +42,7 @@ data DeviceReply { ordered_on: Bool, position: Position }
 
 data OrdersRequest is Json {
   revision: Int,
+  keeper: Text,
   expires_ms: Int,
   gates: List<Text>,
   fans: List<Text>,
@@ -55,8 +62,16 @@ pub Mismatch is Shown {
   }
 }
 
+// Two keepers would undo each other's orders at every poll, so the later one has to stand by.
+pub data Occupied {}
+
+pub Occupied is Shown {
+  fn text(self) -> LogLine { "another keeper's orders are in force" }
+}
+
 pub fn Controller.read(self, plant: Plant) -> (Reading, Stamp) {
   state = @api.get_json<StateReply>("/state")
+  if state.keeper != @keeper_id and state.clock_ms < state.expires_ms { fail Occupied {} }
   reading = Reading {
     is_running: in_order(state.running, plant.machines.map(machine => machine.name)),
     gates: in_order(state.gates, plant.gates.map(gate => gate.name)).map(gate => gate.device()),
@@ -69,6 +84,7 @@ pub fn Controller.read(self, plant: Plant) -> (Reading, Stamp) {
 pub fn Controller.send(self, plant: Plant, next: Orders, stamp: Stamp) {
   request = OrdersRequest {
     revision: stamp.revision,
+    keeper: @keeper_id,
     expires_ms: stamp.clock_ms + lease.ms(),
     gates: chosen(plant.gates.map(gate => gate.name), next.lineup.gates),
     fans: chosen(plant.fans.map(fan => fan.name), next.lineup.fans),

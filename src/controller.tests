@@ -2,7 +2,7 @@ import error
 import ./helpers { demo, lineup, steady }
 
 const state = """
-  \{"revision": 7, "clock_ms": 1000,
+  \{"revision": 7, "clock_ms": 1000, "keeper": "earlier", "expires_ms": 900,
    "running": \{"planer": true, "saw": false, "sander": false\},
    "gates": \{"main-end": \{"ordered_on": false, "position": "off"\},
              "east-end": \{"ordered_on": true, "position": "on"\},
@@ -13,7 +13,9 @@ const state = """
             "large": \{"ordered_on": false, "position": "off"\}\}\}
   """
 
-fn controller() -> Controller { Controller.at("http://127.0.0.1:8000") }
+fn controller() -> Controller {
+  Controller { ..Controller.at("http://127.0.0.1:8000"), keeper_id: "me" }
+}
 
 fn read_reply(body: Str) -> Reading {
   with Http = web.FakeHttp { replies: [web.reply(200, body)] } { controller().read(demo()).0 }
@@ -29,7 +31,7 @@ test "a reading is matched to the plant by name, and orders carry its stamp" {
   }
 
   expect http.sent[1].body
-    == `{"revision":7,"expires_ms":6000,"gates":["planer","east-end"],"fans":["small"],"cleared":["planer"]}`
+    == `{"revision":7,"keeper":"me","expires_ms":6000,"gates":["planer","east-end"],"fans":["small"],"cleared":["planer"]}`
 }
 
 test "a reading with a name too many or too few is refused" {
@@ -41,4 +43,10 @@ test "nothing that's missing or out of range is guessed" {
   (before, after) =
     each((`"ordered_on": true, `, ""), (`"off"`, `"ajar"`), ("1000", "9223372036854775807"))
   expect read_reply(state.replace(before, after)) fails error.Error { .. }
+}
+
+test "another keeper holds the controller until its orders expire" {
+  held = state.replace("900", "1001")
+  expect read_reply(held) fails Occupied {}
+  expect read_reply(held.replace("earlier", "me")) == read_reply(state.replace("900", "1000"))
 }

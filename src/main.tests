@@ -19,11 +19,13 @@ shared type FakeController {
   started: Moment? = none,
   ticks: Int = 0,
   revision: Int = 0,
+  keeper: Text = "",
   expires_ms: Int = 0,
 }
 
 data Put is json.Json {
   revision: Int,
+  keeper: Text,
   expires_ms: Int,
   gates: List<Text>,
   fans: List<Text>,
@@ -75,6 +77,8 @@ fn FakeController.state(self, clock_ms: Int) -> Text {
   json.object()
     .put("revision", @revision)
     .put("clock_ms", clock_ms)
+    .put("keeper", @keeper)
+    .put("expires_ms", @expires_ms)
     .raw("running", running.finish())
     .raw("gates", gates.finish())
     .raw("fans", fans.finish())
@@ -90,6 +94,7 @@ fn device_json(device: Device) -> Text {
 
 fn FakeController.accept(edit self, put: Put) {
   @revision += 1
+  @keeper = put.keeper
   @expires_ms = put.expires_ms
   lineup = Lineup {
     gates: @floor.plant.gates.map(gate => put.gates.has(gate.name)),
@@ -182,7 +187,7 @@ test "while the controller is out of reach, nobody is cleared and the air keeps 
     expect after(10s) == "planer east-end small +planer"
     set_peer("controller", each(:down, :stall, :status(500)))
     expect after(7s) == "planer east-end small"
-    expect news(keeper, "machine planer").last() == "must wait: the keeper isn't in control"
+    expect news(keeper, "machine planer").last() == "not cleared by this keeper"
     set_peer("controller", :ok)
     expect after(3s) == "planer east-end small +planer"
     expect news(keeper, "machine planer").last() == "cleared to run"
@@ -254,5 +259,46 @@ test "a signal ends the keeper even if the controller hangs" {
     keeper.signal(:term)
     expect keeper.wait_for_exit(5s) == 143
     expect keeper.stderr().contains("any clearances will lapse within 5s")
+  })
+}
+
+// ## Failures and races
+
+// The machines change over twice, and then all but the planer stop.
+fn work_a_shift() {
+  for machines in ["saw", "saw planer", "planer"] {
+    Peers.floor.switch_on(machines)
+    _ = after(8s)
+  }
+}
+
+test "two keepers that start together don't fight over the plant" (offset_ms: u8) {
+  set_time_limit(120s)
+  in_factory(() => {
+    _ = start_keeper()
+    wait(2ms * Int(offset_ms))
+    _ = start_keeper()
+    work_a_shift()
+    expect after(15s) == "planer east-end small +planer"
+  })
+}
+
+test "a second keeper stands by, and takes over if the first dies" {
+  in_factory(() => {
+    Peers.floor.switch_on("planer")
+    first = start_keeper()
+    wait(10s)
+    second = start_keeper()
+    third = start_keeper()
+    wait(2s)
+    expect news(second, "controller") == ["standing by: another keeper's orders are in force"]
+
+    third.signal(:term)
+    expect third.wait_for_exit(1s) == 143
+    expect after(0s) == "planer east-end small +planer"
+
+    first.signal(:kill)
+    expect after(7s) == "planer east-end small +planer"
+    expect news(second, "controller").last() == "in contact"
   })
 }
