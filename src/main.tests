@@ -302,3 +302,32 @@ test "a second keeper stands by, and takes over if the first dies" {
     expect news(second, "controller").last() == "in contact"
   })
 }
+
+test "the rules hold when calls are lost, refused or carried out late" (seed: u8) {
+  set_time_limit(120s)
+  in_factory(() => {
+    _ = start_keeper()
+    wait(10ms * Int(seed))
+    set_peer("controller", :flaky(30))
+    work_a_shift()
+    set_peer("controller", :ok)
+    expect after(40s) == "planer east-end small +planer"
+  })
+}
+
+test "the rules hold whatever fails, and a restarted keeper carries on" {
+  set_time_limit(120s)
+  in_factory(() => {
+    Peers.floor.switch_on("saw")
+    first = start_keeper("--board board")
+    expect after(10s) == "saw east-end main-end small +saw"
+    simulate(() => {
+      Peers.floor.switch_on("planer")
+      wait(5s)
+    })
+
+    first.signal(:kill)
+    _ = start_keeper("--board board")
+    expect after(25s) == "planer east-end small +planer"
+  })
+}
