@@ -1,0 +1,123 @@
+#!/usr/bin/env python3
+# Runs the built program, $PROGRAM, against the demo's controller, over a real socket and in real
+# time. It starts in an empty folder.
+import contextlib
+import json
+import os
+import pathlib
+import random
+import signal
+import subprocess
+import sys
+import time
+
+demo = pathlib.Path(__file__).resolve().parent.parent / "demo"
+sys.path.insert(0, str(demo))
+sys.dont_write_bytecode = True
+import controller
+
+
+@contextlib.contextmanager
+def keeper_of(plant, port):
+    pathlib.Path("plant.json").write_text(json.dumps(plant))
+    factory = controller.Factory(plant)
+    controller.serve(factory, port)
+    arguments = ["plant.json", "--controller", f"http://127.0.0.1:{port}", "--board", "board.txt"]
+    keeper = subprocess.Popen([os.environ["PROGRAM"], *arguments], stdout=subprocess.PIPE, text=True)
+    try:
+        yield factory, keeper
+    finally:
+        keeper.kill()
+        keeper.wait()
+
+
+def wait_for(what, test):
+    deadline = time.monotonic() + 30
+    while not test():
+        assert time.monotonic() < deadline, f"still not true: {what}\n{board()[:2000]}"
+        time.sleep(0.05)
+
+
+def board():
+    path = pathlib.Path("board.txt")
+    return path.read_text() if path.exists() else ""
+
+
+def a_fan_fails_and_the_keeper_is_stopped(port):
+    with keeper_of(json.loads((demo / "plant.json").read_text()), port) as (factory, keeper):
+        factory.command("saw")
+        factory.command("planer")
+        wait_for("both are cleared", lambda: factory.cleared() == ["saw", "planer"])
+
+        factory.command("break large")
+        wait_for("the saw goes on alone", lambda: factory.cleared() == ["saw"])
+        wait_for("the planer is told why", lambda: "planer  must wait: the fans have too little" in board())
+
+        keeper.send_signal(signal.SIGTERM)
+        assert keeper.wait(10) == -signal.SIGTERM
+        assert factory.cleared() == [] and factory.fans["small"].ordered_on
+        assert "fan large: stopped (FAILED: won't run)" in keeper.stdout.read()
+
+
+def large_plant():
+    """500 machines on 50 branches along one trunk, with fans for 200 of them."""
+    rng = random.Random(1)
+    plant = {"ducts": [], "machines": [], "extra_gates": []}
+    for b in range(50):
+        into = f"trunk-{b - 1}" if b else "fans"
+        plant["ducts"].append({"name": f"trunk-{b}", "into": into, "min_flow": 3000 * (50 - b)})
+        plant["ducts"].append({"name": f"branch-{b}", "into": f"trunk-{b}", "min_flow": 5000})
+        plant["extra_gates"].append({"name": f"end-{b}", "duct": f"branch-{b}", "flow": 1500})
+        for m in range(10):
+            name, flow = f"machine-{b}-{m}", rng.randrange(500, 2500)
+            plant["ducts"].append({"name": name, "into": f"branch-{b}", "min_flow": flow - 100})
+            plant["machines"].append({"name": name, "duct": name, "flow": flow, "clear_seconds": 1})
+    plant["fans"] = [{"name": f"fan-{f}", "capacity": 20000} for f in range(20)]
+    return plant
+
+
+def check_flows(plant, factory):
+    """The fans are all but fully used, and each cleared machine's ducts meet their minimums."""
+    ducts = {duct["name"]: duct for duct in plant["ducts"]}
+
+    def path(gate):
+        name = gate["duct"]
+        while name != "fans":
+            yield name
+            name = ducts[name]["into"]
+
+    state, flows = factory.state(), dict.fromkeys(ducts, 0)
+    for gate in plant["machines"] + plant["extra_gates"]:
+        if state["gates"][gate["name"]]["position"] == "on":
+            for name in path(gate):
+                flows[name] += gate["flow"]
+
+    supply = sum(fan["capacity"] for fan in plant["fans"] if state["fans"][fan["name"]]["position"] == "on")
+    assert 396000 <= flows["trunk-0"] <= supply
+    cleared = factory.cleared()
+    for machine in plant["machines"]:
+        if machine["name"] in cleared:
+            assert all(flows[name] >= ducts[name]["min_flow"] for name in path(machine))
+
+
+def a_large_plant_runs_while_nobody_reads_the_output(port):
+    plant = large_plant()
+    with keeper_of(plant, port) as (factory, _):
+        for machine in plant["machines"]:
+            factory.command(machine["name"])
+        wait_for("the first 20 branches are cleared", lambda: len(factory.cleared()) == 200)
+        check_flows(plant, factory)
+
+        # The pipe has filled by now, and the polls have to go on regardless.
+        revision, started = factory.revision, time.monotonic()
+        wait_for("five more polls", lambda: factory.revision >= revision + 5)
+        print(f"{len(factory.cleared())} cleared, {(time.monotonic() - started) / 5:.2f} s a poll")
+
+        for machine in plant["machines"]:
+            factory.command(machine["name"])
+        wait_for("nobody is cleared", lambda: factory.cleared() == [])
+
+
+first_port = int(os.environ["PORT"])
+a_fan_fails_and_the_keeper_is_stopped(first_port)
+a_large_plant_runs_while_nobody_reads_the_output(first_port + 1)
