@@ -47,6 +47,21 @@ pub spec fn has_air(plant: Plant, reading: Reading, next: Lineup, machine: Int) 
     }
 }
 
+// Whatever the flows add up to, nobody has air behind a closed gate, or with no fan at speed.
+pub proof fn air_takes_a_gate_and_a_fan(
+  plant: Plant,
+  reading: Reading,
+  next: Lineup,
+  machine: Size,
+) {
+  require reading.fits(plant), next.fits(plant), machine < plant.machines.size
+  require has_air(plant, reading, next, machine)
+  claim reading.gates[plant.machines[machine].gate].position is :on
+  claim any fan in 0..plant.fans.size { reading.fans[fan].position is :on and next.fans[fan] }
+
+  prove most_demand(plant, reading, next) > 0
+}
+
 // ## The code
 
 pub fn can_fans_keep_up(plant: Plant, reading: Reading, next: Lineup) -> Bool {

@@ -13,6 +13,9 @@ import ./controller { Controller }
 import ./displays { Latest, Posted }
 import ./plant { Plant }
 
+// The plant is only ever sent Orders, which the orders module has proved safe.
+claim never uses network except [Controller.read, Controller.send]
+
 // Keeps enough air moving through a factory's dust extraction ducts.
 data Options {
   plant: cli.File,          // the ducts, machines, gates and fans, in JSON
