@@ -14,3 +14,18 @@
 5. A cleared machine never loses its air because another one starts or stops.
 6. A stuck gate or a failed fan causes a new plan, and supervisors see who must wait, and why.
 7. If the keeper dies or is cut off, no machine stays cleared.
+
+## Other rules that a user would notice
+- An idle machine's gate may be opened as an extra gate. Only ducts that carry dust have to meet their minimums.
+- For a slow duct, the keeper takes a gate that's stuck open, then the smallest gate that's enough, and failing that the largest. It undoes up to 256 choices to fit within the fans' capacity, so in a large plant a machine may wait though some combination would have fitted.
+- It runs the fewest fans that will do, and chooses them by size in the same way. Another may run for a few seconds to carry a changeover.
+- From rest, all the gates open before a fan starts. While air is in use, an added fan starts first, against the gates that are already open.
+- If a failed fan leaves too little air for the open gates, every clearance is withdrawn until the new plan is in place.
+- A machine that was switched on has its ducts cleared, even if it was never cleared to run. Clearing keeps the machine's place in the queue, and starts over if the air fails.
+- A gate or fan that leaves its position by itself has failed at once. It's marked on the board until it's seen to do what it failed to do.
+- A machine whose gate is stuck open can still run, and a fan that won't stop can still be used.
+- Failed fans are restarted without warning when they're retried, so lock one out before working on it.
+- Nothing is saved. At the start, and after more than 3 s without a reading, the keeper clears the ducts of every machine whose gate isn't closed. A restart forgets the queue, the faults, and any clearing that was still waiting behind a closed gate.
+- Clearances last 5 s from the reading that they're based on. A second keeper stands by until the first one's orders have expired, so a restart can take that long.
+- If the controller reports a name that isn't in the plant file, or leaves one out, the keeper sends no orders, and the board says why.
+- The board's file is rewritten at least every 5 s. If its time is much older, the keeper has died or can't save it.
