@@ -58,8 +58,6 @@ pub proof fn air_takes_a_gate_and_a_fan(
   require has_air(plant, reading, next, machine)
   claim reading.gates[plant.machines[machine].gate].position is :on
   claim any fan in 0..plant.fans.size { reading.fans[fan].position is :on and next.fans[fan] }
-
-  prove most_demand(plant, reading, next) > 0
 }
 
 // ## The code

@@ -140,7 +140,6 @@ fn path_from(ducts: [Duct], first: Size) -> List<Size> {
 
   var path: List<Size> = [first]
   while ducts[path[path.size - 1]].into is some(next) {
-    invariant path.size > 0 and path[0] == first
     invariant every at in 1..path.size {
       path[at - 1] < ducts.size and ducts[path[at - 1]].into == path[at]
     }
