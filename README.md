@@ -59,7 +59,7 @@ For any plant, reading and plan, these hold of the orders that the keeper works 
 - No gate is told to close until all the plan's gates are open.
 - A machine is cleared exactly when it's switched on, its gate is open, the fans at speed can supply every gate that may be open, and every duct from it to the fans meets its minimum. Those flows are worked out from the plant file, and not measured.
 
-A stopped machine's clearing isn't counted as done until it has had air at every reading for its whole clearing time.
+The clearing timer only runs out after the whole clearing time, and starts over if it's told that the machine ran or its air failed. That it's told so at each reading is only tested.
 
 ## What's only tested
 - The plans: that they choose the right extra gates and fans, keep air on a machine while it runs and while its ducts are cleared, and leave nobody waiting needlessly. Random days in small random plants are run against a model factory that checks the rules as it goes.
