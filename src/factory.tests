@@ -1,7 +1,6 @@
 // A model of the factory floor, with gates and fans that take time to move and that can break. It
 // checks the rules at every order and every tick, and calls none of the keeper's code to do so.
-import ./helpers { is_path_swept }
-import ./plant { Plant }
+import ./blueprint { Blueprint }
 import ./readings { Device, Lineup, Reading }
 
 pub const tick = 500ms
@@ -29,14 +28,19 @@ pub data Station {
   is_promised_air: Bool = false,
 }
 
-pub data Factory { plant: Plant, stations: List<Station>, gates: List<Part>, fans: List<Part> }
+pub data Factory {
+  blueprint: Blueprint,
+  stations: List<Station>,
+  gates: List<Part>,
+  fans: List<Part>,
+}
 
-pub fn Factory.new(plant: Plant) -> Factory {
+pub fn Factory.new(blueprint: Blueprint) -> Factory {
   Factory {
-    plant,
-    stations: List.filled(plant.machines.size, Station {}),
-    gates: List.filled_by(plant.gates.size, at => Part { travel: 2 + at % 3 }),
-    fans: List.filled_by(plant.fans.size, at => Part { travel: 4 + at }),
+    blueprint,
+    stations: List.filled(blueprint.machines().size, Station {}),
+    gates: List.filled_by(blueprint.gates.size, at => Part { travel: 2 + at % 3 }),
+    fans: List.filled_by(blueprint.fans.size, at => Part { travel: 4 + at }),
   }
 }
 
@@ -73,7 +77,7 @@ pub fn Factory.obey(edit self, lineup: Lineup, is_cleared: [Bool]) {
     if is_cleared[at] {
       expect @has_air(at)  // Rule 3.
       @stations[at].is_promised_air = true
-      @stations[at].dust = @plant.machines[at].clear_time
+      @stations[at].dust = @blueprint.clear_times[at]
     }
   }
 }
@@ -86,7 +90,7 @@ pub fn Factory.pass_a_tick(edit self) {
     edit station = @stations[at]
     if station.is_promised_air { expect has_air }  // Rules 4 and 5.
     if station.is_cleared and station.is_switched_on {
-      station.dust = @plant.machines[at].clear_time
+      station.dust = @blueprint.clear_times[at]
     } else if has_air {
       station.dust = max(station.dust - tick, 0s)
     }
@@ -104,28 +108,28 @@ fn Part.move(edit self) {
 fn Factory.has_air(self, machine: Size) -> Bool {
   var spare = 0
   for at, fan in @fans {
-    if fan.is_on() { spare += @plant.fans[at].capacity }
+    if fan.is_on() { spare += @blueprint.fans[at].capacity }
   }
 
   for at, gate in @gates {
-    if gate.progress > 0 { spare -= @plant.gates[at].flow }
+    if gate.progress > 0 { spare -= @blueprint.gates[at].flow }
   }
 
-  spare >= 0 and is_path_swept(@plant, @gates.map(gate => gate.is_on()), machine)
+  spare >= 0 and @blueprint.is_path_swept(@gates.map(gate => gate.is_on()), machine)
 }
 
 // Leaves just these machines switched on.
 pub fn Factory.switch_on(edit self, names: Str) {
-  for at, machine in @plant.machines {
+  for at, machine in @blueprint.machines() {
     @stations[at].is_switched_on = names.words().has(machine.name)
   }
 }
 
 pub fn Factory.set_health(edit self, name: Str, health: Health) {
-  edit part = if @plant.gates.find_where(gate => gate.name == name) is some(at) {
+  edit part = if @blueprint.gates.find_where(gate => gate.name == name) is some(at) {
     @gates[at]
   } else {
-    @fans[@plant.fans.find_where(fan => fan.name == name) else panic("there's no such part")]
+    @fans[@blueprint.fans.find_where(fan => fan.name == name) else panic("there's no such part")]
   }
 
   part.health = health
@@ -138,15 +142,15 @@ pub fn Factory.set_health(edit self, name: Str, health: Health) {
 // The gates and fans that aren't fully off, and then the machines that are cleared.
 pub fn Factory.summary(self) -> Text {
   var names = List<Text>()
-  for at, gate in @plant.gates {
+  for at, gate in @blueprint.gates {
     if @gates[at].progress > 0 { names.push(gate.name) }
   }
 
-  for at, fan in @plant.fans {
+  for at, fan in @blueprint.fans {
     if @fans[at].progress > 0 { names.push(fan.name) }
   }
 
-  for at, machine in @plant.machines {
+  for at, machine in @blueprint.machines() {
     if @stations[at].is_cleared { names.push("+{machine.name}") }
   }
 

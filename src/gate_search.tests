@@ -1,5 +1,7 @@
 import random
-import ./helpers { demo, is_path_swept, lineup, random_plant }
+import ./blueprint { Blueprint }
+import ./helpers { demo, lineup }
+import ./plant
 
 const saw = 0
 const sander = 1
@@ -38,9 +40,9 @@ test "the gates have to fit within the spare air" {
 test "in a small plant, a choice is found whenever there is one" (seed: u64) {
   var rng = random.new(seed)
   for _ in 0..20 {
-    plant = random_plant(edit rng)
+    drawn = Blueprint.small(edit rng)
     var offers = List<Offer>(), machines = List<Size>()
-    for _ in plant.gates {
+    for _ in drawn.gates {
       offers.push(if rng.below(3) > 0 { :available } else { Offer.all[rng.below(4)] })
     }
 
@@ -49,12 +51,12 @@ test "in a small plant, a choice is found whenever there is one" (seed: u64) {
     }
 
     spare = rng.below(25)
-    if choose(plant, machines, offers, spare) is some(gates) {
-      expect is_good(plant, machines, offers, spare, gates)
+    if choose(plant.parse(drawn.file()), machines, offers, spare) is some(gates) {
+      expect is_good(drawn, machines, offers, spare, gates)
     } else {
       for bits in 0..128 {
         expect not is_good(
-          plant,
+          drawn,
           machines,
           offers,
           spare,
@@ -65,12 +67,18 @@ test "in a small plant, a choice is found whenever there is one" (seed: u64) {
   }
 }
 
-fn is_good(plant: Plant, machines: [Size], offers: [Offer], spare: Int, is_open: [Bool]) -> Bool {
+fn is_good(
+  drawn: Blueprint,
+  machines: [Size],
+  offers: [Offer],
+  spare: Int,
+  is_open: [Bool],
+) -> Bool {
   var demand = 0
-  for at, gate in plant.gates {
+  for at, gate in drawn.gates {
     if is_open[at] and offers[at] is :unusable { return false }
     if is_open[at] and offers[at] is :available { demand += gate.flow }
   }
 
-  demand <= spare and machines.all(machine => is_path_swept(plant, is_open, machine))
+  demand <= spare and machines.all(machine => drawn.is_path_swept(is_open, machine))
 }

@@ -1,16 +1,26 @@
 import random
+import ./blueprint { Blueprint }
 import ./factory { Factory, Health, tick }
-import ./helpers { demo, is_path_swept, random_plant }
+import ./helpers { demo }
+import ./plant
 
 // A keeper that's wired straight to the model, which checks the rules as it runs.
-type Rig { floor: Factory, keeper: Keeper, now: MonotonicTime = MonotonicTime.distant_past() + 1h }
+type Rig {
+  floor: Factory,
+  plant: Plant,
+  keeper: Keeper,
+  now: MonotonicTime = MonotonicTime.distant_past() + 1h,
+}
 
-fn Rig.new(plant: Plant) -> Rig { Rig { floor: Factory(plant), keeper: Keeper(plant) } }
+fn Rig.new(blueprint: Blueprint) -> Rig {
+  parsed = plant.parse(blueprint.file())
+  Rig { floor: Factory(blueprint), plant: parsed, keeper: Keeper(parsed) }
+}
 
 fn Rig.run(edit self, time: Duration) -> Text {
   end = @now + time
   while @now < end {
-    (_, next) = @keeper.step(@floor.plant, @floor.reading(), @now)
+    (_, next) = @keeper.step(@plant, @floor.reading(), @now)
     @floor.obey(next.lineup, next.is_cleared)
     @floor.pass_a_tick()
     @now += tick
@@ -21,7 +31,7 @@ fn Rig.run(edit self, time: Duration) -> Text {
 
 // The demo, some time after these machines were switched on.
 fn running(machines: Str) -> Rig {
-  var rig = Rig(demo())
+  var rig = Rig(Blueprint.demo())
   rig.floor.switch_on(machines)
   _ = rig.run(10s)
   rig
@@ -55,7 +65,7 @@ test "when a fan fails, the machine that came last waits, and gets its turn late
 }
 
 test "a stuck extra gate is replaced, and used again once it's mended" {
-  var rig = Rig(demo())
+  var rig = Rig(Blueprint.demo())
   rig.floor.set_health("east-end", :jammed)
   rig.floor.switch_on("planer")
   expect rig.run(20s) == "planer main-end small +planer"
@@ -100,7 +110,7 @@ test "time without readings doesn't count as clearing" {
 // ## Random days in random plants
 
 fn Rig.live_through_events(edit self, edit rng: random.Rng, has_faults: Bool) {
-  parts = @floor.plant.gates.map(gate => gate.name) + @floor.plant.fans.map(fan => fan.name)
+  parts = @floor.blueprint.gates.map(gate => gate.name) + @floor.blueprint.fans.map(fan => fan.name)
   for _ in 0..30 {
     if has_faults and rng.below(3) == 0 {
       @floor.set_health(parts[rng.below(parts.size)], Health.all[rng.below(3)])
@@ -122,7 +132,7 @@ fn Rig.mend_everything(edit self) {
 fn has_room_for(floor: Factory, machine: Size) -> Bool {
   var capacity = 0
   for at, fan in floor.fans {
-    if fan.health is :sound { capacity += floor.plant.fans[at].capacity }
+    if fan.health is :sound { capacity += floor.blueprint.fans[at].capacity }
   }
 
   is_busy = floor.stations.any(station => station.is_promised_air)
@@ -132,17 +142,17 @@ fn has_room_for(floor: Factory, machine: Size) -> Bool {
     for at, gate in floor.gates {
       if is_open[at] and gate.health is not :sound { is_possible = false }
       is_held = is_busy or gate.health is not :sound
-      if is_open[at] or (is_held and gate.progress > 0) { demand += floor.plant.gates[at].flow }
+      if is_open[at] or (is_held and gate.progress > 0) { demand += floor.blueprint.gates[at].flow }
     }
 
     keeps_the_others = every other in 0..4 {
-      not floor.stations[other].is_cleared or is_path_swept(floor.plant, is_open, other)
+      not floor.stations[other].is_cleared or floor.blueprint.is_path_swept(is_open, other)
     }
 
     if is_possible
         and demand <= capacity
         and keeps_the_others
-        and is_path_swept(floor.plant, is_open, machine) {
+        and floor.blueprint.is_path_swept(is_open, machine) {
       return true
     }
   }
@@ -155,7 +165,7 @@ test "the rules hold all day, and once all is mended the plant settles and nobod
   has_faults: Bool,
 ) {
   var rng = random.new(seed)
-  var rig = Rig(random_plant(edit rng))
+  var rig = Rig(Blueprint.small(edit rng))
   rig.live_through_events(edit rng, has_faults)
   rig.mend_everything()
 
@@ -176,7 +186,7 @@ test "gates and fans that stay broken don't keep a machine from air that it coul
   seed: u64,
 ) {
   var rng = random.new(seed)
-  var rig = Rig(random_plant(edit rng))
+  var rig = Rig(Blueprint.small(edit rng))
   rig.live_through_events(edit rng, true)
   _ = rig.run(5m)
 

@@ -6,8 +6,9 @@ import server/scenarios {
   CommandResult, FakeResponse, HostProcess, PeerRequest, Peers, peer_address, read_file,
   run_command, set_peer, start_command, wait,
 }
+import ./blueprint { Blueprint }
 import ./factory { Factory, tick }
-import ./helpers { demo, demo_file, demo_with }
+import ./helpers { demo_file, demo_with }
 import ./readings { Device, Lineup }
 
 with scenarios
@@ -68,12 +69,15 @@ fn FakeController.catch_up(edit self, now: Moment) -> Int {
 }
 
 fn FakeController.state(self, clock_ms: Int) -> Text {
-  plant = @floor.plant
+  blueprint = @floor.blueprint
   reading = @floor.reading()
   var running = json.object(), gates = json.object(), fans = json.object()
-  for at, machine in plant.machines { running = running.put(machine.name, reading.is_running[at]) }
-  for at, gate in plant.gates { gates = gates.raw(gate.name, device_json(reading.gates[at])) }
-  for at, fan in plant.fans { fans = fans.raw(fan.name, device_json(reading.fans[at])) }
+  for at, machine in blueprint.machines() {
+    running = running.put(machine.name, reading.is_running[at])
+  }
+
+  for at, gate in blueprint.gates { gates = gates.raw(gate.name, device_json(reading.gates[at])) }
+  for at, fan in blueprint.fans { fans = fans.raw(fan.name, device_json(reading.fans[at])) }
   json.object()
     .put("revision", @revision)
     .put("clock_ms", clock_ms)
@@ -97,14 +101,14 @@ fn FakeController.accept(edit self, put: Put) {
   @keeper = put.keeper
   @expires_ms = put.expires_ms
   lineup = Lineup {
-    gates: @floor.plant.gates.map(gate => put.gates.has(gate.name)),
-    fans: @floor.plant.fans.map(fan => put.fans.has(fan.name)),
+    gates: @floor.blueprint.gates.map(gate => put.gates.has(gate.name)),
+    fans: @floor.blueprint.fans.map(fan => put.fans.has(fan.name)),
   }
 
-  @floor.obey(lineup, @floor.plant.machines.map(machine => put.cleared.has(machine.name)))
+  @floor.obey(lineup, @floor.blueprint.machines().map(machine => put.cleared.has(machine.name)))
 }
 
-with Peers = FakeController { floor: Factory(demo() catch _ { panic("the demo is valid") }) }
+with Peers = FakeController { floor: Factory(Blueprint.demo()) }
 
 // ## Running the keeper
 

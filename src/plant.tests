@@ -1,4 +1,30 @@
+import random
+import ./blueprint { Blueprint }
 import ./helpers { demo, demo_with }
+
+fn expect_as_drawn(plant: Plant, drawn: Blueprint) {
+  expect plant.ducts.map(duct => (duct.name, duct.into, Int(duct.min_flow)))
+    == drawn.ducts.map(duct => (duct.name, duct.into, duct.min_flow))
+  expect plant.gates.map(gate => (gate.name, gate.duct, Int(gate.flow)))
+    == drawn.gates.map(gate => (gate.name, gate.duct, gate.flow))
+  expect plant.fans.map(fan => ("{fan.name}", Int(fan.capacity)))
+    == drawn.fans.map(fan => (fan.name, fan.capacity))
+  expect plant.machines.map(machine => machine.clear_time) == drawn.clear_times
+  for at, machine in plant.machines {
+    expect machine.name == drawn.gates[at].name and machine.gate == at
+    expect plant.path_of(at) == drawn.path(at)
+  }
+}
+
+test "the demo's file is read as it was copied by hand" {
+  expect_as_drawn(demo(), Blueprint.demo())
+}
+
+test "a random plant's file is read as it was drawn" (seed: u64) {
+  var rng = random.new(seed)
+  drawn = Blueprint.small(edit rng)
+  expect_as_drawn(parse(drawn.file()), drawn)
+}
 
 test "a machine's path leads from its own duct to the fans" {
   plant = demo()

@@ -1,0 +1,114 @@
+// The tests' own description of a factory. The model takes its ducts and flows from here, while the
+// keeper only gets a plant file, so a slip in reading that file can't fool them both.
+import json
+import random
+
+pub data Duct { name: Text, into: Size?, min_flow: Int }
+pub data Gate { name: Text, duct: Size, flow: Int }
+pub data Fan { name: Text, capacity: Int }
+
+// There's a machine for each clearing time. The machines' gates come first, in the same order.
+pub data Blueprint {
+  ducts: List<Duct>,
+  gates: List<Gate>,
+  clear_times: List<Duration>,
+  fans: List<Fan>,
+}
+
+pub fn Blueprint.machines(self) -> [Gate] { @gates[..@clear_times.size] }
+
+// A copy of demo/plant.json, made by hand.
+pub fn Blueprint.demo() -> Blueprint {
+  (main, east, west, saw_drop) = (0, 1, 2, 3)
+  Blueprint {
+    ducts: [
+      Duct { name: "main", into: none, min_flow: 2500 },
+      Duct { name: "east", into: main, min_flow: 1400 },
+      Duct { name: "west", into: main, min_flow: 2000 },
+      Duct { name: "saw-drop", into: east, min_flow: 1000 },
+    ],
+    gates: [
+      Gate { name: "saw", duct: saw_drop, flow: 1200 },
+      Gate { name: "sander", duct: east, flow: 800 },
+      Gate { name: "planer", duct: west, flow: 2200 },
+      Gate { name: "east-end", duct: east, flow: 600 },
+      Gate { name: "main-end", duct: main, flow: 700 },
+    ],
+    clear_times: [10s, 20s, 10s],
+    fans: [Fan { name: "small", capacity: 3000 }, Fan { name: "large", capacity: 5000 }],
+  }
+}
+
+// A random plant with four ducts, four machines, three extra gates and three fans.
+pub fn Blueprint.small(edit rng: random.Rng) -> Blueprint {
+  var drawn = Blueprint { ducts: [], gates: [], clear_times: [], fans: [] }
+  for n in 0..4 {
+    into: Size? = if n == 0 { none } else { rng.below(n) }
+    drawn.ducts.push(Duct { name: "duct{n}", into, min_flow: 1 + rng.below(16 - 3 * n) })
+    drawn.gates.push(Gate { name: "machine{n}", duct: rng.below(4), flow: 1 + rng.below(9) })
+    drawn.clear_times.push(2s + 2s * n)
+  }
+
+  for n in 0..3 {
+    drawn.gates.push(Gate { name: "extra{n}", duct: rng.below(4), flow: 1 + rng.below(9) })
+    drawn.fans.push(Fan { name: "fan{n}", capacity: 3 + rng.below(10) })
+  }
+
+  drawn
+}
+
+// The plant file that describes it.
+pub fn Blueprint.file(self) -> Text {
+  var machines = List<Text>(), extra_gates = List<Text>()
+  for at, gate in @gates {
+    row = named(gate.name).put("duct", @ducts[gate.duct].name).put("flow", gate.flow)
+    match @clear_times.get(at) {
+      some(time) => machines.push(row.put("clear_seconds", time.seconds()).finish())
+      none => extra_gates.push(row.finish())
+    }
+  }
+
+  ducts = @ducts.map(duct => {
+    into = if duct.into is some(below) { @ducts[below].name } else { "fans" }
+    named(duct.name).put("into", into).put("min_flow", duct.min_flow).finish()
+  })
+
+  json.object()
+    .raw_list("ducts", ducts)
+    .raw_list("machines", machines)
+    .raw_list("extra_gates", extra_gates)
+    .raw_list("fans", @fans.map(fan => named(fan.name).put("capacity", fan.capacity).finish()))
+    .finish()
+}
+
+fn named(name: Str) -> json.Writer { json.object().put("name", name) }
+
+// ## A plain model of rule 3, which calls none of the keeper's code
+
+// The flow in each duct, with just these gates open.
+pub fn Blueprint.flows(self, is_open: [Bool]) -> List<Int> {
+  var flows = List.filled(@ducts.size, 0)
+  for at, gate in @gates {
+    if is_open[at] { flows[gate.duct] += gate.flow }
+  }
+
+  for at, duct in reverse @ducts {
+    if duct.into is some(below) { flows[below] += flows[at] }
+  }
+
+  flows
+}
+
+// The ducts from a machine to the fans.
+pub fn Blueprint.path(self, machine: Size) -> List<Size> {
+  var path: List<Size> = [@gates[machine].duct]
+  while @ducts[path[path.size - 1]].into is some(below) { path.push(below) }
+  path
+}
+
+// With just these gates open, does every duct from the machine to the fans meet its minimum?
+pub fn Blueprint.is_path_swept(self, is_open: [Bool], machine: Size) -> Bool {
+  if not is_open[machine] { return false }
+  flows = @flows(is_open)
+  @path(machine).all(duct => flows[duct] >= @ducts[duct].min_flow)
+}
