@@ -13,6 +13,8 @@ pub data Blueprint {
   gates: List<Gate>,
   clear_times: List<Duration>,
   fans: List<Fan>,
+  gate_time: Duration = 10s,
+  fan_time: Duration = 20s,
 }
 
 pub fn Blueprint.machines(self) -> [Gate] { @gates[..@clear_times.size] }
@@ -39,21 +41,51 @@ pub fn Blueprint.demo() -> Blueprint {
   }
 }
 
-// A random plant with four ducts, four machines, three extra gates and three fans.
+// A random plant of up to eight gates, which is few enough that the keeper's search is complete.
 pub fn Blueprint.small(edit rng: random.Rng) -> Blueprint {
+  gate_count = 1 + max(rng.below(8), rng.below(8))
+  Blueprint.random(edit rng, gate_count, max_flow: 9)
+}
+
+// Any number of the ducts may lead straight to the fans. A few have no gates, or a minimum that
+// can't be met, and the fans can often supply only some of the gates.
+fn Blueprint.random(edit rng: random.Rng, gate_count: Int, max_flow: Int) -> Blueprint {
   var drawn = Blueprint { ducts: [], gates: [], clear_times: [], fans: [] }
-  for n in 0..4 {
-    into: Size? = if n == 0 { none } else { rng.below(n) }
-    drawn.ducts.push(Duct { name: "duct{n}", into, min_flow: 1 + rng.below(16 - 3 * n) })
-    drawn.gates.push(Gate { name: "machine{n}", duct: rng.below(4), flow: 1 + rng.below(9) })
-    drawn.clear_times.push(2s + 2s * n)
+  for n in 0..1 + rng.below(6) {
+    into: Size? = match if n == 0 { 0 } else { rng.below(4) } {
+      0 => none
+      1 => rng.below(n)
+      else => n - 1
+    }
+
+    drawn.ducts.push(Duct { name: "duct{n}", into, min_flow: 1 })
   }
 
-  for n in 0..3 {
-    drawn.gates.push(Gate { name: "extra{n}", duct: rng.below(4), flow: 1 + rng.below(9) })
-    drawn.fans.push(Fan { name: "fan{n}", capacity: 3 + rng.below(10) })
+  machine_count = 1 + rng.below(gate_count)
+  for n in 0..gate_count {
+    name = if n < machine_count { "machine{n}" } else { "extra{n}" }
+    drawn.gates.push(Gate {
+      name,
+      duct: rng.below(drawn.ducts.size),
+      flow: 1 + rng.below(max_flow),
+    })
+
+    if n < machine_count { drawn.clear_times.push(1s + 1s * rng.below(12)) }
   }
 
+  most = drawn.flows(List.filled(gate_count, true))
+  for at, edit duct in drawn.ducts {
+    duct.min_flow = 1 + min(rng.below(most[at] + 2), rng.below(most[at] + 2))
+  }
+
+  fan_count = 1 + rng.below(4)
+  share = drawn.gates.sum(gate => gate.flow).ceil_div(fan_count)
+  for n in 0..fan_count {
+    drawn.fans.push(Fan { name: "fan{n}", capacity: 1 + share / 3 + rng.below(share + 1) })
+  }
+
+  drawn.gate_time = 3s + 1s * rng.below(8)
+  drawn.fan_time = 5s + 1s * rng.below(16)
   drawn
 }
 
@@ -78,6 +110,8 @@ pub fn Blueprint.file(self) -> Text {
     .raw_list("machines", machines)
     .raw_list("extra_gates", extra_gates)
     .raw_list("fans", @fans.map(fan => named(fan.name).put("capacity", fan.capacity).finish()))
+    .put("gate_seconds", @gate_time.seconds())
+    .put("fan_seconds", @fan_time.seconds())
     .finish()
 }
 
@@ -111,4 +145,23 @@ pub fn Blueprint.is_path_swept(self, is_open: [Bool], machine: Size) -> Bool {
   if not is_open[machine] { return false }
   flows = @flows(is_open)
   @path(machine).all(duct => flows[duct] >= @ducts[duct].min_flow)
+}
+
+// Is there any choice of open gates that passes this test?
+pub fn Blueprint.has_choice(self, is_good: fn([Bool]) -> Bool) -> Bool {
+  for bits in 0..1 << @gates.size {
+    if is_good(List.filled_by(@gates.size, at => (bits >> at) % 2 == 1)) { return true }
+  }
+
+  false
+}
+
+test "the small plants come in every shape" {
+  var rng = random.new(1), plants = List<Blueprint>()
+  for _ in 0..100 { plants.push(Blueprint.small(edit rng)) }
+  expect plants.count(drawn => drawn.ducts.count(duct => duct.into is none) > 1) >= 20
+  expect plants.any(drawn => drawn.path(0).size >= 4)
+  expect plants.any(drawn => drawn.gates.size == drawn.machines().size)
+  expect Set.of(plants.map(drawn => drawn.gates.size)).size == 8
+  expect Set.of(plants.map(drawn => drawn.fans.size)).size == 4
 }

@@ -46,7 +46,7 @@ test "in a small plant, a choice is found whenever there is one" (seed: u64) {
       offers.push(if rng.below(3) > 0 { :available } else { Offer.all[rng.below(4)] })
     }
 
-    for machine in 0..4 {
+    for machine in 0..drawn.machines().size {
       if rng.below(3) == 0 { machines.push(machine) }
     }
 
@@ -54,15 +54,7 @@ test "in a small plant, a choice is found whenever there is one" (seed: u64) {
     if choose(plant.parse(drawn.file()), machines, offers, spare) is some(gates) {
       expect is_good(drawn, machines, offers, spare, gates)
     } else {
-      for bits in 0..128 {
-        expect not is_good(
-          drawn,
-          machines,
-          offers,
-          spare,
-          List.filled_by(7, at => (bits >> at) % 2 == 1),
-        )
-      }
+      expect not drawn.has_choice(is_open => is_good(drawn, machines, offers, spare, is_open))
     }
   }
 }

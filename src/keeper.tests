@@ -115,7 +115,7 @@ fn Rig.live_through_events(edit self, edit rng: random.Rng, has_faults: Bool) {
     if has_faults and rng.below(3) == 0 {
       @floor.set_health(parts[rng.below(parts.size)], Health.all[rng.below(3)])
     } else {
-      edit station = @floor.stations[rng.below(4)]
+      edit station = @floor.stations[rng.below(@floor.stations.size)]
       station.is_switched_on = not station.is_switched_on
     }
 
@@ -136,28 +136,19 @@ fn has_room_for(floor: Factory, machine: Size) -> Bool {
   }
 
   is_busy = floor.stations.any(station => station.is_promised_air)
-  for bits in 0..128 {
-    is_open = List.filled_by(7, at => (bits >> at) % 2 == 1)
-    var demand = 0, is_possible = true
+  floor.blueprint.has_choice(is_open => {
+    var demand = 0
     for at, gate in floor.gates {
-      if is_open[at] and gate.health is not :sound { is_possible = false }
+      if is_open[at] and gate.health is not :sound { return false }
       is_held = is_busy or gate.health is not :sound
       if is_open[at] or (is_held and gate.progress > 0) { demand += floor.blueprint.gates[at].flow }
     }
 
-    keeps_the_others = every other in 0..4 {
-      not floor.stations[other].is_cleared or floor.blueprint.is_path_swept(is_open, other)
+    demand <= capacity and every other in 0..floor.stations.size {
+      needs_air = other == machine or floor.stations[other].is_cleared
+      not needs_air or floor.blueprint.is_path_swept(is_open, other)
     }
-
-    if is_possible
-        and demand <= capacity
-        and keeps_the_others
-        and floor.blueprint.is_path_swept(is_open, machine) {
-      return true
-    }
-  }
-
-  false
+  })
 }
 
 test "the rules hold all day, and once all is mended the plant settles and nobody waits needlessly" (

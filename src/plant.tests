@@ -10,6 +10,7 @@ fn expect_as_drawn(plant: Plant, drawn: Blueprint) {
   expect plant.fans.map(fan => ("{fan.name}", Int(fan.capacity)))
     == drawn.fans.map(fan => (fan.name, fan.capacity))
   expect plant.machines.map(machine => machine.clear_time) == drawn.clear_times
+  expect plant.timing.gate_travel == drawn.gate_time and plant.timing.fan_change == drawn.fan_time
   for at, machine in plant.machines {
     expect machine.name == drawn.gates[at].name and machine.gate == at
     expect plant.path_of(at) == drawn.path(at)
