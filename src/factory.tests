@@ -22,9 +22,9 @@ pub fn Part.is_on(self) -> Bool { @progress == @travel }
 pub data Station {
   is_switched_on: Bool = false,
   is_cleared: Bool = false,
-  // How much longer its ducts need air, to be rid of its dust.
+  // How much longer its ducts need air, without a break, to be rid of its dust.
   dust: Duration = 0s,
-  // It was cleared, and nothing has broken since, so it has to have air until its dust is gone.
+  // It was cleared, and no fault has taken its air since, so it's owed air until its dust is gone.
   is_promised_air: Bool = false,
 }
 
@@ -89,9 +89,10 @@ pub fn Factory.pass_a_tick(edit self) {
     has_air = @has_air(at)
     edit station = @stations[at]
     if station.is_promised_air { expect has_air }  // Rules 4 and 5.
-    if station.is_cleared and station.is_switched_on {
+    is_cutting = station.is_cleared and station.is_switched_on
+    if is_cutting or (station.dust > 0s and not has_air) {
       station.dust = @blueprint.clear_times[at]
-    } else if has_air {
+    } else {
       station.dust = max(station.dust - tick, 0s)
     }
 
@@ -133,10 +134,26 @@ pub fn Factory.set_health(edit self, name: Str, health: Health) {
   }
 
   part.health = health
-  if health is :dead {
-    part.progress = 0
-    for edit station in @stations { station.is_promised_air = false }
+  if health is not :dead or part.progress == 0 { return }
+  part.progress = 0
+  for at in 0..@stations.size {
+    if not @can_count_on_air(at) { @stations[at].is_promised_air = false }
   }
+}
+
+// Would the machine have air at the worst moment, as the gates and fans carry out their orders?
+fn Factory.can_count_on_air(self, machine: Size) -> Bool {
+  var worst = copy self
+  for edit gate in worst.gates {
+    is_unsettled = gate.progress != if gate.is_ordered_on { gate.travel } else { 0 }
+    if is_unsettled { gate.progress = 1 }  // It draws air, and isn't open.
+  }
+
+  for edit fan in worst.fans {
+    if not fan.is_ordered_on { fan.progress = 0 }
+  }
+
+  worst.has_air(machine)
 }
 
 // The gates and fans that aren't fully off, and then the machines that are cleared.
@@ -155,4 +172,41 @@ pub fn Factory.summary(self) -> Text {
   }
 
   names.join(" ")
+}
+
+// ## Tests of the model itself
+
+// The demo, with the saw and the planer cleared, and a fan to spare.
+fn busy_floor() -> Factory {
+  var floor = Factory(Blueprint.demo())
+  floor.switch_on("saw planer")
+  for edit gate in floor.gates { gate.is_ordered_on = true }
+  for edit fan in floor.fans { fan.is_ordered_on = true }
+  for at in [1, 4] { floor.gates[at].is_ordered_on = false }
+  for _ in 0..10 { floor.pass_a_tick() }
+  floor.obey(floor.reading().lineup(), [true, false, true])
+  floor
+}
+
+test "a part that dies only ends the promises that relied on it" {
+  (part, promised) = each(
+    ("main-end", [true, false, true]),
+    ("small", [true, false, true]),
+    ("east-end", [false, false, true]),
+    ("large", [false, false, false]),
+  )
+
+  var floor = busy_floor()
+  floor.set_health(part, :dead)
+  expect floor.stations.map(station => station.is_promised_air) == promised
+}
+
+test "broken spells of clearing don't add up" {
+  var floor = busy_floor()
+  floor.switch_on("")
+  for _ in 0..19 { floor.pass_a_tick() }
+  expect floor.stations[0].dust == tick
+  floor.set_health("large", :dead)
+  floor.pass_a_tick()
+  expect floor.stations[0].dust == 10s
 }

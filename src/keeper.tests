@@ -22,6 +22,10 @@ fn Rig.run(edit self, time: Duration) -> Text {
   while @now < end {
     (_, next) = @keeper.step(@plant, @floor.reading(), @now)
     @floor.obey(next.lineup, next.is_cleared)
+    for at, station in @floor.stations {
+      if @keeper.needs[at] is :idle { expect station.dust == 0s }  // Rule 4.
+    }
+
     @floor.pass_a_tick()
     @now += tick
   }
