@@ -15,9 +15,14 @@ pub data Part {
   progress: Int = 0,
   is_ordered_on: Bool = false,
   health: Health = :sound,
+  has_been_broken: Bool = false,
 }
 
 pub fn Part.is_on(self) -> Bool { @progress == @travel }
+
+pub fn Part.is_in_place(self) -> Bool {
+  @progress == if @is_ordered_on { @travel } else { 0 }
+}
 
 pub data Station {
   is_switched_on: Bool = false,
@@ -52,7 +57,7 @@ pub fn Factory.reading(self) -> Reading {
   }
 }
 
-fn Part.sense(self) -> Device {
+pub fn Part.sense(self) -> Device {
   Device {
     is_ordered_on: @is_ordered_on,
     position: if @is_on() { :on } else if @progress == 0 { :off } else { :moving },
@@ -106,7 +111,7 @@ fn Part.move(edit self) {
   }
 }
 
-fn Factory.has_air(self, machine: Size) -> Bool {
+pub fn Factory.has_air(self, machine: Size) -> Bool {
   var spare = 0
   for at, fan in @fans {
     if fan.is_on() { spare += @blueprint.fans[at].capacity }
@@ -117,6 +122,34 @@ fn Factory.has_air(self, machine: Size) -> Bool {
   }
 
   spare >= 0 and @blueprint.is_path_swept(@gates.map(gate => gate.is_on()), machine)
+}
+
+// Could the machine have air as well as those that are `served`, by opening more of the good gates
+// and running all the good fans?
+pub fn Factory.has_room_for(
+  self,
+  machine: Size,
+  served: [Size],
+  is_good_gate: [Bool],
+  is_good_fan: [Bool],
+) -> Bool {
+  var capacity = 0
+  for at, fan in @blueprint.fans {
+    if is_good_fan[at] { capacity += fan.capacity }
+  }
+
+  @blueprint.has_choice(is_open => {
+    var demand = 0
+    for at, gate in @blueprint.gates {
+      if is_open[at] and not is_good_gate[at] { return false }
+      is_held = not served.is_empty() or not is_good_gate[at]
+      if is_open[at] or (is_held and @gates[at].progress > 0) { demand += gate.flow }
+    }
+
+    demand <= capacity
+      and @blueprint.is_path_swept(is_open, machine)
+      and served.all(other => @blueprint.is_path_swept(is_open, other))
+  })
 }
 
 // Leaves just these machines switched on.
@@ -134,6 +167,7 @@ pub fn Factory.set_health(edit self, name: Str, health: Health) {
   }
 
   part.health = health
+  if health is not :sound { part.has_been_broken = true }
   if health is not :dead or part.progress == 0 { return }
   part.progress = 0
   for at in 0..@stations.size {
@@ -145,8 +179,7 @@ pub fn Factory.set_health(edit self, name: Str, health: Health) {
 fn Factory.can_count_on_air(self, machine: Size) -> Bool {
   var worst = copy self
   for edit gate in worst.gates {
-    is_unsettled = gate.progress != if gate.is_ordered_on { gate.travel } else { 0 }
-    if is_unsettled { gate.progress = 1 }  // It draws air, and isn't open.
+    if not gate.is_in_place() { gate.progress = 1 }  // It draws air, and isn't open.
   }
 
   for edit fan in worst.fans {

@@ -1,31 +1,35 @@
 import random
 import ./blueprint { Blueprint }
+import ./board { Board }
 import ./factory { Factory, Health, tick }
 import ./helpers { demo }
 import ./plant
+import ./supervisor { Supervisor }
 
-// A keeper that's wired straight to the model, which checks the rules as it runs.
+// A keeper that's wired straight to the model. That checks the rules as it runs, and a supervisor
+// checks the board.
 type Rig {
   floor: Factory,
   plant: Plant,
   keeper: Keeper,
+  supervisor: Supervisor,
   now: MonotonicTime = MonotonicTime.distant_past() + 1h,
 }
 
 fn Rig.new(blueprint: Blueprint) -> Rig {
   parsed = plant.parse(blueprint.file())
-  Rig { floor: Factory(blueprint), plant: parsed, keeper: Keeper(parsed) }
+  floor = Factory(blueprint)
+  Rig { floor, plant: parsed, keeper: Keeper(parsed), supervisor: Supervisor(floor) }
 }
 
 fn Rig.run(edit self, time: Duration) -> Text {
   end = @now + time
   while @now < end {
-    (_, next) = @keeper.step(@plant, @floor.reading(), @now)
+    reading = @floor.reading()
+    (plan, next) = @keeper.step(@plant, reading, @now)
+    @supervisor.check_parts(Board.of_step(@plant, reading, @keeper, plan, next), @floor)
     @floor.obey(next.lineup, next.is_cleared)
-    for at, station in @floor.stations {
-      if @keeper.needs[at] is :idle { expect station.dust == 0s }  // Rule 4.
-    }
-
+    @supervisor.check_machines(@floor)
     @floor.pass_a_tick()
     @now += tick
   }
@@ -123,6 +127,7 @@ fn Rig.live_through_events(edit self, edit rng: random.Rng, has_faults: Bool) {
       station.is_switched_on = not station.is_switched_on
     }
 
+    @supervisor.note_an_event()
     _ = @run(tick * if rng.below(4) == 0 { rng.below(60) } else { rng.below(6) })
   }
 }
@@ -134,25 +139,17 @@ fn Rig.mend_everything(edit self) {
 
 // Could the machine have air, by opening more of the sound gates and running all the sound fans?
 fn has_room_for(floor: Factory, machine: Size) -> Bool {
-  var capacity = 0
-  for at, fan in floor.fans {
-    if fan.health is :sound { capacity += floor.blueprint.fans[at].capacity }
+  var served = List<Size>()
+  for at, station in floor.stations {
+    if station.is_cleared { served.push(at) }
   }
 
-  is_busy = floor.stations.any(station => station.is_promised_air)
-  floor.blueprint.has_choice(is_open => {
-    var demand = 0
-    for at, gate in floor.gates {
-      if is_open[at] and gate.health is not :sound { return false }
-      is_held = is_busy or gate.health is not :sound
-      if is_open[at] or (is_held and gate.progress > 0) { demand += floor.blueprint.gates[at].flow }
-    }
-
-    demand <= capacity and every other in 0..floor.stations.size {
-      needs_air = other == machine or floor.stations[other].is_cleared
-      not needs_air or floor.blueprint.is_path_swept(is_open, other)
-    }
-  })
+  floor.has_room_for(
+    machine,
+    served,
+    floor.gates.map(gate => gate.health is :sound),
+    floor.fans.map(fan => fan.health is :sound),
+  )
 }
 
 test "the rules hold all day, and once all is mended the plant settles and nobody waits needlessly" (

@@ -1,0 +1,207 @@
+// A supervisor who reads the board's news at every poll, and walks the floor to check it (rule 6).
+import ./board { Board }
+import ./factory { Factory, Part, tick }
+import ./readings { Device }
+
+// No blueprint changes how long faulty parts are left alone.
+const retry_time = 1m
+
+pub type Supervisor {
+  shown: Board = Board.empty(),
+  statuses: Map<Text, Text> = Map(),
+  gates: List<Notes>,
+  fans: List<Notes>,
+  // How long each machine has been told that things are getting ready, with nothing new happening.
+  kept_waiting: List<Duration>,
+  has_checked_room: Bool = false,
+}
+
+// What the supervisor has seen of one gate or fan.
+type Notes {
+  last: Device? = none,
+  late_for: Duration = 0s,
+  mark: Text = "",
+  marked_for: Duration = 0s,
+}
+
+// The board's words for a gate or a fan.
+data Words { on: Str, to_on: Str, off: Str, to_off: Str, never_on: Str, never_off: Str }
+
+const gate_words = Words {
+  on: "open",
+  to_on: "opening",
+  off: "closed",
+  to_off: "closing",
+  never_on: "(STUCK: won't open)",
+  never_off: "(STUCK: won't close)",
+}
+
+const fan_words = Words {
+  on: "running",
+  to_on: "starting",
+  off: "stopped",
+  to_off: "stopping",
+  never_on: "(FAILED: won't run)",
+  never_off: "(FAILED: won't stop)",
+}
+
+pub fn Supervisor.new(floor: Factory) -> Supervisor {
+  Supervisor {
+    gates: List.filled(floor.gates.size, Notes {}),
+    fans: List.filled(floor.fans.size, Notes {}),
+    kept_waiting: List.filled(floor.stations.size, 0s),
+  }
+}
+
+pub fn Supervisor.status_of(self, subject: Str) -> Text {
+  @statuses.get(subject) else panic("the board has a row for everything")
+}
+
+// Something has been switched, broken or mended, so the keeper may have to start again.
+pub fn Supervisor.note_an_event(edit self) {
+  for edit time in @kept_waiting { time = 0s }
+}
+
+// Call this with the floor as the keeper read it.
+pub fn Supervisor.check_parts(edit self, board: Board, floor: Factory) {
+  if board != @shown {
+    for line in board.news_since(@shown, Moment.epoch()).lines() {
+      (subject, status) = line.trim_prefix("{Moment.epoch()} ").cut_text(": ")
+      @statuses[subject] = status else ""
+    }
+
+    @shown = board
+    @has_checked_room = false
+  }
+
+  for at, gate in floor.blueprint.gates {
+    status = @status_of("gate {gate.name}")
+    @gates[at].check(floor.gates[at], status, gate_words, floor.blueprint.gate_time)
+  }
+
+  for at, fan in floor.blueprint.fans {
+    status = @status_of("fan {fan.name}")
+    @fans[at].check(floor.fans[at], status, fan_words, floor.blueprint.fan_time)
+  }
+}
+
+fn Notes.check(edit self, part: Part, status: Str, words: Words, time_allowed: Duration) {
+  (motion, rest) = status.cut(' ')
+  expect motion == match (part.is_ordered_on, part.is_in_place()) {
+    (true, true) => words.on
+    (true, false) => words.to_on
+    (false, true) => words.off
+    (false, false) => words.to_off
+  }
+
+  // Only a part that has been broken is marked, and just until it does what it failed to do.
+  mark = rest else ""
+  if mark != @mark and mark != "" {
+    expect part.has_been_broken and not part.is_in_place()
+    expect mark == if part.is_ordered_on { words.never_on } else { words.never_off }
+  }
+
+  is_disproved = if @mark == words.never_on { part.is_on() } else { part.progress == 0 }
+  if @mark != "" {
+    expect if is_disproved { mark != @mark } else { mark != "" }
+  }
+
+  // A part is marked once its time is up, or at once if it moves by itself.
+  has_same_order = @last?.is_ordered_on == part.is_ordered_on
+  if part.is_in_place() {
+    @late_for = time_allowed
+  } else {
+    @late_for = if has_same_order { @late_for + tick } else { 0s }
+    if @late_for >= time_allowed { expect mark != "" }
+  }
+
+  @marked_for = if mark == @mark { @marked_for + tick } else { 0s }
+  @mark = mark
+  @last = part.sense()
+}
+
+// It isn't on, and it failed so lately that it can't be having another try.
+fn Notes.is_out_of_use(self, part: Part) -> Bool {
+  @mark != "" and @marked_for < retry_time and not part.is_on()
+}
+
+// Call this once the floor has had the orders.
+pub fn Supervisor.check_machines(edit self, floor: Factory) {
+  for at, machine in floor.blueprint.machines() {
+    station = floor.stations[at]
+    (state, reason) = @status_of("machine {machine.name}").cut_text(": ")
+    if station.is_switched_on {
+      expect state == if station.is_cleared { "cleared to run" } else { "must wait" }
+    } else if state == "idle" {
+      expect station.dust == 0s  // Rule 4.
+    } else if state == "stopped, and its ducts are being cleared" {
+      expect floor.has_air(at)
+    } else {
+      expect state == "stopped, and its ducts are waiting to be cleared"
+    }
+
+    expect (reason is not none) == state.contains("wait")
+    if reason is some(why) { @check_reason(floor, at, why) }
+
+    is_getting_ready = reason == "the gates and fans are getting ready"
+    @kept_waiting[at] = if is_getting_ready { @kept_waiting[at] + tick } else { 0s }
+    expect @kept_waiting[at] <= time_to_get_ready(floor)
+  }
+
+  @has_checked_room = true
+}
+
+// Time for a few changeovers, and for each broken part to be tried before and after a retry.
+fn time_to_get_ready(floor: Factory) -> Duration {
+  gates = floor.gates.count(gate => gate.has_been_broken)
+  fans = floor.fans.count(fan => fan.has_been_broken)
+  20s + ((floor.blueprint.gate_time + 5s) * gates + (floor.blueprint.fan_time + 5s) * fans) * 2
+}
+
+fn Supervisor.check_reason(self, floor: Factory, machine: Size, reason: Str) {
+  blueprint = floor.blueprint
+  if reason == "its gate is stuck" {
+    expect @gates[machine].mark != "" and not floor.gates[machine].is_on()
+  } else if reason.starts_with("duct ") {
+    flows = blueprint.flows(
+      List.filled_by(@gates.size, at => @gates[at].mark == "" or floor.gates[at].is_on())
+    )
+
+    expect blueprint.path(machine).any(duct => {
+      reason == "duct {blueprint.ducts[duct].name} can't reach its minimum flow"
+        and flows[duct] < blueprint.ducts[duct].min_flow
+    })
+  } else {
+    // No gate or duct is known to be in the way.
+    may_open = List.filled_by(@gates.size, at => not @gates[at].is_out_of_use(floor.gates[at]))
+    expect blueprint.is_path_swept(may_open, machine)
+    if reason != "the gates and fans are getting ready" {
+      expect reason == "the fans have too little air to spare"
+      if not @has_checked_room and @is_at_rest(floor) { expect not @sees_room_for(floor, machine) }
+    }
+  }
+}
+
+// Nothing was on its way at the reading, and the orders have started nothing.
+fn Supervisor.is_at_rest(self, floor: Factory) -> Bool {
+  (floor.gates + floor.fans).all(part => part.is_in_place())
+    and (@gates + @fans).map(notes => notes.last)
+      == (floor.gates + floor.fans).map(part => some(part.sense()))
+    and not @statuses.any((_, status) => status.ends_with("getting ready"))
+}
+
+// Could the unmarked gates and fans give the machine air, as well as the machines that have it?
+fn Supervisor.sees_room_for(self, floor: Factory, machine: Size) -> Bool {
+  var served = List<Size>()
+  for at, other in floor.blueprint.machines() {
+    status = @status_of("machine {other.name}")
+    if status == "cleared to run" or status.ends_with("are being cleared") { served.push(at) }
+  }
+
+  floor.has_room_for(
+    machine,
+    served,
+    @gates.map(gate => gate.mark == ""),
+    @fans.map(fan => fan.mark == ""),
+  )
+}
