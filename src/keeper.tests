@@ -1,5 +1,5 @@
 import random
-import ./blueprint { Blueprint }
+import ./blueprint { Blueprint, Duct, Fan, Gate }
 import ./board { Board }
 import ./factory { Factory, Health, tick }
 import ./helpers { demo }
@@ -79,6 +79,29 @@ test "a stuck extra gate is replaced, and used again once it's mended" {
   expect rig.run(20s) == "planer main-end small +planer"
   rig.floor.set_health("east-end", :sound)
   expect rig.run(1m) == "planer east-end small +planer"
+}
+
+test "a stuck gate is replaced even if the running fan can't supply both it and its stand-in" {
+  var rig = Rig(Blueprint {
+    ducts: [
+      Duct { name: "east", into: none, min_flow: 10 },
+      Duct { name: "west", into: none, min_flow: 8 },
+    ],
+    gates: [
+      Gate { name: "saw", duct: 0, flow: 10 },
+      Gate { name: "drill", duct: 1, flow: 5 },
+      Gate { name: "stuck", duct: 1, flow: 3 },
+      Gate { name: "stand-in", duct: 1, flow: 4 },
+    ],
+    clear_times: [10s, 10s],
+    fans: [Fan { name: "small", capacity: 20 }, Fan { name: "large", capacity: 30 }],
+  })
+
+  rig.floor.set_health("stuck", :jammed)
+  rig.floor.switch_on("saw")
+  expect rig.run(10s) == "saw small +saw"
+  rig.floor.switch_on("saw drill")
+  expect rig.run(25s) == "saw drill stand-in small +saw +drill"
 }
 
 test "a machine whose gate is stuck open can still run" {
@@ -194,4 +217,23 @@ test "gates and fans that stay broken don't keep a machine from air that it coul
   }
 
   expect not is_left_out.has(true)
+}
+
+// Busy days seldom leave the keeper alone with one fault, just as it's changing over.
+test "whichever gate or fan is jammed, machines that start in turn get air or a reason" (
+  seed: u64,
+) {
+  var rng = random.new(seed)
+  blueprint = Blueprint.small(edit rng)
+  for part in blueprint.gates.map(gate => gate.name) + blueprint.fans.map(fan => fan.name) {
+    var rig = Rig(blueprint)
+    rig.floor.set_health(part, :jammed)
+    for machine in 0..rig.floor.stations.size {
+      rig.floor.stations[machine].is_switched_on = true
+      rig.supervisor.note_an_event()
+      _ = rig.run(8s)
+    }
+
+    _ = rig.run(80s)
+  }
 }

@@ -62,6 +62,9 @@ type Budget {
   usable_fans: List<Size>,
   // The gates that draw air, or may, whatever the plan says.
   is_leaking: List<Bool>,
+  // The other gates that count against the fans until they're closed. Even one that's stuck shut
+  // does, while it's still ordered open.
+  is_held: List<Bool>,
   // What the usable fans can supply besides.
   spare: Int,
 }
@@ -69,13 +72,15 @@ type Budget {
 // New gates open before old ones close. So while the air is in use, the fans have to supply both,
 // and every gate that isn't closed yet counts against the budget.
 fn Budget.new(plant: Plant, reading: Reading, set_aside: SetAside, is_in_use: Bool) -> Budget {
-  var offers = List<Offer>(), is_leaking = List<Bool>(), usable_fans = List<Size>(), spare = 0
+  var offers = List<Offer>(), is_leaking = List<Bool>(), is_held = List<Bool>()
+  var usable_fans = List<Size>(), spare = 0
   for at, gate in reading.gates {
     is_stuck = set_aside.gates[at]
     is_drawing = is_in_use and not gate.is_steadily_off()
     offers.push(offer(is_stuck, gate.position is :on, is_drawing))
     is_leaking.push(is_stuck and gate.position is not :off)
-    if is_leaking[at] or is_drawing { spare -= plant.gates[at].flow }
+    is_held.push(is_drawing and not is_leaking[at])
+    if is_leaking[at] or is_held[at] { spare -= plant.gates[at].flow }
   }
 
   for at, fan in reading.fans {
@@ -85,7 +90,7 @@ fn Budget.new(plant: Plant, reading: Reading, set_aside: SetAside, is_in_use: Bo
     spare += plant.fans[at].capacity
   }
 
-  Budget { offers, usable_fans, is_leaking, spare }
+  Budget { offers, usable_fans, is_leaking, is_held, spare }
 }
 
 table offer(is_stuck: Bool, is_open: Bool, is_drawing: Bool) -> Offer {
@@ -100,7 +105,7 @@ fn Budget.gates_for(self, plant: Plant, machines: [Size]) -> List<Bool>? {
 }
 
 fn Budget.has_gate_to_close(self, gates: [Bool]) -> Bool {
-  any at in 0..gates.size { @offers[at] is :already_drawing and not gates[at] }
+  any at in 0..gates.size { @is_held[at] and not gates[at] }
 }
 
 fn Budget.refusal(self, plant: Plant, machine: Size) -> Refusal {
@@ -122,7 +127,7 @@ fn Budget.fans_for(self, plant: Plant, reading: Reading, gates: [Bool]) -> List<
   for at, gate in plant.gates {
     if gates[at] or @is_leaking[at] {
       lasting += gate.flow
-    } else if @offers[at] is :already_drawing {
+    } else if @is_held[at] {
       passing += gate.flow
     }
   }

@@ -59,6 +59,13 @@ test "nobody jumps the queue while an old gate is closing" {
     == [planer, saw]
 }
 
+test "nobody jumps the queue while a stuck gate's order is being withdrawn" {
+  layout = plant.parse(demo_with("5000", "4000").replace("1400", "600").replace("2500", "2000"))
+  var reading = steady("planer main-end large")
+  reading.gates[4].position = :off
+  expect plan(reading, [planer, saw, sander], "main-end small", layout).served == [planer]
+}
+
 test "a refusal names a stuck gate or a duct that can't be made fast enough" {
   expect plan(steady(""), [saw], faulty: "saw").refused[saw] == :gate_stuck
   expect plan(steady(""), [saw], faulty: "sander east-end").refused[saw] == :duct_too_slow(1)
