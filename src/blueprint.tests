@@ -47,6 +47,31 @@ pub fn Blueprint.small(edit rng: random.Rng) -> Blueprint {
   Blueprint.random(edit rng, gate_count, max_flow: 9)
 }
 
+// A random plant that's too large for the keeper to try every choice of gates.
+pub fn Blueprint.large(edit rng: random.Rng) -> Blueprint {
+  gate_count = 14 + rng.below(10)
+  Blueprint.random(edit rng, gate_count, max_flow: 10_000)
+}
+
+// A large plant in which the search often gives up. Its trunk needs exactly what the fans can
+// supply, and the gates with even numbers are one way to make that up.
+pub fn Blueprint.tight(edit rng: random.Rng) -> Blueprint {
+  var drawn = Blueprint.large(edit rng)
+  for edit duct in drawn.ducts[1..] { duct.into = duct.into else 0 }
+
+  flows = drawn.flows(drawn.even_gates())
+  for at, edit duct in drawn.ducts { duct.min_flow = 1 + rng.below(flows[at] / 2 + 1) }
+  drawn.ducts[0].min_flow = flows[0]
+  drawn.fans = [
+    Fan { name: "fan0", capacity: flows[0] / 3 },
+    Fan { name: "fan1", capacity: flows[0] - flows[0] / 3 },
+  ]
+
+  drawn
+}
+
+pub fn Blueprint.even_gates(self) -> List<Bool> { List.filled_by(@gates.size, at => at % 2 == 0) }
+
 // Any number of the ducts may lead straight to the fans. A few have no gates, or a minimum that
 // can't be met, and the fans can often supply only some of the gates.
 fn Blueprint.random(edit rng: random.Rng, gate_count: Int, max_flow: Int) -> Blueprint {
@@ -146,6 +171,8 @@ pub fn Blueprint.is_path_swept(self, is_open: [Bool], machine: Size) -> Bool {
   flows = @flows(is_open)
   @path(machine).all(duct => flows[duct] >= @ducts[duct].min_flow)
 }
+
+pub fn Blueprint.is_small(self) -> Bool { @gates.size <= 8 }
 
 // Is there any choice of open gates that passes this test?
 pub fn Blueprint.has_choice(self, is_good: fn([Bool]) -> Bool) -> Bool {

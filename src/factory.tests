@@ -152,6 +152,19 @@ pub fn Factory.has_room_for(
   })
 }
 
+// Puts these gates and all the fans on at once, as if by hand.
+pub fn Factory.start_up(edit self, is_open: [Bool]) {
+  for at, edit gate in @gates {
+    if is_open[at] {
+      gate = Part { ..gate, progress: gate.travel, is_ordered_on: true }
+    }
+  }
+
+  for edit fan in @fans {
+    fan = Part { ..fan, progress: fan.travel, is_ordered_on: true }
+  }
+}
+
 // Leaves just these machines switched on.
 pub fn Factory.switch_on(edit self, names: Str) {
   for at, machine in @blueprint.machines() {
@@ -213,10 +226,7 @@ pub fn Factory.summary(self) -> Text {
 fn busy_floor() -> Factory {
   var floor = Factory(Blueprint.demo())
   floor.switch_on("saw planer")
-  for edit gate in floor.gates { gate.is_ordered_on = true }
-  for edit fan in floor.fans { fan.is_ordered_on = true }
-  for at in [1, 4] { floor.gates[at].is_ordered_on = false }
-  for _ in 0..10 { floor.pass_a_tick() }
+  floor.start_up([true, false, true, true, false])
   floor.obey(floor.reading().lineup(), [true, false, true])
   floor
 }

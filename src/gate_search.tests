@@ -59,6 +59,24 @@ test "in a small plant, a choice is found whenever there is one" (seed: u64) {
   }
 }
 
+test "in a tight plant the search may give up, but what it does find is good" {
+  var rng = random.new(1), found = 0, missed = 0
+  for _ in 0..60 {
+    drawn = Blueprint.tight(edit rng)
+    offers = List.filled(drawn.gates.size, Offer.available)
+    spare = drawn.fans.sum(fan => fan.capacity)
+    expect is_good(drawn, [0], offers, spare, drawn.even_gates())
+    if choose(plant.parse(drawn.file()), [0], offers, spare) is some(gates) {
+      expect is_good(drawn, [0], offers, spare, gates)
+      found += 1
+    } else {
+      missed += 1
+    }
+  }
+
+  expect found >= 10 and missed >= 10
+}
+
 fn is_good(
   drawn: Blueprint,
   machines: [Size],

@@ -155,9 +155,23 @@ fn Rig.live_through_events(edit self, edit rng: random.Rng, has_faults: Bool) {
   }
 }
 
-fn Rig.mend_everything(edit self) {
+fn Rig.mend_and_settle(edit self) {
   for edit gate in @floor.gates { gate.health = :sound }
   for edit fan in @floor.fans { fan.health = :sound }
+  settled = @run(3m)
+  for _ in 0..20 { expect @run(tick) == settled }
+}
+
+// Returns the machines whose dust is left in the ducts.
+fn Rig.shut_down(edit self) -> List<Text> {
+  @floor.switch_on("")
+  expect @run(2m) == ""
+  var dusty = List<Text>()
+  for at, machine in @floor.blueprint.machines() {
+    if @floor.stations[at].dust > 0s { dusty.push(machine.name) }
+  }
+
+  dusty
 }
 
 // Could the machine have air, by opening more of the sound gates and running all the sound fans?
@@ -182,19 +196,50 @@ test "the rules hold all day, and once all is mended the plant settles and nobod
   var rng = random.new(seed)
   var rig = Rig(Blueprint.small(edit rng))
   rig.live_through_events(edit rng, has_faults)
-  rig.mend_everything()
-
-  settled = rig.run(3m)
-  for _ in 0..20 { expect rig.run(tick) == settled }
+  rig.mend_and_settle()
   for machine, station in rig.floor.stations {
     if station.is_switched_on and not station.is_cleared {
       expect not has_room_for(rig.floor, machine)
     }
   }
 
-  rig.floor.switch_on("")
-  expect rig.run(2m) == ""
-  expect rig.floor.stations.all(station => station.dust == 0s)
+  expect rig.shut_down() == []
+}
+
+// These days are slow, so there are only a few. To search further, make the seed a parameter.
+test "the rules hold all day in a large plant, even where the search gives up" {
+  set_time_limit(120s)
+  var rng = random.new(each(0..10))
+  has_faults = each(false, true)
+  is_tight = each(false, true)
+  var rig = Rig(if is_tight { Blueprint.tight(edit rng) } else { Blueprint.large(edit rng) })
+  rig.live_through_events(edit rng, has_faults)
+  rig.mend_and_settle()
+
+  // Once a fault has taken a machine's air, the search may not find it again. The board says so.
+  for name in rig.shut_down() {
+    expect has_faults
+      and rig.supervisor.status_of("machine {name}")
+        == "stopped, and its ducts are waiting to be cleared: the fans have too little air to spare"
+  }
+}
+
+test "machines keep their air even if the search can't find the gates that give it" {
+  var rng = random.new(1), kept_unfound = 0
+  for _ in 0..20 {
+    var rig = Rig(Blueprint.tight(edit rng))
+    rig.floor.stations[0].is_switched_on = true
+    is_found = rig.run(10s).contains("+machine0")
+
+    // A new keeper finds the plant already running.
+    rig = Rig(rig.floor.blueprint)
+    rig.floor.stations[0].is_switched_on = true
+    rig.floor.start_up(rig.floor.blueprint.even_gates())
+    expect rig.run(tick).contains("+machine0") and rig.run(30s).contains("+machine0")
+    if not is_found { kept_unfound += 1 }
+  }
+
+  expect kept_unfound >= 3
 }
 
 test "gates and fans that stay broken don't keep a machine from air that it could have" (

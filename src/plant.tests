@@ -21,9 +21,9 @@ test "the demo's file is read as it was copied by hand" {
   expect_as_drawn(demo(), Blueprint.demo())
 }
 
-test "a random plant's file is read as it was drawn" (seed: u64) {
+test "a random plant's file is read as it was drawn" (seed: u64, is_large: Bool) {
   var rng = random.new(seed)
-  drawn = Blueprint.small(edit rng)
+  drawn = if is_large { Blueprint.large(edit rng) } else { Blueprint.small(edit rng) }
   expect_as_drawn(parse(drawn.file()), drawn)
 }
 

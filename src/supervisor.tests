@@ -177,7 +177,9 @@ fn Supervisor.check_reason(self, floor: Factory, machine: Size, reason: Str) {
     expect blueprint.is_path_swept(may_open, machine)
     if reason != "the gates and fans are getting ready" {
       expect reason == "the fans have too little air to spare"
-      if not @has_checked_room and @is_at_rest(floor) { expect not @sees_room_for(floor, machine) }
+      if blueprint.is_small() and not @has_checked_room and @is_at_rest(floor) {
+        expect not @sees_room_for(floor, machine)
+      }
     }
   }
 }
