@@ -6,8 +6,8 @@ import ./readings { Device, Lineup, Reading }
 pub const tick = 500ms
 
 // A jammed part doesn't move. A dead one is off, like a fan that has tripped or a gate that has
-// fallen shut.
-pub type Health = sound | jammed | dead
+// fallen shut. A forced one is on, like a gate that someone has wedged open.
+pub type Health = sound | jammed | dead | forced
 
 // A gate or a fan, which is fully on once `progress` reaches `travel`.
 pub data Part {
@@ -181,8 +181,14 @@ pub fn Factory.set_health(edit self, name: Str, health: Health) {
 
   part.health = health
   if health is not :sound { part.has_been_broken = true }
-  if health is not :dead or part.progress == 0 { return }
-  part.progress = 0
+  progress = match health {
+    :sound | :jammed => part.progress
+    :dead => 0
+    :forced => part.travel
+  }
+
+  if progress == part.progress { return }
+  part.progress = progress
   for at in 0..@stations.size {
     if not @can_count_on_air(at) { @stations[at].is_promised_air = false }
   }

@@ -2,7 +2,6 @@ import random
 import ./blueprint { Blueprint, Duct, Fan, Gate }
 import ./board { Board }
 import ./factory { Factory, Health, tick }
-import ./helpers { demo }
 import ./plant
 import ./supervisor { Supervisor }
 
@@ -22,19 +21,33 @@ fn Rig.new(blueprint: Blueprint) -> Rig {
   Rig { floor, plant: parsed, keeper: Keeper(parsed), supervisor: Supervisor(floor) }
 }
 
-fn Rig.run(edit self, time: Duration) -> Text {
+fn Rig.run(edit self, time: Duration, are_orders_lost: Bool = false) -> Text {
   end = @now + time
   while @now < end {
     reading = @floor.reading()
     (plan, next) = @keeper.step(@plant, reading, @now)
     @supervisor.check_parts(Board.of_step(@plant, reading, @keeper, plan, next), @floor)
-    @floor.obey(next.lineup, next.is_cleared)
-    @supervisor.check_machines(@floor)
+    if not are_orders_lost {
+      @floor.obey(next.lineup, next.is_cleared)
+      @supervisor.check_machines(@floor)
+    }
+
     @floor.pass_a_tick()
     @now += tick
   }
 
   @floor.summary()
+}
+
+// As NOTES.md says, a new keeper can't know of dust that's waiting behind a closed gate.
+fn Rig.restart(edit self) {
+  @keeper = Keeper(@plant)
+  @supervisor = Supervisor(@floor)
+  for at in 0..@floor.stations.size {
+    if @floor.gates[at].sense().is_steadily_off() { @floor.stations[at].dust = 0s }
+  }
+
+  _ = @run(tick)
 }
 
 // The demo, some time after these machines were switched on.
@@ -125,8 +138,8 @@ test "clearing starts over if the air fails" {
 test "a new keeper carries on, and clears the ducts of a machine that has just stopped" {
   var rig = running("saw planer")
   rig.floor.switch_on("planer")
-  rig.keeper = Keeper(demo())
-  expect rig.run(10s) == "saw planer east-end large +planer"
+  rig.restart()
+  expect rig.run(10s - tick) == "saw planer east-end large +planer"
   expect rig.run(10s) == "planer east-end small +planer"
 }
 
@@ -144,10 +157,16 @@ fn Rig.live_through_events(edit self, edit rng: random.Rng, has_faults: Bool) {
   parts = @floor.blueprint.gates.map(gate => gate.name) + @floor.blueprint.fans.map(fan => fan.name)
   for _ in 0..30 {
     if has_faults and rng.below(3) == 0 {
-      @floor.set_health(parts[rng.below(parts.size)], Health.all[rng.below(3)])
+      @floor.set_health(parts[rng.below(parts.size)], Health.all[rng.below(Health.all.size)])
     } else {
       edit station = @floor.stations[rng.below(@floor.stations.size)]
       station.is_switched_on = not station.is_switched_on
+    }
+
+    match rng.below(10) {
+      0 => @restart()
+      1 => _ = @run(tick * (1 + rng.below(4)), are_orders_lost: true)
+      else => {}
     }
 
     @supervisor.note_an_event()
@@ -217,11 +236,9 @@ test "the rules hold all day in a large plant, even where the search gives up" {
   rig.mend_and_settle()
 
   // Once a fault has taken a machine's air, the search may not find it again. The board says so.
-  for name in rig.shut_down() {
-    expect has_faults
-      and rig.supervisor.status_of("machine {name}")
-        == "stopped, and its ducts are waiting to be cleared: the fans have too little air to spare"
-  }
+  excuse = "stopped, and its ducts are waiting to be cleared: the fans have too little air to spare"
+  dusty = rig.shut_down()
+  expect dusty.all(name => has_faults and rig.supervisor.status_of("machine {name}") == excuse)
 }
 
 test "machines keep their air even if the search can't find the gates that give it" {
