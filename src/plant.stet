@@ -79,8 +79,55 @@ spec fn is_path(ducts: [Duct], first: Size, path: [Size]) -> Bool {
     and ducts[path[path.size - 1]].into is none
 }
 
-pub fn parse(text: [u8]) -> Plant {
-  file = json.decode_strict<PlantFile>(text)
+// The duct has the row's minimum, and leads where the row says.
+spec fn is_duct_of(ducts: [Duct], duct: Duct, row: DuctRow) -> Bool {
+  duct.name == row.name and duct.min_flow == row.min_flow and match duct.into {
+    some(below) => below < ducts.size and ducts[below].name == row.into
+    none => row.into == "fans"
+  }
+}
+
+spec fn is_gate_of(ducts: [Duct], gate: Gate, name: Str, duct: Str, flow: Int) -> Bool {
+  gate.name == name
+    and gate.flow == flow
+    and gate.duct < ducts.size
+    and ducts[gate.duct].name == duct
+}
+
+pub fn parse(text: [u8]) -> Plant { from_file(json.decode_strict<PlantFile>(text)) }
+
+fn from_file(file: PlantFile) -> Plant {
+  // The plant has all that the file lists, with the file's numbers and connections, and no more.
+  claim if succeeds {
+    result.ducts.size == file.ducts.size
+      and every at, row in file.ducts { is_duct_of(result.ducts, result.ducts[at], row) }
+  }
+
+  claim if succeeds {
+    result.machines.size == file.machines.size
+      and result.gates.size == file.machines.size + file.extra_gates.size
+  }
+
+  claim if succeeds {
+    every at, row in file.machines {
+      result.machines[at] == Machine { name: row.name, gate: at, clear_time: row.clear_seconds }
+        and is_gate_of(result.ducts, result.gates[at], row.name, row.duct, row.flow)
+    }
+  }
+
+  claim if succeeds {
+    every at, row in file.extra_gates {
+      is_gate_of(result.ducts, result.gates[file.machines.size + at], row.name, row.duct, row.flow)
+    }
+  }
+
+  claim if succeeds {
+    result.fans == file.fans
+      and result.timing.gate_travel == file.gate_seconds
+      and result.timing.fan_change == file.fan_seconds
+      and result.timing.retry_after == file.retry_seconds
+  }
+
   if file.fans.is_empty() { fail Mistake.no_fans }
   check_names(file.ducts.map(row => row.name) + [fan_inlet])
   check_names(file.machines.map(row => row.name) + file.extra_gates.map(row => row.name))
