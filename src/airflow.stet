@@ -3,13 +3,15 @@
 // An open gate draws its rated flow, as long as the fans can supply all the gates that draw. Gates
 // and fans take time to obey, so each answer is for the worst moment between a reading and the
 // `next` lineup.
+part proofs/airflow
+
 import ./plant { Plant }
 import ./readings { Lineup, Reading }
 
 // ## The rule
 
 // A gate is counted on only if it's open, and neither the last order nor the next closes it.
-spec fn stays_open(reading: Reading, next: Lineup, gate: Int) -> Bool {
+pub spec fn stays_open(reading: Reading, next: Lineup, gate: Int) -> Bool {
   reading.gates[gate].position is :on and reading.gates[gate].is_ordered_on and next.gates[gate]
 }
 
@@ -36,15 +38,34 @@ spec fn least_supply(plant: Plant, reading: Reading, next: Lineup) -> Int {
   })
 }
 
+pub spec fn is_supplied(plant: Plant, reading: Reading, next: Lineup) -> Bool {
+  most_demand(plant, reading, next) <= least_supply(plant, reading, next)
+}
+
 // The machine's gate is open, the fans supply every gate that may draw, and every duct on the
 // machine's path meets its minimum.
 pub spec fn has_air(plant: Plant, reading: Reading, next: Lineup, machine: Int) -> Bool {
   gate = plant.machines[machine].gate
   stays_open(reading, next, gate)
-    and most_demand(plant, reading, next) <= least_supply(plant, reading, next)
+    and is_supplied(plant, reading, next)
     and every duct in plant.gates[gate].path {
       least_flow(plant, reading, next, duct) >= plant.ducts[duct].min_flow
     }
+}
+
+// What a duct carries once just these gates are open.
+pub spec fn flow_through(plant: Plant, is_open: [Bool], duct: Int) -> Int {
+  range_list(0, plant.gates.size).sum(gate => {
+    if is_open[gate] and plant.gates[gate].path.has(duct) { plant.gates[gate].flow } else { 0 }
+  })
+}
+
+// These gates include the machine's, and bring every duct on its path up to its minimum.
+pub spec fn sweeps(plant: Plant, is_open: [Bool], machine: Int) -> Bool {
+  gate = plant.machines[machine].gate
+  is_open[gate] and every duct in plant.gates[gate].path {
+    flow_through(plant, is_open, duct) >= plant.ducts[duct].min_flow
+  }
 }
 
 // Whatever the flows add up to, nobody has air behind a closed gate, or with no fan at speed.
@@ -64,7 +85,7 @@ pub proof fn air_takes_a_gate_and_a_fan(
 
 pub fn can_fans_keep_up(plant: Plant, reading: Reading, next: Lineup) -> Bool {
   require reading.fits(plant), next.fits(plant)
-  claim result == (most_demand(plant, reading, next) <= least_supply(plant, reading, next))
+  claim result == is_supplied(plant, reading, next)
 
   var demand = 0, supply = 0
   for at, gate in plant.gates {
@@ -100,14 +121,14 @@ pub fn machines_with_air(plant: Plant, reading: Reading, next: Lineup) -> List<B
     result[machine] == has_air(plant, reading, next, machine)
   }
 
-  is_supplied = can_fans_keep_up(plant, reading, next)
+  are_fans_enough = can_fans_keep_up(plant, reading, next)
   is_fast_enough = List.filled_by(
     plant.ducts.size,
     duct => duct_flow(plant, reading, next, duct) >= plant.ducts[duct].min_flow,
   )
 
   plant.machines.map(machine => {
-    is_supplied
+    are_fans_enough
       and next.gates[machine.gate]
       and reading.gates[machine.gate].is_steadily_on()
       and plant.gates[machine.gate].path.all(duct => is_fast_enough[duct])

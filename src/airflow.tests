@@ -4,10 +4,10 @@ import ./readings { Device }
 
 // The names of the demo's machines that have air.
 fn with_air(reading: Reading, next: Lineup? = none) -> Text {
-  is_supplied = machines_with_air(demo(), reading, next else reading.lineup())
+  is_aired = machines_with_air(demo(), reading, next else reading.lineup())
   var names = List<Text>()
   for at, machine in demo().machines {
-    if is_supplied[at] { names.push(machine.name) }
+    if is_aired[at] { names.push(machine.name) }
   }
 
   names.join(" ")

@@ -1,6 +1,8 @@
 // Moves the plant toward a target lineup, one safe step at each poll. Only this module can make
 // Orders, so its claims cover whatever is sent to the controller, whichever target was chosen.
-import ./airflow { can_fans_keep_up, has_air }
+part proofs/orders
+
+import ./airflow { can_fans_keep_up, has_air, is_supplied, stays_open, sweeps }
 import ./plant { Plant }
 import ./readings { Lineup, Reading }
 
@@ -43,13 +45,46 @@ pub fn toward(plant: Plant, reading: Reading, target: Lineup, is_in_use: Bool) -
       == (reading.is_running[machine] and has_air(plant, reading, result.lineup, machine))
   }
 
+  // No step on the way takes the air from a machine that the target provides for.
+  claim every machine in 0..plant.machines.size {
+    if is_in_use
+        and has_air(plant, reading, reading.lineup(), machine)
+        and sweeps(plant, target.gates, machine) {
+      has_air(plant, reading, result.lineup, machine)
+    }
+  } by {
+    keeps_air(plant, reading, reading.lineup(), target, result.lineup, is_in_use, machine)
+  }
+
   lineup = next_lineup(plant, reading, target, is_in_use)
   with_air = airflow.machines_with_air(plant, reading, lineup)
   Orders { lineup, is_cleared: both(reading.is_running, with_air) }
 }
 
+// Every gate that's open stays open, or else all of the target's are open and stay so.
+spec fn keeps_old_or_new_gates(
+  reading: Reading,
+  held: Lineup,
+  target: Lineup,
+  next: Lineup,
+) -> Bool {
+  (every at in 0..reading.gates.size {
+    if stays_open(reading, held, at) { next.gates[at] }
+  })
+    or every at in 0..reading.gates.size {
+      if target.gates[at] { stays_open(reading, next, at) }
+    }
+}
+
 fn next_lineup(plant: Plant, reading: Reading, target: Lineup, is_in_use: Bool) -> Lineup {
   require reading.fits(plant), target.fits(plant)
+  claim result.fits(plant)
+  claim keeps_old_or_new_gates(reading, reading.lineup(), target, result)
+  claim if is_in_use
+      and is_supplied(plant, reading, reading.lineup())
+      and keeps_a_gate_open(reading, result) {
+    is_supplied(plant, reading, result)
+  }
 
   held = reading.lineup()
   open = reading.gates.map(gate => gate.is_steadily_on())

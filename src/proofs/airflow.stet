@@ -1,0 +1,66 @@
+// Lemmas about who has air.
+part of airflow
+
+// The gates that give a machine air sweep its ducts.
+pub proof fn air_sweeps(
+  plant: Plant,
+  reading: Reading,
+  next: Lineup,
+  is_open: [Bool],
+  machine: Size,
+) {
+  require reading.fits(plant), next.fits(plant), machine < plant.machines.size
+  require is_open.size == plant.gates.size
+  require every gate in 0..plant.gates.size {
+    if stays_open(reading, next, gate) { is_open[gate] }
+  }
+
+  claim if has_air(plant, reading, next, machine) { sweeps(plant, is_open, machine) }
+
+  prove every duct in 0..plant.ducts.size {
+    least_flow(plant, reading, next, duct) <= flow_through(plant, is_open, duct)
+  }
+}
+
+// Gates that sweep a machine's ducts give it air, if they stay open and the fans keep up.
+pub proof fn sweeping_gives_air(
+  plant: Plant,
+  reading: Reading,
+  next: Lineup,
+  is_open: [Bool],
+  machine: Size,
+) {
+  require reading.fits(plant), next.fits(plant), machine < plant.machines.size
+  require is_open.size == plant.gates.size
+  require every gate in 0..plant.gates.size {
+    if is_open[gate] { stays_open(reading, next, gate) }
+  }
+
+  require is_supplied(plant, reading, next)
+  claim if sweeps(plant, is_open, machine) { has_air(plant, reading, next, machine) }
+
+  prove every duct in 0..plant.ducts.size {
+    flow_through(plant, is_open, duct) <= least_flow(plant, reading, next, duct)
+  }
+}
+
+// Opening more gates takes nobody's air, as long as the fans keep up.
+pub proof fn more_gates_keep_air(
+  plant: Plant,
+  reading: Reading,
+  held: Lineup,
+  next: Lineup,
+  machine: Size,
+) {
+  require reading.fits(plant), held.fits(plant), next.fits(plant), machine < plant.machines.size
+  require every gate in 0..plant.gates.size {
+    if stays_open(reading, held, gate) { next.gates[gate] }
+  }
+
+  require is_supplied(plant, reading, next)
+  claim if has_air(plant, reading, held, machine) { has_air(plant, reading, next, machine) }
+
+  prove every duct in 0..plant.ducts.size {
+    least_flow(plant, reading, held, duct) <= least_flow(plant, reading, next, duct)
+  }
+}
