@@ -1,5 +1,6 @@
 // Chooses the gates to open for a group of machines: their own, and enough others to bring every
 // duct on their paths up to its minimum.
+import ./airflow { flow_through, sweeps }
 import ./plant { Plant }
 
 // Fitting gates within the fans' capacity is a subset-sum problem. So that a poll never takes long,
@@ -25,9 +26,31 @@ type Search {
   undone: Int = 0,
 }
 
+// The running totals are the flows with just the chosen gates open.
+spec fn Search.adds_up(self, plant: Plant) -> Bool {
+  @offers.size == plant.gates.size
+    and @is_open.size == plant.gates.size
+    and @flows.size == plant.ducts.size
+    and every duct in 0..plant.ducts.size { @flows[duct] == flow_through(plant, @is_open, duct) }
+}
+
 // Returns which gates to open, or none if no choice was found that adds at most `spare` demand.
 pub fn choose(plant: Plant, machines: [Size], offers: [Offer], spare: Int) -> List<Bool>? {
   require offers.size == plant.gates.size
+  claim if result is some(gates) { gates.size == plant.gates.size }
+
+  // The search may give up, but gates that it does choose are enough, and can all be opened.
+  claim if result is some(gates) {
+    every machine in machines {
+      machine < plant.machines.size and sweeps(plant, gates, machine)
+    }
+  }
+
+  claim if result is some(gates) {
+    every at, offer in offers {
+      if gates[at] { offer is not :unusable }
+    }
+  }
 
   var search = Search {
     offers,
@@ -37,14 +60,35 @@ pub fn choose(plant: Plant, machines: [Size], offers: [Offer], spare: Int) -> Li
     spare,
   }
 
-  for machine in machines {
+  for at, machine in machines {
+    invariant search.adds_up(plant) and search.offers == offers and search.ducts == []
+    invariant every done in machines[..at] {
+      done < plant.machines.size and search.is_open[plant.machines[done].gate]
+    }
+
+    invariant every gate, offer in offers {
+      if search.is_open[gate] { offer is not :unusable }
+    }
+
     gate = plant.machines[machine].gate
     if not search.can_open(plant, gate) { return none }
     search.set_gate(plant, gate, true)
   }
 
   for duct in reverse 0..plant.ducts.size {
+    invariant every done in duct..plant.ducts.size {
+      if search.flows[done] > 0 { search.ducts.has(done) }
+    }
+
+    invariant every listed in search.ducts { listed < plant.ducts.size }
+
     if search.flows[duct] > 0 { search.ducts.push(duct) }
+  }
+
+  prove every machine in machines {
+    every duct in plant.gates[plant.machines[machine].gate].path { search.flows[duct] > 0 }
+  } by {
+    airflow.open_gate_draws(plant, search.is_open, plant.machines[machine].gate)
   }
 
   if search.top_up(plant) { search.is_open } else { none }
@@ -53,6 +97,18 @@ pub fn choose(plant: Plant, machines: [Size], offers: [Offer], spare: Int) -> Li
 // Opens gates until no duct is too slow. If it can't, it leaves the gates as they were.
 // Branches come first, since air that's let into one also flows through the ducts below it.
 fn Search.top_up(edit self, plant: Plant) -> Bool {
+  proved require @adds_up(plant) and every duct in @ducts { duct < plant.ducts.size }
+  claim @adds_up(plant) and @ducts == old @ducts and @offers == old @offers
+  claim if result {
+    every duct in @ducts { @flows[duct] >= plant.ducts[duct].min_flow }
+  }
+
+  claim every gate in 0..plant.gates.size {
+    if @is_open[gate] != (old @is_open)[gate] {
+      result and @is_open[gate] and @offers[gate] is not :unusable
+    }
+  }
+
   slow = @ducts.find_where(duct => @flows[duct] < plant.ducts[duct].min_flow) else return true
   gate = @best_gate(plant, @ducts[slow]) else return false
   @set_gate(plant, gate, true)
@@ -69,6 +125,10 @@ fn Search.top_up(edit self, plant: Plant) -> Bool {
 
 // Returns none if even all the gates that are left wouldn't be enough for this duct.
 fn Search.best_gate(self, plant: Plant, duct: Size) -> Size? {
+  claim if result is some(gate) {
+    gate < @is_open.size and not @is_open[gate] and @offers[gate] is not :unusable
+  }
+
   shortfall = plant.ducts[duct].min_flow - @flows[duct]
   gates = plant.gates_feeding[duct].filter(gate => @can_open(plant, gate))
   if gates.sum(gate => plant.gates[gate].flow) < shortfall { return none }
@@ -92,8 +152,22 @@ fn Search.demand_of(self, plant: Plant, gate: Size) -> Int {
 }
 
 fn Search.set_gate(edit self, plant: Plant, gate: Size, is_open: Bool) {
+  proved require @adds_up(plant) and gate < plant.gates.size and @is_open[gate] != is_open
+  claim @adds_up(plant) and @is_open == (old @is_open).with_item_at(gate, is_open)
+
   sign = if is_open { 1 } else { -1 }
   @is_open[gate] = is_open
   @spare -= sign * @demand_of(plant, gate)
-  for duct in plant.gates[gate].path { @flows[duct] += sign * plant.gates[gate].flow }
+  for at, duct in plant.gates[gate].path {
+    invariant @flows.size == plant.ducts.size
+    invariant every other in 0..@flows.size {
+      @flows[other]
+        == (old @flows)[other]
+          + if plant.gates[gate].path[..at].has(other) { sign * plant.gates[gate].flow } else { 0 }
+    }
+
+    @flows[duct] += sign * plant.gates[gate].flow
+  }
+
+  proof airflow.one_gate_moves(plant, old @is_open, @is_open, gate)
 }

@@ -70,12 +70,16 @@ pub type Plant {
   claim every machine in @machines { machine.gate < @gates.size }
   claim every gate in @gates { is_path(@ducts, gate.duct, gate.path) }
 
-// The path starts at `first`, and follows the ducts all the way to the fans without skipping any.
+// The path starts at `first`, and follows the ducts all the way to the fans without skipping or
+// repeating any.
 spec fn is_path(ducts: [Duct], first: Size, path: [Size]) -> Bool {
   path.size > 0
     and path[0] == first
     and every duct in path { duct < ducts.size }
     and every at in 1..path.size { ducts[path[at - 1]].into == path[at] }
+    and every at in 0..path.size {
+      every earlier in 0..at { path[at] < path[earlier] }
+    }
     and ducts[path[path.size - 1]].into is none
 }
 
@@ -92,6 +96,12 @@ spec fn is_gate_of(ducts: [Duct], gate: Gate, name: Str, duct: Str, flow: Int) -
     and gate.flow == flow
     and gate.duct < ducts.size
     and ducts[gate.duct].name == duct
+}
+
+spec fn has_no_loops(ducts: [Duct]) -> Bool {
+  every at, duct in ducts {
+    if duct.into is some(below) { below < at }
+  }
 }
 
 pub fn parse(text: [u8]) -> Plant { from_file(json.decode_strict<PlantFile>(text)) }
@@ -167,6 +177,8 @@ fn check_names(names: [Text]) {
 
 // A duct can only lead into an earlier one, which rules out loops.
 fn link_ducts(rows: [DuctRow]) -> List<Duct> {
+  claim if succeeds { has_no_loops(result) }
+
   var ducts = List<Duct>()
   for row in rows {
     into = ducts.find_where(duct => duct.name == row.into)
@@ -178,17 +190,24 @@ fn link_ducts(rows: [DuctRow]) -> List<Duct> {
 }
 
 fn place_gate(ducts: [Duct], row: GateRow) -> Gate {
+  proved require has_no_loops(ducts)
+
   duct = ducts.find_where(each => each.name == row.duct) else fail Mistake.unknown_duct(row.duct)
   Gate { name: row.name, duct, path: path_from(ducts, duct), flow: row.flow }
 }
 
 fn path_from(ducts: [Duct], first: Size) -> List<Size> {
+  proved require has_no_loops(ducts)
   claim is_path(ducts, first, result)
 
   var path: List<Size> = [first]
   while ducts[path[path.size - 1]].into is some(next) {
     invariant every at in 1..path.size {
       path[at - 1] < ducts.size and ducts[path[at - 1]].into == path[at]
+    }
+
+    invariant every at in 0..path.size {
+      every earlier in 0..at { path[at] < path[earlier] }
     }
 
     path.push(next)

@@ -64,3 +64,19 @@ pub proof fn more_gates_keep_air(
     least_flow(plant, reading, held, duct) <= least_flow(plant, reading, next, duct)
   }
 }
+
+pub proof fn open_gate_draws(plant: Plant, is_open: [Bool], gate: Size) {
+  require is_open.size == plant.gates.size, gate < plant.gates.size, is_open[gate]
+  claim every duct in plant.gates[gate].path { flow_through(plant, is_open, duct) > 0 }
+}
+
+// Moving one gate changes the flow in the ducts on its path, and in no others.
+pub proof fn one_gate_moves(plant: Plant, before: [Bool], after: [Bool], gate: Size) {
+  require before.size == plant.gates.size, gate < plant.gates.size
+  require after == before.with_item_at(gate, not before[gate])
+  claim every duct in 0..plant.ducts.size {
+    change = if plant.gates[gate].path.has(duct) { plant.gates[gate].flow } else { 0 }
+    flow_through(plant, after, duct)
+      == flow_through(plant, before, duct) + if after[gate] { change } else { -change }
+  }
+}
