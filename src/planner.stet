@@ -1,6 +1,6 @@
 // Decides which machines get air, and with which gates and fans. A plan is only a proposal: the
 // orders module decides each step toward it, and who is cleared.
-import ./airflow
+import ./airflow { has_air, sweeps }
 import ./gate_search { Offer }
 import ./plant { Plant }
 import ./readings { Lineup, Reading }
@@ -24,17 +24,61 @@ pub data Plan {
 }
 
 pub fn make(plant: Plant, reading: Reading, queue: Queue, set_aside: SetAside) -> Plan {
-  has_air = airflow.machines_with_air(plant, reading, reading.lineup())
+  require reading.fits(plant)
+  claim result.target.fits(plant)
+
+  // Whoever is in the queue and has air is served, and the others are served or given a reason.
+  claim every machine in queue.served + queue.waiting {
+    machine < plant.machines.size
+      and if has_air(plant, reading, reading.lineup(), machine) {
+        result.is_in_use and result.served.has(machine)
+      } else {
+        result.served.has(machine) or result.refused.has(machine)
+      }
+  }
+
+  // The plan's gates are enough for every machine that it serves.
+  claim every machine in result.served {
+    machine < plant.machines.size and sweeps(plant, result.target.gates, machine)
+  }
+
+  // It never waits for a gate or a fan that has been set aside.
+  claim every at, gate in reading.gates {
+    if result.target.gates[at] and set_aside.gates[at] { gate.position is :on }
+  }
+
+  claim every at, fan in reading.fans {
+    if result.target.fans[at] and set_aside.fans[at] { fan.position is :on }
+  }
+
+  with_air = airflow.machines_with_air(plant, reading, reading.lineup())
   in_order = queue.served + queue.waiting
-  var served = in_order.filter(machine => has_air[machine])
+  var served = in_order.filter(machine => with_air[machine])
   is_in_use = not served.is_empty()
   budget = Budget.new(plant, reading, set_aside, is_in_use)
 
   // Machines that have air keep it, if need be with the very gates that are open now.
   var gates = budget.gates_for(plant, served) else reading.gates.map(gate => gate.is_steadily_on())
+  prove every machine in served { sweeps(plant, gates, machine) } by {
+    if budget.gates_for(plant, served) is none {
+      airflow.air_sweeps(plant, reading, reading.lineup(), gates, machine)
+    }
+  }
+
   var refused = Map<Size, Refusal>(), is_making_room = false
   for place, machine in in_order {
-    if has_air[machine] { continue }
+    invariant gates.size == plant.gates.size
+    invariant every each in served { each < plant.machines.size and sweeps(plant, gates, each) }
+    invariant every each in in_order {
+      if with_air[each] { served.has(each) }
+    }
+
+    invariant every each in in_order[..place] { served.has(each) or refused.has(each) }
+    invariant every at, gate in reading.gates {
+      if gates[at] and set_aside.gates[at] { gate.position is :on }
+    }
+
+    if with_air[machine] { continue }
 
     must_yield = is_making_room and place >= queue.served.size
     served.push(machine)
@@ -72,6 +116,17 @@ type Budget {
 // New gates open before old ones close. So while the air is in use, the fans have to supply both,
 // and every gate that isn't closed yet counts against the budget.
 fn Budget.new(plant: Plant, reading: Reading, set_aside: SetAside, is_in_use: Bool) -> Budget {
+  claim result.offers.size == reading.gates.size
+    and set_aside.gates.size >= reading.gates.size
+    and set_aside.fans.size >= reading.fans.size
+  claim every at, gate in reading.gates {
+    (result.offers[at] is :unusable) == (set_aside.gates[at] and gate.position is not :on)
+  }
+
+  claim every at in result.usable_fans {
+    at < reading.fans.size and (not set_aside.fans[at] or reading.fans[at].position is :on)
+  }
+
   var offers = List<Offer>(), is_leaking = List<Bool>(), is_held = List<Bool>()
   var usable_fans = List<Size>(), spare = 0
   for at, gate in reading.gates {
@@ -123,6 +178,11 @@ fn Budget.refusal(self, plant: Plant, machine: Size) -> Refusal {
 // Chooses the fewest fans that supply these gates, and then any that are needed just until the old
 // gates have closed.
 fn Budget.fans_for(self, plant: Plant, reading: Reading, gates: [Bool]) -> List<Bool> {
+  claim result.size == plant.fans.size
+  claim every at in 0..result.size {
+    if result[at] { @usable_fans.has(at) }
+  }
+
   var lasting = 0, passing = 0
   for at, gate in plant.gates {
     if gates[at] or @is_leaking[at] {
