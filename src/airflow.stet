@@ -6,7 +6,7 @@
 part proofs/airflow
 
 import ./plant { Plant }
-import ./readings { Lineup, Reading }
+import ./readings { Device, Lineup, Position, Reading }
 
 // ## The rule
 
@@ -79,6 +79,35 @@ pub proof fn air_takes_a_gate_and_a_fan(
   require has_air(plant, reading, next, machine)
   claim reading.gates[plant.machines[machine].gate].position is :on
   claim any fan in 0..plant.fans.size { reading.fans[fan].position is :on and next.fans[fan] }
+}
+
+// A gate or a fan has taken its order, and hasn't left a position that it was to stay in.
+spec fn obeys(before: Device, is_to_be_on: Bool, after: Device) -> Bool {
+  is_to_stay = before.is_ordered_on == is_to_be_on
+    and before.position == if is_to_be_on { Position.on } else { :off }
+  after.is_ordered_on == is_to_be_on and (not is_to_stay or after.position == before.position)
+}
+
+// The air that some orders promise is there at any later reading, however slowly the gates and fans
+// move, unless one of them moves by itself. So what `Keeper.step` claims of one poll carries over
+// to the next.
+pub proof fn air_lasts(
+  plant: Plant,
+  reading: Reading,
+  next: Lineup,
+  later: Reading,
+  machine: Size,
+) {
+  require reading.fits(plant), next.fits(plant), later.fits(plant), machine < plant.machines.size
+  require every at, gate in reading.gates { obeys(gate, next.gates[at], later.gates[at]) }
+  require every at, fan in reading.fans { obeys(fan, next.fans[at], later.fans[at]) }
+  claim if has_air(plant, reading, next, machine) { has_air(plant, later, later.lineup(), machine) }
+
+  prove most_demand(plant, later, later.lineup()) <= most_demand(plant, reading, next)
+  prove least_supply(plant, reading, next) <= least_supply(plant, later, later.lineup())
+  prove every duct in 0..plant.ducts.size {
+    least_flow(plant, reading, next, duct) <= least_flow(plant, later, later.lineup(), duct)
+  }
 }
 
 // ## The code

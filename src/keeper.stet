@@ -1,10 +1,10 @@
 // What the keeper remembers from one poll to the next, and what it does with each reading.
-import ./airflow
+import ./airflow { has_air }
 import ./faults { Faults }
 import ./orders { Orders }
 import ./planner { Plan, Queue }
 import ./plant { Plant }
-import ./readings { Reading }
+import ./readings { Lineup, Reading }
 
 // After a longer gap between readings, nothing is assumed about what the machines did meanwhile.
 const max_gap = 3s
@@ -27,6 +27,37 @@ pub fn Keeper.new(plant: Plant) -> Keeper {
   Keeper { needs: List.filled(plant.machines.size, Need.idle), faults: Faults.new(plant) }
 }
 
+// The last reading was no more than 3 s ago.
+spec fn Keeper.was_watching(self, now: MonotonicTime) -> Bool {
+  @last_reading_at is some(then) and now - then <= 3s
+}
+
+// How a machine's need may change at a reading (rule 4).
+spec fn may_follow(
+  before: Keeper,
+  need: Need,
+  plant: Plant,
+  reading: Reading,
+  held: Lineup,
+  now: MonotonicTime,
+  at: Int,
+) -> Bool {
+  machine = plant.machines[at]
+  gate = reading.gates[machine.gate]
+  is_being_cleared = has_air(plant, reading, held, at)
+  if reading.is_running[at] { return need is :running }
+  match (before.needs[at], need) {
+    (_, :running) => false
+    (:idle, :idle) => before.was_watching(now) or (gate.position is :off and not gate.is_ordered_on)
+    (:clearing(since), :idle) =>
+      before.was_watching(now) and is_being_cleared and now - since >= machine.clear_time
+    (_, :idle) => false
+    (was, :clearing(since)) =>
+      is_being_cleared and (since == now or (before.was_watching(now) and was == need))
+    (_, :dusty) => not is_being_cleared
+  }
+}
+
 // It doesn't matter whether the last orders arrived, since the reading says which are in force.
 pub fn Keeper.step(
   edit self,
@@ -34,6 +65,32 @@ pub fn Keeper.step(
   reading: Reading,
   now: MonotonicTime,
 ) -> (Plan, Orders) {
+  require reading.fits(plant), @needs.size == plant.machines.size
+  claim @needs.size == plant.machines.size and @last_reading_at == now
+
+  // The orders are for this reading, so all that's claimed of `toward` holds of them.
+  claim result.1 == orders.toward(plant, reading, result.0.target, result.0.is_in_use)
+
+  // A machine needs air from when it's switched on until every reading for its whole clearing time
+  // has shown it stopped, with air.
+  claim every at, need in @needs {
+    may_follow(old self, need, plant, reading, reading.lineup(), now, at)
+  }
+
+  // A machine that has air, and still needs it, keeps it, whatever the others do (rules 4 and 5).
+  claim every at, need in @needs {
+    if need is not :idle and has_air(plant, reading, reading.lineup(), at) {
+      has_air(plant, reading, result.1.lineup, at)
+    }
+  }
+
+  // No machine that needs air is forgotten: the plan provides for it, or says why not (rule 6).
+  claim every at, need in @needs {
+    if need is not :idle {
+      airflow.sweeps(plant, result.0.target.gates, at) or result.0.refused.has(at)
+    }
+  }
+
   @faults.observe(plant, reading, now)
   @update_needs(plant, reading, now)
   @update_queue()
@@ -45,24 +102,37 @@ pub fn Keeper.step(
 }
 
 fn Keeper.update_needs(edit self, plant: Plant, reading: Reading, now: MonotonicTime) {
+  require reading.fits(plant), @needs.size == plant.machines.size
+  claim @needs.size == plant.machines.size and @last_reading_at == now
+  claim every at, need in @needs {
+    may_follow(old self, need, plant, reading, reading.lineup(), now, at)
+  }
+
   was_watching = @last_reading_at is some(then) and now - then <= max_gap
   @last_reading_at = now
 
-  has_air = airflow.machines_with_air(plant, reading, reading.lineup())
+  with_air = airflow.machines_with_air(plant, reading, reading.lineup())
   for at, machine in plant.machines {
+    invariant @needs.size == plant.machines.size
+    invariant every later in at..@needs.size { @needs[later] == (old @needs)[later] }
+    invariant every done in 0..at {
+      may_follow(old self, @needs[done], plant, reading, reading.lineup(), now, done)
+    }
+
     // Any machine whose gate is open may have run while nobody was looking.
     if not was_watching and not reading.gates[machine.gate].is_steadily_off() {
       @needs[at] = :dusty
     }
 
-    @needs[at] = next_need(@needs[at], reading.is_running[at], has_air[at], machine.clear_time, now)
+    @needs[at] =
+      next_need(@needs[at], reading.is_running[at], with_air[at], machine.clear_time, now)
   }
 }
 
 fn next_need(
   need: Need,
   is_running: Bool,
-  has_air: Bool,
+  is_aired: Bool,
   clear_time: Duration,
   now: MonotonicTime,
 ) -> Need {
@@ -70,22 +140,26 @@ fn next_need(
 
   // A need only ends once the machine has been stopped, with air, for its whole clearing time.
   claim if result is :idle and need is not :idle {
-    has_air and need is :clearing(since) and now - since >= clear_time
+    is_aired and need is :clearing(since) and now - since >= clear_time
   }
 
   // That time starts over whenever the machine runs or its air fails.
-  claim if result is :clearing(since) { has_air and (since == now or need == :clearing(since)) }
+  claim if result is :clearing(since) { is_aired and (since == now or need == :clearing(since)) }
 
   if is_running { return :running }
   match need {
     :idle => :idle
-    _ if not has_air => :dusty
+    _ if not is_aired => :dusty
     :running | :dusty => :clearing(now)
     :clearing(since) => if now - since >= clear_time { :idle } else { need }
   }
 }
 
 fn Keeper.update_queue(edit self) {
+  claim every at, need in @needs {
+    if need is not :idle { @queue.served.has(at) or @queue.waiting.has(at) }
+  }
+
   queued = Set.of(@queue.served + @queue.waiting)
   for machine in 0..@needs.size {
     if not queued.has(machine) { @queue.waiting.push(machine) }
