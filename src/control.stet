@@ -33,6 +33,16 @@ pub fn run(plant: Plant, link: Controller) {
 }
 
 fn poll(edit keeper: Keeper, plant: Plant, link: Controller) -> Board {
+  // The keeper is given this poll's reading, and its orders go out with that reading's stamp.
+  claim before Keeper.step(_, _, seen, _) {
+    last Controller.read returned (read, _) and read == seen
+  }
+
+  claim before Controller.send(_, _, sent, stamped) {
+    (last Keeper.step returned (_, made) and made == sent)
+      and (last Controller.read returned (_, read) and read == stamped)
+  }
+
   (reading, stamp) = link.read(plant)
   (plan, next) = keeper.step(plant, reading, Clock.monotonic())
   link.send(plant, next, stamp)
@@ -46,6 +56,8 @@ pub fn stand_down(plant: Plant, link: Controller) {
 }
 
 fn withdraw_clearances(plant: Plant, link: Controller) {
+  claim before Controller.send(_, _, sent, _) { not sent.is_cleared.has(true) }
+
   (reading, stamp) = link.read(plant) catch controller.Occupied(_) { return }
   all_stopped = Reading { ..reading, is_running: List.filled(plant.machines.size, false) }
   link.send(plant, orders.toward(plant, all_stopped, reading.lineup(), is_in_use: true), stamp)

@@ -72,17 +72,65 @@ pub Occupied is Shown {
 pub fn Controller.read(self, plant: Plant) -> (Reading, Stamp) {
   state = @api.get_json<StateReply>("/state")
   if state.keeper != @keeper_id and state.clock_ms < state.expires_ms { fail Occupied {} }
-  reading = Reading {
-    is_running: in_order(state.running, plant.machines.map(machine => machine.name)),
-    gates: in_order(state.gates, plant.gates.map(gate => gate.name)).map(gate => gate.device()),
-    fans: in_order(state.fans, plant.fans.map(fan => fan.name)).map(fan => fan.device()),
-  }
-
-  (reading, Stamp { revision: state.revision, clock_ms: state.clock_ms })
+  (state.reading(plant), Stamp { revision: state.revision, clock_ms: state.clock_ms })
 }
 
 pub fn Controller.send(self, plant: Plant, next: Orders, stamp: Stamp) {
-  request = OrdersRequest {
+  request = @request_for(plant, next, stamp)
+  _ = @api.request("/orders", web.Request { method: "PUT", body: :json(json.encode(request)) })
+}
+
+spec fn is_reported(replies: Map<Text, DeviceReply>, name: Str, device: Device) -> Bool {
+  replies.get(name) is some(reply)
+    and reply.ordered_on == device.is_ordered_on
+    and reply.position == device.position
+}
+
+fn StateReply.reading(self, plant: Plant) -> Reading {
+  claim if succeeds { result.fits(plant) }
+
+  // Each machine, gate and fan gets what was reported under its own name.
+  claim if succeeds {
+    every at, machine in plant.machines { @running.get(machine.name) == result.is_running[at] }
+  }
+
+  claim if succeeds {
+    every at, gate in plant.gates { is_reported(@gates, gate.name, result.gates[at]) }
+  }
+
+  claim if succeeds {
+    every at, fan in plant.fans { is_reported(@fans, fan.name, result.fans[at]) }
+  }
+
+  Reading {
+    is_running: in_order(@running, plant.machines.map(machine => machine.name)),
+    gates: in_order(@gates, plant.gates.map(gate => gate.name)).map(gate => gate.device()),
+    fans: in_order(@fans, plant.fans.map(fan => fan.name)).map(fan => fan.device()),
+  }
+}
+
+fn Controller.request_for(self, plant: Plant, next: Orders, stamp: Stamp) -> OrdersRequest {
+  require next.lineup.fits(plant), next.is_cleared.size == plant.machines.size
+
+  // Clearances last 5 s from the reading that they're based on (rule 7).
+  claim result.revision == stamp.revision and result.expires_ms == stamp.clock_ms + 5000
+
+  // It names all that's to be open, running and cleared, and nothing else.
+  claim every name: Text {
+    result.gates.has(name)
+      == any at, gate in plant.gates { gate.name == name and next.lineup.gates[at] }
+  }
+
+  claim every name: Text {
+    result.fans.has(name) == any at, fan in plant.fans { fan.name == name and next.lineup.fans[at] }
+  }
+
+  claim every name: Text {
+    result.cleared.has(name)
+      == any at, machine in plant.machines { machine.name == name and next.is_cleared[at] }
+  }
+
+  OrdersRequest {
     revision: stamp.revision,
     keeper: @keeper_id,
     expires_ms: stamp.clock_ms + lease.ms(),
@@ -90,13 +138,17 @@ pub fn Controller.send(self, plant: Plant, next: Orders, stamp: Stamp) {
     fans: chosen(plant.fans.map(fan => fan.name), next.lineup.fans),
     cleared: chosen(plant.machines.map(machine => machine.name), next.is_cleared),
   }
-
-  _ = @api.request("/orders", web.Request { method: "PUT", body: :json(json.encode(request)) })
 }
 
 fn DeviceReply.device(self) -> Device { Device { is_ordered_on: @ordered_on, position: @position } }
 
 fn in_order<T: Copy + Owned>(reported: Map<Text, T>, names: [Text]) -> List<T> {
+  claim if succeeds {
+    result.size == names.size and every at, name in names {
+      reported.get(name) is some(value) and identical(value, result[at])
+    }
+  }
+
   known = Set.of(names)
   for name, _ in reported {
     if not known.has(name) { fail Mismatch.not_in_plant(name) }
