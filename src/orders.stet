@@ -79,6 +79,16 @@ spec fn keeps_old_or_new_gates(
 fn next_lineup(plant: Plant, reading: Reading, target: Lineup, is_in_use: Bool) -> Lineup {
   require reading.fits(plant), target.fits(plant)
   claim result.fits(plant)
+  claim if result.fans.has(true) { keeps_a_gate_open(reading, result) }
+  claim if closes_a_gate(reading, result) {
+    result.gates == target.gates
+      and (every at in 0..plant.gates.size {
+        if target.gates[at] { stays_open(reading, result, at) }
+      })
+      and (target.gates.has(true)
+        or every fan in reading.fans { fan.position is :off and not fan.is_ordered_on })
+  }
+
   claim keeps_old_or_new_gates(reading, reading.lineup(), target, result)
   claim if is_in_use
       and is_supplied(plant, reading, reading.lineup())
