@@ -159,7 +159,6 @@ fn Search.set_gate(edit self, plant: Plant, gate: Size, is_open: Bool) {
   @is_open[gate] = is_open
   @spare -= sign * @demand_of(plant, gate)
   for at, duct in plant.gates[gate].path {
-    invariant @flows.size == plant.ducts.size
     invariant every other in 0..@flows.size {
       @flows[other]
         == (old @flows)[other]

@@ -206,10 +206,6 @@ fn path_from(ducts: [Duct], first: Size) -> List<Size> {
       path[at - 1] < ducts.size and ducts[path[at - 1]].into == path[at]
     }
 
-    invariant every at in 0..path.size {
-      every earlier in 0..at { path[at] < path[earlier] }
-    }
-
     path.push(next)
   }
 

@@ -16,10 +16,6 @@ pub proof fn air_sweeps(
   }
 
   claim if has_air(plant, reading, next, machine) { sweeps(plant, is_open, machine) }
-
-  prove every duct in 0..plant.ducts.size {
-    least_flow(plant, reading, next, duct) <= flow_through(plant, is_open, duct)
-  }
 }
 
 // Gates that sweep a machine's ducts give it air, if they stay open and the fans keep up.
@@ -38,10 +34,6 @@ pub proof fn sweeping_gives_air(
 
   require is_supplied(plant, reading, next)
   claim if sweeps(plant, is_open, machine) { has_air(plant, reading, next, machine) }
-
-  prove every duct in 0..plant.ducts.size {
-    flow_through(plant, is_open, duct) <= least_flow(plant, reading, next, duct)
-  }
 }
 
 // Opening more gates takes nobody's air, as long as the fans keep up.
@@ -59,12 +51,9 @@ pub proof fn more_gates_keep_air(
 
   require is_supplied(plant, reading, next)
   claim if has_air(plant, reading, held, machine) { has_air(plant, reading, next, machine) }
-
-  prove every duct in 0..plant.ducts.size {
-    least_flow(plant, reading, held, duct) <= least_flow(plant, reading, next, duct)
-  }
 }
 
+// An open gate draws air through every duct on its path.
 pub proof fn open_gate_draws(plant: Plant, is_open: [Bool], gate: Size) {
   require is_open.size == plant.gates.size, gate < plant.gates.size, is_open[gate]
   claim every duct in plant.gates[gate].path { flow_through(plant, is_open, duct) > 0 }

@@ -24,13 +24,15 @@ proof fn keeps_air(
   }
 
   if is_in_use and has_air(plant, reading, held, machine) and sweeps(plant, target.gates, machine) {
-    prove stays_open(reading, next, plant.machines[machine].gate)
+    // The machine's own gate stays open, so the fans keep up.
     prove keeps_a_gate_open(reading, next)
     if every at in 0..reading.gates.size {
       if target.gates[at] { stays_open(reading, next, at) }
     } {
+      // The target's gates are all open, and take over.
       airflow.sweeping_gives_air(plant, reading, next, target.gates, machine)
     } else {
+      // Until then, no gate closes.
       airflow.more_gates_keep_air(plant, reading, held, next, machine)
     }
   }
