@@ -85,6 +85,27 @@ test "when a fan fails, the machine that came last waits, and gets its turn late
   expect rig.run(25s) == "saw east-end main-end small +saw"
 }
 
+test "when there's air for just one machine, they take turns in the order that they came" {
+  var rig = Rig(Blueprint {
+    ducts: [Duct { name: "main", into: none, min_flow: 10 }],
+    gates: ["a", "b", "c", "d"].map(name => Gate { name, duct: 0, flow: 10 }),
+    clear_times: [1s, 1s, 1s, 1s],
+    fans: [Fan { name: "fan", capacity: 10 }],
+  })
+
+  order = each(["a", "b", "c", "d"], ["d", "c", "b", "a"], ["b", "d", "a", "c"])
+  pause = each(5s, 5s + tick)
+  for count in 1..=order.size {
+    rig.floor.switch_on(order[..count].join(" "))
+    _ = rig.run(pause)
+  }
+
+  for turn, name in order {
+    rig.floor.switch_on(order[turn..].join(" "))
+    expect rig.run(15s) == "{name} fan +{name}"
+  }
+}
+
 test "a stuck extra gate is replaced, and used again once it's mended" {
   var rig = Rig(Blueprint.demo())
   rig.floor.set_health("east-end", :jammed)

@@ -72,6 +72,16 @@ test "a refusal names a stuck gate or a duct that can't be made fast enough" {
   expect plan(steady(""), [saw], faulty: "small large").refused[saw] == :too_little_air
 }
 
+test "a duct that can just reach its minimum isn't blamed" {
+  expect plan(steady(""), [sander], faulty: "saw small large").refused[sander] == :too_little_air
+}
+
+test "a fan that won't stop is still used" {
+  var reading = steady("")
+  reading.fans[1].position = :on
+  expect plan(reading, [planer], faulty: "small large").target == lineup("planer east-end large")
+}
+
 test "a gate that's stuck partway takes air, and is never counted on" {
   var reading = steady("")
   reading.gates[saw] = Device { position: :moving }
