@@ -18,10 +18,11 @@
 ## Other rules that a user would notice
 - An idle machine's gate may be opened as an extra gate. Only ducts that carry dust have to meet their minimums.
 - For a slow duct, the keeper takes a gate that's stuck open, then the smallest gate that's enough, and failing that the largest. It undoes up to 256 choices to fit within the fans' capacity, so in a large plant a machine may wait though some combination would have fitted, to run or to finish clearing that a fault cut short. The board then says that the fans have too little air.
-- It runs the fewest fans that will do, and chooses them by size in the same way. Another may run for a few seconds to carry a changeover.
+- It runs the fewest fans that will do, and chooses them by size in the same way. Another may run for a few seconds to carry a changeover, including one from a stuck gate to its stand-in.
 - From rest, all the gates open before a fan starts. While air is in use, an added fan starts first, against the gates that are already open.
 - If a failed fan leaves too little air for the open gates, every clearance is withdrawn until the new plan is in place.
 - A machine that was switched on has its ducts cleared, even if it was never cleared to run. Clearing keeps the machine's place in the queue, and starts over if the air fails.
+- The keeper only knows what its polls show. If a machine starts and stops, or the air fails and comes back, between two readings (at most 3 s apart), clearing doesn't start over.
 - A gate or fan that leaves its position by itself has failed at once. It's marked on the board until it's seen to do what it failed to do.
 - A machine whose gate is stuck open can still run, and a fan that won't stop can still be used.
 - Failed fans are restarted without warning when they're retried, so lock one out before working on it.

@@ -54,16 +54,27 @@ Safety depends on the controller doing its part:
 - It keeps a machine from cutting unless it's cleared.
 
 ## What's proved
-For any plant, reading and plan, these hold of the orders that the keeper works out:
+These hold for any plant and any reading. A machine *has air* if its gate is open, the fans at speed can supply every gate that may be open, and every duct from it to the fans meets its minimum. Those flows are worked out from the plant file, and not measured.
+
 - No fan is told to run unless a gate is open and is to stay open. The last such gate isn't told to close until every fan has stopped.
 - No gate is told to close until all the plan's gates are open.
-- A machine is cleared exactly when it's switched on, its gate is open, the fans at speed can supply every gate that may be open, and every duct from it to the fans meets its minimum. Those flows are worked out from the plant file, and not measured.
+- A poll clears a machine exactly when it's switched on and has air under the new orders. Standing down clears nobody.
+- A machine *needs air* from the first reading that shows it switched on, until readings at most 3 s apart have shown it stopped, with air, for its whole clearing time. At the start, or after a longer gap, so does any machine whose gate isn't closed.
+- A poll's orders never take the air from a machine that has it and needs it, whatever other machines do. That air is still there at the next reading, unless a gate or a fan moves by itself.
+- For every machine that needs air, the plan either has enough gates or gives a reason. It includes no gate or fan that has been set aside as faulty, unless that one is already on.
+- If a plant file is accepted, the keeper's ducts, connections, flows, fans and times are the file's.
+- Each machine, gate and fan gets the state that was reported under its name. Orders name just what's to be on and cleared, carry the revision of the reading that they're based on, and expire 5 s after it.
 
-The clearing timer only runs out after the whole clearing time, and starts over if it's told that the machine ran or its air failed. That it's told so at each reading is only tested.
+The proofs start from decoded JSON, and end before the orders are encoded. They're about readings, so they say nothing of a machine that starts and stops between two of them. They rely on the controller doing its part.
 
 ## What's only tested
-- The plans: that they choose the right extra gates and fans, keep air on a machine while it runs and while its ducts are cleared, and leave nobody waiting needlessly. Random days in small random plants are run against a model factory that checks the rules as it goes.
-- Noticing faults, and what the board says.
-- Matching names in the plant file and in the controller's JSON.
-- Lost and late calls, kills, signals and a second keeper, on a simulated network.
+- That a machine gets air in the first place, or again after a fault, and that clearing ends and the fans stop. So are the order of the queue, the choice of fans, and that nobody waits needlessly in a plant of up to eight gates.
+- Noticing faults, whether a reason to wait is the true one, and all that the board says.
+- Decoding and encoding JSON, taking the revision and clock from a reply, and refusing a bad plant file or reply.
+- The loop around the polls, with its clock: lost and late calls, kills, signals and a second keeper, on a simulated network. That includes leaving the air moving when the keeper stops.
 - The built program in real time, with up to 500 machines.
+
+The first two are tested on random days, with faults, restarts and lost orders, in random plants of up to 23 gates. Some of those are so tight that the search gives up. A model factory with its own copy of the ducts and flows checks the rules as it goes, and a model supervisor checks the board against it at every poll.
+
+## What's checked as it runs
+That the usable fans can supply each plan's gates, and that lists have the plant's sizes. Only a bug could fail these checks. The keeper would then exit, and its clearances would lapse.

@@ -1,5 +1,5 @@
-// Decides which machines get air, and with which gates and fans. A plan is only a proposal: the
-// orders module decides each step toward it, and who is cleared.
+// Decides which machines get air, and with which gates and fans. The orders module decides each
+// step toward a plan, and who is cleared.
 import ./airflow { has_air, sweeps }
 import ./gate_search { Offer }
 import ./plant { Plant }
