@@ -138,6 +138,14 @@ test "a stuck gate is replaced even if the running fan can't supply both it and 
   expect rig.run(25s) == "saw drill stand-in small +saw +drill"
 }
 
+test "a fan that takes over a minute to start can stand in for a dead one" {
+  var rig = Rig(Blueprint { ..Blueprint.demo(), fan_time: 90s })
+  rig.floor.fans[1].travel = 140  // The large fan takes 70 s.
+  rig.floor.set_health("small", :dead)
+  rig.floor.switch_on("planer")
+  expect rig.run(3m) == "planer east-end large +planer"
+}
+
 test "a machine whose gate is stuck open can still run" {
   var rig = running("saw")
   rig.floor.set_health("saw", :jammed)
