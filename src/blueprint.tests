@@ -15,9 +15,14 @@ pub data Blueprint {
   fans: List<Fan>,
   gate_time: Duration = 10s,
   fan_time: Duration = 20s,
+  retry_time: Duration = 1m,
 }
 
 pub fn Blueprint.machines(self) -> [Gate] { @gates[..@clear_times.size] }
+
+pub fn Blueprint.part_names(self) -> List<Text> {
+  @gates.map(gate => gate.name) + @fans.map(fan => fan.name)
+}
 
 // A copy of demo/plant.json, made by hand.
 pub fn Blueprint.demo() -> Blueprint {
@@ -137,6 +142,7 @@ pub fn Blueprint.file(self) -> Text {
     .raw_list("fans", @fans.map(fan => named(fan.name).put("capacity", fan.capacity).finish()))
     .put("gate_seconds", @gate_time.seconds())
     .put("fan_seconds", @fan_time.seconds())
+    .put("retry_seconds", @retry_time.seconds())
     .finish()
 }
 

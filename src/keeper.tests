@@ -183,7 +183,7 @@ test "time without readings doesn't count as clearing" {
 // ## Random days in random plants
 
 fn Rig.live_through_events(edit self, edit rng: random.Rng, has_faults: Bool) {
-  parts = @floor.blueprint.gates.map(gate => gate.name) + @floor.blueprint.fans.map(fan => fan.name)
+  parts = @floor.blueprint.part_names()
   for _ in 0..30 {
     if has_faults and rng.below(3) == 0 {
       @floor.set_health(parts[rng.below(parts.size)], Health.all[rng.below(Health.all.size)])
@@ -235,6 +235,22 @@ fn has_room_for(floor: Factory, machine: Size) -> Bool {
     floor.gates.map(gate => gate.health is :sound),
     floor.fans.map(fan => fan.health is :sound),
   )
+}
+
+// A retry may borrow the spare air for a while, so it's enough to be cleared at some point.
+fn Rig.expect_nobody_left_out(edit self, time: Duration) {
+  var is_left_out = @floor.stations.map(station => station.is_switched_on)
+  end = @now + time
+  while @now < end {
+    _ = @run(2s)
+    for machine, station in @floor.stations {
+      if is_left_out[machine] and (station.is_cleared or not has_room_for(@floor, machine)) {
+        is_left_out[machine] = false
+      }
+    }
+  }
+
+  expect not is_left_out.has(true)
 }
 
 test "the rules hold all day, and once all is mended the plant settles and nobody waits needlessly" (
@@ -295,19 +311,33 @@ test "gates and fans that stay broken don't keep a machine from air that it coul
   var rig = Rig(Blueprint.small(edit rng))
   rig.live_through_events(edit rng, true)
   _ = rig.run(5m)
+  rig.expect_nobody_left_out(3m)
+}
 
-  // A retry may borrow the spare air for a while, so it's enough to be cleared at some point.
-  var is_left_out = rig.floor.stations.map(station => station.is_switched_on)
-  for _ in 0..90 {
-    _ = rig.run(2s)
-    for machine, station in rig.floor.stations {
-      if is_left_out[machine] and (station.is_cleared or not has_room_for(rig.floor, machine)) {
-        is_left_out[machine] = false
-      }
-    }
+test "whatever the plant's times, sound gates and fans get to stand in for broken ones" (
+  seed: u64,
+) {
+  var rng = random.new(seed)
+  var rig = Rig(Blueprint { ..Blueprint.small(edit rng), retry_time: 1s + 1s * rng.below(20) })
+
+  // Sound parts take as long as the plant file allows them, or up to 2 s less.
+  blueprint = rig.floor.blueprint
+  for edit gate in rig.floor.gates {
+    gate.travel = blueprint.gate_time.seconds() * 2 - rng.below(5)
   }
 
-  expect not is_left_out.has(true)
+  for edit fan in rig.floor.fans { fan.travel = blueprint.fan_time.seconds() * 2 - rng.below(5) }
+  for part in blueprint.part_names() {
+    if rng.below(4) == 0 { rig.floor.set_health(part, :dead) }
+  }
+
+  for machine in 0..rig.floor.stations.size {
+    rig.floor.stations[machine].is_switched_on = true
+    rig.supervisor.note_an_event()
+    _ = rig.run(1s * rng.below(60))
+  }
+
+  rig.expect_nobody_left_out(8m)
 }
 
 // Busy days seldom leave the keeper alone with one fault, just as it's changing over.
@@ -316,7 +346,7 @@ test "whichever gate or fan is jammed, machines that start in turn get air or a 
 ) {
   var rng = random.new(seed)
   blueprint = Blueprint.small(edit rng)
-  for part in blueprint.gates.map(gate => gate.name) + blueprint.fans.map(fan => fan.name) {
+  for part in blueprint.part_names() {
     var rig = Rig(blueprint)
     rig.floor.set_health(part, :jammed)
     for machine in 0..rig.floor.stations.size {

@@ -3,9 +3,6 @@ import ./board { Board }
 import ./factory { Factory, Part, tick }
 import ./readings { Device }
 
-// No blueprint changes how long faulty parts are left alone.
-const retry_time = 1m
-
 pub type Supervisor {
   shown: Board = Board.empty(),
   statuses: Map<Text, Text> = Map(),
@@ -121,7 +118,7 @@ fn Notes.check(edit self, part: Part, status: Str, words: Words, time_allowed: D
 }
 
 // It isn't on, and it failed so lately that it can't be having another try.
-fn Notes.is_out_of_use(self, part: Part) -> Bool {
+fn Notes.is_out_of_use(self, part: Part, retry_time: Duration) -> Bool {
   @mark != "" and @marked_for < retry_time and not part.is_on()
 }
 
@@ -155,7 +152,13 @@ pub fn Supervisor.check_machines(edit self, floor: Factory) {
 fn time_to_get_ready(floor: Factory) -> Duration {
   gates = floor.gates.count(gate => gate.has_been_broken)
   fans = floor.fans.count(fan => fan.has_been_broken)
-  20s + ((floor.blueprint.gate_time + 5s) * gates + (floor.blueprint.fan_time + 5s) * fans) * 2
+  changeover = slowest(floor.gates) + slowest(floor.fans)
+  max(20s, changeover * 3)
+    + ((floor.blueprint.gate_time + 5s) * gates + (floor.blueprint.fan_time + 5s) * fans) * 2
+}
+
+fn slowest(parts: [Part]) -> Duration {
+  tick * (parts.map(part => part.travel).max() else panic("every blueprint has a gate and a fan"))
 }
 
 fn Supervisor.check_reason(self, floor: Factory, machine: Size, reason: Str) {
@@ -173,7 +176,7 @@ fn Supervisor.check_reason(self, floor: Factory, machine: Size, reason: Str) {
     })
   } else {
     // No gate or duct is known to be in the way.
-    may_open = List.filled_by(@gates.size, at => not @gates[at].is_out_of_use(floor.gates[at]))
+    may_open = List.filled_by(@gates.size, at => not @gates[at].is_out_of_use(floor.gates[at], blueprint.retry_time))
     expect blueprint.is_path_swept(may_open, machine)
     if reason != "the gates and fans are getting ready" {
       expect reason == "the fans have too little air to spare"
