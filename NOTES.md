@@ -24,6 +24,7 @@
 - A machine that was switched on has its ducts cleared, even if it was never cleared to run. Clearing keeps the machine's place in the queue, and starts over if the air fails.
 - The keeper only knows what its polls show. If a machine starts and stops, or the air fails and comes back, between two readings (at most 3 s apart), clearing doesn't start over.
 - A gate or fan that leaves its position by itself has failed at once. It's marked on the board until it's seen to do what it failed to do.
+- A retry that's due waits until the gates and fans are still, so that it doesn't call off a stand-in. It waits at most three `gate_seconds`, two `fan_seconds` and 15 s.
 - A machine whose gate is stuck open can still run, and a fan that won't stop can still be used.
 - Failed fans are restarted without warning when they're retried, so lock one out before working on it.
 - Nothing is saved. At the start, and after more than 3 s without a reading, the keeper clears the ducts of every machine whose gate isn't closed. A restart forgets the queue, the faults, and any clearing that was still waiting behind a closed gate.

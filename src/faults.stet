@@ -1,6 +1,6 @@
 // Notices gates that stick and fans that fail, sets them aside for a while, and then gives them
 // another try.
-import ./plant { Plant }
+import ./plant { Plant, Timing }
 import ./planner { SetAside }
 import ./readings { Device, Position, Reading }
 
@@ -30,7 +30,7 @@ pub fn Faults.new(plant: Plant) -> Faults {
 }
 
 pub fn Faults.observe(edit self, plant: Plant, reading: Reading, now: MonotonicTime) {
-  if @retry_at is some(due) and now >= due {
+  if @is_time_to_retry(plant, reading, now) {
     @retry_at = none
     for edit watch in @gates { watch.retry(now) }
     for edit watch in @fans { watch.retry(now) }
@@ -46,6 +46,29 @@ pub fn Faults.observe(edit self, plant: Plant, reading: Reading, now: MonotonicT
   }
 
   if has_new_fault { @retry_at = now + plant.timing.retry_after }
+}
+
+// A retry brings back the old plan, so it waits for the new one to be in place. Otherwise a slow
+// stand-in would be called off every time. A busy plant may never be still, so that wait is
+// limited.
+fn Faults.is_time_to_retry(self, plant: Plant, reading: Reading, now: MonotonicTime) -> Bool {
+  due = @retry_at else return false
+  is_still = are_still(@gates, reading.gates) and are_still(@fans, reading.fans)
+  now >= due and (is_still or now - due >= longest_changeover(plant.timing))
+}
+
+// Nothing has changed since the last reading, and only faulty parts are out of place.
+fn are_still(watches: [Watch], devices: [Device]) -> Bool {
+  every at, device in devices {
+    watches[at].last == device
+      and (device.is_steadily_on() or device.is_steadily_off() or watches[at].is_set_aside)
+  }
+}
+
+// Making room for a machine and then serving it takes up to five moves, one after the other, with a
+// poll between each and the next.
+fn longest_changeover(timing: Timing) -> Duration {
+  timing.gate_travel * 3 + timing.fan_change * 2 + 15s
 }
 
 pub fn Faults.set_aside(self) -> SetAside {

@@ -60,3 +60,16 @@ test "a gate that won't close is stuck until it does" {
   faults.see(steady(""), 81s)
   expect faults.has_set_aside("") and faults.missed_by_gate(saw) is none
 }
+
+test "a retry waits for a sound part that's on its way, but not for a plant that's never still" {
+  var faults = Faults.new(demo())
+  faults.see(ordered("saw"), 0s)
+  faults.see(ordered("saw"), 10s)
+  for second in 11..155 {
+    faults.see(ordered(if second / 5 % 2 == 0 { "planer" } else { "sander" }), 1s * second)
+  }
+
+  expect faults.has_set_aside("saw")
+  faults.see(ordered("sander"), 155s)
+  expect faults.has_set_aside("")
+}

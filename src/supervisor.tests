@@ -176,7 +176,10 @@ fn Supervisor.check_reason(self, floor: Factory, machine: Size, reason: Str) {
     })
   } else {
     // No gate or duct is known to be in the way.
-    may_open = List.filled_by(@gates.size, at => not @gates[at].is_out_of_use(floor.gates[at], blueprint.retry_time))
+    may_open = List.filled_by(
+      @gates.size,
+      at => not @gates[at].is_out_of_use(floor.gates[at], blueprint.retry_time),
+    )
     expect blueprint.is_path_swept(may_open, machine)
     if reason != "the gates and fans are getting ready" {
       expect reason == "the fans have too little air to spare"
