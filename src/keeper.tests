@@ -50,6 +50,16 @@ fn Rig.restart(edit self) {
   _ = @run(tick)
 }
 
+// For one reading, a gate's or a fan's sensor shows the opposite of where it is.
+fn Rig.flicker(edit self, name: Str) {
+  is_on = @floor.summary().words().has(name)
+  @floor.set_health(name, if is_on { :dead } else { :forced })
+  _ = @run(tick)
+  @floor.set_health(name, if is_on { :forced } else { :dead })
+  @floor.set_health(name, :sound)
+  @supervisor.note_an_event()
+}
+
 // The demo, some time after these machines were switched on.
 fn running(machines: Str) -> Rig {
   var rig = Rig(Blueprint.demo())
@@ -144,6 +154,20 @@ test "a fan that takes over a minute to start can stand in for a dead one" {
   rig.floor.set_health("small", :dead)
   rig.floor.switch_on("planer")
   expect rig.run(3m) == "planer east-end large +planer"
+}
+
+test "a mended fan is used again, though an unused gate's sensor keeps flickering" {
+  var rig = running("planer")
+  rig.floor.set_health("large", :dead)
+  rig.floor.switch_on("planer saw")
+  expect rig.run(30s) == "planer east-end small +planer"
+  rig.floor.set_health("large", :sound)
+  for _ in 0..4 {
+    rig.flicker("main-end")
+    _ = rig.run(45s)
+  }
+
+  expect rig.floor.summary() == "saw planer east-end large +saw +planer"
 }
 
 test "a machine whose gate is stuck open can still run" {
