@@ -227,9 +227,13 @@ fn Rig.live_through_events(edit self, edit rng: random.Rng, has_faults: Bool) {
   }
 }
 
-fn Rig.mend_and_settle(edit self) {
+fn Rig.mend(edit self) {
   for edit gate in @floor.gates { gate.health = :sound }
   for edit fan in @floor.fans { fan.health = :sound }
+}
+
+fn Rig.mend_and_settle(edit self) {
+  @mend()
   settled = @run(3m)
   for _ in 0..20 { expect @run(tick) == settled }
 }
@@ -262,10 +266,16 @@ fn has_room_for(floor: Factory, machine: Size) -> Bool {
 }
 
 // A retry may borrow the spare air for a while, so it's enough to be cleared at some point.
-fn Rig.expect_nobody_left_out(edit self, time: Duration) {
+fn Rig.expect_nobody_left_out(edit self, time: Duration, flickering: Str? = none) {
   var is_left_out = @floor.stations.map(station => station.is_switched_on)
   end = @now + time
+  var next_flicker = @now
   while @now < end {
+    if flickering is some(name) and @now >= next_flicker {
+      @flicker(name)
+      next_flicker += 30s
+    }
+
     _ = @run(2s)
     for machine, station in @floor.stations {
       if is_left_out[machine] and (station.is_cleared or not has_room_for(@floor, machine)) {
@@ -336,6 +346,20 @@ test "gates and fans that stay broken don't keep a machine from air that it coul
   rig.live_through_events(edit rng, true)
   _ = rig.run(5m)
   rig.expect_nobody_left_out(3m)
+}
+
+test "mended gates and fans come back into use, whichever part keeps flickering" (seed: u64) {
+  var rng = random.new(seed)
+  var rig = Rig(Blueprint.small(edit rng))
+  parts = rig.floor.blueprint.part_names()
+  for part in parts {
+    if rng.below(3) == 0 { rig.floor.set_health(part, :dead) }
+  }
+
+  for edit station in rig.floor.stations { station.is_switched_on = true }
+  _ = rig.run(40s)
+  rig.mend()
+  rig.expect_nobody_left_out(4m, flickering: parts[rng.below(parts.size)])
 }
 
 test "whatever the plant's times, sound gates and fans get to stand in for broken ones" (
