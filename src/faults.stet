@@ -4,13 +4,7 @@ import ./plant { Plant, Timing }
 import ./planner { SetAside }
 import ./readings { Device, Position, Reading }
 
-pub type Faults {
-  gates: List<Watch>,
-  fans: List<Watch>,
-  // All faults share one retry time. With one each, a retry could always be under way, and hold up
-  // the healthy machines for good.
-  retry_at: MonotonicTime? = none,
-}
+pub type Faults { gates: List<Watch>, fans: List<Watch> }
 
 // What's known of one gate or fan.
 type Watch {
@@ -19,8 +13,11 @@ type Watch {
   since: MonotonicTime = MonotonicTime.distant_past(),
   // Where it failed to get to, or to stay. That's remembered until it's seen there.
   missed: Position? = none,
-  is_set_aside: Bool = false,
+  // When it last failed, unless it has since recovered or been given another try.
+  set_aside_at: MonotonicTime? = none,
 }
+
+fn Watch.is_set_aside(self) -> Bool { @set_aside_at is not none }
 
 pub fn Faults.new(plant: Plant) -> Faults {
   Faults {
@@ -31,28 +28,28 @@ pub fn Faults.new(plant: Plant) -> Faults {
 
 pub fn Faults.observe(edit self, plant: Plant, reading: Reading, now: MonotonicTime) {
   if @is_time_to_retry(plant, reading, now) {
-    @retry_at = none
     for edit watch in @gates { watch.retry(now) }
     for edit watch in @fans { watch.retry(now) }
   }
 
-  var has_new_fault = false
   for at, edit watch in @gates {
-    if watch.observe(reading.gates[at], plant.timing.gate_travel, now) { has_new_fault = true }
+    watch.observe(reading.gates[at], plant.timing.gate_travel, now)
   }
 
   for at, edit watch in @fans {
-    if watch.observe(reading.fans[at], plant.timing.fan_change, now) { has_new_fault = true }
+    watch.observe(reading.fans[at], plant.timing.fan_change, now)
   }
-
-  if has_new_fault { @retry_at = now + plant.timing.retry_after }
 }
 
-// A retry brings back the old plan, so it waits for the new one to be in place. Otherwise a slow
-// stand-in would be called off every time. A busy plant may never be still, so that wait is
-// limited.
 fn Faults.is_time_to_retry(self, plant: Plant, reading: Reading, now: MonotonicTime) -> Bool {
-  due = @retry_at else return false
+  // The parts that are set aside are all retried together. With a time for each, a retry could
+  // always be under way, and hold up the healthy machines for good.
+  latest = (@gates + @fans).filter_map(watch => watch.set_aside_at).max() else return false
+  due = latest + plant.timing.retry_after
+
+  // A retry brings back the old plan, so it waits for the new one to be in place, or a slow
+  // stand-in would be called off every time. A busy plant may never be still, so that wait is
+  // limited.
   is_still = are_still(@gates, reading.gates) and are_still(@fans, reading.fans)
   now >= due and (is_still or now - due >= longest_changeover(plant.timing))
 }
@@ -61,7 +58,7 @@ fn Faults.is_time_to_retry(self, plant: Plant, reading: Reading, now: MonotonicT
 fn are_still(watches: [Watch], devices: [Device]) -> Bool {
   every at, device in devices {
     watches[at].last == device
-      and (device.is_steadily_on() or device.is_steadily_off() or watches[at].is_set_aside)
+      and (device.is_steadily_on() or device.is_steadily_off() or watches[at].is_set_aside())
   }
 }
 
@@ -73,8 +70,8 @@ fn longest_changeover(timing: Timing) -> Duration {
 
 pub fn Faults.set_aside(self) -> SetAside {
   SetAside {
-    gates: @gates.map(watch => watch.is_set_aside),
-    fans: @fans.map(watch => watch.is_set_aside),
+    gates: @gates.map(watch => watch.is_set_aside()),
+    fans: @fans.map(watch => watch.is_set_aside()),
   }
 }
 
@@ -82,9 +79,9 @@ pub fn Faults.set_aside(self) -> SetAside {
 pub fn Faults.missed_by_gate(self, gate: Size) -> Position? { @gates[gate].missed }
 pub fn Faults.missed_by_fan(self, fan: Size) -> Position? { @fans[fan].missed }
 
-// Returns true if the device has just failed. It's judged by the order that the controller says it
-// has, so an order that was lost on the way never counts against it.
-fn Watch.observe(edit self, device: Device, time_allowed: Duration, now: MonotonicTime) -> Bool {
+// A device is judged by the order that the controller says it has, so an order that was lost on the
+// way never counts against it.
+fn Watch.observe(edit self, device: Device, time_allowed: Duration, now: MonotonicTime) {
   wanted: Position = if device.is_ordered_on { :on } else { :off }
   had_obeyed = @last == Device { ..device, position: wanted }
   if @last?.is_ordered_on != device.is_ordered_on { @since = now }
@@ -92,17 +89,17 @@ fn Watch.observe(edit self, device: Device, time_allowed: Duration, now: Monoton
 
   if @missed == device.position {
     @missed = none
-    @is_set_aside = false
+    @set_aside_at = none
   }
 
   has_failed = device.position != wanted and (had_obeyed or now - @since >= time_allowed)
-  if @is_set_aside or not has_failed { return false }
-  @missed = wanted
-  @is_set_aside = true
-  true
+  if has_failed and not @is_set_aside() {
+    @missed = wanted
+    @set_aside_at = now
+  }
 }
 
 fn Watch.retry(edit self, now: MonotonicTime) {
-  if @is_set_aside { @since = now }
-  @is_set_aside = false
+  if @is_set_aside() { @since = now }
+  @set_aside_at = none
 }
