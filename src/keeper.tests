@@ -84,6 +84,28 @@ test "extra gates give way to machines, and come back afterward" {
   expect rig.run(30s) == "planer east-end small +planer"
 }
 
+test "an extra gate that another has made needless doesn't keep a machine waiting" {
+  var rig = Rig(Blueprint {
+    ducts: [
+      Duct { name: "main", into: none, min_flow: 2700 },
+      Duct { name: "east", into: 0, min_flow: 1000 },
+    ],
+    gates: [
+      Gate { name: "saw", duct: 1, flow: 800 },
+      Gate { name: "drill", duct: 0, flow: 1000 },
+      Gate { name: "narrow", duct: 1, flow: 300 },
+      Gate { name: "wide", duct: 1, flow: 2000 },
+    ],
+    clear_times: [10s, 10s],
+    fans: [Fan { name: "fan", capacity: 4000 }],
+  })
+
+  rig.floor.switch_on("saw")
+  _ = rig.run(10s)
+  rig.floor.switch_on("saw drill")
+  expect rig.run(10s) == "saw drill wide fan +saw +drill"
+}
+
 test "when a fan fails, the machine that came last waits, and gets its turn later" {
   var rig = running("planer")
   rig.floor.switch_on("planer saw")
