@@ -152,6 +152,22 @@ pub fn Factory.has_room_for(
   })
 }
 
+// The open gates that the cleared machines could do without.
+pub fn Factory.needless_gates(self) -> List<Text> {
+  is_open = @gates.map(gate => gate.is_on())
+  var names = List<Text>()
+  for at, gate in @blueprint.gates {
+    without = List.filled_by(is_open.size, other => is_open[other] and other != at)
+    is_needed = any machine, station in @stations {
+      station.is_cleared and not @blueprint.is_path_swept(without, machine)
+    }
+
+    if is_open[at] and not is_needed { names.push(gate.name) }
+  }
+
+  names
+}
+
 // Puts these gates and all the fans on at once, as if by hand.
 pub fn Factory.start_up(edit self, is_open: [Bool]) {
   for at, edit gate in @gates {

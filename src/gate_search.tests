@@ -77,6 +77,21 @@ test "in a tight plant the search may give up, but what it does find is good" {
   expect found >= 10 and missed >= 10
 }
 
+test "no gate is chosen that the machines could do without" (seed: u64, is_large: Bool) {
+  var rng = random.new(seed)
+  for _ in 0..10 {
+    drawn = if is_large { Blueprint.large(edit rng) } else { Blueprint.small(edit rng) }
+    machines: List<Size> = [rng.below(drawn.machines().size)]
+    offers = List.filled(drawn.gates.size, Offer.available)
+    spare = drawn.fans.sum(fan => fan.capacity)
+    gates = choose(plant.parse(drawn.file()), machines, offers, spare) else continue
+    for at, is_open in gates {
+      without = List.filled_by(gates.size, other => gates[other] and other != at)
+      if is_open { expect not is_good(drawn, machines, offers, spare, without) }
+    }
+  }
+}
+
 fn is_good(
   drawn: Blueprint,
   machines: [Size],

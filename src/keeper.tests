@@ -258,6 +258,7 @@ fn Rig.mend_and_settle(edit self) {
   @mend()
   settled = @run(3m)
   for _ in 0..20 { expect @run(tick) == settled }
+  expect @floor.needless_gates() == []
 }
 
 // Returns the machines whose dust is left in the ducts.
