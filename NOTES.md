@@ -17,7 +17,7 @@
 
 ## Other rules that a user would notice
 - An idle machine's gate may be opened as an extra gate. Only ducts that carry dust have to meet their minimums.
-- For a slow duct, the keeper takes a gate that's stuck open, then the smallest gate that's enough, and failing that the largest. It undoes up to 256 choices to fit within the fans' capacity, so in a large plant a machine may wait though some combination would have fitted, to run or to finish clearing that a fault cut short. The board then says that the fans have too little air.
+- For a slow duct, the keeper takes a gate that's stuck open, then the smallest gate that's enough, and failing that the largest. It then leaves out any that a later one has made needless. It undoes up to 256 choices to fit within the fans' capacity, so in a large plant a machine may wait though some combination would have fitted, to run or to finish clearing that a fault cut short. The board then says that the fans have too little air.
 - It runs the fewest fans that will do, and chooses them by size in the same way. Another may run for a few seconds to carry a changeover, including one from a stuck gate to its stand-in.
 - From rest, all the gates open before a fan starts. While air is in use, an added fan starts first, against the gates that are already open.
 - If a failed fan leaves too little air for the open gates, every clearance is withdrawn until the new plan is in place.

@@ -34,6 +34,12 @@ spec fn Search.adds_up(self, plant: Plant) -> Bool {
     and every duct in 0..plant.ducts.size { @flows[duct] == flow_through(plant, @is_open, duct) }
 }
 
+spec fn Search.meets_minimums(self, plant: Plant) -> Bool {
+  every duct in @ducts {
+    duct < plant.ducts.size and @flows[duct] >= plant.ducts[duct].min_flow
+  }
+}
+
 // Returns which gates to open, or none if no choice was found that adds at most `spare` demand.
 pub fn choose(plant: Plant, machines: [Size], offers: [Offer], spare: Int) -> List<Bool>? {
   require offers.size == plant.gates.size
@@ -91,7 +97,10 @@ pub fn choose(plant: Plant, machines: [Size], offers: [Offer], spare: Int) -> Li
     airflow.open_gate_draws(plant, search.is_open, plant.machines[machine].gate)
   }
 
-  if search.top_up(plant) { search.is_open } else { none }
+  is_own = search.is_open
+  if not search.top_up(plant) { return none }
+  search.close_needless(plant, is_own)
+  search.is_open
 }
 
 // Opens gates until no duct is too slow. If it can't, it leaves the gates as they were.
@@ -121,6 +130,32 @@ fn Search.top_up(edit self, plant: Plant) -> Bool {
   is_found = @top_up(plant)
   @offers[gate] = offer
   is_found
+}
+
+// A gate that was opened for one duct can make an earlier one needless. The largest go first, and
+// any that are stuck open last, since closing those saves no air.
+fn Search.close_needless(edit self, plant: Plant, is_own: [Bool]) {
+  proved require @adds_up(plant) and @meets_minimums(plant) and is_own.size == plant.gates.size
+  claim @adds_up(plant) and @meets_minimums(plant) and @ducts == old @ducts
+  claim every gate in 0..plant.gates.size {
+    if @is_open[gate] != (old @is_open)[gate] { not @is_open[gate] and not is_own[gate] }
+  }
+
+  in_order = List
+    .filled_by(plant.gates.size, at => at)
+    .sorted_by(at => (@offers[at] is :stuck_open, -plant.gates[at].flow))
+  for gate in in_order {
+    invariant @adds_up(plant) and @meets_minimums(plant) and @ducts == old @ducts
+    invariant every other in 0..plant.gates.size {
+      if @is_open[other] != (old @is_open)[other] { not @is_open[other] and not is_own[other] }
+    }
+
+    if is_own[gate] or not @is_open[gate] { continue }
+    @set_gate(plant, gate, false)
+    if @ducts.any(duct => @flows[duct] < plant.ducts[duct].min_flow) {
+      @set_gate(plant, gate, true)
+    }
+  }
 }
 
 // Returns none if even all the gates that are left wouldn't be enough for this duct.
