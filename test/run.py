@@ -5,10 +5,12 @@ import contextlib
 import json
 import os
 import pathlib
+import pty
 import random
 import signal
 import subprocess
 import sys
+import termios
 import time
 
 demo = pathlib.Path(__file__).resolve().parent.parent / "demo"
@@ -18,12 +20,12 @@ import controller
 
 
 @contextlib.contextmanager
-def keeper_of(plant, port):
+def keeper_of(plant, port, board_file="board.txt", stdout=subprocess.PIPE, stderr=None):
     pathlib.Path("plant.json").write_text(json.dumps(plant))
     factory = controller.Factory(plant)
     controller.serve(factory, port)
-    arguments = ["plant.json", "--controller", f"http://127.0.0.1:{port}", "--board", "board.txt"]
-    keeper = subprocess.Popen([os.environ["PROGRAM"], *arguments], stdout=subprocess.PIPE, text=True)
+    arguments = ["plant.json", "--controller", f"http://127.0.0.1:{port}", "--board", board_file]
+    keeper = subprocess.Popen([os.environ["PROGRAM"], *arguments], stdout=stdout, stderr=stderr, text=True)
     try:
         yield factory, keeper
     finally:
@@ -57,6 +59,26 @@ def a_fan_fails_and_the_keeper_is_stopped(port):
         assert keeper.wait(10) == -signal.SIGTERM
         assert factory.cleared() == [] and factory.fans["small"].ordered_on
         assert "fan large: stopped (FAILED: won't run)" in keeper.stdout.read()
+
+
+def the_board_fails_while_the_terminal_is_paused(port):
+    ours, terminal = pty.openpty()
+    termios.tcflow(terminal, termios.TCOOFF)  # As Ctrl-S does.
+    plant = json.loads((demo / "plant.json").read_text())
+    with keeper_of(plant, port, "missing/board.txt", terminal, terminal) as (factory, _):
+        factory.command("saw")
+        wait_for("the saw is cleared", lambda: factory.cleared() == ["saw"])
+
+        termios.tcflow(terminal, termios.TCOON)
+        os.set_blocking(ours, False)
+        shown = bytearray()
+
+        def has_shown_the_failure():
+            with contextlib.suppress(BlockingIOError):
+                shown.extend(os.read(ours, 4096))
+            return b"can't save the board" in shown
+
+        wait_for("the failure is shown", has_shown_the_failure)
 
 
 def large_plant():
@@ -121,3 +143,4 @@ def a_large_plant_runs_while_nobody_reads_the_output(port):
 first_port = int(os.environ["PORT"])
 a_fan_fails_and_the_keeper_is_stopped(first_port)
 a_large_plant_runs_while_nobody_reads_the_output(first_port + 1)
+the_board_fails_while_the_terminal_is_paused(first_port + 2)
