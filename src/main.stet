@@ -31,6 +31,11 @@ Options is cli.Cli {
 const grace = 8s
 
 fn keep(layout: Plant, link: Controller, board_file: Path?) {
+  // A plain print or log line holds up every task until it's read, so none is made during the polls.
+  claim never uses Log except [finish, Controller.read, Controller.send]
+  claim never uses Console except [io.write_stdout]
+  claim never uses Stderr
+
   // The pool is quiet because the board reports failed calls, and a log can block.
   with Posted = Latest(), Http = client.new_pool(quiet: true) {
     _ = tasks.all(
