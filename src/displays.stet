@@ -24,6 +24,14 @@ fn Latest.post(edit self, take board: Board) {
 fn Latest.board(self) -> Board { @current }
 fn Latest.differs_from(self, shown: Board) -> Bool { @current != shown }
 
+// A log line holds up its whole thread until it's read, so each is written by another thread.
+pub locked port LogThreads = cores.Crew<LogLine>
+
+pub fn write_log_line(take line: LogLine) { Log.line(line) }
+
+// The line is dropped if a great many are already waiting to be read.
+pub fn log(take line: LogLine) { _ = LogThreads.start(line) }
+
 // Prints each row that changes, until it's canceled. A reader that falls behind skips to the
 // latest.
 pub fn print_news() {
@@ -31,7 +39,7 @@ pub fn print_news() {
   while changed.wait_until(forever, () => Posted.differs_from(shown)) {
     latest = Posted.board()
     io.write_stdout(latest.news_since(shown, Clock.now())) catch e {
-      if not tasks.is_canceled() { Log.line("dust-keeper: carrying on without printing: {e}") }
+      if not tasks.is_canceled() { log("dust-keeper: carrying on without printing: {e}") }
       return
     }
 
@@ -49,7 +57,7 @@ pub fn keep_in_file(path: Path) {
       was_failing = false
     } catch e {
       if not was_failing and not tasks.is_canceled() {
-        Log.line("dust-keeper: can't save the board: {e}")
+        log("dust-keeper: can't save the board: {e}")
       }
 
       was_failing = true

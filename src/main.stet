@@ -3,6 +3,7 @@
 // Opens duct gates and runs extraction fans as machines start and stop, until it's told to stop.
 import cli
 import client
+import cores
 import io
 import settings
 import sockets
@@ -10,7 +11,7 @@ import tasks
 import ./board { Board }
 import ./control
 import ./controller { Controller }
-import ./displays { Latest, Posted }
+import ./displays { Latest, LogThreads, Posted }
 import ./plant { Plant }
 
 // The plant is only ever sent Orders, which the orders module has proved safe.
@@ -31,11 +32,21 @@ Options is cli.Cli {
 const grace = 8s
 
 fn keep(layout: Plant, link: Controller, board_file: Path?) {
-  // A plain print or log line holds up every task until it's read, so none is made during the polls.
-  claim never uses Log except [finish, Controller.read, Controller.send]
+  // A plain print or log line holds up every task until it's read, so the tasks make none.
+  claim never uses Log except [displays.write_log_line, Controller.read, Controller.send]
   claim never uses Console except [io.write_stdout]
   claim never uses Stderr
 
+  with LogThreads = cores.Crew<LogLine>.new() {
+    cores.with_threads(
+      LogThreads,
+      () => run_tasks(layout, link, board_file),
+      displays.write_log_line,
+    )
+  }
+}
+
+fn run_tasks(layout: Plant, link: Controller, board_file: Path?) {
   // The pool is quiet because the board reports failed calls, and a log can block.
   with Posted = Latest(), Http = client.new_pool(quiet: true) {
     _ = tasks.all(
@@ -50,17 +61,18 @@ fn keep(layout: Plant, link: Controller, board_file: Path?) {
 
 fn finish(layout: Plant, link: Controller, board_file: Path?) {
   control.stand_down(layout, link) catch e {
-    Log.line(
+    displays.log(
       "dust-keeper: any clearances will lapse within {controller.lease}, as withdrawing them failed: {e}"
     )
   }
 
-  Log.line("dust-keeper: stopped, leaving the gates and fans as they are")
   if board_file is some(path) {
     displays.save_page(path, Board.out_of_control(layout, "the keeper has stopped")) catch e {
-      Log.line("dust-keeper: can't save the board: {e}")
+      displays.log("dust-keeper: can't save the board: {e}")
     }
   }
+
+  displays.log("dust-keeper: stopped, leaving the gates and fans as they are")
 }
 
 fn main() -> u8 {
