@@ -22,6 +22,8 @@ shared type FakeController {
   revision: Int = 0,
   keeper: Text = "",
   expires_ms: Int = 0,
+  // How it replies to orders that it has accepted.
+  receipt: FakeResponse = FakeResponse { status: 204 },
 }
 
 data Put is json.Json {
@@ -45,7 +47,7 @@ FakeController is Peers {
         }
 
         @accept(put)
-        FakeResponse { status: 204 }
+        @receipt
       }
       else => FakeResponse { status: 404 }
     }
@@ -195,6 +197,16 @@ test "while the controller is out of reach, nobody is cleared and the air keeps 
     set_peer("controller", :ok)
     expect after(3s) == "planer east-end small +planer"
     expect news(keeper, "machine planer").last() == "cleared to run"
+  })
+}
+
+test "orders that are accepted but confirmed too late aren't taken to have cleared nobody" {
+  in_factory(() => {
+    Peers.floor.switch_on("planer")
+    Peers.receipt.delay_ms = 1100
+    keeper = start_keeper()
+    expect after(20s) == "planer east-end small +planer"
+    expect news(keeper, "machine planer").last() == "may be cleared: orders weren't confirmed"
   })
 }
 
