@@ -331,6 +331,43 @@ test "the rules hold when calls are lost, refused or carried out late" (seed: u8
   })
 }
 
+type Trouble = nothing | down | stalled | flaky | late_receipt | lost_receipt
+
+test "whatever becomes of the calls, the board isn't wrong for long about who is cleared" (
+  troubles: [Trouble; 3],
+) {
+  set_time_limit(120s)
+  in_factory(() => {
+    Peers.floor.switch_on("planer")
+    keeper = start_keeper()
+    wait(2s)
+    var wrong_for = 0s
+    for trouble in troubles {
+      set_peer("controller", match trouble {
+        :down => :down
+        :stalled => :stall
+        :flaky => :flaky(60)
+        :nothing | :late_receipt | :lost_receipt => :ok
+      })
+
+      Peers.receipt = FakeResponse {
+        status: if trouble is :lost_receipt { 0 } else { 204 },
+        delay_ms: if trouble is :late_receipt { 1100 } else { 0 },
+      }
+
+      for _ in 0..20 {
+        is_cleared = after(tick).contains("+planer")
+        status = news(keeper, "machine planer").last() else panic("there's no news")
+        is_right = status.starts_with("may be") or is_cleared == (status == "cleared to run")
+        wrong_for = if is_right { 0s } else { wrong_for + tick }
+
+        // The last good poll's board may stand for a lease. Otherwise it only lags by a call.
+        expect wrong_for <= if status.starts_with("not cleared") { 1500ms } else { 7s }
+      }
+    }
+  })
+}
+
 test "the rules hold whatever fails, and a restarted keeper carries on" {
   set_time_limit(120s)
   in_factory(() => {
