@@ -30,4 +30,5 @@
 - Nothing is saved. At the start, and after more than 3 s without a reading, the keeper clears the ducts of every machine whose gate isn't closed. A restart forgets the queue, the faults, and any clearing that was still waiting behind a closed gate.
 - Clearances last 5 s from the reading that they're based on. A second keeper stands by until the first one's orders have expired, so a restart can take that long.
 - If the controller reports a name that isn't in the plant file, or leaves one out, the keeper sends no orders, and the board says why.
+- When calls fail, the last good board stays up until a call fails 5 s or more after it. After that it says that machines aren't cleared, or that they may be if orders from the last 5 s weren't confirmed.
 - The board's file is rewritten at least every 5 s. If its time is much older, the keeper has died or can't save it.

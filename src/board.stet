@@ -40,8 +40,13 @@ pub fn Board.of_step(
 }
 
 // The board while the keeper isn't in control, and so can't vouch for any machine.
-pub fn Board.out_of_control(plant: Plant, why: Str) -> Board {
-  status = "not cleared by this keeper"
+pub fn Board.out_of_control(plant: Plant, why: Str, may_have_cleared: Bool) -> Board {
+  status = if may_have_cleared {
+    "may be cleared: orders weren't confirmed"
+  } else {
+    "not cleared by this keeper"
+  }
+
   machines = plant.machines.map(machine => Row { subject: "machine {machine.name}", status })
   Board { rows: [Row { subject: "controller", status: why }] + machines }
 }

@@ -13,18 +13,26 @@ const poll_pause = 500ms
 // Runs until it's canceled. It waits for nothing but the controller, so it never prints or saves.
 pub fn run(plant: Plant, link: Controller) {
   var keeper = Keeper(plant), cleared_until = MonotonicTime.distant_past()
+  var last_sent = MonotonicTime.distant_past()
   loop {
     started = Clock.monotonic()
     {
-      Posted.post(poll(edit keeper, plant, link))
+      Posted.post(poll(edit keeper, edit last_sent, plant, link))
       cleared_until = started + controller.lease
     } catch e {
       if tasks.is_canceled() { return }
 
-      // A missed poll changes nothing on the floor until the clearances lapse.
-      if Clock.monotonic() >= cleared_until {
-        trouble = if e is controller.Occupied(_) { "standing by" } else { "out of contact" }
-        Posted.post(Board.out_of_control(plant, "{trouble}: {e}"))
+      // The last good poll's board stands until its clearances lapse.
+      now = Clock.monotonic()
+      if now >= cleared_until {
+        Posted.post(
+          if e is controller.Occupied(_) {
+            Board.out_of_control(plant, "standing by: {e}", may_have_cleared: false)
+          } else {
+            // Orders whose call failed may have been accepted all the same.
+            Board.out_of_control(plant, "out of contact: {e}", now < last_sent + controller.lease)
+          }
+        )
       }
     }
 
@@ -32,7 +40,12 @@ pub fn run(plant: Plant, link: Controller) {
   }
 }
 
-fn poll(edit keeper: Keeper, plant: Plant, link: Controller) -> Board {
+fn poll(
+  edit keeper: Keeper,
+  edit last_sent: MonotonicTime,
+  plant: Plant,
+  link: Controller,
+) -> Board {
   // The keeper is given this poll's reading, and its orders go out with that reading's stamp.
   claim before Keeper.step(_, _, seen, _) {
     last Controller.read returned (read, _) and read == seen
@@ -45,6 +58,7 @@ fn poll(edit keeper: Keeper, plant: Plant, link: Controller) -> Board {
 
   (reading, stamp) = link.read(plant)
   (plan, next) = keeper.step(plant, reading, Clock.monotonic())
+  last_sent = Clock.monotonic()
   link.send(plant, next, stamp)
   Board.of_step(plant, reading, keeper, plan, next)
 }

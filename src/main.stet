@@ -60,14 +60,17 @@ fn run_tasks(layout: Plant, link: Controller, board_file: Path?) {
 }
 
 fn finish(layout: Plant, link: Controller, board_file: Path?) {
+  var may_have_cleared = false
   control.stand_down(layout, link) catch e {
+    may_have_cleared = true
     displays.log(
       "dust-keeper: any clearances will lapse within {controller.lease}, as withdrawing them failed: {e}"
     )
   }
 
   if board_file is some(path) {
-    displays.save_page(path, Board.out_of_control(layout, "the keeper has stopped")) catch e {
+    last = Board.out_of_control(layout, "the keeper has stopped", may_have_cleared)
+    displays.save_page(path, last) catch e {
       displays.log("dust-keeper: can't save the board: {e}")
     }
   }

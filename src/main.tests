@@ -269,12 +269,13 @@ test "a signal withdraws the clearances at once, and leaves the air moving" {
 
 test "a signal ends the keeper even if the controller hangs" {
   in_factory(() => {
-    keeper = start_keeper()
+    keeper = start_keeper("--board board")
     wait(2s)
     set_peer("controller", :stall)
     keeper.signal(:term)
     expect keeper.wait_for_exit(5s) == 143
     expect keeper.stderr().contains("any clearances will lapse within 5s")
+    expect read_file("board") is some(page) and page.contains("machine planer  may be cleared")
   })
 }
 
