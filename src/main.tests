@@ -320,6 +320,17 @@ test "a second keeper stands by, and takes over if the first dies" {
   })
 }
 
+test "a keeper that stands by leaves a shared board to the one in control" {
+  in_factory(() => {
+    Peers.floor.switch_on("planer")
+    _ = start_keeper("--board board")
+    wait(12s)
+    _ = start_keeper("--board board")
+    wait(1s)
+    expect read_file("board") is some(page) and page.contains("machine planer  cleared to run")
+  })
+}
+
 test "the rules hold when calls are lost, refused or carried out late" (seed: u8) {
   set_time_limit(120s)
   in_factory(() => {
