@@ -331,6 +331,41 @@ test "a keeper that stands by leaves a shared board to the one in control" {
   })
 }
 
+test "a shared board follows whichever keeper is in control, as others come and go" {
+  set_time_limit(120s)
+  offset = 1300ms * each(0..4)
+  signal = each(unix.SignalKind.term, unix.SignalKind.kill)
+  in_factory(() => {
+    Peers.floor.switch_on("planer")
+    first = start_keeper("--board board")
+    wait(10s + offset)
+    second = start_keeper("--board board")
+    third = start_keeper("--board board")
+    expect_board_to_say("machine planer  cleared to run", 12s)
+    third.signal(signal)
+    expect_board_to_say("machine planer  cleared to run", 6s)
+
+    first.signal(signal)
+    wait(7s)
+    expect_board_to_say("machine planer  cleared to run", 6s)
+
+    // With nobody in control, a keeper that can't take over still gets to say why.
+    _ = start_keeper("--board board")
+    set_peer("controller", :down)
+    second.signal(signal)
+    wait(16s)
+    expect_board_to_say("out of contact", 6s)
+  })
+}
+
+fn expect_board_to_say(words: Str, time: Duration) {
+  end = Clock.now() + time
+  while Clock.now() < end {
+    wait(100ms)
+    expect read_file("board") is some(page) and page.contains(words)
+  }
+}
+
 test "the rules hold when calls are lost, refused or carried out late" (seed: u8) {
   set_time_limit(120s)
   in_factory(() => {
