@@ -32,3 +32,4 @@
 - If the controller reports a name that isn't in the plant file, or leaves one out, the keeper sends no orders, and the board says why.
 - When calls fail, the last good board stays up until a call fails 5 s or more after it. After that it says that machines aren't cleared, or that they may be if orders from the last 5 s weren't confirmed.
 - The board's file is rewritten at least every 5 s. If its time is much older, the keeper has died or can't save it.
+- Keepers may share a board file. One that isn't in control leaves another's page alone until it's 10 s old.

@@ -1,4 +1,5 @@
 // What supervisors see: a row for the controller, and for each machine, gate and fan.
+import time
 import unicode
 import ./keeper { Keeper, Need }
 import ./orders { Orders }
@@ -6,7 +7,7 @@ import ./planner { Plan, Refusal }
 import ./plant { Plant }
 import ./readings { Device, Position, Reading }
 
-pub type Board { rows: List<Row> }
+pub type Board { rows: List<Row>, pub readonly is_in_control: Bool = false }
 data Row { subject: Text, status: Text }
 
 pub fn Board.empty() -> Board { Board { rows: [] } }
@@ -36,7 +37,7 @@ pub fn Board.of_step(
     rows.push(Row { subject: "fan {fan.name}", status })
   }
 
-  Board { rows }
+  Board { rows, is_in_control: true }
 }
 
 // The board while the keeper isn't in control, and so can't vouch for any machine.
@@ -98,6 +99,11 @@ fn fan_fault(missed: Position?) -> Str {
 // The whole board, as a table.
 pub fn Board.page(self, now: Moment) -> Text {
   "As of {now}\n\n" + unicode.format_table(@rows.map(row => [row.subject, row.status]), [])
+}
+
+// Returns none if it isn't a board's page.
+pub fn time_of_page(page: [u8]) -> Moment? {
+  time.parse(try page.cut('\n').0.strip_prefix("As of "))
 }
 
 // A line for each row that's new or has changed.

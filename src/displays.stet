@@ -47,13 +47,20 @@ pub fn print_news() {
   }
 }
 
-// Keeps the whole board in a file, until it's canceled.
-pub fn keep_in_file(path: Path) {
-  var was_failing = false
+// Keepers that stand in for each other may share this file.
+pub type BoardFile {
+  path: Path,
+  // The time on the last page that this keeper tried to save. Any later page is another's.
+  last_page_at: Moment? = none,
+}
+
+// Keeps the whole board in a file until it's canceled, and returns that file for a last page.
+pub fn keep_in_file(path: Path) -> BoardFile {
+  var file = BoardFile { path }, was_failing = false
   while not tasks.is_canceled() {
     latest = Posted.board()
     {
-      save_page(path, latest)
+      file.save(latest)
       was_failing = false
     } catch e {
       if not was_failing and not tasks.is_canceled() {
@@ -65,10 +72,26 @@ pub fn keep_in_file(path: Path) {
 
     _ = changed.wait_until(refresh, () => Posted.differs_from(latest))
   }
+
+  file
 }
 
 // Other threads make the calls, or a disk that hangs would stop every task.
-pub fn save_page(path: Path, board: Board) {
-  page = board.page(Clock.now())
+pub fn BoardFile.save(edit self, latest: Board) {
+  if not latest.is_in_control and @is_kept_by_another() { return }
+
+  now = Clock.now()
+  @last_page_at = now
+  (path, page) = (@path, latest.page(now))
   cores.without_blocking(() => io.save(path, page, durable: false))
+}
+
+fn BoardFile.is_kept_by_another(self) -> Bool {
+  // If the file can't be read, it's no use to supervisors either.
+  path = @path
+  page = cores.without_blocking(() => io.read(path)) catch io.Error(_) { return false }
+  saved_at = board.time_of_page(page) else return false
+  is_own = @last_page_at is some(own) and saved_at <= own
+  now = Clock.now()
+  not is_own and now - refresh * 2 < saved_at < now + refresh * 2
 }

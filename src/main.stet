@@ -11,7 +11,7 @@ import tasks
 import ./board { Board }
 import ./control
 import ./controller { Controller }
-import ./displays { Latest, LogThreads, Posted }
+import ./displays { BoardFile, Latest, LogThreads, Posted }
 import ./plant { Plant }
 
 // The plant is only ever sent Orders, which the orders module has proved safe.
@@ -49,17 +49,17 @@ fn keep(layout: Plant, link: Controller, board_file: Path?) {
 fn run_tasks(layout: Plant, link: Controller, board_file: Path?) {
   // The pool is quiet because the board reports failed calls, and a log can block.
   with Posted = Latest(), Http = client.new_pool(quiet: true) {
-    _ = tasks.all(
+    (_, _, saved_to) = tasks.all(
       () => control.run(layout, link),
       displays.print_news,
-      () => if board_file is some(path) { displays.keep_in_file(path) },
+      () => board_file.map(path => displays.keep_in_file(path)),
     )
 
-    tasks.uncanceled(grace, () => finish(layout, link, board_file))
+    tasks.uncanceled(grace, () => finish(layout, link, saved_to))
   }
 }
 
-fn finish(layout: Plant, link: Controller, board_file: Path?) {
+fn finish(layout: Plant, link: Controller, take board_file: BoardFile?) {
   var may_have_cleared = false
   control.stand_down(layout, link) catch e {
     may_have_cleared = true
@@ -68,11 +68,9 @@ fn finish(layout: Plant, link: Controller, board_file: Path?) {
     )
   }
 
-  if board_file is some(path) {
+  if edit board_file is some(file) {
     last = Board.out_of_control(layout, "the keeper has stopped", may_have_cleared)
-    displays.save_page(path, last) catch e {
-      displays.log("dust-keeper: can't save the board: {e}")
-    }
+    file.save(last) catch e { displays.log("dust-keeper: can't save the board: {e}") }
   }
 
   displays.log("dust-keeper: stopped, leaving the gates and fans as they are")
