@@ -29,7 +29,7 @@ pub locked port LogThreads = cores.Crew<LogLine>
 
 pub fn write_log_line(take line: LogLine) { Log.line(line) }
 
-// The line is dropped if a great many are already waiting to be read.
+// The line is dropped if every thread is still waiting for an earlier one to be read.
 pub fn log(take line: LogLine) { _ = LogThreads.start(line) }
 
 // Prints each row that changes, until it's canceled. A reader that falls behind skips to the

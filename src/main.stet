@@ -37,7 +37,7 @@ fn keep(layout: Plant, link: Controller, board_file: Path?) {
   claim never uses Console except [io.write_stdout]
   claim never uses Stderr
 
-  with LogThreads = cores.Crew<LogLine>.new() {
+  with LogThreads = cores.Crew<LogLine>.new(max_threads: 8) {
     cores.with_threads(
       LogThreads,
       () => run_tasks(layout, link, board_file),
