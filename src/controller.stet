@@ -70,6 +70,8 @@ pub Occupied is Shown {
 }
 
 pub fn Controller.read(self, plant: Plant) -> (Reading, Stamp) {
+  claim if succeeds { last StateReply.reading returned read and read == result.0 }
+
   state = @api.get_json<StateReply>("/state")
   if state.keeper != @keeper_id and state.clock_ms < state.expires_ms { fail Occupied {} }
   (state.reading(plant), Stamp { revision: state.revision, clock_ms: state.clock_ms })

@@ -91,6 +91,17 @@ pub fn Keeper.step(
     }
   }
 
+  // The plan doesn't wait for a gate or a fan that this keeper has set aside (rule 6).
+  claim every at, gate in reading.gates {
+    if result.0.target.gates[at] and @faults.set_aside().gates.get(at) == true {
+      gate.position is :on
+    }
+  }
+
+  claim every at, fan in reading.fans {
+    if result.0.target.fans[at] and @faults.set_aside().fans.get(at) == true { fan.position is :on }
+  }
+
   @faults.observe(plant, reading, now)
   @update_needs(plant, reading, now)
   @update_queue()

@@ -39,6 +39,15 @@ pub fn toward(plant: Plant, reading: Reading, target: Lineup, is_in_use: Bool) -
     }
   }
 
+  // Nothing is opened or started that the target doesn't have.
+  claim every at, gate in reading.gates {
+    if result.lineup.gates[at] { target.gates[at] or gate.is_ordered_on }
+  }
+
+  claim every at, fan in reading.fans {
+    if result.lineup.fans[at] { target.fans[at] or fan.is_ordered_on }
+  }
+
   // A machine is cleared exactly when it's switched on and every duct on its path has its minimum.
   claim every machine in 0..plant.machines.size {
     result.is_cleared[machine]

@@ -28,6 +28,10 @@ pub fn Lineup.fits(self, plant: Plant) -> Bool {
 
 // What the controller is holding the gates and fans to.
 pub fn Reading.lineup(self) -> Lineup {
+  claim result.gates.size == @gates.size and result.fans.size == @fans.size
+  claim every at, gate in @gates { result.gates[at] == gate.is_ordered_on }
+  claim every at, fan in @fans { result.fans[at] == fan.is_ordered_on }
+
   Lineup {
     gates: @gates.map(gate => gate.is_ordered_on),
     fans: @fans.map(fan => fan.is_ordered_on),
