@@ -3,8 +3,14 @@
 ## Open questions about the spec
 - **How are the machines, gates and fans reached?** The spec doesn't say. The keeper polls one controller over HTTP, by the small protocol in README.md. Real hardware needs a gateway that speaks it.
 - **How is the flow in a duct known?** The spec names no flow sensors, so it's worked out. An open gate draws its rated flow, as long as the running fans can supply every gate that may be open. If they can't, no duct is taken to have enough. A blocked duct or a full filter isn't noticed.
-- **May a running machine be stopped to make room for another?** We chose no. New gates have to open before old ones close, so for a moment the fans have to supply both. If they can't, the newcomer waits, even where it would fit once an extra gate had closed.
-- **Who goes first when air is short?** Machines that have air keep it, and the rest go in the order that they were switched on. A small machine may pass a large one that doesn't fit yet, so on a busy day a large one can wait long.
+- **May a running machine be stopped to make room for another?** We chose no. New gates have to open before old ones close, so for a moment the fans have to supply both. If they can't, the newcomer waits, even where it would fit once an extra gate had closed, or been swapped for smaller ones. The keeper could try such swaps first, at the cost of more gate movements. In small random plants, that would have ended about one wait in a hundred.
+- **Who goes first when air is short?** Machines that have air keep it, and the rest go in the order that they were switched on. A small machine may pass a large one that doesn't fit yet, so two small ones that take turns can keep a large one waiting all day. The alternative is to hold air back for the large one, and let small ones stand idle.
+- **May a failed fan be restarted without warning?** We chose yes, so that a mended one comes back by itself. While any machine or dusty duct needs it, it's ordered on every minute or two, even at night, so lock it out before working on it. The alternative is for a supervisor to reset each fault.
+- **Should a gate open for a fan that comes on by itself?** The keeper orders the fan off and marks it on the board, but opens nothing, so in an idle plant it runs against closed gates. Opening one would spare the ducts, and move a gate when nobody expects it.
+- **Should unfinished clearing survive a restart?** Nothing is saved. If a fault cut a machine's clearing short and its gate has closed, a restart forgets it. The board says "idle", and the dust stays until that gate next has air. The alternatives are a state file, or clearing every duct at each start.
+- **Can the controller report what happened between polls?** The keeper only knows what its readings show, and they may be 3 s apart. If the air fails and comes back between two, clearing doesn't start over. Nor does it if a machine starts and stops, though it can only cut then if the orders that withdrew its clearance were lost. A count of starts and of lost air would close this.
+- **Is a bounded search good enough?** With more than eight gates, it can miss a choice that fits. A machine then waits, or its dust stays after a fault, and the board wrongly says that the fans have too little air. In made-up workshops of 50 machines, that happened in 16% of those with 5% of fan capacity to spare, 5% of those with 10%, and none with 25%. A complete search has no useful limit on its time.
+- **How large can a plant be?** We took 500 machines. With all of them waiting, a plan took 1 s, and with 1,000 it took over 5 s. At over 2.5 s clearing never ends, and at over 5 s the controller refuses every order. A larger plant, or a much slower computer, needs a faster planner.
 
 ## Rules that must always hold
 1. A fan is never started against closed gates, and the last open gate is never closed on a turning fan.
@@ -17,17 +23,15 @@
 
 ## Other rules that a user would notice
 - An idle machine's gate may be opened as an extra gate. Only ducts that carry dust have to meet their minimums.
-- For a slow duct, the keeper takes a gate that's stuck open, then the smallest gate that's enough, and failing that the largest. It then leaves out any that a later one has made needless. It undoes up to 256 choices to fit within the fans' capacity, so in a large plant a machine may wait though some combination would have fitted, to run or to finish clearing that a fault cut short. The board then says that the fans have too little air.
+- For a slow duct, the keeper takes a gate that's stuck open, then the smallest gate that's enough, and failing that the largest. It then leaves out any that a later one has made needless. It undoes up to 256 choices to fit within the fans' capacity.
 - It runs the fewest fans that will do, and chooses them by size in the same way. Another may run for a few seconds to carry a changeover, including one from a stuck gate to its stand-in.
 - From rest, all the gates open before a fan starts. While air is in use, an added fan starts first, against the gates that are already open.
 - If a failed fan leaves too little air for the open gates, every clearance is withdrawn until the new plan is in place.
 - A machine that was switched on has its ducts cleared, even if it was never cleared to run. Clearing keeps the machine's place in the queue, and starts over if the air fails.
-- The keeper only knows what its polls show. If a machine starts and stops, or the air fails and comes back, between two readings (at most 3 s apart), clearing doesn't start over.
 - A gate or fan that leaves its position by itself has failed at once. It's marked on the board until it's seen to do what it failed to do.
 - A retry that's due waits until the gates and fans are still, so that it doesn't call off a stand-in. It waits at most three `gate_seconds`, two `fan_seconds` and 15 s.
 - A machine whose gate is stuck open can still run, and a fan that won't stop can still be used.
-- Failed fans are restarted without warning when they're retried, so lock one out before working on it.
-- Nothing is saved. At the start, and after more than 3 s without a reading, the keeper clears the ducts of every machine whose gate isn't closed. A restart forgets the queue, the faults, and any clearing that was still waiting behind a closed gate.
+- At the start, and after more than 3 s without a reading, the keeper clears the ducts of every machine whose gate isn't closed. A restart forgets the queue and the faults.
 - Clearances last 5 s from the reading that they're based on. A second keeper stands by until the first one's orders have expired, so a restart can take that long.
 - If the controller reports a name that isn't in the plant file, or leaves one out, the keeper sends no orders, and the board says why.
 - When calls fail, the last good board stays up until a call fails 5 s or more after it. After that it says that machines aren't cleared, or that they may be if orders from the last 5 s weren't confirmed.
