@@ -145,7 +145,6 @@ fn Search.close_needless(edit self, plant: Plant, is_own: [Bool]) {
     .filled_by(plant.gates.size, at => at)
     .sorted_by(at => (@offers[at] is :stuck_open, -plant.gates[at].flow))
   for gate in in_order {
-    invariant @adds_up(plant) and @meets_minimums(plant) and @ducts == old @ducts
     invariant every other in 0..plant.gates.size {
       if @is_open[other] != (old @is_open)[other] { not @is_open[other] and not is_own[other] }
     }

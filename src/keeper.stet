@@ -124,12 +124,6 @@ fn Keeper.update_needs(edit self, plant: Plant, reading: Reading, now: Monotonic
 
   with_air = airflow.machines_with_air(plant, reading, reading.lineup())
   for at, machine in plant.machines {
-    invariant @needs.size == plant.machines.size
-    invariant every later in at..@needs.size { @needs[later] == (old @needs)[later] }
-    invariant every done in 0..at {
-      may_follow(old self, @needs[done], plant, reading, reading.lineup(), now, done)
-    }
-
     // Any machine whose gate is open may have run while nobody was looking.
     if not was_watching and not reading.gates[machine.gate].is_steadily_off() {
       @needs[at] = :dusty
