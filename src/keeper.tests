@@ -226,6 +226,35 @@ test "time without readings doesn't count as clearing" {
   expect rig.run(10s) == "saw east-end main-end small"
 }
 
+// The saw's gate and the six narrow ones draw exactly the duct's minimum.
+fn sixteen_extra_gates(capacity: Int) -> Rig {
+  extras = List.filled_by(16, at => Gate {
+    name: "extra{at}",
+    duct: 0,
+    flow: if at < 10 { 700 } else { 500 },
+  })
+
+  Rig(Blueprint {
+    ducts: [Duct { name: "main", into: none, min_flow: 4000 }],
+    gates: [Gate { name: "saw", duct: 0, flow: 1000 }] + extras,
+    clear_times: [2s],
+    fans: [Fan { name: "fan", capacity }],
+  })
+}
+
+test "fans that are large enough aren't blamed when the search gives up" {
+  (capacity, status) = each(
+    (3900, "must wait: the fans have too little air to spare"),
+    (4050, "must wait: no choice of gates was found"),
+    (4100, "cleared to run"),
+  )
+
+  var rig = sixteen_extra_gates(capacity)
+  rig.floor.switch_on("saw")
+  _ = rig.run(10s)
+  expect rig.supervisor.status_of("machine saw") == status
+}
+
 // ## Random days in random plants
 
 fn Rig.live_through_events(edit self, edit rng: random.Rng, has_faults: Bool) {
