@@ -367,9 +367,25 @@ test "the rules hold all day in a large plant, even where the search gives up" {
   rig.mend_and_settle()
 
   // Once a fault has taken a machine's air, the search may not find it again. The board says so.
-  excuse = "stopped, and its ducts are waiting to be cleared: the fans have too little air to spare"
+  excuse = "stopped, and its ducts are waiting to be cleared: no choice of gates was found"
   dusty = rig.shut_down()
   expect dusty.all(name => has_faults and rig.supervisor.status_of("machine {name}") == excuse)
+}
+
+test "in a tight plant, the fans are blamed exactly when they're too small" (seed: u64) {
+  var rng = random.new(seed)
+  var drawn = Blueprint.tight(edit rng)
+  shortfall = if rng.below(2) == 0 { 0 } else { 1 + rng.below(100) }
+  drawn.fans[1].capacity -= shortfall
+
+  // The machine waits for air first to run, and then to be rid of its dust.
+  var rig = Rig(drawn)
+  for switched_on in ["machine0", ""] {
+    rig.floor.switch_on(switched_on)
+    _ = rig.run(2s)
+    status = rig.supervisor.status_of("machine machine0")
+    expect status.ends_with("the fans have too little air to spare") == (shortfall > 0)
+  }
 }
 
 test "machines keep their air even if the search can't find the gates that give it" {

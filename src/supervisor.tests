@@ -181,7 +181,9 @@ fn Supervisor.check_reason(self, floor: Factory, machine: Size, reason: Str) {
       at => not @gates[at].is_out_of_use(floor.gates[at], blueprint.retry_time),
     )
     expect blueprint.is_path_swept(may_open, machine)
-    if reason != "the gates and fans are getting ready" {
+    if reason == "no choice of gates was found" {
+      expect not blueprint.is_small()
+    } else if reason != "the gates and fans are getting ready" {
       expect reason == "the fans have too little air to spare"
       if blueprint.is_small() and not @has_checked_room and @is_at_rest(floor) {
         expect not @sees_room_for(floor, machine)
