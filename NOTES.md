@@ -9,7 +9,6 @@
 - **Should a gate open for a fan that comes on by itself?** The keeper orders the fan off and marks it on the board, but opens nothing, so in an idle plant it runs against closed gates. Opening one would spare the ducts, and move a gate when nobody expects it.
 - **Should unfinished clearing survive a restart?** Nothing is saved. If a fault cut a machine's clearing short and its gate has closed, a restart forgets it. The board says "idle", and the dust stays until that gate next has air. The alternatives are a state file, or clearing every duct at each start.
 - **Can the controller report what happened between polls?** The keeper only knows what its readings show, and they may be 3 s apart. If the air fails and comes back between two, clearing doesn't start over. Nor does it if a machine starts and stops, though it can only cut then if the orders that withdrew its clearance were lost. A count of starts and of lost air would close this.
-- **Is a bounded search good enough?** With more than eight gates, it can miss a choice that fits. A machine then waits, or its dust stays after a fault, and the board wrongly says that the fans have too little air. In made-up workshops of 50 machines, that happened in 16% of those with 5% of fan capacity to spare, 5% of those with 10%, and none with 25%. A complete search has no useful limit on its time.
 - **How large can a plant be?** We took 500 machines. With all of them waiting, a plan took 1 s, and with 1,000 it took over 5 s. At over 2.5 s clearing never ends, and at over 5 s the controller refuses every order. A larger plant, or a much slower computer, needs a faster planner.
 
 ## Rules that must always hold
@@ -24,6 +23,8 @@
 ## Other rules that a user would notice
 - An idle machine's gate may be opened as an extra gate. Only ducts that carry dust have to meet their minimums.
 - For a slow duct, the keeper takes a gate that's stuck open, then the smallest gate that's enough, and failing that the largest. It then leaves out any that a later one has made needless. It undoes up to 256 choices to fit within the fans' capacity.
+- "Too little air" means that no choice of gates fits beside those that are open. If the search gives up, the reason is "no choice of gates was found", unless the machine's flow, or a minimum on its path, is more than the fans have left for it.
+- While an old gate closes to make room for a machine, those behind it in the queue wait too, and show its reason unless they have one of their own.
 - It runs the fewest fans that will do, and chooses them by size in the same way. Another may run for a few seconds to carry a changeover, including one from a stuck gate to its stand-in.
 - From rest, all the gates open before a fan starts. While air is in use, an added fan starts first, against the gates that are already open.
 - If a failed fan leaves too little air for the open gates, every clearance is withdrawn until the new plan is in place.

@@ -53,6 +53,9 @@ Safety depends on the controller doing its part:
 - When its clock reaches `expires_ms`, it withdraws the clearances, and leaves the gates and fans alone.
 - It keeps a machine from cutting unless it's cleared.
 
+## Limits
+- **The search for gates is bounded.** With more than eight gates, it can miss a choice that fits. A machine then waits, or its dust stays after a fault, and the board says `no choice of gates was found`. That's likeliest where the fans have little to spare.
+
 ## What's proved
 These hold for any plant and any reading. A machine *has air* if its gate is open, the fans at speed can supply every gate that may be open, and every duct from it to the fans meets its minimum. Those flows are worked out from the plant file, and not measured.
 

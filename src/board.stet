@@ -67,6 +67,7 @@ fn hold_up(plant: Plant, refusal: Refusal?) -> Text {
     some(:gate_stuck) => "its gate is stuck"
     some(:duct_too_slow(duct)) => "duct {plant.ducts[duct].name} can't reach its minimum flow"
     some(:too_little_air) => "the fans have too little air to spare"
+    some(:no_choice_found) => "no choice of gates was found"
   }
 }
 

@@ -16,6 +16,9 @@ pub table Offer   | is_usable: Bool | adds_demand: Bool {
   unusable        | false           | false
 }
 
+// If the search gave up, there may still be a choice that fits.
+pub type Outcome = found(gates: List<Bool>) | impossible | gave_up
+
 type Search {
   offers: List<Offer>,
   // The ducts that carry dust, each one before the duct that it leads into.
@@ -24,6 +27,7 @@ type Search {
   flows: List<Int>,
   spare: Int,
   undone: Int = 0,
+  has_given_up: Bool = false,
 }
 
 // The running totals are the flows with just the chosen gates open.
@@ -40,19 +44,19 @@ spec fn Search.meets_minimums(self, plant: Plant) -> Bool {
   }
 }
 
-// Returns which gates to open, or none if no choice was found that adds at most `spare` demand.
-pub fn choose(plant: Plant, machines: [Size], offers: [Offer], spare: Int) -> List<Bool>? {
+// Looks for gates to open that add at most `spare` demand.
+pub fn choose(plant: Plant, machines: [Size], offers: [Offer], spare: Int) -> Outcome {
   require offers.size == plant.gates.size
-  claim if result is some(gates) { gates.size == plant.gates.size }
+  claim if result is :found(gates) { gates.size == plant.gates.size }
 
   // The search may give up, but gates that it does choose are enough, and can all be opened.
-  claim if result is some(gates) {
+  claim if result is :found(gates) {
     every machine in machines {
       machine < plant.machines.size and sweeps(plant, gates, machine)
     }
   }
 
-  claim if result is some(gates) {
+  claim if result is :found(gates) {
     every at, offer in offers {
       if gates[at] { offer is not :unusable }
     }
@@ -77,7 +81,7 @@ pub fn choose(plant: Plant, machines: [Size], offers: [Offer], spare: Int) -> Li
     }
 
     gate = plant.machines[machine].gate
-    if not search.can_open(plant, gate) { return none }
+    if not search.can_open(plant, gate) { return :impossible }
     search.set_gate(plant, gate, true)
   }
 
@@ -97,10 +101,28 @@ pub fn choose(plant: Plant, machines: [Size], offers: [Offer], spare: Int) -> Li
     airflow.open_gate_draws(plant, search.is_open, plant.machines[machine].gate)
   }
 
+  if search.ducts.any(duct => search.is_out_of_reach(plant, duct)) { return :impossible }
+
   is_own = search.is_open
-  if not search.top_up(plant) { return none }
+  if not search.top_up(plant) {
+    return if search.has_given_up { :gave_up } else { :impossible }
+  }
+
   search.close_needless(plant, is_own)
-  search.is_open
+  :found(search.is_open)
+}
+
+// The duct would be too slow even with all the spare air, and all that its gates draw already.
+fn Search.is_out_of_reach(self, plant: Plant, duct: Size) -> Bool {
+  shortfall = plant.ducts[duct].min_flow - @flows[duct] - @spare
+  shortfall > 0
+    and shortfall > plant.gates_feeding[duct].sum(gate => {
+      if @can_open(plant, gate) and not @offers[gate].adds_demand {
+        plant.gates[gate].flow
+      } else {
+        0
+      }
+    })
 }
 
 // Opens gates until no duct is too slow. If it can't, it leaves the gates as they were.
@@ -124,7 +146,11 @@ fn Search.top_up(edit self, plant: Plant) -> Bool {
   if @top_up(plant) { return true }
 
   @set_gate(plant, gate, false)
-  if @undone >= max_undone { return false }
+  if @undone >= max_undone {
+    @has_given_up = true
+    return false
+  }
+
   @undone += 1
   offer = replace(edit @offers[gate], :unusable)
   is_found = @top_up(plant)

@@ -7,34 +7,30 @@ const saw = 0
 const sander = 1
 const planer = 2
 
-fn gates_for(
-  machines: [Size],
-  offers: [Offer] = [:available; 5],
-  spare: Int = 8000,
-) -> List<Bool>? {
+fn gates_for(machines: [Size], offers: [Offer] = [:available; 5], spare: Int = 8000) -> Outcome {
   choose(demo(), machines, offers, spare)
 }
 
 test "extra gates open only where a duct would be too slow" {
-  expect gates_for([]) == lineup("").gates
-  expect gates_for([saw]) == lineup("saw east-end main-end").gates
-  expect gates_for([planer]) == lineup("planer east-end").gates
-  expect gates_for([saw, sander, planer]) == lineup("saw sander planer").gates
+  expect gates_for([]) == :found(lineup("").gates)
+  expect gates_for([saw]) == :found(lineup("saw east-end main-end").gates)
+  expect gates_for([planer]) == :found(lineup("planer east-end").gates)
+  expect gates_for([saw, sander, planer]) == :found(lineup("saw sander planer").gates)
 }
 
 test "an idle machine's gate stands in for an extra gate that's stuck" {
   expect gates_for([saw], [:available, :available, :available, :unusable, :available])
-    == lineup("saw sander main-end").gates
+    == :found(lineup("saw sander main-end").gates)
 }
 
 test "a gate that's stuck open is used before any other is opened" {
   expect gates_for([planer], [:stuck_open, :available, :available, :available, :available])
-    == lineup("planer saw").gates
+    == :found(lineup("planer saw").gates)
 }
 
 test "the gates have to fit within the spare air" {
-  expect gates_for([saw], spare: 2500) is not none
-  expect gates_for([saw], spare: 2499) is none
+  expect gates_for([saw], spare: 2500) is :found(_)
+  expect gates_for([saw], spare: 2499) is :impossible
 }
 
 test "in a small plant, a choice is found whenever there is one" (seed: u64) {
@@ -51,9 +47,11 @@ test "in a small plant, a choice is found whenever there is one" (seed: u64) {
     }
 
     spare = rng.below(25)
-    if choose(plant.parse(drawn.file()), machines, offers, spare) is some(gates) {
+    outcome = choose(plant.parse(drawn.file()), machines, offers, spare)
+    if outcome is :found(gates) {
       expect is_good(drawn, machines, offers, spare, gates)
     } else {
+      expect outcome is :impossible
       expect not drawn.has_choice(is_open => is_good(drawn, machines, offers, spare, is_open))
     }
   }
@@ -66,15 +64,31 @@ test "in a tight plant the search may give up, but what it does find is good" {
     offers = List.filled(drawn.gates.size, Offer.available)
     spare = drawn.fans.sum(fan => fan.capacity)
     expect is_good(drawn, [0], offers, spare, drawn.even_gates())
-    if choose(plant.parse(drawn.file()), [0], offers, spare) is some(gates) {
+    outcome = choose(plant.parse(drawn.file()), [0], offers, spare)
+    if outcome is :found(gates) {
       expect is_good(drawn, [0], offers, spare, gates)
       found += 1
     } else {
+      expect outcome is :gave_up
       missed += 1
     }
   }
 
   expect found >= 10 and missed >= 10
+}
+
+test "a minimum that's beyond the spare air is settled, unless gates that draw already make it up" {
+  drawing = each(Offer.already_drawing, Offer.stuck_open)
+  var rng = random.new(1)
+  for _ in 0..30 {
+    drawn = Blueprint.tight(edit rng)
+    layout = plant.parse(drawn.file())
+    var offers = List.filled(drawn.gates.size, Offer.available)
+    offers[2] = drawing
+    spare = drawn.ducts[0].min_flow - drawn.gates[2].flow
+    expect choose(layout, [0], offers, spare) is not :impossible
+    expect choose(layout, [0], offers, spare - 1) is :impossible
+  }
 }
 
 test "no gate is chosen that the machines could do without" (seed: u64, is_large: Bool) {
@@ -84,7 +98,7 @@ test "no gate is chosen that the machines could do without" (seed: u64, is_large
     machines: List<Size> = [rng.below(drawn.machines().size)]
     offers = List.filled(drawn.gates.size, Offer.available)
     spare = drawn.fans.sum(fan => fan.capacity)
-    gates = choose(plant.parse(drawn.file()), machines, offers, spare) else continue
+    :found(gates) = choose(plant.parse(drawn.file()), machines, offers, spare) else continue
     for at, is_open in gates {
       without = List.filled_by(gates.size, other => gates[other] and other != at)
       if is_open { expect not is_good(drawn, machines, offers, spare, without) }

@@ -1,7 +1,7 @@
 // Decides which machines get air, and with which gates and fans. The orders module decides each
 // step toward a plan, and who is cleared.
 import ./airflow { has_air, sweeps }
-import ./gate_search { Offer }
+import ./gate_search { Offer, Outcome }
 import ./plant { Plant }
 import ./readings { Lineup, Reading }
 
@@ -14,7 +14,7 @@ pub data Queue {
 // The gates and fans that have failed lately, and aren't expected to obey.
 pub data SetAside { gates: List<Bool>, fans: List<Bool> }
 
-pub type Refusal = gate_stuck | duct_too_slow(duct: Size) | too_little_air
+pub type Refusal = gate_stuck | duct_too_slow(duct: Size) | too_little_air | no_choice_found
 
 pub data Plan {
   target: Lineup,
@@ -58,14 +58,19 @@ pub fn make(plant: Plant, reading: Reading, queue: Queue, set_aside: SetAside) -
   budget = Budget.new(plant, reading, set_aside, is_in_use)
 
   // Machines that have air keep it, if need be with the very gates that are open now.
-  var gates = budget.gates_for(plant, served) else reading.gates.map(gate => gate.is_steadily_on())
+  var gates = match budget.gates_for(plant, served) {
+    :found(chosen) => chosen
+    :impossible | :gave_up => reading.gates.map(gate => gate.is_steadily_on())
+  }
+
   prove every machine in served { sweeps(plant, gates, machine) } by {
-    if budget.gates_for(plant, served) is none {
+    if budget.gates_for(plant, served) is not :found(_) {
       airflow.air_sweeps(plant, reading, reading.lineup(), gates, machine)
     }
   }
 
-  var refused = Map<Size, Refusal>(), is_making_room = false
+  // While room is being made for a machine, those behind it wait for the same reason as it does.
+  var refused = Map<Size, Refusal>(), reason_to_yield: Refusal? = none
   for place, machine in in_order {
     invariant gates.size == plant.gates.size
     invariant every each in served { each < plant.machines.size and sweeps(plant, gates, each) }
@@ -80,19 +85,25 @@ pub fn make(plant: Plant, reading: Reading, queue: Queue, set_aside: SetAside) -
 
     if with_air[machine] { continue }
 
-    must_yield = is_making_room and place >= queue.served.size
-    served.push(machine)
-    if not must_yield and budget.gates_for(plant, served) is some(wider) {
-      gates = wider
+    outcome = budget.gates_for(plant, copy served + [machine])
+    :found(wider) = outcome else {
+      refusal = budget.refusal(plant, machine, has_given_up: outcome is :gave_up)
+      refused[machine] = refusal
+
+      // The air that old gates are about to give up mustn't go to someone further back.
+      if refusal is :too_little_air | :no_choice_found and budget.has_gate_to_close(gates) {
+        reason_to_yield = reason_to_yield else refusal
+      }
+
       continue
     }
 
-    _ = served.pop()
-    refusal = budget.refusal(plant, machine)
-    refused[machine] = refusal
-
-    // The air that old gates are about to give up mustn't go to someone further back.
-    if refusal is :too_little_air and budget.has_gate_to_close(gates) { is_making_room = true }
+    if place >= queue.served.size and reason_to_yield is some(reason) {
+      refused[machine] = reason
+    } else {
+      served.push(machine)
+      gates = wider
+    }
   }
 
   var fans = List.filled(plant.fans.size, false)
@@ -155,7 +166,7 @@ table offer(is_stuck: Bool, is_open: Bool, is_drawing: Bool) -> Offer {
   false | _     | false => :available
 }
 
-fn Budget.gates_for(self, plant: Plant, machines: [Size]) -> List<Bool>? {
+fn Budget.gates_for(self, plant: Plant, machines: [Size]) -> Outcome {
   gate_search.choose(plant, machines, @offers, @spare)
 }
 
@@ -163,7 +174,7 @@ fn Budget.has_gate_to_close(self, gates: [Bool]) -> Bool {
   any at in 0..gates.size { @is_held[at] and not gates[at] }
 }
 
-fn Budget.refusal(self, plant: Plant, machine: Size) -> Refusal {
+fn Budget.refusal(self, plant: Plant, machine: Size, has_given_up: Bool) -> Refusal {
   if not @offers[plant.machines[machine].gate].is_usable { return :gate_stuck }
   for duct in plant.path_of(machine) {
     usable = plant.gates_feeding[duct].filter(gate => @offers[gate].is_usable)
@@ -172,7 +183,7 @@ fn Budget.refusal(self, plant: Plant, machine: Size) -> Refusal {
     }
   }
 
-  :too_little_air
+  if has_given_up { :no_choice_found } else { :too_little_air }
 }
 
 // Chooses the fewest fans that supply these gates, and then any that are needed just until the old

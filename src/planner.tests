@@ -1,3 +1,5 @@
+import ./blueprint { Blueprint, Duct, Fan, Gate }
+import ./factory { Factory }
 import ./helpers { demo, demo_with, lineup, steady }
 import ./plant
 import ./readings { Device }
@@ -64,6 +66,36 @@ test "nobody jumps the queue while a stuck gate's order is being withdrawn" {
   var reading = steady("planer main-end large")
   reading.gates[4].position = :off
   expect plan(reading, [planer, saw, sander], "main-end small", layout).served == [planer]
+}
+
+test "the fans aren't blamed while room is made for a machine that the search gave up on" {
+  // The saw's duct needs all that's left beside the drill and the old gate, in 500s and not 700s.
+  machines = [
+    Gate { name: "drill", duct: 0, flow: 100 },
+    Gate { name: "saw", duct: 1, flow: 1000 },
+    Gate { name: "lathe", duct: 0, flow: 100 },
+  ]
+  extras = List.filled_by(16, at => Gate {
+    name: "extra{at}",
+    duct: 1,
+    flow: if at < 10 { 700 } else { 500 },
+  })
+
+  drawn = Blueprint {
+    ducts: [
+      Duct { name: "west", into: none, min_flow: 100 },
+      Duct { name: "east", into: none, min_flow: 4000 },
+    ],
+    gates: machines + [Gate { name: "old", duct: 0, flow: 100 }] + extras,
+    clear_times: [2s, 2s, 2s],
+    fans: [Fan { name: "fan", capacity: 4200 }],
+  }
+
+  var floor = Factory(drawn)
+  floor.start_up(drawn.gates.map(gate => gate.name is "drill" | "old"))
+  sound = SetAside { gates: List.filled(drawn.gates.size, false), fans: [false] }
+  made = make(plant.parse(drawn.file()), floor.reading(), Queue { waiting: [0, 1, 2] }, sound)
+  expect made.served == [0] and made.refused.values() == [:no_choice_found, :no_choice_found]
 }
 
 test "a refusal names a stuck gate or a duct that can't be made fast enough" {
