@@ -201,6 +201,24 @@ test "a machine whose gate is stuck open can still run" {
   expect rig.run(10s) == "saw east-end main-end small +saw"
 }
 
+test "a gate opens for a fan that comes on by itself, and closes once it has stopped" {
+  var rig = running("")
+  rig.floor.set_health("large", :forced)
+  expect rig.run(tick) == "main-end large"
+  expect rig.run(3m) == "main-end large"
+  expect rig.supervisor.status_of("fan large") == "stopping (FAILED: won't stop)"
+  rig.floor.set_health("large", :sound)
+  expect rig.run(10s) == ""
+}
+
+test "if the gate that opens for a stray fan sticks, the next one opens" {
+  var rig = running("")
+  rig.floor.set_health("main-end", :jammed)
+  rig.floor.set_health("large", :forced)
+  expect rig.run(15s) == "east-end large"
+  expect rig.supervisor.status_of("gate main-end").ends_with("(STUCK: won't open)")
+}
+
 test "clearing starts over if the air fails" {
   var rig = running("saw")
   rig.floor.switch_on("")
