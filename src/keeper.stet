@@ -32,6 +32,11 @@ spec fn Keeper.was_watching(self, now: MonotonicTime) -> Bool {
   @last_reading_at is some(then) and now - then <= 3s
 }
 
+// A gate that has been set aside is only of use if it's open.
+spec fn Keeper.can_use_gate(self, reading: Reading, gate: Int) -> Bool {
+  reading.gates[gate].position is :on or @faults.set_aside().gates.get(gate) == false
+}
+
 // How a machine's need may change at a reading (rule 4).
 spec fn may_follow(
   before: Keeper,
@@ -100,6 +105,12 @@ pub fn Keeper.step(
 
   claim every at, fan in reading.fans {
     if result.0.target.fans[at] and @faults.set_aside().fans.get(at) == true { fan.position is :on }
+  }
+
+  // While a fan may be turning, a usable gate is ordered open, if there is one (rule 1).
+  claim if reading.fans.any(fan => fan.position is not :off)
+      and any at in 0..plant.gates.size { @can_use_gate(reading, at) } {
+    any at in 0..plant.gates.size { result.1.lineup.gates[at] and @can_use_gate(reading, at) }
   }
 
   @faults.observe(plant, reading, now)

@@ -29,6 +29,7 @@ fn Rig.run(edit self, time: Duration, are_orders_lost: Bool = false) -> Text {
     @supervisor.check_parts(Board.of_step(@plant, reading, @keeper, plan, next), @floor)
     if not are_orders_lost {
       @floor.obey(next.lineup, next.is_cleared)
+      @supervisor.check_inlet(@floor)
       @supervisor.check_machines(@floor)
     }
 
@@ -472,6 +473,34 @@ test "whatever the plant's times, sound gates and fans get to stand in for broke
   }
 
   rig.expect_nobody_left_out(8m)
+}
+
+test "whichever gates are dead, the best of the others opens for a stray fan" (seed: u64) {
+  var rng = random.new(seed)
+  var rig = Rig(Blueprint { ..Blueprint.small(edit rng), retry_time: 1s + 1s * rng.below(90) })
+  blueprint = rig.floor.blueprint
+  machine_count = blueprint.machines().size
+  var extras = List<Gate>(), machines = List<Gate>()
+  for at, gate in blueprint.gates {
+    if rng.below(3) == 0 {
+      rig.floor.set_health(gate.name, :dead)
+    } else if at < machine_count {
+      machines.push(gate)
+    } else {
+      extras.push(gate)
+    }
+  }
+
+  fan = blueprint.fans[rng.below(blueprint.fans.size)].name
+  rig.floor.set_health(fan, :forced)
+  sound = if extras.is_empty() { machines } else { extras }
+  expected = if sound.min_by(gate => -gate.flow) is some(best) { "{best.name} {fan}" } else { fan }
+  dead_count = rig.floor.gates.count(gate => gate.health is :dead)
+  expect rig.run(tick + (blueprint.gate_time + tick) * dead_count) == expected
+  for _ in 0..60 { expect rig.run(2s) == expected }
+
+  rig.floor.set_health(fan, :sound)
+  expect rig.run(10s) == ""
 }
 
 // Busy days seldom leave the keeper alone with one fault, just as it's changing over.

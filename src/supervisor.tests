@@ -122,6 +122,16 @@ fn Notes.is_out_of_use(self, part: Part, retry_time: Duration) -> Bool {
   @mark != "" and @marked_for < retry_time and not part.is_on()
 }
 
+// While a fan turns, a gate has to be open or on its way, unless they've all failed (rule 1). Call
+// this once the floor has had the orders.
+pub fn Supervisor.check_inlet(self, floor: Factory) {
+  if floor.fans.any(fan => fan.progress > 0) and @gates.any(gate => gate.mark == "") {
+    expect any at, gate in floor.gates {
+      gate.is_ordered_on and not @gates[at].is_out_of_use(gate, floor.blueprint.retry_time)
+    }
+  }
+}
+
 // Call this once the floor has had the orders.
 pub fn Supervisor.check_machines(edit self, floor: Factory) {
   for at, machine in floor.blueprint.machines() {
