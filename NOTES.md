@@ -6,18 +6,17 @@
 - **May a running machine be stopped to make room for another?** We chose no. New gates have to open before old ones close, so for a moment the fans have to supply both. If they can't, the newcomer waits, even where it would fit once an extra gate had closed, or been swapped for smaller ones. The keeper could try such swaps first, at the cost of more gate movements. In small random plants, that would have ended about one wait in a hundred.
 - **Who goes first when air is short?** Machines that have air keep it, and the rest go in the order that they were switched on. A small machine may pass a large one that doesn't fit yet, so two small ones that take turns can keep a large one waiting all day. The alternative is to hold air back for the large one, and let small ones stand idle.
 - **May a failed fan be restarted without warning?** We chose yes, so that a mended one comes back by itself. While any machine or dusty duct needs it, it's ordered on every minute or two, even at night, so lock it out before working on it. The alternative is for a supervisor to reset each fault.
-- **Should a gate open for a fan that comes on by itself?** The keeper orders the fan off and marks it on the board, but opens nothing, so in an idle plant it runs against closed gates. Opening one would spare the ducts, and move a gate when nobody expects it.
 - **Should unfinished clearing survive a restart?** Nothing is saved. If a fault cut a machine's clearing short and its gate has closed, a restart forgets it. The board says "idle", and the dust stays until that gate next has air. The alternatives are a state file, or clearing every duct at each start.
 - **Can the controller report what happened between polls?** The keeper only knows what its readings show, and they may be 3 s apart. If the air fails and comes back between two, clearing doesn't start over. Nor does it if a machine starts and stops, though it can only cut then if the orders that withdrew its clearance were lost. A count of starts and of lost air would close this.
 - **How large can a plant be?** We took 500 machines. With all of them waiting, a plan took 1 s, and with 1,000 it took over 5 s. At over 2.5 s clearing never ends, and at over 5 s the controller refuses every order. A larger plant, or a much slower computer, needs a faster planner.
 
 ## Rules that must always hold
-1. A fan is never started against closed gates, and the last open gate is never closed on a turning fan.
+1. A fan is never started against closed gates, and the last open gate is never closed on a turning fan. Nor is a turning fan left against closed gates while a gate could be opened.
 2. New gates open before old ones close.
 3. A machine is cleared to run only when every duct on its path meets its minimum flow.
 4. After a machine stops, air keeps moving through its ducts for its whole clearing time.
 5. A cleared machine never loses its air because another one starts or stops.
-6. A stuck gate or a failed fan causes a new plan, and supervisors see who must wait, and why.
+6. A stuck gate or a failed fan causes a new plan, and supervisors see who must wait, and why. The board never says that the fans have too little air when the keeper only gave up looking.
 7. If the keeper dies or is cut off, no machine stays cleared.
 
 ## Other rules that a user would notice
@@ -31,6 +30,7 @@
 - A machine that was switched on has its ducts cleared, even if it was never cleared to run. Clearing keeps the machine's place in the queue, and starts over if the air fails.
 - A gate or fan that leaves its position by itself has failed at once. It's marked on the board until it's seen to do what it failed to do.
 - A retry that's due waits until the gates and fans are still, so that it doesn't call off a stand-in. It waits at most three `gate_seconds`, two `fan_seconds` and 15 s.
+- If a fan isn't stopped and no usable gate is open or opening, the largest usable extra gate opens at once, or failing that the largest usable machine's gate, and the first listed on a tie. If it sticks, the next one opens. It closes once every fan has stopped, or a machine's gates have taken over. A gate that's stuck fully open will do, and is ordered open so that it stays so.
 - A machine whose gate is stuck open can still run, and a fan that won't stop can still be used.
 - At the start, and after more than 3 s without a reading, the keeper clears the ducts of every machine whose gate isn't closed. A restart forgets the queue and the faults.
 - Clearances last 5 s from the reading that they're based on. A second keeper stands by until the first one's orders have expired, so a restart can take that long.

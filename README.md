@@ -55,11 +55,13 @@ Safety depends on the controller doing its part:
 
 ## Limits
 - **The search for gates is bounded.** With more than eight gates, it can miss a choice that fits. A machine then waits, or its dust stays after a fault, and the board says `no choice of gates was found`. That's likeliest where the fans have little to spare.
+- **A gate may open with every machine off.** If a fan comes on by itself, the keeper orders it off and opens a gate until it has stopped, so that the ducts don't collapse. A gate that sticks takes `gate_seconds` to notice, before the next is tried.
 
 ## What's proved
 These hold for any plant and any reading. A machine *has air* if its gate is open, the fans at speed can supply every gate that may be open, and every duct from it to the fans meets its minimum. Those flows are worked out from the plant file, and not measured.
 
 - No fan is told to run unless a gate is open and is to stay open. The last such gate isn't told to close until every fan has stopped.
+- While a fan is turning, a poll's orders have a gate open or opening, unless every gate has been set aside as faulty. That gate is open already, or hasn't been set aside.
 - No gate is told to close until all the plan's gates are open.
 - A poll clears a machine exactly when it's switched on and has air under the new orders. Standing down clears nobody.
 - A machine *needs air* from the first reading that shows it switched on, until readings at most 3 s apart have shown it stopped, with air, for its whole clearing time. At the start, or after a longer gap, so does any machine whose gate isn't closed.

@@ -120,6 +120,14 @@ pub fn Keeper.step(
   plan = planner.make(plant, reading, @queue, @faults.set_aside())
   @queue = Queue { served: plan.served, waiting: plan.refused.keys() }
   next = orders.toward(plant, reading, plan.target, plan.is_in_use)
+  prove every at in 0..plant.gates.size {
+    if plan.target.gates[at] { @can_use_gate(reading, at) }
+  }
+
+  prove if plan.target.gates.has(true) {
+    any at in 0..plant.gates.size { next.lineup.gates[at] and @can_use_gate(reading, at) }
+  }
+
   (plan, next)
 }
 

@@ -220,6 +220,14 @@ test "if the gate that opens for a stray fan sticks, the next one opens" {
   expect rig.supervisor.status_of("gate main-end").ends_with("(STUCK: won't open)")
 }
 
+test "a machine's gates take over from the one that opened for a stray fan" {
+  var rig = running("")
+  rig.floor.set_health("large", :forced)
+  expect rig.run(5s) == "main-end large"
+  rig.floor.switch_on("planer")
+  expect rig.run(10s) == "planer east-end small large +planer"
+}
+
 test "clearing starts over if the air fails" {
   var rig = running("saw")
   rig.floor.switch_on("")

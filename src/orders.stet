@@ -39,6 +39,13 @@ pub fn toward(plant: Plant, reading: Reading, target: Lineup, is_in_use: Bool) -
     }
   }
 
+  // The target's gates are only put off while another gate stays open.
+  claim every at in 0..plant.gates.size {
+    if target.gates[at] {
+      result.lineup.gates[at] or keeps_a_gate_open(reading, result.lineup)
+    }
+  }
+
   // Nothing is opened or started that the target doesn't have.
   claim every at, gate in reading.gates {
     if result.lineup.gates[at] { target.gates[at] or gate.is_ordered_on }
@@ -96,6 +103,10 @@ fn next_lineup(plant: Plant, reading: Reading, target: Lineup, is_in_use: Bool) 
       })
       and (target.gates.has(true)
         or every fan in reading.fans { fan.position is :off and not fan.is_ordered_on })
+  }
+
+  claim every at in 0..plant.gates.size {
+    if target.gates[at] { result.gates[at] or keeps_a_gate_open(reading, result) }
   }
 
   claim keeps_old_or_new_gates(reading, reading.lineup(), target, result)

@@ -43,12 +43,19 @@ pub fn make(plant: Plant, reading: Reading, queue: Queue, set_aside: SetAside) -
   }
 
   // It never waits for a gate or a fan that has been set aside.
+  claim set_aside.gates.size >= reading.gates.size
   claim every at, gate in reading.gates {
     if result.target.gates[at] and set_aside.gates[at] { gate.position is :on }
   }
 
   claim every at, fan in reading.fans {
     if result.target.fans[at] and set_aside.fans[at] { fan.position is :on }
+  }
+
+  // While a fan may be turning, it has a gate, if any is usable.
+  claim if reading.fans.any(fan => fan.position is not :off)
+      and any at, gate in reading.gates { gate.position is :on or not set_aside.gates[at] } {
+    result.target.gates.has(true)
   }
 
   with_air = airflow.machines_with_air(plant, reading, reading.lineup())
@@ -107,7 +114,12 @@ pub fn make(plant: Plant, reading: Reading, queue: Queue, set_aside: SetAside) -
   }
 
   var fans = List.filled(plant.fans.size, false)
-  if not served.is_empty() { fans = budget.fans_for(plant, reading, gates) }
+  if not served.is_empty() {
+    fans = budget.fans_for(plant, reading, gates)
+  } else if not reading.fans.all(fan => fan.is_steadily_off()) {
+    gates = budget.relief_gates(plant, reading)
+  }
+
   Plan { target: Lineup { gates, fans }, is_in_use, served, refused }
 }
 
@@ -168,6 +180,29 @@ table offer(is_stuck: Bool, is_open: Bool, is_drawing: Bool) -> Offer {
 
 fn Budget.gates_for(self, plant: Plant, machines: [Size]) -> Outcome {
   gate_search.choose(plant, machines, @offers, @spare)
+}
+
+// The gates that let air in to a fan that no machine needs, until it has stopped.
+fn Budget.relief_gates(self, plant: Plant, reading: Reading) -> List<Bool> {
+  require @offers.size == plant.gates.size
+  claim result.size == plant.gates.size
+  claim result.has(true) == @offers.any(offer => offer is not :unusable)
+  claim every at, offer in @offers {
+    if result[at] { offer is not :unusable }
+  }
+
+  usable = List.filled_by(plant.gates.size, at => at).filter(at => @offers[at].is_usable)
+  var kept = usable.filter(at => reading.gates[at].is_ordered_on)
+  if kept.is_empty() {
+    // One that's open already is best, then an extra gate, and then the largest.
+    best = usable.min_by(at => {
+      (reading.gates[at].position is not :on, at < plant.machines.size, -plant.gates[at].flow)
+    })
+
+    if best is some(gate) { kept.push(gate) }
+  }
+
+  List.filled_by(plant.gates.size, at => kept.has(at))
 }
 
 fn Budget.has_gate_to_close(self, gates: [Bool]) -> Bool {

@@ -2,7 +2,7 @@ import ./blueprint { Blueprint, Duct, Fan, Gate }
 import ./factory { Factory }
 import ./helpers { demo, demo_with, lineup, steady }
 import ./plant
-import ./readings { Device }
+import ./readings { Device, Position }
 
 const saw = 0
 const sander = 1
@@ -112,6 +112,33 @@ test "a fan that won't stop is still used" {
   var reading = steady("")
   reading.fans[1].position = :on
   expect plan(reading, [planer], faulty: "small large").target == lineup("planer east-end large")
+}
+
+test "a stray fan gets the largest usable extra gate, or else the largest machine's gate" {
+  (faulty, opened) = each(
+    ("", "main-end"),
+    ("main-end", "east-end"),
+    ("main-end east-end", "planer"),
+    ("main-end east-end planer", "saw"),
+    ("main-end east-end planer saw sander", ""),
+  )
+
+  var reading = steady("")
+  reading.fans[1].position = each(Position.on, Position.moving)
+  expect plan(reading, [], faulty).target == lineup(opened)
+}
+
+test "of two equal gates, a stray fan gets the first" {
+  twins = plant.parse(demo_with("700", "600"))
+  expect plan(steady("large"), [], layout: twins).target == lineup("east-end")
+}
+
+test "no other gate opens for a stray fan if one is open, even if that's stuck" {
+  expect plan(steady("sander large"), []).target == lineup("sander")
+
+  var reading = steady("large")
+  reading.gates[sander].position = :on
+  expect plan(reading, [], faulty: "sander").target == lineup("sander")
 }
 
 test "a gate that's stuck partway takes air, and is never counted on" {
