@@ -282,6 +282,41 @@ test "fans that are large enough aren't blamed when the search gives up" {
   expect rig.supervisor.status_of("machine saw") == status
 }
 
+// ## Holding air
+
+// The fan can supply the drill and the saw together, or the planer alone.
+fn workshop() -> Blueprint {
+  Blueprint {
+    ducts: [Duct { name: "main", into: none, min_flow: 800 }],
+    gates: [
+      Gate { name: "drill", duct: 0, flow: 1000 },
+      Gate { name: "saw", duct: 0, flow: 1000 },
+      Gate { name: "planer", duct: 0, flow: 2500 },
+    ],
+    clear_times: [2s, 2s, 2s],
+    fans: [Fan { name: "fan", capacity: 3000 }],
+  }
+}
+
+// Leaves just these machines switched on, for this long.
+fn Rig.work(edit self, machines: Str, time: Duration) -> Text {
+  @floor.switch_on(machines)
+  @supervisor.note_an_event()
+  @run(time)
+}
+
+test "two small machines that take turns don't keep a large one waiting all day" {
+  var rig = Rig(workshop())
+  _ = rig.work("drill", 5s)
+  for _ in 0..9 {
+    for machines in ["drill saw", "saw", "drill saw", "drill"] {
+      _ = rig.work("planer {machines}", 5s)
+    }
+  }
+
+  expect rig.floor.summary() == "planer fan +planer"
+}
+
 // ## Random days in random plants
 
 fn Rig.live_through_events(edit self, edit rng: random.Rng, has_faults: Bool) {
