@@ -546,6 +546,46 @@ test "whichever gates are dead, the best of the others opens for a stray fan" (s
   expect rig.run(10s) == ""
 }
 
+// The others work in overlapping spells. None starts while its gate is open, since README.md lets
+// such a machine go first.
+fn Rig.take_turns(edit self, edit rng: random.Rng, besides: Size) {
+  for at, edit station in @floor.stations {
+    if at == besides { continue }
+    if station.is_switched_on {
+      if rng.below(12) == 0 { station.is_switched_on = false }
+    } else if @floor.gates[at].sense().is_steadily_off() {
+      station.is_switched_on = true
+    }
+  }
+
+  @supervisor.note_an_event()
+  _ = @run(2s)
+}
+
+test "however the others take turns, a machine that the plant can serve gets air" (seed: u64) {
+  var rng = random.new(seed)
+  var drawn = Blueprint.small(edit rng)
+  waiter = rng.below(drawn.machines().size)
+
+  // The fans can serve it with little to spare, if its ducts allow that at all.
+  drawn.gates[waiter].flow += 20
+  drawn.fans = [Fan { name: "fan", capacity: drawn.gates[waiter].flow }]
+  var rig = Rig(drawn)
+  while not has_room_for(rig.floor, waiter) {
+    if drawn.fans[0].capacity > drawn.gates.sum(gate => gate.flow) { return }
+    drawn.fans[0].capacity += 1
+    rig = Rig(drawn)
+  }
+
+  for _ in 0..5 { rig.take_turns(edit rng, besides: waiter) }
+  rig.floor.stations[waiter].is_switched_on = true
+  end = rig.now + 10m
+  while not rig.floor.stations[waiter].is_cleared {
+    expect rig.now < end
+    rig.take_turns(edit rng, besides: waiter)
+  }
+}
+
 // Busy days seldom leave the keeper alone with one fault, just as it's changing over.
 test "whichever gate or fan is jammed, machines that start in turn get air or a reason" (
   seed: u64,
