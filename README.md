@@ -33,6 +33,7 @@ See demo/plant.json. Flows are whole numbers from 1 to a billion, in any one uni
 | `fans` | `name` and `capacity`. They all pull on the same ducts |
 | `gate_seconds`, `fan_seconds` | How long a gate may take to move (10), and a fan to start or stop (20) |
 | `retry_seconds` | How long faulty gates and fans are left alone, from when the last of them failed, before they all get another try (60). That also waits for any that are moving |
+| `patience_seconds` | How long a machine waits, switched on and without air, before air is held for it (120) |
 
 ## The controller
 About twice a second, the keeper makes two calls. `GET /state` has to list exactly the plant file's machines, gates and fans:

@@ -156,6 +156,28 @@ test "a mistake in the plant file or the options is reported" {
   })
 }
 
+test "patience_seconds is checked like the other times" {
+  fan = `{"name": "fan", "capacity": 3000}`
+  (patience, fans, url, complaint) = each(
+    ("0", fan, "http://127.0.0.1:1", "more than 0"),
+    ("-5", fan, "http://127.0.0.1:1", "more than 0"),
+    (`"soon"`, fan, "http://127.0.0.1:1", "number of seconds"),
+    ("1.5", "", "http://127.0.0.1:1", "there has to be a fan"),
+    ("600", fan, "ftp://127.0.0.1", "--controller"),
+  )
+
+  file = json.object()
+    .raw("ducts", `[{"name": "main", "into": "fans", "min_flow": 800}]`)
+    .raw("machines", `[{"name": "saw", "duct": "main", "flow": 1000, "clear_seconds": 2}]`)
+    .raw("fans", "[{fans}]")
+    .raw("patience_seconds", patience)
+    .finish()
+  scenarios.run(main, autostart: false, files: [("plant.json", file.bytes)], () => {
+    ended = run_command("plant.json --controller {url}")
+    expect ended.exit_code == 2 and ended.stdout == "" and ended.stderr.contains(complaint)
+  })
+}
+
 test "a supervisor can follow a machine from its start until its ducts are clear" {
   in_factory(() => {
     keeper = start_keeper()

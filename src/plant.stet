@@ -26,6 +26,7 @@ data PlantFile is Json {
   gate_seconds: Period = 10s,
   fan_seconds: Period = 20s,
   retry_seconds: Period = 60s,
+  patience_seconds: Period = 120s,
 }
 
 pub type Mistake = repeated_name(Text) | unknown_duct(Text) | duct_out_of_order(Text) | no_fans
@@ -56,6 +57,7 @@ pub data Timing {
   gate_travel: Duration,  // A gate that takes longer to move is stuck.
   fan_change: Duration,   // A fan that takes longer to start or stop has failed.
   retry_after: Duration,  // How long faulty gates and fans are left alone.
+  patience: Duration,     // How long a machine waits before air is held for it.
 }
 
 pub type Plant {
@@ -136,6 +138,7 @@ fn from_file(file: PlantFile) -> Plant {
       and result.timing.gate_travel == file.gate_seconds
       and result.timing.fan_change == file.fan_seconds
       and result.timing.retry_after == file.retry_seconds
+      and result.timing.patience == file.patience_seconds
   }
 
   if file.fans.is_empty() { fail Mistake.no_fans }
@@ -156,6 +159,7 @@ fn from_file(file: PlantFile) -> Plant {
     gate_travel: file.gate_seconds,
     fan_change: file.fan_seconds,
     retry_after: file.retry_seconds,
+    patience: file.patience_seconds,
   }
 
   Plant {

@@ -35,10 +35,12 @@ test "a machine's path leads from its own duct to the fans" {
 }
 
 test "the times have defaults, which the file can change" {
-  expect demo().timing == Timing { gate_travel: 10s, fan_change: 20s, retry_after: 1m }
-  times = `"gate_seconds": 1.5, "fan_seconds": 4, "retry_seconds": 9, "fans": [`
+  expect demo().timing
+    == Timing { gate_travel: 10s, fan_change: 20s, retry_after: 1m, patience: 2m }
+  times =
+    `"gate_seconds": 1.5, "fan_seconds": 4, "retry_seconds": 9, "patience_seconds": 7, "fans": [`
   expect parse(demo_with(`"fans": [`, times)).timing
-    == Timing { gate_travel: 1500ms, fan_change: 4s, retry_after: 9s }
+    == Timing { gate_travel: 1500ms, fan_change: 4s, retry_after: 9s, patience: 7s }
 }
 
 test "ducts that loop or lead nowhere are refused" {
