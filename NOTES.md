@@ -4,7 +4,6 @@
 - **How are the machines, gates and fans reached?** The spec doesn't say. The keeper polls one controller over HTTP, by the small protocol in README.md. Real hardware needs a gateway that speaks it.
 - **How is the flow in a duct known?** The spec names no flow sensors, so it's worked out. An open gate draws its rated flow, as long as the running fans can supply every gate that may be open. If they can't, no duct is taken to have enough. A blocked duct or a full filter isn't noticed.
 - **May a running machine be stopped to make room for another?** We chose no. New gates have to open before old ones close, so for a moment the fans have to supply both. If they can't, the newcomer waits, even where it would fit once an extra gate had closed, or been swapped for smaller ones. The keeper could try such swaps first, at the cost of more gate movements. In small random plants, that would have ended about one wait in a hundred.
-- **Who goes first when air is short?** Machines that have air keep it, and the rest go in the order that they were switched on. A small machine may pass a large one that doesn't fit yet, so two small ones that take turns can keep a large one waiting all day. The alternative is to hold air back for the large one, and let small ones stand idle.
 - **May a failed fan be restarted without warning?** We chose yes, so that a mended one comes back by itself. While any machine or dusty duct needs it, it's ordered on every minute or two, even at night, so lock it out before working on it. The alternative is for a supervisor to reset each fault.
 - **Should unfinished clearing survive a restart?** Nothing is saved. If a fault cut a machine's clearing short and its gate has closed, a restart forgets it. The board says "idle", and the dust stays until that gate next has air. The alternatives are a state file, or clearing every duct at each start.
 - **Can the controller report what happened between polls?** The keeper only knows what its readings show, and they may be 3 s apart. If the air fails and comes back between two, clearing doesn't start over. Nor does it if a machine starts and stops, though it can only cut then if the orders that withdrew its clearance were lost. A count of starts and of lost air would close this.
@@ -18,10 +17,14 @@
 5. A cleared machine never loses its air because another one starts or stops.
 6. A stuck gate or a failed fan causes a new plan, and supervisors see who must wait, and why. The board never says that the fans have too little air when the keeper only gave up looking.
 7. If the keeper dies or is cut off, no machine stays cleared.
+8. Once air is held for a machine, no later machine gets new air ahead of it, and none loses air that it has and needs.
 
 ## Other rules that a user would notice
 - An idle machine's gate may be opened as an extra gate. Only ducts that carry dust have to meet their minimums.
 - For a slow duct, the keeper takes a gate that's stuck open, then the smallest gate that's enough, and failing that the largest. It then leaves out any that a later one has made needless. It undoes up to 256 choices to fit within the fans' capacity.
+- Machines that have air keep it, and the rest go in the order that they were switched on. A small machine may pass a large one that doesn't fit yet, until air is held for that one.
+- Machines are earlier or later by when they began to need air, with ties in the file's order. Air is held for one that has been switched on, without air, for `patience_seconds` on end, and that would be let in once the later ones had finished. So none is held while an earlier machine is in its way, or if the usable gates and fans can't serve it. The hold ends when it gets air or is switched off.
+- During a hold, no later machine is newly given air, either to run or for its dust. Those that have air, or are already getting it, keep it. One that would fit as things are shows "air is being held for" and the earliest such machine.
 - "Too little air" means that no choice of gates fits beside those that are open. If the search gives up, the reason is "no choice of gates was found", unless the machine's flow, or a minimum on its path, is more than the fans have left for it.
 - While an old gate closes to make room for a machine, those behind it in the queue wait too, and show its reason unless they have one of their own.
 - It runs the fewest fans that will do, and chooses them by size in the same way. Another may run for a few seconds to carry a changeover, including one from a stuck gate to its stand-in.
@@ -32,7 +35,7 @@
 - A retry that's due waits until the gates and fans are still, so that it doesn't call off a stand-in. It waits at most three `gate_seconds`, two `fan_seconds` and 15 s.
 - If a fan isn't stopped and no usable gate is open or opening, the largest usable extra gate opens at once, or failing that the largest usable machine's gate, and the first listed on a tie. If it sticks, the next one opens. It closes once every fan has stopped, or a machine's gates have taken over. A gate that's stuck fully open will do, and is ordered open so that it stays so.
 - A machine whose gate is stuck open can still run, and a fan that won't stop can still be used.
-- At the start, and after more than 3 s without a reading, the keeper clears the ducts of every machine whose gate isn't closed. A restart forgets the queue and the faults.
+- At the start, and after more than 3 s without a reading, the keeper clears the ducts of every machine whose gate isn't closed. A restart forgets the queue, the waiting times and the faults, and a gap forgets none of them.
 - Clearances last 5 s from the reading that they're based on. A second keeper stands by until the first one's orders have expired, so a restart can take that long.
 - If the controller reports a name that isn't in the plant file, or leaves one out, the keeper sends no orders, and the board says why.
 - When calls fail, the last good board stays up until a call fails 5 s or more after it. After that it says that machines aren't cleared, or that they may be if orders from the last 5 s weren't confirmed.

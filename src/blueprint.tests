@@ -16,6 +16,7 @@ pub data Blueprint {
   gate_time: Duration = 10s,
   fan_time: Duration = 20s,
   retry_time: Duration = 1m,
+  patience: Duration = 2m,
 }
 
 pub fn Blueprint.machines(self) -> [Gate] { @gates[..@clear_times.size] }
@@ -116,6 +117,7 @@ fn Blueprint.random(edit rng: random.Rng, gate_count: Int, max_flow: Int) -> Blu
 
   drawn.gate_time = 3s + 1s * rng.below(8)
   drawn.fan_time = 5s + 1s * rng.below(16)
+  if rng.below(4) > 0 { drawn.patience = 1s + 1s * rng.below(30) }
   drawn
 }
 
@@ -143,6 +145,7 @@ pub fn Blueprint.file(self) -> Text {
     .put("gate_seconds", @gate_time.seconds())
     .put("fan_seconds", @fan_time.seconds())
     .put("retry_seconds", @retry_time.seconds())
+    .put("patience_seconds", @patience.seconds())
     .finish()
 }
 

@@ -68,6 +68,7 @@ fn hold_up(plant: Plant, refusal: Refusal?) -> Text {
     some(:duct_too_slow(duct)) => "duct {plant.ducts[duct].name} can't reach its minimum flow"
     some(:too_little_air) => "the fans have too little air to spare"
     some(:no_choice_found) => "no choice of gates was found"
+    some(:held_for(machine)) => "air is being held for {plant.machines[machine].name}"
   }
 }
 

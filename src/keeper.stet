@@ -20,6 +20,8 @@ pub type Keeper {
   pub readonly needs: List<Need>,
   pub readonly faults: Faults,
   queue: Queue = Queue {},
+  // For each machine that's switched on and has no air, since when every reading has shown it so.
+  waiting_since: Map<Size, MonotonicTime> = Map(),
   last_reading_at: MonotonicTime? = none,
 }
 
@@ -116,9 +118,10 @@ pub fn Keeper.step(
   @faults.observe(plant, reading, now)
   @update_needs(plant, reading, now)
   @update_queue()
+  @update_overdue(plant, reading, now)
 
   plan = planner.make(plant, reading, @queue, @faults.set_aside())
-  @queue = Queue { served: plan.served, waiting: plan.refused.keys() }
+  @queue = Queue { ..@queue, served: plan.served, waiting: plan.refused.keys() }
   next = orders.toward(plant, reading, plan.target, plan.is_in_use)
   prove every at in 0..plant.gates.size {
     if plan.target.gates[at] { @can_use_gate(reading, at) }
@@ -186,9 +189,29 @@ fn Keeper.update_queue(edit self) {
 
   queued = Set.of(@queue.served + @queue.waiting)
   for machine in 0..@needs.size {
-    if not queued.has(machine) { @queue.waiting.push(machine) }
+    if not queued.has(machine) {
+      @queue.waiting.push(machine)
+      @queue.arrivals.push(machine)
+    }
   }
 
   @queue.served.retain(machine => @needs[machine] is not :idle)
   @queue.waiting.retain(machine => @needs[machine] is not :idle)
+  @queue.arrivals.retain(machine => @needs[machine] is not :idle)
+}
+
+// A gap between readings doesn't end a wait, or a poor link could put off a hold for good.
+fn Keeper.update_overdue(edit self, plant: Plant, reading: Reading, now: MonotonicTime) {
+  require reading.fits(plant)
+
+  with_air = airflow.machines_with_air(plant, reading, reading.lineup())
+  @queue.overdue.clear()
+  for machine, is_running in reading.is_running {
+    if is_running and not with_air[machine] {
+      since = @waiting_since.get_or_insert(machine, now)
+      if now - since >= plant.timing.patience { @queue.overdue.push(machine) }
+    } else {
+      _ = @waiting_since.swap_remove(machine)
+    }
+  }
 }

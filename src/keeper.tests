@@ -295,6 +295,7 @@ fn workshop() -> Blueprint {
     ],
     clear_times: [2s, 2s, 2s],
     fans: [Fan { name: "fan", capacity: 3000 }],
+    patience: 10s,
   }
 }
 
@@ -306,7 +307,7 @@ fn Rig.work(edit self, machines: Str, time: Duration) -> Text {
 }
 
 test "two small machines that take turns don't keep a large one waiting all day" {
-  var rig = Rig(workshop())
+  var rig = Rig(Blueprint { ..workshop(), patience: 2m })
   _ = rig.work("drill", 5s)
   for _ in 0..9 {
     for machines in ["drill saw", "saw", "drill saw", "drill"] {
@@ -315,6 +316,113 @@ test "two small machines that take turns don't keep a large one waiting all day"
   }
 
   expect rig.floor.summary() == "planer fan +planer"
+}
+
+// The planer waits behind the drill, the saw passes it, and then the drill stops and starts again.
+fn drill_starts_again(blueprint: Blueprint = workshop()) -> Rig {
+  var rig = Rig(blueprint)
+  expect rig.work("drill", 5s) == "drill fan +drill"
+  _ = rig.work("drill planer", 15s)
+  expect rig.work("drill planer saw", 3s) == "drill saw fan +drill +saw"
+  expect rig.work("planer saw", 5s) == "saw fan +saw"
+  _ = rig.work("drill planer saw", 3s)
+  rig
+}
+
+fn Rig.status(self, machine: Str) -> Text { @supervisor.status_of("machine {machine}") }
+
+test "air is held for a machine once no earlier one is in its way" {
+  var rig = drill_starts_again()
+  expect rig.status("drill") == "must wait: air is being held for planer"
+  expect rig.work("drill planer", 2s) == "saw fan"
+  expect rig.run(5s) == "planer fan +planer"
+  expect rig.status("drill") == "must wait: the fans have too little air to spare"
+}
+
+test "a hold ends when its machine is switched off" {
+  var rig = drill_starts_again()
+  expect rig.work("drill saw", 3s) == "drill saw fan +drill +saw"
+}
+
+test "no air is held for a machine that's too large for the fans, or that's still patient" {
+  (flow, patience) = each((3500, 10s), (2500, 600s))
+  var blueprint = Blueprint { ..workshop(), patience }
+  blueprint.gates[2].flow = flow
+  expect drill_starts_again(blueprint).status("drill") == "cleared to run"
+}
+
+test "no air is held for a machine whose gate is stuck" {
+  var rig = Rig(workshop())
+  rig.floor.set_health("planer", :jammed)
+  _ = rig.work("planer", 15s)
+  _ = rig.work("planer saw", 5s)
+  expect rig.work("planer saw drill", 3s) == "drill saw fan +drill +saw"
+}
+
+// The planer has waited for this long, behind a saw that was switched on later.
+fn planer_has_waited(time: Duration) -> Rig {
+  var rig = Rig(workshop())
+  _ = rig.work("drill", 5s)
+  _ = rig.work("drill planer", tick)
+  _ = rig.work("drill planer saw", 2s)
+  _ = rig.work("planer saw", time - 2s - tick)
+  rig
+}
+
+test "a hold begins after exactly the plant's patience, and a break starts that over" {
+  (time, has_break, is_held) =
+    each((10s - tick, false, false), (10s, false, true), (20s, true, false))
+  var rig = planer_has_waited(time)
+  if has_break { _ = rig.work("saw", tick) }
+  expect rig.work("drill planer saw", 3s).contains("+drill") == not is_held
+}
+
+test "a gap between readings doesn't end a hold" {
+  var rig = drill_starts_again()
+  rig.now += 1m
+  expect rig.run(5s) == "saw fan +saw"
+}
+
+test "a held-back machine's dust waits too" {
+  var rig = drill_starts_again()
+  expect rig.work("planer saw", 5s) == "saw fan +saw"
+  expect rig.status("drill")
+    == "stopped, and its ducts are waiting to be cleared: air is being held for planer"
+}
+
+test "a machine that's switched on while its ducts are being cleared is cleared, despite a hold" {
+  var rig = drill_starts_again()
+  _ = rig.work("drill planer", 1s)
+  expect rig.work("drill planer saw", tick) == "saw fan +saw"
+}
+
+// A sander and then the planer wait behind the drill, which stops once the saw has passed them.
+fn two_large_machines(sander_flow: Int) -> Rig {
+  var blueprint = workshop()
+  blueprint.gates.push(Gate { name: "sander", duct: 0, flow: sander_flow })
+  blueprint.clear_times.push(2s)
+  var rig = Rig(blueprint)
+  for machines in ["drill", "drill sander", "drill sander planer", "drill sander planer saw"] {
+    _ = rig.work(machines, 5s)
+  }
+
+  _ = rig.work("sander planer saw", 5s)
+  rig
+}
+
+test "the board names the earliest machine that air is held for" {
+  (sander_flow, held) = each((2500, "sander"), (3500, "planer"))
+  var rig = two_large_machines(sander_flow)
+  _ = rig.work("sander planer saw drill", 3s)
+  expect rig.status("drill") == "must wait: air is being held for {held}"
+}
+
+test "an earlier machine that would be let in first is in the way, but its dust isn't" {
+  var rig = two_large_machines(2500)
+  _ = rig.work("planer saw drill", 3s)
+  expect rig.status("drill") == "must wait: air is being held for planer"
+  _ = rig.work("sander planer saw drill", 3s)
+  expect rig.status("drill") == "cleared to run"
 }
 
 // ## Random days in random plants
@@ -379,6 +487,10 @@ fn has_room_for(floor: Factory, machine: Size) -> Bool {
   )
 }
 
+fn Rig.waits_needlessly(self, machine: Size) -> Bool {
+  has_room_for(@floor, machine) and not @supervisor.is_held_back(@floor, machine)
+}
+
 // A retry may borrow the spare air for a while, so it's enough to be cleared at some point.
 fn Rig.expect_nobody_left_out(edit self, time: Duration, flickering: Str? = none) {
   var is_left_out = @floor.stations.map(station => station.is_switched_on)
@@ -392,7 +504,7 @@ fn Rig.expect_nobody_left_out(edit self, time: Duration, flickering: Str? = none
 
     _ = @run(2s)
     for machine, station in @floor.stations {
-      if is_left_out[machine] and (station.is_cleared or not has_room_for(@floor, machine)) {
+      if is_left_out[machine] and (station.is_cleared or not @waits_needlessly(machine)) {
         is_left_out[machine] = false
       }
     }
@@ -411,7 +523,7 @@ test "the rules hold all day, and once all is mended the plant settles and nobod
   rig.mend_and_settle()
   for machine, station in rig.floor.stations {
     if station.is_switched_on and not station.is_cleared {
-      expect not has_room_for(rig.floor, machine)
+      expect not rig.waits_needlessly(machine)
     }
   }
 

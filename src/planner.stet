@@ -1,5 +1,7 @@
 // Decides which machines get air, and with which gates and fans. The orders module decides each
 // step toward a plan, and who is cleared.
+part holding
+
 import ./airflow { has_air, sweeps }
 import ./gate_search { Offer, Outcome }
 import ./plant { Plant }
@@ -9,18 +11,28 @@ import ./readings { Lineup, Reading }
 pub data Queue {
   served: List<Size> = [],   // Those that the last plan served.
   waiting: List<Size> = [],  // The others, oldest first.
+  // All of them, by when they began to need air.
+  arrivals: List<Size> = [],
+  // Those that have been switched on, without air, for the plant's whole patience.
+  overdue: List<Size> = [],
 }
 
 // The gates and fans that have failed lately, and aren't expected to obey.
 pub data SetAside { gates: List<Bool>, fans: List<Bool> }
 
-pub type Refusal = gate_stuck | duct_too_slow(duct: Size) | too_little_air | no_choice_found
+pub type Refusal =
+  | gate_stuck
+  | duct_too_slow(duct: Size)
+  | too_little_air
+  | no_choice_found
+  | held_for(machine: Size)
 
 pub data Plan {
   target: Lineup,
   is_in_use: Bool,  // A machine in the queue has air now.
   served: List<Size>,
   refused: Map<Size, Refusal>,  // The rest of the queue, in order.
+  hold: Hold?,
 }
 
 pub fn make(plant: Plant, reading: Reading, queue: Queue, set_aside: SetAside) -> Plan {
@@ -64,12 +76,9 @@ pub fn make(plant: Plant, reading: Reading, queue: Queue, set_aside: SetAside) -
   is_in_use = not served.is_empty()
   budget = Budget.new(plant, reading, set_aside, is_in_use)
 
-  // Machines that have air keep it, if need be with the very gates that are open now.
-  var gates = match budget.gates_for(plant, served) {
-    :found(chosen) => chosen
-    :impossible | :gave_up => reading.gates.map(gate => gate.is_steadily_on())
-  }
+  hold = budget.find_hold(plant, reading, queue, set_aside, with_air)
 
+  var gates = budget.gates_to_keep(plant, reading, served)
   prove every machine in served { sweeps(plant, gates, machine) } by {
     if budget.gates_for(plant, served) is not :found(_) {
       airflow.air_sweeps(plant, reading, reading.lineup(), gates, machine)
@@ -105,7 +114,10 @@ pub fn make(plant: Plant, reading: Reading, queue: Queue, set_aside: SetAside) -
       continue
     }
 
-    if place >= queue.served.size and reason_to_yield is some(reason) {
+    is_new = place >= queue.served.size
+    if is_new and hold is some(held) and held.later.has(machine) {
+      refused[machine] = :held_for(held.machine)
+    } else if is_new and reason_to_yield is some(reason) {
       refused[machine] = reason
     } else {
       served.push(machine)
@@ -120,7 +132,7 @@ pub fn make(plant: Plant, reading: Reading, queue: Queue, set_aside: SetAside) -
     gates = budget.relief_gates(plant, reading)
   }
 
-  Plan { target: Lineup { gates, fans }, is_in_use, served, refused }
+  Plan { target: Lineup { gates, fans }, is_in_use, served, refused, hold }
 }
 
 // What a plan has to work with.
@@ -180,6 +192,14 @@ table offer(is_stuck: Bool, is_open: Bool, is_drawing: Bool) -> Offer {
 
 fn Budget.gates_for(self, plant: Plant, machines: [Size]) -> Outcome {
   gate_search.choose(plant, machines, @offers, @spare)
+}
+
+// Machines that have air keep it, if need be with the very gates that are open now.
+fn Budget.gates_to_keep(self, plant: Plant, reading: Reading, aired: [Size]) -> List<Bool> {
+  match @gates_for(plant, aired) {
+    :found(gates) => gates
+    :impossible | :gave_up => reading.gates.map(gate => gate.is_steadily_on())
+  }
 }
 
 // The gates that let air in to a fan that no machine needs, until it has stopped.

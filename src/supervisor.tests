@@ -11,6 +11,9 @@ pub type Supervisor {
   // How long each machine has been told that things are getting ready, with nothing new happening.
   kept_waiting: List<Duration>,
   has_checked_room: Bool = false,
+  // The machines that aren't idle, earliest first, and for how many polls each has had to wait.
+  arrivals: List<Size> = [],
+  polls_waited: List<Int>,
 }
 
 // What the supervisor has seen of one gate or fan.
@@ -47,11 +50,16 @@ pub fn Supervisor.new(floor: Factory) -> Supervisor {
     gates: List.filled(floor.gates.size, Notes {}),
     fans: List.filled(floor.fans.size, Notes {}),
     kept_waiting: List.filled(floor.stations.size, 0s),
+    polls_waited: List.filled(floor.stations.size, 0),
   }
 }
 
 pub fn Supervisor.status_of(self, subject: Str) -> Text {
   @statuses.get(subject) else panic("the board has a row for everything")
+}
+
+pub fn Supervisor.is_held_back(self, floor: Factory, machine: Size) -> Bool {
+  @status_of("machine {floor.blueprint.gates[machine].name}").contains("air is being held")
 }
 
 // Something has been switched, broken or mended, so the keeper may have to start again.
@@ -79,6 +87,17 @@ pub fn Supervisor.check_parts(edit self, board: Board, floor: Factory) {
   for at, fan in floor.blueprint.fans {
     status = @status_of("fan {fan.name}")
     @fans[at].check(floor.fans[at], status, fan_words, floor.blueprint.fan_time)
+  }
+
+  for at, machine in floor.blueprint.machines() {
+    status = @status_of("machine {machine.name}")
+    if status == "idle" {
+      @arrivals.retain(other => other != at)
+    } else {
+      _ = @arrivals.push_unique(at)
+    }
+
+    @polls_waited[at] = if status.starts_with("must wait") { @polls_waited[at] + 1 } else { 0 }
   }
 }
 
@@ -193,12 +212,29 @@ fn Supervisor.check_reason(self, floor: Factory, machine: Size, reason: Str) {
     expect blueprint.is_path_swept(may_open, machine)
     if reason == "no choice of gates was found" {
       expect not blueprint.is_small()
+    } else if reason.strip_prefix("air is being held for ") is some(name) {
+      @check_hold(floor, machine, name)
     } else if reason != "the gates and fans are getting ready" {
       expect reason == "the fans have too little air to spare"
       if blueprint.is_small() and not @has_checked_room and @is_at_rest(floor) {
         expect not @sees_room_for(floor, machine)
       }
     }
+  }
+}
+
+// Air is only held for an earlier machine that has waited long enough, and that's only the reason
+// if there's room for this one.
+fn Supervisor.check_hold(self, floor: Factory, machine: Size, held_name: Str) {
+  blueprint = floor.blueprint
+  held = blueprint.machines().find_where(other => other.name == held_name)
+    else panic("it names a machine")
+  expect tick * (@polls_waited[held] - 1) >= blueprint.patience
+  expect @arrivals.first_where(other => other == held or other == machine) == held
+
+  is_sound = not (floor.gates + floor.fans).any(part => part.has_been_broken)
+  if blueprint.is_small() and is_sound and not @has_checked_room and @is_at_rest(floor) {
+    expect @sees_room_for(floor, machine)
   }
 }
 
