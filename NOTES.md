@@ -25,6 +25,8 @@
 - Machines that have air keep it, and the rest go in the order that they were switched on. A small machine may pass a large one that doesn't fit yet, until air is held for that one.
 - Machines are earlier or later by when they began to need air, with ties in the file's order. Air is held for one that has been switched on, without air, for `patience_seconds` on end, and that would be let in once the later ones had finished. So none is held while an earlier machine is in its way, or if the usable gates and fans can't serve it. The hold ends when it gets air or is switched off.
 - During a hold, no later machine is newly given air, either to run or for its dust. Those that have air, or are already getting it, keep it. One that would fit as things are shows "air is being held for" and the earliest such machine.
+- During a hold, a held-back machine's closed gate isn't opened as an extra gate, unless the held machine can't do without it. Any other machine that needs that gate waits for the hold to end.
+- An earlier machine is in the way if it has air, or is switched on and would be let in first, and so are the extra gates that it would keep. Its waiting dust isn't, and if that dust gets its turn during a hold, the hold goes on.
 - "Too little air" means that no choice of gates fits beside those that are open. If the search gives up, the reason is "no choice of gates was found", unless the machine's flow, or a minimum on its path, is more than the fans have left for it.
 - While an old gate closes to make room for a machine, those behind it in the queue wait too, and show its reason unless they have one of their own.
 - It runs the fewest fans that will do, and chooses them by size in the same way. Another may run for a few seconds to carry a changeover, including one from a stuck gate to its stand-in.

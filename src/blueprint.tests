@@ -53,6 +53,20 @@ pub fn Blueprint.small(edit rng: random.Rng) -> Blueprint {
   Blueprint.random(edit rng, gate_count, max_flow: 9)
 }
 
+// A small plant in which machines often wait: its fan can supply about half of them, and its ducts
+// need the air of one or two gates.
+pub fn Blueprint.crowded(edit rng: random.Rng) -> Blueprint {
+  var drawn = Blueprint.random(edit rng, 8, max_flow: 9)
+  drawn.clear_times = List.filled(5 + rng.below(4), 2s)
+  for at, edit gate in drawn.gates {
+    gate.name = if at < drawn.clear_times.size { "machine{at}" } else { "extra{at}" }
+  }
+
+  for edit duct in drawn.ducts { duct.min_flow = min(duct.min_flow, 1 + rng.below(9)) }
+  drawn.fans = [Fan { name: "fan", capacity: 10 + rng.below(12) }]
+  drawn
+}
+
 // A random plant that's too large for the keeper to try every choice of gates.
 pub fn Blueprint.large(edit rng: random.Rng) -> Blueprint {
   gate_count = 14 + rng.below(10)

@@ -1,8 +1,8 @@
 // Holds air for a machine that has waited too long, so that later ones can't keep passing it.
 part of planner
 
-// While air is held for `machine`, none of the `later` ones is newly given any.
-pub data Hold { machine: Size, later: List<Size> }
+// While air is held for `machine`, the later ones that are waiting are held back.
+pub data Hold { machine: Size, held_back: List<Size> }
 
 // Finds the earliest overdue machine that would be let in once the later ones had finished. A hold
 // for any other would only keep back machines that this one keeps back already.
@@ -16,17 +16,20 @@ fn Budget.find_hold(
 ) -> Hold? {
   last = try queue.arrivals.find_last_where(machine => queue.overdue.has(machine))
 
-  // The earlier machines that have air, and those that would be let in first. Waiting dust isn't in
-  // anyone's way: no air is ever held for it, so it could be there all day.
+  // Earlier dust that's waiting can't prevent a hold, as it could be there all day. Nor does the
+  // hold end when that dust gets its turn, or the later machines would slip in beside it.
+  is_holding = queue.held_for is some(held) and queue.overdue.has(held)
+
+  // The earlier machines that have air, and those that would be let in first.
   var aired = List<Size>(), rivals = List<Size>()
-  var alone = @once_alone(plant, reading, set_aside, aired), is_stale = false
+  var alone = @once_alone(plant, reading, queue, set_aside, aired), is_stale = false
   for place, machine in queue.arrivals[..=last] {
-    if with_air[machine] {
+    if with_air[machine] and (reading.is_running[machine] or not is_holding) {
       aired.push(machine)
       is_stale = true
     } else if reading.is_running[machine] {
       if is_stale {
-        alone = @once_alone(plant, reading, set_aside, aired)
+        alone = @once_alone(plant, reading, queue, set_aside, aired)
         while not rivals.is_empty() and not alone.can_serve(plant, copy aired + copy rivals) {
           _ = rivals.pop()
         }
@@ -38,7 +41,8 @@ fn Budget.find_hold(
       group = copy aired + copy rivals + [machine]
       if (queue.served.has(machine) and @can_serve(plant, group)) or alone.can_serve(plant, group) {
         if queue.overdue.has(machine) {
-          return Hold { machine, later: queue.arrivals[place + 1..] }
+          later = queue.arrivals[place + 1..]
+          return Hold { machine, held_back: later.filter(other => not queue.served.has(other)) }
         }
 
         rivals.push(machine)
@@ -55,22 +59,62 @@ fn Budget.once_alone(
   self,
   plant: Plant,
   reading: Reading,
+  queue: Queue,
   set_aside: SetAside,
   aired: [Size],
 ) -> Budget {
-  var budget = copy self, future = copy reading
+  // The first changeover frees air, with which the next plan may find smaller gates.
+  first = @after_changeover(plant, reading, queue, set_aside, aired)
+  second = first.after_changeover(plant, reading, queue, set_aside, aired)
+  if second.spare > first.spare { second } else { first }
+}
 
-  // The first changeover frees air, with which the next plan may choose other gates.
-  for _ in 0..2 {
-    kept = budget.gates_to_keep(plant, future, aired)
-    for at, edit gate in future.gates {
-      gate.is_ordered_on = kept[at]
-      if not set_aside.gates[at] {
-        gate.position = if kept[at] { :on } else { :off }
-      }
+fn Budget.after_changeover(
+  self,
+  plant: Plant,
+  reading: Reading,
+  queue: Queue,
+  set_aside: SetAside,
+  aired: [Size],
+) -> Budget {
+  kept = @sparing(plant, reading, queue.waiting).gates_to_keep(plant, reading, aired)
+  var future = copy reading
+  for at, edit gate in future.gates {
+    gate.is_ordered_on = kept[at]
+    if not set_aside.gates[at] {
+      gate.position = if kept[at] { :on } else { :off }
     }
+  }
 
-    budget = Budget.new(plant, future, set_aside, is_in_use: true)
+  Budget.new(plant, future, set_aside, is_in_use: true)
+}
+
+// Chooses gates for a group in place of `usual`, so that no held-back machine gets new air. Returns
+// none if the hold keeps its newcomer out.
+fn Budget.gates_during(
+  self,
+  hold: Hold,
+  plant: Plant,
+  reading: Reading,
+  group: [Size],
+  newcomer: Size,
+  usual: [Bool],
+) -> List<Bool>? {
+  if hold.held_back.has(newcomer) { return none }
+  if @sparing(plant, reading, hold.held_back).gates_for(plant, group) is :found(gates) {
+    return gates
+  }
+
+  // The held machine may need one of their gates itself. They then get air with it.
+  if group.has(hold.machine) { usual } else { none }
+}
+
+// The budget without these machines' closed gates. Opening one as an extra gate could give it air.
+fn Budget.sparing(self, plant: Plant, reading: Reading, machines: [Size]) -> Budget {
+  var budget = copy self
+  for machine in machines {
+    gate = plant.machines[machine].gate
+    if not reading.gates[gate].is_ordered_on { budget.offers[gate] = :unusable }
   }
 
   budget

@@ -121,7 +121,13 @@ pub fn Keeper.step(
   @update_overdue(plant, reading, now)
 
   plan = planner.make(plant, reading, @queue, @faults.set_aside())
-  @queue = Queue { ..@queue, served: plan.served, waiting: plan.refused.keys() }
+  @queue = Queue {
+    ..@queue,
+    served: plan.served,
+    waiting: plan.refused.keys(),
+    held_for: plan.hold?.machine,
+  }
+
   next = orders.toward(plant, reading, plan.target, plan.is_in_use)
   prove every at in 0..plant.gates.size {
     if plan.target.gates[at] { @can_use_gate(reading, at) }

@@ -396,10 +396,77 @@ test "a machine that's switched on while its ducts are being cleared is cleared,
   expect rig.work("drill planer saw", tick) == "saw fan +saw"
 }
 
+test "an earlier machine's extra gate is in the way, unless a smaller one will replace it" {
+  (end_flow, status) =
+    each((500, "must wait: air is being held for planer"), (600, "cleared to run"))
+  var rig = Rig(Blueprint {
+    ducts: [
+      Duct { name: "east", into: none, min_flow: 1000 },
+      Duct { name: "west", into: none, min_flow: 100 },
+    ],
+    gates: [
+      Gate { name: "drill", duct: 0, flow: 500 },
+      Gate { name: "planer", duct: 1, flow: 2000 },
+      Gate { name: "saw", duct: 0, flow: 1000 },
+      Gate { name: "sander", duct: 1, flow: 1200 },
+      Gate { name: "lathe", duct: 1, flow: 100 },
+      Gate { name: "end", duct: 0, flow: end_flow },
+    ],
+    clear_times: List.filled(5, 2s),
+    fans: [Fan { name: "fan", capacity: 3000 }],
+    patience: 10s,
+  })
+
+  // The drill will need the saw's gate until the sander's has closed, and can then have the end
+  // one.
+  rig.floor.start_up([true, false, true, true, false, false])
+  expect rig.work("drill planer saw sander", 20s) == "drill saw sander fan +drill +saw +sander"
+  _ = rig.work("drill planer saw sander lathe", 3s)
+  expect rig.status("lathe") == status
+}
+
+test "a held-back machine doesn't get air by serving as an extra gate" {
+  var rig = Rig(Blueprint {
+    ducts: [Duct { name: "main", into: none, min_flow: 1500 }],
+    gates: [
+      Gate { name: "sander", duct: 0, flow: 1500 },
+      Gate { name: "planer", duct: 0, flow: 2500 },
+      Gate { name: "drill", duct: 0, flow: 750 },
+      Gate { name: "saw", duct: 0, flow: 800 },
+      Gate { name: "lathe", duct: 0, flow: 700 },
+    ],
+    clear_times: [2s, 2s, 2s, 2s, 2s],
+    fans: [Fan { name: "fan", capacity: 3050 }],
+    patience: 10s,
+  })
+
+  _ = rig.work("sander", 5s)
+  _ = rig.work("sander planer drill saw", 10s)
+  expect rig.work("planer drill saw", 5s) == "drill saw fan +drill +saw"
+
+  // The saw needs a second gate, and the lathe's would fit best.
+  expect rig.work("planer saw lathe", 10s) == "drill saw fan +saw"
+  expect rig.status("lathe") == "must wait: air is being held for planer"
+  expect rig.work("planer lathe", 10s) == "planer fan +planer"
+}
+
+test "a held-back machine's gate does open if the held machine can't do without it" {
+  var blueprint = workshop()
+  blueprint.ducts.push(Duct { name: "east", into: 0, min_flow: 2900 })
+  blueprint.gates[2].duct = 1
+  blueprint.gates.push(Gate { name: "lathe", duct: 1, flow: 400 })
+  blueprint.clear_times.push(2s)
+  var rig = drill_starts_again(blueprint)
+  expect rig.work("planer saw lathe", 5s) == "saw fan +saw"
+  expect rig.work("planer lathe", 10s) == "planer lathe fan +planer +lathe"
+}
+
 // A sander and then the planer wait behind the drill, which stops once the saw has passed them.
 fn two_large_machines(sander_flow: Int) -> Rig {
   var blueprint = workshop()
   blueprint.gates.push(Gate { name: "sander", duct: 0, flow: sander_flow })
+  blueprint.clear_times.push(2s)
+  blueprint.gates.push(Gate { name: "lathe", duct: 0, flow: 800 })
   blueprint.clear_times.push(2s)
   var rig = Rig(blueprint)
   for machines in ["drill", "drill sander", "drill sander planer", "drill sander planer saw"] {
@@ -423,6 +490,11 @@ test "an earlier machine that would be let in first is in the way, but its dust 
   expect rig.status("drill") == "must wait: air is being held for planer"
   _ = rig.work("sander planer saw drill", 3s)
   expect rig.status("drill") == "cleared to run"
+}
+
+test "a hold goes on while an earlier machine's dust has its turn" {
+  var rig = two_large_machines(2100)  // The lathe would fit beside the sander.
+  expect rig.work("planer lathe", 15s) == "planer fan +planer"
 }
 
 // ## Random days in random plants
@@ -695,6 +767,81 @@ test "however the others take turns, a machine that the plant can serve gets air
   while not rig.floor.stations[waiter].is_cleared {
     expect rig.now < end
     rig.take_turns(edit rng, besides: waiter)
+  }
+}
+
+test "the rules hold all day in a crowded plant, where air is often held" (
+  seed: u64,
+  has_faults: Bool,
+) {
+  var rng = random.new(seed)
+  var rig = Rig(Blueprint { ..Blueprint.crowded(edit rng), patience: 1s + 1s * rng.below(10) })
+  for _ in 0..3 { rig.live_through_events(edit rng, has_faults) }
+  rig.mend_and_settle()
+  expect rig.shut_down() == []
+}
+
+// Switches the machines on one at a time, in a random order, and some of the first ones off again.
+// Returns those that are left on, earliest first.
+fn Rig.crowd_in(edit self, edit rng: random.Rng) -> List<Size> {
+  var order = List.filled_by(@floor.stations.size, at => Size(at))
+  rng.shuffle(edit order)
+  for machine in order {
+    @floor.stations[machine].is_switched_on = true
+    @supervisor.note_an_event()
+    _ = @run(4s)
+  }
+
+  leaving = rng.below(order.size / 2 + 1)
+  for machine in order[..leaving] { @floor.stations[machine].is_switched_on = false }
+  _ = @run(1m)
+  order[leaving..]
+}
+
+// Switches off those of these machines that are cleared, and lets the plant settle.
+fn Rig.finish(edit self, machines: [Size]) {
+  for machine in machines {
+    if @floor.stations[machine].is_cleared { @floor.stations[machine].is_switched_on = false }
+  }
+
+  @supervisor.note_an_event()
+  _ = @run(1m)
+}
+
+// With extra gates it's only a forecast, since the ones that stay open depend on who finishes when.
+test "without extra gates, air is held for just the earliest machine that the earlier ones leave room for" (
+  seed: u64,
+) {
+  var rng = random.new(seed)
+  var drawn = Blueprint { ..Blueprint.crowded(edit rng), patience: 30s }
+  for edit duct in drawn.ducts { duct.min_flow = 1 }
+  var rig = Rig(drawn)
+  order = rig.crowd_in(edit rng)
+
+  var room = drawn.fans[0].capacity
+  for place, machine in order {
+    flow = drawn.gates[machine].flow
+    if rig.floor.stations[machine].is_cleared {
+      room -= flow
+    } else if flow <= room {
+      expect rig.keeper.queue.held_for == machine
+      rig.finish(order[place + 1..])
+      expect rig.floor.stations[machine].is_cleared
+      return
+    }
+  }
+
+  expect rig.keeper.queue.held_for is none
+}
+
+test "air is never held once there's no later machine left to finish" (seed: u64) {
+  var rng = random.new(seed)
+  var rig = Rig(Blueprint { ..Blueprint.crowded(edit rng), patience: 30s })
+  order = rig.crowd_in(edit rng)
+  while rig.keeper.queue.held_for is some(held) {
+    later = order[(order.find(held) else panic("it's switched on")) + 1..]
+    expect later.any(machine => rig.floor.stations[machine].is_cleared)
+    rig.finish(later)
   }
 }
 

@@ -15,6 +15,8 @@ pub data Queue {
   arrivals: List<Size> = [],
   // Those that have been switched on, without air, for the plant's whole patience.
   overdue: List<Size> = [],
+  // The one that the last plan held air for.
+  held_for: Size? = none,
 }
 
 // The gates and fans that have failed lately, and aren't expected to obey.
@@ -78,9 +80,11 @@ pub fn make(plant: Plant, reading: Reading, queue: Queue, set_aside: SetAside) -
 
   hold = budget.find_hold(plant, reading, queue, set_aside, with_air)
 
-  var gates = budget.gates_to_keep(plant, reading, served)
+  // During a hold, this has to choose just as `after_changeover` does, or the hold might never end.
+  keeping = budget.sparing(plant, reading, if hold is none { [] } else { queue.waiting })
+  var gates = keeping.gates_to_keep(plant, reading, served)
   prove every machine in served { sweeps(plant, gates, machine) } by {
-    if budget.gates_for(plant, served) is not :found(_) {
+    if keeping.gates_for(plant, served) is not :found(_) {
       airflow.air_sweeps(plant, reading, reading.lineup(), gates, machine)
     }
   }
@@ -101,8 +105,9 @@ pub fn make(plant: Plant, reading: Reading, queue: Queue, set_aside: SetAside) -
 
     if with_air[machine] { continue }
 
-    outcome = budget.gates_for(plant, copy served + [machine])
-    :found(wider) = outcome else {
+    group = copy served + [machine]
+    outcome = budget.gates_for(plant, group)
+    :found(usual) = outcome else {
       refusal = budget.refusal(plant, machine, has_given_up: outcome is :gave_up)
       refused[machine] = refusal
 
@@ -114,10 +119,15 @@ pub fn make(plant: Plant, reading: Reading, queue: Queue, set_aside: SetAside) -
       continue
     }
 
-    is_new = place >= queue.served.size
-    if is_new and hold is some(held) and held.later.has(machine) {
-      refused[machine] = :held_for(held.machine)
-    } else if is_new and reason_to_yield is some(reason) {
+    var wider = usual
+    if hold is some(held) {
+      wider = budget.gates_during(held, plant, reading, group, machine, usual) else {
+        refused[machine] = :held_for(held.machine)
+        continue
+      }
+    }
+
+    if place >= queue.served.size and reason_to_yield is some(reason) {
       refused[machine] = reason
     } else {
       served.push(machine)

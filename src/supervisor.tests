@@ -223,18 +223,31 @@ fn Supervisor.check_reason(self, floor: Factory, machine: Size, reason: Str) {
   }
 }
 
-// Air is only held for an earlier machine that has waited long enough, and that's only the reason
-// if there's room for this one.
+// Air is only held for a machine that has waited long enough. That's only the reason if there's
+// room for this one, and it's later, or can't do without a later one's gate.
 fn Supervisor.check_hold(self, floor: Factory, machine: Size, held_name: Str) {
   blueprint = floor.blueprint
   held = blueprint.machines().find_where(other => other.name == held_name)
     else panic("it names a machine")
   expect tick * (@polls_waited[held] - 1) >= blueprint.patience
-  expect @arrivals.first_where(other => other == held or other == machine) == held
+  place = @arrivals.find(held) else panic("a machine that must wait isn't idle")
+  later = @arrivals[place + 1..]
+
+  // Its gate isn't opened as an extra gate, unless that's to let the held machine in.
+  if floor.gates[machine].is_ordered_on and @gates[machine].last?.is_ordered_on == false {
+    expect @status_of("machine {held_name}").ends_with("getting ready")
+  }
 
   is_sound = not (floor.gates + floor.fans).any(part => part.has_been_broken)
   if blueprint.is_small() and is_sound and not @has_checked_room and @is_at_rest(floor) {
     expect @sees_room_for(floor, machine)
+    if not later.has(machine) {
+      expect not @sees_room_for(
+        floor,
+        machine,
+        without: later.filter(other => not floor.gates[other].is_on()),
+      )
+    }
   }
 }
 
@@ -247,7 +260,7 @@ fn Supervisor.is_at_rest(self, floor: Factory) -> Bool {
 }
 
 // Could the unmarked gates and fans give the machine air, as well as the machines that have it?
-fn Supervisor.sees_room_for(self, floor: Factory, machine: Size) -> Bool {
+fn Supervisor.sees_room_for(self, floor: Factory, machine: Size, without: [Size] = []) -> Bool {
   var served = List<Size>()
   for at, other in floor.blueprint.machines() {
     status = @status_of("machine {other.name}")
@@ -257,7 +270,7 @@ fn Supervisor.sees_room_for(self, floor: Factory, machine: Size) -> Bool {
   floor.has_room_for(
     machine,
     served,
-    @gates.map(gate => gate.mark == ""),
+    List.filled_by(@gates.size, at => @gates[at].mark == "" and not without.has(at)),
     @fans.map(fan => fan.mark == ""),
   )
 }
