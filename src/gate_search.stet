@@ -190,12 +190,18 @@ fn Search.best_gate(self, plant: Plant, duct: Size) -> Size? {
   }
 
   shortfall = plant.ducts[duct].min_flow - @flows[duct]
-  gates = plant.gates_feeding[duct].filter(gate => @can_open(plant, gate))
-  if gates.sum(gate => plant.gates[gate].flow) < shortfall { return none }
+  var best: Size? = none, best_rank = (true, (true, Int.max_value())), total = 0
+  for gate in plant.gates_feeding[duct] {
+    if not @can_open(plant, gate) { continue }
+    total += plant.gates[gate].flow
+    rank = (@offers[gate] is not :stuck_open, misfit(plant.gates[gate].flow, shortfall))
+    if rank < best_rank {
+      best = gate
+      best_rank = rank
+    }
+  }
 
-  gates.min_by(
-    gate => (@offers[gate] is not :stuck_open, misfit(plant.gates[gate].flow, shortfall))
-  )
+  if total < shortfall { none } else { best }
 }
 
 // Orders the ways to make up a shortfall: the smallest that's enough, and failing that the largest.
