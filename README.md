@@ -68,19 +68,21 @@ These hold for any plant and any reading. A machine *has air* if its gate is ope
 - A machine *needs air* from the first reading that shows it switched on, until readings at most 3 s apart have shown it stopped, with air, for its whole clearing time. At the start, or after a longer gap, so does any machine whose gate isn't closed.
 - A poll's orders never take the air from a machine that has it and needs it, whatever other machines do. That air is still there at the next reading, unless a gate or a fan moves by itself.
 - For every machine that needs air, the plan either has enough gates or gives a reason. It includes no gate or fan that has been set aside as faulty, unless that one is already on. Orders open and start nothing that isn't in the plan.
+- While air is held for a machine, no later one that was waiting joins the plan, unless it has air already. Nor is its gate ordered open, unless the held machine is in the plan too, or no fan is to run.
 - If a plant file is accepted, the keeper's ducts, connections, flows, fans and times are the file's.
 - Each machine, gate and fan gets the state that was reported under its name. Orders name just what's to be on and cleared, carry the revision of the reading that they're based on, and expire 5 s after it.
 
 The proofs start from decoded JSON, and end before the orders are encoded. They're about readings, so they say nothing of a machine that starts and stops between two of them. They rely on the controller doing its part.
 
 ## What's only tested
-- That a machine gets air in the first place, or again after a fault, and that clearing ends and the fans stop. So are the order of the queue, the choice of fans, and that no needless gate stays open. In a plant of up to eight gates, nobody waits if opening more gates would give them air.
-- Noticing faults and retrying the parts, whether a reason to wait is the true one, and all that the board says.
+- That a machine gets air in the first place, or again after a fault, and that clearing ends and the fans stop. So are the order of the queue, the choice of fans, and that no needless gate stays open. In a plant of up to eight gates, nobody waits if opening more gates would give them air, unless air is being held.
+- Which machines are earlier, how long each has waited, and whether air should be held for it. So is which gate opens for a stray fan, and that it closes again.
+- Noticing faults and retrying the parts, whether a reason to wait is the true one, including whether the search gave up, and all that the board says.
 - Decoding and encoding JSON, taking the revision and clock from a reply, sending the orders that were made, and refusing a bad plant file or reply.
 - The loop around the polls, with its clock: lost and late calls, kills, signals, and a second keeper that shares the board, on a simulated network. That includes leaving the air moving when the keeper stops.
 - The built program in real time, with up to 500 machines, and with a paused terminal.
 
-The first two are tested on random days, with faults, slow parts, flickering sensors, restarts and lost orders, in random plants of up to 23 gates. Some of those are so tight that the search gives up. A model factory with its own copy of the ducts and flows checks the rules as it goes, and a model supervisor checks the board against it at every poll.
+The first three are tested on random days, with faults, slow parts, flickering sensors, restarts and lost orders, in random plants of up to 23 gates. Some of those are so tight that the search gives up. A model factory with its own copy of the ducts and flows checks the rules as it goes, and a model supervisor checks the board against it at every poll.
 
 ## What's checked as it runs
 That the usable fans can supply each plan's gates, and that lists have the plant's sizes. Only a bug could fail these checks. The keeper would then exit, and its clearances would lapse.

@@ -4,6 +4,24 @@ part of planner
 // While air is held for `machine`, the later ones that are waiting are held back.
 pub data Hold { machine: Size, held_back: List<Size> }
 
+// It's for an overdue machine, and holds back just the waiting machines that are later.
+spec fn Hold.is_drawn_from(self, queue: Queue) -> Bool {
+  queue.overdue.has(@machine) and any place, machine in queue.arrivals {
+    machine == @machine
+      and @held_back == queue.arrivals[place + 1..].filter(other => queue.waiting.has(other))
+  }
+}
+
+// These gates include none of the machines' that isn't ordered open already.
+pub spec fn opens_none_of(plant: Plant, reading: Reading, gates: [Bool], machines: [Size]) -> Bool {
+  every machine in machines {
+    machine < plant.machines.size
+      and if gates[plant.machines[machine].gate] {
+        reading.gates[plant.machines[machine].gate].is_ordered_on
+      }
+  }
+}
+
 // Finds the earliest overdue machine that would be let in once the later ones had finished. A hold
 // for any other would only keep back machines that this one keeps back already.
 fn Budget.find_hold(
@@ -14,6 +32,8 @@ fn Budget.find_hold(
   set_aside: SetAside,
   with_air: [Bool],
 ) -> Hold? {
+  claim if result is some(hold) { hold.is_drawn_from(queue) }
+
   last = try queue.arrivals.find_last_where(machine => queue.overdue.has(machine))
 
   // Earlier dust that's waiting can't prevent a hold, as it could be there all day. Nor does the
@@ -42,7 +62,7 @@ fn Budget.find_hold(
       if (queue.served.has(machine) and @can_serve(plant, group)) or alone.can_serve(plant, group) {
         if queue.overdue.has(machine) {
           later = queue.arrivals[place + 1..]
-          return Hold { machine, held_back: later.filter(other => not queue.served.has(other)) }
+          return Hold { machine, held_back: later.filter(other => queue.waiting.has(other)) }
         }
 
         rivals.push(machine)
@@ -111,6 +131,19 @@ fn Budget.gates_during(
 
 // The budget without these machines' closed gates. Opening one as an extra gate could give it air.
 fn Budget.sparing(self, plant: Plant, reading: Reading, machines: [Size]) -> Budget {
+  require reading.fits(plant), @offers.size == plant.gates.size
+  claim result.offers.size == @offers.size
+  claim every at, offer in @offers {
+    if offer is :unusable { result.offers[at] is :unusable }
+  }
+
+  claim every machine in machines {
+    machine < plant.machines.size and {
+      gate = plant.machines[machine].gate
+      reading.gates[gate].is_ordered_on or result.offers[gate] is :unusable
+    }
+  }
+
   var budget = copy self
   for machine in machines {
     gate = plant.machines[machine].gate

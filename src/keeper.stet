@@ -115,6 +115,13 @@ pub fn Keeper.step(
     any at in 0..plant.gates.size { result.1.lineup.gates[at] and @can_use_gate(reading, at) }
   }
 
+  // The orders for a hold leave the held-back machines' gates closed (rule 8).
+  claim if result.0.hold is some(hold)
+      and not result.0.served.has(hold.machine)
+      and result.0.target.fans.has(true) {
+    planner.opens_none_of(plant, reading, result.1.lineup.gates, hold.held_back)
+  }
+
   @faults.observe(plant, reading, now)
   @update_needs(plant, reading, now)
   @update_queue()

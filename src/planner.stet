@@ -72,12 +72,26 @@ pub fn make(plant: Plant, reading: Reading, queue: Queue, set_aside: SetAside) -
     result.target.gates.has(true)
   }
 
+  // During a hold, a later machine that's waiting is only served if it has air already. Nor is its
+  // gate opened, unless the held machine is let in too, or no fan is to run (rule 8).
+  claim if result.hold is some(hold) { hold.is_drawn_from(queue) }
+  claim if result.hold is some(hold) {
+    every machine in result.served {
+      if hold.held_back.has(machine) { has_air(plant, reading, reading.lineup(), machine) }
+    }
+  }
+
+  claim if result.hold is some(hold)
+      and not result.served.has(hold.machine)
+      and result.target.fans.has(true) {
+    opens_none_of(plant, reading, result.target.gates, hold.held_back)
+  }
+
   with_air = airflow.machines_with_air(plant, reading, reading.lineup())
   in_order = queue.served + queue.waiting
   var served = in_order.filter(machine => with_air[machine])
   is_in_use = not served.is_empty()
   budget = Budget.new(plant, reading, set_aside, is_in_use)
-
   hold = budget.find_hold(plant, reading, queue, set_aside, with_air)
 
   // During a hold, this has to choose just as `after_changeover` does, or the hold might never end.
@@ -101,6 +115,14 @@ pub fn make(plant: Plant, reading: Reading, queue: Queue, set_aside: SetAside) -
     invariant every each in in_order[..place] { served.has(each) or refused.has(each) }
     invariant every at, gate in reading.gates {
       if gates[at] and set_aside.gates[at] { gate.position is :on }
+    }
+
+    invariant if hold is some(held) {
+      every each in served { with_air[each] or not held.held_back.has(each) }
+    }
+
+    invariant if hold is some(held) and not served.has(held.machine) {
+      opens_none_of(plant, reading, gates, held.held_back)
     }
 
     if with_air[machine] { continue }
