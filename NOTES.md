@@ -1,13 +1,9 @@
 # Notes
 
 ## Open questions about the spec
-- **How are the machines, gates and fans reached?** The spec doesn't say. The keeper polls one controller over HTTP, by the small protocol in README.md. Real hardware needs a gateway that speaks it.
-- **How is the flow in a duct known?** The spec names no flow sensors, so it's worked out. An open gate draws its rated flow, as long as the running fans can supply every gate that may be open. If they can't, no duct is taken to have enough. A blocked duct or a full filter isn't noticed.
-- **May a running machine be stopped to make room for another?** We chose no. New gates have to open before old ones close, so for a moment the fans have to supply both. If they can't, the newcomer waits, even where it would fit once an extra gate had closed, or been swapped for smaller ones. The keeper could try such swaps first, at the cost of more gate movements. In small random plants, that would have ended about one wait in a hundred.
-- **May a failed fan be restarted without warning?** We chose yes, so that a mended one comes back by itself. While any machine or dusty duct needs it, it's ordered on every minute or two, even at night, so lock it out before working on it. The alternative is for a supervisor to reset each fault.
-- **Should unfinished clearing survive a restart?** Nothing is saved. If a fault cut a machine's clearing short and its gate has closed, a restart forgets it. The board says "idle", and the dust stays until that gate next has air. The alternatives are a state file, or clearing every duct at each start.
-- **Can the controller report what happened between polls?** The keeper only knows what its readings show, and they may be 3 s apart. If the air fails and comes back between two, clearing doesn't start over. Nor does it if a machine starts and stops, though it can only cut then if the orders that withdrew its clearance were lost. A count of starts and of lost air would close this.
-- **How large can a plant be?** We took 500 machines. With all of them waiting, a plan took 1 s, and with 1,000 it took over 5 s. At over 2.5 s clearing never ends, and at over 5 s the controller refuses every order. A larger plant, or a much slower computer, needs a faster planner.
+- **May a held-back machine's gate open as an extra gate?** That would give it air, so we chose no, unless the held machine can't do without it. Both then get air together, and the later one may be cleared a moment sooner. Any other machine that needs that gate waits for the hold to end, even an earlier one. If only such a gate could free the air, none is held. The alternative is to open it, and keep its machine from cutting though it has air.
+- **Is an earlier machine's waiting dust in a later machine's way?** We chose no. Air is never held for dust, so it could prevent a hold all day. It still goes first when there's room, and the hold goes on meanwhile.
+- **Is air held for a machine whose stuck gate or failed fan is due for another try?** We chose yes, or it could wait all day once the part was mended. So a large machine that's left switched on with a stuck gate holds the others back after each retry, until there's room to try it. Switching it off ends that.
 
 ## Rules that must always hold
 1. A fan is never started against closed gates, and the last open gate is never closed on a turning fan. Nor is a turning fan left against closed gates while a gate could be opened.
@@ -20,13 +16,13 @@
 8. Once air is held for a machine, no later machine gets new air ahead of it, and none loses air that it has and needs.
 
 ## Other rules that a user would notice
+- An open gate draws its rated flow, as long as the running fans can supply every gate that may be open. If they can't, no duct is taken to have enough.
 - An idle machine's gate may be opened as an extra gate. Only ducts that carry dust have to meet their minimums.
 - For a slow duct, the keeper takes a gate that's stuck open, then the smallest gate that's enough, and failing that the largest. It then leaves out any that a later one has made needless. It undoes up to 256 choices to fit within the fans' capacity.
 - Machines that have air keep it, and the rest go in the order that they were switched on. A small machine may pass a large one that doesn't fit yet, until air is held for that one.
 - Machines are earlier or later by when they began to need air, with ties in the file's order. Air is held for one that has been switched on, without air, for `patience_seconds` on end, and that would be let in once the later ones had finished. So none is held while an earlier machine is in its way, or if the usable gates and fans can't serve it. The hold ends when it gets air or is switched off.
 - During a hold, no later machine is newly given air, either to run or for its dust. Those that have air, or are already getting it, keep it. One that would fit as things are shows "air is being held for" and the earliest such machine.
-- During a hold, a held-back machine's closed gate isn't opened as an extra gate, unless the held machine can't do without it. Any other machine that needs that gate waits for the hold to end.
-- An earlier machine is in the way if it has air, or is switched on and would be let in first, and so are the extra gates that it would keep. Its waiting dust isn't, and if that dust gets its turn during a hold, the hold goes on.
+- An earlier machine is in the way if it has air, or is switched on and would be let in first, and so are the extra gates that it would keep. Those are forecast, and in rare cases the forecast is wrong, so that a hold starts late or is dropped.
 - "Too little air" means that no choice of gates fits beside those that are open. If the search gives up, the reason is "no choice of gates was found", unless the machine's flow, or a minimum on its path, is more than the fans have left for it.
 - While an old gate closes to make room for a machine, those behind it in the queue wait too, and show its reason unless they have one of their own.
 - It runs the fewest fans that will do, and chooses them by size in the same way. Another may run for a few seconds to carry a changeover, including one from a stuck gate to its stand-in.

@@ -1,6 +1,8 @@
 # Dust Extraction Keeper
 Opens duct gates and runs extraction fans as woodworking machines start and stop. It opens extra gates where a duct would flow too slowly, keeps clearing a machine's ducts after it stops, makes a new plan when a gate sticks or a fan fails, and shows supervisors which machines must wait, and why.
 
+**Lock out a fan before anyone works on it.** The keeper restarts failed fans without warning, even with every machine off.
+
 ## Try it
 Build it with `stet release`. In one terminal, start the pretend factory:
 
@@ -35,8 +37,11 @@ See demo/plant.json. Flows are whole numbers from 1 to a billion, in any one uni
 | `retry_seconds` | How long faulty gates and fans are left alone, from when the last of them failed, before they all get another try (60). That also waits for any that are moving |
 | `patience_seconds` | How long a machine waits, switched on and without air, before air is held for it (120) |
 
+## When air is short
+Machines that have air keep it, and a small one may pass a large one that doesn't fit yet. Once a machine has waited for `patience_seconds`, and would be let in if the machines that came after it had finished, air is held for it. Later machines get no new air until it has some or is switched off, and the board tells them `air is being held for planer`.
+
 ## The controller
-About twice a second, the keeper makes two calls. `GET /state` has to list exactly the plant file's machines, gates and fans:
+The keeper reaches the plant through one controller, so real hardware needs a gateway that speaks this protocol. About twice a second, it makes two calls. `GET /state` has to list exactly the plant file's machines, gates and fans:
 
     {"revision": 7, "clock_ms": 1000, "keeper": "…", "expires_ms": 5500,
      "running": {"saw": true},
@@ -55,8 +60,15 @@ Safety depends on the controller doing its part:
 - It keeps a machine from cutting unless it's cleared.
 
 ## Limits
-- **The search for gates is bounded.** With more than eight gates, it can miss a choice that fits. A machine then waits, or its dust stays after a fault, and the board says `no choice of gates was found`. That's likeliest where the fans have little to spare.
+- **Failed fans and stuck gates are retried without warning,** so that a mended one comes back by itself. While a machine or a dusty duct needs a failed fan, it's ordered on every minute or two, even at night.
+- **Flows are worked out from the plant file, and not measured.** A blocked duct or a full filter isn't noticed.
+- **No machine is stopped, and no gates are swapped, to make room.** New gates open before old ones close, so the fans have to supply both. A newcomer may wait even though it would fit with other extra gates, and no air is held for it then.
+- **A hold doesn't keep back a machine whose gate already has air** when it's switched on, because it's being cleared or serves as an extra gate. That machine is cleared, so one that keeps restarting within its clearing time can make the held machine wait for as long as it goes on. One whose gate is already open or opening may get air too, and so does one whose gate the held machine needs as an extra gate.
+- **The search for gates is bounded.** With more than eight gates, it can miss a choice that fits. A machine then waits, or its dust stays after a fault, and the board says `no choice of gates was found`. That's likeliest where the fans have little to spare. No air is held for a machine unless a choice is found for it.
 - **A gate may open with every machine off.** If a fan comes on by itself, the keeper orders it off and opens a gate until it has stopped, so that the ducts don't collapse. A gate that sticks takes `gate_seconds` to notice, before the next is tried.
+- **Nothing is saved over a restart.** The queue, the waiting times and the faults are forgotten. So is dust behind a closed gate, if a fault cut its clearing short or it was still waiting: the board says `idle`, and the dust stays until that gate next has air.
+- **The keeper only knows what its readings show,** and they may be 3 s apart. If the air fails and comes back between two, or a machine starts and stops, clearing doesn't start over.
+- **The largest plant that's promised has 500 machines.** At worst, with all of them waiting and every search giving up, a plan took about 1.5 s. At over 2.5 s clearing never ends, and at over 5 s the controller refuses every order.
 
 ## What's proved
 These hold for any plant and any reading. A machine *has air* if its gate is open, the fans at speed can supply every gate that may be open, and every duct from it to the fans meets its minimum. Those flows are worked out from the plant file, and not measured.

@@ -95,6 +95,7 @@ def large_plant():
             plant["ducts"].append({"name": name, "into": f"branch-{b}", "min_flow": flow - 100})
             plant["machines"].append({"name": name, "duct": name, "flow": flow, "clear_seconds": 1})
     plant["fans"] = [{"name": f"fan-{f}", "capacity": 20000} for f in range(20)]
+    plant["patience_seconds"] = 1  # So that every waiting machine is considered for a hold.
     return plant
 
 
