@@ -2,7 +2,7 @@
 
 ## Open questions about the spec
 - **May a held-back machine's gate open as an extra gate?** That would give it air, so we chose no, unless the held machine can't do without it. Both then get air together, and the later one may be cleared a moment sooner. Any other machine that needs that gate waits for the hold to end, even an earlier one. If only such a gate could free the air, none is held. The alternative is to open it, and keep its machine from cutting though it has air.
-- **Is an earlier machine's waiting dust in a later machine's way?** We chose no. Air is never held for dust, so it could prevent a hold all day. It still goes first when there's room, and the hold goes on meanwhile.
+- **Is an earlier machine that has no air in a later one's way?** If it's switched on and would be let in first, it keeps a hold from beginning. Its waiting dust doesn't, since no air is held for dust, and it could be there all day. Once a hold has begun, we chose that an earlier machine only ends it by running with air. Otherwise one that kept being switched off and on could keep the held machine waiting all day. The earlier one still goes first when there's room.
 - **Is air held for a machine whose stuck gate or failed fan is due for another try?** We chose yes, or it could wait all day once the part was mended. So a large machine that's left switched on with a stuck gate holds the others back after each retry, until there's room to try it. Switching it off ends that.
 
 ## Rules that must always hold
@@ -22,7 +22,7 @@
 - Machines that have air keep it, and the rest go in the order that they were switched on. A small machine may pass a large one that doesn't fit yet, until air is held for that one.
 - Machines are earlier or later by when they began to need air, with ties in the file's order. Air is held for one that has been switched on, without air, for `patience_seconds` on end, and that would be let in once the later ones had finished. So none is held while an earlier machine is in its way, or if the usable gates and fans can't serve it. The hold ends when it gets air or is switched off.
 - During a hold, no later machine is newly given air, either to run or for its dust. Those that have air, or are already getting it, keep it. One that would fit as things are shows "air is being held for" and the earliest such machine.
-- An earlier machine is in the way if it has air, or is switched on and would be let in first, and so are the extra gates that it would keep. Those are forecast, and in rare cases the forecast is wrong, so that a hold starts late or is dropped.
+- The extra gates that earlier machines would keep open are in the way too. Those are forecast, and in rare cases the forecast is wrong, so that a hold starts late or is dropped.
 - "Too little air" means that no choice of gates fits beside those that are open. If the search gives up, the reason is "no choice of gates was found", unless the machine's flow, or a minimum on its path, is more than the fans have left for it.
 - While an old gate closes to make room for a machine, those behind it in the queue wait too, and show its reason unless they have one of their own.
 - It runs the fewest fans that will do, and chooses them by size in the same way. Another may run for a few seconds to carry a changeover, including one from a stuck gate to its stand-in.

@@ -36,8 +36,9 @@ fn Budget.find_hold(
 
   last = try queue.arrivals.find_last_where(machine => queue.overdue.has(machine))
 
-  // Earlier dust that's waiting can't prevent a hold, as it could be there all day. Nor does the
-  // hold end when that dust gets its turn, or the later machines would slip in beside it.
+  // Earlier dust that's waiting can't prevent a hold, as it could be there all day. Once a hold has
+  // begun, an earlier machine only ends it by running with air, or the later ones would slip in
+  // each time that one had its dust cleared, or was switched off and on.
   is_holding = queue.held_for is some(held) and queue.overdue.has(held)
 
   // The earlier machines that have air, and those that would be let in first.
@@ -65,7 +66,7 @@ fn Budget.find_hold(
           return Hold { machine, held_back: later.filter(other => queue.waiting.has(other)) }
         }
 
-        rivals.push(machine)
+        if not is_holding { rivals.push(machine) }
       }
     }
   }

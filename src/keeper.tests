@@ -462,8 +462,8 @@ test "a held-back machine's gate does open if the held machine can't do without 
 }
 
 // A sander and then the planer wait behind the drill, which stops once the saw has passed them.
-fn two_large_machines(sander_flow: Int) -> Rig {
-  var blueprint = workshop()
+fn two_large_machines(sander_flow: Int, patience: Duration = 10s) -> Rig {
+  var blueprint = Blueprint { ..workshop(), patience }
   blueprint.gates.push(Gate { name: "sander", duct: 0, flow: sander_flow })
   blueprint.clear_times.push(2s)
   blueprint.gates.push(Gate { name: "lathe", duct: 0, flow: 800 })
@@ -484,12 +484,22 @@ test "the board names the earliest machine that air is held for" {
   expect rig.status("drill") == "must wait: air is being held for {held}"
 }
 
-test "an earlier machine that would be let in first is in the way, but its dust isn't" {
-  var rig = two_large_machines(2500)
-  _ = rig.work("planer saw drill", 3s)
-  expect rig.status("drill") == "must wait: air is being held for planer"
+test "an earlier machine that would be let in first is in the way" {
+  var rig = two_large_machines(2500, patience: 25s)
+
+  // The sander's patience starts over, so the planer's ends first.
+  _ = rig.work("planer saw", tick)
+  _ = rig.work("sander planer saw", 12s)
   _ = rig.work("sander planer saw drill", 3s)
   expect rig.status("drill") == "cleared to run"
+}
+
+test "an earlier machine that keeps being switched off and on doesn't keep ending a hold" {
+  var rig = two_large_machines(2500)
+  for machines in ["planer", "sander planer", "planer", "sander planer"] {
+    _ = rig.work("{machines} saw drill", 3s)
+    expect rig.status("drill") == "must wait: air is being held for planer"
+  }
 }
 
 test "a hold goes on while an earlier machine's dust has its turn" {
@@ -746,7 +756,7 @@ fn Rig.take_turns(edit self, edit rng: random.Rng, besides: Size) {
   _ = @run(2s)
 }
 
-test "however the others take turns, a machine that the plant can serve gets air" (seed: u64) {
+fn expect_air_despite_turns(seed: u64) {
   var rng = random.new(seed)
   var drawn = Blueprint.small(edit rng)
   waiter = rng.below(drawn.machines().size)
@@ -768,6 +778,14 @@ test "however the others take turns, a machine that the plant can serve gets air
     expect rig.now < end
     rig.take_turns(edit rng, besides: waiter)
   }
+}
+
+test "however the others take turns, a machine that the plant can serve gets air" (seed: u64) {
+  expect_air_despite_turns(seed)
+}
+
+test "a machine gets air on a day when an earlier one is often switched off and on" {
+  expect_air_despite_turns(48646868416178669)
 }
 
 test "the rules hold all day in a crowded plant, where air is often held" (
