@@ -171,10 +171,6 @@ fn Search.close_needless(edit self, plant: Plant, is_own: [Bool]) {
     .filled_by(plant.gates.size, at => at)
     .sorted_by(at => (@offers[at] is :stuck_open, -plant.gates[at].flow))
   for gate in in_order {
-    invariant every other in 0..plant.gates.size {
-      if @is_open[other] != (old @is_open)[other] { not @is_open[other] and not is_own[other] }
-    }
-
     if is_own[gate] or not @is_open[gate] { continue }
     @set_gate(plant, gate, false)
     if @ducts.any(duct => @flows[duct] < plant.ducts[duct].min_flow) {

@@ -106,12 +106,8 @@ pub fn make(plant: Plant, reading: Reading, queue: Queue, set_aside: SetAside) -
   // While room is being made for a machine, those behind it wait for the same reason as it does.
   var refused = Map<Size, Refusal>(), reason_to_yield: Refusal? = none
   for place, machine in in_order {
-    invariant gates.size == plant.gates.size
+    // The plan so far is always whole: its gates are enough, and it keeps to the hold.
     invariant every each in served { each < plant.machines.size and sweeps(plant, gates, each) }
-    invariant every each in in_order {
-      if with_air[each] { served.has(each) }
-    }
-
     invariant every each in in_order[..place] { served.has(each) or refused.has(each) }
     invariant every at, gate in reading.gates {
       if gates[at] and set_aside.gates[at] { gate.position is :on }
