@@ -80,7 +80,7 @@ These hold for any plant and any reading. A machine *has air* if its gate is ope
 - A machine *needs air* from the first reading that shows it switched on, until readings at most 3 s apart have shown it stopped, with air, for its whole clearing time. At the start, or after a longer gap, so does any machine whose gate isn't closed.
 - A poll's orders never take the air from a machine that has it and needs it, whatever other machines do. That air is still there at the next reading, unless a gate or a fan moves by itself.
 - For every machine that needs air, the plan either has enough gates or gives a reason. It includes no gate or fan that has been set aside as faulty, unless that one is already on. Orders open and start nothing that isn't in the plan.
-- While air is held for a machine, no later one that was waiting joins the plan, unless it has air already. Nor is its gate ordered open, unless the held machine is in the plan too, or no fan is to run.
+- While air is held for a machine, no later one that was waiting joins the plan, unless it has air already. Nor is its gate newly ordered open, unless the held machine is in the plan too, or no fan is to run.
 - If a plant file is accepted, the keeper's ducts, connections, flows, fans and times are the file's.
 - Each machine, gate and fan gets the state that was reported under its name. Orders name just what's to be on and cleared, carry the revision of the reading that they're based on, and expire 5 s after it.
 
