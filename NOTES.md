@@ -1,9 +1,10 @@
 # Notes
 
 ## Open questions about the spec
-- **May a held-back machine's gate open as an extra gate?** That would give it air, so we chose no, unless the held machine can't do without it. Both then get air together, and the later one may be cleared a moment sooner. Any other machine that needs that gate waits for the hold to end, even an earlier one. If only such a gate could free the air, none is held. The alternative is to open it, and keep its machine from cutting though it has air.
-- **Is an earlier machine that has no air in a later one's way?** If it's switched on and would be let in first, it keeps a hold from beginning. Its waiting dust doesn't, since no air is held for dust, and it could be there all day. Once a hold has begun, we chose that an earlier machine only ends it by running with air. Otherwise one that kept being switched off and on could keep the held machine waiting all day. The earlier one still goes first when there's room.
-- **Is air held for a machine whose stuck gate or failed fan is due for another try?** We chose yes, or it could wait all day once the part was mended. So a large machine that's left switched on with a stuck gate holds the others back after each retry, until there's room to try it. Switching it off ends that.
+- **May a held-back machine be cleared on the gates of a fan that's running on?** The ticket says that they never let one past a hold. But they can't close until the held machine's gates are open (rules 1 and 2). If the fans at speed can supply both sets, a machine that's switched on just then has air, and may not lose it (rules 8 and 11). We kept those rules, so it's cleared. The held machine's gates are on their way by then, and have their air.
+- **Does a failed fan's retry wait for a change down?** No fan is to start while the running ones will do, except to change down, yet a failed one is retried once sound ones supply the gates. We chose yes, which keeps both: it waits for its stand-in's gap and for `change_down_seconds`. So a mended fan stays marked while the machines only run briefly.
+- **Should a small fan stop while a large one runs on?** The large one makes it needless, so we stop it once its own gap has passed, as the ticket says. If the work goes on, it's started again to change down. Keeping it running would save that start.
+- **Does carrying a changeover put off a change down?** We chose no, so that `change_down_seconds` counts from the end of clearing, as in the ticket's third case, and not from when the old gate has closed.
 
 ## Rules that must always hold
 1. A fan is never started against closed gates, and the last open gate is never closed on a turning fan. Nor is a turning fan left against closed gates while a gate could be opened.
@@ -14,6 +15,9 @@
 6. A stuck gate or a failed fan causes a new plan, and supervisors see who must wait, and why. The board never says that the fans have too little air when the keeper only gave up looking.
 7. If the keeper dies or is cut off, no machine stays cleared.
 8. Once air is held for a machine, no later machine gets new air ahead of it, and none loses air that it has and needs.
+9. A keeper never starts a fan twice within its gap, whatever the machines, the faults and the network do.
+10. While every gate and fan does as it's told, no machine waits for a resting fan.
+11. Sparing a motor never takes air from a machine that has it and needs it, or leaves a fan running against closed gates.
 
 ## Other rules that a user would notice
 - An open gate draws its rated flow, as long as the running fans can supply every gate that may be open. If they can't, no duct is taken to have enough.
@@ -22,10 +26,17 @@
 - Machines that have air keep it, and the rest go in the order that they were switched on. A small machine may pass a large one that doesn't fit yet, until air is held for that one.
 - Machines are earlier or later by when they began to need air, with ties in the file's order. Air is held for one that has been switched on, without air, for `patience_seconds` on end, and that would be let in once the later ones had finished. So none is held while an earlier machine is in its way, or if the usable gates and fans can't serve it. The hold ends when it gets air or is switched off.
 - During a hold, no later machine is newly given air, either to run or for its dust. Those that have air, or are already getting it, keep it. One that would fit as things are shows "air is being held for" and the earliest such machine.
+- A held-back machine's gate doesn't open as an extra gate, unless the held machine can't do without it. Both then get air together, and the later one may be cleared a moment sooner. Any other machine that needs that gate waits for the hold to end, even an earlier one. If only such a gate could free the air, none is held.
+- An earlier machine without air keeps a hold from beginning if it's switched on and would be let in first. Its waiting dust doesn't. Once a hold has begun, an earlier machine only ends it by running with air, though it still goes first when there's room.
+- Air is held for a machine whose stuck gate or failed fan is due for another try, even from later machines that the sound fans could serve.
 - The extra gates that earlier machines would keep open are in the way too. Those are forecast, and in rare cases the forecast is wrong, so that a hold starts late or is dropped.
 - "Too little air" means that no choice of gates fits beside those that are open. If the search gives up, the reason is "no choice of gates was found", unless the machine's flow, or a minimum on its path, is more than the fans have left for it.
-- While an old gate closes to make room for a machine, those behind it in the queue wait too, and show its reason unless they have one of their own.
-- It runs the fewest fans that will do, and chooses them by size in the same way. Another may run for a few seconds to carry a changeover, including one from a stuck gate to its stand-in.
+- While an old gate closes to make room for a machine, those behind it in the queue wait too, and show its reason unless they have one of their own. They don't blame a resting fan that they can do without.
+- The usual choice of fans is the fewest that will do, chosen by size as gates are. Another may be started to carry a changeover, including one from a stuck gate to its stand-in.
+- When the running fans won't do, or it's time to change down, the usual choice is started, less any fan that those within their gaps make needless. With no machine to serve, the usual choice is no fan, so that time counts toward `change_down_seconds`.
+- A gap is counted from the first reading that shows the fan ordered on, or from when the order expired if that's sooner. If another keeper has had control meanwhile, an order whose fate is unknown counts as a start.
+- A resting fan is blamed for the machines that would be let in, in their order, if the unmarked fans were all free, unless a hold keeps them back anyway. While it coasts, it shows `stopping`.
+- A machine that needs a fan marked `won't run` is let in for a try once those that the sound fans can serve have air, and old gates have closed. A try that has begun goes on until the fan fails or is at speed, unless no machine is to have air and its gap has passed.
 - From rest, all the gates open before a fan starts. While air is in use, an added fan starts first, against the gates that are already open.
 - If a failed fan leaves too little air for the open gates, every clearance is withdrawn until the new plan is in place.
 - A machine that was switched on has its ducts cleared, even if it was never cleared to run. Clearing keeps the machine's place in the queue, and starts over if the air fails.
@@ -33,7 +44,7 @@
 - A retry that's due waits until the gates and fans are still, so that it doesn't call off a stand-in. It waits at most three `gate_seconds`, two `fan_seconds` and 15 s.
 - If a fan isn't stopped and no usable gate is open or opening, the largest usable extra gate opens at once, or failing that the largest usable machine's gate, and the first listed on a tie. If it sticks, the next one opens. It closes once every fan has stopped, or a machine's gates have taken over. A gate that's stuck fully open will do, and is ordered open so that it stays so.
 - A machine whose gate is stuck open can still run, and a fan that won't stop can still be used.
-- At the start, and after more than 3 s without a reading, the keeper clears the ducts of every machine whose gate isn't closed. A restart forgets the queue, the waiting times and the faults, and a gap forgets none of them.
+- At the start, and after more than 3 s without a reading, the keeper clears the ducts of every machine whose gate isn't closed. A restart forgets the queue, the waiting times, the faults and the fans' starts, and a break in the readings forgets none of them.
 - Clearances last 5 s from the reading that they're based on. A second keeper stands by until the first one's orders have expired, so a restart can take that long.
 - If the controller reports a name that isn't in the plant file, or leaves one out, the keeper sends no orders, and the board says why.
 - When calls fail, the last good board stays up until a call fails 5 s or more after it. After that it says that machines aren't cleared, or that they may be if orders from the last 5 s weren't confirmed.
