@@ -166,12 +166,41 @@ test "patience_seconds is checked like the other times" {
     ("600", fan, "ftp://127.0.0.1", "--controller"),
   )
 
-  file = json.object()
+  expect_refusal(saw_plant(fans).raw("patience_seconds", patience).finish(), url, complaint)
+}
+
+test "starts_per_hour is a whole number from 1 to 3600, and change_down_seconds is a time" {
+  (starts, change_down, url, complaint) = each(
+    ("0", "", "http://127.0.0.1:1", "must be 1 to 3600"),
+    ("6,3601", "", "http://127.0.0.1:1", "must be 1 to 3600"),
+    ("2.5", "", "http://127.0.0.1:1", "must be a whole number"),
+    ("6", "0", "http://127.0.0.1:1", "more than 0"),
+    ("", `"later"`, "http://127.0.0.1:1", "number of seconds"),
+    ("null", "", "http://127.0.0.1:1", "is null"),
+    ("", "null", "http://127.0.0.1:1", "is null"),
+    ("1,3600,", "0.5", "ftp://127.0.0.1", "--controller"),
+  )
+
+  var fans = List<Text>()
+  for count in starts.split(',') {
+    var fan = json.object().put("name", "fan{fans.size + 1}").put("capacity", 3000)
+    if count != "" { fan = fan.raw("starts_per_hour", count) }
+    fans.push(fan.finish())
+  }
+
+  var file = saw_plant(fans.join(", "))
+  if change_down != "" { file = file.raw("change_down_seconds", change_down) }
+  expect_refusal(file.finish(), url, complaint)
+}
+
+fn saw_plant(fans: Str) -> json.Writer {
+  json.object()
     .raw("ducts", `[{"name": "main", "into": "fans", "min_flow": 800}]`)
     .raw("machines", `[{"name": "saw", "duct": "main", "flow": 1000, "clear_seconds": 2}]`)
     .raw("fans", "[{fans}]")
-    .raw("patience_seconds", patience)
-    .finish()
+}
+
+fn expect_refusal(file: Str, url: Str, complaint: Str) {
   scenarios.run(main, autostart: false, files: [("plant.json", file.bytes)], () => {
     ended = run_command("plant.json --controller {url}")
     expect ended.exit_code == 2 and ended.stdout == "" and ended.stderr.contains(complaint)

@@ -13,12 +13,13 @@ const fan_inlet = "fans"
 
 type Name = Text where not it.is_blank(), "can't be blank"
 type Period = time.Seconds where it > 0s, "must be more than 0"
+type StartsPerHour = Int where 1 <= it <= 3600, "must be 1 to 3600"
 
 data DuctRow { name: Name, into: Name, min_flow: Flow }
 data MachineRow { name: Name, duct: Name, flow: Flow, clear_seconds: Period }
 data GateRow { name: Name, duct: Name, flow: Flow }
 
-data PlantFile is Json {
+data PlantFile {
   ducts: List<DuctRow>,
   machines: List<MachineRow>,
   extra_gates: List<GateRow> = [],
@@ -27,7 +28,11 @@ data PlantFile is Json {
   fan_seconds: Period = 20s,
   retry_seconds: Period = 60s,
   patience_seconds: Period = 120s,
+  change_down_seconds: Period? = none,
 }
+
+PlantFile is Json { null_is_none = false }
+Fan is Json { null_is_none = false }
 
 pub type Mistake = repeated_name(Text) | unknown_duct(Text) | duct_out_of_order(Text) | no_fans
 
@@ -51,13 +56,19 @@ pub data Duct { name: Text, into: Size?, min_flow: Flow }
 pub data Gate { name: Text, duct: Size, path: List<Size>, flow: Flow }
 
 pub data Machine { name: Text, gate: Size, clear_time: Duration }
-pub data Fan { name: Name, capacity: Flow }
+pub data Fan { name: Name, capacity: Flow, starts_per_hour: StartsPerHour? = none }
+
+// The least time from one of its starts to the next.
+pub fn Fan.gap(self) -> Duration {
+  if @starts_per_hour is some(starts) { 1h / starts } else { 0s }
+}
 
 pub data Timing {
   gate_travel: Duration,  // A gate that takes longer to move is stuck.
   fan_change: Duration,   // A fan that takes longer to start or stop has failed.
   retry_after: Duration,  // How long faulty gates and fans are left alone.
   patience: Duration,     // How long a machine waits before air is held for it.
+  change_down: Duration,  // How long a running fan is left out before others start in its place.
 }
 
 pub type Plant {
@@ -139,6 +150,7 @@ fn from_file(file: PlantFile) -> Plant {
       and result.timing.fan_change == file.fan_seconds
       and result.timing.retry_after == file.retry_seconds
       and result.timing.patience == file.patience_seconds
+      and result.timing.change_down == (file.change_down_seconds else 0s)
   }
 
   if file.fans.is_empty() { fail Mistake.no_fans }
@@ -160,6 +172,7 @@ fn from_file(file: PlantFile) -> Plant {
     fan_change: file.fan_seconds,
     retry_after: file.retry_seconds,
     patience: file.patience_seconds,
+    change_down: file.change_down_seconds else 0s,
   }
 
   Plant {

@@ -36,11 +36,21 @@ test "a machine's path leads from its own duct to the fans" {
 
 test "the times have defaults, which the file can change" {
   expect demo().timing
-    == Timing { gate_travel: 10s, fan_change: 20s, retry_after: 1m, patience: 2m }
-  times =
-    `"gate_seconds": 1.5, "fan_seconds": 4, "retry_seconds": 9, "patience_seconds": 7, "fans": [`
-  expect parse(demo_with(`"fans": [`, times)).timing
-    == Timing { gate_travel: 1500ms, fan_change: 4s, retry_after: 9s, patience: 7s }
+    == Timing { gate_travel: 10s, fan_change: 20s, retry_after: 1m, patience: 2m, change_down: 0s }
+  times = `"gate_seconds": 1.5, "fan_seconds": 4, "retry_seconds": 9, "patience_seconds": 7, "change_down_seconds": 0.5, "fans": [`
+  expect parse(demo_with(`"fans": [`, times)).timing == Timing {
+    gate_travel: 1500ms,
+    fan_change: 4s,
+    retry_after: 9s,
+    patience: 7s,
+    change_down: 500ms,
+  }
+}
+
+test "a fan's gap is an hour divided by its starts, if it has any" {
+  (starts, gap) = each((1, 1h), (32, 112500ms), (3600, 1s))
+  limited = parse(demo_with("5000", "5000, \"starts_per_hour\": {starts}"))
+  expect limited.fans.map(fan => fan.gap()) == [0s, gap]
 }
 
 test "ducts that loop or lead nowhere are refused" {
