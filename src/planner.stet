@@ -3,6 +3,7 @@
 part holding
 
 import ./airflow { has_air, sweeps }
+import ./fan_choice { Demand }
 import ./gate_search { Offer, Outcome }
 import ./plant { Plant }
 import ./readings { Lineup, Reading }
@@ -88,20 +89,49 @@ pub fn make(plant: Plant, reading: Reading, queue: Queue, set_aside: SetAside) -
   }
 
   with_air = airflow.machines_with_air(plant, reading, reading.lineup())
-  in_order = queue.served + queue.waiting
-  var served = in_order.filter(machine => with_air[machine])
+  served = (queue.served + queue.waiting).filter(machine => with_air[machine])
   is_in_use = not served.is_empty()
   budget = Budget.new(plant, reading, set_aside, is_in_use)
   hold = budget.find_hold(plant, reading, queue, set_aside, with_air)
 
   // During a hold, this has to choose just as `after_changeover` does, or the hold might never end.
   keeping = budget.sparing(plant, reading, if hold is none { [] } else { queue.waiting })
-  var gates = keeping.gates_to_keep(plant, reading, served)
+  gates = keeping.gates_to_keep(plant, reading, served)
   prove every machine in served { sweeps(plant, gates, machine) } by {
     if keeping.gates_for(plant, served) is not :found(_) {
       airflow.air_sweeps(plant, reading, reading.lineup(), gates, machine)
     }
   }
+
+  aired = Admission { served, gates }
+  admitted = budget.admit(plant, reading, queue, hold, with_air, aired)
+
+  var fans = List<Size>(), open = admitted.gates
+  if not admitted.served.is_empty() {
+    fans = fan_choice.fewest(plant, reading, budget.usable_fans, budget.demand(plant, open))
+  } else if not reading.fans.all(fan => fan.is_steadily_off()) {
+    open = budget.relief_gates(plant, reading)
+  }
+
+  target = Lineup { gates: open, fans: List.filled_by(plant.fans.size, at => fans.has(at)) }
+  Plan { target, is_in_use, served: admitted.served, refused: admitted.refused, hold }
+}
+
+// Who is to have air, with which gates, and why the rest of the queue isn't.
+type Admission { served: List<Size>, gates: List<Bool>, refused: Map<Size, Refusal> = Map() }
+
+// Lets in each machine that fits, in the queue's order, beside those that have air.
+fn Budget.admit(
+  self,
+  plant: Plant,
+  reading: Reading,
+  queue: Queue,
+  hold: Hold?,
+  with_air: [Bool],
+  aired: Admission,
+) -> Admission {
+  in_order = queue.served + queue.waiting
+  var served = aired.served, gates = aired.gates
 
   // While room is being made for a machine, those behind it wait for the same reason as it does.
   var refused = Map<Size, Refusal>(), reason_to_yield: Refusal? = none
@@ -109,8 +139,8 @@ pub fn make(plant: Plant, reading: Reading, queue: Queue, set_aside: SetAside) -
     // The plan so far is always whole: its gates are enough, and it keeps to the hold.
     invariant every each in served { each < plant.machines.size and sweeps(plant, gates, each) }
     invariant every each in in_order[..place] { served.has(each) or refused.has(each) }
-    invariant every at, gate in reading.gates {
-      if gates[at] and set_aside.gates[at] { gate.position is :on }
+    invariant every at, offer in @offers {
+      if gates[at] { offer is not :unusable }
     }
 
     invariant if hold is some(held) {
@@ -124,13 +154,13 @@ pub fn make(plant: Plant, reading: Reading, queue: Queue, set_aside: SetAside) -
     if with_air[machine] { continue }
 
     group = copy served + [machine]
-    outcome = budget.gates_for(plant, group)
+    outcome = @gates_for(plant, group)
     :found(usual) = outcome else {
-      refusal = budget.refusal(plant, machine, has_given_up: outcome is :gave_up)
+      refusal = @refusal(plant, machine, has_given_up: outcome is :gave_up)
       refused[machine] = refusal
 
       // The air that old gates are about to give up mustn't go to someone further back.
-      if refusal is :too_little_air | :no_choice_found and budget.has_gate_to_close(gates) {
+      if refusal is :too_little_air | :no_choice_found and @has_gate_to_close(gates) {
         reason_to_yield = reason_to_yield else refusal
       }
 
@@ -139,7 +169,7 @@ pub fn make(plant: Plant, reading: Reading, queue: Queue, set_aside: SetAside) -
 
     var wider = usual
     if hold is some(held) {
-      wider = budget.gates_during(held, plant, reading, group, machine, usual) else {
+      wider = @gates_during(held, plant, reading, group, machine, usual) else {
         refused[machine] = :held_for(held.machine)
         continue
       }
@@ -153,14 +183,7 @@ pub fn make(plant: Plant, reading: Reading, queue: Queue, set_aside: SetAside) -
     }
   }
 
-  var fans = List.filled(plant.fans.size, false)
-  if not served.is_empty() {
-    fans = budget.fans_for(plant, reading, gates)
-  } else if not reading.fans.all(fan => fan.is_steadily_off()) {
-    gates = budget.relief_gates(plant, reading)
-  }
-
-  Plan { target: Lineup { gates, fans }, is_in_use, served, refused, hold }
+  Admission { served, gates, refused }
 }
 
 // What a plan has to work with.
@@ -269,14 +292,7 @@ fn Budget.refusal(self, plant: Plant, machine: Size, has_given_up: Bool) -> Refu
   if has_given_up { :no_choice_found } else { :too_little_air }
 }
 
-// Chooses the fewest fans that supply these gates, and then any that are needed just until the old
-// gates have closed.
-fn Budget.fans_for(self, plant: Plant, reading: Reading, gates: [Bool]) -> List<Bool> {
-  claim result.size == plant.fans.size
-  claim every at in 0..result.size {
-    if result[at] { @usable_fans.has(at) }
-  }
-
+fn Budget.demand(self, plant: Plant, gates: [Bool]) -> Demand {
   var lasting = 0, passing = 0
   for at, gate in plant.gates {
     if gates[at] or @is_leaking[at] {
@@ -286,23 +302,5 @@ fn Budget.fans_for(self, plant: Plant, reading: Reading, gates: [Bool]) -> List<
     }
   }
 
-  var fans = List.filled(plant.fans.size, false), supply = 0
-  while supply < lasting + passing {
-    is_passing = supply >= lasting
-    shortfall = (if is_passing { lasting + passing } else { lasting }) - supply
-    best = @usable_fans.filter(fan => not fans[fan]).min_by(fan => {
-      needs_start = not reading.fans[fan].is_ordered_on
-      (
-        is_passing and needs_start,
-        gate_search.misfit(plant.fans[fan].capacity, shortfall),
-        needs_start,
-      )
-    })
-
-    fan = best else panic("the budget keeps the gates within what the fans can supply")
-    fans[fan] = true
-    supply += plant.fans[fan].capacity
-  }
-
-  fans
+  Demand { lasting, passing }
 }
