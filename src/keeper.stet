@@ -1,5 +1,6 @@
 // What the keeper remembers from one poll to the next, and what it does with each reading.
 import ./airflow { has_air }
+import ./fan_choice { FanState }
 import ./faults { Faults }
 import ./orders { Orders }
 import ./planner { Plan, Queue }
@@ -127,7 +128,8 @@ pub fn Keeper.step(
   @update_queue()
   @update_overdue(plant, reading, now)
 
-  plan = planner.make(plant, reading, @queue, @faults.set_aside())
+  fan_states = List.filled_by(plant.fans.size, at => FanState { missed: @faults.missed_by_fan(at) })
+  plan = planner.make(plant, reading, @queue, @faults.set_aside(), fan_states)
   @queue = Queue {
     ..@queue,
     served: plan.served,

@@ -507,6 +507,125 @@ test "a hold goes on while an earlier machine's dust has its turn" {
   expect rig.work("planer lathe", 15s) == "planer fan +planer"
 }
 
+// ## Failed fans come last
+
+// The small fan can supply either machine, and the large one both.
+fn two_fans() -> Blueprint {
+  Blueprint {
+    ducts: [Duct { name: "main", into: none, min_flow: 800 }],
+    gates: [
+      Gate { name: "saw", duct: 0, flow: 1000 },
+      Gate { name: "planer", duct: 0, flow: 2500 },
+    ],
+    clear_times: [2s, 2s],
+    fans: [Fan { name: "small", capacity: 3000 }, Fan { name: "large", capacity: 5000 }],
+    gate_time: 2s,
+    fan_time: 3s,
+    retry_time: 6s,
+  }
+}
+
+fn Rig.fan_status(self, fan: Str) -> Text { @supervisor.status_of("fan {fan}") }
+
+// The plant has come to rest, and these fans are dead, marked and due for another try.
+fn with_dead_fans(blueprint: Blueprint, names: Str) -> Rig {
+  var rig = Rig(blueprint)
+  rig.floor.start_up(List.filled_by(blueprint.gates.size, at => at == 0))
+  _ = rig.run(tick, are_orders_lost: true)
+  for name in names.words() { rig.floor.set_health(name, :dead) }
+  _ = rig.run(3m)
+  for name in names.words() { expect rig.fan_status(name).ends_with("(FAILED: won't run)") }
+  rig
+}
+
+test "a sound fan starts at once, and a failed one is only tried once the machine is cleared" {
+  var rig = Rig(two_fans())
+  rig.floor.set_health("small", :dead)
+  expect rig.work("saw", 10s) == "saw large +saw"
+  expect rig.work("", 70s) == ""
+
+  _ = rig.work("saw", 1s + tick)
+  expect rig.floor.reading().lineup().fans == [false, true]
+  expect rig.run(2s) == "saw large"
+  expect rig.fan_status("small") == "stopped (FAILED: won't run)"
+
+  var is_tried = false
+  for _ in 0..130 {
+    expect rig.run(tick) == "saw large +saw"
+    if rig.fan_status("small") == "starting (FAILED: won't run)" { is_tried = true }
+  }
+
+  expect is_tried
+  rig.floor.set_health("small", :sound)
+  expect rig.run(2m) == "saw small +saw"
+}
+
+test "a machine doesn't wait for a failed fan that only another one needs" {
+  var blueprint = Blueprint { ..two_fans(), fan_time: 20s }
+  blueprint.gates[1].flow = 4000
+  var rig = with_dead_fans(blueprint, "large")
+  _ = rig.work("planer", each(0s, tick, 5s))
+  expect rig.work("planer saw", 5s) == "saw small +saw"
+  expect rig.fan_status("large") == "starting (FAILED: won't run)"
+  rig.floor.set_health("large", :sound)
+  expect rig.run(10s) == "saw planer large +saw +planer"
+}
+
+test "a machine stops waiting for a failed fan once the sound one has room" {
+  var blueprint = Blueprint { ..two_fans(), fan_time: 20s }
+  blueprint.gates.push(Gate { name: "drill", duct: 0, flow: 500 })
+  blueprint.clear_times.push(2s)
+  blueprint.ducts[0].min_flow = 500
+  var rig = with_dead_fans(blueprint, "large")
+  _ = rig.work("drill saw", 10s)
+  _ = rig.work("drill saw planer", 2s)
+  expect rig.work("drill planer", 6s) == "planer drill small +planer +drill"
+  expect rig.fan_status("large") == "starting (FAILED: won't run)"
+}
+
+test "air is still held for a machine whose failed fan is being retried" {
+  var blueprint = Blueprint { ..two_fans(), fan_time: 20s, patience: 2s }
+  blueprint.gates[1].flow = 4000
+  var rig = with_dead_fans(blueprint, "large")
+  _ = rig.work("planer", 5s)
+  _ = rig.work("planer saw", 5s)
+  expect rig.status("saw") == "must wait: air is being held for planer"
+}
+
+test "with no hold, nobody waits for a failed fan while the sound ones have room" (seed: u64) {
+  var rng = random.new(seed)
+  drawn = Blueprint {
+    ..Blueprint.small(edit rng),
+    fan_time: 1m,
+    patience: 1h,
+    retry_time: 1s + 1s * rng.below(9),
+  }
+
+  var dead = List<Text>()
+  for fan in drawn.fans {
+    if rng.below(2) == 0 { dead.push(fan.name) }
+  }
+
+  var rig = with_dead_fans(drawn, dead.join(" "))
+  var left_out_for = List.filled(drawn.machines().size, 0s)
+  for _ in 0..100 {
+    if rng.below(4) == 0 {
+      edit station = rig.floor.stations[rng.below(rig.floor.stations.size)]
+      station.is_switched_on = not station.is_switched_on
+      rig.supervisor.note_an_event()
+    }
+
+    _ = rig.run(2s)
+    for at, station in rig.floor.stations {
+      is_left_out = station.is_switched_on
+        and not station.is_cleared
+        and rig.supervisor.sees_room_for(rig.floor, at)
+      left_out_for[at] = if is_left_out { left_out_for[at] + 2s } else { 0s }
+      expect left_out_for[at] <= 16s  // That's a few changeovers, and a try takes a minute.
+    }
+  }
+}
+
 // ## Random days in random plants
 
 fn Rig.live_through_events(edit self, edit rng: random.Rng, has_faults: Bool) {

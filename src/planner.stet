@@ -3,7 +3,7 @@
 part holding
 
 import ./airflow { has_air, sweeps }
-import ./fan_choice { Demand }
+import ./fan_choice { Demand, FanState }
 import ./gate_search { Offer, Outcome }
 import ./plant { Plant }
 import ./readings { Lineup, Reading }
@@ -38,7 +38,13 @@ pub data Plan {
   hold: Hold?,
 }
 
-pub fn make(plant: Plant, reading: Reading, queue: Queue, set_aside: SetAside) -> Plan {
+pub fn make(
+  plant: Plant,
+  reading: Reading,
+  queue: Queue,
+  set_aside: SetAside,
+  fan_states: [FanState],
+) -> Plan {
   require reading.fits(plant)
   claim result.target.fits(plant)
 
@@ -104,11 +110,12 @@ pub fn make(plant: Plant, reading: Reading, queue: Queue, set_aside: SetAside) -
   }
 
   aired = Admission { served, gates }
-  admitted = budget.admit(plant, reading, queue, hold, with_air, aired)
+  admitted = budget.admit_sound_first(plant, reading, queue, hold, with_air, aired, fan_states)
 
   var fans = List<Size>(), open = admitted.gates
   if not admitted.served.is_empty() {
-    fans = fan_choice.fewest(plant, reading, budget.usable_fans, budget.demand(plant, open))
+    demand = budget.demand(plant, open)
+    fans = fan_choice.choose(plant, reading, fan_states, budget.usable_fans, demand)
   } else if not reading.fans.all(fan => fan.is_steadily_off()) {
     open = budget.relief_gates(plant, reading)
   }
@@ -119,6 +126,32 @@ pub fn make(plant: Plant, reading: Reading, queue: Queue, set_aside: SetAside) -
 
 // Who is to have air, with which gates, and why the rest of the queue isn't.
 type Admission { served: List<Size>, gates: List<Bool>, refused: Map<Size, Refusal> = Map() }
+
+// A plan's machines all wait for its fans. So it only counts on one that's marked "won't run" once
+// the sound ones have done all that they can.
+fn Budget.admit_sound_first(
+  self,
+  plant: Plant,
+  reading: Reading,
+  queue: Queue,
+  hold: Hold?,
+  with_air: [Bool],
+  aired: Admission,
+  fan_states: [FanState],
+) -> Admission {
+  sound = @usable_fans.filter(fan => not fan_states[fan].wont_run())
+  sure = @with_fans(plant, sound).admit(plant, reading, queue, hold, with_air, aired)
+  if sound == @usable_fans or sure.served != aired.served { return sure }
+
+  hopeful = @admit(plant, reading, queue, hold, with_air, aired)
+
+  // An old gate that's closing may leave the sound fans enough air.
+  is_making_room = any at, is_held in @is_held {
+    is_held and not sure.gates[at] and not hopeful.gates[at]
+  }
+
+  if is_making_room { sure } else { hopeful }
+}
 
 // Lets in each machine that fits, in the queue's order, beside those that have air.
 fn Budget.admit(
@@ -232,6 +265,12 @@ fn Budget.new(plant: Plant, reading: Reading, set_aside: SetAside, is_in_use: Bo
   }
 
   Budget { offers, usable_fans, is_leaking, is_held, spare }
+}
+
+// The budget if just these fans were usable.
+fn Budget.with_fans(self, plant: Plant, fans: [Size]) -> Budget {
+  gain = fan_choice.capacity(plant, fans) - fan_choice.capacity(plant, @usable_fans)
+  Budget { ..self, usable_fans: fans, spare: @spare + gain }
 }
 
 table offer(is_stuck: Bool, is_open: Bool, is_drawing: Bool) -> Offer {

@@ -10,7 +10,7 @@ const planer = 2
 
 fn plan(reading: Reading, waiting: List<Size>, faulty: Str = "", layout: Plant = demo()) -> Plan {
   Lineup { gates, fans } = lineup(faulty)
-  make(layout, reading, Queue { waiting }, SetAside { gates, fans })
+  make(layout, reading, Queue { waiting }, SetAside { gates, fans }, [FanState {}, FanState {}])
 }
 
 test "the fewest and smallest fans supply the total airflow" {
@@ -94,7 +94,9 @@ test "the fans aren't blamed while room is made for a machine that the search ga
   var floor = Factory(drawn)
   floor.start_up(drawn.gates.map(gate => gate.name is "drill" | "old"))
   sound = SetAside { gates: List.filled(drawn.gates.size, false), fans: [false] }
-  made = make(plant.parse(drawn.file()), floor.reading(), Queue { waiting: [0, 1, 2] }, sound)
+  made = make(plant.parse(drawn.file()), floor.reading(), Queue { waiting: [0, 1, 2] }, sound, [
+    FanState {},
+  ])
   expect made.served == [0] and made.refused.values() == [:no_choice_found, :no_choice_found]
 }
 

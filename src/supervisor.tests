@@ -260,7 +260,7 @@ fn Supervisor.is_at_rest(self, floor: Factory) -> Bool {
 }
 
 // Could the unmarked gates and fans give the machine air, as well as the machines that have it?
-fn Supervisor.sees_room_for(self, floor: Factory, machine: Size, without: [Size] = []) -> Bool {
+pub fn Supervisor.sees_room_for(self, floor: Factory, machine: Size, without: [Size] = []) -> Bool {
   var served = List<Size>()
   for at, other in floor.blueprint.machines() {
     status = @status_of("machine {other.name}")
