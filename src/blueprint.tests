@@ -5,7 +5,12 @@ import random
 
 pub data Duct { name: Text, into: Size?, min_flow: Int }
 pub data Gate { name: Text, duct: Size, flow: Int }
-pub data Fan { name: Text, capacity: Int }
+pub data Fan { name: Text, capacity: Int, starts_per_hour: Int? = none }
+
+// Would starts this far apart come to more than it may have in an hour?
+pub fn Fan.is_too_soon(self, apart: Duration) -> Bool {
+  @starts_per_hour is some(starts) and apart * starts < 1h
+}
 
 // There's a machine for each clearing time. The machines' gates come first, in the same order.
 pub data Blueprint {
@@ -90,6 +95,16 @@ pub fn Blueprint.tight(edit rng: random.Rng) -> Blueprint {
   drawn
 }
 
+// A small plant in which most fans have gaps, of 5 s to a minute.
+pub fn Blueprint.sparing(edit rng: random.Rng) -> Blueprint {
+  var drawn = Blueprint.small(edit rng)
+  for edit fan in drawn.fans {
+    if rng.below(4) > 0 { fan.starts_per_hour = 3600 / (5 + rng.below(56)) }
+  }
+
+  drawn
+}
+
 pub fn Blueprint.even_gates(self) -> List<Bool> { List.filled_by(@gates.size, at => at % 2 == 0) }
 
 // Any number of the ducts may lead straight to the fans. A few have no gates, or a minimum that
@@ -155,12 +170,18 @@ pub fn Blueprint.file(self) -> Text {
     .raw_list("ducts", ducts)
     .raw_list("machines", machines)
     .raw_list("extra_gates", extra_gates)
-    .raw_list("fans", @fans.map(fan => named(fan.name).put("capacity", fan.capacity).finish()))
+    .raw_list("fans", @fans.map(fan => fan.row()))
     .put("gate_seconds", @gate_time.seconds())
     .put("fan_seconds", @fan_time.seconds())
     .put("retry_seconds", @retry_time.seconds())
     .put("patience_seconds", @patience.seconds())
     .finish()
+}
+
+fn Fan.row(self) -> Text {
+  var row = named(@name).put("capacity", @capacity)
+  if @starts_per_hour is some(starts) { row = row.put("starts_per_hour", starts) }
+  row.finish()
 }
 
 fn named(name: Str) -> json.Writer { json.object().put("name", name) }

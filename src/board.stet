@@ -33,7 +33,8 @@ pub fn Board.of_step(
   }
 
   for at, fan in plant.fans {
-    status = fan_motion(reading.fans[at]) + fan_fault(keeper.faults.missed_by_fan(at))
+    status = fan_motion(reading.fans[at], plan.fans.running_on.has(at), plan.resting.has(at))
+      + fan_fault(keeper.faults.missed_by_fan(at))
     rows.push(Row { subject: "fan {fan.name}", status })
   }
 
@@ -80,11 +81,12 @@ fn gate_motion(gate: Device) -> Str {
   }
 }
 
-fn fan_motion(fan: Device) -> Str {
-  if fan.is_ordered_on {
-    if fan.position is :on { "running" } else { "starting" }
-  } else {
-    if fan.position is :off { "stopped" } else { "stopping" }
+fn fan_motion(fan: Device, is_running_on: Bool, is_resting: Bool) -> Str {
+  match (fan.is_ordered_on, fan.position) {
+    (true, :on) => if is_running_on { "running on" } else { "running" }
+    (true, _) => "starting"
+    (false, :off) => if is_resting { "stopped (resting)" } else { "stopped" }
+    (false, _) => "stopping"
   }
 }
 

@@ -16,6 +16,7 @@ pub data Part {
   is_ordered_on: Bool = false,
   health: Health = :sound,
   has_been_broken: Bool = false,
+  starts: List<Duration> = [],  // When a fan was ordered on, by the factory's clock.
 }
 
 pub fn Part.is_on(self) -> Bool { @progress == @travel }
@@ -38,6 +39,9 @@ pub data Factory {
   stations: List<Station>,
   gates: List<Part>,
   fans: List<Part>,
+  clock: Duration = 0s,
+  // When the present keeper began. It can't know of the starts before that.
+  keeper_since: Duration = 0s,
 }
 
 pub fn Factory.new(blueprint: Blueprint) -> Factory {
@@ -65,13 +69,12 @@ pub fn Part.sense(self) -> Device {
 }
 
 pub fn Factory.obey(edit self, lineup: Lineup, is_cleared: [Bool]) {
-  starts_a_fan = any at in 0..@fans.size { lineup.fans[at] and not @fans[at].is_ordered_on }
   closes_a_gate = any at in 0..@gates.size { @gates[at].is_ordered_on and not lineup.gates[at] }
   for at, edit gate in @gates { gate.is_ordered_on = lineup.gates[at] }
-  for at, edit fan in @fans { fan.is_ordered_on = lineup.fans[at] }
 
   has_inlet = @gates.any(gate => gate.is_ordered_on and gate.is_on())
-  if starts_a_fan { expect has_inlet }  // Rule 1.
+  for at in 0..@fans.size { @order_fan(at, lineup.fans[at], has_inlet) }
+  if lineup.fans.has(true) { expect has_inlet }  // Rules 1 and 11.
   if closes_a_gate {
     expect has_inlet or @fans.all(fan => fan.progress == 0)            // Rule 1.
     expect @gates.all(gate => gate.is_on() or not gate.is_ordered_on)  // Rule 2.
@@ -87,7 +90,24 @@ pub fn Factory.obey(edit self, lineup: Lineup, is_cleared: [Bool]) {
   }
 }
 
+fn Factory.order_fan(edit self, at: Size, is_to_run: Bool, has_inlet: Bool) {
+  edit fan = @fans[at]
+  if fan.is_ordered_on == is_to_run { return }
+  fan.is_ordered_on = is_to_run
+  is_in_gap = fan.starts.last() is some(start)
+    and start >= @keeper_since
+    and @blueprint.fans[at].is_too_soon(@clock - start)
+  if is_to_run {
+    expect not is_in_gap  // Rule 9.
+    fan.starts.push(@clock)
+  } else if is_in_gap {
+    // Only a fault leaves a fan resting (rule 10).
+    expect fan.has_been_broken or (not has_inlet and @gates.any(gate => gate.has_been_broken))
+  }
+}
+
 pub fn Factory.pass_a_tick(edit self) {
+  @clock += tick
   for edit gate in @gates { gate.move() }
   for edit fan in @fans { fan.move() }
   for at in 0..@stations.size {

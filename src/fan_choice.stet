@@ -2,14 +2,19 @@
 import ./airflow
 import ./gate_search
 import ./plant { Plant }
-import ./readings { Position, Reading }
+import ./readings { Device, Position, Reading }
 
 // What the keeper knows of a fan, beyond the reading.
 pub data FanState {
-  missed: Position? = none,  // Where it last failed to get to, if it's marked as failed.
+  missed: Position? = none,        // Where it last failed to get to, if it's marked as failed.
+  free_at: MonotonicTime? = none,  // When its gap ends, unless that has passed.
 }
 
 pub fn FanState.wont_run(self) -> Bool { @missed == :on }
+pub fn FanState.is_in_gap(self) -> Bool { @free_at is not none }
+
+// It was stopped within its gap, so it mustn't be started.
+pub fn FanState.is_resting(self, fan: Device) -> Bool { @is_in_gap() and not fan.is_ordered_on }
 
 // What a plan's gates draw, and what the old ones draw besides until they've closed.
 pub data Demand { lasting: Int, passing: Int = 0 }
@@ -18,28 +23,43 @@ pub fn Demand.peak(self) -> Int { @lasting + @passing }
 
 pub fn capacity(plant: Plant, fans: [Size]) -> Int { fans.sum(fan => plant.fans[fan].capacity) }
 
+pub data Choice {
+  to_run: List<Size> = [],
+  running_on: List<Size> = [],  // Those that only run because their gaps haven't passed.
+}
+
 pub fn choose(
   plant: Plant,
   reading: Reading,
   states: [FanState],
   usable: [Size],
   demand: Demand,
-) -> List<Size> {
-  claim every fan in result { usable.has(fan) }
+  is_in_use: Bool,
+) -> Choice {
+  claim every fan in result.to_run { usable.has(fan) }
 
   usual = fewest(plant, reading, usable, Demand { lasting: demand.lasting })
   sound = usable.filter(fan => not states[fan].wont_run())
   pool = if capacity(plant, sound) >= demand.peak() { sound[..] } else { usable }
-  suppliers = fewest(plant, reading, pool, demand)
+  candidates = fewest(plant, reading, pool, demand)
+  in_gap = pool.filter(fan => states[fan].is_in_gap())
+  suppliers = fewest(plant, reading, candidates, demand, including: in_gap)
 
   // A failed fan is retried once nobody would wait for it. A try that has begun goes on, or a busy
   // plant could call it off every time.
   may_retry =
     are_at_speed(reading, suppliers) and airflow.can_fans_keep_up(plant, reading, reading.lineup())
-  usable.filter(fan => {
-    is_tried = reading.fans[fan].is_ordered_on or (may_retry and usual.has(fan))
-    suppliers.has(fan) or (states[fan].wont_run() and is_tried)
+  on_trial = usable.filter(fan => {
+    is_under_way = reading.fans[fan].is_ordered_on and demand.lasting > 0
+    states[fan].wont_run() and (is_under_way or (may_retry and usual.has(fan)))
   })
+
+  // Until the needed fans are at speed, the others carry the air.
+  needed = fewest(plant, reading, suppliers, demand)
+  is_carrying = is_in_use and not are_at_speed(reading, needed)
+  to_run = usable.filter(fan => suppliers.has(fan) or on_trial.has(fan) or states[fan].is_in_gap())
+  running_on = to_run.filter(fan => not (is_carrying or needed.has(fan) or on_trial.has(fan)))
+  Choice { to_run, running_on }
 }
 
 fn are_at_speed(reading: Reading, fans: [Size]) -> Bool {
@@ -48,10 +68,16 @@ fn are_at_speed(reading: Reading, fans: [Size]) -> Bool {
 
 // Chooses the fewest fans that supply the lasting demand, and then any that are needed just until
 // the old gates have closed.
-fn fewest(plant: Plant, reading: Reading, candidates: [Size], demand: Demand) -> List<Size> {
-  claim every fan in result { candidates.has(fan) }
+fn fewest(
+  plant: Plant,
+  reading: Reading,
+  candidates: [Size],
+  demand: Demand,
+  including: [Size] = [],
+) -> List<Size> {
+  claim every fan in result { candidates.has(fan) or including.has(fan) }
 
-  var fans = List<Size>(), supply = 0
+  var fans = copy including, supply = capacity(plant, including)
   while supply < demand.peak() {
     is_passing = supply >= demand.lasting
     shortfall = (if is_passing { demand.peak() } else { demand.lasting }) - supply

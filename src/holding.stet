@@ -107,7 +107,7 @@ fn Budget.after_changeover(
     }
   }
 
-  Budget.new(plant, future, set_aside, is_in_use: true)
+  Budget.new(plant, future, set_aside, @usable_fans, is_in_use: true)
 }
 
 // Chooses gates for a group in place of `usual`, so that no held-back machine gets new air. Returns

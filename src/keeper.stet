@@ -2,6 +2,7 @@
 import ./airflow { has_air }
 import ./fan_choice { FanState }
 import ./faults { Faults }
+import ./motors { Motor }
 import ./orders { Orders }
 import ./planner { Plan, Queue }
 import ./plant { Plant }
@@ -20,6 +21,7 @@ pub type Need =
 pub type Keeper {
   pub readonly needs: List<Need>,
   pub readonly faults: Faults,
+  motors: List<Motor>,
   queue: Queue = Queue {},
   // For each machine that's switched on and has no air, since when every reading has shown it so.
   waiting_since: Map<Size, MonotonicTime> = Map(),
@@ -27,7 +29,11 @@ pub type Keeper {
 }
 
 pub fn Keeper.new(plant: Plant) -> Keeper {
-  Keeper { needs: List.filled(plant.machines.size, Need.idle), faults: Faults.new(plant) }
+  Keeper {
+    needs: List.filled(plant.machines.size, Need.idle),
+    faults: Faults.new(plant),
+    motors: List.filled(plant.fans.size, Motor()),
+  }
 }
 
 // The last reading was no more than 3 s ago.
@@ -124,11 +130,12 @@ pub fn Keeper.step(
   }
 
   @faults.observe(plant, reading, now)
+  for at, edit motor in @motors { motor.observe(plant.fans[at], reading.fans[at], now) }
   @update_needs(plant, reading, now)
   @update_queue()
   @update_overdue(plant, reading, now)
 
-  fan_states = List.filled_by(plant.fans.size, at => FanState { missed: @faults.missed_by_fan(at) })
+  fan_states = List.filled_by(plant.fans.size, at => @fan_state(at, now))
   plan = planner.make(plant, reading, @queue, @faults.set_aside(), fan_states)
   @queue = Queue {
     ..@queue,
@@ -147,6 +154,14 @@ pub fn Keeper.step(
   }
 
   (plan, next)
+}
+
+fn Keeper.fan_state(self, fan: Size, now: MonotonicTime) -> FanState {
+  free_at = @motors[fan].free_at
+  FanState {
+    missed: @faults.missed_by_fan(fan),
+    free_at: if now < free_at { free_at } else { none },
+  }
 }
 
 fn Keeper.update_needs(edit self, plant: Plant, reading: Reading, now: MonotonicTime) {

@@ -30,6 +30,7 @@ fn Rig.run(edit self, time: Duration, are_orders_lost: Bool = false) -> Text {
     if not are_orders_lost {
       @floor.obey(next.lineup, next.is_cleared)
       @supervisor.check_inlet(@floor)
+      @supervisor.check_running_on(@floor)
       @supervisor.check_machines(@floor)
     }
 
@@ -43,6 +44,7 @@ fn Rig.run(edit self, time: Duration, are_orders_lost: Bool = false) -> Text {
 // As NOTES.md says, a new keeper can't know of dust that's waiting behind a closed gate.
 fn Rig.restart(edit self) {
   @keeper = Keeper(@plant)
+  @floor.keeper_since = @floor.clock
   @supervisor = Supervisor(@floor)
   for at in 0..@floor.stations.size {
     if @floor.gates[at].sense().is_steadily_off() { @floor.stations[at].dust = 0s }
@@ -626,6 +628,107 @@ test "with no hold, nobody waits for a failed fan while the sound ones have room
   }
 }
 
+// ## Sparing the motors
+
+// Each fan has a gap of a minute.
+fn spared_fans(count: Size = 2) -> Blueprint {
+  var blueprint = two_fans()
+  blueprint.fans.truncate(count)
+  for edit fan in blueprint.fans { fan.starts_per_hour = 60 }
+  blueprint
+}
+
+fn Rig.run_until(edit self, clock: Duration) -> Text { @run(clock - @floor.clock) }
+fn Rig.start_counts(self) -> List<Int> { @floor.fans.map(fan => fan.starts.size) }
+
+// The saw has made a cut, and the small fan is running on.
+fn after_a_cut() -> Rig {
+  var rig = Rig(spared_fans())
+  expect rig.work("saw", 5s) == "saw small +saw"
+  expect rig.work("", 15s) == "saw small"
+  rig
+}
+
+test "a fan runs on between cuts, with its gates open, until its gap has passed" {
+  var rig = after_a_cut()
+  expect rig.status("saw") == "idle" and rig.supervisor.status_of("gate saw") == "open"
+  expect rig.fan_status("small") == "running on"
+  expect rig.work("saw", tick) == "saw small +saw" and rig.fan_status("small") == "running"
+  _ = rig.run(5s)
+
+  // The gap is counted from the next reading.
+  rig.floor.switch_on("")
+  expect rig.run_until(rig.floor.fans[0].starts[0] + tick + 1m) == "saw small"
+  expect rig.floor.fans[0].is_ordered_on
+  expect rig.run(tick) == "saw small" and not rig.floor.fans[0].is_ordered_on
+  expect rig.run(3s) == "" and rig.start_counts() == [1, 0]
+}
+
+test "a running-on fan's gates give way to another machine's, and no fan starts or stops" {
+  var rig = after_a_cut()
+  expect rig.work("planer", 3s) == "planer small +planer" and rig.start_counts() == [1, 0]
+}
+
+test "a running-on fan's gates don't let a machine past a hold" {
+  var blueprint = workshop()
+  blueprint.fans[0].starts_per_hour = 1
+  var rig = drill_starts_again(blueprint)
+  _ = rig.work("drill planer", 2s + tick * each(1..6))
+  expect rig.status("saw") == "idle"
+  for _ in 0..10 {
+    expect not rig.work("drill planer saw", tick).contains("+saw")
+  }
+
+  expect rig.floor.summary() == "planer fan +planer"
+}
+
+test "a fan isn't running on while it carries the air for one that's starting" {
+  var rig = Rig(spared_fans())
+  _ = rig.work("planer", 5s)
+  _ = rig.work("planer saw", 2s)
+  expect rig.fan_status("small") == "running" and rig.fan_status("large") == "starting"
+  _ = rig.run(3s)
+  expect rig.fan_status("small") == "running on" and rig.fan_status("large") == "running"
+}
+
+test "a fan that's running on is stopped if it fails, or if its gate falls shut" {
+  var rig = after_a_cut()
+  rig.floor.set_health(each("small", "saw"), :dead)
+  _ = rig.run(tick)
+  expect not rig.floor.fans[0].is_ordered_on and rig.run(10s) == ""
+}
+
+test "a fan that was stopped within its gap rests until that has passed" {
+  var rig = Rig(spared_fans(1))
+  _ = rig.work("saw", 11s)
+  rig.floor.set_health("saw", :dead)
+  _ = rig.run(3s)
+  rig.floor.set_health("saw", :sound)
+  expect rig.run(10s) == "" and rig.fan_status("small") == "stopped (resting)"
+
+  // The saw's gate has to open first.
+  expect rig.run_until(65s) == "saw small +saw" and rig.floor.fans[0].starts == [1s, 62s + tick]
+}
+
+test "a dead fan's retries are a gap apart" {
+  var rig = Rig(spared_fans(1))
+  rig.floor.set_health("small", :dead)
+  _ = rig.work("saw", 5m)
+  expect rig.start_counts() == [5] and rig.fan_status("small") == "stopped (FAILED: won't run)"
+  expect rig.status("saw") == "must wait: the fans have too little air to spare"
+  rig.floor.set_health("small", :sound)
+  expect rig.run(15s) == "saw small +saw" and rig.start_counts() == [6]
+}
+
+test "a new keeper counts a fan's gap from its first reading" {
+  var rig = after_a_cut()
+  rig.restart()
+  _ = rig.run(1m - tick)
+  expect rig.floor.fans[0].is_ordered_on and rig.fan_status("small") == "running on"
+  _ = rig.run(tick)
+  expect not rig.floor.fans[0].is_ordered_on
+}
+
 // ## Random days in random plants
 
 fn Rig.live_through_events(edit self, edit rng: random.Rng, has_faults: Bool) {
@@ -728,6 +831,20 @@ test "the rules hold all day, and once all is mended the plant settles and nobod
     }
   }
 
+  expect rig.shut_down() == []
+}
+
+test "the rules hold all day where motors are spared, and the plant settles all the same" (
+  seed: u64,
+  has_faults: Bool,
+) {
+  var rng = random.new(seed)
+  var rig = Rig(Blueprint.sparing(edit rng))
+  for _ in 0..2 { rig.live_through_events(edit rng, has_faults) }
+  rig.mend()
+  _ = rig.run(3m)
+  rig.mend_and_settle()
+  rig.expect_nobody_left_out(2s)
   expect rig.shut_down() == []
 }
 

@@ -3,7 +3,7 @@
 part holding
 
 import ./airflow { has_air, sweeps }
-import ./fan_choice { Demand, FanState }
+import ./fan_choice { Choice, Demand, FanState }
 import ./gate_search { Offer, Outcome }
 import ./plant { Plant }
 import ./readings { Lineup, Reading }
@@ -36,6 +36,9 @@ pub data Plan {
   served: List<Size>,
   refused: Map<Size, Refusal>,  // The rest of the queue, in order.
   hold: Hold?,
+  fans: Choice,
+  // The fans that it does without for their gaps, and that have no fault's mark.
+  resting: List<Size>,
 }
 
 pub fn make(
@@ -97,7 +100,19 @@ pub fn make(
   with_air = airflow.machines_with_air(plant, reading, reading.lineup())
   served = (queue.served + queue.waiting).filter(machine => with_air[machine])
   is_in_use = not served.is_empty()
-  budget = Budget.new(plant, reading, set_aside, is_in_use)
+
+  var usable_fans = List<Size>(), resting = List<Size>()
+  for at, fan in reading.fans {
+    // A fan that wouldn't stop is still good for air.
+    if set_aside.fans[at] and fan.position is not :on { continue }
+    if not fan_states[at].is_resting(fan) {
+      usable_fans.push(at)
+    } else if fan_states[at].missed is none {
+      resting.push(at)
+    }
+  }
+
+  budget = Budget.new(plant, reading, set_aside, usable_fans, is_in_use)
   hold = budget.find_hold(plant, reading, queue, set_aside, with_air)
 
   // During a hold, this has to choose just as `after_changeover` does, or the hold might never end.
@@ -112,16 +127,32 @@ pub fn make(
   aired = Admission { served, gates }
   admitted = budget.admit_sound_first(plant, reading, queue, hold, with_air, aired, fan_states)
 
-  var fans = List<Size>(), open = admitted.gates
+  var open = admitted.gates, fans = Choice {}
   if not admitted.served.is_empty() {
     demand = budget.demand(plant, open)
-    fans = fan_choice.choose(plant, reading, fan_states, budget.usable_fans, demand)
+    fans = fan_choice.choose(plant, reading, fan_states, usable_fans, demand, is_in_use)
   } else if not reading.fans.all(fan => fan.is_steadily_off()) {
     open = budget.relief_gates(plant, reading)
+
+    // A fan only runs on if a gate stays open for it.
+    if reading.gates.any(gate => gate.is_steadily_on()) {
+      fans =
+        fan_choice.choose(plant, reading, fan_states, usable_fans, Demand { lasting: 0 }, is_in_use)
+    }
   }
 
-  target = Lineup { gates: open, fans: List.filled_by(plant.fans.size, at => fans.has(at)) }
-  Plan { target, is_in_use, served: admitted.served, refused: admitted.refused, hold }
+  Plan {
+    target: Lineup {
+      gates: open,
+      fans: List.filled_by(plant.fans.size, at => fans.to_run.has(at)),
+    },
+    is_in_use,
+    served: admitted.served,
+    refused: admitted.refused,
+    hold,
+    fans,
+    resting,
+  }
 }
 
 // Who is to have air, with which gates, and why the rest of the queue isn't.
@@ -234,20 +265,20 @@ type Budget {
 
 // New gates open before old ones close. So while the air is in use, the fans have to supply both,
 // and every gate that isn't closed yet counts against the budget.
-fn Budget.new(plant: Plant, reading: Reading, set_aside: SetAside, is_in_use: Bool) -> Budget {
-  claim result.offers.size == reading.gates.size
-    and set_aside.gates.size >= reading.gates.size
-    and set_aside.fans.size >= reading.fans.size
+fn Budget.new(
+  plant: Plant,
+  reading: Reading,
+  set_aside: SetAside,
+  usable_fans: [Size],
+  is_in_use: Bool,
+) -> Budget {
+  claim result.offers.size == reading.gates.size and set_aside.gates.size >= reading.gates.size
   claim every at, gate in reading.gates {
     (result.offers[at] is :unusable) == (set_aside.gates[at] and gate.position is not :on)
   }
 
-  claim every at in result.usable_fans {
-    at < reading.fans.size and (not set_aside.fans[at] or reading.fans[at].position is :on)
-  }
-
   var offers = List<Offer>(), is_leaking = List<Bool>(), is_held = List<Bool>()
-  var usable_fans = List<Size>(), spare = 0
+  var spare = fan_choice.capacity(plant, usable_fans)
   for at, gate in reading.gates {
     is_stuck = set_aside.gates[at]
     is_drawing = is_in_use and not gate.is_steadily_off()
@@ -255,13 +286,6 @@ fn Budget.new(plant: Plant, reading: Reading, set_aside: SetAside, is_in_use: Bo
     is_leaking.push(is_stuck and gate.position is not :off)
     is_held.push(is_drawing and not is_leaking[at])
     if is_leaking[at] or is_held[at] { spare -= plant.gates[at].flow }
-  }
-
-  for at, fan in reading.fans {
-    // A fan that wouldn't stop is still good for air.
-    if set_aside.fans[at] and fan.position is not :on { continue }
-    usable_fans.push(at)
-    spare += plant.fans[at].capacity
   }
 
   Budget { offers, usable_fans, is_leaking, is_held, spare }

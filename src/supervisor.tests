@@ -22,6 +22,7 @@ type Notes {
   late_for: Duration = 0s,
   mark: Text = "",
   marked_for: Duration = 0s,
+  found_on_at: Duration? = none,  // When a fan's last start was first to be seen.
 }
 
 // The board's words for a gate or a fan.
@@ -85,8 +86,15 @@ pub fn Supervisor.check_parts(edit self, board: Board, floor: Factory) {
   }
 
   for at, fan in floor.blueprint.fans {
+    if floor.fans[at].is_ordered_on and @fans[at].last?.is_ordered_on != true {
+      @fans[at].found_on_at = floor.clock
+    }
+
     status = @status_of("fan {fan.name}")
-    @fans[at].check(floor.fans[at], status, fan_words, floor.blueprint.fan_time)
+    plain = status.replace("running on", "running").trim_suffix(" (resting)")
+    @fans[at].check(floor.fans[at], plain, fan_words, floor.blueprint.fan_time)
+    expect status.ends_with(" (resting)") == (plain == "stopped" and @is_in_gap(floor, at))
+    if status.starts_with("running on") { expect @is_in_gap(floor, at) }
   }
 
   for at, machine in floor.blueprint.machines() {
@@ -99,6 +107,15 @@ pub fn Supervisor.check_parts(edit self, board: Board, floor: Factory) {
 
     @polls_waited[at] = if status.starts_with("must wait") { @polls_waited[at] + 1 } else { 0 }
   }
+}
+
+fn Supervisor.is_in_gap(self, floor: Factory, fan: Size) -> Bool {
+  @fans[fan].found_on_at is some(start)
+    and floor.blueprint.fans[fan].is_too_soon(floor.clock - start)
+}
+
+fn Supervisor.is_resting(self, floor: Factory, fan: Size) -> Bool {
+  @is_in_gap(floor, fan) and @fans[fan].last?.is_ordered_on == false
 }
 
 fn Notes.check(edit self, part: Part, status: Str, words: Words, time_allowed: Duration) {
@@ -149,6 +166,24 @@ pub fn Supervisor.check_inlet(self, floor: Factory) {
       gate.is_ordered_on and not @gates[at].is_out_of_use(gate, floor.blueprint.retry_time)
     }
   }
+}
+
+// No machine's air relies on a fan that's said to be running on, and no fan runs for any other
+// reason once the machines are idle. Call this once the floor has had the orders.
+pub fn Supervisor.check_running_on(self, floor: Factory) {
+  var supply = 0, demand = 0
+  for at, fan in floor.blueprint.fans {
+    if floor.fans[at].is_on() and not @status_of("fan {fan.name}").starts_with("running on") {
+      supply += fan.capacity
+      if floor.fans[at].is_ordered_on { expect not @arrivals.is_empty() }
+    }
+  }
+
+  for at, gate in floor.blueprint.gates {
+    if floor.gates[at].progress > 0 { demand += gate.flow }
+  }
+
+  if floor.stations.any(station => station.is_cleared) { expect demand <= supply }
 }
 
 // Call this once the floor has had the orders.
@@ -259,7 +294,8 @@ fn Supervisor.is_at_rest(self, floor: Factory) -> Bool {
     and not @statuses.any((_, status) => status.ends_with("getting ready"))
 }
 
-// Could the unmarked gates and fans give the machine air, as well as the machines that have it?
+// Could the unmarked gates and fans give the machine air, as well as the machines that have it,
+// without a fan that's resting?
 pub fn Supervisor.sees_room_for(self, floor: Factory, machine: Size, without: [Size] = []) -> Bool {
   var served = List<Size>()
   for at, other in floor.blueprint.machines() {
@@ -271,6 +307,6 @@ pub fn Supervisor.sees_room_for(self, floor: Factory, machine: Size, without: [S
     machine,
     served,
     List.filled_by(@gates.size, at => @gates[at].mark == "" and not without.has(at)),
-    @fans.map(fan => fan.mark == ""),
+    List.filled_by(@fans.size, at => @fans[at].mark == "" and not @is_resting(floor, at)),
   )
 }
