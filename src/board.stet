@@ -70,6 +70,7 @@ fn hold_up(plant: Plant, refusal: Refusal?) -> Text {
     some(:too_little_air) => "the fans have too little air to spare"
     some(:no_choice_found) => "no choice of gates was found"
     some(:held_for(machine)) => "air is being held for {plant.machines[machine].name}"
+    some(:fan_resting(fan)) => "fan {plant.fans[fan].name} is resting"
   }
 }
 

@@ -6,12 +6,12 @@ import ./readings { Device, Position, Reading }
 
 // What the keeper knows of a fan, beyond the reading.
 pub data FanState {
-  missed: Position? = none,        // Where it last failed to get to, if it's marked as failed.
-  free_at: MonotonicTime? = none,  // When its gap ends, unless that has passed.
+  missed: Position? = none,  // Where it last failed to get to, if it's marked as failed.
+  gap_left: Duration = 0s,   // How long until its gap has passed.
 }
 
 pub fn FanState.wont_run(self) -> Bool { @missed == :on }
-pub fn FanState.is_in_gap(self) -> Bool { @free_at is not none }
+pub fn FanState.is_in_gap(self) -> Bool { @gap_left > 0s }
 
 // It was stopped within its gap, so it mustn't be started.
 pub fn FanState.is_resting(self, fan: Device) -> Bool { @is_in_gap() and not fan.is_ordered_on }

@@ -31,8 +31,11 @@ fn Budget.find_hold(
   queue: Queue,
   set_aside: SetAside,
   with_air: [Bool],
+  kept_by_rest: [Size],
 ) -> Hold? {
-  claim if result is some(hold) { hold.is_drawn_from(queue) }
+  claim if result is some(hold) {
+    hold.is_drawn_from(queue) and not kept_by_rest.has(hold.machine)
+  }
 
   last = try queue.arrivals.find_last_where(machine => queue.overdue.has(machine))
 
@@ -61,7 +64,7 @@ fn Budget.find_hold(
       // A machine that the last plan served is being let in as things are.
       group = copy aired + copy rivals + [machine]
       if (queue.served.has(machine) and @can_serve(plant, group)) or alone.can_serve(plant, group) {
-        if queue.overdue.has(machine) {
+        if queue.overdue.has(machine) and not kept_by_rest.has(machine) {
           later = queue.arrivals[place + 1..]
           return Hold { machine, held_back: later.filter(other => queue.waiting.has(other)) }
         }

@@ -157,11 +157,7 @@ pub fn Keeper.step(
 }
 
 fn Keeper.fan_state(self, fan: Size, now: MonotonicTime) -> FanState {
-  free_at = @motors[fan].free_at
-  FanState {
-    missed: @faults.missed_by_fan(fan),
-    free_at: if now < free_at { free_at } else { none },
-  }
+  FanState { missed: @faults.missed_by_fan(fan), gap_left: max(@motors[fan].free_at - now, 0s) }
 }
 
 fn Keeper.update_needs(edit self, plant: Plant, reading: Reading, now: MonotonicTime) {

@@ -705,9 +705,53 @@ test "a fan that was stopped within its gap rests until that has passed" {
   _ = rig.run(3s)
   rig.floor.set_health("saw", :sound)
   expect rig.run(10s) == "" and rig.fan_status("small") == "stopped (resting)"
+  expect rig.status("saw") == "must wait: fan small is resting"
 
   // The saw's gate has to open first.
   expect rig.run_until(65s) == "saw small +saw" and rig.floor.fans[0].starts == [1s, 62s + tick]
+}
+
+// These fans have been started and then stopped, each this long after the one before.
+fn with_resting_fans(blueprint: Blueprint, fans: [Size], apart: Duration = 0s) -> Rig {
+  var rig = Rig(blueprint)
+  rig.floor.set_health("saw", :dead)
+  for fan in fans {
+    rig.floor.fans[fan].is_ordered_on = true
+    _ = rig.run(apart)
+  }
+
+  _ = rig.run(5s)
+  rig.mend()
+  rig
+}
+
+test "the board names the resting fan that's free soonest, or the first listed" {
+  (apart, name) = each((0s, "small"), (1s, "large"))
+  var rig = with_resting_fans(spared_fans(), [1, 0], apart)
+  _ = rig.work("saw", 1s)
+  expect rig.status("saw") == "must wait: fan {name} is resting"
+  _ = rig.work("", 1s)
+  expect rig.status("saw")
+    == "stopped, and its ducts are waiting to be cleared: fan {name} is resting"
+}
+
+test "a resting fan isn't blamed for a machine that would wait anyway" {
+  var rig = with_resting_fans(spared_fans(1), [0])
+  _ = rig.work("saw planer", 1s)
+  expect rig.status("saw") == "must wait: fan small is resting"
+  expect rig.status("planer") == "must wait: the fans have too little air to spare"
+}
+
+test "no air is held for a machine that only waits for a resting fan" {
+  var blueprint = workshop()
+  blueprint.fans.push(Fan { name: "large", capacity: 5000, starts_per_hour: 1 })
+  var rig = with_resting_fans(blueprint, [1])
+  for machines in ["drill", "drill planer", "drill planer saw", "planer saw"] {
+    _ = rig.work(machines, 10s)
+  }
+
+  expect rig.work("drill planer saw", 3s) == "drill saw fan +drill +saw"
+  expect rig.status("planer") == "must wait: fan large is resting"
 }
 
 test "a dead fan's retries are a gap apart" {

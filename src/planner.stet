@@ -29,6 +29,7 @@ pub type Refusal =
   | too_little_air
   | no_choice_found
   | held_for(machine: Size)
+  | fan_resting(fan: Size)
 
 pub data Plan {
   target: Lineup,
@@ -113,7 +114,9 @@ pub fn make(
   }
 
   budget = Budget.new(plant, reading, set_aside, usable_fans, is_in_use)
-  hold = budget.find_hold(plant, reading, queue, set_aside, with_air)
+  sound = usable_fans.filter(fan => not fan_states[fan].wont_run())
+  kept_by_rest = budget.kept_by_rest(plant, queue, served, sound, resting)
+  hold = budget.find_hold(plant, reading, queue, set_aside, with_air, kept_by_rest)
 
   // During a hold, this has to choose just as `after_changeover` does, or the hold might never end.
   keeping = budget.sparing(plant, reading, if hold is none { [] } else { queue.waiting })
@@ -125,7 +128,15 @@ pub fn make(
   }
 
   aired = Admission { served, gates }
-  admitted = budget.admit_sound_first(plant, reading, queue, hold, with_air, aired, fan_states)
+  var admitted = budget.admit_sound_first(plant, reading, queue, hold, with_air, aired, sound)
+  if resting.min_by(fan => fan_states[fan].gap_left) is some(soonest) {
+    for machine in kept_by_rest {
+      is_held_back = hold is some(held) and held.held_back.has(machine)
+      if admitted.refused.has(machine) and not is_held_back {
+        admitted.refused[machine] = :fan_resting(soonest)
+      }
+    }
+  }
 
   var open = admitted.gates, fans = Choice {}
   if not admitted.served.is_empty() {
@@ -168,9 +179,8 @@ fn Budget.admit_sound_first(
   hold: Hold?,
   with_air: [Bool],
   aired: Admission,
-  fan_states: [FanState],
+  sound: [Size],
 ) -> Admission {
-  sound = @usable_fans.filter(fan => not fan_states[fan].wont_run())
   sure = @with_fans(plant, sound).admit(plant, reading, queue, hold, with_air, aired)
   if sound == @usable_fans or sure.served != aired.served { return sure }
 
@@ -248,6 +258,28 @@ fn Budget.admit(
   }
 
   Admission { served, gates, refused }
+}
+
+// The machines that don't fit, and that would be let in if the resting fans joined the sound ones.
+fn Budget.kept_by_rest(
+  self,
+  plant: Plant,
+  queue: Queue,
+  aired: [Size],
+  sound: [Size],
+  resting: [Size],
+) -> List<Size> {
+  if resting.is_empty() { return [] }
+
+  rested = @with_fans(plant, copy sound + copy resting)
+  var served_now = copy aired, served_then = copy aired
+  for machine in queue.served + queue.waiting {
+    if aired.has(machine) or not rested.can_serve(plant, copy served_then + [machine]) { continue }
+    served_then.push(machine)
+    if @can_serve(plant, copy served_now + [machine]) { served_now.push(machine) }
+  }
+
+  served_then.filter(machine => not served_now.has(machine))
 }
 
 // What a plan has to work with.

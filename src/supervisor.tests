@@ -249,11 +249,45 @@ fn Supervisor.check_reason(self, floor: Factory, machine: Size, reason: Str) {
       expect not blueprint.is_small()
     } else if reason.strip_prefix("air is being held for ") is some(name) {
       @check_hold(floor, machine, name)
+    } else if reason.ends_with(" is resting") {
+      @check_rest(floor, machine, reason)
     } else if reason != "the gates and fans are getting ready" {
       expect reason == "the fans have too little air to spare"
       if blueprint.is_small() and not @has_checked_room and @is_at_rest(floor) {
         expect not @sees_room_for(floor, machine)
+
+        // Nor would the resting fans make room, unless another machine would have it first.
+        has_rival = @statuses.any((_, status) => status.ends_with(" is resting"))
+          or @arrivals.any(other => {
+            other != machine and tick * @polls_waited[other] > blueprint.patience
+          })
+
+        if not has_rival { expect not @sees_room_for(floor, machine, once_rested: true) }
       }
+    }
+  }
+}
+
+// It names the unmarked fan that's free soonest, and the rest is all that keeps the machine
+// waiting.
+fn Supervisor.check_rest(self, floor: Factory, machine: Size, reason: Str) {
+  expect (floor.gates + floor.fans).any(part => part.has_been_broken)  // Rule 10.
+
+  var resting = List<(Duration, Size)>()
+  for at, fan in floor.blueprint.fans {
+    if @is_resting(floor, at) and @fans[at].mark == "" {
+      (some(start), some(starts)) =
+        (@fans[at].found_on_at, fan.starts_per_hour) else panic("it's in its gap")
+      resting.push((start + 1h / starts, at))
+    }
+  }
+
+  expect resting.min() is some((_, soonest))
+    and reason == "fan {floor.blueprint.fans[soonest].name} is resting"
+  if floor.blueprint.is_small() and not @has_checked_room and @is_at_rest(floor) {
+    expect not @sees_room_for(floor, machine)
+    if @gates.all(gate => gate.mark == "") {
+      expect @sees_room_for(floor, machine, once_rested: true)
     }
   }
 }
@@ -294,9 +328,14 @@ fn Supervisor.is_at_rest(self, floor: Factory) -> Bool {
     and not @statuses.any((_, status) => status.ends_with("getting ready"))
 }
 
-// Could the unmarked gates and fans give the machine air, as well as the machines that have it,
-// without a fan that's resting?
-pub fn Supervisor.sees_room_for(self, floor: Factory, machine: Size, without: [Size] = []) -> Bool {
+// Could the unmarked gates and fans give the machine air, as well as the machines that have it?
+pub fn Supervisor.sees_room_for(
+  self,
+  floor: Factory,
+  machine: Size,
+  without: [Size] = [],
+  once_rested: Bool = false,
+) -> Bool {
   var served = List<Size>()
   for at, other in floor.blueprint.machines() {
     status = @status_of("machine {other.name}")
@@ -307,6 +346,9 @@ pub fn Supervisor.sees_room_for(self, floor: Factory, machine: Size, without: [S
     machine,
     served,
     List.filled_by(@gates.size, at => @gates[at].mark == "" and not without.has(at)),
-    List.filled_by(@fans.size, at => @fans[at].mark == "" and not @is_resting(floor, at)),
+    List.filled_by(
+      @fans.size,
+      at => @fans[at].mark == "" and (once_rested or not @is_resting(floor, at)),
+    ),
   )
 }
