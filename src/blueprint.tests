@@ -22,6 +22,7 @@ pub data Blueprint {
   fan_time: Duration = 20s,
   retry_time: Duration = 1m,
   patience: Duration = 2m,
+  change_down: Duration = 0s,
 }
 
 pub fn Blueprint.machines(self) -> [Gate] { @gates[..@clear_times.size] }
@@ -102,6 +103,7 @@ pub fn Blueprint.sparing(edit rng: random.Rng) -> Blueprint {
     if rng.below(4) > 0 { fan.starts_per_hour = 3600 / (5 + rng.below(56)) }
   }
 
+  if rng.below(4) > 0 { drawn.change_down = 1s + 1s * rng.below(30) }
   drawn
 }
 
@@ -166,7 +168,7 @@ pub fn Blueprint.file(self) -> Text {
     named(duct.name).put("into", into).put("min_flow", duct.min_flow).finish()
   })
 
-  json.object()
+  var file = json.object()
     .raw_list("ducts", ducts)
     .raw_list("machines", machines)
     .raw_list("extra_gates", extra_gates)
@@ -175,7 +177,11 @@ pub fn Blueprint.file(self) -> Text {
     .put("fan_seconds", @fan_time.seconds())
     .put("retry_seconds", @retry_time.seconds())
     .put("patience_seconds", @patience.seconds())
-    .finish()
+  if @change_down > 0s {
+    file = file.put("change_down_seconds", @change_down.seconds())
+  }
+
+  file.finish()
 }
 
 fn Fan.row(self) -> Text {

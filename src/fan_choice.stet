@@ -8,6 +8,8 @@ import ./readings { Device, Position, Reading }
 pub data FanState {
   missed: Position? = none,  // Where it last failed to get to, if it's marked as failed.
   gap_left: Duration = 0s,   // How long until its gap has passed.
+  // If the usual choice leaves it out now, it will have done so for `change_down_seconds` on end.
+  is_change_due: Bool = true,
 }
 
 pub fn FanState.wont_run(self) -> Bool { @missed == :on }
@@ -26,6 +28,7 @@ pub fn capacity(plant: Plant, fans: [Size]) -> Int { fans.sum(fan => plant.fans[
 pub data Choice {
   to_run: List<Size> = [],
   running_on: List<Size> = [],  // Those that only run because their gaps haven't passed.
+  usual: List<Size> = [],       // The fewest that would do, with no thought for motors or marks.
 }
 
 pub fn choose(
@@ -41,14 +44,21 @@ pub fn choose(
   usual = fewest(plant, reading, usable, Demand { lasting: demand.lasting })
   sound = usable.filter(fan => not states[fan].wont_run())
   pool = if capacity(plant, sound) >= demand.peak() { sound[..] } else { usable }
-  candidates = fewest(plant, reading, pool, demand)
-  in_gap = pool.filter(fan => states[fan].is_in_gap())
+  running = pool.filter(fan => reading.fans[fan].is_ordered_on)
+  in_gap = running.filter(fan => states[fan].is_in_gap())
+
+  // No fan is started while the running ones will do, except to change down from one of them.
+  staying =
+    running.filter(fan => usual.has(fan) or in_gap.has(fan) or not states[fan].is_change_due)
+  will_do = capacity(plant, running) >= demand.peak() and capacity(plant, staying) >= demand.lasting
+  candidates = if will_do { running } else { fewest(plant, reading, pool, demand) }
   suppliers = fewest(plant, reading, candidates, demand, including: in_gap)
 
-  // A failed fan is retried once nobody would wait for it. A try that has begun goes on, or a busy
-  // plant could call it off every time.
-  may_retry =
-    are_at_speed(reading, suppliers) and airflow.can_fans_keep_up(plant, reading, reading.lineup())
+  // A failed fan is retried as a change down, once nobody would wait for it. A try that has begun
+  // goes on, or a busy plant could call it off every time.
+  may_retry = suppliers.any(fan => not staying.has(fan))
+    and are_at_speed(reading, suppliers)
+    and airflow.can_fans_keep_up(plant, reading, reading.lineup())
   on_trial = usable.filter(fan => {
     is_under_way = reading.fans[fan].is_ordered_on and demand.lasting > 0
     states[fan].wont_run() and (is_under_way or (may_retry and usual.has(fan)))
@@ -58,8 +68,11 @@ pub fn choose(
   needed = fewest(plant, reading, suppliers, demand)
   is_carrying = is_in_use and not are_at_speed(reading, needed)
   to_run = usable.filter(fan => suppliers.has(fan) or on_trial.has(fan) or states[fan].is_in_gap())
-  running_on = to_run.filter(fan => not (is_carrying or needed.has(fan) or on_trial.has(fan)))
-  Choice { to_run, running_on }
+  running_on = to_run.filter(fan => {
+    states[fan].is_in_gap() and not (is_carrying or needed.has(fan) or on_trial.has(fan))
+  })
+
+  Choice { to_run, running_on, usual }
 }
 
 fn are_at_speed(reading: Reading, fans: [Size]) -> Bool {

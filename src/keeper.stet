@@ -135,7 +135,7 @@ pub fn Keeper.step(
   @update_queue()
   @update_overdue(plant, reading, now)
 
-  fan_states = List.filled_by(plant.fans.size, at => @fan_state(at, now))
+  fan_states = List.filled_by(plant.fans.size, at => @fan_state(plant, at, now))
   plan = planner.make(plant, reading, @queue, @faults.set_aside(), fan_states)
   @queue = Queue {
     ..@queue,
@@ -143,6 +143,8 @@ pub fn Keeper.step(
     waiting: plan.refused.keys(),
     held_for: plan.hold?.machine,
   }
+
+  for at, edit motor in @motors { motor.note_choice(plan.fans.usual.has(at), now) }
 
   next = orders.toward(plant, reading, plan.target, plan.is_in_use)
   prove every at in 0..plant.gates.size {
@@ -156,8 +158,12 @@ pub fn Keeper.step(
   (plan, next)
 }
 
-fn Keeper.fan_state(self, fan: Size, now: MonotonicTime) -> FanState {
-  FanState { missed: @faults.missed_by_fan(fan), gap_left: max(@motors[fan].free_at - now, 0s) }
+fn Keeper.fan_state(self, plant: Plant, fan: Size, now: MonotonicTime) -> FanState {
+  FanState {
+    missed: @faults.missed_by_fan(fan),
+    gap_left: max(@motors[fan].free_at - now, 0s),
+    is_change_due: @motors[fan].left_out_for(now) >= plant.timing.change_down,
+  }
 }
 
 fn Keeper.update_needs(edit self, plant: Plant, reading: Reading, now: MonotonicTime) {

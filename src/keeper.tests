@@ -31,6 +31,7 @@ fn Rig.run(edit self, time: Duration, are_orders_lost: Bool = false) -> Text {
       @floor.obey(next.lineup, next.is_cleared)
       @supervisor.check_inlet(@floor)
       @supervisor.check_running_on(@floor)
+      @supervisor.check_fans_in_use(@floor, plan.target.gates)
       @supervisor.check_machines(@floor)
     }
 
@@ -541,7 +542,7 @@ fn with_dead_fans(blueprint: Blueprint, names: Str) -> Rig {
 }
 
 test "a sound fan starts at once, and a failed one is only tried once the machine is cleared" {
-  var rig = Rig(two_fans())
+  var rig = Rig(each(two_fans(), spared_fans()))
   rig.floor.set_health("small", :dead)
   expect rig.work("saw", 10s) == "saw large +saw"
   expect rig.work("", 70s) == ""
@@ -632,7 +633,7 @@ test "with no hold, nobody waits for a failed fan while the sound ones have room
 
 // Each fan has a gap of a minute.
 fn spared_fans(count: Size = 2) -> Blueprint {
-  var blueprint = two_fans()
+  var blueprint = Blueprint { ..two_fans(), change_down: 30s }
   blueprint.fans.truncate(count)
   for edit fan in blueprint.fans { fan.starts_per_hour = 60 }
   blueprint
@@ -689,6 +690,64 @@ test "a fan isn't running on while it carries the air for one that's starting" {
   expect rig.fan_status("small") == "running" and rig.fan_status("large") == "starting"
   _ = rig.run(3s)
   expect rig.fan_status("small") == "running on" and rig.fan_status("large") == "running"
+}
+
+test "short cuts beside the planer don't keep changing the fans, which change down afterward" {
+  var rig = Rig(spared_fans())
+  expect rig.work("planer", 5s + 1s * each(0..20)) == "planer small +planer"
+  for cut in 0..15 {
+    for second in 0..20 {
+      seen = rig.work(if second < 12 { "planer" } else { "planer saw" }, 1s)
+      expect seen.contains("+planer")
+      if cut >= 9 { expect seen.contains("planer large +") }
+    }
+  }
+
+  // The saw's clearing takes 2 s.
+  expect rig.work("planer", 32s) == "planer large +planer" and rig.start_counts() == [1, 1]
+  expect rig.run(tick) == "planer small large +planer"
+  while not rig.floor.fans[0].is_on() {
+    expect rig.run(tick) == "planer small large +planer" and rig.floor.fans[1].is_ordered_on
+  }
+
+  expect rig.run(tick).contains("+planer") and not rig.floor.fans[1].is_ordered_on
+  expect rig.run(5s) == "planer small +planer" and rig.start_counts() == [2, 1]
+}
+
+test "a change down waits for both the delay and the running fan's gap" {
+  (starts_per_hour, change_down, due) = each<(Int?, Duration, Duration)>(
+    (60, 30s, 62s),
+    (60, 0s, 62s),
+    (360, 30s, 42s),
+    (none, 30s, 42s),
+    (none, 0s, 12s),
+  )
+
+  var blueprint = Blueprint { ..two_fans(), change_down }
+  blueprint.fans[1].starts_per_hour = starts_per_hour
+  var rig = Rig(blueprint)
+  _ = rig.work("planer saw", 10s)
+  expect rig.work("planer", 1m) == "planer small +planer" and rig.floor.fans[0].starts == [due]
+}
+
+test "a needless fan stops once its gap has passed, even if it's the usual choice" {
+  var rig = Rig(spared_fans())
+  _ = rig.work("planer", 50s)
+  _ = rig.work("planer saw", 5s)
+  _ = rig.work(each("planer", "planer saw"), 7s)
+  expect rig.floor.reading().lineup().fans == [true, true]
+  expect rig.run(tick).contains("+planer") and rig.floor.reading().lineup().fans == [false, true]
+}
+
+test "a fan isn't started if one that has to run on can do its share" {
+  var blueprint = spared_fans()
+  blueprint.fans.push(Fan { name: "tiny", capacity: 2000 })
+  blueprint.gates[0].flow = 2500
+  blueprint.gates[1].flow = 4500
+  var rig = Rig(blueprint)
+  _ = rig.work("saw", 5s)
+  expect rig.work("saw planer", 10s) == "saw planer small large +saw +planer"
+  expect rig.start_counts() == [1, 1, 0]
 }
 
 test "a fan that's running on is stopped if it fails, or if its gate falls shut" {

@@ -186,6 +186,38 @@ pub fn Supervisor.check_running_on(self, floor: Factory) {
   if floor.stations.any(station => station.is_cleared) { expect demand <= supply }
 }
 
+// No fan is started while the running ones will do, unless it may be time to change down, and no
+// needless one outlasts its gap. Call this once the floor has had the orders.
+pub fn Supervisor.check_fans_in_use(self, floor: Factory, planned_gates: [Bool]) {
+  blueprint = floor.blueprint
+  var running = List<Size>(), spare = 0
+  for at, fan in @fans {
+    if fan.last?.is_ordered_on == true and fan.mark == "" {
+      running.push(at)
+      spare += blueprint.fans[at].capacity
+    }
+  }
+
+  for at, gate in @gates {
+    if planned_gates[at] or gate.last?.is_steadily_off() == false {
+      spare -= blueprint.gates[at].flow
+    }
+  }
+
+  free = running.filter(fan => not @is_in_gap(floor, fan))
+  has_started = any at, fan in floor.fans {
+    fan.is_ordered_on and @fans[at].last?.is_ordered_on == false
+  }
+
+  if has_started and spare >= 0 {
+    expect free.any(
+      fan => @fans[fan].found_on_at is some(start) and floor.clock - start >= blueprint.change_down
+    )
+  }
+
+  if free.any(fan => blueprint.fans[fan].capacity <= spare) { expect not @is_at_rest(floor) }
+}
+
 // Call this once the floor has had the orders.
 pub fn Supervisor.check_machines(edit self, floor: Factory) {
   for at, machine in floor.blueprint.machines() {
