@@ -53,6 +53,30 @@ pub fn Blueprint.demo() -> Blueprint {
   }
 }
 
+// The small fan can supply either machine, and the large one both.
+pub fn Blueprint.two_fans() -> Blueprint {
+  Blueprint {
+    ducts: [Duct { name: "main", into: none, min_flow: 800 }],
+    gates: [
+      Gate { name: "saw", duct: 0, flow: 1000 },
+      Gate { name: "planer", duct: 0, flow: 2500 },
+    ],
+    clear_times: [2s, 2s],
+    fans: [Fan { name: "small", capacity: 3000 }, Fan { name: "large", capacity: 5000 }],
+    gate_time: 2s,
+    fan_time: 3s,
+    retry_time: 6s,
+  }
+}
+
+// Each fan has a gap of a minute.
+pub fn Blueprint.spared_fans(count: Size = 2) -> Blueprint {
+  var blueprint = Blueprint { ..Blueprint.two_fans(), change_down: 30s }
+  blueprint.fans.truncate(count)
+  for edit fan in blueprint.fans { fan.starts_per_hour = 60 }
+  blueprint
+}
+
 // A random plant of up to eight gates, which is few enough that the keeper's search is complete.
 pub fn Blueprint.small(edit rng: random.Rng) -> Blueprint {
   gate_count = 1 + max(rng.below(8), rng.below(8))

@@ -74,7 +74,7 @@ pub fn Controller.read(self, plant: Plant) -> (Reading, Stamp) {
 
   state = @api.get_json<StateReply>("/state")
   if state.keeper != @keeper_id and state.clock_ms < state.expires_ms { fail Occupied {} }
-  (state.reading(plant), Stamp { revision: state.revision, clock_ms: state.clock_ms })
+  (state.reading(plant, @keeper_id), Stamp { revision: state.revision, clock_ms: state.clock_ms })
 }
 
 pub fn Controller.send(self, plant: Plant, next: Orders, stamp: Stamp) {
@@ -88,8 +88,11 @@ spec fn is_reported(replies: Map<Text, DeviceReply>, name: Str, device: Device) 
     and reply.position == device.position
 }
 
-fn StateReply.reading(self, plant: Plant) -> Reading {
+fn StateReply.reading(self, plant: Plant, our_id: Str) -> Reading {
   claim if succeeds { result.fits(plant) }
+  claim if succeeds {
+    result.revision == @revision and result.are_orders_ours == (@keeper == our_id)
+  }
 
   // Each machine, gate and fan gets what was reported under its own name.
   claim if succeeds {
@@ -108,6 +111,8 @@ fn StateReply.reading(self, plant: Plant) -> Reading {
     is_running: in_order(@running, plant.machines.map(machine => machine.name)),
     gates: in_order(@gates, plant.gates.map(gate => gate.name)).map(gate => gate.device()),
     fans: in_order(@fans, plant.fans.map(fan => fan.name)).map(fan => fan.device()),
+    revision: @revision,
+    are_orders_ours: @keeper == our_id,
   }
 }
 

@@ -25,7 +25,12 @@ test "a reading is matched to the plant by name, and orders carry its stamp" {
   var http = web.FakeHttp { replies: [web.reply(200, state), web.reply(204)] }
   with Http = edit http {
     (reading, stamp) = controller().read(demo())
-    expect reading == steady("planer east-end small", running: "planer")
+    expect reading == Reading {
+      ..steady("planer east-end small", running: "planer"),
+      revision: 7,
+      are_orders_ours: false,
+    }
+
     controller()
       .send(demo(), orders.toward(demo(), reading, lineup("planer east-end small"), true), stamp)
   }
@@ -48,5 +53,6 @@ test "nothing that's missing or out of range is guessed" {
 test "another keeper holds the controller until its orders expire" {
   held = state.replace("900", "1001")
   expect read_reply(held) fails Occupied {}
-  expect read_reply(held.replace("earlier", "me")) == read_reply(state.replace("900", "1000"))
+  expect read_reply(held.replace("earlier", "me"))
+    == Reading { ..read_reply(state.replace("900", "1000")), are_orders_ours: true }
 }

@@ -42,6 +42,7 @@ pub data Factory {
   clock: Duration = 0s,
   // When the present keeper began. It can't know of the starts before that.
   keeper_since: Duration = 0s,
+  revision: Int = 0,
 }
 
 pub fn Factory.new(blueprint: Blueprint) -> Factory {
@@ -58,6 +59,7 @@ pub fn Factory.reading(self) -> Reading {
     is_running: @stations.map(station => station.is_switched_on),
     gates: @gates.map(gate => gate.sense()),
     fans: @fans.map(fan => fan.sense()),
+    revision: @revision,
   }
 }
 
@@ -69,6 +71,7 @@ pub fn Part.sense(self) -> Device {
 }
 
 pub fn Factory.obey(edit self, lineup: Lineup, is_cleared: [Bool]) {
+  @revision += 1
   closes_a_gate = any at in 0..@gates.size { @gates[at].is_ordered_on and not lineup.gates[at] }
   for at, edit gate in @gates { gate.is_ordered_on = lineup.gates[at] }
 

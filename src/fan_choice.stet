@@ -8,6 +8,7 @@ import ./readings { Device, Position, Reading }
 pub data FanState {
   missed: Position? = none,  // Where it last failed to get to, if it's marked as failed.
   gap_left: Duration = 0s,   // How long until its gap has passed.
+  was_in_gap: Bool = false,  // Its gap hadn't passed at the last reading.
   // If the usual choice leaves it out now, it will have done so for `change_down_seconds` on end.
   is_change_due: Bool = true,
 }
@@ -51,7 +52,7 @@ pub fn choose(
   staying =
     running.filter(fan => usual.has(fan) or in_gap.has(fan) or not states[fan].is_change_due)
   will_do = capacity(plant, running) >= demand.peak() and capacity(plant, staying) >= demand.lasting
-  candidates = if will_do { running } else { fewest(plant, reading, pool, demand) }
+  candidates = if will_do { copy running } else { fewest(plant, reading, pool, demand) }
   suppliers = fewest(plant, reading, candidates, demand, including: in_gap)
 
   // A failed fan is retried as a change down, once nobody would wait for it. A try that has begun
@@ -64,12 +65,14 @@ pub fn choose(
     states[fan].wont_run() and (is_under_way or (may_retry and usual.has(fan)))
   })
 
-  // Until the needed fans are at speed, the others carry the air.
+  to_run = usable.filter(fan => suppliers.has(fan) or on_trial.has(fan) or states[fan].is_in_gap())
+
+  // Until the needed fans are at speed, the others carry the air. A fan is still running on at the
+  // reading that ends its gap.
   needed = fewest(plant, reading, suppliers, demand)
   is_carrying = is_in_use and not are_at_speed(reading, needed)
-  to_run = usable.filter(fan => suppliers.has(fan) or on_trial.has(fan) or states[fan].is_in_gap())
-  running_on = to_run.filter(fan => {
-    states[fan].is_in_gap() and not (is_carrying or needed.has(fan) or on_trial.has(fan))
+  running_on = running.filter(fan => {
+    (in_gap.has(fan) or states[fan].was_in_gap) and not is_carrying and not needed.has(fan)
   })
 
   Choice { to_run, running_on, usual }

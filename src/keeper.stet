@@ -2,7 +2,7 @@
 import ./airflow { has_air }
 import ./fan_choice { FanState }
 import ./faults { Faults }
-import ./motors { Motor }
+import ./motors { Motor, NewOrders }
 import ./orders { Orders }
 import ./planner { Plan, Queue }
 import ./plant { Plant }
@@ -26,6 +26,7 @@ pub type Keeper {
   // For each machine that's switched on and has no air, since when every reading has shown it so.
   waiting_since: Map<Size, MonotonicTime> = Map(),
   last_reading_at: MonotonicTime? = none,
+  last_revision: Int? = none,
 }
 
 pub fn Keeper.new(plant: Plant) -> Keeper {
@@ -130,12 +131,12 @@ pub fn Keeper.step(
   }
 
   @faults.observe(plant, reading, now)
-  for at, edit motor in @motors { motor.observe(plant.fans[at], reading.fans[at], now) }
+  @update_motors(plant, reading, now)
+  fan_states = List.filled_by(plant.fans.size, at => @fan_state(plant, at, now))
   @update_needs(plant, reading, now)
   @update_queue()
   @update_overdue(plant, reading, now)
 
-  fan_states = List.filled_by(plant.fans.size, at => @fan_state(plant, at, now))
   plan = planner.make(plant, reading, @queue, @faults.set_aside(), fan_states)
   @queue = Queue {
     ..@queue,
@@ -144,9 +145,12 @@ pub fn Keeper.step(
     held_for: plan.hold?.machine,
   }
 
-  for at, edit motor in @motors { motor.note_choice(plan.fans.usual.has(at), now) }
-
   next = orders.toward(plant, reading, plan.target, plan.is_in_use)
+  for at, edit motor in @motors {
+    motor.note_choice(plan.fans.usual.has(at), now)
+    motor.note_order(next.lineup.fans[at], now)
+  }
+
   prove every at in 0..plant.gates.size {
     if plan.target.gates[at] { @can_use_gate(reading, at) }
   }
@@ -158,10 +162,27 @@ pub fn Keeper.step(
   (plan, next)
 }
 
+fn Keeper.update_motors(edit self, plant: Plant, reading: Reading, now: MonotonicTime) {
+  new_orders: NewOrders = if @last_revision == reading.revision {
+    :nobodys
+  } else if reading.are_orders_ours {
+    :ours
+  } else {
+    :anothers
+  }
+
+  @last_revision = reading.revision
+  for at, edit motor in @motors {
+    motor.observe(plant.fans[at], reading.fans[at], new_orders, now)
+  }
+}
+
+// Call this before `last_reading_at` moves on to the present reading.
 fn Keeper.fan_state(self, plant: Plant, fan: Size, now: MonotonicTime) -> FanState {
   FanState {
     missed: @faults.missed_by_fan(fan),
     gap_left: max(@motors[fan].free_at - now, 0s),
+    was_in_gap: @last_reading_at is some(then) and then < @motors[fan].free_at,
     is_change_due: @motors[fan].left_out_for(now) >= plant.timing.change_down,
   }
 }

@@ -3,6 +3,7 @@ import ./blueprint { Blueprint, Duct, Fan, Gate }
 import ./board { Board }
 import ./factory { Factory, Health, tick }
 import ./plant
+import ./readings { Device }
 import ./supervisor { Supervisor }
 
 // A keeper that's wired straight to the model. That checks the rules as it runs, and a supervisor
@@ -512,22 +513,6 @@ test "a hold goes on while an earlier machine's dust has its turn" {
 
 // ## Failed fans come last
 
-// The small fan can supply either machine, and the large one both.
-fn two_fans() -> Blueprint {
-  Blueprint {
-    ducts: [Duct { name: "main", into: none, min_flow: 800 }],
-    gates: [
-      Gate { name: "saw", duct: 0, flow: 1000 },
-      Gate { name: "planer", duct: 0, flow: 2500 },
-    ],
-    clear_times: [2s, 2s],
-    fans: [Fan { name: "small", capacity: 3000 }, Fan { name: "large", capacity: 5000 }],
-    gate_time: 2s,
-    fan_time: 3s,
-    retry_time: 6s,
-  }
-}
-
 fn Rig.fan_status(self, fan: Str) -> Text { @supervisor.status_of("fan {fan}") }
 
 // The plant has come to rest, and these fans are dead, marked and due for another try.
@@ -542,7 +527,7 @@ fn with_dead_fans(blueprint: Blueprint, names: Str) -> Rig {
 }
 
 test "a sound fan starts at once, and a failed one is only tried once the machine is cleared" {
-  var rig = Rig(each(two_fans(), spared_fans()))
+  var rig = Rig(each(Blueprint.two_fans(), Blueprint.spared_fans()))
   rig.floor.set_health("small", :dead)
   expect rig.work("saw", 10s) == "saw large +saw"
   expect rig.work("", 70s) == ""
@@ -564,7 +549,7 @@ test "a sound fan starts at once, and a failed one is only tried once the machin
 }
 
 test "a machine doesn't wait for a failed fan that only another one needs" {
-  var blueprint = Blueprint { ..two_fans(), fan_time: 20s }
+  var blueprint = Blueprint { ..Blueprint.two_fans(), fan_time: 20s }
   blueprint.gates[1].flow = 4000
   var rig = with_dead_fans(blueprint, "large")
   _ = rig.work("planer", each(0s, tick, 5s))
@@ -575,7 +560,7 @@ test "a machine doesn't wait for a failed fan that only another one needs" {
 }
 
 test "a machine stops waiting for a failed fan once the sound one has room" {
-  var blueprint = Blueprint { ..two_fans(), fan_time: 20s }
+  var blueprint = Blueprint { ..Blueprint.two_fans(), fan_time: 20s }
   blueprint.gates.push(Gate { name: "drill", duct: 0, flow: 500 })
   blueprint.clear_times.push(2s)
   blueprint.ducts[0].min_flow = 500
@@ -587,7 +572,7 @@ test "a machine stops waiting for a failed fan once the sound one has room" {
 }
 
 test "air is still held for a machine whose failed fan is being retried" {
-  var blueprint = Blueprint { ..two_fans(), fan_time: 20s, patience: 2s }
+  var blueprint = Blueprint { ..Blueprint.two_fans(), fan_time: 20s, patience: 2s }
   blueprint.gates[1].flow = 4000
   var rig = with_dead_fans(blueprint, "large")
   _ = rig.work("planer", 5s)
@@ -631,20 +616,12 @@ test "with no hold, nobody waits for a failed fan while the sound ones have room
 
 // ## Sparing the motors
 
-// Each fan has a gap of a minute.
-fn spared_fans(count: Size = 2) -> Blueprint {
-  var blueprint = Blueprint { ..two_fans(), change_down: 30s }
-  blueprint.fans.truncate(count)
-  for edit fan in blueprint.fans { fan.starts_per_hour = 60 }
-  blueprint
-}
-
 fn Rig.run_until(edit self, clock: Duration) -> Text { @run(clock - @floor.clock) }
 fn Rig.start_counts(self) -> List<Int> { @floor.fans.map(fan => fan.starts.size) }
 
 // The saw has made a cut, and the small fan is running on.
 fn after_a_cut() -> Rig {
-  var rig = Rig(spared_fans())
+  var rig = Rig(Blueprint.spared_fans())
   expect rig.work("saw", 5s) == "saw small +saw"
   expect rig.work("", 15s) == "saw small"
   rig
@@ -684,7 +661,7 @@ test "a running-on fan's gates don't let a machine past a hold" {
 }
 
 test "a fan isn't running on while it carries the air for one that's starting" {
-  var rig = Rig(spared_fans())
+  var rig = Rig(Blueprint.spared_fans())
   _ = rig.work("planer", 5s)
   _ = rig.work("planer saw", 2s)
   expect rig.fan_status("small") == "running" and rig.fan_status("large") == "starting"
@@ -693,7 +670,7 @@ test "a fan isn't running on while it carries the air for one that's starting" {
 }
 
 test "short cuts beside the planer don't keep changing the fans, which change down afterward" {
-  var rig = Rig(spared_fans())
+  var rig = Rig(Blueprint.spared_fans())
   expect rig.work("planer", 5s + 1s * each(0..20)) == "planer small +planer"
   for cut in 0..15 {
     for second in 0..20 {
@@ -723,7 +700,7 @@ test "a change down waits for both the delay and the running fan's gap" {
     (none, 0s, 12s),
   )
 
-  var blueprint = Blueprint { ..two_fans(), change_down }
+  var blueprint = Blueprint { ..Blueprint.two_fans(), change_down }
   blueprint.fans[1].starts_per_hour = starts_per_hour
   var rig = Rig(blueprint)
   _ = rig.work("planer saw", 10s)
@@ -731,7 +708,7 @@ test "a change down waits for both the delay and the running fan's gap" {
 }
 
 test "a needless fan stops once its gap has passed, even if it's the usual choice" {
-  var rig = Rig(spared_fans())
+  var rig = Rig(Blueprint.spared_fans())
   _ = rig.work("planer", 50s)
   _ = rig.work("planer saw", 5s)
   _ = rig.work(each("planer", "planer saw"), 7s)
@@ -740,7 +717,7 @@ test "a needless fan stops once its gap has passed, even if it's the usual choic
 }
 
 test "a fan isn't started if one that has to run on can do its share" {
-  var blueprint = spared_fans()
+  var blueprint = Blueprint.spared_fans()
   blueprint.fans.push(Fan { name: "tiny", capacity: 2000 })
   blueprint.gates[0].flow = 2500
   blueprint.gates[1].flow = 4500
@@ -758,7 +735,7 @@ test "a fan that's running on is stopped if it fails, or if its gate falls shut"
 }
 
 test "a fan that was stopped within its gap rests until that has passed" {
-  var rig = Rig(spared_fans(1))
+  var rig = Rig(Blueprint.spared_fans(1))
   _ = rig.work("saw", 11s)
   rig.floor.set_health("saw", :dead)
   _ = rig.run(3s)
@@ -786,7 +763,7 @@ fn with_resting_fans(blueprint: Blueprint, fans: [Size], apart: Duration = 0s) -
 
 test "the board names the resting fan that's free soonest, or the first listed" {
   (apart, name) = each((0s, "small"), (1s, "large"))
-  var rig = with_resting_fans(spared_fans(), [1, 0], apart)
+  var rig = with_resting_fans(Blueprint.spared_fans(), [1, 0], apart)
   _ = rig.work("saw", 1s)
   expect rig.status("saw") == "must wait: fan {name} is resting"
   _ = rig.work("", 1s)
@@ -795,7 +772,7 @@ test "the board names the resting fan that's free soonest, or the first listed" 
 }
 
 test "a resting fan isn't blamed for a machine that would wait anyway" {
-  var rig = with_resting_fans(spared_fans(1), [0])
+  var rig = with_resting_fans(Blueprint.spared_fans(1), [0])
   _ = rig.work("saw planer", 1s)
   expect rig.status("saw") == "must wait: fan small is resting"
   expect rig.status("planer") == "must wait: the fans have too little air to spare"
@@ -814,7 +791,7 @@ test "no air is held for a machine that only waits for a resting fan" {
 }
 
 test "a dead fan's retries are a gap apart" {
-  var rig = Rig(spared_fans(1))
+  var rig = Rig(Blueprint.spared_fans(1))
   rig.floor.set_health("small", :dead)
   _ = rig.work("saw", 5m)
   expect rig.start_counts() == [5] and rig.fan_status("small") == "stopped (FAILED: won't run)"
@@ -830,6 +807,44 @@ test "a new keeper counts a fan's gap from its first reading" {
   expect rig.floor.fans[0].is_ordered_on and rig.fan_status("small") == "running on"
   _ = rig.run(tick)
   expect not rig.floor.fans[0].is_ordered_on
+}
+
+// Shows the keeper an open gate for the saw, and returns whether the small fan is to run.
+fn Rig.see(
+  edit self,
+  after: Duration,
+  revision: Int,
+  are_orders_ours: Bool,
+  is_fan_on: Bool = false,
+) -> Bool {
+  @now += after
+  var reading = Reading { ..@floor.reading(), is_running: [true, false], revision, are_orders_ours }
+  reading.gates[0] = Device { is_ordered_on: true, position: :on }
+  if is_fan_on { reading.fans[0] = reading.gates[0] }
+  @keeper.step(@plant, reading, @now).1.lineup.fans[0]
+}
+
+test "an order that wasn't accepted isn't a start, however long the keeper was cut off" {
+  var rig = Rig(Blueprint.spared_fans(1))
+  are_orders_ours = each(false, true)
+  for after in [0s, tick, 10s, 10m] { expect rig.see(after, 7, are_orders_ours) }
+}
+
+test "a start still counts if another keeper may have undone it before the next reading" {
+  var rig = Rig(Blueprint.spared_fans(1))
+  expect rig.see(0s, 7, true)
+  expect not rig.see(20s, 30, false)
+  expect not rig.see(45s - tick, 31, true)
+  expect rig.see(tick, 32, true)
+}
+
+test "after a break, a running fan's gap counts from now only if another keeper has had control" {
+  (are_orders_ours, gap_left) = each((true, 45s), (false, 1m))
+  var rig = Rig(Blueprint.spared_fans(1))
+  expect rig.see(0s, 7, true)
+  if each(false, true) { expect rig.see(5s, 8, true, is_fan_on: true) } else { rig.now += 5s }
+  expect rig.see(15s, 9, are_orders_ours, is_fan_on: true)
+  expect rig.keeper.fan_state(rig.plant, 0, rig.now).gap_left == gap_left
 }
 
 // ## Random days in random plants

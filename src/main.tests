@@ -482,3 +482,91 @@ test "the rules hold whatever fails, and a restarted keeper carries on" {
     expect after(25s) == "planer east-end small +planer"
   })
 }
+
+// ## Sparing the motors
+
+fn with_spared_fans(count: Size, scene: fn()) {
+  blueprint = Blueprint.spared_fans(count)
+  Peers.floor = Factory(blueprint)
+  file = blueprint.file()
+  scenarios.run(main, autostart: false, files: [("plant", file.bytes)], scene)
+}
+
+// Waits until the small fan has this order, and returns the factory's clock.
+fn wait_for_small_fan(is_ordered_on: Bool) -> Duration {
+  while Peers.floor.fans[0].is_ordered_on != is_ordered_on {
+    _ = after(100ms)
+    expect Peers.floor.clock < 3m
+  }
+
+  Peers.floor.clock
+}
+
+test "a fan runs for its gap even if the reply to its start is lost" {
+  with_spared_fans(2, () => {
+    Peers.floor.switch_on("saw")
+    Peers.receipt.status = 0
+    _ = start_keeper()
+    started = wait_for_small_fan(true)
+    Peers.receipt.status = 204
+    Peers.floor.switch_on("")
+    expect 1m <= wait_for_small_fan(false) - started <= 1m + 1s + tick
+  })
+}
+
+test "a keeper that takes over lets a fan run on for a whole gap" {
+  with_spared_fans(2, () => {
+    Peers.floor.switch_on("saw")
+    first = start_keeper()
+    wait(5s)
+    second = start_keeper()
+    Peers.floor.switch_on("")
+    expect after(25s) == "saw small" and news(first, "fan small").last() == "running on"
+    first.signal(:kill)
+    lapsed = Duration.from_ms(Peers.expires_ms)
+    expect 1m - tick <= wait_for_small_fan(false) - lapsed <= 1m + 1s
+    expect news(second, "fan small").last() == "running on" and after(5s) == ""
+  })
+}
+
+test "a keeper that was cut off doesn't restart a fan that another has stopped meanwhile" {
+  with_spared_fans(1, () => {
+    Peers.floor.switch_on("saw")
+    first = start_command("plant --controller {peer_address("weak-link")}")
+    _ = wait_for_small_fan(true)
+    set_peer("weak-link", :down)
+    second = start_keeper()
+    Peers.floor.set_health("saw", :dead)
+    _ = wait_for_small_fan(false)
+    second.signal(:kill)
+    Peers.floor.set_health("saw", :sound)
+    set_peer("weak-link", :ok)
+    expect after(30s) == ""
+    expect news(first, "machine saw").last() == "must wait: fan small is resting"
+    expect after(40s) == "saw small +saw"
+  })
+}
+
+test "starts are a gap apart on a bad network, though the gate keeps falling shut" {
+  set_time_limit(120s)
+  offset = 130ms * each(0..4)
+  status = each(204, 0)
+  with_spared_fans(1, () => {
+    Peers.floor.switch_on("saw")
+    Peers.receipt.status = status
+    _ = start_keeper()
+    for _ in 0..3 {
+      set_peer("controller", :flaky(50))
+      _ = wait_for_small_fan(true)
+      wait(offset)
+
+      // The model would blame the keeper for orders that were on their way as the gate fell.
+      set_peer("controller", :down)
+      _ = after(6s)
+      Peers.floor.set_health("saw", :dead)
+      set_peer("controller", :flaky(50))
+      _ = wait_for_small_fan(false)
+      Peers.floor.set_health("saw", :sound)
+    }
+  })
+}

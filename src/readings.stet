@@ -11,7 +11,14 @@ pub fn Device.is_steadily_on(self) -> Bool { @is_ordered_on and @position is :on
 pub fn Device.is_steadily_off(self) -> Bool { not @is_ordered_on and @position is :off }
 
 // The lists are in the same order as the Plant's.
-pub data Reading { is_running: List<Bool>, gates: List<Device>, fans: List<Device> }
+pub data Reading {
+  is_running: List<Bool>,
+  gates: List<Device>,
+  fans: List<Device>,
+  // Which orders the controller last accepted, and whether this keeper gave them.
+  revision: Int = 0,
+  are_orders_ours: Bool = true,
+}
 
 pub fn Reading.fits(self, plant: Plant) -> Bool {
   @is_running.size == plant.machines.size

@@ -94,7 +94,7 @@ pub fn Supervisor.check_parts(edit self, board: Board, floor: Factory) {
     plain = status.replace("running on", "running").trim_suffix(" (resting)")
     @fans[at].check(floor.fans[at], plain, fan_words, floor.blueprint.fan_time)
     expect status.ends_with(" (resting)") == (plain == "stopped" and @is_in_gap(floor, at))
-    if status.starts_with("running on") { expect @is_in_gap(floor, at) }
+    if status.starts_with("running on") { expect @is_in_gap(floor, at, ago: tick) }
   }
 
   for at, machine in floor.blueprint.machines() {
@@ -109,9 +109,9 @@ pub fn Supervisor.check_parts(edit self, board: Board, floor: Factory) {
   }
 }
 
-fn Supervisor.is_in_gap(self, floor: Factory, fan: Size) -> Bool {
+fn Supervisor.is_in_gap(self, floor: Factory, fan: Size, ago: Duration = 0s) -> Bool {
   @fans[fan].found_on_at is some(start)
-    and floor.blueprint.fans[fan].is_too_soon(floor.clock - start)
+    and floor.blueprint.fans[fan].is_too_soon(floor.clock - ago - start)
 }
 
 fn Supervisor.is_resting(self, floor: Factory, fan: Size) -> Bool {
