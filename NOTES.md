@@ -1,7 +1,7 @@
 # Notes
 
 ## Open questions about the spec
-- **May a held-back machine be cleared on the gates of a fan that's running on?** The ticket says that they never let one past a hold. But they can't close until the held machine's gates are open (rules 1 and 2). If the fans at speed can supply both sets, a machine that's switched on just then has air, and may not lose it (rules 8 and 11). We kept those rules, so it's cleared. The held machine's gates are on their way by then, and have their air.
+- **May a held-back machine be cleared on the gates of a fan that's running on?** The ticket says that they never let one past a hold. But they can't close until the held machine's gates are open (rules 1 and 2). If the fans at speed can supply both sets, a machine that's switched on just then has air, and may not lose it (rules 8 and 11). We kept those rules, and it's cleared like any machine with air. The held machine's gates are on their way by then, so it waits no longer. The alternative is to keep a machine from cutting though it has air.
 - **Does a failed fan's retry wait for a change down?** No fan is to start while the running ones will do, except to change down, yet a failed one is retried once sound ones supply the gates. We chose yes, which keeps both: it waits for its stand-in's gap and for `change_down_seconds`. So a mended fan stays marked while the machines only run briefly.
 - **Should a small fan stop while a large one runs on?** The large one makes it needless, so we stop it once its own gap has passed, as the ticket says. If the work goes on, it's started again to change down. Keeping it running would save that start.
 - **Does carrying a changeover put off a change down?** We chose no, so that `change_down_seconds` counts from the end of clearing, as in the ticket's third case, and not from when the old gate has closed.

@@ -660,6 +660,38 @@ test "a running-on fan's gates don't let a machine past a hold" {
   expect rig.floor.summary() == "planer fan +planer"
 }
 
+test "a machine that finds air at a running-on fan's gates keeps it, and delays no hold" {
+  var blueprint = workshop()
+  blueprint.fans = [Fan { name: "fan", capacity: 3500, starts_per_hour: 1 }]
+  var rig = Rig(blueprint)
+  rig.floor.set_health("planer", :jammed)
+  _ = rig.work("saw", 5s)
+  _ = rig.work("planer", 72s)
+  expect rig.keeper.queue.held_for == 2 and rig.supervisor.status_of("gate saw") == "open"
+
+  expect rig.work("planer saw", tick) == "saw fan +saw"
+  rig.mend()
+  expect rig.run(2s + tick) == "saw planer fan +saw +planer"
+}
+
+test "a running-on fan's gates keep nobody waiting who would be served from rest" (seed: u64) {
+  var rng = random.new(seed)
+  var drawn = if rng.below(2) == 0 {
+    Blueprint.small(edit rng)
+  } else {
+    Blueprint.crowded(edit rng)
+  }
+
+  for edit fan in drawn.fans { fan.starts_per_hour = 1 }
+  var rig = Rig(drawn)
+  for _ in 0..8 {
+    machine = rng.below(drawn.machines().size)
+    _ = rig.work(drawn.gates[machine].name, 8s)
+    expect rig.floor.stations[machine].is_cleared == has_room_for(Factory(drawn), machine)
+    _ = rig.work("", 15s)
+  }
+}
+
 test "a fan isn't running on while it carries the air for one that's starting" {
   var rig = Rig(Blueprint.spared_fans())
   _ = rig.work("planer", 5s)
