@@ -181,17 +181,17 @@ fn Budget.admit_sound_first(
   aired: Admission,
   sound: [Size],
 ) -> Admission {
-  sure = @with_fans(plant, sound).admit(plant, reading, queue, hold, with_air, aired)
-  if sound == @usable_fans or sure.served != aired.served { return sure }
-
   hopeful = @admit(plant, reading, queue, hold, with_air, aired)
+  if sound == @usable_fans or hopeful.served == aired.served { return hopeful }
+
+  sure = @with_fans(plant, sound).admit(plant, reading, queue, hold, with_air, aired)
 
   // An old gate that's closing may leave the sound fans enough air.
   is_making_room = any at, is_held in @is_held {
     is_held and not sure.gates[at] and not hopeful.gates[at]
   }
 
-  if is_making_room { sure } else { hopeful }
+  if sure.served != aired.served or is_making_room { sure } else { hopeful }
 }
 
 // Lets in each machine that fits, in the queue's order, beside those that have air.
