@@ -50,6 +50,12 @@ test "a machine is told which gate or duct holds it up" {
   expect board.status_of("gate sander") == "opening (STUCK: won't open)"
 }
 
+test "a needless fan with no gap is never said to be running on" {
+  before = steady("planer east-end small", running: "planer")
+  after = steady("planer east-end small large", running: "planer")
+  expect board_after([before, after]).status_of("fan large") == "running"
+}
+
 test "the news has only the rows that changed" {
   busy = steady("planer east-end small", running: "planer")
   earlier = board_after([busy])

@@ -182,7 +182,9 @@ fn Keeper.fan_state(self, plant: Plant, fan: Size, now: MonotonicTime) -> FanSta
   FanState {
     missed: @faults.missed_by_fan(fan),
     gap_left: max(@motors[fan].free_at - now, 0s),
-    was_in_gap: @last_reading_at is some(then) and then < @motors[fan].free_at,
+    was_in_gap: plant.fans[fan].gap() > 0s
+      and @last_reading_at is some(then)
+      and then < @motors[fan].free_at,
     is_change_due: @motors[fan].left_out_for(now) >= plant.timing.change_down,
   }
 }
