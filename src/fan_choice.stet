@@ -41,6 +41,9 @@ pub fn choose(
   is_in_use: Bool,
 ) -> Choice {
   claim every fan in result.to_run { usable.has(fan) }
+  claim every fan in usable {
+    fan < states.size and if states[fan].gap_left > 0s { result.to_run.has(fan) }
+  }
 
   usual = fewest(plant, reading, usable, Demand { lasting: demand.lasting })
   sound = usable.filter(fan => not states[fan].wont_run())

@@ -47,6 +47,11 @@ spec fn Keeper.can_use_gate(self, reading: Reading, gate: Int) -> Bool {
   reading.gates[gate].position is :on or @faults.set_aside().gates.get(gate) == false
 }
 
+// Another keeper has given orders since the last reading.
+spec fn Keeper.is_taken_over(self, reading: Reading) -> Bool {
+  not reading.are_orders_ours and @last_revision != reading.revision
+}
+
 // How a machine's need may change at a reading (rule 4).
 spec fn may_follow(
   before: Keeper,
@@ -80,7 +85,8 @@ pub fn Keeper.step(
   reading: Reading,
   now: MonotonicTime,
 ) -> (Plan, Orders) {
-  require reading.fits(plant), @needs.size == plant.machines.size
+  require reading.fits(plant), @needs.size == plant.machines.size, @motors.size == plant.fans.size
+  claim @motors.size == plant.fans.size and @last_revision == reading.revision
   claim @needs.size == plant.machines.size and @last_reading_at == now
 
   // The orders are for this reading, so all that's claimed of `toward` holds of them.
@@ -130,6 +136,34 @@ pub fn Keeper.step(
     planner.opens_none_of(plant, reading, result.1.lineup.gates, hold.held_back)
   }
 
+  // Starts are counted, and no fan is started again until it's free (rule 9).
+  claim every at, motor in @motors {
+    motors.counts_starts(
+      (old @motors)[at],
+      motor.free_at,
+      plant.fans[at],
+      reading.fans[at],
+      (old self).is_taken_over(reading),
+      now,
+    ) and motor.was_ordered_on == reading.fans[at].is_ordered_on
+  }
+
+  claim every at, fan in reading.fans {
+    if result.1.lineup.fans[at] and not fan.is_ordered_on {
+      now >= @motors[at].free_at and @motors[at].start_expires_at == now + 5s
+    } else if old @last_revision == reading.revision {
+      @motors[at].start_expires_at == (old @motors)[at].start_expires_at
+    }
+  }
+
+  // Until then, it's only stopped if it has failed or no gate is open (rule 10).
+  claim every at, fan in reading.fans {
+    if fan.is_ordered_on and now < @motors[at].free_at and not result.1.lineup.fans[at] {
+      @faults.set_aside().fans.get(at) == true
+        or not reading.gates.any(gate => gate.is_steadily_on())
+    }
+  }
+
   @faults.observe(plant, reading, now)
   @update_motors(plant, reading, now)
   fan_states = List.filled_by(plant.fans.size, at => @fan_state(plant, at, now))
@@ -138,6 +172,17 @@ pub fn Keeper.step(
   @update_overdue(plant, reading, now)
 
   plan = planner.make(plant, reading, @queue, @faults.set_aside(), fan_states)
+  prove every at, need in @needs {
+    if need is not :idle { (@queue.served + @queue.waiting).has(at) }
+  }
+
+  prove every at, need in @needs {
+    if need is not :idle {
+      plan.served.has(at)
+        or (plan.refused.has(at) and not has_air(plant, reading, reading.lineup(), at))
+    }
+  }
+
   @queue = Queue {
     ..@queue,
     served: plan.served,
@@ -146,10 +191,7 @@ pub fn Keeper.step(
   }
 
   next = orders.toward(plant, reading, plan.target, plan.is_in_use)
-  for at, edit motor in @motors {
-    motor.note_choice(plan.fans.usual.has(at), now)
-    motor.note_order(next.lineup.fans[at], now)
-  }
+  @note_fans(plan.fans.usual, next.lineup.fans, now)
 
   prove every at in 0..plant.gates.size {
     if plan.target.gates[at] { @can_use_gate(reading, at) }
@@ -163,6 +205,23 @@ pub fn Keeper.step(
 }
 
 fn Keeper.update_motors(edit self, plant: Plant, reading: Reading, now: MonotonicTime) {
+  require reading.fits(plant), @motors.size == plant.fans.size
+  claim @motors.size == plant.fans.size and @last_revision == reading.revision
+  claim every at, motor in @motors {
+    motors.counts_starts(
+      (old @motors)[at],
+      motor.free_at,
+      plant.fans[at],
+      reading.fans[at],
+      (old self).is_taken_over(reading),
+      now,
+    ) and motor.was_ordered_on == reading.fans[at].is_ordered_on
+  }
+
+  claim if old @last_revision == reading.revision {
+    every at, motor in @motors { motor.start_expires_at == (old @motors)[at].start_expires_at }
+  }
+
   new_orders: NewOrders = if @last_revision == reading.revision {
     :nobodys
   } else if reading.are_orders_ours {
@@ -174,6 +233,26 @@ fn Keeper.update_motors(edit self, plant: Plant, reading: Reading, now: Monotoni
   @last_revision = reading.revision
   for at, edit motor in @motors {
     motor.observe(plant.fans[at], reading.fans[at], new_orders, now)
+  }
+}
+
+fn Keeper.note_fans(edit self, usual: [Size], is_to_run: [Bool], now: MonotonicTime) {
+  require is_to_run.size == @motors.size
+  claim @motors.size == is_to_run.size
+  claim every at, before in old @motors {
+    @motors[at].free_at == before.free_at
+      and @motors[at].was_ordered_on == before.was_ordered_on
+      and @motors[at].start_expires_at
+        == if is_to_run[at] and not before.was_ordered_on {
+          some(now + 5s)
+        } else {
+          before.start_expires_at
+        }
+  }
+
+  for at, edit motor in @motors {
+    motor.note_choice(usual.has(at), now)
+    motor.note_order(is_to_run[at], now)
   }
 }
 

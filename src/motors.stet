@@ -19,6 +19,27 @@ pub type Motor {
 
 pub fn Motor.new() -> Motor { Motor {} }
 
+// Every start that a reading shows, or may hide, keeps the fan from being free for a whole gap.
+pub spec fn counts_starts(
+  before: Motor,
+  free_at: MonotonicTime,
+  fan: Fan,
+  device: Device,
+  is_taken_over: Bool,
+  now: MonotonicTime,
+) -> Bool {
+  gap = if fan.starts_per_hour is some(starts) { 3600s / starts } else { 0s }
+  is_found_on = device.is_ordered_on and (is_taken_over or not before.was_ordered_on)
+  free_at >= before.free_at
+    // Our order was accepted before it expired, and before this reading, if at all.
+    and (if before.start_expires_at is some(expiry) and (is_found_on or is_taken_over) {
+      free_at >= min(expiry, now) + gap
+    })
+    and if is_found_on and (is_taken_over or before.start_expires_at is none) {
+      free_at >= now + gap
+    }
+}
+
 // A start is known by the order that the controller says the fan has, so it counts even if the
 // reply was lost or the fan never turns.
 pub fn Motor.observe(
@@ -28,7 +49,10 @@ pub fn Motor.observe(
   new_orders: NewOrders,
   now: MonotonicTime,
 ) {
-  if @latest_start(device, new_orders, now) is some(start) { @free_at = start + fan.gap() }
+  if @latest_start(device, new_orders, now) is some(start) {
+    @free_at = max(@free_at, start + fan.gap())
+  }
+
   @was_ordered_on = device.is_ordered_on
 
   // Once the controller has accepted any orders, it refuses the others that are on their way.

@@ -46,6 +46,13 @@ pub fn toward(plant: Plant, reading: Reading, target: Lineup, is_in_use: Bool) -
     }
   }
 
+  // A fan that the target keeps is only stopped if no gate is open.
+  claim every at, fan in reading.fans {
+    if fan.is_ordered_on and target.fans[at] and reading.gates.any(gate => gate.is_steadily_on()) {
+      result.lineup.fans[at]
+    }
+  }
+
   // Nothing is opened or started that the target doesn't have.
   claim every at, gate in reading.gates {
     if result.lineup.gates[at] { target.gates[at] or gate.is_ordered_on }

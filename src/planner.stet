@@ -49,7 +49,9 @@ pub fn make(
   set_aside: SetAside,
   fan_states: [FanState],
 ) -> Plan {
-  require reading.fits(plant)
+  require reading.fits(plant),
+    fan_states.size == plant.fans.size,
+    set_aside.fans.size == plant.fans.size
   claim result.target.fits(plant)
 
   // Whoever is in the queue and has air is served, and the others are served or given a reason.
@@ -77,6 +79,17 @@ pub fn make(
     if result.target.fans[at] and set_aside.fans[at] { fan.position is :on }
   }
 
+  // Within its gap, a fan isn't started, and is only stopped if it has failed or no gate is open.
+  claim every at, fan in reading.fans {
+    if fan_states[at].gap_left > 0s and result.target.fans[at] { fan.is_ordered_on }
+  }
+
+  claim every at, fan in reading.fans {
+    if fan_states[at].gap_left > 0s and fan.is_ordered_on and not result.target.fans[at] {
+      set_aside.fans[at] or not reading.gates.any(gate => gate.is_steadily_on())
+    }
+  }
+
   // While a fan may be turning, it has a gate, if any is usable.
   claim if reading.fans.any(fan => fan.position is not :off)
       and any at, gate in reading.gates { gate.position is :on or not set_aside.gates[at] } {
@@ -102,15 +115,14 @@ pub fn make(
   served = (queue.served + queue.waiting).filter(machine => with_air[machine])
   is_in_use = not served.is_empty()
 
-  var usable_fans = List<Size>(), resting = List<Size>()
-  for at, fan in reading.fans {
-    // A fan that wouldn't stop is still good for air.
-    if set_aside.fans[at] and fan.position is not :on { continue }
-    if not fan_states[at].is_resting(fan) {
-      usable_fans.push(at)
-    } else if fan_states[at].missed is none {
-      resting.push(at)
-    }
+  // A fan that wouldn't stop is still good for air.
+  working = List
+    .filled_by(plant.fans.size, at => Size(at))
+    .filter(fan => not set_aside.fans[fan] or reading.fans[fan].position is :on)
+  usable_fans = working.filter(fan => not fan_states[fan].is_resting(reading.fans[fan]))
+  resting = working.filter(fan => not usable_fans.has(fan) and fan_states[fan].missed is none)
+  prove every at, fan in reading.fans {
+    if fan.is_ordered_on and not set_aside.fans[at] { working.has(at) and usable_fans.has(at) }
   }
 
   budget = Budget.new(plant, reading, set_aside, usable_fans, is_in_use)
@@ -130,12 +142,11 @@ pub fn make(
   aired = Admission { served, gates }
   var admitted = budget.admit_sound_first(plant, reading, queue, hold, with_air, aired, sound)
   if resting.min_by(fan => fan_states[fan].gap_left) is some(soonest) {
-    for machine in kept_by_rest {
-      is_held_back = hold is some(held) and held.held_back.has(machine)
-      if admitted.refused.has(machine) and not is_held_back {
-        admitted.refused[machine] = :fan_resting(soonest)
-      }
-    }
+    admitted.blame_rest(soonest, kept_by_rest, hold)
+  }
+
+  prove if not admitted.served.is_empty() {
+    admitted.gates[plant.machines[admitted.served[0]].gate]
   }
 
   var open = admitted.gates, fans = Choice {}
@@ -169,6 +180,33 @@ pub fn make(
 // Who is to have air, with which gates, and why the rest of the queue isn't.
 type Admission { served: List<Size>, gates: List<Bool>, refused: Map<Size, Refusal> = Map() }
 
+// Its gates are usable and enough, and it keeps to the hold.
+spec fn Admission.is_whole(
+  self,
+  plant: Plant,
+  reading: Reading,
+  offers: [Offer],
+  hold: Hold?,
+  with_air: [Bool],
+) -> Bool {
+  @gates.size == plant.gates.size
+    and (every each in @served { each < plant.machines.size and sweeps(plant, @gates, each) })
+    and (every at, offer in offers {
+      if @gates[at] { offer is not :unusable }
+    })
+    and if hold is some(held) {
+      (every each in @served { with_air[each] or not held.held_back.has(each) })
+        and (@served.has(held.machine) or opens_none_of(plant, reading, @gates, held.held_back))
+    }
+}
+
+// Each of the machines is served, or else has no air and is given a reason.
+spec fn Admission.answers(self, machines: [Size], with_air: [Bool]) -> Bool {
+  every each in machines {
+    @served.has(each) or (@refused.has(each) and with_air.get(each) == false)
+  }
+}
+
 // A plan's machines all wait for its fans. So it only counts on one that's marked "won't run" once
 // the sound ones have done all that they can.
 fn Budget.admit_sound_first(
@@ -181,6 +219,17 @@ fn Budget.admit_sound_first(
   aired: Admission,
   sound: [Size],
 ) -> Admission {
+  require reading.fits(plant),
+    @offers.size == plant.gates.size,
+    with_air.size == plant.machines.size
+  proved require aired.is_whole(plant, reading, @offers, hold, with_air)
+  proved require every each in queue.served + queue.waiting {
+    if with_air.get(each) == true { aired.served.has(each) }
+  }
+
+  claim result.is_whole(plant, reading, @offers, hold, with_air)
+  claim result.answers(queue.served + queue.waiting, with_air)
+
   hopeful = @admit(plant, reading, queue, hold, with_air, aired)
   if sound == @usable_fans or hopeful.served == aired.served { return hopeful }
 
@@ -204,37 +253,37 @@ fn Budget.admit(
   with_air: [Bool],
   aired: Admission,
 ) -> Admission {
+  require reading.fits(plant),
+    @offers.size == plant.gates.size,
+    with_air.size == plant.machines.size
+  proved require aired.is_whole(plant, reading, @offers, hold, with_air)
+  proved require every each in queue.served + queue.waiting {
+    if with_air.get(each) == true { aired.served.has(each) }
+  }
+
+  claim result.is_whole(plant, reading, @offers, hold, with_air)
+  claim result.answers(queue.served + queue.waiting, with_air)
+
   in_order = queue.served + queue.waiting
-  var served = aired.served, gates = aired.gates
+  var so_far = copy aired
 
   // While room is being made for a machine, those behind it wait for the same reason as it does.
-  var refused = Map<Size, Refusal>(), reason_to_yield: Refusal? = none
+  var reason_to_yield: Refusal? = none
   for place, machine in in_order {
-    // The plan so far is always whole: its gates are enough, and it keeps to the hold.
-    invariant every each in served { each < plant.machines.size and sweeps(plant, gates, each) }
-    invariant every each in in_order[..place] { served.has(each) or refused.has(each) }
-    invariant every at, offer in @offers {
-      if gates[at] { offer is not :unusable }
-    }
-
-    invariant if hold is some(held) {
-      every each in served { with_air[each] or not held.held_back.has(each) }
-    }
-
-    invariant if hold is some(held) and not served.has(held.machine) {
-      opens_none_of(plant, reading, gates, held.held_back)
-    }
+    invariant so_far.is_whole(plant, reading, @offers, hold, with_air)
+    invariant so_far.answers(in_order[..place], with_air)
+    invariant every each in aired.served { so_far.served.has(each) }
 
     if with_air[machine] { continue }
 
-    group = copy served + [machine]
+    group = copy so_far.served + [machine]
     outcome = @gates_for(plant, group)
     :found(usual) = outcome else {
       refusal = @refusal(plant, machine, has_given_up: outcome is :gave_up)
-      refused[machine] = refusal
+      so_far.refused[machine] = refusal
 
       // The air that old gates are about to give up mustn't go to someone further back.
-      if refusal is :too_little_air | :no_choice_found and @has_gate_to_close(gates) {
+      if refusal is :too_little_air | :no_choice_found and @has_gate_to_close(so_far.gates) {
         reason_to_yield = reason_to_yield else refusal
       }
 
@@ -244,20 +293,20 @@ fn Budget.admit(
     var wider = usual
     if hold is some(held) {
       wider = @gates_during(held, plant, reading, group, machine, usual) else {
-        refused[machine] = :held_for(held.machine)
+        so_far.refused[machine] = :held_for(held.machine)
         continue
       }
     }
 
     if place >= queue.served.size and reason_to_yield is some(reason) {
-      refused[machine] = reason
+      so_far.refused[machine] = reason
     } else {
-      served.push(machine)
-      gates = wider
+      so_far.served.push(machine)
+      so_far.gates = wider
     }
   }
 
-  Admission { served, gates, refused }
+  so_far
 }
 
 // The machines that don't fit, and that would be let in if the resting fans joined the sound ones.
@@ -280,6 +329,16 @@ fn Budget.kept_by_rest(
   }
 
   served_then.filter(machine => not served_now.has(machine))
+}
+
+// The fan isn't blamed for a machine that a hold keeps back anyway.
+fn Admission.blame_rest(edit self, fan: Size, machines: [Size], hold: Hold?) {
+  claim every machine, _ in old @refused { @refused.has(machine) }
+
+  for machine in machines {
+    is_held_back = hold is some(held) and held.held_back.has(machine)
+    if @refused.has(machine) and not is_held_back { @refused[machine] = :fan_resting(fan) }
+  }
 }
 
 // What a plan has to work with.
@@ -350,11 +409,18 @@ fn Budget.gates_to_keep(self, plant: Plant, reading: Reading, aired: [Size]) -> 
 
 // The gates that let air in to a fan that no machine needs, until it has stopped.
 fn Budget.relief_gates(self, plant: Plant, reading: Reading) -> List<Bool> {
-  require @offers.size == plant.gates.size
+  require reading.fits(plant), @offers.size == plant.gates.size
   claim result.size == plant.gates.size
   claim result.has(true) == @offers.any(offer => offer is not :unusable)
   claim every at, offer in @offers {
     if result[at] { offer is not :unusable }
+  }
+
+  // It opens no gate if a usable one is ordered open.
+  claim if any at, offer in @offers { offer is not :unusable and reading.gates[at].is_ordered_on } {
+    every at, gate in reading.gates {
+      if result[at] { gate.is_ordered_on }
+    }
   }
 
   usable = List.filled_by(plant.gates.size, at => at).filter(at => @offers[at].is_usable)
