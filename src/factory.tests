@@ -73,10 +73,11 @@ pub fn Part.sense(self) -> Device {
 pub fn Factory.obey(edit self, lineup: Lineup, is_cleared: [Bool]) {
   @revision += 1
   closes_a_gate = any at in 0..@gates.size { @gates[at].is_ordered_on and not lineup.gates[at] }
+  keeps_a_gate = any at, gate in @gates { gate.is_ordered_on and gate.is_on() and lineup.gates[at] }
   for at, edit gate in @gates { gate.is_ordered_on = lineup.gates[at] }
 
   has_inlet = @gates.any(gate => gate.is_ordered_on and gate.is_on())
-  for at in 0..@fans.size { @order_fan(at, lineup.fans[at], has_inlet) }
+  for at in 0..@fans.size { @order_fan(at, lineup.fans[at], keeps_a_gate) }
   if lineup.fans.has(true) { expect has_inlet }  // Rules 1 and 11.
   if closes_a_gate {
     expect has_inlet or @fans.all(fan => fan.progress == 0)            // Rule 1.
@@ -93,7 +94,7 @@ pub fn Factory.obey(edit self, lineup: Lineup, is_cleared: [Bool]) {
   }
 }
 
-fn Factory.order_fan(edit self, at: Size, is_to_run: Bool, has_inlet: Bool) {
+fn Factory.order_fan(edit self, at: Size, is_to_run: Bool, keeps_a_gate: Bool) {
   edit fan = @fans[at]
   if fan.is_ordered_on == is_to_run { return }
   fan.is_ordered_on = is_to_run
@@ -105,7 +106,7 @@ fn Factory.order_fan(edit self, at: Size, is_to_run: Bool, has_inlet: Bool) {
     fan.starts.push(@clock)
   } else if is_in_gap {
     // Only a fault leaves a fan resting (rule 10).
-    expect fan.has_been_broken or (not has_inlet and @gates.any(gate => gate.has_been_broken))
+    expect fan.has_been_broken or (not keeps_a_gate and @gates.any(gate => gate.has_been_broken))
   }
 }
 

@@ -581,6 +581,14 @@ test "air is still held for a machine whose failed fan is being retried" {
 }
 
 test "with no hold, nobody waits for a failed fan while the sound ones have room" (seed: u64) {
+  expect_no_wait_for_dead_fans(seed)
+}
+
+test "nobody waits behind a change of extra gates that needs a failed fan" {
+  expect_no_wait_for_dead_fans(1515)
+}
+
+fn expect_no_wait_for_dead_fans(seed: u64) {
   var rng = random.new(seed)
   drawn = Blueprint {
     ..Blueprint.small(edit rng),
@@ -764,6 +772,14 @@ test "a fan that's running on is stopped if it fails, or if its gate falls shut"
   rig.floor.set_health(each("small", "saw"), :dead)
   _ = rig.run(tick)
   expect not rig.floor.fans[0].is_ordered_on and rig.run(10s) == ""
+}
+
+test "a gate that was ordered closed isn't counted on to stay open for a fan, even if it's stuck" {
+  var rig = after_a_cut()
+  rig.floor.set_health("planer", :forced)
+  _ = rig.run(1s)
+  rig.floor.set_health("saw", :dead)
+  expect rig.run(5s) == "planer" and rig.fan_status("small") == "stopped (resting)"
 }
 
 test "a fan that was stopped within its gap rests until that has passed" {

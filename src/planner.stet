@@ -112,8 +112,8 @@ pub fn make(
   }
 
   with_air = airflow.machines_with_air(plant, reading, reading.lineup())
-  served = (queue.served + queue.waiting).filter(machine => with_air[machine])
-  is_in_use = not served.is_empty()
+  aired = (queue.served + queue.waiting).filter(machine => with_air[machine])
+  is_in_use = not aired.is_empty()
 
   // A fan that wouldn't stop is still good for air.
   working = List
@@ -127,20 +127,9 @@ pub fn make(
 
   budget = Budget.new(plant, reading, set_aside, usable_fans, is_in_use)
   sound = usable_fans.filter(fan => not fan_states[fan].wont_run())
-  kept_by_rest = budget.kept_by_rest(plant, queue, served, sound, resting)
+  kept_by_rest = budget.kept_by_rest(plant, queue, aired, sound, resting)
   hold = budget.find_hold(plant, reading, queue, set_aside, with_air, kept_by_rest)
-
-  // During a hold, this has to choose just as `after_changeover` does, or the hold might never end.
-  keeping = budget.sparing(plant, reading, if hold is none { [] } else { queue.waiting })
-  gates = keeping.gates_to_keep(plant, reading, served)
-  prove every machine in served { sweeps(plant, gates, machine) } by {
-    if keeping.gates_for(plant, served) is not :found(_) {
-      airflow.air_sweeps(plant, reading, reading.lineup(), gates, machine)
-    }
-  }
-
-  aired = Admission { served, gates }
-  var admitted = budget.admit_sound_first(plant, reading, queue, hold, with_air, aired, sound)
+  var admitted = budget.admit_sound_first(plant, reading, queue, hold, with_air, sound)
   if resting.min_by(fan => fan_states[fan].gap_left) is some(soonest) {
     admitted.blame_rest(soonest, kept_by_rest, hold)
   }
@@ -216,31 +205,36 @@ fn Budget.admit_sound_first(
   queue: Queue,
   hold: Hold?,
   with_air: [Bool],
-  aired: Admission,
   sound: [Size],
 ) -> Admission {
   require reading.fits(plant),
     @offers.size == plant.gates.size,
     with_air.size == plant.machines.size
-  proved require aired.is_whole(plant, reading, @offers, hold, with_air)
-  proved require every each in queue.served + queue.waiting {
-    if with_air.get(each) == true { aired.served.has(each) }
+  proved require every at, is_aired in with_air {
+    is_aired == has_air(plant, reading, reading.lineup(), at)
   }
 
+  proved require every at, gate in reading.gates {
+    if gate.position is :on { @offers[at] is not :unusable }
+  }
+
+  proved require if hold is some(held) { held.is_drawn_from(queue) }
   claim result.is_whole(plant, reading, @offers, hold, with_air)
   claim result.answers(queue.served + queue.waiting, with_air)
 
-  hopeful = @admit(plant, reading, queue, hold, with_air, aired)
-  if sound == @usable_fans or hopeful.served == aired.served { return hopeful }
+  hopeful = @admit(plant, reading, queue, hold, with_air)
+  is_settled =
+    hopeful.served.all(machine => with_air[machine]) and not @has_gate_to_close(hopeful.gates)
+  if sound == @usable_fans or is_settled { return hopeful }
 
-  sure = @with_fans(plant, sound).admit(plant, reading, queue, hold, with_air, aired)
+  sure = @with_fans(plant, sound).admit(plant, reading, queue, hold, with_air)
 
   // An old gate that's closing may leave the sound fans enough air.
   is_making_room = any at, is_held in @is_held {
     is_held and not sure.gates[at] and not hopeful.gates[at]
   }
 
-  if sure.served != aired.served or is_making_room { sure } else { hopeful }
+  if sure.served.any(machine => not with_air[machine]) or is_making_room { sure } else { hopeful }
 }
 
 // Lets in each machine that fits, in the queue's order, beside those that have air.
@@ -251,28 +245,42 @@ fn Budget.admit(
   queue: Queue,
   hold: Hold?,
   with_air: [Bool],
-  aired: Admission,
 ) -> Admission {
   require reading.fits(plant),
     @offers.size == plant.gates.size,
     with_air.size == plant.machines.size
-  proved require aired.is_whole(plant, reading, @offers, hold, with_air)
-  proved require every each in queue.served + queue.waiting {
-    if with_air.get(each) == true { aired.served.has(each) }
+  proved require every at, is_aired in with_air {
+    is_aired == has_air(plant, reading, reading.lineup(), at)
   }
 
+  proved require every at, gate in reading.gates {
+    if gate.position is :on { @offers[at] is not :unusable }
+  }
+
+  proved require if hold is some(held) { held.is_drawn_from(queue) }
   claim result.is_whole(plant, reading, @offers, hold, with_air)
   claim result.answers(queue.served + queue.waiting, with_air)
 
   in_order = queue.served + queue.waiting
-  var so_far = copy aired
+  aired = in_order.filter(machine => with_air[machine])
+
+  // During a hold, this has to choose just as `after_changeover` does, or the hold might never end.
+  keeping = @sparing(plant, reading, if hold is none { [] } else { queue.waiting })
+  gates = keeping.gates_to_keep(plant, reading, aired)
+  prove every machine in aired { sweeps(plant, gates, machine) } by {
+    if keeping.gates_for(plant, aired) is not :found(_) {
+      airflow.air_sweeps(plant, reading, reading.lineup(), gates, machine)
+    }
+  }
+
+  var so_far = Admission { served: copy aired, gates: copy gates }
 
   // While room is being made for a machine, those behind it wait for the same reason as it does.
   var reason_to_yield: Refusal? = none
   for place, machine in in_order {
     invariant so_far.is_whole(plant, reading, @offers, hold, with_air)
     invariant so_far.answers(in_order[..place], with_air)
-    invariant every each in aired.served { so_far.served.has(each) }
+    invariant every each in aired { so_far.served.has(each) }
 
     if with_air[machine] { continue }
 
