@@ -330,7 +330,11 @@ fn Budget.kept_by_rest(
 
   rested = @with_fans(plant, copy sound + copy resting)
   var served_now = copy aired, served_then = copy aired
-  for machine in queue.served + queue.waiting {
+
+  // A fault can leave a later machine ahead of an overdue one, which a hold would put right.
+  last = queue.arrivals.find_last_where(machine => queue.overdue.has(machine))
+  first = if last is some(place) { copy queue.arrivals[..=place] } else { [] }
+  for machine in Set.of(queue.served + first + queue.waiting) {
     if aired.has(machine) or not rested.can_serve(plant, copy served_then + [machine]) { continue }
     served_then.push(machine)
     if @can_serve(plant, copy served_now + [machine]) { served_now.push(machine) }

@@ -110,6 +110,16 @@ test "a duct that can just reach its minimum isn't blamed" {
   expect plan(steady(""), [sander], faulty: "saw small large").refused[sander] == :too_little_air
 }
 
+test "a resting fan is blamed for an overdue machine before a later one that's ahead of it" {
+  queue = Queue { waiting: [saw, planer], arrivals: [planer, saw], overdue: [planer] }
+  Lineup { gates, fans } = lineup("large")
+  made = make(demo(), steady(""), queue, SetAside { gates, fans }, [
+    FanState { gap_left: 1s },
+    FanState {},
+  ])
+  expect made.refused[planer] == :fan_resting(0) and made.refused[saw] == :too_little_air
+}
+
 test "a fan that won't stop is still used" {
   var reading = steady("")
   reading.fans[1].position = :on
