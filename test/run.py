@@ -81,6 +81,21 @@ def the_board_fails_while_the_terminal_is_paused(port):
         wait_for("the failure is shown", has_shown_the_failure)
 
 
+def a_fan_runs_on_for_its_gap(port):
+    plant = json.loads((demo / "plant.json").read_text())
+    plant["machines"][0]["clear_seconds"] = 1
+    plant["fans"][0]["starts_per_hour"] = 240
+    with keeper_of(plant, port) as (factory, _):
+        factory.command("saw")
+        switched_on = time.monotonic()
+        wait_for("the saw is cleared", lambda: factory.cleared() == ["saw"])
+        factory.command("saw")
+        wait_for("the fan runs on", lambda: "running on" in board())
+        wait_for("the fan is ordered off", lambda: not factory.fans["small"].ordered_on)
+        assert time.monotonic() - switched_on >= 15
+        wait_for("the gate closes", lambda: factory.gates["saw"].position() == "off")
+
+
 def large_plant():
     """500 machines on 50 branches along one trunk, with fans for 200 of them."""
     rng = random.Random(1)
@@ -123,8 +138,12 @@ def check_flows(plant, factory):
             assert all(flows[name] >= ducts[name]["min_flow"] for name in path(machine))
 
 
-def a_large_plant_runs_while_nobody_reads_the_output(port):
+def a_large_plant_runs_while_nobody_reads_the_output(port, spares_motors):
     plant = large_plant()
+    if spares_motors:
+        plant["change_down_seconds"] = 30
+        for fan in plant["fans"]:
+            fan["starts_per_hour"] = 1
     with keeper_of(plant, port) as (factory, _):
         for machine in plant["machines"]:
             factory.command(machine["name"])
@@ -143,5 +162,7 @@ def a_large_plant_runs_while_nobody_reads_the_output(port):
 
 first_port = int(os.environ["PORT"])
 a_fan_fails_and_the_keeper_is_stopped(first_port)
-a_large_plant_runs_while_nobody_reads_the_output(first_port + 1)
+a_large_plant_runs_while_nobody_reads_the_output(first_port + 1, spares_motors=False)
 the_board_fails_while_the_terminal_is_paused(first_port + 2)
+a_fan_runs_on_for_its_gap(first_port + 3)
+a_large_plant_runs_while_nobody_reads_the_output(first_port + 4, spares_motors=True)
