@@ -1,10 +1,8 @@
 # Notes
 
 ## Open questions about the spec
-- **May a held-back machine be cleared on the gates of a fan that's running on?** The ticket says that they never let one past a hold. But they can't close until the held machine's gates are open (rules 1 and 2). If the fans at speed can supply both sets, a machine that's switched on just then has air, and may not lose it (rules 8 and 11). We kept those rules, and it's cleared like any machine with air. The held machine's gates are on their way by then, so it waits no longer. The alternative is to keep a machine from cutting though it has air.
-- **Does a failed fan's retry wait for a change down?** No fan is to start while the running ones will do, except to change down, yet a failed one is retried once sound ones supply the gates. We chose yes, which keeps both: it waits for its stand-in's gap and for `change_down_seconds`. So a mended fan stays marked while the machines only run briefly.
-- **Should a small fan stop while a large one runs on?** The large one makes it needless, so we stop it once its own gap has passed, as the ticket says. If the work goes on, it's started again to change down. Keeping it running would save that start.
-- **Does carrying a changeover put off a change down?** We chose no, so that `change_down_seconds` counts from the end of clearing, as in the ticket's third case, and not from when the old gate has closed.
+- **Does an idle, marked machine's gate close if a running machine can't do without it?** In the ticket's third case, the sander may stop while the saw cuts on. Closing its gate would take the saw's air (rules 4 and 5), and so would opening a stand-in that the fans can't supply beside it (rule 2). We kept those rules: the gate stays open until another can take over, or the saw's ducts are clear. So the hood may draw while the sander shows `idle`. The alternative is to withdraw the saw's clearance in mid-cut.
+- **May that gate let air in to a fan that has no other?** The ticket says that it's never opened or left open for that, but rule 1 leaves no turning fan against closed gates while a gate could be opened. We kept rule 1: if no other gate is usable, one marked gate opens or stays open. A fan that's running on keeps it for the rest of its gap (rule 10). The alternative risks collapsing a duct.
 
 ## Rules that must always hold
 1. A fan is never started against closed gates, and the last open gate is never closed on a turning fan. Nor is a turning fan left against closed gates while a gate could be opened.
@@ -18,10 +16,14 @@
 9. A keeper never starts a fan twice within its gap, whatever the machines, the faults and the network do.
 10. While every gate and fan does as it's told, no machine waits for a resting fan.
 11. Sparing a motor never takes air from a machine that has it and needs it, or leaves a fan running against closed gates.
+12. An idle machine's gate is never opened for the sake of another machine, if it's marked `shut_when_idle`.
+13. `shut_when_idle` changes nothing in a plant where no machine is marked.
 
 ## Other rules that a user would notice
 - An open gate draws its rated flow, as long as the running fans can supply every gate that may be open. If they can't, no duct is taken to have enough.
-- An idle machine's gate may be opened as an extra gate. Only ducts that carry dust have to meet their minimums.
+- An idle machine's gate may be opened as an extra gate, unless the machine is marked. A marked one's may while it's switched on or has dust to clear, even if it's waiting. Only ducts that carry dust have to meet their minimums.
+- An idle, marked machine's gate that's stuck open stays ordered closed. It counts against the fans, and toward no duct's minimum.
+- While such a gate is left open for machines that have air, another is only let in if its own ducts meet their minimums without it. Of several such gates, only those that can't be done without stay open.
 - For a slow duct, the keeper takes a gate that's stuck open, then the smallest gate that's enough, and failing that the largest. It then leaves out any that a later one has made needless. It undoes up to 256 choices to fit within the fans' capacity.
 - Machines that have air keep it, and the rest go in the order that they were switched on. A small machine may pass a large one that doesn't fit yet, until air is held for that one.
 - Machines are earlier or later by when they began to need air, with ties in the file's order. Air is held for one that has been switched on, without air, for `patience_seconds` on end, and that would be let in once the later ones had finished. So none is held while an earlier machine is in its way, or if the usable gates and fans can't serve it. The hold ends when it gets air or is switched off.
@@ -29,11 +31,14 @@
 - A held-back machine's gate doesn't open as an extra gate, unless the held machine can't do without it. Both then get air together, and the later one may be cleared a moment sooner. Any other machine that needs that gate waits for the hold to end, even an earlier one. If only such a gate could free the air, none is held.
 - An earlier machine without air keeps a hold from beginning if it's switched on and would be let in first. Its waiting dust doesn't. Once a hold has begun, an earlier machine only ends it by running with air, though it still goes first when there's room.
 - Air is held for a machine whose stuck gate or failed fan is due for another try, even from later machines that the sound fans could serve.
+- A later, marked machine that has air will be idle once it has finished, so no air is held for a machine that needs its gate.
 - The extra gates that earlier machines would keep open are in the way too. Those are forecast, and in rare cases the forecast is wrong, so that a hold starts late or is dropped.
 - "Too little air" means that no choice of gates fits beside those that are open. If the search gives up, the reason is "no choice of gates was found", unless the machine's flow, or a minimum on its path, is more than the fans have left for it.
 - While an old gate closes to make room for a machine, those behind it in the queue wait too, and show its reason unless they have one of their own. They don't blame a resting fan that they can do without.
 - The usual choice of fans is the fewest that will do, chosen by size as gates are. Another may be started to carry a changeover, including one from a stuck gate to its stand-in.
-- When the running fans won't do, or it's time to change down, the usual choice is started, less any fan that those within their gaps make needless. With no machine to serve, the usual choice is no fan, so that time counts toward `change_down_seconds`.
+- When the running fans won't do, or it's time to change down, the usual choice is started, less any fan that those within their gaps make needless. With no machine to serve, the usual choice is no fan, so that time counts toward `change_down_seconds`. So does carrying a changeover: the delay counts from the end of clearing, and not from when the old gate has closed.
+- While sound fans will do, a failed fan's retry waits for its stand-in's gap and for `change_down_seconds`. So a mended fan stays marked while the machines only run briefly.
+- A small fan stops once its own gap has passed, if a large one that's running on makes it needless. If the work goes on, it's started again to change down.
 - A gap is counted from the first reading that shows the fan ordered on, or from when the order expired if that's sooner. If another keeper has had control meanwhile, an order whose fate is unknown counts as a start.
 - A resting fan is blamed for the machines that would be let in, in their order, if the unmarked fans were all free, unless a hold keeps them back anyway. While it coasts, it shows `stopping`.
 - A machine that needs a fan marked `won't run` is let in for a try once those that the sound fans can serve have air, and old gates have closed. A try that has begun goes on until the fan fails or is at speed, unless no machine is to have air and its gap has passed.
@@ -43,6 +48,7 @@
 - A gate or fan that leaves its position by itself has failed at once. It's marked on the board until it's seen to do what it failed to do.
 - A retry that's due waits until the gates and fans are still, so that it doesn't call off a stand-in. It waits at most three `gate_seconds`, two `fan_seconds` and 15 s.
 - If a fan isn't stopped and no usable gate is open or opening, the largest usable extra gate opens at once, or failing that the largest usable machine's gate, and the first listed on a tie. If it sticks, the next one opens. It closes once every fan has stopped, or a machine's gates have taken over. A gate that's stuck fully open will do, and is ordered open so that it stays so.
+- For such a fan, an idle, marked machine's gate comes after all the others, even if it's open. So if it's the only one open while a fan runs on or coasts, another opens, and it then closes. If there's no other, just one stays open, the largest.
 - A machine whose gate is stuck open can still run, and a fan that won't stop can still be used.
 - At the start, and after more than 3 s without a reading, the keeper clears the ducts of every machine whose gate isn't closed. A restart forgets the queue, the waiting times, the faults and the fans' starts, and a break in the readings forgets none of them.
 - Clearances last 5 s from the reading that they're based on. A second keeper stands by until the first one's orders have expired, so a restart can take that long.
