@@ -4,7 +4,7 @@ import json
 import random
 
 pub data Duct { name: Text, into: Size?, min_flow: Int }
-pub data Gate { name: Text, duct: Size, flow: Int }
+pub data Gate { name: Text, duct: Size, flow: Int, shut_when_idle: Bool = false }
 pub data Fan { name: Text, capacity: Int, starts_per_hour: Int? = none }
 
 // Would starts this far apart come to more than it may have in an hour?
@@ -75,6 +75,21 @@ pub fn Blueprint.spared_fans(count: Size = 2) -> Blueprint {
   blueprint.fans.truncate(count)
   for edit fan in blueprint.fans { fan.starts_per_hour = 60 }
   blueprint
+}
+
+// The saw and the marked sander each need a second gate.
+pub fn Blueprint.marked_sander() -> Blueprint {
+  Blueprint {
+    ducts: [Duct { name: "main", into: none, min_flow: 1500 }],
+    gates: [
+      Gate { name: "saw", duct: 0, flow: 1000 },
+      Gate { name: "sander", duct: 0, flow: 600, shut_when_idle: true },
+      Gate { name: "planer", duct: 0, flow: 2000 },
+      Gate { name: "end", duct: 0, flow: 900 },
+    ],
+    clear_times: [2s, 2s, 2s],
+    fans: [Fan { name: "fan", capacity: 5000 }],
+  }
 }
 
 // A random plant of up to eight gates, which is few enough that the keeper's search is complete.
@@ -180,7 +195,8 @@ fn Blueprint.random(edit rng: random.Rng, gate_count: Int, max_flow: Int) -> Blu
 pub fn Blueprint.file(self) -> Text {
   var machines = List<Text>(), extra_gates = List<Text>()
   for at, gate in @gates {
-    row = named(gate.name).put("duct", @ducts[gate.duct].name).put("flow", gate.flow)
+    var row = named(gate.name).put("duct", @ducts[gate.duct].name).put("flow", gate.flow)
+    if gate.shut_when_idle { row = row.put("shut_when_idle", true) }
     match @clear_times.get(at) {
       some(time) => machines.push(row.put("clear_seconds", time.seconds()).finish())
       none => extra_gates.push(row.finish())

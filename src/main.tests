@@ -193,6 +193,22 @@ test "starts_per_hour is a whole number from 1 to 3600, and change_down_seconds 
   expect_refusal(file.finish(), url, complaint)
 }
 
+test "shut_when_idle is true or false, and only a machine may have it" {
+  (name, value, url, complaint) = each(
+    ("saw", `"yes"`, "http://127.0.0.1:1", "must be true or false"),
+    ("saw", "1", "http://127.0.0.1:1", "must be true or false"),
+    ("saw", "null", "http://127.0.0.1:1", "is null"),
+    ("end", "true", "http://127.0.0.1:1", "extra_gates[0]"),
+    ("fan", "false", "http://127.0.0.1:1", "fans[0]"),
+    ("main", "true", "http://127.0.0.1:1", "ducts[0]"),
+    ("saw", "false", "ftp://127.0.0.1", "--controller"),
+  )
+
+  row = "\"name\":\"{name}\""
+  file = Blueprint.marked_sander().file().replace(row, "{row},\"shut_when_idle\":{value}")
+  expect_refusal(file, url, complaint)
+}
+
 fn saw_plant(fans: Str) -> json.Writer {
   json.object()
     .raw("ducts", `[{"name": "main", "into": "fans", "min_flow": 800}]`)

@@ -16,7 +16,15 @@ type Period = time.Seconds where it > 0s, "must be more than 0"
 type StartsPerHour = Int where 1 <= it <= 3600, "must be 1 to 3600"
 
 data DuctRow { name: Name, into: Name, min_flow: Flow }
-data MachineRow { name: Name, duct: Name, flow: Flow, clear_seconds: Period }
+
+data MachineRow {
+  name: Name,
+  duct: Name,
+  flow: Flow,
+  clear_seconds: Period,
+  shut_when_idle: Bool = false,
+}
+
 data GateRow { name: Name, duct: Name, flow: Flow }
 
 data PlantFile {
@@ -55,7 +63,9 @@ pub data Duct { name: Text, into: Size?, min_flow: Flow }
 // When it's open, a gate draws `flow` through every duct on its `path`, which starts at `duct`.
 pub data Gate { name: Text, duct: Size, path: List<Size>, flow: Flow }
 
-pub data Machine { name: Text, gate: Size, clear_time: Duration }
+// A machine that's `shut_when_idle` is called marked.
+pub data Machine { name: Text, gate: Size, clear_time: Duration, shut_when_idle: Bool = false }
+
 pub data Fan { name: Name, capacity: Flow, starts_per_hour: StartsPerHour? = none }
 
 // The least time from one of its starts to the next.
@@ -133,8 +143,12 @@ fn from_file(file: PlantFile) -> Plant {
 
   claim if succeeds {
     every at, row in file.machines {
-      result.machines[at] == Machine { name: row.name, gate: at, clear_time: row.clear_seconds }
-        and is_gate_of(result.ducts, result.gates[at], row.name, row.duct, row.flow)
+      result.machines[at] == Machine {
+        name: row.name,
+        gate: at,
+        clear_time: row.clear_seconds,
+        shut_when_idle: row.shut_when_idle,
+      } and is_gate_of(result.ducts, result.gates[at], row.name, row.duct, row.flow)
     }
   }
 
@@ -161,7 +175,13 @@ fn from_file(file: PlantFile) -> Plant {
   ducts = link_ducts(file.ducts)
   var gates = List<Gate>(), machines = List<Machine>()
   for row in file.machines {
-    machines.push(Machine { name: row.name, gate: gates.size, clear_time: row.clear_seconds })
+    machines.push(Machine {
+      name: row.name,
+      gate: gates.size,
+      clear_time: row.clear_seconds,
+      shut_when_idle: row.shut_when_idle,
+    })
+
     gates.push(place_gate(ducts, GateRow { name: row.name, duct: row.duct, flow: row.flow }))
   }
 

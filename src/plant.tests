@@ -53,6 +53,12 @@ test "a fan's gap is an hour divided by its starts, if it has any" {
   expect limited.fans.map(fan => fan.gap()) == [0s, gap]
 }
 
+test "a machine is only marked if the file says so" {
+  is_marked = each(false, true)
+  file = demo_with(`"name": "sander"`, "\"name\": \"sander\", \"shut_when_idle\": {is_marked}")
+  expect parse(file).machines.map(machine => machine.shut_when_idle) == [false, is_marked, false]
+}
+
 test "ducts that loop or lead nowhere are refused" {
   into = each(`"main"`, `"east"`, `"nowhere"`)
   expect parse(demo_with(`"into": "fans"`, "\"into\": {into}")) fails Mistake.duct_out_of_order(
