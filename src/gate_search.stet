@@ -8,12 +8,14 @@ import ./plant { Plant }
 // eight gates.
 const max_undone = 256
 
-// What it would take to use a gate.
+// What it would take to use a gate. One that's `left_open` is an idle, marked machine's, and has
+// yet to be closed.
 pub table Offer   | is_usable: Bool | adds_demand: Bool {
   available       | true            | true
   already_drawing | true            | false
   stuck_open      | true            | false
   unusable        | false           | false
+  left_open       | false           | false
 }
 
 // If the search gave up, there may still be a choice that fits.

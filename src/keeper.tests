@@ -895,6 +895,100 @@ test "after a break, a running fan's gap counts from now only if another keeper 
   expect rig.keeper.fan_state(rig.plant, 0, rig.now).gap_left == gap_left
 }
 
+// ## Keeping an idle machine's gate shut
+
+const too_slow = "must wait: duct main can't reach its minimum flow"
+
+// There's no planer, and no extra gate.
+fn saw_and_sander() -> Blueprint {
+  var blueprint = Blueprint.marked_sander()
+  blueprint.gates.truncate(2)
+  blueprint.clear_times.truncate(2)
+  blueprint
+}
+
+test "an idle machine's gate only serves as an extra gate if the machine isn't marked" {
+  (is_marked, extra) = each((true, "end"), (false, "sander"))
+  var blueprint = Blueprint.marked_sander()
+  blueprint.gates[1].shut_when_idle = is_marked
+  var rig = Rig(blueprint)
+  expect rig.work("saw", 5s) == "saw {extra} fan +saw"
+}
+
+test "a marked machine gets air to run, and to have its ducts cleared" {
+  var rig = Rig(Blueprint.marked_sander())
+  expect rig.work("sander", 5s) == "sander end fan +sander"
+  expect rig.work("", 2s) == "sander end fan" and rig.floor.gates[1].is_ordered_on
+  expect rig.run(1s + tick) == "end fan" and rig.run(5s) == ""
+}
+
+test "a machine that needs a marked one's gate waits until that one is switched on" {
+  var blueprint = saw_and_sander()
+  blueprint.gates[0].shut_when_idle = each(false, true)
+  var rig = Rig(blueprint)
+  expect rig.work("saw", each(5s, 3m)) == "" and rig.status("saw") == too_slow
+  expect rig.start_counts() == [0]
+  expect rig.work("saw sander", 5s) == "saw sander fan +saw +sander"
+}
+
+test "another gate takes over from a marked machine's once it's idle" {
+  var rig = Rig(Blueprint.marked_sander())
+  expect rig.work("saw sander", 5s) == "saw sander fan +saw +sander"
+  expect rig.work("saw", 2s) == "saw sander fan +saw"
+  expect rig.run(3s) == "saw end fan +saw"
+}
+
+test "an idle, marked machine's gate that's stuck open isn't counted on, or ordered open" {
+  var rig = Rig(saw_and_sander())
+  _ = rig.run(1s)
+  rig.floor.set_health("sander", :forced)
+  expect rig.work("saw", 5s) == "sander" and rig.status("saw") == too_slow
+  expect not rig.floor.gates[1].is_ordered_on
+}
+
+test "a marked machine's gate closes while a fan runs on, and the others stay open" {
+  var blueprint = Blueprint.marked_sander()
+  blueprint.fans[0].starts_per_hour = 60
+  var rig = Rig(blueprint)
+  _ = rig.work("planer", 5s)
+  expect rig.work("planer sander", 10s) == "sander planer fan +sander +planer"
+  expect rig.work("", 2s) == "sander planer fan" and rig.floor.gates[1].is_ordered_on
+  expect rig.run(1s + tick) == "planer fan" and rig.fan_status("fan") == "running on"
+}
+
+test "another gate opens for a fan that's running on, if only a marked machine's was open" {
+  var blueprint = Blueprint.marked_sander()
+  blueprint.ducts[0].min_flow = 600
+  blueprint.fans[0].starts_per_hour = 60
+  var rig = Rig(blueprint)
+  expect rig.work("sander", 5s) == "sander fan +sander"
+  expect rig.work("", 5s) == "end fan" and rig.fan_status("fan") == "running on"
+  expect rig.work("sander", 5s) == "sander fan +sander" and rig.start_counts() == [1]
+}
+
+test "a fan that's running on keeps one marked machine's gate, if there's no other" {
+  (machines, kept) = each(("saw sander", "saw"), ("sander", "sander"))
+  var blueprint = saw_and_sander()
+  blueprint.ducts[0].min_flow = 600
+  blueprint.gates[0].shut_when_idle = true
+  blueprint.fans[0].starts_per_hour = 60
+  var rig = Rig(blueprint)
+  _ = rig.work(machines, 5s)
+  expect rig.work("", 50s) == "{kept} fan" and rig.run(15s) == ""
+}
+
+test "a marked machine's gate only opens for a stray fan while all the others have failed" {
+  var blueprint = saw_and_sander()
+  blueprint.gates[1].flow = 3000
+  var rig = Rig(blueprint)
+  rig.floor.set_health("fan", :forced)
+  expect rig.run(5s) == "saw fan"
+  rig.floor.set_health("saw", :dead)
+  expect rig.run(5s) == "sander fan"
+  rig.floor.set_health("saw", :sound)
+  expect rig.run_until(85s) == "saw fan"  // The retry is a minute after the fan was marked.
+}
+
 // ## Random days in random plants
 
 fn Rig.live_through_events(edit self, edit rng: random.Rng, has_faults: Bool) {

@@ -23,6 +23,11 @@ pub data Queue {
 // The gates and fans that have failed lately, and aren't expected to obey.
 pub data SetAside { gates: List<Bool>, fans: List<Bool> }
 
+// A gate that has been set aside is only of use if it's open.
+fn SetAside.leaves_gate(self, reading: Reading, gate: Int) -> Bool {
+  reading.gates[gate].position is :on or not @gates[gate]
+}
+
 pub type Refusal =
   | gate_stuck
   | duct_too_slow(duct: Size)
@@ -113,6 +118,7 @@ pub fn make(
 
   with_air = airflow.machines_with_air(plant, reading, reading.lineup())
   aired = (queue.served + queue.waiting).filter(machine => with_air[machine])
+  newcomers = (queue.served + queue.waiting).filter(machine => not with_air[machine])
   is_in_use = not aired.is_empty()
 
   // A fan that wouldn't stop is still good for air.
@@ -126,6 +132,7 @@ pub fn make(
   }
 
   budget = Budget.new(plant, reading, set_aside, usable_fans, is_in_use)
+    .shutting_idle(plant, reading, aired, newcomers)
   sound = usable_fans.filter(fan => not fan_states[fan].wont_run())
   kept_by_rest = budget.kept_by_rest(plant, queue, aired, sound, resting)
   hold = budget.find_hold(plant, reading, queue, set_aside, with_air, kept_by_rest)
@@ -143,7 +150,7 @@ pub fn make(
     demand = budget.demand(plant, open)
     fans = fan_choice.choose(plant, reading, fan_states, usable_fans, demand, is_in_use)
   } else if not reading.fans.all(fan => fan.is_steadily_off()) {
-    open = budget.relief_gates(plant, reading)
+    open = budget.relief_gates(plant, reading, set_aside)
 
     // A fan only runs on if a gate stays open for it.
     if reading.gates.any(gate => gate.is_steadily_on()) {
@@ -407,6 +414,25 @@ table offer(is_stuck: Bool, is_open: Bool, is_drawing: Bool) -> Offer {
   false | _     | false => :available
 }
 
+// The budget without the marked machines' gates, if all but these machines are idle.
+fn Budget.shutting_idle(
+  self,
+  plant: Plant,
+  reading: Reading,
+  aired: [Size],
+  newcomers: [Size],
+) -> Budget {
+  var budget = copy self
+  for at, machine in plant.machines {
+    if machine.shut_when_idle and not aired.has(at) and not newcomers.has(at) {
+      is_open = reading.gates[machine.gate].is_steadily_on()
+      budget.offers[machine.gate] = if is_open { :left_open } else { :unusable }
+    }
+  }
+
+  budget
+}
+
 fn Budget.gates_for(self, plant: Plant, machines: [Size]) -> Outcome {
   gate_search.choose(plant, machines, @offers, @spare)
 }
@@ -419,28 +445,36 @@ fn Budget.gates_to_keep(self, plant: Plant, reading: Reading, aired: [Size]) -> 
   }
 }
 
-// The gates that let air in to a fan that no machine needs, until it has stopped.
-fn Budget.relief_gates(self, plant: Plant, reading: Reading) -> List<Bool> {
-  require reading.fits(plant), @offers.size == plant.gates.size
+// The gates that let air in to a fan that no machine needs, until it has stopped. It only falls
+// back on one that the budget leaves out if there's no other (rule 1).
+fn Budget.relief_gates(self, plant: Plant, reading: Reading, set_aside: SetAside) -> List<Bool> {
+  require reading.fits(plant),
+    @offers.size == plant.gates.size,
+    set_aside.gates.size >= plant.gates.size
   claim result.size == plant.gates.size
-  claim result.has(true) == @offers.any(offer => offer is not :unusable)
-  claim every at, offer in @offers {
-    if result[at] { offer is not :unusable }
+  claim result.has(true) == any at in 0..plant.gates.size { set_aside.leaves_gate(reading, at) }
+  claim every at in 0..plant.gates.size {
+    if result[at] { set_aside.leaves_gate(reading, at) }
   }
 
   // It opens no gate if a usable one is ordered open.
-  claim if any at, offer in @offers { offer is not :unusable and reading.gates[at].is_ordered_on } {
+  claim if any at, offer in @offers {
+    offer.is_usable and set_aside.leaves_gate(reading, at) and reading.gates[at].is_ordered_on
+  } {
     every at, gate in reading.gates {
       if result[at] { gate.is_ordered_on }
     }
   }
 
-  usable = List.filled_by(plant.gates.size, at => at).filter(at => @offers[at].is_usable)
-  var kept = usable.filter(at => reading.gates[at].is_ordered_on)
+  working =
+    List.filled_by(plant.gates.size, at => at).filter(at => set_aside.leaves_gate(reading, at))
+  var kept = working.filter(at => @offers[at].is_usable and reading.gates[at].is_ordered_on)
   if kept.is_empty() {
     // One that's open already is best, then an extra gate, and then the largest.
-    best = usable.min_by(at => {
-      (reading.gates[at].position is not :on, at < plant.machines.size, -plant.gates[at].flow)
+    best = working.min_by(at => {
+      gate = reading.gates[at]
+      rank = (gate.position is not :on, at < plant.machines.size, -plant.gates[at].flow)
+      (not @offers[at].is_usable, not gate.is_ordered_on, rank)
     })
 
     if best is some(gate) { kept.push(gate) }

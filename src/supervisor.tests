@@ -63,6 +63,11 @@ pub fn Supervisor.is_held_back(self, floor: Factory, machine: Size) -> Bool {
   @status_of("machine {floor.blueprint.gates[machine].name}").contains("air is being held")
 }
 
+// It's the gate of a marked machine that's idle.
+fn Supervisor.is_to_be_shut(self, floor: Factory, gate: Size) -> Bool {
+  floor.blueprint.gates[gate].shut_when_idle and not @arrivals.has(gate)
+}
+
 // Something has been switched, broken or mended, so the keeper may have to start again.
 pub fn Supervisor.note_an_event(edit self) {
   for edit time in @kept_waiting { time = 0s }
@@ -262,9 +267,9 @@ fn Supervisor.check_reason(self, floor: Factory, machine: Size, reason: Str) {
   if reason == "its gate is stuck" {
     expect @gates[machine].mark != "" and not floor.gates[machine].is_on()
   } else if reason.starts_with("duct ") {
-    flows = blueprint.flows(
-      List.filled_by(@gates.size, at => @gates[at].mark == "" or floor.gates[at].is_on())
-    )
+    flows = blueprint.flows(List.filled_by(@gates.size, at => {
+      (@gates[at].mark == "" or floor.gates[at].is_on()) and not @is_to_be_shut(floor, at)
+    }))
 
     expect blueprint.path(machine).any(duct => {
       reason == "duct {blueprint.ducts[duct].name} can't reach its minimum flow"
@@ -272,10 +277,11 @@ fn Supervisor.check_reason(self, floor: Factory, machine: Size, reason: Str) {
     })
   } else {
     // No gate or duct is known to be in the way.
-    may_open = List.filled_by(
-      @gates.size,
-      at => not @gates[at].is_out_of_use(floor.gates[at], blueprint.retry_time),
-    )
+    may_open = List.filled_by(@gates.size, at => {
+      not @gates[at].is_out_of_use(floor.gates[at], blueprint.retry_time)
+        and not @is_to_be_shut(floor, at)
+    })
+
     expect blueprint.is_path_swept(may_open, machine)
     if reason == "no choice of gates was found" {
       expect not blueprint.is_small()
