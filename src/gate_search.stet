@@ -27,6 +27,8 @@ type Search {
   ducts: List<Size>,
   is_open: List<Bool>,
   flows: List<Int>,
+  // The part of each duct's flow that doesn't count toward its minimum.
+  uncounted: List<Size>,
   spare: Int,
   undone: Int = 0,
   has_given_up: Bool = false,
@@ -46,8 +48,15 @@ spec fn Search.meets_minimums(self, plant: Plant) -> Bool {
   }
 }
 
-// Looks for gates to open that add at most `spare` demand.
-pub fn choose(plant: Plant, machines: [Size], offers: [Offer], spare: Int) -> Outcome {
+// Looks for gates to open that add at most `spare` demand. Those of the machines that are
+// `newcomers` can't count on a gate that's left open.
+pub fn choose(
+  plant: Plant,
+  machines: [Size],
+  offers: [Offer],
+  spare: Int,
+  newcomers: [Size] = [],
+) -> Outcome {
   require offers.size == plant.gates.size
   claim if result is :found(gates) { gates.size == plant.gates.size }
 
@@ -69,6 +78,7 @@ pub fn choose(plant: Plant, machines: [Size], offers: [Offer], spare: Int) -> Ou
     ducts: [],
     is_open: List.filled(plant.gates.size, false),
     flows: List.filled(plant.ducts.size, 0),
+    uncounted: List.filled(plant.ducts.size, 0),
     spare,
   }
 
@@ -103,9 +113,12 @@ pub fn choose(plant: Plant, machines: [Size], offers: [Offer], spare: Int) -> Ou
     airflow.open_gate_draws(plant, search.is_open, plant.machines[machine].gate)
   }
 
-  if search.ducts.any(duct => search.is_out_of_reach(plant, duct)) { return :impossible }
-
   is_own = search.is_open
+  if offers.has(:left_open) {
+    search.add_left_open(plant, machines.filter(machine => newcomers.has(machine)))
+  }
+
+  if search.ducts.any(duct => search.is_out_of_reach(plant, duct)) { return :impossible }
   if not search.top_up(plant) {
     return if search.has_given_up { :gave_up } else { :impossible }
   }
@@ -114,9 +127,36 @@ pub fn choose(plant: Plant, machines: [Size], offers: [Offer], spare: Int) -> Ou
   :found(search.is_open)
 }
 
+// Their flow doesn't count in the ducts that carry a newcomer's dust.
+fn Search.add_left_open(edit self, plant: Plant, newcomers: [Size]) {
+  proved require @adds_up(plant)
+  claim @adds_up(plant) and @ducts == old @ducts and @offers == old @offers
+  claim every gate in 0..plant.gates.size {
+    @is_open[gate] == ((old @is_open)[gate] or @offers[gate] is :left_open)
+  }
+
+  var has_newcomer = List.filled(plant.ducts.size, false)
+  for machine in newcomers {
+    for duct in plant.path_of(machine) { has_newcomer[duct] = true }
+  }
+
+  for at, gate in plant.gates {
+    if @is_open[at] or @offers[at] is not :left_open { continue }
+    @set_gate(plant, at, true)
+    for duct in gate.path {
+      if has_newcomer[duct] { @uncounted[duct] += gate.flow }
+    }
+  }
+}
+
+// How much more flow a duct needs. It's too slow if that's above 0.
+fn Search.shortfall(self, plant: Plant, duct: Size) -> Int {
+  plant.ducts[duct].min_flow + @uncounted[duct] - @flows[duct]
+}
+
 // The duct would be too slow even with all the spare air, and all that its gates draw already.
 fn Search.is_out_of_reach(self, plant: Plant, duct: Size) -> Bool {
-  shortfall = plant.ducts[duct].min_flow - @flows[duct] - @spare
+  shortfall = @shortfall(plant, duct) - @spare
   shortfall > 0
     and shortfall > plant.gates_feeding[duct].sum(gate => {
       if @can_open(plant, gate) and not @offers[gate].adds_demand {
@@ -142,7 +182,7 @@ fn Search.top_up(edit self, plant: Plant) -> Bool {
     }
   }
 
-  slow = @ducts.find_where(duct => @flows[duct] < plant.ducts[duct].min_flow) else return true
+  slow = @ducts.find_where(duct => @shortfall(plant, duct) > 0) else return true
   gate = @best_gate(plant, @ducts[slow]) else return false
   @set_gate(plant, gate, true)
   if @top_up(plant) { return true }
@@ -175,9 +215,7 @@ fn Search.close_needless(edit self, plant: Plant, is_own: [Bool]) {
   for gate in in_order {
     if is_own[gate] or not @is_open[gate] { continue }
     @set_gate(plant, gate, false)
-    if @ducts.any(duct => @flows[duct] < plant.ducts[duct].min_flow) {
-      @set_gate(plant, gate, true)
-    }
+    if @ducts.any(duct => @shortfall(plant, duct) > 0) { @set_gate(plant, gate, true) }
   }
 }
 
@@ -187,7 +225,7 @@ fn Search.best_gate(self, plant: Plant, duct: Size) -> Size? {
     gate < @is_open.size and not @is_open[gate] and @offers[gate] is not :unusable
   }
 
-  shortfall = plant.ducts[duct].min_flow - @flows[duct]
+  shortfall = @shortfall(plant, duct)
   var best: Size? = none, best_rank = (true, (true, Int.max_value())), total = 0
   for gate in plant.gates_feeding[duct] {
     if not @can_open(plant, gate) { continue }

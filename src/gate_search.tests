@@ -28,6 +28,14 @@ test "a gate that's stuck open is used before any other is opened" {
     == :found(lineup("planer saw").gates)
 }
 
+test "a gate that's left open only counts for a machine that isn't a newcomer" {
+  offers: List<Offer> = [:available, :left_open, :available, :unusable, :available]
+  expect gates_for([saw], offers) == :found(lineup("saw sander main-end").gates)
+  expect choose(demo(), [saw], offers, 8000, newcomers: [saw]) is :impossible
+  expect choose(demo(), [saw, planer], offers, 8000, newcomers: [planer])
+    == :found(lineup("saw sander planer").gates)
+}
+
 test "the gates have to fit within the spare air" {
   expect gates_for([saw], spare: 2500) is :found(_)
   expect gates_for([saw], spare: 2499) is :impossible

@@ -110,7 +110,8 @@ fn Budget.after_changeover(
     }
   }
 
-  Budget.new(plant, future, set_aside, @usable_fans, is_in_use: true)
+  Budget.new(plant, future, set_aside, @usable_fans, @newcomers, is_in_use: true)
+    .shutting_idle(plant, future, aired)
 }
 
 // Chooses gates for a group in place of `usual`, so that no held-back machine gets new air. Returns

@@ -938,6 +938,52 @@ test "another gate takes over from a marked machine's once it's idle" {
   expect rig.run(3s) == "saw end fan +saw"
 }
 
+test "a marked machine's gate stays open for as long as another's air depends on it" {
+  // The fan can't supply the sander's gate and the end one at once.
+  var weak = Blueprint.marked_sander()
+  weak.fans[0].capacity = 2000
+  var rig = Rig(each(saw_and_sander(), weak))
+  _ = rig.work("saw sander", 5s)
+  expect rig.work("saw", 1m) == "saw sander fan +saw" and rig.status("sander") == "idle"
+  expect rig.work("", 2s) == "saw sander fan" and rig.run(1s + tick) == "saw fan"
+}
+
+// The saw needs two more gates, so it can't do without both of the marked ones.
+fn two_marked_machines() -> Blueprint {
+  Blueprint {
+    ducts: [
+      Duct { name: "main", into: none, min_flow: 1500 },
+      Duct { name: "west", into: none, min_flow: 500 },
+    ],
+    gates: [
+      Gate { name: "saw", duct: 0, flow: 400 },
+      Gate { name: "drill", duct: 0, flow: 500 },
+      Gate { name: "sander", duct: 0, flow: 600, shut_when_idle: true },
+      Gate { name: "buffer", duct: 0, flow: 600, shut_when_idle: true },
+      Gate { name: "lathe", duct: 1, flow: 500 },
+    ],
+    clear_times: List.filled(5, 2s),
+    fans: [Fan { name: "fan", capacity: 5000 }],
+  }
+}
+
+test "only the marked gates that are needed stay open, and they keep nobody else waiting" {
+  var rig = Rig(two_marked_machines())
+  expect rig.work("saw sander buffer", 5s) == "saw sander buffer fan +saw +sander +buffer"
+  expect rig.work("saw", 10s) == "saw drill buffer fan +saw"
+  expect rig.work("saw lathe", 5s) == "saw drill buffer lathe fan +saw +lathe"
+}
+
+test "a newcomer can't count on a marked gate that's left open for another machine" {
+  var blueprint = saw_and_sander()
+  blueprint.gates.push(Gate { name: "drill", duct: 0, flow: 100 })
+  blueprint.clear_times.push(2s)
+  var rig = Rig(blueprint)
+  _ = rig.work("saw sander", 5s)
+  _ = rig.work("saw", 5s)
+  expect rig.work("saw drill", 5s) == "saw sander fan +saw" and rig.status("drill") == too_slow
+}
+
 test "an idle, marked machine's gate that's stuck open isn't counted on, or ordered open" {
   var rig = Rig(saw_and_sander())
   _ = rig.run(1s)

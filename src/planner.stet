@@ -131,8 +131,8 @@ pub fn make(
     if fan.is_ordered_on and not set_aside.fans[at] { working.has(at) and usable_fans.has(at) }
   }
 
-  budget = Budget.new(plant, reading, set_aside, usable_fans, is_in_use)
-    .shutting_idle(plant, reading, aired, newcomers)
+  budget = Budget.new(plant, reading, set_aside, usable_fans, newcomers, is_in_use)
+    .shutting_idle(plant, reading, aired)
   sound = usable_fans.filter(fan => not fan_states[fan].wont_run())
   kept_by_rest = budget.kept_by_rest(plant, queue, aired, sound, resting)
   hold = budget.find_hold(plant, reading, queue, set_aside, with_air, kept_by_rest)
@@ -273,12 +273,8 @@ fn Budget.admit(
 
   // During a hold, this has to choose just as `after_changeover` does, or the hold might never end.
   keeping = @sparing(plant, reading, if hold is none { [] } else { queue.waiting })
-  gates = keeping.gates_to_keep(plant, reading, aired)
-  prove every machine in aired { sweeps(plant, gates, machine) } by {
-    if keeping.gates_for(plant, aired) is not :found(_) {
-      airflow.air_sweeps(plant, reading, reading.lineup(), gates, machine)
-    }
-  }
+  gates = keeping.close_left_open(plant, aired, keeping.gates_to_keep(plant, reading, aired))
+  budget = @leaving_open(gates)
 
   var so_far = Admission { served: copy aired, gates: copy gates }
 
@@ -292,7 +288,7 @@ fn Budget.admit(
     if with_air[machine] { continue }
 
     group = copy so_far.served + [machine]
-    outcome = @gates_for(plant, group)
+    outcome = budget.gates_for(plant, group)
     :found(usual) = outcome else {
       refusal = @refusal(plant, machine, has_given_up: outcome is :gave_up)
       so_far.refused[machine] = refusal
@@ -307,7 +303,7 @@ fn Budget.admit(
 
     var wider = usual
     if hold is some(held) {
-      wider = @gates_during(held, plant, reading, group, machine, usual) else {
+      wider = budget.gates_during(held, plant, reading, group, machine, usual) else {
         so_far.refused[machine] = :held_for(held.machine)
         continue
       }
@@ -364,6 +360,8 @@ fn Admission.blame_rest(edit self, fan: Size, machines: [Size], hold: Hold?) {
 type Budget {
   offers: List<Offer>,
   usable_fans: List<Size>,
+  // The machines that need air, and have none.
+  newcomers: List<Size>,
   // The gates that draw air, or may, whatever the plan says.
   is_leaking: List<Bool>,
   // The other gates that count against the fans until they're closed. Even one that's stuck shut
@@ -380,6 +378,7 @@ fn Budget.new(
   reading: Reading,
   set_aside: SetAside,
   usable_fans: [Size],
+  newcomers: [Size],
   is_in_use: Bool,
 ) -> Budget {
   claim result.offers.size == reading.gates.size and set_aside.gates.size >= reading.gates.size
@@ -398,7 +397,7 @@ fn Budget.new(
     if is_leaking[at] or is_held[at] { spare -= plant.gates[at].flow }
   }
 
-  Budget { offers, usable_fans, is_leaking, is_held, spare }
+  Budget { offers, usable_fans, newcomers, is_leaking, is_held, spare }
 }
 
 // The budget if just these fans were usable.
@@ -414,17 +413,11 @@ table offer(is_stuck: Bool, is_open: Bool, is_drawing: Bool) -> Offer {
   false | _     | false => :available
 }
 
-// The budget without the marked machines' gates, if all but these machines are idle.
-fn Budget.shutting_idle(
-  self,
-  plant: Plant,
-  reading: Reading,
-  aired: [Size],
-  newcomers: [Size],
-) -> Budget {
+// The budget without the marked machines' gates, if all but these and the newcomers are idle.
+fn Budget.shutting_idle(self, plant: Plant, reading: Reading, aired: [Size]) -> Budget {
   var budget = copy self
   for at, machine in plant.machines {
-    if machine.shut_when_idle and not aired.has(at) and not newcomers.has(at) {
+    if machine.shut_when_idle and not aired.has(at) and not @newcomers.has(at) {
       is_open = reading.gates[machine.gate].is_steadily_on()
       budget.offers[machine.gate] = if is_open { :left_open } else { :unusable }
     }
@@ -433,16 +426,38 @@ fn Budget.shutting_idle(
   budget
 }
 
+// The budget once the gates that are left open have closed, apart from any of these.
+fn Budget.leaving_open(self, gates: [Bool]) -> Budget {
+  var budget = copy self
+  for at, edit offer in budget.offers {
+    if offer is :left_open and not gates[at] { offer = :unusable }
+  }
+
+  budget
+}
+
 fn Budget.gates_for(self, plant: Plant, machines: [Size]) -> Outcome {
-  gate_search.choose(plant, machines, @offers, @spare)
+  gate_search.choose(plant, machines, @offers, @spare, @newcomers)
 }
 
 // Machines that have air keep it, if need be with the very gates that are open now.
 fn Budget.gates_to_keep(self, plant: Plant, reading: Reading, aired: [Size]) -> List<Bool> {
-  match @gates_for(plant, aired) {
-    :found(gates) => gates
-    :impossible | :gave_up => reading.gates.map(gate => gate.is_steadily_on())
+  all_shut = @leaving_open(List.filled(plant.gates.size, false))
+  if all_shut.gates_for(plant, aired) is :found(gates) { return gates }
+  if @gates_for(plant, aired) is :found(gates) { return gates }
+  reading.gates.map(gate => gate.is_steadily_on())
+}
+
+// Replaces each of these gates that's left open, if the machines can do without it.
+fn Budget.close_left_open(self, plant: Plant, aired: [Size], gates: [Bool]) -> List<Bool> {
+  var kept = copy gates
+  for at, offer in @offers {
+    if offer is not :left_open or not kept[at] { continue }
+    others = List.filled_by(kept.size, other => kept[other] and other != at)
+    if @leaving_open(others).gates_for(plant, aired) is :found(fewer) { kept = fewer }
   }
+
+  kept
 }
 
 // The gates that let air in to a fan that no machine needs, until it has stopped. It only falls
