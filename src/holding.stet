@@ -88,7 +88,8 @@ fn Budget.once_alone(
   aired: [Size],
 ) -> Budget {
   // The first changeover frees air, with which the next plan may find smaller gates.
-  first = @after_changeover(plant, reading, queue, set_aside, aired)
+  first =
+    @shutting_idle(plant, reading, aired).after_changeover(plant, reading, queue, set_aside, aired)
   second = first.after_changeover(plant, reading, queue, set_aside, aired)
   if second.spare > first.spare { second } else { first }
 }

@@ -1035,6 +1035,47 @@ test "a marked machine's gate only opens for a stray fan while all the others ha
   expect rig.run_until(85s) == "saw fan"  // The retry is a minute after the fan was marked.
 }
 
+// The saw needs the sander's gate, and the two don't fit beside the drill, which comes second.
+fn saw_waits_for_sander(time: Duration) -> Rig {
+  var blueprint = Blueprint { ..saw_and_sander(), clear_times: List.filled(4, 2s), patience: 10s }
+  blueprint.ducts.push(Duct { name: "west", into: none, min_flow: 200 })
+  blueprint.gates[1].flow = 1500
+  blueprint.gates.push(Gate { name: "drill", duct: 1, flow: 3000 })
+  blueprint.gates.push(Gate { name: "lathe", duct: 1, flow: 200 })
+  var rig = Rig(blueprint)
+  expect rig.work("saw drill", time) == "drill fan +drill"
+  rig
+}
+
+test "no air is held for a machine that would lose a later one's gate once that had finished" {
+  var rig = saw_waits_for_sander(5s)
+  expect rig.work("saw drill sander", 10s) == "sander drill fan +sander +drill"
+  expect rig.work("saw drill sander lathe", 3s).contains("+lathe")
+}
+
+test "air is held for a machine that needs the gate of a marked one that's held back" {
+  var rig = saw_waits_for_sander(15s)
+  expect rig.work("saw drill sander", 5s) == "drill fan +drill"
+  expect rig.status("sander") == "must wait: air is being held for saw"
+  expect rig.work("saw sander", 10s) == "saw sander fan +saw +sander"
+}
+
+test "the gate that will take over from a later, marked machine's is in the way of a hold" {
+  (end_flow, is_held) = each((700, true), (900, false))
+  var blueprint = Blueprint { ..Blueprint.marked_sander(), patience: 10s }
+  blueprint.gates[3].flow = end_flow
+  blueprint.gates.insert(3, Gate { name: "lathe", duct: 0, flow: 200 })
+  blueprint.clear_times.push(2s)
+  blueprint.fans[0].capacity = 3700
+  var rig = Rig(blueprint)
+  rig.floor.set_health("planer", :dead)
+  _ = rig.work("saw planer", 15s)
+  _ = rig.work("saw planer sander lathe", 5s)
+  rig.mend()
+  expect rig.run(1m) == "saw sander lathe fan +saw +sander +lathe"
+  expect (rig.keeper.queue.held_for is not none) == is_held
+}
+
 // ## Random days in random plants
 
 fn Rig.live_through_events(edit self, edit rng: random.Rng, has_faults: Bool) {
