@@ -23,7 +23,7 @@
 - An open gate draws its rated flow, as long as the running fans can supply every gate that may be open. If they can't, no duct is taken to have enough.
 - An idle machine's gate may be opened as an extra gate, unless the machine is marked. A marked one's may while it's switched on or has dust to clear, even if it's waiting. Only ducts that carry dust have to meet their minimums.
 - An idle, marked machine's gate that's stuck open stays ordered closed. It counts against the fans, and toward no duct's minimum.
-- While such a gate is left open for machines that have air, another is only let in if its own ducts meet their minimums without it. Of several such gates, only those that can't be done without stay open.
+- While such a gate is left open for machines that have air, another is only let in if its own ducts meet their minimums without it. Of several such gates, only those that can't be done without stay open. During a hold, no waiting machine's gate opens just to take over from one.
 - For a slow duct, the keeper takes a gate that's stuck open, then the smallest gate that's enough, and failing that the largest. It then leaves out any that a later one has made needless. It undoes up to 256 choices to fit within the fans' capacity.
 - Machines that have air keep it, and the rest go in the order that they were switched on. A small machine may pass a large one that doesn't fit yet, until air is held for that one.
 - Machines are earlier or later by when they began to need air, with ties in the file's order. Air is held for one that has been switched on, without air, for `patience_seconds` on end, and that would be let in once the later ones had finished. So none is held while an earlier machine is in its way, or if the usable gates and fans can't serve it. The hold ends when it gets air or is switched off.

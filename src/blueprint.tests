@@ -146,6 +146,22 @@ pub fn Blueprint.sparing(edit rng: random.Rng) -> Blueprint {
   drawn
 }
 
+// A small plant of any kind, in which about half of the machines are marked.
+pub fn Blueprint.marked(edit rng: random.Rng) -> Blueprint {
+  var drawn = match rng.below(3) {
+    0 => Blueprint.small(edit rng)
+    1 => Blueprint.crowded(edit rng)
+    else => Blueprint.sparing(edit rng)
+  }
+
+  drawn.mark_machines(edit rng)
+  drawn
+}
+
+pub fn Blueprint.mark_machines(edit self, edit rng: random.Rng) {
+  for at in 0..@clear_times.size { @gates[at].shut_when_idle = rng.below(2) == 0 }
+}
+
 pub fn Blueprint.even_gates(self) -> List<Bool> { List.filled_by(@gates.size, at => at % 2 == 0) }
 
 // Any number of the ducts may lead straight to the fans. A few have no gates, or a minimum that

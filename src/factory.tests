@@ -149,13 +149,14 @@ pub fn Factory.has_air(self, machine: Size) -> Bool {
 }
 
 // Could the machine have air as well as those that are `served`, by opening more of the good gates
-// and running all the good fans?
+// and running all the good fans? Those that are `to_be_shut` aren't opened, or counted for it.
 pub fn Factory.has_room_for(
   self,
   machine: Size,
   served: [Size],
   is_good_gate: [Bool],
   is_good_fan: [Bool],
+  to_be_shut: [Size],
 ) -> Bool {
   var capacity = 0
   for at, fan in @blueprint.fans {
@@ -166,14 +167,22 @@ pub fn Factory.has_room_for(
     var demand = 0
     for at, gate in @blueprint.gates {
       if is_open[at] and not is_good_gate[at] { return false }
+      if is_open[at] and to_be_shut.has(at) and not @gates[at].sense().is_steadily_on() {
+        return false
+      }
+
       is_held = not served.is_empty() or not is_good_gate[at]
       if is_open[at] or (is_held and @gates[at].progress > 0) { demand += gate.flow }
     }
 
     demand <= capacity
-      and @blueprint.is_path_swept(is_open, machine)
+      and @blueprint.is_path_swept(without(is_open, to_be_shut), machine)
       and served.all(other => @blueprint.is_path_swept(is_open, other))
   })
+}
+
+fn without(is_open: [Bool], gates: [Size]) -> List<Bool> {
+  List.filled_by(is_open.size, at => is_open[at] and not gates.has(at))
 }
 
 // The open gates that the cleared machines could do without.
@@ -181,9 +190,8 @@ pub fn Factory.needless_gates(self) -> List<Text> {
   is_open = @gates.map(gate => gate.is_on())
   var names = List<Text>()
   for at, gate in @blueprint.gates {
-    without = List.filled_by(is_open.size, other => is_open[other] and other != at)
     is_needed = any machine, station in @stations {
-      station.is_cleared and not @blueprint.is_path_swept(without, machine)
+      station.is_cleared and not @blueprint.is_path_swept(without(is_open, [at]), machine)
     }
 
     if is_open[at] and not is_needed { names.push(gate.name) }

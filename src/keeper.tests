@@ -31,6 +31,7 @@ fn Rig.run(edit self, time: Duration, are_orders_lost: Bool = false) -> Text {
     if not are_orders_lost {
       @floor.obey(next.lineup, next.is_cleared)
       @supervisor.check_inlet(@floor)
+      @supervisor.check_shut_gates(@floor, is_air_held: plan.hold is not none)
       @supervisor.check_running_on(@floor)
       @supervisor.check_fans_in_use(@floor, plan.target.gates)
       @supervisor.check_machines(@floor)
@@ -1124,7 +1125,7 @@ fn Rig.shut_down(edit self) -> List<Text> {
 }
 
 // Could the machine have air, by opening more of the sound gates and running all the sound fans?
-fn has_room_for(floor: Factory, machine: Size) -> Bool {
+fn has_room_for(floor: Factory, machine: Size, to_be_shut: [Size] = []) -> Bool {
   var served = List<Size>()
   for at, station in floor.stations {
     if station.is_cleared { served.push(at) }
@@ -1135,11 +1136,13 @@ fn has_room_for(floor: Factory, machine: Size) -> Bool {
     served,
     floor.gates.map(gate => gate.health is :sound),
     floor.fans.map(fan => fan.health is :sound),
+    to_be_shut,
   )
 }
 
 fn Rig.waits_needlessly(self, machine: Size) -> Bool {
-  has_room_for(@floor, machine) and not @supervisor.is_held_back(@floor, machine)
+  has_room_for(@floor, machine, @supervisor.gates_to_be_shut(@floor))
+    and not @supervisor.is_held_back(@floor, machine)
 }
 
 // A retry may borrow the spare air for a while, so it's enough to be cleared at some point.
@@ -1193,6 +1196,33 @@ test "the rules hold all day where motors are spared, and the plant settles all 
   rig.mend_and_settle()
   rig.expect_nobody_left_out(2s)
   expect rig.shut_down() == []
+}
+
+fn expect_a_good_day_with_marks(seed: u64, has_faults: Bool) {
+  var rng = random.new(seed)
+  var rig = Rig(Blueprint.marked(edit rng))
+  for _ in 0..2 { rig.live_through_events(edit rng, has_faults) }
+  rig.mend()
+  _ = rig.run(3m)
+  rig.mend_and_settle()
+  rig.expect_nobody_left_out(2s)
+
+  // Dust is only left where it would take a marked machine's gate to clear it.
+  dusty = rig.shut_down()
+  for at, machine in rig.floor.blueprint.machines() {
+    if dusty.has(machine.name) { expect has_faults and not rig.waits_needlessly(at) }
+  }
+}
+
+test "the rules hold all day where machines are marked, and nobody waits needlessly" (
+  seed: u64,
+  has_faults: Bool,
+) {
+  expect_a_good_day_with_marks(seed, has_faults)
+}
+
+test "a held-back machine's gate doesn't take over from a marked one" {
+  expect_a_good_day_with_marks(each(872, 2441), has_faults: false)
 }
 
 // These days are slow, so there are only a few. To search further, make the seed a parameter.
@@ -1435,9 +1465,11 @@ test "without extra gates, air is held for just the earliest machine that the ea
   expect rig.keeper.queue.held_for is none
 }
 
-test "air is never held once there's no later machine left to finish" (seed: u64) {
+test "air is never held once there's no later machine left to finish" (seed: u64, has_marks: Bool) {
   var rng = random.new(seed)
-  var rig = Rig(Blueprint { ..Blueprint.crowded(edit rng), patience: 30s })
+  var drawn = Blueprint { ..Blueprint.crowded(edit rng), patience: 30s }
+  if has_marks { drawn.mark_machines(edit rng) }
+  var rig = Rig(drawn)
   order = rig.crowd_in(edit rng)
   while rig.keeper.queue.held_for is some(held) {
     later = order[(order.find(held) else panic("it's switched on")) + 1..]

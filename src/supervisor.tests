@@ -68,6 +68,10 @@ fn Supervisor.is_to_be_shut(self, floor: Factory, gate: Size) -> Bool {
   floor.blueprint.gates[gate].shut_when_idle and not @arrivals.has(gate)
 }
 
+pub fn Supervisor.gates_to_be_shut(self, floor: Factory) -> List<Size> {
+  List.filled_by(@gates.size, at => Size(at)).filter(gate => @is_to_be_shut(floor, gate))
+}
+
 // Something has been switched, broken or mended, so the keeper may have to start again.
 pub fn Supervisor.note_an_event(edit self) {
   for edit time in @kept_waiting { time = 0s }
@@ -171,6 +175,57 @@ pub fn Supervisor.check_inlet(self, floor: Factory) {
       gate.is_ordered_on and not @gates[at].is_out_of_use(gate, floor.blueprint.retry_time)
     }
   }
+}
+
+// An idle, marked machine's gate is only opened for a fan that has no other (rules 1 and 12), and
+// only stays open if nothing can take its place. Call this once the floor has had the orders.
+pub fn Supervisor.check_shut_gates(self, floor: Factory, is_air_held: Bool) {
+  to_be_shut = @gates_to_be_shut(floor)
+  open = to_be_shut.filter(gate => floor.gates[gate].is_ordered_on)
+  for gate in open {
+    served = @served(floor)
+    is_last_inlet = served.is_empty()
+      and @fans.any(fan => fan.last?.is_steadily_off() == false)
+      and every at, other in @gates { other.mark != "" or to_be_shut.has(at) }
+    if @gates[gate].last?.is_ordered_on == false { expect is_last_inlet }
+    if @has_checked_room or not @is_at_rest(floor) { continue }
+
+    if served.is_empty() {
+      expect is_last_inlet and open.size == 1
+    } else {
+      // During a hold, a waiting machine's gate isn't opened for those that have air (rule 8).
+      barred = if is_air_held { copy to_be_shut + copy @arrivals } else { copy to_be_shut }
+      expect not @sees_stand_in(floor, gate, served, barred)
+    }
+  }
+}
+
+// Could the machines keep their air without this gate, by opening sound ones before it closes?
+fn Supervisor.sees_stand_in(
+  self,
+  floor: Factory,
+  gate: Size,
+  served: [Size],
+  barred: [Size],
+) -> Bool {
+  blueprint = floor.blueprint
+  var supply = 0
+  for at, fan in blueprint.fans {
+    if @fans[at].mark == "" and not @is_resting(floor, at) { supply += fan.capacity }
+  }
+
+  blueprint.has_choice(is_open => {
+    var demand = 0
+    for at, other in floor.gates {
+      may_open = @gates[at].mark == "" and not barred.has(at)
+      if is_open[at] and not other.is_on() and not may_open { return false }
+      if is_open[at] or other.is_on() { demand += blueprint.gates[at].flow }
+    }
+
+    not is_open[gate]
+      and demand <= supply
+      and served.all(machine => blueprint.is_path_swept(is_open, machine))
+  })
 }
 
 // No machine's air relies on a fan that's said to be running on, and no fan runs for any other
@@ -366,6 +421,17 @@ fn Supervisor.is_at_rest(self, floor: Factory) -> Bool {
     and not @statuses.any((_, status) => status.ends_with("getting ready"))
 }
 
+// The machines that are said to have air.
+fn Supervisor.served(self, floor: Factory) -> List<Size> {
+  var served = List<Size>()
+  for at, other in floor.blueprint.machines() {
+    status = @status_of("machine {other.name}")
+    if status == "cleared to run" or status.ends_with("are being cleared") { served.push(at) }
+  }
+
+  served
+}
+
 // Could the unmarked gates and fans give the machine air, as well as the machines that have it?
 pub fn Supervisor.sees_room_for(
   self,
@@ -374,19 +440,14 @@ pub fn Supervisor.sees_room_for(
   without: [Size] = [],
   once_rested: Bool = false,
 ) -> Bool {
-  var served = List<Size>()
-  for at, other in floor.blueprint.machines() {
-    status = @status_of("machine {other.name}")
-    if status == "cleared to run" or status.ends_with("are being cleared") { served.push(at) }
-  }
-
   floor.has_room_for(
     machine,
-    served,
+    @served(floor),
     List.filled_by(@gates.size, at => @gates[at].mark == "" and not without.has(at)),
     List.filled_by(
       @fans.size,
       at => @fans[at].mark == "" and (once_rested or not @is_resting(floor, at)),
     ),
+    @gates_to_be_shut(floor),
   )
 }
