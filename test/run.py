@@ -160,9 +160,37 @@ def a_large_plant_runs_while_nobody_reads_the_output(port, spares_motors):
         wait_for("nobody is cleared", lambda: factory.cleared() == [])
 
 
+def marked_gates_close_in_a_large_plant(port):
+    plant = large_plant()
+    for machine in plant["machines"]:
+        machine["shut_when_idle"] = True
+    last, *others = plant["machines"][300:]
+    with keeper_of(plant, port) as (factory, _):
+        for machine in [last, *others]:
+            factory.command(machine["name"])
+        wait_for("the far 20 branches are cleared", lambda: len(factory.cleared()) == 200)
+
+        # The extra gates only draw half of what the trunk needs.
+        shortfall = plant["ducts"][0]["min_flow"] - sum(gate["flow"] for gate in [last, *plant["extra_gates"]])
+
+        def is_just_enough_open():
+            assert last["name"] in factory.cleared()
+            gates = factory.state()["gates"]
+            flows = [machine["flow"] for machine in others if gates[machine["name"]]["position"] != "off"]
+            return sum(flows) - min(flows) < shortfall <= sum(flows)
+
+        for machine in others:
+            factory.command(machine["name"])
+        wait_for("only the idle gates that the last machine needs are open", is_just_enough_open)
+
+        factory.command(last["name"])
+        wait_for("every gate closes", lambda: all(gate.position() == "off" for gate in factory.gates.values()))
+
+
 first_port = int(os.environ["PORT"])
 a_fan_fails_and_the_keeper_is_stopped(first_port)
 a_large_plant_runs_while_nobody_reads_the_output(first_port + 1, spares_motors=False)
 the_board_fails_while_the_terminal_is_paused(first_port + 2)
 a_fan_runs_on_for_its_gap(first_port + 3)
 a_large_plant_runs_while_nobody_reads_the_output(first_port + 4, spares_motors=True)
+marked_gates_close_in_a_large_plant(first_port + 5)
