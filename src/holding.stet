@@ -88,8 +88,8 @@ fn Budget.once_alone(
   aired: [Size],
 ) -> Budget {
   // The first changeover frees air, with which the next plan may find smaller gates.
-  first =
-    @shutting_idle(plant, reading, aired).after_changeover(plant, reading, queue, set_aside, aired)
+  first = @shutting_idle(plant, reading, copy aired + @newcomers)
+    .after_changeover(plant, reading, queue, set_aside, aired)
   second = first.after_changeover(plant, reading, queue, set_aside, aired)
   if second.spare > first.spare { second } else { first }
 }
@@ -112,7 +112,7 @@ fn Budget.after_changeover(
   }
 
   Budget.new(plant, future, set_aside, @usable_fans, @newcomers, is_in_use: true)
-    .shutting_idle(plant, future, aired)
+    .shutting_idle(plant, future, copy aired + @newcomers)
 }
 
 // Chooses gates for a group in place of `usual`, so that no held-back machine gets new air. Returns
@@ -139,8 +139,8 @@ fn Budget.gates_during(
 fn Budget.sparing(self, plant: Plant, reading: Reading, machines: [Size]) -> Budget {
   require reading.fits(plant), @offers.size == plant.gates.size
   claim result.offers.size == @offers.size
-  claim every at, offer in @offers {
-    if offer is :unusable { result.offers[at] is :unusable }
+  claim every at, offer in result.offers {
+    offer == @offers[at] or (offer is :unusable and not reading.gates[at].is_ordered_on)
   }
 
   claim every machine in machines {

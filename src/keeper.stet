@@ -47,6 +47,13 @@ spec fn Keeper.can_use_gate(self, reading: Reading, gate: Int) -> Bool {
   reading.gates[gate].position is :on or @faults.set_aside().gates.get(gate) == false
 }
 
+// It's the gate of a marked machine that's idle.
+spec fn Keeper.is_to_be_shut(self, plant: Plant, gate: Int) -> Bool {
+  any at, machine in plant.machines {
+    machine.gate == gate and machine.shut_when_idle and @needs[at] is :idle
+  }
+}
+
 // Another keeper has given orders since the last reading.
 spec fn Keeper.is_taken_over(self, reading: Reading) -> Bool {
   not reading.are_orders_ours and @last_revision != reading.revision
@@ -134,6 +141,19 @@ pub fn Keeper.step(
       and not result.0.served.has(hold.machine)
       and result.0.target.fans.has(true) {
     planner.opens_none_of(plant, reading, result.1.lineup.gates, hold.held_back)
+  }
+
+  // An idle, marked machine's gate is never opened for another machine, but only for a fan that's
+  // to stop and has no other (rules 1 and 12).
+  claim every at, gate in reading.gates {
+    if @is_to_be_shut(plant, at) and result.1.lineup.gates[at] and not gate.is_ordered_on {
+      result.0.served.is_empty()
+        and not result.0.target.fans.has(true)
+        and reading.fans.any(fan => not fan.is_steadily_off())
+        and every other in 0..plant.gates.size {
+          if @can_use_gate(reading, other) { @is_to_be_shut(plant, other) }
+        }
+    }
   }
 
   // Starts are counted, and no fan is started again until it's free (rule 9).
@@ -318,7 +338,7 @@ fn next_need(
 
 fn Keeper.update_queue(edit self) {
   claim every at, need in @needs {
-    if need is not :idle { @queue.served.has(at) or @queue.waiting.has(at) }
+    (need is not :idle) == (@queue.served.has(at) or @queue.waiting.has(at))
   }
 
   queued = Set.of(@queue.served + @queue.waiting)

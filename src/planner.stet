@@ -47,6 +47,13 @@ pub data Plan {
   resting: List<Size>,
 }
 
+// The gate belongs to a marked machine, and not to one of these.
+pub spec fn is_to_be_shut(plant: Plant, in_need: [Size], gate: Int) -> Bool {
+  any at, machine in plant.machines {
+    machine.gate == gate and machine.shut_when_idle and not in_need.has(at)
+  }
+}
+
 pub fn make(
   plant: Plant,
   reading: Reading,
@@ -116,9 +123,26 @@ pub fn make(
     opens_none_of(plant, reading, result.target.gates, hold.held_back)
   }
 
+  // An idle, marked machine's gate is only opened for a stray fan that has no other (rule 12).
+  claim every at, gate in reading.gates {
+    if is_to_be_shut(plant, queue.served + queue.waiting, at)
+        and result.target.gates[at]
+        and not gate.is_ordered_on {
+      result.served.is_empty()
+        and not result.target.fans.has(true)
+        and reading.fans.any(fan => not fan.is_steadily_off())
+        and every other in 0..plant.gates.size {
+          if set_aside.leaves_gate(reading, other) {
+            is_to_be_shut(plant, queue.served + queue.waiting, other)
+          }
+        }
+    }
+  }
+
   with_air = airflow.machines_with_air(plant, reading, reading.lineup())
-  aired = (queue.served + queue.waiting).filter(machine => with_air[machine])
-  newcomers = (queue.served + queue.waiting).filter(machine => not with_air[machine])
+  in_need = queue.served + queue.waiting
+  aired = in_need.filter(machine => with_air[machine])
+  newcomers = in_need.filter(machine => not with_air[machine])
   is_in_use = not aired.is_empty()
 
   // A fan that wouldn't stop is still good for air.
@@ -132,7 +156,7 @@ pub fn make(
   }
 
   budget = Budget.new(plant, reading, set_aside, usable_fans, newcomers, is_in_use)
-    .shutting_idle(plant, reading, aired)
+    .shutting_idle(plant, reading, in_need)
   sound = usable_fans.filter(fan => not fan_states[fan].wont_run())
   kept_by_rest = budget.kept_by_rest(plant, queue, aired, sound, resting)
   hold = budget.find_hold(plant, reading, queue, set_aside, with_air, kept_by_rest)
@@ -150,7 +174,7 @@ pub fn make(
     demand = budget.demand(plant, open)
     fans = fan_choice.choose(plant, reading, fan_states, usable_fans, demand, is_in_use)
   } else if not reading.fans.all(fan => fan.is_steadily_off()) {
-    open = budget.relief_gates(plant, reading, set_aside)
+    open = budget.relief_gates(plant, reading, set_aside, hold)
 
     // A fan only runs on if a gate stays open for it.
     if reading.gates.any(gate => gate.is_steadily_on()) {
@@ -222,7 +246,7 @@ fn Budget.admit_sound_first(
   }
 
   proved require every at, gate in reading.gates {
-    if gate.position is :on { @offers[at] is not :unusable }
+    if gate.is_steadily_on() { @offers[at] is not :unusable }
   }
 
   proved require if hold is some(held) { held.is_drawn_from(queue) }
@@ -261,7 +285,7 @@ fn Budget.admit(
   }
 
   proved require every at, gate in reading.gates {
-    if gate.position is :on { @offers[at] is not :unusable }
+    if gate.is_steadily_on() { @offers[at] is not :unusable }
   }
 
   proved require if hold is some(held) { held.is_drawn_from(queue) }
@@ -383,7 +407,11 @@ fn Budget.new(
 ) -> Budget {
   claim result.offers.size == reading.gates.size and set_aside.gates.size >= reading.gates.size
   claim every at, gate in reading.gates {
-    (result.offers[at] is :unusable) == (set_aside.gates[at] and gate.position is not :on)
+    if set_aside.gates[at] and gate.position is not :on {
+      result.offers[at] is :unusable
+    } else {
+      result.offers[at].is_usable
+    }
   }
 
   var offers = List<Offer>(), is_leaking = List<Bool>(), is_held = List<Bool>()
@@ -413,11 +441,22 @@ table offer(is_stuck: Bool, is_open: Bool, is_drawing: Bool) -> Offer {
   false | _     | false => :available
 }
 
-// The budget without the marked machines' gates, if all but these and the newcomers are idle.
-fn Budget.shutting_idle(self, plant: Plant, reading: Reading, aired: [Size]) -> Budget {
+// The budget without the marked machines' gates, if all but these machines are idle.
+fn Budget.shutting_idle(self, plant: Plant, reading: Reading, in_need: [Size]) -> Budget {
+  require reading.fits(plant), @offers.size == plant.gates.size
+  claim result.offers.size == @offers.size
+  claim every at, gate in reading.gates {
+    result.offers[at]
+      == if is_to_be_shut(plant, in_need, at) {
+        if gate.is_steadily_on() { Offer.left_open } else { :unusable }
+      } else {
+        @offers[at]
+      }
+  }
+
   var budget = copy self
   for at, machine in plant.machines {
-    if machine.shut_when_idle and not aired.has(at) and not @newcomers.has(at) {
+    if machine.shut_when_idle and not in_need.has(at) {
       is_open = reading.gates[machine.gate].is_steadily_on()
       budget.offers[machine.gate] = if is_open { :left_open } else { :unusable }
     }
@@ -428,6 +467,11 @@ fn Budget.shutting_idle(self, plant: Plant, reading: Reading, aired: [Size]) -> 
 
 // The budget once the gates that are left open have closed, apart from any of these.
 fn Budget.leaving_open(self, gates: [Bool]) -> Budget {
+  claim result.offers.size == @offers.size
+  claim every at, offer in @offers {
+    if offer is :unusable { result.offers[at] is :unusable }
+  }
+
   var budget = copy self
   for at, edit offer in budget.offers {
     if offer is :left_open and not gates[at] { offer = :unusable }
@@ -440,16 +484,47 @@ fn Budget.gates_for(self, plant: Plant, machines: [Size]) -> Outcome {
   gate_search.choose(plant, machines, @offers, @spare, @newcomers)
 }
 
+// These gates are all on offer, and are enough for the machines.
+spec fn Budget.provides(self, plant: Plant, gates: [Bool], machines: [Size]) -> Bool {
+  gates.size == plant.gates.size
+    and @offers.size == plant.gates.size
+    and (every each in machines { each < plant.machines.size and sweeps(plant, gates, each) })
+    and every at, offer in @offers {
+      if gates[at] { offer is not :unusable }
+    }
+}
+
 // Machines that have air keep it, if need be with the very gates that are open now.
 fn Budget.gates_to_keep(self, plant: Plant, reading: Reading, aired: [Size]) -> List<Bool> {
+  require reading.fits(plant), @offers.size == plant.gates.size
+  claim if (every each in aired {
+    each < plant.machines.size and has_air(plant, reading, reading.lineup(), each)
+  })
+      and every at, gate in reading.gates {
+        not gate.is_steadily_on() or @offers[at] is not :unusable
+      } {
+    @provides(plant, result, aired)
+  }
+
   all_shut = @leaving_open(List.filled(plant.gates.size, false))
   if all_shut.gates_for(plant, aired) is :found(gates) { return gates }
   if @gates_for(plant, aired) is :found(gates) { return gates }
-  reading.gates.map(gate => gate.is_steadily_on())
+
+  open = reading.gates.map(gate => gate.is_steadily_on())
+  prove every machine in 0..plant.machines.size {
+    if has_air(plant, reading, reading.lineup(), machine) { sweeps(plant, open, machine) }
+  } by {
+    airflow.air_sweeps(plant, reading, reading.lineup(), open, machine)
+  }
+
+  open
 }
 
 // Replaces each of these gates that's left open, if the machines can do without it.
 fn Budget.close_left_open(self, plant: Plant, aired: [Size], gates: [Bool]) -> List<Bool> {
+  proved require @provides(plant, gates, aired)
+  claim @provides(plant, result, aired)
+
   var kept = copy gates
   for at, offer in @offers {
     if offer is not :left_open or not kept[at] { continue }
@@ -462,7 +537,13 @@ fn Budget.close_left_open(self, plant: Plant, aired: [Size], gates: [Bool]) -> L
 
 // The gates that let air in to a fan that no machine needs, until it has stopped. It only falls
 // back on one that the budget leaves out if there's no other (rule 1).
-fn Budget.relief_gates(self, plant: Plant, reading: Reading, set_aside: SetAside) -> List<Bool> {
+fn Budget.relief_gates(
+  self,
+  plant: Plant,
+  reading: Reading,
+  set_aside: SetAside,
+  hold: Hold?,
+) -> List<Bool> {
   require reading.fits(plant),
     @offers.size == plant.gates.size,
     set_aside.gates.size >= plant.gates.size
@@ -470,6 +551,15 @@ fn Budget.relief_gates(self, plant: Plant, reading: Reading, set_aside: SetAside
   claim result.has(true) == any at in 0..plant.gates.size { set_aside.leaves_gate(reading, at) }
   claim every at in 0..plant.gates.size {
     if result[at] { set_aside.leaves_gate(reading, at) }
+  }
+
+  claim every at, gate in reading.gates {
+    if result[at] and not gate.is_ordered_on and not @offers[at].is_usable {
+      every other, offer in @offers {
+        not reading.gates[other].is_steadily_on()
+          and not (offer.is_usable and set_aside.leaves_gate(reading, other))
+      }
+    }
   }
 
   // It opens no gate if a usable one is ordered open.
@@ -481,15 +571,25 @@ fn Budget.relief_gates(self, plant: Plant, reading: Reading, set_aside: SetAside
     }
   }
 
+  // No held-back machine's gate opens for a fan that may run on.
+  claim if hold is some(held) and reading.gates.any(gate => gate.is_steadily_on()) {
+    opens_none_of(plant, reading, result, held.held_back)
+  }
+
+  var offers = copy @offers
+  if hold is some(held) and reading.gates.any(gate => gate.is_steadily_on()) {
+    offers = @sparing(plant, reading, held.held_back).offers
+  }
+
   working =
     List.filled_by(plant.gates.size, at => at).filter(at => set_aside.leaves_gate(reading, at))
-  var kept = working.filter(at => @offers[at].is_usable and reading.gates[at].is_ordered_on)
+  var kept = working.filter(at => offers[at].is_usable and reading.gates[at].is_ordered_on)
   if kept.is_empty() {
     // One that's open already is best, then an extra gate, and then the largest.
     best = working.min_by(at => {
       gate = reading.gates[at]
       rank = (gate.position is not :on, at < plant.machines.size, -plant.gates[at].flow)
-      (not @offers[at].is_usable, not gate.is_ordered_on, rank)
+      (not offers[at].is_usable, not gate.is_ordered_on, rank)
     })
 
     if best is some(gate) { kept.push(gate) }
