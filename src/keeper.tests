@@ -683,7 +683,10 @@ test "a machine that finds air at a running-on fan's gates keeps it, and delays 
   expect rig.run(2s + tick) == "saw planer fan +saw +planer"
 }
 
-test "a running-on fan's gates keep nobody waiting who would be served from rest" (seed: u64) {
+test "a running-on fan's gates keep nobody waiting who would be served from rest" (
+  seed: u64,
+  has_marks: Bool,
+) {
   var rng = random.new(seed)
   var drawn = if rng.below(2) == 0 {
     Blueprint.small(edit rng)
@@ -692,11 +695,14 @@ test "a running-on fan's gates keep nobody waiting who would be served from rest
   }
 
   for edit fan in drawn.fans { fan.starts_per_hour = 1 }
+  if has_marks { drawn.mark_machines(edit rng) }
   var rig = Rig(drawn)
   for _ in 0..8 {
     machine = rng.below(drawn.machines().size)
-    _ = rig.work(drawn.gates[machine].name, 8s)
-    expect rig.floor.stations[machine].is_cleared == has_room_for(Factory(drawn), machine)
+    _ = rig.work(drawn.gates[machine].name, tick)
+    has_room = has_room_for(Factory(drawn), machine, rig.supervisor.gates_to_be_shut(rig.floor))
+    _ = rig.run(8s - tick)
+    expect rig.floor.stations[machine].is_cleared == has_room
     _ = rig.work("", 15s)
   }
 }
