@@ -30,7 +30,7 @@ See demo/plant.json. Flows are whole numbers from 1 to a billion, in any one uni
 | Field | What it has |
 |-|-|
 | `ducts` | The table of minimum flows: each duct's `name`, its `min_flow`, and what it leads `into`, which is `"fans"` or a duct listed above it |
-| `machines` | `name`, which is also its gate's, the `duct` that it's on, the `flow` that its open gate draws, and `clear_seconds` of air after it stops |
+| `machines` | `name`, which is also its gate's, the `duct` that it's on, the `flow` that its open gate draws, `clear_seconds` of air after it stops, and `shut_when_idle`, which is `true` or `false` (false) |
 | `extra_gates` | Gates with no machine, if any: `name`, `duct` and `flow` |
 | `fans` | `name`, `capacity` and, if its motor has a limit, `starts_per_hour`, from 1 to 3600. They all pull on the same ducts |
 | `gate_seconds`, `fan_seconds` | How long a gate may take to move (10), and a fan to start or stop (20) |
@@ -41,10 +41,15 @@ See demo/plant.json. Flows are whole numbers from 1 to a billion, in any one uni
 ## When air is short
 Machines that have air keep it, and a small one may pass a large one that doesn't fit yet. Once a machine has waited for `patience_seconds`, and would be let in if the machines that came after it had finished, air is held for it. Later machines get no new air until it has some or is switched off, and the board tells them `air is being held for planer`.
 
+## Keeping an idle machine's gate shut
+An idle machine's gate may be used as an extra gate, and its hood then draws while someone is setting up. To prevent that, *mark* the machine with `"shut_when_idle": true`.
+
+A marked machine gets air like any other, to run and to have its ducts cleared, and meanwhile its flow counts for other machines too. Once the board shows it `idle`, its gate closes, after any that take its place have opened. Gates that just let air in, for a slow duct or a turning fan, are chosen among the others. A machine whose duct can't do without it is told `duct main can't reach its minimum flow`. The limits below say when an idle hood may still draw.
+
 ## Sparing the motors
 A fan's *gap* is an hour divided by its `starts_per_hour`. Its starts are at least that far apart, retries included.
 
-- **Running on.** A fan keeps running until its gap has passed, and shows `running on` while that's the only reason. If no machine is to have air, the open gates stay open, so a machine that starts again on them is cleared at once. They give way to one that needs other gates.
+- **Running on.** A fan keeps running until its gap has passed, and shows `running on` while that's the only reason. If no machine is to have air, the open gates stay open, apart from marked machines', so a machine that starts again on them is cleared at once. They give way to one that needs other gates.
 - **Using what runs.** No fan is started while the sound ones that are running can supply the gates, except to change down. That happens once the usual choice, of the fewest and smallest fans, has left a running one out for `change_down_seconds` on end, and its gap has passed. A fan that the others make needless stops once its gap has passed.
 - **Resting.** A fan is still stopped within its gap if it fails, or no gate stays open for it. Plans are then made without it. Unless it's marked as failed, it shows `stopped (resting)`, and a machine that only waits for that is told `fan large is resting`. No air is held for that machine.
 - **Failed fans come last,** in any plant. Sound fans serve whoever they can, apart from those that a hold keeps back. A fan that's marked `won't run` is retried when they can't, or else as a change down while they supply the gates.
@@ -76,6 +81,9 @@ Safety depends on the controller doing its part:
 - **Air is held for a machine whose stuck gate or failed fan is due for another try,** or it could wait all day once the part was mended. So a large machine that's left switched on with a stuck gate holds the others back after each retry, until there's room to try it. Switching it off ends that.
 - **The search for gates is bounded.** With more than eight gates, it can miss a choice that fits. A machine then waits, or its dust stays after a fault, and the board says `no choice of gates was found`. That's likeliest where the fans have little to spare. No air is held for a machine unless a choice is found for it.
 - **A gate may open with every machine off.** If a fan comes on by itself, the keeper orders it off and opens a gate until it has stopped, so that the ducts don't collapse. A gate that sticks takes `gate_seconds` to notice, before the next is tried.
+- **An idle, marked machine's gate stays open while another machine's air depends on it.** If the sander stops while the saw cuts on, and no other gate can take over within the fans' capacity, the sander's closes only once the saw's ducts are clear. No further machine is let in on the strength of it, but one that finds air at its own gate is cleared, and keeps it open too.
+- **A turning fan gets a marked machine's gate if it has no other,** because the rest are stuck or marked too. For a fan that's running on, that lasts until its gap has passed. A working extra gate avoids this.
+- **A marked machine isn't idle while it has dust to clear,** which it has once it's switched on, even if it was never cleared. Its gate opens whenever there's air for that. It also opens if it isn't fully closed after a restart, or a break in the readings.
 - **Nothing is saved over a restart.** The queue, the waiting times and the faults are forgotten. So is dust behind a closed gate, if a fault cut its clearing short or it was still waiting: the board says `idle`, and the dust stays until that gate next has air.
 - **A new keeper doesn't know that a fan was resting,** and may start it within its gap. A fan that it finds ordered on, at the start or after another keeper, counts as started then, and runs for a whole gap more.
 - **The keeper only knows what its readings show,** and they may be 3 s apart. If the air fails and comes back between two, or a machine starts and stops, clearing doesn't start over.
@@ -93,21 +101,23 @@ These hold for any plant and any reading. A machine *has air* if its gate is ope
 - For every machine that needs air, the plan either has enough gates or gives a reason. It includes no gate or fan that has been set aside as faulty, unless that one is already on. Orders open and start nothing that isn't in the plan.
 - While air is held for a machine, no later one that was waiting joins the plan, unless it has air already. Nor is its gate newly ordered open, unless the held machine is in the plan too, or no fan is to run.
 - A keeper's orders never start a fan within the gap of a start that its readings have shown, or of its own order that another keeper may have undone unseen. The gap counts from that reading, or from when the order expired if that's sooner. Within it, a running fan is only told to stop if it has been set aside as faulty, or no gate is both open and ordered open.
-- If a plant file is accepted, the keeper's ducts, connections, flows, fans and times are the file's.
+- A poll's orders never newly open the gate of a marked machine that doesn't need air, for another machine or to keep a fan running. They only do so if the plan serves no machine and runs no fan, a fan hasn't stopped, and every usable gate is such a machine's.
+- If a plant file is accepted, the keeper's ducts, connections, flows, marked machines, fans and times are the file's.
 - Each machine, gate and fan gets the state that was reported under its name. Orders name just what's to be on and cleared, carry the revision of the reading that they're based on, and expire 5 s after it.
 
 The proofs start from decoded JSON, and end before the orders are encoded. They're about readings, so they say nothing of a machine that starts and stops between two of them. They rely on the controller doing its part.
 
 ## What's only tested
-- That a machine gets air in the first place, or again after a fault, and that clearing ends and the fans stop. So are the order of the queue, the choice of fans, and that no needless gate stays open. In a plant of up to eight gates, nobody waits if opening more gates would give them air, unless air is being held.
+- That a machine gets air in the first place, or again after a fault, and that clearing ends and the fans stop. So are the order of the queue, the choice of fans, and that no needless gate stays open. In a plant of up to eight gates, nobody waits if opening more gates would give them air, unless air is being held or those gates are idle, marked machines'.
 - Which machines are earlier, how long each has waited, and whether air should be held for it. So is which gate opens for a stray fan, and that it closes again.
 - Using the fans that run, changing down, that running on ends, which gates stay open for it and that they give way, and that failed fans come last. So is which machines only wait for a resting fan, and that none does without a fault.
+- That an idle, marked machine's gate closes, that it only stays open while nothing can take its place, and that no further machine is let in on the strength of it.
 - Noticing faults and retrying the parts, whether a reason to wait is the true one, including whether the search gave up, and all that the board says.
 - Decoding and encoding JSON, taking the revision and clock from a reply, sending the orders that were made, and refusing a bad plant file or reply.
 - The loop around the polls, with its clock: lost and late calls, kills, signals, and a second keeper that shares the board, on a simulated network. That includes leaving the air moving when the keeper stops, and that the starts that the controller accepts are a gap apart.
 - The built program in real time, with up to 500 machines, and with a paused terminal.
 
-The first four are tested on random days, with faults, slow parts, flickering sensors, restarts and lost orders, in random plants of up to 23 gates. Some of those are so tight that the search gives up, and some of the small ones have fans with gaps. A model factory with its own copy of the ducts and flows checks the rules as it goes, and a model supervisor checks the board against it at every poll.
+The first five are tested on random days, with faults, slow parts, flickering sensors, restarts and lost orders, in random plants of up to 23 gates. Some of those are so tight that the search gives up, and some of the small ones have fans with gaps, or marked machines. A model factory with its own copy of the ducts and flows checks the rules as it goes, and a model supervisor checks the board against it at every poll.
 
 ## What's checked as it runs
 That the usable fans can supply each plan's gates, and that lists have the plant's sizes. Only a bug could fail these checks. The keeper would then exit, and its clearances would lapse.
