@@ -48,7 +48,7 @@
 - A gate or fan that leaves its position by itself has failed at once. It's marked on the board until it's seen to do what it failed to do.
 - A retry that's due waits until the gates and fans are still, so that it doesn't call off a stand-in. It waits at most three `gate_seconds`, two `fan_seconds` and 15 s.
 - If a fan isn't stopped and no usable gate is open or opening, the largest usable extra gate opens at once, or failing that the largest usable machine's gate, and the first listed on a tie. If it sticks, the next one opens. It closes once every fan has stopped, or a machine's gates have taken over. A gate that's stuck fully open will do, and is ordered open so that it stays so.
-- For such a fan, an idle, marked machine's gate comes after all the others, even if it's open. So if it's the only one open while a fan runs on or coasts, another opens, and it then closes. If there's no other, just one stays open, the largest.
+- For such a fan, an idle, marked machine's gate comes after all the others, even if it's open. So if it's the only one open while a fan runs on or coasts, another opens, and it then closes. That's never the gate of a waiting machine that could get air by the marked one. If there's no other, just one stays open, the largest.
 - A machine whose gate is stuck open can still run, and a fan that won't stop can still be used.
 - At the start, and after more than 3 s without a reading, the keeper clears the ducts of every machine whose gate isn't closed. A restart forgets the queue, the waiting times, the faults and the fans' starts, and a break in the readings forgets none of them.
 - Clearances last 5 s from the reading that they're based on. A second keeper stands by until the first one's orders have expired, so a restart can take that long.

@@ -82,7 +82,7 @@ Safety depends on the controller doing its part:
 - **The search for gates is bounded.** With more than eight gates, it can miss a choice that fits. A machine then waits, or its dust stays after a fault, and the board says `no choice of gates was found`. That's likeliest where the fans have little to spare. No air is held for a machine unless a choice is found for it.
 - **A gate may open with every machine off.** If a fan comes on by itself, the keeper orders it off and opens a gate until it has stopped, so that the ducts don't collapse. A gate that sticks takes `gate_seconds` to notice, before the next is tried.
 - **An idle, marked machine's gate stays open while another machine's air depends on it.** If the sander stops while the saw cuts on, and no other gate can take over within the fans' capacity, the sander's closes only once the saw's ducts are clear. No further machine is let in on the strength of it, but one that finds air at its own gate is cleared, and keeps it open too.
-- **A turning fan gets a marked machine's gate if it has no other,** because the rest are stuck or marked too. For a fan that's running on, that lasts until its gap has passed. A working extra gate avoids this.
+- **A turning fan gets a marked machine's gate if it has no other,** because the rest are stuck, marked too, or would let in a machine that has to wait. For a fan that's running on, that lasts until its gap has passed. A working extra gate avoids this.
 - **A marked machine isn't idle while it has dust to clear,** which it has once it's switched on, even if it was never cleared. Its gate opens whenever there's air for that. It also opens if it isn't fully closed after a restart, or a break in the readings.
 - **Nothing is saved over a restart.** The queue, the waiting times and the faults are forgotten. So is dust behind a closed gate, if a fault cut its clearing short or it was still waiting: the board says `idle`, and the dust stays until that gate next has air.
 - **A new keeper doesn't know that a fan was resting,** and may start it within its gap. A fan that it finds ordered on, at the start or after another keeper, counts as started then, and runs for a whole gap more.

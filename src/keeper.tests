@@ -701,8 +701,17 @@ test "a running-on fan's gates keep nobody waiting who would be served from rest
     machine = rng.below(drawn.machines().size)
     _ = rig.work(drawn.gates[machine].name, tick)
     has_room = has_room_for(Factory(drawn), machine, rig.supervisor.gates_to_be_shut(rig.floor))
+
+    // Earlier dust that was waiting for this machine's gate goes first.
+    has_rival =
+      drawn.gates[machine].shut_when_idle and rig.keeper.queue.served.any(other => other != machine)
     _ = rig.run(8s - tick)
-    expect rig.floor.stations[machine].is_cleared == has_room
+    if has_rival {
+      _ = rig.run(2m)
+    } else {
+      expect rig.floor.stations[machine].is_cleared == has_room
+    }
+
     _ = rig.work("", 15s)
   }
 }
@@ -1028,6 +1037,18 @@ test "a fan that's running on keeps one marked machine's gate, if there's no oth
   var rig = Rig(blueprint)
   _ = rig.work(machines, 5s)
   expect rig.work("", 50s) == "{kept} fan" and rig.run(15s) == ""
+}
+
+test "a waiting machine doesn't get air by taking over from a marked gate for a running-on fan" {
+  var blueprint = saw_and_sander()
+  blueprint.gates[0].shut_when_idle = true
+  blueprint.gates[1].flow = 1500
+  blueprint.fans[0].starts_per_hour = 60
+  var rig = Rig(blueprint)
+  _ = rig.work("sander", 5s)
+  _ = rig.work("", 5s)
+  expect rig.work("saw", 10s) == "sander fan" and rig.status("saw") == too_slow
+  expect rig.run(1m) == ""
 }
 
 test "a marked machine's gate only opens for a stray fan while all the others have failed" {

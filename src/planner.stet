@@ -577,8 +577,10 @@ fn Budget.relief_gates(
   }
 
   var offers = copy @offers
-  if hold is some(held) and reading.gates.any(gate => gate.is_steadily_on()) {
-    offers = @sparing(plant, reading, held.held_back).offers
+  if reading.gates.any(gate => gate.is_steadily_on()) {
+    var spared = @served_by_left_open(plant)
+    if hold is some(held) { spared.extend(held.held_back) }
+    offers = @sparing(plant, reading, spared).offers
   }
 
   working =
@@ -596,6 +598,15 @@ fn Budget.relief_gates(
   }
 
   List.filled_by(plant.gates.size, at => kept.has(at))
+}
+
+// The newcomers that could have air by counting on a gate that's left open. If one's gate took over
+// from that gate, it might get air first, and so keep them both open.
+fn Budget.served_by_left_open(self, plant: Plant) -> List<Size> {
+  if not @offers.has(:left_open) { return [] }
+
+  counting = Budget { ..self, newcomers: [] }
+  @newcomers.filter(machine => counting.can_serve(plant, [machine]))
 }
 
 fn Budget.has_gate_to_close(self, gates: [Bool]) -> Bool {

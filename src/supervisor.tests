@@ -184,14 +184,21 @@ pub fn Supervisor.check_shut_gates(self, floor: Factory, is_air_held: Bool) {
   open = to_be_shut.filter(gate => floor.gates[gate].is_ordered_on)
   for gate in open {
     served = @served(floor)
-    is_last_inlet = served.is_empty()
-      and @fans.any(fan => fan.last?.is_steadily_off() == false)
-      and every at, other in @gates { other.mark != "" or to_be_shut.has(at) }
-    if @gates[gate].last?.is_ordered_on == false { expect is_last_inlet }
+    is_inlet = served.is_empty() and @fans.any(fan => fan.last?.is_steadily_off() == false)
+    may_open = List.filled_by(@gates.size, at => @gates[at].mark == "" and not to_be_shut.has(at))
+    if @gates[gate].last?.is_ordered_on == false { expect is_inlet and not may_open.has(true) }
     if @has_checked_room or not @is_at_rest(floor) { continue }
 
     if served.is_empty() {
-      expect is_last_inlet and open.size == 1
+      expect is_inlet and open.size == 1
+
+      // Any other gate is a waiting machine's, which might get air by this one.
+      with_it = List.filled_by(@gates.size, at => at == gate or not to_be_shut.has(at))
+      for at, is_other in may_open {
+        if is_other {
+          expect @arrivals.has(at) and floor.blueprint.is_path_swept(with_it, at)
+        }
+      }
     } else {
       // During a hold, a waiting machine's gate isn't opened for those that have air (rule 8).
       barred = if is_air_held { copy to_be_shut + copy @arrivals } else { copy to_be_shut }
