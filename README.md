@@ -90,25 +90,37 @@ Safety depends on the controller doing its part:
 - **The largest plant that's promised has 500 machines.** At worst, with all of them waiting and every search giving up, a plan took about 1.5 s, and it takes up to 70% longer while a fan rests. At over 2.5 s clearing never ends, and at over 5 s the controller refuses every order.
 
 ## What's proved
-These hold for any plant and any reading. A machine *has air* if its gate is open, the fans at speed can supply every gate that may be open, and every duct from it to the fans meets its minimum. Those flows are worked out from the plant file, and not measured.
+At each poll, the keeper takes a *reading* from the controller, makes a *plan* of the machines to serve and the gates and fans for them, and gives *orders* that move toward that plan. These rules hold for any plant and any reading.
 
+A machine *has air* if its gate is open, the fans at speed can supply every gate that may be open, and every duct from it to the fans meets its minimum. Those flows are worked out from the plant file, and not measured. A gate or fan that fails is *set aside* until it recovers or is retried.
+
+Gates and fans:
 - No fan is told to run unless a gate is open and is to stay open. The last such gate isn't told to close until every fan has stopped.
-- While a fan is turning, a poll's orders have a gate open or opening, unless every gate has been set aside as faulty. That gate is open already, or hasn't been set aside.
+- While a fan is turning, a gate is ordered open, unless every gate has been set aside. That gate is open already, or hasn't been set aside.
 - No gate is told to close until all the plan's gates are open.
-- A poll clears a machine exactly when it's switched on and has air under the new orders. Standing down clears nobody.
-- A machine *needs air* from the first reading that shows it switched on, until readings at most 3 s apart have shown it stopped, with air, for its whole clearing time. At the start, or after a longer gap, so does any machine whose gate isn't closed.
+- Orders open and start nothing that isn't in the plan. The plan includes no gate or fan that has been set aside, unless that one is already on.
+
+Machines:
+- A machine is cleared exactly when it's switched on and has air under the new orders. The orders that the keeper gives as it stops clear nobody.
+- A machine *needs air* from the first reading that shows it switched on, at least until readings at most 3 s apart have shown it stopped, with air, for its whole clearing time. At the start, or after a longer break in the readings, so does any machine whose gate isn't closed.
 - A poll's orders never take the air from a machine that has it and needs it, whatever other machines do. That air is still there at the next reading, unless a gate or a fan moves by itself.
-- For every machine that needs air, the plan either has enough gates or gives a reason. It includes no gate or fan that has been set aside as faulty, unless that one is already on. Orders open and start nothing that isn't in the plan.
+- For every machine that needs air, the plan either has enough gates or gives a reason to wait.
 - While air is held for a machine, no later one that was waiting joins the plan, unless it has air already. Nor is its gate newly ordered open, unless the held machine is in the plan too, or no fan is to run.
-- A keeper's orders never start a fan within the gap of a start that its readings have shown, or of its own order that another keeper may have undone unseen. The gap counts from that reading, or from when the order expired if that's sooner. Within it, a running fan is only told to stop if it has been set aside as faulty, or no gate is both open and ordered open.
-- A poll's orders never newly open the gate of a marked machine that doesn't need air, for another machine or to keep a fan running. They only do so if the plan serves no machine and runs no fan, a fan hasn't stopped, and every usable gate is such a machine's.
+- Once the keeper counts a marked machine as idle, it never newly opens that gate for another machine, or to keep a fan running. It only opens it for a fan that has yet to stop, when every usable gate is an idle, marked machine's. That the gate closes in the first place is only tested.
+
+Motors:
+- A keeper never starts a fan within the gap after a start that it has seen. The gap counts from the reading that showed the start, or from when the order expired if that's sooner. Its own order counts as a start too, if another keeper may have undone it unseen.
+- Within its gap, a running fan is only told to stop if it has been set aside, or no gate is both open and ordered open.
+- **Nothing is proved about how often a fan without `starts_per_hour` is started,** or about starts from before the keeper was restarted.
+
+Input and output:
 - If a plant file is accepted, the keeper's ducts, connections, flows, marked machines, fans and times are the file's.
 - Each machine, gate and fan gets the state that was reported under its name. Orders name just what's to be on and cleared, carry the revision of the reading that they're based on, and expire 5 s after it.
 
 The proofs start from decoded JSON, and end before the orders are encoded. They're about readings, so they say nothing of a machine that starts and stops between two of them. They rely on the controller doing its part.
 
 ## What's only tested
-- That a machine gets air in the first place, or again after a fault, and that clearing ends and the fans stop. So are the order of the queue, the choice of fans, and that no needless gate stays open. In a plant of up to eight gates, nobody waits if opening more gates would give them air, unless air is being held or those gates are idle, marked machines'.
+- That a machine gets air in the first place, or again after a fault, that clearing ends and the fans stop, and that a machine doesn't begin to need air without cause. So are the order of the queue, the choice of fans, and that no needless gate stays open. In a plant of up to eight gates, nobody waits if opening more gates would give them air, unless air is being held or those gates are idle, marked machines'.
 - Which machines are earlier, how long each has waited, and whether air should be held for it. So is which gate opens for a stray fan, and that it closes again.
 - Using the fans that run, changing down, that running on ends, which gates stay open for it and that they give way, and that failed fans come last. So is which machines only wait for a resting fan, and that none does without a fault.
 - That an idle, marked machine's gate closes, that it only stays open while nothing can take its place, and that no further machine is let in on the strength of it.
