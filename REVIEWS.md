@@ -18,7 +18,7 @@ Every case below was seen on the built program, in real time, against demo/contr
 - What it did: `large` was ordered on and off at alternate polls, **298 starts in five minutes**, until `small`'s gap had passed. The board flips between `starting` and `stopping`, and shows no fault. Both machines stay cleared.
 - `"change_down_seconds": 20` only puts it off for 20 s.
 - It also happens when work drops. Take fans `a` (2000, 30 starts an hour), `b` (2000) and `large` (5000). Switch on machines of 1500, 1500 and 5000, and 6 s later switch off the last. `large` got 113 starts in two minutes.
-- It came up with no fault on 575 of 40,000 random days. All of those had three or four fans, some with `starts_per_hour` and some without.
+- It came up with no fault on 575 of 40,000 random days, run through the scratch caller below. All of those had three or four fans, some with `starts_per_hour` and some without.
 
 **2. A failed fan that comes up to speed by itself just after a retry has no mark for 19 s.** This is minor, and the last ticket's closing note mentioned it.
 - Input: a minimum of 800, a saw (1000), fans `a` (1500) and `b` (3000), and `"retry_seconds": 15`. The controller holds `a` at `moving`, so it's marked `won't run`. The saw is on for the first 25 s. At 38 s, `a` reports `on`, though it's ordered off.
