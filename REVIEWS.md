@@ -42,3 +42,48 @@ README.md or NOTES.md names these, and each could hurt:
 - On the built program: a controller that's slow, late, gives 500s or cuts its reply short; a kill and restart while busy; a URL with a path and a query; odd names; a plant file that's cut short or has a byte-order mark; huge times; and a board that's a link, a link to the plant file, a folder or a named pipe.
 - On the same modules, through a scratch caller with its own clock: 70,000 random days in plants of up to seven gates and four fans, with marks, gaps, holds, and slow, dead, jammed and forced parts. They looked for panics, parts that never settle, false faults, needless waits and marked gates left open.
 - Through that caller, 30 plants of 500 machines. The slowest poll took 2.0 s, on a trunk of 500 ducts where no choice of gates fits. That's above README.md's 1.5 s, and under the 2.5 s at which clearing never ends.
+
+## 2027-01-07, at 9b807ca: a second look
+This one looked at busy plants with slow gates, a keeper that gets control back, and the process's surroundings. The code hasn't changed, so the bugs above stand too.
+
+Cases were seen on the built program, in real time, against demo/controller.py's factory, unless they name the scratch caller. There's one duct, with a minimum of 1000. Machines draw 1000 and clear in 2 s, and the other times are the defaults. *Slow gates* take 5 s to move, which is half of what `gate_seconds` allows.
+
+### Bugs
+**1. An idle, marked machine's gate stays open for minutes while other machines are being switched on.**
+- Input: slow gates, one fan (100000), a marked sander, and `m1` to `m40`. The sander and `m1` are cleared. Switch the sander off, and the rest on, one every 4 s. Nothing fails.
+- Right answer: its gate is ordered closed once it's `idle`, as the ticket says, and as happens if nobody else starts. README.md only has it wait for gates "that take its place", and here every machine meets the minimum alone.
+- What it did: the hood drew for **155 s after the board said `idle`**, until `m40`'s gate had opened.
+- It doesn't take a regular beat. Through the scratch caller, with slow gates and machines that run for about a minute in six at random, the longest in an hour was 22 s with 60 machines, 120 s with 200, and 266 s with 500.
+
+**2. A keeper that gets control back marks a sound fan as failed, stops it, and leaves it resting for its whole gap.**
+- Input: a minimum of 800, a saw, and one fan (2000, 30 starts an hour) that takes 10 s to start. Keeper A has cleared the saw, and B stands by. Cut A off for 8 s, so that they change places. Switch the saw off, and let the fan stop. Switch it on again, and send B SIGTERM 1 s after it orders the fan on.
+- Right answer: A lets the fan reach speed, and clears the saw about 9 s later. The fan was 6 s into the 20 s that it's allowed. Rule 10 in NOTES.md says that no machine waits for a resting fan while every part does as it's told.
+- What it did: A's first board said `starting (FAILED: won't run)`, and it stopped the fan. The saw **waited 137 s**, and the fan was only restarted when a whole gap had passed. With no `starts_per_hour`, it waited 77 s.
+
+**3. A machine that's too large for the fans, even one that's switched off, keeps others waiting with a false reason.**
+- Input: slow gates, a planer (50000), a saw, `m1` to `m30`, a sound fan (40000) and a dead one (60000). `m1` to `m30` are cleared. Switch the planer on for 30 s, and off. Then switch off `m1` to `m29`, one every 4 s, and 5 s into that switch on the saw.
+- Right answer: the saw is cleared in 5 s, as it is if the planer was never switched on. The sound fan has 10000 to spare at the least. NOTES.md only has machines wait behind another while a gate closes "to make room" for it, and no closing could make room for the planer on the sound fan.
+- What it did: the saw **waited 119 s**, and was told `the fans have too little air to spare` for 114 s of them, until the last gate had closed.
+- Through the scratch caller, with 200 machines running at random as in bug 1, gates that take 8 s, fans for them all and no fault, one machine that could never fit raised the median wait **from 8 s to 13 minutes**.
+
+**4. A fan isn't started for two minutes while machines are being switched on, even to replace one that tripped in mid-cut.**
+- Input: slow gates, `m1` to `m40`, and two fans (100000 each). `m1` is cleared, and its fan trips. Switch on the others, one every 4 s.
+- Right answer: the spare fan starts within a gate's travel. It can supply every gate in the plant, and `m1`'s is open all along. If nobody else starts, `m1` is cleared again in 1.5 s.
+- What it did: the spare stayed `stopped`, and **nobody had air for 122 s**, until `m1`'s patience had run out. `m1` was told `the gates and fans are getting ready`.
+- It's 122 s from rest too, with no fault, as at the start of a shift. NOTES.md says that all the gates open before a fan starts, but not that the first machine waits for 30 that were switched on after it.
+
+### For the owner to decide
+README.md gives the rule behind each of these, but not always what it costs:
+- **Overdue machines are let in one at a time, however much air there is.** With slow gates, 30 machines are running on one fan (100000), which trips and is mended 100 s later. The last machine was cleared 146 s after the first, and was told `air is being held for…`. With `"patience_seconds": 9999`, all 30 were cleared together. In a busy plant of 100, holds went on for over six minutes after the mending.
+- **The keeper's own choice of an extra gate can keep a machine out for as long as another runs.** Take a minimum of 2000, a saw, a drill (500), an idle planer (3000), two extra gates (500 each) and a fan (4000). The saw gets the planer's gate. The drill was then told `too little air` for all of the three minutes that I watched, though the two need only 2000 with one extra gate.
+- **Air is held for a machine whose gate is still stuck.** Take a minimum of 500 and a fan (3000). A planer (2500) is left switched on with its gate stuck shut, and a saw runs. A drill (500) that fits was held back for all of five minutes. The planer's own row blamed the fans, and not its gate.
+- **One wrong reading from a sensor stops the plant for a fan's whole gap.** A lone saw's gate reported `moving` for one poll. Its fan (12 starts an hour) was stopped in mid-cut, and the saw and its dust waited 299 s.
+
+README.md doesn't warn of this one:
+- **A keeper that gets control back opens the closed gate of a marked machine that was idle.** A is cut off while a marked sander runs. B takes over, clears its ducts when it stops, and closes its gate. When B was stopped a minute later, A opened that gate and started the fan, to clear dust that was gone.
+
+### What else was tried, with no bug found
+- Controllers that keep connections alive or drop idle ones, reply with 204, gzip, chunks or no length, add fields, or restart with a revision of 0. Redirected orders, HTML, a repeated key and a name with a line break all gave `out of contact`. So did an HTTP/1.1 controller that hangs up after each reply without saying that it will: it never got any orders.
+- `nohup`, SIGSTOP and SIGCONT, closed standard streams, output to a full disk, and SIGTERM with a paused terminal or a full pipe.
+- Through a scratch caller of the same modules, with its own clock: 13,500 days without faults and 10,000 mostly with lasting ones, in branching plants of 2 to 40 machines. An exact solver checked for choices of gates that the search missed, needless gates, and machines that sound parts could serve. These days let the plant settle before they judged it, which is why they don't show bugs 1, 3 and 4.
+- Through that caller, 18 plants of 500 machines, with up to 500 extra gates, marks, holds and a fan that fails. The slowest poll took 0.4 s.
