@@ -92,6 +92,18 @@ pub fn Blueprint.marked_sander() -> Blueprint {
   }
 }
 
+// One duct with a minimum of 1000, and machines that clear in 2 s.
+pub fn Blueprint.one_duct(machines: [Gate], fans: [Fan]) -> Blueprint {
+  Blueprint {
+    ducts: [Duct { name: "main", into: none, min_flow: 1000 }],
+    gates: machines,
+    clear_times: List.filled(machines.size, 2s),
+    fans,
+  }
+}
+
+pub fn Gate.new(name: Str, flow: Int = 1000) -> Gate { Gate { name, duct: 0, flow } }
+
 // A random plant of up to eight gates, which is few enough that the keeper's search is complete.
 pub fn Blueprint.small(edit rng: random.Rng) -> Blueprint {
   gate_count = 1 + max(rng.below(8), rng.below(8))

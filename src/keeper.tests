@@ -783,6 +783,40 @@ test "a fan isn't started if one that has to run on can do its share" {
   expect rig.start_counts() == [1, 1, 0]
 }
 
+test "a fan that's started for more work stays on during another's gap" {
+  blueprint = Blueprint.one_duct(
+    [Gate("saw", 2200), Gate("planer", 1800)],
+    [
+      Fan { name: "small", capacity: 1900, starts_per_hour: 12 },
+      Fan { name: "medium", capacity: 2700 },
+      Fan { name: "large", capacity: 3300 },
+    ],
+  )
+
+  var rig = Rig(Blueprint { ..blueprint, change_down: each(0s, 20s) })
+  _ = rig.work("saw", 5s)
+  _ = rig.work("saw planer", 5s)
+  while rig.floor.clock < 6m + 5s { expect rig.run(tick).ends_with("+saw +planer") }
+  expect rig.start_counts() == [1, 1, 1]
+}
+
+test "the fan that less work calls for stays on during another's gap" {
+  var rig = Rig(
+    Blueprint.one_duct(
+      [Gate("saw", 1500), Gate("drill", 1500), Gate("planer", 5000)],
+      [
+        Fan { name: "a", capacity: 2000, starts_per_hour: 30 },
+        Fan { name: "b", capacity: 2000 },
+        Fan { name: "large", capacity: 5000 },
+      ],
+    )
+  )
+
+  _ = rig.work("saw drill planer", 6s)
+  while rig.floor.clock < 3m + 6s { expect rig.work("saw drill", tick).ends_with("+saw +drill") }
+  expect rig.start_counts() == [1, 1, 1] and rig.floor.summary() == "saw drill large +saw +drill"
+}
+
 test "a fan that's running on is stopped if it fails, or if its gate falls shut" {
   var rig = after_a_cut()
   rig.floor.set_health(each("small", "saw"), :dead)
