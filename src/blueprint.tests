@@ -158,6 +158,21 @@ pub fn Blueprint.sparing(edit rng: random.Rng) -> Blueprint {
   drawn
 }
 
+// A plant with many ways to choose its fans, about half of which have gaps.
+pub fn Blueprint.many_fans(edit rng: random.Rng) -> Blueprint {
+  var drawn = Blueprint.one_duct([], [])
+  for n in 0..3 + rng.below(4) {
+    drawn.gates.push(Gate("machine{n}", 500 + 100 * rng.below(40)))
+    drawn.clear_times.push(2s)
+    var fan = Fan { name: "fan{n}", capacity: 1000 + 500 * rng.below(10) }
+    if rng.below(2) == 0 { fan.starts_per_hour = 3600 / (5 + rng.below(56)) }
+    drawn.fans.push(fan)
+  }
+
+  if rng.below(2) == 0 { drawn.change_down = 1s + 1s * rng.below(20) }
+  drawn
+}
+
 // A small plant of any kind, in which about half of the machines are marked.
 pub fn Blueprint.marked(edit rng: random.Rng) -> Blueprint {
   var drawn = match rng.below(3) {

@@ -34,6 +34,7 @@ fn Rig.run(edit self, time: Duration, are_orders_lost: Bool = false) -> Text {
       @supervisor.check_shut_gates(@floor, is_air_held: plan.hold is not none)
       @supervisor.check_running_on(@floor)
       @supervisor.check_fans_in_use(@floor, plan.target.gates)
+      @supervisor.check_fans_settle(@floor, plan.target.gates)
       @supervisor.check_machines(@floor)
     }
 
@@ -1257,6 +1258,21 @@ test "the rules hold all day where motors are spared, and the plant settles all 
   rig.mend_and_settle()
   rig.expect_nobody_left_out(2s)
   expect rig.shut_down() == []
+}
+
+test "whichever fans have gaps, they settle after each change in the work" (seed: u64) {
+  var rng = random.new(seed)
+  var rig = Rig(Blueprint.many_fans(edit rng))
+  for _ in 0..20 {
+    for edit station in rig.floor.stations {
+      if rng.below(3) == 0 { station.is_switched_on = not station.is_switched_on }
+    }
+
+    rig.supervisor.note_an_event()
+    _ = rig.run(tick * (1 + rng.below(60)))
+  }
+
+  rig.mend_and_settle()
 }
 
 fn expect_a_good_day_with_marks(seed: u64, has_faults: Bool) {

@@ -14,7 +14,12 @@ pub type Supervisor {
   // The machines that aren't idle, earliest first, and for how many polls each has had to wait.
   arrivals: List<Size> = [],
   polls_waited: List<Int>,
+  // What the fans had to serve at the last poll, and those that were started since it changed.
+  work: Work? = none,
+  started_for_work: List<Size> = [],
 }
+
+data Work { machines: List<Size>, planned_gates: List<Bool>, gates: List<Device?> }
 
 // What the supervisor has seen of one gate or fan.
 type Notes {
@@ -283,6 +288,26 @@ pub fn Supervisor.check_fans_in_use(self, floor: Factory, planned_gates: [Bool])
   }
 
   if free.any(fan => blueprint.fans[fan].capacity <= spare) { expect not @is_at_rest(floor) }
+}
+
+// While nothing has failed, a fan that's started stays on until the work changes or another fan's
+// gap ends. Call this once the floor has had the orders.
+pub fn Supervisor.check_fans_settle(edit self, floor: Factory, planned_gates: [Bool]) {
+  if (floor.gates + floor.fans).any(part => part.has_been_broken) { return }
+
+  work = Work { machines: @arrivals, planned_gates, gates: @gates.map(gate => gate.last) }
+  if @work != work { @started_for_work.clear() }
+  @work = work
+  for at in 0..@fans.size {
+    if @is_in_gap(floor, at, ago: tick) and not @is_in_gap(floor, at) {
+      @started_for_work.retain(fan => fan == at)
+    }
+  }
+
+  for at, fan in floor.fans {
+    if @started_for_work.has(at) { expect fan.is_ordered_on }
+    if fan.is_ordered_on and @fans[at].last?.is_ordered_on == false { @started_for_work.push(at) }
+  }
 }
 
 // Call this once the floor has had the orders.
