@@ -18,6 +18,7 @@
 11. Sparing a motor never takes air from a machine that has it and needs it, or leaves a fan running against closed gates.
 12. An idle machine's gate is never opened for the sake of another machine, if it's marked `shut_when_idle`.
 13. `shut_when_idle` changes nothing in a plant where no machine is marked.
+14. While the work doesn't change and nothing fails, the fans settle, with or without `starts_per_hour`.
 
 ## Other rules that a user would notice
 - An open gate draws its rated flow, as long as the running fans can supply every gate that may be open. If they can't, no duct is taken to have enough.
@@ -36,7 +37,7 @@
 - "Too little air" means that no choice of gates fits beside those that are open. If the search gives up, the reason is "no choice of gates was found", unless the machine's flow, or a minimum on its path, is more than the fans have left for it.
 - While an old gate closes to make room for a machine, those behind it in the queue wait too, and show its reason unless they have one of their own. They don't blame a resting fan that they can do without.
 - The usual choice of fans is the fewest that will do, chosen by size as gates are. Another may be started to carry a changeover, including one from a stuck gate to its stand-in.
-- When the running fans won't do, or it's time to change down, the usual choice is started, less any fan that those within their gaps make needless. With no machine to serve, the usual choice is no fan, so that time counts toward `change_down_seconds`. So does carrying a changeover: the delay counts from the end of clearing, and not from when the old gate has closed.
+- When the running fans won't do, or it's time to change down, the usual choice is started, less any fan that's made needless by those within their gaps and those of it that are running. With no machine to serve, the usual choice is no fan, so that time counts toward `change_down_seconds`. So does carrying a changeover: the delay counts from the end of clearing, and not from when the old gate has closed.
 - While sound fans will do, a failed fan's retry waits for its stand-in's gap and for `change_down_seconds`. So a mended fan stays marked while the machines only run briefly.
 - A small fan stops once its own gap has passed, if a large one that's running on makes it needless. If the work goes on, it's started again to change down.
 - A gap is counted from the first reading that shows the fan ordered on, or from when the order expired if that's sooner. If another keeper has had control meanwhile, an order whose fate is unknown counts as a start.

@@ -50,7 +50,7 @@ A marked machine gets air like any other, to run and to have its ducts cleared, 
 A fan's *gap* is an hour divided by its `starts_per_hour`. Its starts are at least that far apart, retries included.
 
 - **Running on.** A fan keeps running until its gap has passed, and shows `running on` while that's the only reason. If no machine is to have air, the open gates stay open, apart from marked machines', so a machine that starts again on them is cleared at once. They give way to one that needs other gates.
-- **Using what runs.** No fan is started while the sound ones that are running can supply the gates, except to change down. That happens once the usual choice, of the fewest and smallest fans, has left a running one out for `change_down_seconds` on end, and its gap has passed. A fan that the others make needless stops once its gap has passed.
+- **Using what runs.** No fan is started while the sound ones that are running can supply the gates, except to change down. That happens once the usual choice, of the fewest and smallest fans, has left a running one out for `change_down_seconds` on end, and its gap has passed. A fan that's started to change down stays on until the work changes, a part fails or another fan's gap ends. A fan that the others make needless stops once its gap has passed.
 - **Resting.** A fan is still stopped within its gap if it fails, or no gate stays open for it. Plans are then made without it. Unless it's marked as failed, it shows `stopped (resting)`, and a machine that only waits for that is told `fan large is resting`. No air is held for that machine.
 - **Failed fans come last,** in any plant. Sound fans serve whoever they can, apart from those that a hold keeps back. A fan that's marked `won't run` is retried when they can't, or else as a change down while they supply the gates.
 
@@ -122,7 +122,7 @@ The proofs start from decoded JSON, and end before the orders are encoded. They'
 ## What's only tested
 - That a machine gets air in the first place, or again after a fault, that clearing ends and the fans stop, and that a machine doesn't begin to need air without cause. So are the order of the queue, the choice of fans, and that no needless gate stays open. In a plant of up to eight gates, nobody waits if opening more gates would give them air, unless air is being held or those gates are idle, marked machines'.
 - Which machines are earlier, how long each has waited, and whether air should be held for it. So is which gate opens for a stray fan, and that it closes again.
-- Using the fans that run, changing down, that running on ends, which gates stay open for it and that they give way, and that failed fans come last. So is which machines only wait for a resting fan, and that none does without a fault.
+- Using the fans that run, changing down, that the fans settle, that running on ends, which gates stay open for it and that they give way, and that failed fans come last. So is which machines only wait for a resting fan, and that none does without a fault.
 - That an idle, marked machine's gate closes, that it only stays open while nothing can take its place, and that no further machine is let in on the strength of it.
 - Noticing faults and retrying the parts, whether a reason to wait is the true one, including whether the search gave up, and all that the board says.
 - Decoding and encoding JSON, taking the revision and clock from a reply, sending the orders that were made, and refusing a bad plant file or reply.

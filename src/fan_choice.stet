@@ -45,7 +45,8 @@ pub fn choose(
     fan < states.size and if states[fan].gap_left > 0s { result.to_run.has(fan) }
   }
 
-  usual = fewest(plant, reading, usable, Demand { lasting: demand.lasting })
+  lasting = Demand { lasting: demand.lasting }
+  usual = fewest(plant, reading, usable, lasting)
   sound = usable.filter(fan => not states[fan].wont_run())
   pool = if capacity(plant, sound) >= demand.peak() { sound[..] } else { usable }
   running = pool.filter(fan => reading.fans[fan].is_ordered_on)
@@ -56,7 +57,19 @@ pub fn choose(
     running.filter(fan => usual.has(fan) or in_gap.has(fan) or not states[fan].is_change_due)
   will_do = capacity(plant, running) >= demand.peak() and capacity(plant, staying) >= demand.lasting
   candidates = if will_do { copy running } else { fewest(plant, reading, pool, demand) }
-  suppliers = fewest(plant, reading, candidates, demand, including: in_gap)
+
+  // Fans are only added to those that no change down would replace, and those are used first. So
+  // one that's started is still needed at the next poll.
+  best = fewest(plant, reading, pool, lasting)
+  settled = running.filter(fan => best.has(fan) or in_gap.has(fan))
+  kept = if will_do and capacity(plant, settled) < demand.lasting {
+    copy staying
+  } else {
+    fewest(plant, reading, best, lasting, including: settled)
+  }
+
+  lasting_fans = fewest(plant, reading, kept, lasting, including: in_gap)
+  suppliers = fewest(plant, reading, candidates, demand, including: lasting_fans)
 
   // A failed fan is retried as a change down, once nobody would wait for it. A try that has begun
   // goes on, or a busy plant could call it off every time.

@@ -1261,6 +1261,14 @@ test "the rules hold all day where motors are spared, and the plant settles all 
 }
 
 test "whichever fans have gaps, they settle after each change in the work" (seed: u64) {
+  expect_fans_to_settle(seed)
+}
+
+test "the fans settle when one with a gap is started to carry a changeover" {
+  expect_fans_to_settle(12619827421880252689)
+}
+
+fn expect_fans_to_settle(seed: u64) {
   var rng = random.new(seed)
   var rig = Rig(Blueprint.many_fans(edit rng))
   for _ in 0..20 {

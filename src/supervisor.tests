@@ -304,9 +304,20 @@ pub fn Supervisor.check_fans_settle(edit self, floor: Factory, planned_gates: [B
     }
   }
 
-  for at, fan in floor.fans {
-    if @started_for_work.has(at) { expect fan.is_ordered_on }
-    if fan.is_ordered_on and @fans[at].last?.is_ordered_on == false { @started_for_work.push(at) }
+  expect @started_for_work.all(fan => floor.fans[fan].is_ordered_on)
+
+  // A fan that's started to carry a changeover stays on for its gap, and may make another needless.
+  started = List
+    .filled_by(@fans.size, at => Size(at))
+    .filter(fan => floor.fans[fan].is_ordered_on and @fans[fan].last?.is_ordered_on == false)
+  has_old_gate = any at, gate in @gates {
+    not planned_gates[at] and gate.last?.is_steadily_off() == false
+  }
+
+  for fan in started {
+    has_rival =
+      started.any(other => other != fan and floor.blueprint.fans[other].starts_per_hour is not none)
+    if not (has_old_gate and has_rival) { @started_for_work.push(fan) }
   }
 }
 
