@@ -54,6 +54,12 @@ pub fn Factory.new(blueprint: Blueprint) -> Factory {
   }
 }
 
+// Sets how long every gate and fan takes to move. Call this while they're all off.
+pub fn Factory.set_travel(edit self, gates: Duration, fans: Duration) {
+  for edit gate in @gates { gate.travel = gates.ms() / tick.ms() }
+  for edit fan in @fans { fan.travel = fans.ms() / tick.ms() }
+}
+
 pub fn Factory.reading(self) -> Reading {
   Reading {
     is_running: @stations.map(station => station.is_switched_on),

@@ -1,7 +1,7 @@
 import random
 import ./blueprint { Blueprint, Duct, Fan, Gate }
 import ./board { Board }
-import ./factory { Factory, Health, tick }
+import ./factory { Factory, Health, Station, tick }
 import ./plant
 import ./readings { Device }
 import ./supervisor { Supervisor }
@@ -1137,6 +1137,61 @@ test "the gate that will take over from a later, marked machine's is in the way 
   rig.mend()
   expect rig.run(1m) == "saw sander lathe fan +saw +sander +lathe"
   expect (rig.keeper.queue.held_for is not none) == is_held
+}
+
+// ## A busy floor
+
+// These machines and then m1 to m<count>, with gates that take 5 s to move, and fans 1.5 s.
+fn with_slow_gates(machines: [Gate], count: Int, fans: [Fan]) -> Rig {
+  numbered = List.filled_by(count, at => Gate("m{at + 1}"))
+  var rig = Rig(Blueprint.one_duct(copy machines + numbered, fans))
+  rig.floor.set_travel(gates: 5s, fans: 1500ms)
+  rig
+}
+
+fn Rig.station(self, machine: Str) -> edit Station {
+  at = @plant.machines.find_where(each => each.name == machine)
+    else panic("there's no such machine")
+  @floor.stations[at]
+}
+
+fn Rig.switch(edit self, machine: Str, is_on: Bool) {
+  @station(machine).is_switched_on = is_on
+  @supervisor.note_an_event()
+}
+
+// Switches on m<first> to m40, one every 4 s, and expects each to be cleared within 15 s.
+fn Rig.start_a_shift(edit self, first: Int, check: fn(Rig, Duration)) {
+  began = @now
+  while @now - began < 3m {
+    for number in first..=40 {
+      since = @now - began - 4s * (number - first)
+      if since == 0s { @switch("m{number}", true) }
+      if since >= 15s { expect @station("m{number}").is_cleared }
+    }
+
+    _ = @run(tick)
+    check(self, @now - began)
+  }
+}
+
+fn two_large_fans() -> List<Fan> {
+  [Fan { name: "a", capacity: 100_000 }, Fan { name: "b", capacity: 100_000 }]
+}
+
+test "a spare fan starts while other machines keep being switched on" {
+  var rig = with_slow_gates([], 40, two_large_fans())
+  expect rig.work("m1", 10s) == "m1 a +m1"
+  rig.floor.set_health("a", :dead)
+  rig.start_a_shift(2, (seen, time) => {
+    if time >= 15s { expect seen.station("m1").is_cleared }
+  })
+}
+
+test "at the start of a shift, no machine waits for all the later ones" {
+  var rig = with_slow_gates([], 40, two_large_fans())
+  rig.start_a_shift(1, (_, _) => {})
+  expect rig.start_counts() == [1, 0]
 }
 
 // ## Random days in random plants
