@@ -173,6 +173,35 @@ pub fn Blueprint.many_fans(edit rng: random.Rng) -> Blueprint {
   drawn
 }
 
+// A plant with enough machines to keep switching for minutes. Its ducts may need several gates
+// each, and its fans can supply from half of the gates to twice over.
+pub fn Blueprint.busy(edit rng: random.Rng) -> Blueprint {
+  var drawn = Blueprint { ducts: [], gates: [], clear_times: List.filled(24, 2s), fans: [] }
+  needs_extras = rng.below(2) == 0
+  for n in 0..1 + rng.below(3) {
+    drawn.ducts.push(Duct {
+      name: "duct{n}",
+      into: if n == 0 { none } else { rng.below(n) },
+      min_flow: if needs_extras { 500 + 100 * rng.below(40) } else { 500 },
+    })
+  }
+
+  for n in 0..24 + rng.below(4) {
+    name = if n < 24 { "machine{n}" } else { "extra{n}" }
+    drawn.gates.push(Gate { name, duct: n % drawn.ducts.size, flow: 500 + 100 * rng.below(20) })
+  }
+
+  fan_count = 1 + rng.below(6)
+  share = drawn.gates.sum(gate => gate.flow) / fan_count
+  for n in 0..fan_count {
+    var fan = Fan { name: "fan{n}", capacity: share / 2 + rng.below(share * 3 / 2) }
+    if rng.below(4) == 0 { fan.starts_per_hour = 30 }
+    drawn.fans.push(fan)
+  }
+
+  drawn
+}
+
 // A small plant of any kind, in which about half of the machines are marked.
 pub fn Blueprint.marked(edit rng: random.Rng) -> Blueprint {
   var drawn = match rng.below(3) {

@@ -1194,6 +1194,58 @@ test "at the start of a shift, no machine waits for all the later ones" {
   expect rig.start_counts() == [1, 0]
 }
 
+// A busy plant, and how long its gates and its fans take to move.
+fn draw_busy_floor(blueprint: Blueprint, edit rng: random.Rng) -> (Rig, Duration, Duration) {
+  var rig = Rig(blueprint)
+  (gates, fans) = (1s + tick * rng.below(18), 1s + tick * rng.below(30))
+  rig.floor.set_travel(gates, fans)
+  (rig, gates, fans)
+}
+
+// Runs for a poll. About once in every `beat`, one of the machines from `first` on is switched.
+fn Rig.bustle(edit self, edit rng: random.Rng, beat: Duration, first: Size, to_on: Bool) {
+  if rng.below(beat.ms()) < tick.ms()
+      and @floor.stations[first..].find_where(each => each.is_switched_on != to_on) is some(at) {
+    @switch(@plant.machines[first + at].name, to_on)
+  }
+
+  _ = @run(tick)
+}
+
+fn expect_air_despite_newcomers(seed: u64, has_trip: Bool) {
+  var rng = random.new(seed)
+  var (rig, travel, _) = draw_busy_floor(Blueprint.busy(edit rng), edit rng)
+  earlier = 1 + rng.below(4)
+  for at in 0..earlier { rig.floor.stations[at].is_switched_on = true }
+  if has_trip {
+    _ = rig.run(30s)
+    fan = rig.floor.fans.find_where(each => each.is_on()) else return
+    rig.floor.set_health(rig.plant.fans[fan].name, :dead)
+  }
+
+  _ = rig.run(tick)
+  var quiet = copy rig
+  while not quiet.floor.stations[0].is_cleared {
+    if not quiet.status("machine0").ends_with("getting ready") { return }
+    _ = quiet.run(tick)
+  }
+
+  // A newcomer's gate may take the place of an extra gate, which then has to close.
+  has_extras = rig.floor.blueprint.ducts.any(duct => duct.min_flow > 500)
+  deadline = quiet.now + if has_extras { travel * 2 } else { 0s }
+  while not rig.floor.stations[0].is_cleared {
+    expect rig.now < deadline
+    rig.bustle(edit rng, travel / 3, earlier, to_on: true)
+  }
+}
+
+test "whoever is switched on afterward, the first machine gets air about as soon" (
+  seed: u64,
+  has_trip: Bool,
+) {
+  expect_air_despite_newcomers(seed, has_trip)
+}
+
 // ## Random days in random plants
 
 fn Rig.live_through_events(edit self, edit rng: random.Rng, has_faults: Bool) {
