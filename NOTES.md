@@ -19,6 +19,7 @@
 12. An idle machine's gate is never opened for the sake of another machine, if it's marked `shut_when_idle`.
 13. `shut_when_idle` changes nothing in a plant where no machine is marked.
 14. While the work doesn't change and nothing fails, the fans settle, with or without `starts_per_hour`.
+15. A busy floor never keeps putting off a needed fan's start.
 
 ## Other rules that a user would notice
 - An open gate draws its rated flow, as long as the running fans can supply every gate that may be open. If they can't, no duct is taken to have enough.
@@ -43,7 +44,8 @@
 - A gap is counted from the first reading that shows the fan ordered on, or from when the order expired if that's sooner. If another keeper has had control meanwhile, an order whose fate is unknown counts as a start.
 - A resting fan is blamed for the machines that would be let in, in their order, if the unmarked fans were all free, unless a hold keeps them back anyway. While it coasts, it shows `stopping`.
 - A machine that needs a fan marked `won't run` is let in for a try once those that the sound fans can serve have air, and old gates have closed. A try that has begun goes on until the fan fails or is at speed, unless no machine is to have air and its gap has passed.
-- From rest, all the gates open before a fan starts. While air is in use, an added fan starts first, against the gates that are already open.
+- While nobody has air, the fans start once the first machine's gates are open, and any that were opening already. While air is in use, an added fan starts first, against the gates that are already open.
+- Until the first machine has air, later ones' gates only open if the fans that have been started can supply those too, and no fan is changed for them. Their gates only take the place of its extra gates if the fans that are chosen for them all couldn't supply those.
 - If a failed fan leaves too little air for the open gates, every clearance is withdrawn until the new plan is in place.
 - A machine that was switched on has its ducts cleared, even if it was never cleared to run. Clearing keeps the machine's place in the queue, and starts over if the air fails.
 - A gate or fan that leaves its position by itself has failed at once. It's marked on the board until it's seen to do what it failed to do.

@@ -41,6 +41,9 @@ See demo/plant.json. Flows are whole numbers from 1 to a billion, in any one uni
 ## When air is short
 Machines that have air keep it, and a small one may pass a large one that doesn't fit yet. Once a machine has waited for `patience_seconds`, and would be let in if the machines that came after it had finished, air is held for it. Later machines get no new air until it has some or is switched off, and the board tells them `air is being held for planer`.
 
+## When the floor is busy
+From rest, or after a fan has failed, the fans start once the first machine's gates are open, along with any that were opening already. Machines that are switched on afterwards don't put that off: their gates open once the fans have been started, or once there's air if they need other fans.
+
 ## Keeping an idle machine's gate shut
 An idle machine's gate may be used as an extra gate, and its hood then draws while someone is setting up. To prevent that, *mark* the machine with `"shut_when_idle": true`.
 
@@ -90,14 +93,14 @@ Safety depends on the controller doing its part:
 - **The largest plant that's promised has 500 machines.** At worst, with all of them waiting and every search giving up, a plan took about 1.5 s, and it takes up to 70% longer while a fan rests. At over 2.5 s clearing never ends, and at over 5 s the controller refuses every order.
 
 ## What's proved
-At each poll, the keeper takes a *reading* from the controller, makes a *plan* of the machines to serve and the gates and fans for them, and gives *orders* that move toward that plan. These rules hold for any plant and any reading.
+At each poll, the keeper takes a *reading* from the controller, makes a *plan* of the machines to serve and the gates and fans for them, and gives *orders* that move toward that plan. On a busy floor, they aim for a *leg* of it first, which leaves some of its new gates for later. These rules hold for any plant and any reading.
 
 A machine *has air* if its gate is open, the fans at speed can supply every gate that may be open, and every duct from it to the fans meets its minimum. Those flows are worked out from the plant file, and not measured. A gate or fan that fails is *set aside* until it recovers or is retried.
 
 Gates and fans:
 - No fan is told to run unless a gate is open and is to stay open. The last such gate isn't told to close until every fan has stopped.
 - While a fan is turning, a gate is ordered open, unless every gate has been set aside. That gate is open already, or hasn't been set aside.
-- No gate is told to close until all the plan's gates are open.
+- No gate is told to close until all the plan's gates are open, or all those of its present leg.
 - Orders open and start nothing that isn't in the plan. The plan includes no gate or fan that has been set aside, unless that one is already on.
 
 Machines:
@@ -120,7 +123,7 @@ Input and output:
 The proofs start from decoded JSON, and end before the orders are encoded. They're about readings, so they say nothing of a machine that starts and stops between two of them. They rely on the controller doing its part.
 
 ## What's only tested
-- That a machine gets air in the first place, or again after a fault, that clearing ends and the fans stop, and that a machine doesn't begin to need air without cause. So are the order of the queue, the choice of fans, and that no needless gate stays open. In a plant of up to eight gates, nobody waits if opening more gates would give them air, unless air is being held or those gates are idle, marked machines'.
+- That a machine gets air in the first place, or again after a fault, however many others are being switched on, that clearing ends and the fans stop, and that a machine doesn't begin to need air without cause. So are the order of the queue, the choice of fans, and that no needless gate stays open. In a plant of up to eight gates, nobody waits if opening more gates would give them air, unless air is being held or those gates are idle, marked machines'.
 - Which machines are earlier, how long each has waited, and whether air should be held for it. So is which gate opens for a stray fan, and that it closes again.
 - Using the fans that run, changing down, that the fans settle, that running on ends, which gates stay open for it and that they give way, and that failed fans come last. So is which machines only wait for a resting fan, and that none does without a fault.
 - That an idle, marked machine's gate closes, that it only stays open while nothing can take its place, and that no further machine is let in on the strength of it.

@@ -163,3 +163,22 @@ pub fn machines_with_air(plant: Plant, reading: Reading, next: Lineup) -> List<B
       and plant.gates[machine.gate].path.all(duct => is_fast_enough[duct])
   })
 }
+
+// Returns, for each machine, whether these gates are enough for it.
+pub fn machines_swept(plant: Plant, is_open: [Bool]) -> List<Bool> {
+  require is_open.size == plant.gates.size
+  claim result.size == plant.machines.size
+  claim every machine in 0..result.size { result[machine] == sweeps(plant, is_open, machine) }
+
+  var flows = List.filled(plant.ducts.size, 0)
+  for at, gate in plant.gates {
+    if is_open[at] {
+      for duct in gate.path { flows[duct] += gate.flow }
+    }
+  }
+
+  plant.machines.map(machine => {
+    is_open[machine.gate]
+      and plant.gates[machine.gate].path.all(duct => flows[duct] >= plant.ducts[duct].min_flow)
+  })
+}

@@ -97,7 +97,7 @@ pub fn Keeper.step(
   claim @needs.size == plant.machines.size and @last_reading_at == now
 
   // The orders are for this reading, so all that's claimed of `toward` holds of them.
-  claim result.1 == orders.toward(plant, reading, result.0.target, result.0.is_in_use)
+  claim result.1 == orders.toward(plant, reading, result.0.leg, result.0.is_in_use)
 
   // A machine needs air from when it's switched on until every reading for its whole clearing time
   // has shown it stopped, with air.
@@ -210,7 +210,7 @@ pub fn Keeper.step(
     held_for: plan.hold?.machine,
   }
 
-  next = orders.toward(plant, reading, plan.target, plan.is_in_use)
+  next = orders.toward(plant, reading, plan.leg, plan.is_in_use)
   @note_fans(plan.fans.usual, next.lineup.fans, now)
 
   prove every at in 0..plant.gates.size {

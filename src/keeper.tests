@@ -590,6 +590,10 @@ test "nobody waits behind a change of extra gates that needs a failed fan" {
   expect_no_wait_for_dead_fans(1515)
 }
 
+test "nobody waits for a failed fan to supply old gates that could be changed" {
+  expect_no_wait_for_dead_fans(50)
+}
+
 fn expect_no_wait_for_dead_fans(seed: u64) {
   var rng = random.new(seed)
   drawn = Blueprint {

@@ -1,6 +1,6 @@
 // Decides which machines get air, and with which gates and fans. The orders module decides each
 // step toward a plan, and who is cleared.
-part holding
+part holding, pacing
 
 import ./airflow { has_air, sweeps }
 import ./fan_choice { Choice, Demand, FanState }
@@ -38,6 +38,8 @@ pub type Refusal =
 
 pub data Plan {
   target: Lineup,
+  // What the orders aim for now: the target, or a leg on the way to it that later gates wait for.
+  leg: Lineup,
   is_in_use: Bool,  // A machine in the queue has air now.
   served: List<Size>,
   refused: Map<Size, Refusal>,  // The rest of the queue, in order.
@@ -183,11 +185,17 @@ pub fn make(
     }
   }
 
+  target = Lineup { gates: open, fans: List.filled_by(plant.fans.size, at => fans.to_run.has(at)) }
+  has_new_gate = any at, gate in reading.gates { open[at] and not gate.is_ordered_on }
+  leg = if has_new_gate and not is_in_use {
+    budget.leg_to_first_air(plant, reading, target, admitted.served, sound)
+  } else {
+    none
+  }
+
   Plan {
-    target: Lineup {
-      gates: open,
-      fans: List.filled_by(plant.fans.size, at => fans.to_run.has(at)),
-    },
+    leg: leg else copy target,
+    target,
     is_in_use,
     served: admitted.served,
     refused: admitted.refused,

@@ -1,0 +1,106 @@
+// Old gates close, and fans start from rest, once all the gates that are aimed for are open. On a
+// busy floor that might never be, so the plan is reached in legs, and later gates wait for the
+// next.
+part of planner
+
+// On the way to the target, it opens and starts nothing else, and lets go of no fan that's in it.
+spec fn is_leg_toward(
+  leg: Lineup,
+  target: Lineup,
+  reading: Reading,
+  offers: [Offer],
+  sound: [Size],
+) -> Bool {
+  leg.gates.size == reading.gates.size
+    and leg.fans.size == reading.fans.size
+    and (if target.gates.has(true) { leg.gates.has(true) })
+    and (every at, gate in reading.gates {
+      if leg.gates[at] {
+        target.gates[at] or (gate.is_ordered_on and offers[at] is not :unusable)
+      }
+    })
+    and every at, fan in reading.fans {
+      if target.fans[at] {
+        leg.fans[at] or not fan.is_ordered_on
+      } else if leg.fans[at] {
+        fan.is_ordered_on and sound.has(at)
+      }
+    }
+}
+
+// While nobody has air, the machines at the head of the queue get it by the gates that are ordered
+// open already. Returns none if they can't, or if the rest of the target wouldn't hold them up.
+fn Budget.leg_to_first_air(
+  self,
+  plant: Plant,
+  reading: Reading,
+  target: Lineup,
+  served: [Size],
+  sound: [Size],
+) -> Lineup? {
+  require reading.fits(plant), target.fits(plant), @offers.size == plant.gates.size
+  claim if result is some(leg) { is_leg_toward(leg, target, reading, @offers, sound) }
+
+  ordered = List.filled_by(
+    plant.gates.size,
+    at => reading.gates[at].is_ordered_on and @offers[at].is_usable,
+  )
+  is_swept = airflow.machines_swept(plant, ordered)
+  first = served[..served.find_where(machine => not is_swept[machine]) else served.size]
+  if first.is_empty() { return none }
+
+  // A failed fan that's being retried is only counted on if the target can't do without it.
+  var planned = sound.filter(fan => target.fans[fan])
+  if not @can_supply(plant, planned, target.gates) {
+    planned = @usable_fans.filter(fan => target.fans[fan])
+  }
+
+  all_gates = List.filled_by(plant.gates.size, at => ordered[at] or target.gates[at])
+  if @can_supply(plant, planned.filter(fan => reading.fans[fan].is_ordered_on), all_gates) {
+    return none
+  }
+
+  old_gates = positions(plant.gates.size).filter(at => ordered[at] and not target.gates[at])
+  gates = close_spare(plant, first, ordered, old_gates.sorted_by(at => -plant.gates[at].flow))
+
+  // Fans that are on their way aren't changed for the sake of later machines.
+  started = sound.filter(fan => reading.fans[fan].is_ordered_on)
+  if @can_supply(plant, started, gates) {
+    fans = List.filled_by(
+      plant.fans.size,
+      at => reading.fans[at].is_ordered_on and (target.fans[at] or started.has(at)),
+    )
+
+    return Lineup { gates, fans }
+  }
+
+  if @can_supply(plant, planned, gates) { Lineup { gates, fans: target.fans } } else { none }
+}
+
+fn Budget.can_supply(self, plant: Plant, fans: [Size], gates: [Bool]) -> Bool {
+  fan_choice.capacity(plant, fans) >= @demand(plant, gates).lasting
+}
+
+// Leaves out each of the `spare` gates in turn, if the machines can do without it.
+fn close_spare(plant: Plant, machines: [Size], gates: [Bool], spare: [Size]) -> List<Bool> {
+  require gates.size == plant.gates.size
+  claim result.size == gates.size and every at, is_open in result { gates[at] or not is_open }
+  claim if sweeps_all(plant, gates, machines) { sweeps_all(plant, result, machines) }
+
+  var kept = copy gates
+  for gate in spare {
+    fewer = List.filled_by(kept.size, at => kept[at] and at != gate)
+    is_swept = airflow.machines_swept(plant, fewer)
+    if machines.all(machine => is_swept[machine]) { kept = fewer }
+  }
+
+  kept
+}
+
+spec fn sweeps_all(plant: Plant, gates: [Bool], machines: [Size]) -> Bool {
+  every machine in machines {
+    machine < plant.machines.size and sweeps(plant, gates, machine)
+  }
+}
+
+fn positions(count: Size) -> List<Size> { List.filled_by(count, at => Size(at)) }
