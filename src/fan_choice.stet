@@ -39,6 +39,7 @@ pub fn choose(
   usable: [Size],
   demand: Demand,
   is_in_use: Bool,
+  hoped_for: Demand? = none,
 ) -> Choice {
   claim every fan in result.to_run { usable.has(fan) }
   claim every fan in usable {
@@ -71,14 +72,15 @@ pub fn choose(
   lasting_fans = fewest(plant, reading, kept, lasting, including: in_gap)
   suppliers = fewest(plant, reading, candidates, demand, including: lasting_fans)
 
-  // A failed fan is retried as a change down, once nobody would wait for it. A try that has begun
-  // goes on, or a busy plant could call it off every time.
-  may_retry = suppliers.any(fan => not staying.has(fan))
-    and are_at_speed(reading, suppliers)
-    and airflow.can_fans_keep_up(plant, reading, reading.lineup())
+  // A failed fan is retried for a waiting machine or as a change down, once nobody else would wait
+  // for it. A try that has begun goes on, or a busy plant could call it off every time.
+  var wanted = if hoped_for is some(more) { fewest(plant, reading, usable, more) } else { [] }
+  if suppliers.any(fan => not staying.has(fan)) { wanted.extend(usual) }
+  may_retry =
+    are_at_speed(reading, suppliers) and airflow.can_fans_keep_up(plant, reading, reading.lineup())
   on_trial = usable.filter(fan => {
     is_under_way = reading.fans[fan].is_ordered_on and demand.lasting > 0
-    states[fan].wont_run() and (is_under_way or (may_retry and usual.has(fan)))
+    states[fan].wont_run() and (is_under_way or (may_retry and wanted.has(fan)))
   })
 
   to_run = usable.filter(fan => suppliers.has(fan) or on_trial.has(fan) or states[fan].is_in_gap())

@@ -1146,9 +1146,9 @@ test "the gate that will take over from a later, marked machine's is in the way 
 // ## A busy floor
 
 // These machines and then m1 to m<count>, with gates that take 5 s to move, and fans 1.5 s.
-fn with_slow_gates(machines: [Gate], count: Int, fans: [Fan]) -> Rig {
+fn with_slow_gates(machines: [Gate], count: Int, fans: [Fan], patience: Duration = 2m) -> Rig {
   numbered = List.filled_by(count, at => Gate("m{at + 1}"))
-  var rig = Rig(Blueprint.one_duct(copy machines + numbered, fans))
+  var rig = Rig(Blueprint { ..Blueprint.one_duct(copy machines + numbered, fans), patience })
   rig.floor.set_travel(gates: 5s, fans: 1500ms)
   rig
 }
@@ -1196,6 +1196,30 @@ test "at the start of a shift, no machine waits for all the later ones" {
   var rig = with_slow_gates([], 40, two_large_fans())
   rig.start_a_shift(1, (_, _) => {})
   expect rig.start_counts() == [1, 0]
+}
+
+test "a mended fan that a machine needs is retried while others keep being switched" {
+  fans = [Fan { name: "small", capacity: 45_000 }, Fan { name: "large", capacity: 100_000 }]
+  var rig = with_slow_gates([Gate("planer", 50_000)], 40, fans, patience: 1h)
+  is_shift_starting = each(true, false)
+  if not is_shift_starting {
+    for number in 2..=40 { rig.switch("m{number}", true) }
+  }
+
+  rig.switch("m1", true)
+  rig.floor.set_health("large", :dead)
+  _ = rig.run(10s)
+  rig.switch("planer", true)
+  _ = rig.run(25s)
+  rig.floor.set_health("large", :sound)
+
+  // The retry is due a minute after the fan was marked, and may wait 85 s more for a lull.
+  for number in 2..=40 {
+    rig.switch("m{number}", is_shift_starting)
+    _ = rig.run(4s)
+  }
+
+  expect rig.station("planer").is_cleared
 }
 
 // A busy plant, and how long its gates and its fans take to move.

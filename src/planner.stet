@@ -174,7 +174,9 @@ pub fn make(
   var open = admitted.gates, fans = Choice {}
   if not admitted.served.is_empty() {
     demand = budget.demand(plant, open)
-    fans = fan_choice.choose(plant, reading, fan_states, usable_fans, demand, is_in_use)
+    fans = fan_choice.choose(
+      plant, reading, fan_states, usable_fans, demand, is_in_use, admitted.hoped_for,
+    )
   } else if not reading.fans.all(fan => fan.is_steadily_off()) {
     open = budget.relief_gates(plant, reading, set_aside, hold)
 
@@ -206,7 +208,14 @@ pub fn make(
 }
 
 // Who is to have air, with which gates, and why the rest of the queue isn't.
-type Admission { served: List<Size>, gates: List<Bool>, refused: Map<Size, Refusal> = Map() }
+type Admission {
+  served: List<Size>,
+  gates: List<Bool>,
+  refused: Map<Size, Refusal> = Map(),
+  // What the fans would have to supply to let in a machine that waits for a failed one, if any
+  // does.
+  hoped_for: Demand? = none,
+}
 
 // Its gates are usable and enough, and it keeps to the hold.
 spec fn Admission.is_whole(
@@ -266,14 +275,21 @@ fn Budget.admit_sound_first(
     hopeful.served.all(machine => with_air[machine]) and not @has_gate_to_close(hopeful.gates)
   if sound == @usable_fans or is_settled { return hopeful }
 
-  sure = @with_fans(plant, sound).admit(plant, reading, queue, hold, with_air)
+  var sure = @with_fans(plant, sound).admit(plant, reading, queue, hold, with_air)
 
   // An old gate that's closing may leave the sound fans enough air.
   is_making_room = any at, is_held in @is_held {
     is_held and not sure.gates[at] and not hopeful.gates[at]
   }
 
-  if sure.served.any(machine => not with_air[machine]) or is_making_room { sure } else { hopeful }
+  if sure.served.all(machine => with_air[machine]) and not is_making_room { return hopeful }
+
+  // A busy floor may never let that machine in for a try, so its fan is tried meanwhile.
+  if hopeful.served.any(machine => not sure.served.has(machine)) {
+    sure.hoped_for = @demand(plant, hopeful.gates)
+  }
+
+  sure
 }
 
 // Lets in each machine that fits, in the queue's order, beside those that have air.
