@@ -1222,6 +1222,31 @@ test "a mended fan that a machine needs is retried while others keep being switc
   expect rig.station("planer").is_cleared
 }
 
+test "a machine that's too large for the fans keeps nobody waiting while gates close" {
+  var fans: List<Fan> = [Fan { name: "fan", capacity: 40_000 }]
+  has_dead_fan = each(false, true)
+  if has_dead_fan { fans.push(Fan { name: "dead", capacity: 60_000 }) }
+  var rig = with_slow_gates([Gate("planer", 50_000), Gate("saw")], 30, fans)
+  if has_dead_fan { rig.floor.set_health("dead", :dead) }
+  for number in 1..=30 { rig.switch("m{number}", true) }
+  expect rig.run(10s).count("+") == 30
+  rig.switch("planer", true)
+  _ = rig.run(30s)
+  rig.switch("planer", false)
+
+  began = rig.now
+  while rig.now - began < 2m {
+    for number in 1..=29 {
+      if rig.now - began == 4s * (number - 1) { rig.switch("m{number}", false) }
+    }
+
+    if rig.now - began == 5s { rig.switch("saw", true) }
+    _ = rig.run(tick)
+    expect not rig.status("saw").contains("too little air")
+    if rig.now - began >= 20s { expect rig.status("saw") == "cleared to run" }
+  }
+}
+
 // A busy plant, and how long its gates and its fans take to move.
 fn draw_busy_floor(blueprint: Blueprint, edit rng: random.Rng) -> (Rig, Duration, Duration) {
   var rig = Rig(blueprint)
