@@ -1299,6 +1299,44 @@ test "whoever is switched on afterward, the first machine gets air about as soon
   expect_air_despite_newcomers(seed, has_trip)
 }
 
+test "a machine that the usable fans can't supply makes no difference to the others" (
+  seed: u64,
+  has_dead_fan: Bool,
+) {
+  var rng = random.new(seed)
+  var drawn = Blueprint { ..Blueprint.busy(edit rng), retry_time: 1h }
+  drawn.gates[0].flow = drawn.fans.sum(fan => fan.capacity) + 1 + rng.below(1000)
+  drawn.gates[0].shut_when_idle = true  // So that it's never an extra gate.
+  if has_dead_fan { drawn.fans.push(Fan { name: "dead", capacity: 1_000_000 }) }
+  var (without, _, _) = draw_busy_floor(drawn, edit rng)
+  if has_dead_fan {
+    // It's seen running, and then trips.
+    without.floor.set_health("dead", :forced)
+    without.floor.fans[drawn.fans.size - 1].is_ordered_on = true
+    _ = without.run(tick, are_orders_lost: true)
+    without.floor.set_health("dead", :dead)
+    _ = without.run(30s)
+  }
+
+  // It's switched on, and later off, in just one of two plants that are otherwise alike.
+  var with_it = copy without
+  with_it.switch("machine0", true)
+  for poll in 0..200 {
+    if poll == 100 { with_it.switch("machine0", false) }
+    if rng.below(3) == 0 {
+      name = "machine{1 + rng.below(23)}"
+      is_on = not without.station(name).is_switched_on
+      without.switch(name, is_on)
+      with_it.switch(name, is_on)
+    }
+
+    expect with_it.run(tick) == without.run(tick)
+    for at in 1..24 {
+      expect with_it.status("machine{at}") == without.status("machine{at}")
+    }
+  }
+}
+
 // ## Random days in random plants
 
 fn Rig.live_through_events(edit self, edit rng: random.Rng, has_faults: Bool) {
