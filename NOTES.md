@@ -36,7 +36,7 @@
 - A later, marked machine that has air will be idle once it has finished, so no air is held for a machine that needs its gate.
 - The extra gates that earlier machines would keep open are in the way too. Those are forecast, and in rare cases the forecast is wrong, so that a hold starts late or is dropped.
 - "Too little air" means that no choice of gates fits beside those that are open. If the search gives up, the reason is "no choice of gates was found", unless the machine's flow, or a minimum on its path, is more than the fans have left for it.
-- While an old gate closes to make room for a machine, those behind it in the queue wait too, and show its reason unless they have one of their own. They don't blame a resting fan that they can do without.
+- While old gates close, and a machine would fit on the usable fans once they have, those behind it in the queue wait too, and show its reason unless they have one of their own. They don't blame a resting fan that they can do without.
 - The usual choice of fans is the fewest that will do, chosen by size as gates are. Another may be started to carry a changeover, including one from a stuck gate to its stand-in.
 - When the running fans won't do, or it's time to change down, the usual choice is started, less any fan that's made needless by those within their gaps and those of it that are running. With no machine to serve, the usual choice is no fan, so that time counts toward `change_down_seconds`. So does carrying a changeover: the delay counts from the end of clearing, and not from when the old gate has closed.
 - While sound fans will do, a failed fan's retry waits for its stand-in's gap and for `change_down_seconds`. So a mended fan stays marked while the machines only run briefly.

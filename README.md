@@ -44,6 +44,8 @@ Machines that have air keep it, and a small one may pass a large one that doesn'
 ## When the floor is busy
 From rest, or after a fan has failed, the fans start once the first machine's gates are open, along with any that were opening already. Machines that are switched on afterwards don't put that off: their gates open once the fans have been started, or once there's air if they need other fans.
 
+Machines only wait behind another for closing gates if that one would fit, on the fans that can be used, once those gates have closed.
+
 ## Keeping an idle machine's gate shut
 An idle machine's gate may be used as an extra gate, and its hood then draws while someone is setting up. To prevent that, *mark* the machine with `"shut_when_idle": true`.
 

@@ -327,7 +327,7 @@ fn Budget.admit(
   var so_far = Admission { served: copy aired, gates: copy gates }
 
   // While room is being made for a machine, those behind it wait for the same reason as it does.
-  var reason_to_yield: Refusal? = none
+  var reason_to_yield: Refusal? = none, short_of_air = List<Size>()
   for place, machine in in_order {
     invariant so_far.is_whole(plant, reading, @offers, hold, with_air)
     invariant so_far.answers(in_order[..place], with_air)
@@ -340,12 +340,7 @@ fn Budget.admit(
     :found(usual) = outcome else {
       refusal = @refusal(plant, machine, has_given_up: outcome is :gave_up)
       so_far.refused[machine] = refusal
-
-      // The air that old gates are about to give up mustn't go to someone further back.
-      if refusal is :too_little_air | :no_choice_found and @has_gate_to_close(so_far.gates) {
-        reason_to_yield = reason_to_yield else refusal
-      }
-
+      if refusal is :too_little_air | :no_choice_found { short_of_air.push(machine) }
       continue
     }
 
@@ -357,7 +352,13 @@ fn Budget.admit(
       }
     }
 
-    if place >= queue.served.size and reason_to_yield is some(reason) {
+    // The air that old gates are about to give up mustn't go to someone further back.
+    if place >= queue.served.size and reason_to_yield is none {
+      reason_to_yield = budget.reason_to_make_room(plant, so_far, short_of_air)
+      short_of_air.clear()
+    }
+
+    if reason_to_yield is some(reason) {
       so_far.refused[machine] = reason
     } else {
       so_far.served.push(machine)
@@ -366,6 +367,21 @@ fn Budget.admit(
   }
 
   so_far
+}
+
+// The reason of the first of these machines that would fit once the old gates had closed.
+fn Budget.reason_to_make_room(self, plant: Plant, so_far: Admission, refused: [Size]) -> Refusal? {
+  if refused.is_empty() or not @has_gate_to_close(so_far.gates) { return none }
+
+  var roomier = copy self
+  for at, edit offer in roomier.offers {
+    if not @is_held[at] or so_far.gates[at] { continue }
+    roomier.spare += plant.gates[at].flow
+    if offer is :already_drawing { offer = :available }
+  }
+
+  machine = try refused.first_where(each => roomier.can_serve(plant, copy so_far.served + [each]))
+  so_far.refused[machine]
 }
 
 // The machines that don't fit, and that would be let in if the resting fans joined the sound ones.
