@@ -1247,6 +1247,17 @@ test "a machine that's too large for the fans keeps nobody waiting while gates c
   }
 }
 
+test "an idle, marked machine's gate closes while others keep being switched on" {
+  sander = Gate { ..Gate("sander"), shut_when_idle: true }
+  var rig = with_slow_gates([sander], 40, [Fan { name: "fan", capacity: 100_000 }])
+  expect rig.work("sander m1", 10s) == "sander m1 fan +sander +m1"
+  rig.switch("sander", false)
+  rig.start_a_shift(2, (seen, time) => {
+    expect seen.station("m1").is_cleared and (seen.status("sander") == "idle") == (time > 2s)
+    if time >= 12s { expect not seen.floor.gates[0].is_ordered_on }
+  })
+}
+
 // A busy plant, and how long its gates and its fans take to move.
 fn draw_busy_floor(blueprint: Blueprint, edit rng: random.Rng) -> (Rig, Duration, Duration) {
   var rig = Rig(blueprint)
