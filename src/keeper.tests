@@ -1348,6 +1348,70 @@ test "a machine that the usable fans can't supply makes no difference to the oth
   }
 }
 
+// Some machines have air, and the other gates would be enough for them.
+fn Rig.can_do_without_marked_gates(self) -> Bool {
+  to_be_shut = @supervisor.gates_to_be_shut(@floor)
+  usable = List.filled_by(@floor.gates.size, at => not to_be_shut.has(at))
+  served = @supervisor.served(@floor)
+  not served.is_empty() and served.all(machine => @floor.blueprint.is_path_swept(usable, machine))
+}
+
+fn expect_marked_gates_to_close(seed: u64) {
+  var rng = random.new(seed)
+  var drawn = Blueprint.busy(edit rng)
+  drawn.mark_machines(edit rng)
+
+  // The fans can supply every gate, but may have to be started to do so.
+  for edit fan in drawn.fans {
+    fan.capacity = drawn.gates.sum(gate => gate.flow).ceil_div(drawn.fans.size)
+  }
+
+  var (rig, travel, fan_time) = draw_busy_floor(drawn, edit rng)
+
+  // It may wait for the gates that were opening already, and for a stand-in and its fan.
+  stand_in_time = if drawn.ducts.any(duct => duct.min_flow > 500) {
+    fan_time + travel + 1s
+  } else {
+    0s
+  }
+
+  var open_for = List.filled(24, 0s), waited_for = List.filled(24, 0s)
+  odds = 1 + rng.below(6)
+  for _ in 0..240 {
+    if rng.below(odds) == 0 {
+      name = "machine{rng.below(24)}"
+      rig.switch(name, not rig.station(name).is_switched_on)
+    }
+
+    _ = rig.run(tick)
+    needless = if rig.can_do_without_marked_gates() {
+      rig.supervisor.gates_to_be_shut(rig.floor)
+    } else {
+      []
+    }
+
+    for at in 0..24 {
+      is_open = rig.floor.gates[at].is_ordered_on
+      open_for[at] = if is_open and needless.has(at) { open_for[at] + tick } else { 0s }
+      expect open_for[at] <= travel + tick + stand_in_time
+
+      // While the fan is at speed, a newcomer waits for one gate's travel at most before its own
+      // opens.
+      is_put_off = not is_open
+        and rig.status("machine{at}").ends_with("getting ready")
+        and rig.floor.fans.all(fan => fan.is_on())
+      waited_for[at] = if is_put_off { waited_for[at] + tick } else { 0s }
+      if drawn.fans.size == 1 { expect waited_for[at] <= travel + tick }
+    }
+  }
+}
+
+test "however busy the floor, marked gates close in time, and newcomers still get their turn" (
+  seed: u64,
+) {
+  expect_marked_gates_to_close(seed)
+}
+
 // ## Random days in random plants
 
 fn Rig.live_through_events(edit self, edit rng: random.Rng, has_faults: Bool) {

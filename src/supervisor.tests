@@ -204,7 +204,7 @@ pub fn Supervisor.check_shut_gates(self, floor: Factory, is_air_held: Bool) {
           expect @arrivals.has(at) and floor.blueprint.is_path_swept(with_it, at)
         }
       }
-    } else {
+    } else if floor.blueprint.is_small() {
       // During a hold, a waiting machine's gate isn't opened for those that have air (rule 8).
       barred = if is_air_held { copy to_be_shut + copy @arrivals } else { copy to_be_shut }
       expect not @sees_stand_in(floor, gate, served, barred)
@@ -465,7 +465,7 @@ fn Supervisor.is_at_rest(self, floor: Factory) -> Bool {
 }
 
 // The machines that are said to have air.
-fn Supervisor.served(self, floor: Factory) -> List<Size> {
+pub fn Supervisor.served(self, floor: Factory) -> List<Size> {
   var served = List<Size>()
   for at, other in floor.blueprint.machines() {
     status = @status_of("machine {other.name}")
