@@ -1,8 +1,7 @@
 # Notes
 
 ## Open questions about the spec
-- **Does an idle, marked machine's gate close if a running machine can't do without it?** In the ticket's third case, the sander may stop while the saw cuts on. Closing its gate would take the saw's air (rules 4 and 5), and so would opening a stand-in that the fans can't supply beside it (rule 2). We kept those rules: the gate stays open until another can take over, or the saw's ducts are clear. So the hood may draw while the sander shows `idle`. The alternative is to withdraw the saw's clearance in mid-cut.
-- **May that gate let air in to a fan that has no other?** The ticket says that it's never opened or left open for that, but rule 1 leaves no turning fan against closed gates while a gate could be opened. We kept rule 1: if no other gate is usable, one marked gate opens or stays open. A fan that's running on keeps it for the rest of its gap (rule 10). The alternative risks collapsing a duct.
+None.
 
 ## Rules that must always hold
 1. A fan is never started against closed gates, and the last open gate is never closed on a turning fan. Nor is a turning fan left against closed gates while a gate could be opened.
@@ -19,13 +18,15 @@
 12. An idle machine's gate is never opened for the sake of another machine, if it's marked `shut_when_idle`.
 13. `shut_when_idle` changes nothing in a plant where no machine is marked.
 14. While the work doesn't change and nothing fails, the fans settle, with or without `starts_per_hour`.
-15. A busy floor never keeps putting off a needed fan's start.
+15. A busy floor never keeps putting off a needed fan's start, or the closing of an idle, marked gate that nothing needs.
 
 ## Other rules that a user would notice
 - An open gate draws its rated flow, as long as the running fans can supply every gate that may be open. If they can't, no duct is taken to have enough.
 - An idle machine's gate may be opened as an extra gate, unless the machine is marked. A marked one's may while it's switched on or has dust to clear, even if it's waiting. Only ducts that carry dust have to meet their minimums.
 - An idle, marked machine's gate that's stuck open stays ordered closed. It counts against the fans, and toward no duct's minimum.
 - While such a gate is left open for machines that have air, another is only let in if its own ducts meet their minimums without it. Of several such gates, only those that can't be done without stay open. During a hold, no waiting machine's gate opens just to take over from one.
+- An idle, marked machine's gate closes as soon as the gates that are open or opening can do without it, and other new gates wait until then. Those that waited open next, so a marked gate that falls idle at that very poll waits for them too. Of several marked gates, the one that has waited longest closes first.
+- A marked gate's stand-in opens together with any other new gates, unless those would have to wait for a fan.
 - For a slow duct, the keeper takes a gate that's stuck open, then the smallest gate that's enough, and failing that the largest. It then leaves out any that a later one has made needless. It undoes up to 256 choices to fit within the fans' capacity.
 - Machines that have air keep it, and the rest go in the order that they were switched on. A small machine may pass a large one that doesn't fit yet, until air is held for that one.
 - Machines are earlier or later by when they began to need air, with ties in the file's order. Air is held for one that has been switched on, without air, for `patience_seconds` on end, and that would be let in once the later ones had finished. So none is held while an earlier machine is in its way, or if the usable gates and fans can't serve it. The hold ends when it gets air or is switched off.

@@ -44,6 +44,8 @@ Machines that have air keep it, and a small one may pass a large one that doesn'
 ## When the floor is busy
 From rest, or after a fan has failed, the fans start once the first machine's gates are open, along with any that were opening already. Machines that are switched on afterwards don't put that off: their gates open once the fans have been started, or once there's air if they need other fans.
 
+An idle, marked machine's gate only waits for the gates that take its place, and those that were opening already. Machines that are switched on meanwhile may wait for one more gate's travel instead.
+
 Machines only wait behind another for closing gates if that one would fit, on the fans that can be used, once those gates have closed.
 
 ## Keeping an idle machine's gate shut
@@ -128,7 +130,7 @@ The proofs start from decoded JSON, and end before the orders are encoded. They'
 - That a machine gets air in the first place, or again after a fault, however many others are being switched on, that clearing ends and the fans stop, and that a machine doesn't begin to need air without cause. So are the order of the queue, the choice of fans, and that no needless gate stays open. In a plant of up to eight gates, nobody waits if opening more gates would give them air, unless air is being held or those gates are idle, marked machines'.
 - Which machines are earlier, how long each has waited, and whether air should be held for it. So is which gate opens for a stray fan, and that it closes again.
 - Using the fans that run, changing down, that the fans settle, that running on ends, which gates stay open for it and that they give way, and that failed fans come last. So is which machines only wait for a resting fan, and that none does without a fault.
-- That an idle, marked machine's gate closes, that it only stays open while nothing can take its place, and that no further machine is let in on the strength of it.
+- That an idle, marked machine's gate closes, however busy the floor is, that it only stays open while nothing can take its place, and that no further machine is let in on the strength of it.
 - Noticing faults and retrying the parts, whether a reason to wait is the true one, including whether the search gave up, and all that the board says.
 - Decoding and encoding JSON, taking the revision and clock from a reply, sending the orders that were made, and refusing a bad plant file or reply.
 - The loop around the polls, with its clock: lost and late calls, kills, signals, and a second keeper that shares the board, on a simulated network. That includes leaving the air moving when the keeper stops, and that the starts that the controller accepts are a gap apart.

@@ -208,6 +208,7 @@ pub fn Keeper.step(
     served: plan.served,
     waiting: plan.refused.keys(),
     held_for: plan.hold?.machine,
+    shutting: plan.shutting,
   }
 
   next = orders.toward(plant, reading, plan.leg, plan.is_in_use)

@@ -28,6 +28,89 @@ spec fn is_leg_toward(
     }
 }
 
+// The idle, marked machines' gates that are ordered open and aren't among these, oldest first.
+fn gates_to_shut(plant: Plant, reading: Reading, queue: Queue, gates: [Bool]) -> List<Size> {
+  in_need = Set.of(queue.served + queue.waiting)
+  var shutting = List<Size>()
+  for at, machine in plant.machines {
+    is_unwanted = reading.gates[machine.gate].is_ordered_on and not gates[machine.gate]
+    if machine.shut_when_idle and not in_need.has(at) and is_unwanted {
+      shutting.push(machine.gate)
+    }
+  }
+
+  shutting.sorted_by(gate => queue.shutting.find(gate) else queue.shutting.size)
+}
+
+fn Budget.next_leg(
+  self,
+  plant: Plant,
+  reading: Reading,
+  queue: Queue,
+  target: Lineup,
+  served: [Size],
+  aired: [Size],
+  sound: [Size],
+  shutting: [Size],
+) -> Lineup {
+  require reading.fits(plant), target.fits(plant), @offers.size == plant.gates.size
+  claim is_leg_toward(result, target, reading, @offers, sound)
+
+  has_new_gate = any at, gate in reading.gates { target.gates[at] and not gate.is_ordered_on }
+  if not has_new_gate { return target }
+  if aired.is_empty() and @leg_to_first_air(plant, reading, target, served, sound) is some(leg) {
+    return leg
+  }
+
+  // The gates that were put off while a marked one closed go next, even if another is to close.
+  has_shut_one = queue.shutting.any(gate => not reading.gates[gate].is_ordered_on)
+  if shutting.is_empty() or has_shut_one { return target }
+
+  gates = @gates_while_shutting(plant, reading, target, aired, shutting)
+  if not gates.has(true) { return target }
+
+  // With nobody to give air to, these gates are no reason to start a fan.
+  fans = List.filled_by(
+    plant.fans.size,
+    at => target.fans[at] and (reading.fans[at].is_ordered_on or not aired.is_empty()),
+  )
+
+  Lineup { gates, fans }
+}
+
+// The gates to aim for, so that marked ones only wait for those that are opening or take their
+// place.
+fn Budget.gates_while_shutting(
+  self,
+  plant: Plant,
+  reading: Reading,
+  target: Lineup,
+  aired: [Size],
+  shutting: [Size],
+) -> List<Bool> {
+  require reading.fits(plant), target.fits(plant), @offers.size == plant.gates.size
+
+  ordered = List.filled_by(
+    plant.gates.size,
+    at => reading.gates[at].is_ordered_on and @offers[at] is not :unusable,
+  )
+
+  fewer = close_spare(plant, aired, ordered, shutting)
+  if shutting.any(gate => not fewer[gate]) { return fewer }
+
+  // Stand-ins have to open. The other new gates go with them, unless they'd wait for a fan.
+  if airflow.can_fans_keep_up(plant, reading, Lineup { ..reading.lineup(), gates: target.gates }) {
+    return target.gates
+  }
+
+  all_gates = List.filled_by(
+    plant.gates.size,
+    at => target.gates[at] or (ordered[at] and not shutting.has(at)),
+  )
+
+  close_spare(plant, aired, all_gates, only_in(plant, target.gates, ordered))
+}
+
 // While nobody has air, the machines at the head of the queue get it by the gates that are ordered
 // open already. Returns none if they can't, or if the rest of the target wouldn't hold them up.
 fn Budget.leg_to_first_air(
@@ -60,8 +143,7 @@ fn Budget.leg_to_first_air(
     return none
   }
 
-  old_gates = positions(plant.gates.size).filter(at => ordered[at] and not target.gates[at])
-  gates = close_spare(plant, first, ordered, old_gates.sorted_by(at => -plant.gates[at].flow))
+  gates = close_spare(plant, first, ordered, only_in(plant, ordered, target.gates))
 
   // Fans that are on their way aren't changed for the sake of later machines.
   started = sound.filter(fan => reading.fans[fan].is_ordered_on)
@@ -103,4 +185,10 @@ spec fn sweeps_all(plant: Plant, gates: [Bool], machines: [Size]) -> Bool {
   }
 }
 
-fn positions(count: Size) -> List<Size> { List.filled_by(count, at => Size(at)) }
+// Those of these gates that aren't among the others, largest first.
+fn only_in(plant: Plant, gates: [Bool], others: [Bool]) -> List<Size> {
+  List
+    .filled_by(plant.gates.size, at => Size(at))
+    .filter(at => gates[at] and not others[at])
+    .sorted_by(at => -plant.gates[at].flow)
+}

@@ -18,6 +18,8 @@ pub data Queue {
   overdue: List<Size> = [],
   // The one that the last plan held air for.
   held_for: Size? = none,
+  // The idle, marked machines' gates that the last plan had yet to close, oldest first.
+  shutting: List<Size> = [],
 }
 
 // The gates and fans that have failed lately, and aren't expected to obey.
@@ -44,6 +46,7 @@ pub data Plan {
   served: List<Size>,
   refused: Map<Size, Refusal>,  // The rest of the queue, in order.
   hold: Hold?,
+  shutting: List<Size>,
   fans: Choice,
   // The fans that it does without for their gaps, and that have no fault's mark.
   resting: List<Size>,
@@ -188,20 +191,17 @@ pub fn make(
   }
 
   target = Lineup { gates: open, fans: List.filled_by(plant.fans.size, at => fans.to_run.has(at)) }
-  has_new_gate = any at, gate in reading.gates { open[at] and not gate.is_ordered_on }
-  leg = if has_new_gate and not is_in_use {
-    budget.leg_to_first_air(plant, reading, target, admitted.served, sound)
-  } else {
-    none
-  }
+  shutting = gates_to_shut(plant, reading, queue, open)
+  leg = budget.next_leg(plant, reading, queue, target, admitted.served, aired, sound, shutting)
 
   Plan {
-    leg: leg else copy target,
     target,
+    leg,
     is_in_use,
     served: admitted.served,
     refused: admitted.refused,
     hold,
+    shutting,
     fans,
     resting,
   }
