@@ -57,7 +57,7 @@ A marked machine gets air like any other, to run and to have its ducts cleared, 
 A fan's *gap* is an hour divided by its `starts_per_hour`. Its starts are at least that far apart, retries included.
 
 - **Running on.** A fan keeps running until its gap has passed, and shows `running on` while that's the only reason. If no machine is to have air, the open gates stay open, apart from marked machines', so a machine that starts again on them is cleared at once. They give way to one that needs other gates.
-- **Using what runs.** No fan is started while the sound ones that are running can supply the gates, except to change down. That happens once the usual choice, of the fewest and smallest fans, has left a running one out for `change_down_seconds` on end, and its gap has passed. A fan that's started to change down stays on until the work changes, a part fails or another fan's gap ends. A fan that the others make needless stops once its gap has passed.
+- **Using what runs.** No fan is started while the sound ones that are running can supply the gates, except to retry a failed one for a waiting machine, or to change down. A change down happens once the usual choice, of the fewest and smallest fans, has left a running one out for `change_down_seconds` on end, and its gap has passed. A fan that's started to change down stays on until the work changes, a part fails or another fan's gap ends. A fan that the others make needless stops once its gap has passed.
 - **Resting.** A fan is still stopped within its gap if it fails, or no gate stays open for it. Plans are then made without it. Unless it's marked as failed, it shows `stopped (resting)`, and a machine that only waits for that is told `fan large is resting`. No air is held for that machine.
 - **Failed fans come last,** in any plant. Sound fans serve whoever they can, apart from those that a hold keeps back. A fan that's marked `won't run` is retried when they can't, or else as a change down while they supply the gates.
 

@@ -1583,6 +1583,10 @@ test "a held-back machine's gate doesn't take over from a marked one" {
   expect_a_good_day_with_marks(each(872, 2441), has_faults: false)
 }
 
+test "a failed fan is tried for a waiting machine, though the running ones supply the open gates" {
+  expect_a_good_day_with_marks(8965002632155220829, has_faults: true)
+}
+
 // These days are slow, so there are only a few. To search further, make the seed a parameter.
 test "the rules hold all day in a large plant, even where the search gives up" {
   set_time_limit(120s)

@@ -258,8 +258,9 @@ pub fn Supervisor.check_running_on(self, floor: Factory) {
   if floor.stations.any(station => station.is_cleared) { expect demand <= supply }
 }
 
-// No fan is started while the running ones will do, unless it may be time to change down, and no
-// needless one outlasts its gap. Call this once the floor has had the orders.
+// No fan is started while the running ones will do, unless it may be time to change down or a
+// waiting machine needs a failed one, and no needless one outlasts its gap. Call this once the
+// floor has had the orders.
 pub fn Supervisor.check_fans_in_use(self, floor: Factory, planned_gates: [Bool]) {
   blueprint = floor.blueprint
   var running = List<Size>(), spare = 0
@@ -277,8 +278,13 @@ pub fn Supervisor.check_fans_in_use(self, floor: Factory, planned_gates: [Bool])
   }
 
   free = running.filter(fan => not @is_in_gap(floor, fan))
+  is_air_short = @statuses.any((_, status) => {
+    ["too little air to spare", "was found", "is resting"].any(reason => status.ends_with(reason))
+  })
+
   has_started = any at, fan in floor.fans {
-    fan.is_ordered_on and @fans[at].last?.is_ordered_on == false
+    is_needed_try = is_air_short and @fans[at].mark == fan_words.never_on
+    fan.is_ordered_on and @fans[at].last?.is_ordered_on == false and not is_needed_try
   }
 
   if has_started and spare >= 0 {
