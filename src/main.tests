@@ -6,7 +6,7 @@ import server/scenarios {
   CommandResult, FakeResponse, HostProcess, PeerRequest, Peers, peer_address, read_file,
   run_command, set_peer, start_command, wait,
 }
-import ./blueprint { Blueprint }
+import ./blueprint { Blueprint, Fan, Gate }
 import ./factory { Factory, tick }
 import ./helpers { demo_file, demo_with }
 import ./readings { Device, Lineup }
@@ -560,6 +560,33 @@ test "a keeper that was cut off doesn't restart a fan that another has stopped m
     expect after(30s) == ""
     expect news(first, "machine saw").last() == "must wait: fan small is resting"
     expect after(40s) == "saw small +saw"
+  })
+}
+
+test "a keeper that gets control back lets a fan that's starting reach its speed" {
+  fan = Fan { name: "small", capacity: 2000, starts_per_hour: each<Int?>(30, none) }
+  var blueprint = Blueprint.one_duct([Gate("saw")], [fan])
+  blueprint.ducts[0].min_flow = 800
+  Peers.floor = Factory(blueprint)
+  Peers.floor.set_travel(gates: 1s, fans: 10s)
+  file = blueprint.file()
+  scenarios.run(main, autostart: false, files: [("plant", file.bytes)], () => {
+    Peers.floor.switch_on("saw")
+    first = start_command("plant --controller {peer_address("weak-link")}")
+    expect after(15s) == "saw small +saw"
+    second = start_keeper()
+    set_peer("weak-link", :down)
+    wait(8s)
+    set_peer("weak-link", :ok)
+    Peers.floor.switch_on("")
+    expect after(130s) == ""
+
+    Peers.floor.switch_on("saw")
+    _ = wait_for_small_fan(true)
+    wait(1s)
+    second.signal(:term)
+    expect after(15s) == "saw small +saw" and Peers.floor.fans[0].starts.size == 2
+    expect not first.stdout().contains("FAILED")
   })
 }
 
