@@ -1,7 +1,8 @@
 import random
 import ./blueprint { Blueprint, Duct, Fan, Gate }
 import ./board { Board }
-import ./factory { Factory, Health, Station, tick }
+import ./factory { Factory, Health, Part, Station, tick }
+import ./planner { SetAside }
 import ./plant
 import ./readings { Device }
 import ./supervisor { Supervisor }
@@ -1410,6 +1411,76 @@ test "however busy the floor, marked gates close in time, and newcomers still ge
   seed: u64,
 ) {
   expect_marked_gates_to_close(seed)
+}
+
+// ## Keepers that take turns
+
+// Whether each gate and then each fan is marked, and whether it's set aside.
+fn Keeper.verdicts(self) -> List<(Bool, Bool)> {
+  SetAside { gates, fans } = @faults.set_aside()
+  List.filled_by(gates.size, at => (@faults.missed_by_gate(at) is not none, gates[at]))
+    + List.filled_by(fans.size, at => (@faults.missed_by_fan(at) is not none, fans[at]))
+}
+
+fn Rig.parts(self) -> List<Part> { @floor.gates + @floor.fans }
+
+// The keeper has control for a while, just after another. Machines are switched, but nothing
+// breaks.
+fn Rig.take_a_turn(edit self, edit rng: random.Rng) {
+  @floor.keeper_since = @floor.clock
+  before = @keeper.verdicts()
+  var late_for = List.filled(before.size, 0s)
+  for poll in 0..1 + rng.below(60) {
+    if rng.below(8) == 0 {
+      edit station = @floor.stations[rng.below(@floor.stations.size)]
+      station.is_switched_on = not station.is_switched_on
+    }
+
+    reading = Reading { ..@floor.reading(), are_orders_ours: poll > 0 }
+    (_, next) = @keeper.step(@plant, reading, @now)
+    seen = @parts()
+    @floor.obey(next.lineup, next.is_cleared)
+    for at, (is_marked, is_set_aside) in @keeper.verdicts() {
+      part = seen[at]
+      is_gate = at < @floor.gates.size
+      allowed = if is_gate { @floor.blueprint.gate_time } else { @floor.blueprint.fan_time }
+      if part.health is :sound {
+        expect before[at].0 or not is_marked
+        expect before[at].1 or not is_set_aside
+      }
+
+      if poll == 0 and part.is_ordered_on and not part.is_on() { expect not is_set_aside }
+      if late_for[at] >= allowed and not part.is_in_place() { expect is_marked }
+      is_late = not part.is_in_place() and @parts()[at].is_ordered_on == part.is_ordered_on
+      late_for[at] = if is_late { late_for[at] + tick } else { 0s }
+    }
+
+    @floor.pass_a_tick()
+    @now += tick
+  }
+}
+
+test "after any change of keepers, each part has its whole time to obey, and no more" (seed: u64) {
+  var rng = random.new(seed)
+  var rig = Rig(Blueprint.sparing(edit rng))
+  blueprint = rig.floor.blueprint
+  rig.floor.set_travel(
+    blueprint.gate_time - tick * rng.below(3),
+    blueprint.fan_time - tick * rng.below(3),
+  )
+  names = blueprint.part_names()
+  var standby = Keeper(rig.plant)
+  for _ in 0..20 {
+    rig.take_a_turn(edit rng)
+
+    // The other keeper waits for these orders to expire, and may find a part jammed or mended.
+    for edit station in rig.floor.stations { station.is_cleared = false }
+    for _ in 0..10 { rig.floor.pass_a_tick() }
+    rig.now += 5s
+    swap(edit rig.keeper, edit standby)
+    rig.mend()
+    if rng.below(2) == 0 { rig.floor.set_health(names[rng.below(names.size)], :jammed) }
+  }
 }
 
 // ## Random days in random plants
