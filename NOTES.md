@@ -50,6 +50,7 @@ None.
 - If a failed fan leaves too little air for the open gates, every clearance is withdrawn until the new plan is in place.
 - A machine that was switched on has its ducts cleared, even if it was never cleared to run. Clearing keeps the machine's place in the queue, and starts over if the air fails.
 - A gate or fan that leaves its position by itself has failed at once. It's marked on the board until it's seen to do what it failed to do.
+- After a change of keepers, every gate and fan has its whole `gate_seconds` or `fan_seconds` to follow its latest order, counted from the first reading in control. That includes one that this keeper had marked, which keeps its mark meanwhile.
 - A retry that's due waits until the gates and fans are still, so that it doesn't call off a stand-in. It waits at most three `gate_seconds`, two `fan_seconds` and 15 s.
 - If a fan isn't stopped and no usable gate is open or opening, the largest usable extra gate opens at once, or failing that the largest usable machine's gate, and the first listed on a tie. If it sticks, the next one opens. It closes once every fan has stopped, or a machine's gates have taken over. A gate that's stuck fully open will do, and is ordered open so that it stays so.
 - For such a fan, an idle, marked machine's gate comes after all the others, even if it's open. So if it's the only one open while a fan runs on or coasts, another opens, and it then closes. That's never the gate of a waiting machine that could get air by the marked one. If there's no other, just one stays open, the largest.

@@ -131,7 +131,7 @@ The proofs start from decoded JSON, and end before the orders are encoded. They'
 - Which machines are earlier, how long each has waited, and whether air should be held for it. So is which gate opens for a stray fan, and that it closes again.
 - Using the fans that run, changing down, that the fans settle, that running on ends, which gates stay open for it and that they give way, and that failed fans come last. So is which machines only wait for a resting fan, and that none does without a fault.
 - That an idle, marked machine's gate closes, however busy the floor is, that it only stays open while nothing can take its place, and that no further machine is let in on the strength of it.
-- Noticing faults and retrying the parts, whether a reason to wait is the true one, including whether the search gave up, and all that the board says.
+- Noticing faults, also after a change of keepers, and retrying the parts, whether a reason to wait is the true one, including whether the search gave up, and all that the board says.
 - Decoding and encoding JSON, taking the revision and clock from a reply, sending the orders that were made, and refusing a bad plant file or reply.
 - The loop around the polls, with its clock: lost and late calls, kills, signals, and a second keeper that shares the board, on a simulated network. That includes leaving the air moving when the keeper stops, and that the starts that the controller accepts are a gap apart.
 - The built program in real time, with up to 500 machines, and with a paused terminal.

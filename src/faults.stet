@@ -41,6 +41,12 @@ pub fn Faults.observe(edit self, plant: Plant, reading: Reading, now: MonotonicT
   }
 }
 
+// Another keeper has given orders, so those in this reading may be new, however they look.
+pub fn Faults.take_over(edit self, reading: Reading) {
+  for at, edit watch in @gates { watch.take_over(reading.gates[at]) }
+  for at, edit watch in @fans { watch.take_over(reading.fans[at]) }
+}
+
 fn Faults.is_time_to_retry(self, plant: Plant, reading: Reading, now: MonotonicTime) -> Bool {
   // The parts that are set aside are all retried together. With a time for each, a retry could
   // always be under way, and hold up the healthy machines for good.
@@ -102,4 +108,10 @@ fn Watch.observe(edit self, device: Device, time_allowed: Duration, now: Monoton
 fn Watch.retry(edit self, now: MonotonicTime) {
   if @is_set_aside() { @since = now }
   @set_aside_at = none
+}
+
+// One that was set aside would have its order to open or run withdrawn, so it gets another try.
+fn Watch.take_over(edit self, device: Device) {
+  @last = none
+  if device.is_ordered_on and device.position is not :on { @set_aside_at = none }
 }

@@ -184,6 +184,7 @@ pub fn Keeper.step(
     }
   }
 
+  if @new_orders(reading) is :anothers { @faults.take_over(reading) }
   @faults.observe(plant, reading, now)
   @update_motors(plant, reading, now)
   fan_states = List.filled_by(plant.fans.size, at => @fan_state(plant, at, now))
@@ -225,6 +226,17 @@ pub fn Keeper.step(
   (plan, next)
 }
 
+// Call this before `last_revision` moves on to the present reading.
+fn Keeper.new_orders(self, reading: Reading) -> NewOrders {
+  if @last_revision == reading.revision {
+    :nobodys
+  } else if reading.are_orders_ours {
+    :ours
+  } else {
+    :anothers
+  }
+}
+
 fn Keeper.update_motors(edit self, plant: Plant, reading: Reading, now: MonotonicTime) {
   require reading.fits(plant), @motors.size == plant.fans.size
   claim @motors.size == plant.fans.size and @last_revision == reading.revision
@@ -243,14 +255,7 @@ fn Keeper.update_motors(edit self, plant: Plant, reading: Reading, now: Monotoni
     every at, motor in @motors { motor.start_expires_at == (old @motors)[at].start_expires_at }
   }
 
-  new_orders: NewOrders = if @last_revision == reading.revision {
-    :nobodys
-  } else if reading.are_orders_ours {
-    :ours
-  } else {
-    :anothers
-  }
-
+  new_orders = @new_orders(reading)
   @last_revision = reading.revision
   for at, edit motor in @motors {
     motor.observe(plant.fans[at], reading.fans[at], new_orders, now)
