@@ -209,6 +209,26 @@ test "shut_when_idle is true or false, and only a machine may have it" {
   expect_refusal(file, url, complaint)
 }
 
+test "a name can't hold a control character, but may hold spaces and any language" {
+  refused = "can't hold a control character"
+  (name, written, url, complaint) = each(
+    ("saw", `saw\nmachine planer  cleared to run`, "http://127.0.0.1:1", refused),
+    ("fan", `fan\u001b[2J`, "http://127.0.0.1:1", refused),
+    ("end", `far\tend`, "http://127.0.0.1:1", "extra_gates[0]"),
+    ("main", `main\u009f`, "http://127.0.0.1:1", refused),
+    ("saw", `saw\u007f`, "http://127.0.0.1:1", refused),
+    ("saw", "  ", "http://127.0.0.1:1", "can't be blank"),
+    ("saw", `\t\n`, "http://127.0.0.1:1", "can't be blank"),
+    ("main", "main ~ east", "ftp://127.0.0.1", "--controller"),
+    ("saw", `S\u00e4ge 2`, "ftp://127.0.0.1", "--controller"),
+    ("end", `far\u00a0end`, "ftp://127.0.0.1", "--controller"),
+    ("fan", `\u98ce\u673a`, "ftp://127.0.0.1", "--controller"),
+  )
+
+  file = Blueprint.marked_sander().file().replace("\"{name}\"", "\"{written}\"")
+  expect_refusal(file, url, complaint)
+}
+
 fn saw_plant(fans: Str) -> json.Writer {
   json.object()
     .raw("ducts", `[{"name": "main", "into": "fans", "min_flow": 800}]`)
