@@ -24,6 +24,7 @@ shared type FakeController {
   expires_ms: Int = 0,
   // How it replies to orders that it has accepted.
   receipt: FakeResponse = FakeResponse { status: 204 },
+  garbled: FakeResponse? = none,  // What it says in place of its state.
 }
 
 data Put is json.Json {
@@ -39,7 +40,7 @@ FakeController is Peers {
   fn respond(edit self, request: PeerRequest) -> FakeResponse {
     clock_ms = @catch_up(request.at)
     match request.route {
-      ["GET", "state"] => FakeResponse { body: @state(clock_ms) }
+      ["GET", "state"] => @garbled else FakeResponse { body: @state(clock_ms) }
       ["PUT", "orders"] => {
         put = json.try_decode<Put>(request.body) else panic("the orders are malformed")
         if put.revision != @revision or put.expires_ms <= clock_ms {
@@ -240,6 +241,33 @@ fn expect_refusal(file: Str, url: Str, complaint: Str) {
   scenarios.run(main, autostart: false, files: [("plant.json", file.bytes)], () => {
     ended = run_command("plant.json --controller {url}")
     expect ended.exit_code == 2 and ended.stdout == "" and ended.stderr.contains(complaint)
+  })
+}
+
+test "nothing that the controller says can forge a line of the news or the board" {
+  forged = `x\nmachine planer  cleared to run\u001b[2J\u009b`
+  state = `{"revision": 0, "clock_ms": 0, "keeper": "", "expires_ms": 0, "running": {NAME}, "gates": {GATE}, "fans": {}}`
+  (status, body) = each(
+    (200, state.replace("NAME", "\"{forged}\": true").replace("GATE", "")),
+    (200, state.replace("NAME", "\"{forged}\": 7").replace("GATE", "")),
+    (
+      200,
+      state
+        .replace("NAME", "")
+        .replace("GATE", `"saw": {"ordered_on": true, "position": "` + forged + `"}`),
+    ),
+    (500, "x\nmachine planer  cleared to run\u{1b}[2J"),
+  )
+
+  Peers.garbled = FakeResponse { status, body }
+  in_factory(() => {
+    keeper = start_keeper("--board board")
+    wait(2s)
+    page = read_file("board") else panic("there's no board")
+    for text in [keeper.stdout(), page] {
+      expect text.contains("out of contact") and not text.contains("\nmachine planer  cleared")
+      expect text.chars.all(char => char == '\n' or not char.is_unsafe_to_print())
+    }
   })
 }
 

@@ -76,6 +76,18 @@ test "a name can't be used twice" {
   expect parse(demo_with(`"west"`, `"fans"`)) fails Mistake.repeated_name("fans")
 }
 
+test "whichever part it names, a name is refused just if it holds a control character" {
+  name = each("saw-drop", "planer", "main-end", "small")
+  for code in 0..0x180 {
+    file = demo_with("\"{name}\"", "\"a\\u{code.hex(4)}b\"")
+    if code <= 0x1f or 0x7f <= code <= 0x9f {
+      expect parse(file) fails json.Error { .. }
+    } else {
+      _ = parse(file)
+    }
+  }
+}
+
 test "a plant needs a fan" {
   expect parse(`{"ducts": [], "machines": [], "fans": []}`) fails Mistake.no_fans
 }
