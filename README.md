@@ -25,7 +25,7 @@ In the first, type `saw`, `planer` and `break large`, a few seconds apart. The k
 Polling, printing and saving the board run side by side, so a display that's stuck doesn't hold up extraction. Ctrl-C withdraws every clearance and **leaves the gates and fans as they are**, since there may be dust in the ducts. The exit code is 2 for a mistake in the options or the plant file.
 
 ## The plant file
-See demo/plant.json. Flows are whole numbers from 1 to a billion, in any one unit.
+See demo/plant.json. Flows are whole numbers from 1 to a billion, in any one unit. A name can't be blank, or hold a control character (U+0000 to U+001F, or U+007F to U+009F).
 
 | Field | What it has |
 |-|-|

@@ -11,7 +11,13 @@ pub type Flow = Int where 1 <= it <= 1_000_000_000
 // What a duct's `into` says if the duct leads straight to the fans.
 const fan_inlet = "fans"
 
-type Name = Text where not it.is_blank(), "can't be blank"
+type NotBlank = Text where not it.is_blank(), "can't be blank"
+
+// Names are printed as they are, so a line break or an escape code could forge a line of the news.
+type Name = NotBlank where not it.chars.any(is_control), "can't hold a control character"
+
+fn is_control(char: Char) -> Bool { Int(char) is 0..=0x1f | 0x7f..=0x9f }
+
 type Period = time.Seconds where it > 0s, "must be more than 0"
 type StartsPerHour = Int where 1 <= it <= 3600, "must be 1 to 3600"
 
