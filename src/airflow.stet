@@ -171,14 +171,43 @@ pub fn machines_swept(plant: Plant, is_open: [Bool]) -> List<Bool> {
   claim every machine in 0..result.size { result[machine] == sweeps(plant, is_open, machine) }
 
   var flows = List.filled(plant.ducts.size, 0)
-  for at, gate in plant.gates {
-    if is_open[at] {
-      for duct in gate.path { flows[duct] += gate.flow }
+  for at in 0..plant.gates.size {
+    invariant flows.size == plant.ducts.size and every duct in 0..flows.size {
+      flows[duct] == range_list(0, at).sum(other => {
+        if is_open[other] and plant.gates[other].path.has(duct) {
+          plant.gates[other].flow
+        } else {
+          0
+        }
+      })
     }
+
+    if is_open[at] { add_flow(edit flows, plant, at) }
   }
+
+  prove every duct in 0..flows.size { flows[duct] == flow_through(plant, is_open, duct) }
 
   plant.machines.map(machine => {
     is_open[machine.gate]
       and plant.gates[machine.gate].path.all(duct => flows[duct] >= plant.ducts[duct].min_flow)
   })
+}
+
+fn add_flow(edit flows: List<Int>, plant: Plant, gate: Size) {
+  require flows.size == plant.ducts.size, gate < plant.gates.size
+  claim flows.size == plant.ducts.size and every duct in 0..flows.size {
+    flows[duct]
+      == (old flows)[duct]
+        + if plant.gates[gate].path.has(duct) { plant.gates[gate].flow } else { 0 }
+  }
+
+  for at, duct in plant.gates[gate].path {
+    invariant flows.size == plant.ducts.size and every other in 0..flows.size {
+      flows[other]
+        == (old flows)[other]
+          + if plant.gates[gate].path[..at].has(other) { plant.gates[gate].flow } else { 0 }
+    }
+
+    flows[duct] += plant.gates[gate].flow
+  }
 }

@@ -28,9 +28,35 @@ spec fn is_leg_toward(
     }
 }
 
+// The machines have air, by gates that are on offer, and the target's gates are enough for them
+// too.
+spec fn can_keep_air(
+  plant: Plant,
+  reading: Reading,
+  target: Lineup,
+  offers: [Offer],
+  machines: [Size],
+) -> Bool {
+  sweeps_all(plant, target.gates, machines)
+    and (every machine in machines { has_air(plant, reading, reading.lineup(), machine) })
+    and every at, gate in reading.gates {
+      if gate.is_steadily_on() { offers[at] is not :unusable }
+    }
+}
+
+// These gates include all the usable ones that are ordered open, apart from some that are
+// `shutting`.
+spec fn closes_only(shutting: [Size], gates: [Bool], reading: Reading, offers: [Offer]) -> Bool {
+  every at, gate in reading.gates {
+    if gate.is_ordered_on and not gates[at] { offers[at] is :unusable or shutting.has(at) }
+  }
+}
+
 // The idle, marked machines' gates that are ordered open and aren't among these, oldest first.
 fn gates_to_shut(plant: Plant, reading: Reading, queue: Queue, gates: [Bool]) -> List<Size> {
-  in_need = Set.of(queue.served + queue.waiting)
+  claim every gate in result { is_to_be_shut(plant, queue.served + queue.waiting, gate) }
+
+  in_need = queue.served + queue.waiting
   var shutting = List<Size>()
   for at, machine in plant.machines {
     is_unwanted = reading.gates[machine.gate].is_ordered_on and not gates[machine.gate]
@@ -54,7 +80,12 @@ fn Budget.next_leg(
   shutting: [Size],
 ) -> Lineup {
   require reading.fits(plant), target.fits(plant), @offers.size == plant.gates.size
+  proved require can_keep_air(plant, reading, target, @offers, aired)
   claim is_leg_toward(result, target, reading, @offers, sound)
+  claim sweeps_all(plant, result.gates, aired)
+  claim aired.is_empty()
+    or result.gates == target.gates
+    or closes_only(shutting, result.gates, reading, @offers)
 
   has_new_gate = any at, gate in reading.gates { target.gates[at] and not gate.is_ordered_on }
   if not has_new_gate { return target }
@@ -89,11 +120,25 @@ fn Budget.gates_while_shutting(
   shutting: [Size],
 ) -> List<Bool> {
   require reading.fits(plant), target.fits(plant), @offers.size == plant.gates.size
+  proved require can_keep_air(plant, reading, target, @offers, aired)
+  claim result.size == plant.gates.size
+  claim every at, gate in reading.gates {
+    if result[at] {
+      target.gates[at] or (gate.is_ordered_on and @offers[at] is not :unusable)
+    }
+  }
+
+  claim sweeps_all(plant, result, aired)
+  claim result == target.gates or closes_only(shutting, result, reading, @offers)
 
   ordered = List.filled_by(
     plant.gates.size,
     at => reading.gates[at].is_ordered_on and @offers[at] is not :unusable,
   )
+
+  prove every machine in aired { sweeps(plant, ordered, machine) } by {
+    airflow.air_sweeps(plant, reading, reading.lineup(), ordered, machine)
+  }
 
   fewer = close_spare(plant, aired, ordered, shutting)
   if shutting.any(gate => not fewer[gate]) { return fewer }
@@ -107,6 +152,10 @@ fn Budget.gates_while_shutting(
     plant.gates.size,
     at => target.gates[at] or (ordered[at] and not shutting.has(at)),
   )
+
+  prove every machine in aired { sweeps(plant, all_gates, machine) } by {
+    airflow.more_gates_sweep(plant, target.gates, all_gates, machine)
+  }
 
   close_spare(plant, aired, all_gates, only_in(plant, target.gates, ordered))
 }
@@ -144,6 +193,7 @@ fn Budget.leg_to_first_air(
   }
 
   gates = close_spare(plant, first, ordered, only_in(plant, ordered, target.gates))
+  prove gates[plant.machines[first[0]].gate]
 
   // Fans that are on their way aren't changed for the sake of later machines.
   started = sound.filter(fan => reading.fans[fan].is_ordered_on)
@@ -166,7 +216,8 @@ fn Budget.can_supply(self, plant: Plant, fans: [Size], gates: [Bool]) -> Bool {
 // Leaves out each of the `spare` gates in turn, if the machines can do without it.
 fn close_spare(plant: Plant, machines: [Size], gates: [Bool], spare: [Size]) -> List<Bool> {
   require gates.size == plant.gates.size
-  claim result.size == gates.size and every at, is_open in result { gates[at] or not is_open }
+  claim result.size == gates.size
+  claim every at, is_open in gates { result[at] == is_open or (is_open and spare.has(at)) }
   claim if sweeps_all(plant, gates, machines) { sweeps_all(plant, result, machines) }
 
   var kept = copy gates

@@ -69,7 +69,42 @@ pub fn make(
   require reading.fits(plant),
     fan_states.size == plant.fans.size,
     set_aside.fans.size == plant.fans.size
-  claim result.target.fits(plant)
+  claim result.target.fits(plant) and result.leg.fits(plant)
+
+  // A leg opens and starts nothing that the target doesn't, and stops none of the target's fans.
+  claim every at, gate in reading.gates {
+    if result.leg.gates[at] and not result.target.gates[at] {
+      gate.is_ordered_on and set_aside.leaves_gate(reading, at)
+    }
+  }
+
+  claim every at, fan in reading.fans {
+    if result.leg.fans[at] and not result.target.fans[at] {
+      fan.is_ordered_on and (fan.position is :on or not set_aside.fans[at])
+    }
+  }
+
+  claim every at, fan in reading.fans {
+    if result.target.fans[at] and fan.is_ordered_on { result.leg.fans[at] }
+  }
+
+  claim if result.target.gates.has(true) { result.leg.gates.has(true) }
+
+  // It's enough for whoever has air, and only closes a gate early if that one has failed, or is an
+  // idle, marked machine's.
+  claim every machine in queue.served + queue.waiting {
+    if has_air(plant, reading, reading.lineup(), machine) {
+      sweeps(plant, result.leg.gates, machine)
+    }
+  }
+
+  claim if result.is_in_use and result.leg.gates != result.target.gates {
+    every at, gate in reading.gates {
+      if gate.is_ordered_on and not result.leg.gates[at] {
+        set_aside.gates[at] or is_to_be_shut(plant, queue.served + queue.waiting, at)
+      }
+    }
+  }
 
   // Whoever is in the queue and has air is served, and the others are served or given a reason.
   claim every machine in queue.served + queue.waiting {

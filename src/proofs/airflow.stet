@@ -53,6 +53,18 @@ pub proof fn more_gates_keep_air(
   claim if has_air(plant, reading, held, machine) { has_air(plant, reading, next, machine) }
 }
 
+// Nor does it slow any duct.
+pub proof fn more_gates_sweep(plant: Plant, fewer: [Bool], more: [Bool], machine: Size) {
+  require fewer.size == plant.gates.size,
+    more.size == plant.gates.size,
+    machine < plant.machines.size
+  require every gate in 0..plant.gates.size {
+    if fewer[gate] { more[gate] }
+  }
+
+  claim if sweeps(plant, fewer, machine) { sweeps(plant, more, machine) }
+}
+
 // An open gate draws air through every duct on its path.
 pub proof fn open_gate_draws(plant: Plant, is_open: [Bool], gate: Size) {
   require is_open.size == plant.gates.size, gate < plant.gates.size, is_open[gate]
