@@ -201,13 +201,5 @@ fn add_flow(edit flows: List<Int>, plant: Plant, gate: Size) {
         + if plant.gates[gate].path.has(duct) { plant.gates[gate].flow } else { 0 }
   }
 
-  for at, duct in plant.gates[gate].path {
-    invariant flows.size == plant.ducts.size and every other in 0..flows.size {
-      flows[other]
-        == (old flows)[other]
-          + if plant.gates[gate].path[..at].has(other) { plant.gates[gate].flow } else { 0 }
-    }
-
-    flows[duct] += plant.gates[gate].flow
-  }
+  for duct in plant.gates[gate].path { flows[duct] += plant.gates[gate].flow }
 }
