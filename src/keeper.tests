@@ -1199,6 +1199,14 @@ test "at the start of a shift, no machine waits for all the later ones" {
   expect rig.start_counts() == [1, 0]
 }
 
+test "a machine whose fan is at speed doesn't wait for the fans of later ones" {
+  var rig =
+    with_slow_gates([], 40, List.filled_by(40, at => Fan { name: "fan{at}", capacity: 1000 }))
+  rig.floor.set_travel(gates: 5s, fans: 6s)
+  expect rig.work("m1", 20s) == "m1 fan0 +m1"
+  rig.start_a_shift(2, (_, _) => {})
+}
+
 test "a mended fan that a machine needs is retried while others keep being switched" {
   fans = [Fan { name: "small", capacity: 45_000 }, Fan { name: "large", capacity: 100_000 }]
   var rig = with_slow_gates([Gate("planer", 50_000)], 40, fans, patience: 1h)
