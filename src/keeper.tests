@@ -1285,12 +1285,19 @@ fn Rig.bustle(edit self, edit rng: random.Rng, beat: Duration, first: Size, to_o
   _ = @run(tick)
 }
 
-fn expect_air_despite_newcomers(seed: u64, has_trip: Bool) {
+type Start = from_rest | after_a_trip | beside_others
+
+test "whoever is switched on afterward, the first machine gets air about as soon" (
+  seed: u64,
+  start: Start,
+) {
   var rng = random.new(seed)
   var (rig, travel, _) = draw_busy_floor(Blueprint.busy(edit rng), edit rng)
   earlier = 1 + rng.below(4)
-  for at in 0..earlier { rig.floor.stations[at].is_switched_on = true }
-  if has_trip {
+  for at in 1..earlier { rig.floor.stations[at].is_switched_on = true }
+  if start is :beside_others { _ = rig.run(30s) }
+  rig.switch("machine0", true)
+  if start is :after_a_trip {
     _ = rig.run(30s)
     fan = rig.floor.fans.find_where(each => each.is_on()) else return
     rig.floor.set_health(rig.plant.fans[fan].name, :dead)
@@ -1310,13 +1317,6 @@ fn expect_air_despite_newcomers(seed: u64, has_trip: Bool) {
     expect rig.now < deadline
     rig.bustle(edit rng, travel / 3, earlier, to_on: true)
   }
-}
-
-test "whoever is switched on afterward, the first machine gets air about as soon" (
-  seed: u64,
-  has_trip: Bool,
-) {
-  expect_air_despite_newcomers(seed, has_trip)
 }
 
 test "a machine that the usable fans can't supply makes no difference to the others" (
