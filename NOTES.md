@@ -45,7 +45,7 @@ None.
 - A gap is counted from the first reading that shows the fan ordered on, or from when the order expired if that's sooner. If another keeper has had control meanwhile, an order whose fate is unknown counts as a start.
 - A resting fan is blamed for the machines that would be let in, in their order, if the unmarked fans were all free, unless a hold keeps them back anyway. While it coasts, it shows `stopping`.
 - A machine that needs a fan marked `won't run` is let in for a try once those that the sound fans can serve have air, and old gates have closed. The fan is tried before that, as soon as the sound fans are supplying their gates. A try that has begun goes on until the fan fails or is at speed, unless no machine is to have air and its gap has passed.
-- While nobody has air, the fans start once the first machine's gates are open, and any that were opening already. While air is in use, an added fan starts first, against the gates that are already open.
+- While nobody has air, the fans start once the first machine's gates are open, and any that were opening already. While air is in use, an added fan starts first, against the gates that are already open. Until it's at speed, the machines that the others can supply are let in one at each poll, in their order, up to the first that they can't.
 - Until the first machine has air, later ones' gates only open if the fans that have been started can supply those too, and no fan is changed for them. Their gates only take the place of its extra gates if the fans that are chosen for them all couldn't supply those.
 - If a failed fan leaves too little air for the open gates, every clearance is withdrawn until the new plan is in place.
 - A machine that was switched on has its ducts cleared, even if it was never cleared to run. Clearing keeps the machine's place in the queue, and starts over if the air fails.

@@ -42,7 +42,7 @@ See demo/plant.json. Flows are whole numbers from 1 to a billion, in any one uni
 Machines that have air keep it, and a small one may pass a large one that doesn't fit yet. Once a machine has waited for `patience_seconds`, and would be let in if the machines that came after it had finished, air is held for it. Later machines get no new air until it has some or is switched off, and the board tells them `air is being held for planer`.
 
 ## When the floor is busy
-From rest, or after a fan has failed, the fans start once the first machine's gates are open, along with any that were opening already. Machines that are switched on afterwards don't put that off: their gates open once the fans have been started, or once there's air if they need other fans.
+From rest, or after a fan has failed, the fans start once the first machine's gates are open, along with any that were opening already. Machines that are switched on afterwards don't put that off: their gates open once the fans have been started, or once there's air if they need other fans. While air is in use, a machine doesn't wait for the fans that only later ones need.
 
 An idle, marked machine's gate only waits for the gates that take its place, and those that were opening already. Machines that are switched on meanwhile may wait for one more gate's travel instead.
 

@@ -95,9 +95,14 @@ fn Budget.next_leg(
 
   // The gates that were put off while a marked one closed go next, even if another is to close.
   has_shut_one = queue.shutting.any(gate => not reading.gates[gate].is_ordered_on)
-  if shutting.is_empty() or has_shut_one { return target }
+  gates = if not shutting.is_empty() and not has_shut_one {
+    @gates_while_shutting(plant, reading, target, aired, shutting)
+  } else if not aired.is_empty() and not is_within_supply(plant, reading, target.gates) {
+    @gates_while_fans_start(plant, reading, target, served, aired)
+  } else {
+    return target
+  }
 
-  gates = @gates_while_shutting(plant, reading, target, aired, shutting)
   if not gates.has(true) { return target }
 
   // With nobody to give air to, these gates are no reason to start a fan.
@@ -144,9 +149,7 @@ fn Budget.gates_while_shutting(
   if shutting.any(gate => not fewer[gate]) { return fewer }
 
   // Stand-ins have to open. The other new gates go with them, unless they'd wait for a fan.
-  if airflow.can_fans_keep_up(plant, reading, Lineup { ..reading.lineup(), gates: target.gates }) {
-    return target.gates
-  }
+  if is_within_supply(plant, reading, target.gates) { return target.gates }
 
   all_gates = List.filled_by(
     plant.gates.size,
@@ -158,6 +161,54 @@ fn Budget.gates_while_shutting(
   }
 
   close_spare(plant, aired, all_gates, only_in(plant, target.gates, ordered))
+}
+
+// The gates to aim for, so that the next machine doesn't wait for the fans of those behind it.
+fn Budget.gates_while_fans_start(
+  self,
+  plant: Plant,
+  reading: Reading,
+  target: Lineup,
+  served: [Size],
+  aired: [Size],
+) -> List<Bool> {
+  require reading.fits(plant), target.fits(plant), @offers.size == plant.gates.size
+  proved require can_keep_air(plant, reading, target, @offers, aired)
+  claim result.size == plant.gates.size
+  claim every at, gate in reading.gates {
+    if result[at] {
+      target.gates[at] or (gate.is_ordered_on and @offers[at] is not :unusable)
+    }
+  }
+
+  claim sweeps_all(plant, result, aired)
+  claim result == target.gates or closes_only([], result, reading, @offers)
+
+  ordered = @ordered_gates(plant, reading)
+  is_swept = airflow.machines_swept(plant, ordered)
+  next = served.first_where(machine => not is_swept[machine] and not aired.has(machine))
+    else return target.gates
+  all_gates = List.filled_by(plant.gates.size, at => ordered[at] or target.gates[at])
+  needed = close_spare(plant, [next], all_gates, only_in(plant, target.gates, ordered))
+  gates = List.filled_by(
+    plant.gates.size,
+    at => needed[at] or @offers[at] is :left_open and reading.gates[at].is_ordered_on,
+  )
+  prove every machine in aired { sweeps(plant, gates, machine) } by {
+    airflow.air_sweeps(plant, reading, reading.lineup(), gates, machine)
+  }
+
+  gates
+}
+
+// The fans that are at speed can supply these gates, as well as those that aren't closed.
+fn is_within_supply(plant: Plant, reading: Reading, gates: [Bool]) -> Bool {
+  airflow.can_fans_keep_up(plant, reading, Lineup { ..reading.lineup(), gates })
+}
+
+// The gates that are ordered open, and that a newcomer may count on.
+fn Budget.ordered_gates(self, plant: Plant, reading: Reading) -> List<Bool> {
+  List.filled_by(plant.gates.size, at => reading.gates[at].is_ordered_on and @offers[at].is_usable)
 }
 
 // While nobody has air, the machines at the head of the queue get it by the gates that are ordered
@@ -173,10 +224,7 @@ fn Budget.leg_to_first_air(
   require reading.fits(plant), target.fits(plant), @offers.size == plant.gates.size
   claim if result is some(leg) { is_leg_toward(leg, target, reading, @offers, sound) }
 
-  ordered = List.filled_by(
-    plant.gates.size,
-    at => reading.gates[at].is_ordered_on and @offers[at].is_usable,
-  )
+  ordered = @ordered_gates(plant, reading)
   is_swept = airflow.machines_swept(plant, ordered)
   first = served[..served.find_where(machine => not is_swept[machine]) else served.size]
   if first.is_empty() { return none }
