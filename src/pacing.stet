@@ -1,56 +1,6 @@
 // Old gates close, and fans start from rest, once all the gates that are aimed for are open. On a
-// busy floor that might never be, so the plan is reached in legs, and later gates wait for the
-// next.
+// busy floor that might never be, so the orders aim for one leg of the plan at a time.
 part of planner
-
-// On the way to the target, it opens and starts nothing else, and lets go of no fan that's in it.
-spec fn is_leg_toward(
-  leg: Lineup,
-  target: Lineup,
-  reading: Reading,
-  offers: [Offer],
-  sound: [Size],
-) -> Bool {
-  leg.gates.size == reading.gates.size
-    and leg.fans.size == reading.fans.size
-    and (if target.gates.has(true) { leg.gates.has(true) })
-    and (every at, gate in reading.gates {
-      if leg.gates[at] {
-        target.gates[at] or (gate.is_ordered_on and offers[at] is not :unusable)
-      }
-    })
-    and every at, fan in reading.fans {
-      if target.fans[at] {
-        leg.fans[at] or not fan.is_ordered_on
-      } else if leg.fans[at] {
-        fan.is_ordered_on and sound.has(at)
-      }
-    }
-}
-
-// The machines have air, by gates that are on offer, and the target's gates are enough for them
-// too.
-spec fn can_keep_air(
-  plant: Plant,
-  reading: Reading,
-  target: Lineup,
-  offers: [Offer],
-  machines: [Size],
-) -> Bool {
-  sweeps_all(plant, target.gates, machines)
-    and (every machine in machines { has_air(plant, reading, reading.lineup(), machine) })
-    and every at, gate in reading.gates {
-      if gate.is_steadily_on() { offers[at] is not :unusable }
-    }
-}
-
-// These gates include all the usable ones that are ordered open, apart from some that are
-// `shutting`.
-spec fn closes_only(shutting: [Size], gates: [Bool], reading: Reading, offers: [Offer]) -> Bool {
-  every at, gate in reading.gates {
-    if gate.is_ordered_on and not gates[at] { offers[at] is :unusable or shutting.has(at) }
-  }
-}
 
 // The idle, marked machines' gates that are ordered open and aren't among these, oldest first.
 fn gates_to_shut(plant: Plant, reading: Reading, queue: Queue, gates: [Bool]) -> List<Size> {
@@ -68,6 +18,7 @@ fn gates_to_shut(plant: Plant, reading: Reading, queue: Queue, gates: [Bool]) ->
   shutting.sorted_by(gate => queue.shutting.find(gate) else queue.shutting.size)
 }
 
+// Returns the target itself, unless its new gates would hold up a fan, a machine or a marked gate.
 fn Budget.next_leg(
   self,
   plant: Plant,
@@ -82,10 +33,8 @@ fn Budget.next_leg(
   require reading.fits(plant), target.fits(plant), @offers.size == plant.gates.size
   proved require can_keep_air(plant, reading, target, @offers, aired)
   claim is_leg_toward(result, target, reading, @offers, sound)
-  claim sweeps_all(plant, result.gates, aired)
   claim aired.is_empty()
-    or result.gates == target.gates
-    or closes_only(shutting, result.gates, reading, @offers)
+    or keeps_air_by(plant, reading, target, @offers, aired, shutting, result.gates)
 
   has_new_gate = any at, gate in reading.gates { target.gates[at] and not gate.is_ordered_on }
   if not has_new_gate { return target }
@@ -114,8 +63,7 @@ fn Budget.next_leg(
   Lineup { gates, fans }
 }
 
-// The gates to aim for, so that marked ones only wait for those that are opening or take their
-// place.
+// The gates to aim for, so that marked ones only wait for stand-ins and those that are opening.
 fn Budget.gates_while_shutting(
   self,
   plant: Plant,
@@ -126,15 +74,8 @@ fn Budget.gates_while_shutting(
 ) -> List<Bool> {
   require reading.fits(plant), target.fits(plant), @offers.size == plant.gates.size
   proved require can_keep_air(plant, reading, target, @offers, aired)
-  claim result.size == plant.gates.size
-  claim every at, gate in reading.gates {
-    if result[at] {
-      target.gates[at] or (gate.is_ordered_on and @offers[at] is not :unusable)
-    }
-  }
-
-  claim sweeps_all(plant, result, aired)
-  claim result == target.gates or closes_only(shutting, result, reading, @offers)
+  claim opens_nothing_else(result, target, reading, @offers)
+  claim keeps_air_by(plant, reading, target, @offers, aired, shutting, result)
 
   ordered = List.filled_by(
     plant.gates.size,
@@ -174,15 +115,8 @@ fn Budget.gates_while_fans_start(
 ) -> List<Bool> {
   require reading.fits(plant), target.fits(plant), @offers.size == plant.gates.size
   proved require can_keep_air(plant, reading, target, @offers, aired)
-  claim result.size == plant.gates.size
-  claim every at, gate in reading.gates {
-    if result[at] {
-      target.gates[at] or (gate.is_ordered_on and @offers[at] is not :unusable)
-    }
-  }
-
-  claim sweeps_all(plant, result, aired)
-  claim result == target.gates or closes_only([], result, reading, @offers)
+  claim opens_nothing_else(result, target, reading, @offers)
+  claim keeps_air_by(plant, reading, target, @offers, aired, [], result)
 
   ordered = @ordered_gates(plant, reading)
   is_swept = airflow.machines_swept(plant, ordered)
@@ -192,7 +126,7 @@ fn Budget.gates_while_fans_start(
   needed = close_spare(plant, [next], all_gates, only_in(plant, target.gates, ordered))
   gates = List.filled_by(
     plant.gates.size,
-    at => needed[at] or @offers[at] is :left_open and reading.gates[at].is_ordered_on,
+    at => needed[at] or (@offers[at] is :left_open and reading.gates[at].is_ordered_on),
   )
   prove every machine in aired { sweeps(plant, gates, machine) } by {
     airflow.air_sweeps(plant, reading, reading.lineup(), gates, machine)
@@ -276,12 +210,6 @@ fn close_spare(plant: Plant, machines: [Size], gates: [Bool], spare: [Size]) -> 
   }
 
   kept
-}
-
-spec fn sweeps_all(plant: Plant, gates: [Bool], machines: [Size]) -> Bool {
-  every machine in machines {
-    machine < plant.machines.size and sweeps(plant, gates, machine)
-  }
 }
 
 // Those of these gates that aren't among the others, largest first.

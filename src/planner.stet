@@ -1,6 +1,6 @@
 // Decides which machines get air, and with which gates and fans. The orders module decides each
 // step toward a plan, and who is cleared.
-part holding, pacing
+part holding, pacing, proofs/pacing
 
 import ./airflow { has_air, sweeps }
 import ./fan_choice { Choice, Demand, FanState }
