@@ -1,7 +1,7 @@
 # Notes
 
 ## Open questions about the spec
-None.
+- **Should earlier machines that never get air be able to put off a hold for good?** One that's switched on, and would be let in first, keeps a hold from beginning, and its waiting dust keeps its place. So if several such machines are each switched off and on within `patience_seconds`, and are never all off at once, no air is held for anyone, and a large machine behind them can wait for as long as that goes on. We kept that rule. The alternative is to hold air for the large one regardless, which would let it pass them.
 
 ## Rules that must always hold
 1. A fan is never started against closed gates, and the last open gate is never closed on a turning fan. Nor is a turning fan left against closed gates while a gate could be opened.

@@ -83,7 +83,8 @@ Safety depends on the controller doing its part:
 ## Limits
 - **Failed fans and stuck gates are retried without warning,** so that a mended one comes back by itself. While a machine or a dusty duct needs a failed fan, it's ordered on every minute or two, or once a gap, even at night.
 - **Flows are worked out from the plant file, and not measured.** A blocked duct or a full filter isn't noticed.
-- **No machine is stopped, and no gates are swapped, to make room.** New gates open before old ones close, so the fans have to supply both. A newcomer may wait even though it would fit with other extra gates, and no air is held for it then.
+- **No machine is stopped, and no gates are swapped, to make room.** New gates open before old ones close, so the fans have to supply both. A newcomer may wait even though it would fit with other extra gates, and no air is held for it then. That goes too for one that's switched on while the first machine's gates are still opening.
+- **A retry waits for a lull.** On a busy floor, a mended fan or gate may wait up to three `gate_seconds`, two `fan_seconds` and 15 s beyond `retry_seconds`.
 - **A hold doesn't keep back a machine whose gate already has air** when it's switched on, because it's being cleared or serves as an extra gate. That machine is cleared, so one that keeps restarting within its clearing time can make the held machine wait for as long as it goes on. A gate that's open for a running-on fan may have air too, until the held machine's gates have opened. One whose gate is already open or opening may get air too, and so does one whose gate the held machine needs as an extra gate.
 - **Air is held for a machine whose stuck gate or failed fan is due for another try,** or it could wait all day once the part was mended. So a large machine that's left switched on with a stuck gate holds the others back after each retry, until there's room to try it. Switching it off ends that.
 - **The search for gates is bounded.** With more than eight gates, it can miss a choice that fits. A machine then waits, or its dust stays after a fault, and the board says `no choice of gates was found`. That's likeliest where the fans have little to spare. No air is held for a machine unless a choice is found for it.
@@ -94,7 +95,7 @@ Safety depends on the controller doing its part:
 - **Nothing is saved over a restart.** The queue, the waiting times and the faults are forgotten. So is dust behind a closed gate, if a fault cut its clearing short or it was still waiting: the board says `idle`, and the dust stays until that gate next has air.
 - **A new keeper doesn't know that a fan was resting,** and may start it within its gap. A fan that it finds ordered on, at the start or after another keeper, counts as started then, and runs for a whole gap more.
 - **The keeper only knows what its readings show,** and they may be 3 s apart. If the air fails and comes back between two, or a machine starts and stops, clearing doesn't start over.
-- **The largest plant that's promised has 500 machines.** At worst, with all of them waiting and every search giving up, a plan took about 1.5 s, and it takes up to 70% longer while a fan rests. At over 2.5 s clearing never ends, and at over 5 s the controller refuses every order.
+- **The largest plant that's promised has 500 machines.** At worst, with all of them waiting and every search giving up, a plan took about 1.5 s, and it takes up to 70% longer while a fan rests. It takes up to twice as long at a poll where another machine would fit while a gate is closing. At over 2.5 s clearing never ends, and at over 5 s the controller refuses every order.
 
 ## What's proved
 At each poll, the keeper takes a *reading* from the controller, makes a *plan* of the machines to serve and the gates and fans for them, and gives *orders* that move toward that plan. On a busy floor, they aim for a *leg* of it first, which leaves some of its new gates for later. These rules hold for any plant and any reading.
@@ -104,7 +105,7 @@ A machine *has air* if its gate is open, the fans at speed can supply every gate
 Gates and fans:
 - No fan is told to run unless a gate is open and is to stay open. The last such gate isn't told to close until every fan has stopped.
 - While a fan is turning, a gate is ordered open, unless every gate has been set aside. That gate is open already, or hasn't been set aside.
-- No gate is told to close until all the plan's gates are open, or all those of its present leg.
+- No gate is told to close until all the plan's gates are open, or all those of its present leg. While a machine has air, only an idle, marked machine's gate or one that's set aside is told to close before the plan's are open.
 - Orders open and start nothing that isn't in the plan. The plan includes no gate or fan that has been set aside, unless that one is already on.
 
 Machines:
@@ -127,16 +128,17 @@ Input and output:
 The proofs start from decoded JSON, and end before the orders are encoded. They're about readings, so they say nothing of a machine that starts and stops between two of them. They rely on the controller doing its part.
 
 ## What's only tested
-- That a machine gets air in the first place, or again after a fault, however many others are being switched on, that clearing ends and the fans stop, and that a machine doesn't begin to need air without cause. So are the order of the queue, the choice of fans, and that no needless gate stays open. In a plant of up to eight gates, nobody waits if opening more gates would give them air, unless air is being held or those gates are idle, marked machines'.
+- That a machine gets air in the first place, or again after a fault, also while others keep being switched on, that clearing ends and the fans stop, and that a machine doesn't begin to need air without cause. So are the order of the queue, the choice of fans, and that no needless gate stays open. In a plant of up to eight gates, nobody waits if opening more gates would give them air, unless air is being held or those gates are idle, marked machines'.
 - Which machines are earlier, how long each has waited, and whether air should be held for it. So is which gate opens for a stray fan, and that it closes again.
 - Using the fans that run, changing down, that the fans settle, that running on ends, which gates stay open for it and that they give way, and that failed fans come last. So is which machines only wait for a resting fan, and that none does without a fault.
-- That an idle, marked machine's gate closes, however busy the floor is, that it only stays open while nothing can take its place, and that no further machine is let in on the strength of it.
+- That an idle, marked machine's gate closes, also on a busy floor, that it only stays open while nothing can take its place, and that no further machine is let in on the strength of it.
+- That machines only wait behind one that would fit once the old gates have closed.
 - Noticing faults, also after a change of keepers, and retrying the parts, whether a reason to wait is the true one, including whether the search gave up, and all that the board says.
 - Decoding and encoding JSON, taking the revision and clock from a reply, sending the orders that were made, and refusing a bad plant file or reply.
 - The loop around the polls, with its clock: lost and late calls, kills, signals, and a second keeper that shares the board, on a simulated network. That includes leaving the air moving when the keeper stops, and that the starts that the controller accepts are a gap apart.
 - The built program in real time, with up to 500 machines, and with a paused terminal.
 
-The first five are tested on random days, with faults, slow parts, flickering sensors, restarts and lost orders, in random plants of up to 23 gates. Some of those are so tight that the search gives up, and some of the small ones have fans with gaps, or marked machines. A model factory with its own copy of the ducts and flows checks the rules as it goes, and a model supervisor checks the board against it at every poll.
+The first six are tested on random days, with faults, slow parts, flickering sensors, restarts and lost orders, in random plants of up to 23 gates. Some of those are so tight that the search gives up, and some of the small ones have fans with gaps, or marked machines. Busy floors are tested in random plants of 24 machines, whose gates take up to 10 s to move. A model factory with its own copy of the ducts and flows checks the rules as it goes, and a model supervisor checks the board against it at every poll.
 
 ## What's checked as it runs
 That the usable fans can supply each plan's gates, and that lists have the plant's sizes. Only a bug could fail these checks. The keeper would then exit, and its clearances would lapse.
