@@ -105,7 +105,7 @@ A machine *has air* if its gate is open, the fans at speed can supply every gate
 Gates and fans:
 - No fan is told to run unless a gate is open and is to stay open. The last such gate isn't told to close until every fan has stopped.
 - While a fan is turning, a gate is ordered open, unless every gate has been set aside. That gate is open already, or hasn't been set aside.
-- No gate is told to close until all the plan's gates are open, or all those of its present leg. While a machine has air, only an idle, marked machine's gate or one that's set aside is told to close before the plan's are open.
+- No gate is told to close until all the plan's gates are open, or all those of its present leg. While a machine has air and needs it, only an idle, marked machine's gate or one that's set aside is told to close before the plan's are open.
 - Orders open and start nothing that isn't in the plan. The plan includes no gate or fan that has been set aside, unless that one is already on.
 
 Machines:
