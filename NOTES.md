@@ -1,24 +1,19 @@
 # Notes
 
-## Open questions about the spec
-- **Should earlier machines that never get air be able to put off a hold for good?** One that's switched on, and would be let in first, keeps a hold from beginning, and its waiting dust keeps its place. So if several such machines are each switched off and on within `patience_seconds`, and are never all off at once, no air is held for anyone, and a large machine behind them can wait for as long as that goes on. We kept that rule. The alternative is to hold air for the large one regardless, which would let it pass them.
-
 ## Rules that must always hold
-1. A fan is never started against closed gates, and the last open gate is never closed on a turning fan. Nor is a turning fan left against closed gates while a gate could be opened.
+1. A fan is never started or kept running against closed gates, and the last open gate is never closed on a turning fan. Nor is a turning fan left against closed gates while a gate could be opened.
 2. New gates open before old ones close.
 3. A machine is cleared to run only when every duct on its path meets its minimum flow.
 4. After a machine stops, air keeps moving through its ducts for its whole clearing time.
-5. A cleared machine never loses its air because another one starts or stops.
+5. A machine that has air and needs it never loses it because another one starts or stops, or for the sake of a hold or a fan's motor.
 6. A stuck gate or a failed fan causes a new plan, and supervisors see who must wait, and why. The board never says that the fans have too little air when the keeper only gave up looking.
 7. If the keeper dies or is cut off, no machine stays cleared.
-8. Once air is held for a machine, no later machine gets new air ahead of it, and none loses air that it has and needs.
+8. Once air is held for a machine, no later machine gets new air ahead of it.
 9. A keeper never starts a fan twice within its gap, whatever the machines, the faults and the network do.
 10. While every gate and fan does as it's told, no machine waits for a resting fan.
-11. Sparing a motor never takes air from a machine that has it and needs it, or leaves a fan running against closed gates.
-12. An idle machine's gate is never opened for the sake of another machine, if it's marked `shut_when_idle`.
-13. `shut_when_idle` changes nothing in a plant where no machine is marked.
-14. While the work doesn't change and nothing fails, the fans settle, with or without `starts_per_hour`.
-15. A busy floor never keeps putting off a needed fan's start, or the closing of an idle, marked gate that nothing needs.
+11. An idle, marked machine's gate is never opened for the sake of another machine.
+12. While the work doesn't change and nothing fails, the fans settle, with or without `starts_per_hour`.
+13. A busy floor never keeps putting off a needed fan's start, or the closing of an idle, marked gate that nothing needs.
 
 ## Other rules that a user would notice
 - An open gate draws its rated flow, as long as the running fans can supply every gate that may be open. If they can't, no duct is taken to have enough.

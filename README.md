@@ -87,6 +87,7 @@ Safety depends on the controller doing its part:
 - **A retry waits for a lull.** On a busy floor, a mended fan or gate may wait up to three `gate_seconds`, two `fan_seconds` and 15 s beyond `retry_seconds`.
 - **A hold doesn't keep back a machine whose gate already has air** when it's switched on, because it's being cleared or serves as an extra gate. That machine is cleared, so one that keeps restarting within its clearing time can make the held machine wait for as long as it goes on. A gate that's open for a running-on fan may have air too, until the held machine's gates have opened. One whose gate is already open or opening may get air too, and so does one whose gate the held machine needs as an extra gate.
 - **Air is held for a machine whose stuck gate or failed fan is due for another try,** or it could wait all day once the part was mended. So a large machine that's left switched on with a stuck gate holds the others back after each retry, until there's room to try it. Switching it off ends that.
+- **Earlier waiting machines that keep being switched off and on can put off a hold** for as long as that lasts.
 - **The search for gates is bounded.** With more than eight gates, it can miss a choice that fits. A machine then waits, or its dust stays after a fault, and the board says `no choice of gates was found`. That's likeliest where the fans have little to spare. No air is held for a machine unless a choice is found for it.
 - **A gate may open with every machine off.** If a fan comes on by itself, the keeper orders it off and opens a gate until it has stopped, so that the ducts don't collapse. A gate that sticks takes `gate_seconds` to notice, before the next is tried.
 - **An idle, marked machine's gate stays open while another machine's air depends on it.** If the sander stops while the saw cuts on, and no other gate can take over within the fans' capacity, the sander's closes only once the saw's ducts are clear. No further machine is let in on the strength of it, but one that finds air at its own gate is cleared, and keeps it open too.

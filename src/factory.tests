@@ -84,7 +84,7 @@ pub fn Factory.obey(edit self, lineup: Lineup, is_cleared: [Bool]) {
 
   has_inlet = @gates.any(gate => gate.is_ordered_on and gate.is_on())
   for at in 0..@fans.size { @order_fan(at, lineup.fans[at], keeps_a_gate) }
-  if lineup.fans.has(true) { expect has_inlet }  // Rules 1 and 11.
+  if lineup.fans.has(true) { expect has_inlet }  // Rule 1.
   if closes_a_gate {
     expect has_inlet or @fans.all(fan => fan.progress == 0)            // Rule 1.
     expect @gates.all(gate => gate.is_on() or not gate.is_ordered_on)  // Rule 2.

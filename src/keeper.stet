@@ -144,7 +144,7 @@ pub fn Keeper.step(
   }
 
   // An idle, marked machine's gate is never opened for another machine, but only for a fan that's
-  // to stop and has no other (rules 1 and 12).
+  // to stop and has no other (rules 1 and 11).
   claim every at, gate in reading.gates {
     if @is_to_be_shut(plant, at) and result.1.lineup.gates[at] and not gate.is_ordered_on {
       result.0.served.is_empty()

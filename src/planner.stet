@@ -163,7 +163,7 @@ pub fn make(
     opens_none_of(plant, reading, result.target.gates, hold.held_back)
   }
 
-  // An idle, marked machine's gate is only opened for a stray fan that has no other (rule 12).
+  // An idle, marked machine's gate is only opened for a stray fan that has no other (rule 11).
   claim every at, gate in reading.gates {
     if is_to_be_shut(plant, queue.served + queue.waiting, at)
         and result.target.gates[at]

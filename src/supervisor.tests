@@ -182,7 +182,7 @@ pub fn Supervisor.check_inlet(self, floor: Factory) {
   }
 }
 
-// An idle, marked machine's gate is only opened for a fan that has no other (rules 1 and 12), and
+// An idle, marked machine's gate is only opened for a fan that has no other (rules 1 and 11), and
 // only stays open if nothing can take its place. Call this once the floor has had the orders.
 pub fn Supervisor.check_shut_gates(self, floor: Factory, is_air_held: Bool) {
   to_be_shut = @gates_to_be_shut(floor)
