@@ -230,6 +230,42 @@ test "a name can't hold a control character, but may hold spaces and any languag
   expect_refusal(file, url, complaint)
 }
 
+const plant_with_end_gate = """
+  \{"ducts": [\{"name": "main", "into": "fans", "min_flow": 800\}],
+   "machines": [\{"name": "saw", "duct": "main", "flow": 1000, "clear_seconds": 2\}],
+   "extra_gates": [\{"name": "end", "duct": "main", "flow": 900\}],
+   "fans": [\{"name": "fan", "capacity": 3000\}]\}
+  """
+
+test "a refusal says which name, duct, number or field is wrong" {
+  (before, written, complaint) = each(
+    (`"end"`, `"saw"`, "the name saw is already taken"),
+    (
+      `800}`,
+      `800}, {"name": "fans", "into": "main", "min_flow": 500}`,
+      "the name fans is already taken",
+    ),
+    (`"saw", "duct": "main"`, `"saw", "duct": "north"`, "there's no duct named north"),
+    (
+      `"ducts": [`,
+      `"ducts": [{"name": "east", "into": "main", "min_flow": 500}, `,
+      "a duct listed above it",
+    ),
+    ("1000", "1000000001", "machines[0].flow"),
+    (`3000}]`, `3000}], "gate_second": 5`, "gate_second"),
+  )
+
+  expect_refusal(plant_with_end_gate.replace(before, written), "http://127.0.0.1:1", complaint)
+}
+
+test "a fan may share a machine's name, and a flow may be 1 or a billion" {
+  file =
+    plant_with_end_gate.replace(`"fan"`, `"saw"`).replace("800", "1").replace("3000", "1000000000")
+
+  // The address is only looked at once the plant file has been accepted.
+  expect_refusal(file, "ftp://127.0.0.1", "--controller")
+}
+
 fn saw_plant(fans: Str) -> json.Writer {
   json.object()
     .raw("ducts", `[{"name": "main", "into": "fans", "min_flow": 800}]`)
@@ -237,9 +273,9 @@ fn saw_plant(fans: Str) -> json.Writer {
     .raw("fans", "[{fans}]")
 }
 
-fn expect_refusal(file: Str, url: Str, complaint: Str) {
+fn expect_refusal(file: Str, url: Str, complaint: Str, options: Str = "") {
   scenarios.run(main, autostart: false, files: [("plant.json", file.bytes)], () => {
-    ended = run_command("plant.json --controller {url}")
+    ended = run_command("plant.json --controller {url} {options}")
     expect ended.exit_code == 2 and ended.stdout == "" and ended.stderr.contains(complaint)
   })
 }
@@ -355,6 +391,11 @@ test "the board can't be saved over the plant file" {
       stderr: "dust-keeper: --board would overwrite the plant file\n",
     }
   })
+}
+
+test "a board that's the plant file is refused even with the controller out of reach" {
+  complaint = "--board would overwrite the plant file"
+  expect_refusal(plant_with_end_gate, "http://127.0.0.1:1", complaint, "--board ./plant.json")
 }
 
 test "extraction goes on when both displays are broken" {
