@@ -4,7 +4,24 @@ import json
 import random
 
 pub data Duct { name: Text, into: Size?, min_flow: Int }
-pub data Gate { name: Text, duct: Size, flow: Int, shut_when_idle: Bool = false }
+
+// An extra gate has no machine, and so no clearing time.
+pub data Gate { name: Text, duct: Size, flow: Int, clear_time: Duration?, shut_when_idle: Bool }
+
+pub fn Gate.machine(
+  name: Str,
+  flow: Int = 1000,
+  duct: Size = 0,
+  clear_time: Duration = 2s,
+  shut_when_idle: Bool = false,
+) -> Gate {
+  Gate { name, duct, flow, clear_time, shut_when_idle }
+}
+
+pub fn Gate.extra(name: Str, flow: Int, duct: Size = 0) -> Gate {
+  Gate { name, duct, flow, clear_time: none, shut_when_idle: false }
+}
+
 pub data Fan { name: Text, capacity: Int, starts_per_hour: Int? = none }
 
 // Would starts this far apart come to more than it may have in an hour?
@@ -12,11 +29,10 @@ pub fn Fan.is_too_soon(self, apart: Duration) -> Bool {
   @starts_per_hour is some(starts) and apart * starts < 1h
 }
 
-// There's a machine for each clearing time. The machines' gates come first, in the same order.
+// The machines' gates come first, so a machine and its gate have the same number.
 pub data Blueprint {
   ducts: List<Duct>,
   gates: List<Gate>,
-  clear_times: List<Duration>,
   fans: List<Fan>,
   gate_time: Duration = 10s,
   fan_time: Duration = 20s,
@@ -25,7 +41,15 @@ pub data Blueprint {
   change_down: Duration = 0s,
 }
 
-pub fn Blueprint.machines(self) -> [Gate] { @gates[..@clear_times.size] }
+pub fn Blueprint.machines(self) -> [Gate] {
+  @gates[..@gates.partition_point(gate => gate.clear_time is not none)]
+}
+
+pub fn Blueprint.add_machine(edit self, machine: Gate) { @gates.insert(@machines().size, machine) }
+
+pub fn Blueprint.clear_time(self, machine: Size) -> Duration {
+  @gates[machine].clear_time else panic("that's an extra gate")
+}
 
 pub fn Blueprint.part_names(self) -> List<Text> {
   @gates.map(gate => gate.name) + @fans.map(fan => fan.name)
@@ -42,13 +66,12 @@ pub fn Blueprint.demo() -> Blueprint {
       Duct { name: "saw-drop", into: east, min_flow: 1000 },
     ],
     gates: [
-      Gate { name: "saw", duct: saw_drop, flow: 1200 },
-      Gate { name: "sander", duct: east, flow: 800 },
-      Gate { name: "planer", duct: west, flow: 2200 },
-      Gate { name: "east-end", duct: east, flow: 600 },
-      Gate { name: "main-end", duct: main, flow: 700 },
+      Gate.machine("saw", 1200, duct: saw_drop, clear_time: 10s),
+      Gate.machine("sander", 800, duct: east, clear_time: 20s),
+      Gate.machine("planer", 2200, duct: west, clear_time: 10s),
+      Gate.extra("east-end", 600, duct: east),
+      Gate.extra("main-end", 700, duct: main),
     ],
-    clear_times: [10s, 20s, 10s],
     fans: [Fan { name: "small", capacity: 3000 }, Fan { name: "large", capacity: 5000 }],
   }
 }
@@ -57,11 +80,7 @@ pub fn Blueprint.demo() -> Blueprint {
 pub fn Blueprint.two_fans() -> Blueprint {
   Blueprint {
     ducts: [Duct { name: "main", into: none, min_flow: 800 }],
-    gates: [
-      Gate { name: "saw", duct: 0, flow: 1000 },
-      Gate { name: "planer", duct: 0, flow: 2500 },
-    ],
-    clear_times: [2s, 2s],
+    gates: [Gate.machine("saw", 1000), Gate.machine("planer", 2500)],
     fans: [Fan { name: "small", capacity: 3000 }, Fan { name: "large", capacity: 5000 }],
     gate_time: 2s,
     fan_time: 3s,
@@ -82,27 +101,19 @@ pub fn Blueprint.marked_sander() -> Blueprint {
   Blueprint {
     ducts: [Duct { name: "main", into: none, min_flow: 1500 }],
     gates: [
-      Gate { name: "saw", duct: 0, flow: 1000 },
-      Gate { name: "sander", duct: 0, flow: 600, shut_when_idle: true },
-      Gate { name: "planer", duct: 0, flow: 2000 },
-      Gate { name: "end", duct: 0, flow: 900 },
+      Gate.machine("saw", 1000),
+      Gate.machine("sander", 600, shut_when_idle: true),
+      Gate.machine("planer", 2000),
+      Gate.extra("end", 900),
     ],
-    clear_times: [2s, 2s, 2s],
     fans: [Fan { name: "fan", capacity: 5000 }],
   }
 }
 
-// One duct with a minimum of 1000, and machines that clear in 2 s.
+// One duct with a minimum of 1000.
 pub fn Blueprint.one_duct(machines: [Gate], fans: [Fan]) -> Blueprint {
-  Blueprint {
-    ducts: [Duct { name: "main", into: none, min_flow: 1000 }],
-    gates: machines,
-    clear_times: List.filled(machines.size, 2s),
-    fans,
-  }
+  Blueprint { ducts: [Duct { name: "main", into: none, min_flow: 1000 }], gates: machines, fans }
 }
-
-pub fn Gate.new(name: Str, flow: Int = 1000) -> Gate { Gate { name, duct: 0, flow } }
 
 // A random plant of up to eight gates, which is few enough that the keeper's search is complete.
 pub fn Blueprint.small(edit rng: random.Rng) -> Blueprint {
@@ -114,9 +125,9 @@ pub fn Blueprint.small(edit rng: random.Rng) -> Blueprint {
 // need the air of one or two gates.
 pub fn Blueprint.crowded(edit rng: random.Rng) -> Blueprint {
   var drawn = Blueprint.random(edit rng, 8, max_flow: 9)
-  drawn.clear_times = List.filled(5 + rng.below(4), 2s)
+  machine_count = 5 + rng.below(4)
   for at, edit gate in drawn.gates {
-    gate.name = if at < drawn.clear_times.size { "machine{at}" } else { "extra{at}" }
+    gate = numbered_gate(at, machine_count, gate.duct, gate.flow)
   }
 
   for edit duct in drawn.ducts { duct.min_flow = min(duct.min_flow, 1 + rng.below(9)) }
@@ -162,8 +173,7 @@ pub fn Blueprint.sparing(edit rng: random.Rng) -> Blueprint {
 pub fn Blueprint.many_fans(edit rng: random.Rng) -> Blueprint {
   var drawn = Blueprint.one_duct([], [])
   for n in 0..3 + rng.below(4) {
-    drawn.gates.push(Gate("machine{n}", 500 + 100 * rng.below(40)))
-    drawn.clear_times.push(2s)
+    drawn.add_machine(Gate.machine("machine{n}", 500 + 100 * rng.below(40)))
     var fan = Fan { name: "fan{n}", capacity: 1000 + 500 * rng.below(10) }
     if rng.below(2) == 0 { fan.starts_per_hour = 3600 / (5 + rng.below(56)) }
     drawn.fans.push(fan)
@@ -176,7 +186,7 @@ pub fn Blueprint.many_fans(edit rng: random.Rng) -> Blueprint {
 // A plant with enough machines to keep switching for minutes. Its ducts may need several gates
 // each, and its fans can supply from half of the gates to twice over.
 pub fn Blueprint.busy(edit rng: random.Rng) -> Blueprint {
-  var drawn = Blueprint { ducts: [], gates: [], clear_times: List.filled(24, 2s), fans: [] }
+  var drawn = Blueprint { ducts: [], gates: [], fans: [] }
   needs_extras = rng.below(2) == 0
   for n in 0..1 + rng.below(3) {
     drawn.ducts.push(Duct {
@@ -187,8 +197,7 @@ pub fn Blueprint.busy(edit rng: random.Rng) -> Blueprint {
   }
 
   for n in 0..24 + rng.below(4) {
-    name = if n < 24 { "machine{n}" } else { "extra{n}" }
-    drawn.gates.push(Gate { name, duct: n % drawn.ducts.size, flow: 500 + 100 * rng.below(20) })
+    drawn.gates.push(numbered_gate(n, 24, n % drawn.ducts.size, 500 + 100 * rng.below(20)))
   }
 
   fan_count = 1 + rng.below(6)
@@ -215,7 +224,7 @@ pub fn Blueprint.marked(edit rng: random.Rng) -> Blueprint {
 }
 
 pub fn Blueprint.mark_machines(edit self, edit rng: random.Rng) {
-  for at in 0..@clear_times.size { @gates[at].shut_when_idle = rng.below(2) == 0 }
+  for at in 0..@machines().size { @gates[at].shut_when_idle = rng.below(2) == 0 }
 }
 
 pub fn Blueprint.even_gates(self) -> List<Bool> { List.filled_by(@gates.size, at => at % 2 == 0) }
@@ -223,7 +232,7 @@ pub fn Blueprint.even_gates(self) -> List<Bool> { List.filled_by(@gates.size, at
 // Any number of the ducts may lead straight to the fans. A few have no gates, or a minimum that
 // can't be met, and the fans can often supply only some of the gates.
 fn Blueprint.random(edit rng: random.Rng, gate_count: Int, max_flow: Int) -> Blueprint {
-  var drawn = Blueprint { ducts: [], gates: [], clear_times: [], fans: [] }
+  var drawn = Blueprint { ducts: [], gates: [], fans: [] }
   for n in 0..1 + rng.below(6) {
     into: Size? = match if n == 0 { 0 } else { rng.below(4) } {
       0 => none
@@ -236,14 +245,9 @@ fn Blueprint.random(edit rng: random.Rng, gate_count: Int, max_flow: Int) -> Blu
 
   machine_count = 1 + rng.below(gate_count)
   for n in 0..gate_count {
-    name = if n < machine_count { "machine{n}" } else { "extra{n}" }
-    drawn.gates.push(Gate {
-      name,
-      duct: rng.below(drawn.ducts.size),
-      flow: 1 + rng.below(max_flow),
-    })
-
-    if n < machine_count { drawn.clear_times.push(1s + 1s * rng.below(12)) }
+    var gate = numbered_gate(n, machine_count, rng.below(drawn.ducts.size), 1 + rng.below(max_flow))
+    if n < machine_count { gate.clear_time = 1s + 1s * rng.below(12) }
+    drawn.gates.push(gate)
   }
 
   most = drawn.flows(List.filled(gate_count, true))
@@ -263,13 +267,23 @@ fn Blueprint.random(edit rng: random.Rng, gate_count: Int, max_flow: Int) -> Blu
   drawn
 }
 
+fn numbered_gate(number: Int, machine_count: Int, duct: Size, flow: Int) -> Gate {
+  if number < machine_count {
+    Gate.machine("machine{number}", flow, duct)
+  } else {
+    Gate.extra("extra{number}", flow, duct)
+  }
+}
+
 // The plant file that describes it.
 pub fn Blueprint.file(self) -> Text {
+  require @gates.map(gate => gate.clear_time is none).is_sorted()
+
   var machines = List<Text>(), extra_gates = List<Text>()
-  for at, gate in @gates {
+  for gate in @gates {
     var row = named(gate.name).put("duct", @ducts[gate.duct].name).put("flow", gate.flow)
     if gate.shut_when_idle { row = row.put("shut_when_idle", true) }
-    match @clear_times.get(at) {
+    match gate.clear_time {
       some(time) => machines.push(row.put("clear_seconds", time.seconds()).finish())
       none => extra_gates.push(row.finish())
     }

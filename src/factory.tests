@@ -95,7 +95,7 @@ pub fn Factory.obey(edit self, lineup: Lineup, is_cleared: [Bool]) {
     if is_cleared[at] {
       expect @has_air(at)  // Rule 3.
       @stations[at].is_promised_air = true
-      @stations[at].dust = @blueprint.clear_times[at]
+      @stations[at].dust = @blueprint.clear_time(at)
     }
   }
 }
@@ -126,7 +126,7 @@ pub fn Factory.pass_a_tick(edit self) {
     if station.is_promised_air { expect has_air }  // Rules 4 and 5.
     is_cutting = station.is_cleared and station.is_switched_on
     if is_cutting or (station.dust > 0s and not has_air) {
-      station.dust = @blueprint.clear_times[at]
+      station.dust = @blueprint.clear_time(at)
     } else {
       station.dust = max(station.dust - tick, 0s)
     }

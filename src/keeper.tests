@@ -99,12 +99,11 @@ test "an extra gate that another has made needless doesn't keep a machine waitin
       Duct { name: "east", into: 0, min_flow: 1000 },
     ],
     gates: [
-      Gate { name: "saw", duct: 1, flow: 800 },
-      Gate { name: "drill", duct: 0, flow: 1000 },
-      Gate { name: "narrow", duct: 1, flow: 300 },
-      Gate { name: "wide", duct: 1, flow: 2000 },
+      Gate.machine("saw", 800, duct: 1, clear_time: 10s),
+      Gate.machine("drill", 1000, clear_time: 10s),
+      Gate.extra("narrow", 300, duct: 1),
+      Gate.extra("wide", 2000, duct: 1),
     ],
-    clear_times: [10s, 10s],
     fans: [Fan { name: "fan", capacity: 4000 }],
   })
 
@@ -128,8 +127,7 @@ test "when a fan fails, the machine that came last waits, and gets its turn late
 test "when there's air for just one machine, they take turns in the order that they came" {
   var rig = Rig(Blueprint {
     ducts: [Duct { name: "main", into: none, min_flow: 10 }],
-    gates: ["a", "b", "c", "d"].map(name => Gate { name, duct: 0, flow: 10 }),
-    clear_times: [1s, 1s, 1s, 1s],
+    gates: ["a", "b", "c", "d"].map(name => Gate.machine(name, 10, clear_time: 1s)),
     fans: [Fan { name: "fan", capacity: 10 }],
   })
 
@@ -162,12 +160,11 @@ test "a stuck gate is replaced even if the running fan can't supply both it and 
       Duct { name: "west", into: none, min_flow: 8 },
     ],
     gates: [
-      Gate { name: "saw", duct: 0, flow: 10 },
-      Gate { name: "drill", duct: 1, flow: 5 },
-      Gate { name: "stuck", duct: 1, flow: 3 },
-      Gate { name: "stand-in", duct: 1, flow: 4 },
+      Gate.machine("saw", 10, clear_time: 10s),
+      Gate.machine("drill", 5, duct: 1, clear_time: 10s),
+      Gate.extra("stuck", 3, duct: 1),
+      Gate.extra("stand-in", 4, duct: 1),
     ],
-    clear_times: [10s, 10s],
     fans: [Fan { name: "small", capacity: 20 }, Fan { name: "large", capacity: 30 }],
   })
 
@@ -262,16 +259,11 @@ test "time without readings doesn't count as clearing" {
 
 // The saw's gate and the six narrow ones draw exactly the duct's minimum.
 fn sixteen_extra_gates(capacity: Int) -> Rig {
-  extras = List.filled_by(16, at => Gate {
-    name: "extra{at}",
-    duct: 0,
-    flow: if at < 10 { 700 } else { 500 },
-  })
+  extras = List.filled_by(16, at => Gate.extra("extra{at}", if at < 10 { 700 } else { 500 }))
 
   Rig(Blueprint {
     ducts: [Duct { name: "main", into: none, min_flow: 4000 }],
-    gates: [Gate { name: "saw", duct: 0, flow: 1000 }] + extras,
-    clear_times: [2s],
+    gates: [Gate.machine("saw", 1000)] + extras,
     fans: [Fan { name: "fan", capacity }],
   })
 }
@@ -295,12 +287,7 @@ test "fans that are large enough aren't blamed when the search gives up" {
 fn workshop() -> Blueprint {
   Blueprint {
     ducts: [Duct { name: "main", into: none, min_flow: 800 }],
-    gates: [
-      Gate { name: "drill", duct: 0, flow: 1000 },
-      Gate { name: "saw", duct: 0, flow: 1000 },
-      Gate { name: "planer", duct: 0, flow: 2500 },
-    ],
-    clear_times: [2s, 2s, 2s],
+    gates: [Gate.machine("drill", 1000), Gate.machine("saw", 1000), Gate.machine("planer", 2500)],
     fans: [Fan { name: "fan", capacity: 3000 }],
     patience: 10s,
   }
@@ -412,14 +399,13 @@ test "an earlier machine's extra gate is in the way, unless a smaller one will r
       Duct { name: "west", into: none, min_flow: 100 },
     ],
     gates: [
-      Gate { name: "drill", duct: 0, flow: 500 },
-      Gate { name: "planer", duct: 1, flow: 2000 },
-      Gate { name: "saw", duct: 0, flow: 1000 },
-      Gate { name: "sander", duct: 1, flow: 1200 },
-      Gate { name: "lathe", duct: 1, flow: 100 },
-      Gate { name: "end", duct: 0, flow: end_flow },
+      Gate.machine("drill", 500),
+      Gate.machine("planer", 2000, duct: 1),
+      Gate.machine("saw", 1000),
+      Gate.machine("sander", 1200, duct: 1),
+      Gate.machine("lathe", 100, duct: 1),
+      Gate.extra("end", end_flow),
     ],
-    clear_times: List.filled(5, 2s),
     fans: [Fan { name: "fan", capacity: 3000 }],
     patience: 10s,
   })
@@ -436,13 +422,12 @@ test "a held-back machine doesn't get air by serving as an extra gate" {
   var rig = Rig(Blueprint {
     ducts: [Duct { name: "main", into: none, min_flow: 1500 }],
     gates: [
-      Gate { name: "sander", duct: 0, flow: 1500 },
-      Gate { name: "planer", duct: 0, flow: 2500 },
-      Gate { name: "drill", duct: 0, flow: 750 },
-      Gate { name: "saw", duct: 0, flow: 800 },
-      Gate { name: "lathe", duct: 0, flow: 700 },
+      Gate.machine("sander", 1500),
+      Gate.machine("planer", 2500),
+      Gate.machine("drill", 750),
+      Gate.machine("saw", 800),
+      Gate.machine("lathe", 700),
     ],
-    clear_times: [2s, 2s, 2s, 2s, 2s],
     fans: [Fan { name: "fan", capacity: 3050 }],
     patience: 10s,
   })
@@ -461,8 +446,7 @@ test "a held-back machine's gate does open if the held machine can't do without 
   var blueprint = workshop()
   blueprint.ducts.push(Duct { name: "east", into: 0, min_flow: 2900 })
   blueprint.gates[2].duct = 1
-  blueprint.gates.push(Gate { name: "lathe", duct: 1, flow: 400 })
-  blueprint.clear_times.push(2s)
+  blueprint.add_machine(Gate.machine("lathe", 400, duct: 1))
   var rig = drill_starts_again(blueprint)
   expect rig.work("planer saw lathe", 5s) == "saw fan +saw"
   expect rig.work("planer lathe", 10s) == "planer lathe fan +planer +lathe"
@@ -471,10 +455,8 @@ test "a held-back machine's gate does open if the held machine can't do without 
 // A sander and then the planer wait behind the drill, which stops once the saw has passed them.
 fn two_large_machines(sander_flow: Int, patience: Duration = 10s) -> Rig {
   var blueprint = Blueprint { ..workshop(), patience }
-  blueprint.gates.push(Gate { name: "sander", duct: 0, flow: sander_flow })
-  blueprint.clear_times.push(2s)
-  blueprint.gates.push(Gate { name: "lathe", duct: 0, flow: 800 })
-  blueprint.clear_times.push(2s)
+  blueprint.add_machine(Gate.machine("sander", sander_flow))
+  blueprint.add_machine(Gate.machine("lathe", 800))
   var rig = Rig(blueprint)
   for machines in ["drill", "drill sander", "drill sander planer", "drill sander planer saw"] {
     _ = rig.work(machines, 5s)
@@ -564,8 +546,7 @@ test "a machine doesn't wait for a failed fan that only another one needs" {
 
 test "a machine stops waiting for a failed fan once the sound one has room" {
   var blueprint = Blueprint { ..Blueprint.two_fans(), fan_time: 20s }
-  blueprint.gates.push(Gate { name: "drill", duct: 0, flow: 500 })
-  blueprint.clear_times.push(2s)
+  blueprint.add_machine(Gate.machine("drill", 500))
   blueprint.ducts[0].min_flow = 500
   var rig = with_dead_fans(blueprint, "large")
   _ = rig.work("drill saw", 10s)
@@ -791,7 +772,7 @@ test "a fan isn't started if one that has to run on can do its share" {
 
 test "a fan that's started for more work stays on during another's gap" {
   blueprint = Blueprint.one_duct(
-    [Gate("saw", 2200), Gate("planer", 1800)],
+    [Gate.machine("saw", 2200), Gate.machine("planer", 1800)],
     [
       Fan { name: "small", capacity: 1900, starts_per_hour: 12 },
       Fan { name: "medium", capacity: 2700 },
@@ -809,7 +790,7 @@ test "a fan that's started for more work stays on during another's gap" {
 test "the fan that less work calls for stays on during another's gap" {
   var rig = Rig(
     Blueprint.one_duct(
-      [Gate("saw", 1500), Gate("drill", 1500), Gate("planer", 5000)],
+      [Gate.machine("saw", 1500), Gate.machine("drill", 1500), Gate.machine("planer", 5000)],
       [
         Fan { name: "a", capacity: 2000, starts_per_hour: 30 },
         Fan { name: "b", capacity: 2000 },
@@ -959,7 +940,6 @@ const too_slow = "must wait: duct main can't reach its minimum flow"
 fn saw_and_sander() -> Blueprint {
   var blueprint = Blueprint.marked_sander()
   blueprint.gates.truncate(2)
-  blueprint.clear_times.truncate(2)
   blueprint
 }
 
@@ -1012,13 +992,12 @@ fn two_marked_machines() -> Blueprint {
       Duct { name: "west", into: none, min_flow: 500 },
     ],
     gates: [
-      Gate { name: "saw", duct: 0, flow: 400 },
-      Gate { name: "drill", duct: 0, flow: 500 },
-      Gate { name: "sander", duct: 0, flow: 600, shut_when_idle: true },
-      Gate { name: "buffer", duct: 0, flow: 600, shut_when_idle: true },
-      Gate { name: "lathe", duct: 1, flow: 500 },
+      Gate.machine("saw", 400),
+      Gate.machine("drill", 500),
+      Gate.machine("sander", 600, shut_when_idle: true),
+      Gate.machine("buffer", 600, shut_when_idle: true),
+      Gate.machine("lathe", 500, duct: 1),
     ],
-    clear_times: List.filled(5, 2s),
     fans: [Fan { name: "fan", capacity: 5000 }],
   }
 }
@@ -1032,8 +1011,7 @@ test "only the marked gates that are needed stay open, and they keep nobody else
 
 test "a newcomer can't count on a marked gate that's left open for another machine" {
   var blueprint = saw_and_sander()
-  blueprint.gates.push(Gate { name: "drill", duct: 0, flow: 100 })
-  blueprint.clear_times.push(2s)
+  blueprint.add_machine(Gate.machine("drill", 100))
   var rig = Rig(blueprint)
   _ = rig.work("saw sander", 5s)
   _ = rig.work("saw", 5s)
@@ -1105,11 +1083,11 @@ test "a marked machine's gate only opens for a stray fan while all the others ha
 
 // The saw needs the sander's gate, and the two don't fit beside the drill, which comes second.
 fn saw_waits_for_sander(time: Duration) -> Rig {
-  var blueprint = Blueprint { ..saw_and_sander(), clear_times: List.filled(4, 2s), patience: 10s }
+  var blueprint = Blueprint { ..saw_and_sander(), patience: 10s }
   blueprint.ducts.push(Duct { name: "west", into: none, min_flow: 200 })
   blueprint.gates[1].flow = 1500
-  blueprint.gates.push(Gate { name: "drill", duct: 1, flow: 3000 })
-  blueprint.gates.push(Gate { name: "lathe", duct: 1, flow: 200 })
+  blueprint.add_machine(Gate.machine("drill", 3000, duct: 1))
+  blueprint.add_machine(Gate.machine("lathe", 200, duct: 1))
   var rig = Rig(blueprint)
   expect rig.work("saw drill", time) == "drill fan +drill"
   rig
@@ -1132,8 +1110,7 @@ test "the gate that will take over from a later, marked machine's is in the way 
   (end_flow, is_held) = each((700, true), (900, false))
   var blueprint = Blueprint { ..Blueprint.marked_sander(), patience: 10s }
   blueprint.gates[3].flow = end_flow
-  blueprint.gates.insert(3, Gate { name: "lathe", duct: 0, flow: 200 })
-  blueprint.clear_times.push(2s)
+  blueprint.add_machine(Gate.machine("lathe", 200))
   blueprint.fans[0].capacity = 3700
   var rig = Rig(blueprint)
   rig.floor.set_health("planer", :dead)
@@ -1148,7 +1125,7 @@ test "the gate that will take over from a later, marked machine's is in the way 
 
 // These machines and then m1 to m<count>, with gates that take 5 s to move, and fans 1.5 s.
 fn with_slow_gates(machines: [Gate], count: Int, fans: [Fan], patience: Duration = 2m) -> Rig {
-  numbered = List.filled_by(count, at => Gate("m{at + 1}"))
+  numbered = List.filled_by(count, at => Gate.machine("m{at + 1}"))
   var rig = Rig(Blueprint { ..Blueprint.one_duct(copy machines + numbered, fans), patience })
   rig.floor.set_travel(gates: 5s, fans: 1500ms)
   rig
@@ -1209,7 +1186,7 @@ test "a machine whose fan is at speed doesn't wait for the fans of later ones" {
 
 test "a mended fan that a machine needs is retried while others keep being switched" {
   fans = [Fan { name: "small", capacity: 45_000 }, Fan { name: "large", capacity: 100_000 }]
-  var rig = with_slow_gates([Gate("planer", 50_000)], 40, fans, patience: 1h)
+  var rig = with_slow_gates([Gate.machine("planer", 50_000)], 40, fans, patience: 1h)
   is_shift_starting = each(true, false)
   if not is_shift_starting {
     for number in 2..=40 { rig.switch("m{number}", true) }
@@ -1235,7 +1212,7 @@ test "a machine that's too large for the fans keeps nobody waiting while gates c
   var fans: List<Fan> = [Fan { name: "fan", capacity: 40_000 }]
   has_dead_fan = each(false, true)
   if has_dead_fan { fans.push(Fan { name: "dead", capacity: 60_000 }) }
-  var rig = with_slow_gates([Gate("planer", 50_000), Gate("saw")], 30, fans)
+  var rig = with_slow_gates([Gate.machine("planer", 50_000), Gate.machine("saw")], 30, fans)
   if has_dead_fan { rig.floor.set_health("dead", :dead) }
   for number in 1..=30 { rig.switch("m{number}", true) }
   expect rig.run(10s).count("+") == 30
@@ -1257,7 +1234,7 @@ test "a machine that's too large for the fans keeps nobody waiting while gates c
 }
 
 test "an idle, marked machine's gate closes while others keep being switched on" {
-  sander = Gate { ..Gate("sander"), shut_when_idle: true }
+  sander = Gate.machine("sander", shut_when_idle: true)
   var rig = with_slow_gates([sander], 40, [Fan { name: "fan", capacity: 100_000 }])
   expect rig.work("sander m1", 10s) == "sander m1 fan +sander +m1"
   rig.switch("sander", false)

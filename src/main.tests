@@ -654,7 +654,7 @@ test "a keeper that was cut off doesn't restart a fan that another has stopped m
 
 test "a keeper that gets control back lets a fan that's starting reach its speed" {
   fan = Fan { name: "small", capacity: 2000, starts_per_hour: each<Int?>(30, none) }
-  var blueprint = Blueprint.one_duct([Gate("saw")], [fan])
+  var blueprint = Blueprint.one_duct([Gate.machine("saw")], [fan])
   blueprint.ducts[0].min_flow = 800
   Peers.floor = Factory(blueprint)
   Peers.floor.set_travel(gates: 1s, fans: 10s)

@@ -71,23 +71,19 @@ test "nobody jumps the queue while a stuck gate's order is being withdrawn" {
 test "the fans aren't blamed while room is made for a machine that the search gave up on" {
   // The saw's duct needs all that's left beside the drill and the old gate, in 500s and not 700s.
   machines = [
-    Gate { name: "drill", duct: 0, flow: 100 },
-    Gate { name: "saw", duct: 1, flow: 1000 },
-    Gate { name: "lathe", duct: 0, flow: 100 },
+    Gate.machine("drill", 100),
+    Gate.machine("saw", 1000, duct: 1),
+    Gate.machine("lathe", 100),
   ]
-  extras = List.filled_by(16, at => Gate {
-    name: "extra{at}",
-    duct: 1,
-    flow: if at < 10 { 700 } else { 500 },
-  })
+  extras =
+    List.filled_by(16, at => Gate.extra("extra{at}", if at < 10 { 700 } else { 500 }, duct: 1))
 
   drawn = Blueprint {
     ducts: [
       Duct { name: "west", into: none, min_flow: 100 },
       Duct { name: "east", into: none, min_flow: 4000 },
     ],
-    gates: machines + [Gate { name: "old", duct: 0, flow: 100 }] + extras,
-    clear_times: [2s, 2s, 2s],
+    gates: machines + [Gate.extra("old", 100)] + extras,
     fans: [Fan { name: "fan", capacity: 4200 }],
   }
 

@@ -9,7 +9,8 @@ fn expect_as_drawn(plant: Plant, drawn: Blueprint) {
     == drawn.gates.map(gate => (gate.name, gate.duct, gate.flow))
   expect plant.fans.map(fan => ("{fan.name}", Int(fan.capacity)))
     == drawn.fans.map(fan => (fan.name, fan.capacity))
-  expect plant.machines.map(machine => machine.clear_time) == drawn.clear_times
+  expect plant.machines.map(machine => machine.clear_time)
+    == drawn.gates.filter_map(gate => gate.clear_time)
   expect plant.timing.gate_travel == drawn.gate_time and plant.timing.fan_change == drawn.fan_time
   for at, machine in plant.machines {
     expect machine.name == drawn.gates[at].name and machine.gate == at
