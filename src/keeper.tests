@@ -1,72 +1,9 @@
 import random
 import ./blueprint { Blueprint, Duct, Fan, Gate }
-import ./board { Board }
-import ./factory { Factory, Health, Part, Station, tick }
+import ./factory { Factory, Health, Part, tick }
 import ./planner { SetAside }
-import ./plant
 import ./readings { Device }
-import ./supervisor { Supervisor }
-
-// A keeper that's wired straight to the model. That checks the rules as it runs, and a supervisor
-// checks the board.
-type Rig {
-  floor: Factory,
-  plant: Plant,
-  keeper: Keeper,
-  supervisor: Supervisor,
-  now: MonotonicTime = MonotonicTime.distant_past() + 1h,
-}
-
-fn Rig.new(blueprint: Blueprint) -> Rig {
-  parsed = plant.parse(blueprint.file())
-  floor = Factory(blueprint)
-  Rig { floor, plant: parsed, keeper: Keeper(parsed), supervisor: Supervisor(floor) }
-}
-
-fn Rig.run(edit self, time: Duration, are_orders_lost: Bool = false) -> Text {
-  end = @now + time
-  while @now < end {
-    reading = @floor.reading()
-    (plan, next) = @keeper.step(@plant, reading, @now)
-    @supervisor.check_parts(Board.of_step(@plant, reading, @keeper, plan, next), @floor)
-    if not are_orders_lost {
-      @floor.obey(next.lineup, next.is_cleared)
-      @supervisor.check_inlet(@floor)
-      @supervisor.check_shut_gates(@floor, is_air_held: plan.hold is not none)
-      @supervisor.check_running_on(@floor)
-      @supervisor.check_fans_in_use(@floor, plan.target.gates)
-      @supervisor.check_fans_settle(@floor, plan.target.gates)
-      @supervisor.check_machines(@floor)
-    }
-
-    @floor.pass_a_tick()
-    @now += tick
-  }
-
-  @floor.summary()
-}
-
-// As NOTES.md says, a new keeper can't know of dust that's waiting behind a closed gate.
-fn Rig.restart(edit self) {
-  @keeper = Keeper(@plant)
-  @floor.keeper_since = @floor.clock
-  @supervisor = Supervisor(@floor)
-  for at in 0..@floor.stations.size {
-    if @floor.gates[at].sense().is_steadily_off() { @floor.stations[at].dust = 0s }
-  }
-
-  _ = @run(tick)
-}
-
-// For one reading, a gate's or a fan's sensor shows the opposite of where it is.
-fn Rig.flicker(edit self, name: Str) {
-  is_on = @floor.summary().words().has(name)
-  @floor.set_health(name, if is_on { :dead } else { :forced })
-  _ = @run(tick)
-  @floor.set_health(name, if is_on { :forced } else { :dead })
-  @floor.set_health(name, :sound)
-  @supervisor.note_an_event()
-}
+import ./rig { Rig, has_room_for }
 
 // The demo, some time after these machines were switched on.
 fn running(machines: Str) -> Rig {
@@ -293,13 +230,6 @@ fn workshop() -> Blueprint {
   }
 }
 
-// Leaves just these machines switched on, for this long.
-fn Rig.work(edit self, machines: Str, time: Duration) -> Text {
-  @floor.switch_on(machines)
-  @supervisor.note_an_event()
-  @run(time)
-}
-
 test "two small machines that take turns don't keep a large one waiting all day" {
   var rig = Rig(Blueprint { ..workshop(), patience: 2m })
   _ = rig.work("drill", 5s)
@@ -322,8 +252,6 @@ fn drill_starts_again(blueprint: Blueprint = workshop()) -> Rig {
   _ = rig.work("drill planer saw", 3s)
   rig
 }
-
-fn Rig.status(self, machine: Str) -> Text { @supervisor.status_of("machine {machine}") }
 
 test "air is held for a machine once no earlier one is in its way" {
   var rig = drill_starts_again()
@@ -498,8 +426,6 @@ test "a hold goes on while an earlier machine's dust has its turn" {
 
 // ## Failed fans come last
 
-fn Rig.fan_status(self, fan: Str) -> Text { @supervisor.status_of("fan {fan}") }
-
 // The plant has come to rest, and these fans are dead, marked and due for another try.
 fn with_dead_fans(blueprint: Blueprint, names: Str) -> Rig {
   var rig = Rig(blueprint)
@@ -611,9 +537,6 @@ fn expect_no_wait_for_dead_fans(seed: u64) {
 }
 
 // ## Sparing the motors
-
-fn Rig.run_until(edit self, clock: Duration) -> Text { @run(clock - @floor.clock) }
-fn Rig.start_counts(self) -> List<Int> { @floor.fans.map(fan => fan.starts.size) }
 
 // The saw has made a cut, and the small fan is running on.
 fn after_a_cut() -> Rig {
@@ -1131,17 +1054,6 @@ fn with_slow_gates(machines: [Gate], count: Int, fans: [Fan], patience: Duration
   rig
 }
 
-fn Rig.station(self, machine: Str) -> edit Station {
-  at = @plant.machines.find_where(each => each.name == machine)
-    else panic("there's no such machine")
-  @floor.stations[at]
-}
-
-fn Rig.switch(edit self, machine: Str, is_on: Bool) {
-  @station(machine).is_switched_on = is_on
-  @supervisor.note_an_event()
-}
-
 // Switches on m<first> to m40, one every 4 s, and expects each to be cleared within 15 s.
 fn Rig.start_a_shift(edit self, first: Int, check: fn(Rig, Duration)) {
   began = @now
@@ -1491,11 +1403,6 @@ fn Rig.live_through_events(edit self, edit rng: random.Rng, has_faults: Bool) {
   }
 }
 
-fn Rig.mend(edit self) {
-  for edit gate in @floor.gates { gate.health = :sound }
-  for edit fan in @floor.fans { fan.health = :sound }
-}
-
 fn Rig.mend_and_settle(edit self) {
   @mend()
   settled = @run(3m)
@@ -1513,27 +1420,6 @@ fn Rig.shut_down(edit self) -> List<Text> {
   }
 
   dusty
-}
-
-// Could the machine have air, by opening more of the sound gates and running all the sound fans?
-fn has_room_for(floor: Factory, machine: Size, to_be_shut: [Size] = []) -> Bool {
-  var served = List<Size>()
-  for at, station in floor.stations {
-    if station.is_cleared { served.push(at) }
-  }
-
-  floor.has_room_for(
-    machine,
-    served,
-    floor.gates.map(gate => gate.health is :sound),
-    floor.fans.map(fan => fan.health is :sound),
-    to_be_shut,
-  )
-}
-
-fn Rig.waits_needlessly(self, machine: Size) -> Bool {
-  has_room_for(@floor, machine, @supervisor.gates_to_be_shut(@floor))
-    and not @supervisor.is_held_back(@floor, machine)
 }
 
 // A retry may borrow the spare air for a while, so it's enough to be cleared at some point.

@@ -1,0 +1,128 @@
+// A keeper that's wired straight to the model factory. That checks the rules as it runs, and a
+// supervisor checks the board.
+import ./blueprint { Blueprint }
+import ./board { Board }
+import ./factory { Factory, Station, tick }
+import ./keeper { Keeper }
+import ./plant { Plant }
+import ./supervisor { Supervisor }
+
+pub data Rig {
+  floor: Factory,
+  plant: Plant,
+  keeper: Keeper,
+  supervisor: Supervisor,
+  now: MonotonicTime = MonotonicTime.distant_past() + 1h,
+}
+
+pub fn Rig.new(blueprint: Blueprint) -> Rig {
+  parsed = plant.parse(blueprint.file())
+  floor = Factory(blueprint)
+  Rig { floor, plant: parsed, keeper: Keeper(parsed), supervisor: Supervisor(floor) }
+}
+
+// ## Passing time
+
+// Polls at every tick, and returns the floor's summary at the end.
+pub fn Rig.run(edit self, time: Duration, are_orders_lost: Bool = false) -> Text {
+  end = @now + time
+  while @now < end {
+    reading = @floor.reading()
+    (plan, next) = @keeper.step(@plant, reading, @now)
+    @supervisor.check_parts(Board.of_step(@plant, reading, @keeper, plan, next), @floor)
+    if not are_orders_lost {
+      @floor.obey(next.lineup, next.is_cleared)
+      @supervisor.check_inlet(@floor)
+      @supervisor.check_shut_gates(@floor, is_air_held: plan.hold is not none)
+      @supervisor.check_running_on(@floor)
+      @supervisor.check_fans_in_use(@floor, plan.target.gates)
+      @supervisor.check_fans_settle(@floor, plan.target.gates)
+      @supervisor.check_machines(@floor)
+    }
+
+    @floor.pass_a_tick()
+    @now += tick
+  }
+
+  @floor.summary()
+}
+
+pub fn Rig.run_until(edit self, clock: Duration) -> Text { @run(clock - @floor.clock) }
+
+// ## Switching machines
+
+pub fn Rig.switch(edit self, machine: Str, is_on: Bool) {
+  @station(machine).is_switched_on = is_on
+  @supervisor.note_an_event()
+}
+
+// Leaves just these machines switched on, for this long.
+pub fn Rig.work(edit self, machines: Str, time: Duration) -> Text {
+  @floor.switch_on(machines)
+  @supervisor.note_an_event()
+  @run(time)
+}
+
+// ## Faults and restarts
+
+// For one reading, a gate's or a fan's sensor shows the opposite of where it is.
+pub fn Rig.flicker(edit self, name: Str) {
+  is_on = @floor.summary().words().has(name)
+  @floor.set_health(name, if is_on { :dead } else { :forced })
+  _ = @run(tick)
+  @floor.set_health(name, if is_on { :forced } else { :dead })
+  @floor.set_health(name, :sound)
+  @supervisor.note_an_event()
+}
+
+pub fn Rig.mend(edit self) {
+  for edit gate in @floor.gates { gate.health = :sound }
+  for edit fan in @floor.fans { fan.health = :sound }
+}
+
+// As README.md says, a new keeper can't know of dust that's waiting behind a closed gate.
+pub fn Rig.restart(edit self) {
+  @keeper = Keeper(@plant)
+  @floor.keeper_since = @floor.clock
+  @supervisor = Supervisor(@floor)
+  for at in 0..@floor.stations.size {
+    if @floor.gates[at].sense().is_steadily_off() { @floor.stations[at].dust = 0s }
+  }
+
+  _ = @run(tick)
+}
+
+// ## Looking at the floor and the board
+
+pub fn Rig.station(self, machine: Str) -> edit Station {
+  at = @plant.machines.find_where(each => each.name == machine)
+    else panic("there's no such machine")
+  @floor.stations[at]
+}
+
+pub fn Rig.status(self, machine: Str) -> Text { @supervisor.status_of("machine {machine}") }
+
+pub fn Rig.fan_status(self, fan: Str) -> Text { @supervisor.status_of("fan {fan}") }
+
+pub fn Rig.start_counts(self) -> List<Int> { @floor.fans.map(fan => fan.starts.size) }
+
+// Could the machine have air, by opening more of the sound gates and running all the sound fans?
+pub fn has_room_for(floor: Factory, machine: Size, to_be_shut: [Size] = []) -> Bool {
+  var served = List<Size>()
+  for at, station in floor.stations {
+    if station.is_cleared { served.push(at) }
+  }
+
+  floor.has_room_for(
+    machine,
+    served,
+    floor.gates.map(gate => gate.health is :sound),
+    floor.fans.map(fan => fan.health is :sound),
+    to_be_shut,
+  )
+}
+
+pub fn Rig.waits_needlessly(self, machine: Size) -> Bool {
+  has_room_for(@floor, machine, @supervisor.gates_to_be_shut(@floor))
+    and not @supervisor.is_held_back(@floor, machine)
+}
