@@ -8,25 +8,21 @@ import ./rig { Rig, has_room_for }
 // The demo, some time after these machines were switched on.
 fn running(machines: Str) -> Rig {
   var rig = Rig(Blueprint.demo())
-  rig.floor.switch_on(machines)
-  _ = rig.run(10s)
+  _ = rig.work(machines, 10s)
   rig
 }
 
 test "a machine gets air when it starts, and keeps it for its clearing time after it stops" {
   var rig = running("saw")
   expect rig.floor.summary() == "saw east-end main-end small +saw"
-  rig.floor.switch_on("")
-  expect rig.run(10s) == "saw east-end main-end small"
+  expect rig.work("", 10s) == "saw east-end main-end small"
   expect rig.run(5s) == ""
 }
 
 test "extra gates give way to machines, and come back afterward" {
   var rig = running("saw")
-  rig.floor.switch_on("saw sander planer")
-  expect rig.run(10s) == "saw sander planer large +saw +sander +planer"
-  rig.floor.switch_on("planer")
-  expect rig.run(30s) == "planer east-end small +planer"
+  expect rig.work("saw sander planer", 10s) == "saw sander planer large +saw +sander +planer"
+  expect rig.work("planer", 30s) == "planer east-end small +planer"
 }
 
 test "an extra gate that another has made needless doesn't keep a machine waiting" {
@@ -44,21 +40,17 @@ test "an extra gate that another has made needless doesn't keep a machine waitin
     fans: [Fan { name: "fan", capacity: 4000 }],
   })
 
-  rig.floor.switch_on("saw")
-  _ = rig.run(10s)
-  rig.floor.switch_on("saw drill")
-  expect rig.run(10s) == "saw drill wide fan +saw +drill"
+  _ = rig.work("saw", 10s)
+  expect rig.work("saw drill", 10s) == "saw drill wide fan +saw +drill"
 }
 
 test "when a fan fails, the machine that came last waits, and gets its turn later" {
   var rig = running("planer")
-  rig.floor.switch_on("planer saw")
-  expect rig.run(10s) == "saw planer east-end large +saw +planer"
+  expect rig.work("planer saw", 10s) == "saw planer east-end large +saw +planer"
   rig.floor.set_health("large", :dead)
   expect not rig.run(tick).contains("+")
   expect rig.run(10s) == "planer east-end small +planer"
-  rig.floor.switch_on("saw")
-  expect rig.run(25s) == "saw east-end main-end small +saw"
+  expect rig.work("saw", 25s) == "saw east-end main-end small +saw"
 }
 
 test "when there's air for just one machine, they take turns in the order that they came" {
@@ -70,22 +62,17 @@ test "when there's air for just one machine, they take turns in the order that t
 
   order = each(["a", "b", "c", "d"], ["d", "c", "b", "a"], ["b", "d", "a", "c"])
   pause = each(5s, 5s + tick)
-  for count in 1..=order.size {
-    rig.floor.switch_on(order[..count].join(" "))
-    _ = rig.run(pause)
-  }
+  for count in 1..=order.size { _ = rig.work(order[..count].join(" "), pause) }
 
   for turn, name in order {
-    rig.floor.switch_on(order[turn..].join(" "))
-    expect rig.run(15s) == "{name} fan +{name}"
+    expect rig.work(order[turn..].join(" "), 15s) == "{name} fan +{name}"
   }
 }
 
 test "a stuck extra gate is replaced, and used again once it's mended" {
   var rig = Rig(Blueprint.demo())
   rig.floor.set_health("east-end", :jammed)
-  rig.floor.switch_on("planer")
-  expect rig.run(20s) == "planer main-end small +planer"
+  expect rig.work("planer", 20s) == "planer main-end small +planer"
   rig.floor.set_health("east-end", :sound)
   expect rig.run(1m) == "planer east-end small +planer"
 }
@@ -106,25 +93,21 @@ test "a stuck gate is replaced even if the running fan can't supply both it and 
   })
 
   rig.floor.set_health("stuck", :jammed)
-  rig.floor.switch_on("saw")
-  expect rig.run(10s) == "saw small +saw"
-  rig.floor.switch_on("saw drill")
-  expect rig.run(25s) == "saw drill stand-in small +saw +drill"
+  expect rig.work("saw", 10s) == "saw small +saw"
+  expect rig.work("saw drill", 25s) == "saw drill stand-in small +saw +drill"
 }
 
 test "a fan that takes over a minute to start can stand in for a dead one" {
   var rig = Rig(Blueprint { ..Blueprint.demo(), fan_time: 90s })
   rig.floor.fans[1].travel = 140  // The large fan takes 70 s.
   rig.floor.set_health("small", :dead)
-  rig.floor.switch_on("planer")
-  expect rig.run(3m) == "planer east-end large +planer"
+  expect rig.work("planer", 3m) == "planer east-end large +planer"
 }
 
 test "a mended fan is used again, though an unused gate's sensor keeps flickering" {
   var rig = running("planer")
   rig.floor.set_health("large", :dead)
-  rig.floor.switch_on("planer saw")
-  expect rig.run(30s) == "planer east-end small +planer"
+  expect rig.work("planer saw", 30s) == "planer east-end small +planer"
   rig.floor.set_health("large", :sound)
   for _ in 0..4 {
     rig.flicker("main-end")
@@ -137,10 +120,8 @@ test "a mended fan is used again, though an unused gate's sensor keeps flickerin
 test "a machine whose gate is stuck open can still run" {
   var rig = running("saw")
   rig.floor.set_health("saw", :jammed)
-  rig.floor.switch_on("")
-  expect rig.run(30s) == "saw"
-  rig.floor.switch_on("saw")
-  expect rig.run(10s) == "saw east-end main-end small +saw"
+  expect rig.work("", 30s) == "saw"
+  expect rig.work("saw", 10s) == "saw east-end main-end small +saw"
 }
 
 test "a gate opens for a fan that comes on by itself, and closes once it has stopped" {
@@ -165,14 +146,12 @@ test "a machine's gates take over from the one that opened for a stray fan" {
   var rig = running("")
   rig.floor.set_health("large", :forced)
   expect rig.run(5s) == "main-end large"
-  rig.floor.switch_on("planer")
-  expect rig.run(10s) == "planer east-end small large +planer"
+  expect rig.work("planer", 10s) == "planer east-end small large +planer"
 }
 
 test "clearing starts over if the air fails" {
   var rig = running("saw")
-  rig.floor.switch_on("")
-  _ = rig.run(8s)
+  _ = rig.work("", 8s)
   rig.floor.set_health("small", :dead)
   expect rig.run(12s) == "saw east-end main-end large"
   expect rig.run(10s) == ""
@@ -180,7 +159,7 @@ test "clearing starts over if the air fails" {
 
 test "a new keeper carries on, and clears the ducts of a machine that has just stopped" {
   var rig = running("saw planer")
-  rig.floor.switch_on("planer")
+  rig.switch(rig.machine("saw"), false)
   rig.restart()
   expect rig.run(10s - tick) == "saw planer east-end large +planer"
   expect rig.run(10s) == "planer east-end small +planer"
@@ -188,8 +167,7 @@ test "a new keeper carries on, and clears the ducts of a machine that has just s
 
 test "time without readings doesn't count as clearing" {
   var rig = running("saw")
-  rig.floor.switch_on("")
-  _ = rig.run(1s)
+  _ = rig.work("", 1s)
   rig.now += 1m
   expect rig.run(10s) == "saw east-end main-end small"
 }
@@ -213,8 +191,7 @@ test "fans that are large enough aren't blamed when the search gives up" {
   )
 
   var rig = sixteen_extra_gates(capacity)
-  rig.floor.switch_on("saw")
-  _ = rig.run(10s)
+  _ = rig.work("saw", 10s)
   expect rig.supervisor.status_of("machine saw") == status
 }
 
@@ -519,11 +496,7 @@ fn expect_no_wait_for_dead_fans(seed: u64) {
   var rig = with_dead_fans(drawn, dead.join(" "))
   var left_out_for = List.filled(drawn.machines().size, 0s)
   for _ in 0..100 {
-    if rng.below(4) == 0 {
-      edit station = rig.floor.stations[rng.below(rig.floor.stations.size)]
-      station.is_switched_on = not station.is_switched_on
-      rig.supervisor.note_an_event()
-    }
+    if rng.below(4) == 0 { rig.toggle(rng.below(rig.floor.stations.size)) }
 
     _ = rig.run(2s)
     for at, station in rig.floor.stations {
@@ -554,7 +527,7 @@ test "a fan runs on between cuts, with its gates open, until its gap has passed"
   _ = rig.run(5s)
 
   // The gap is counted from the next reading.
-  rig.floor.switch_on("")
+  rig.switch(rig.machine("saw"), false)
   expect rig.run_until(rig.floor.fans[0].starts[0] + tick + 1m) == "saw small"
   expect rig.floor.fans[0].is_ordered_on
   expect rig.run(tick) == "saw small" and not rig.floor.fans[0].is_ordered_on
@@ -1060,8 +1033,8 @@ fn Rig.start_a_shift(edit self, first: Int, check: fn(Rig, Duration)) {
   while @now - began < 3m {
     for number in first..=40 {
       since = @now - began - 4s * (number - first)
-      if since == 0s { @switch("m{number}", true) }
-      if since >= 15s { expect @station("m{number}").is_cleared }
+      if since == 0s { @switch(@machine("m{number}"), true) }
+      if since >= 15s { expect @is_cleared("m{number}") }
     }
 
     _ = @run(tick)
@@ -1078,7 +1051,7 @@ test "a spare fan starts while other machines keep being switched on" {
   expect rig.work("m1", 10s) == "m1 a +m1"
   rig.floor.set_health("a", :dead)
   rig.start_a_shift(2, (seen, time) => {
-    if time >= 15s { expect seen.station("m1").is_cleared }
+    if time >= 15s { expect seen.is_cleared("m1") }
   })
 }
 
@@ -1101,23 +1074,23 @@ test "a mended fan that a machine needs is retried while others keep being switc
   var rig = with_slow_gates([Gate.machine("planer", 50_000)], 40, fans, patience: 1h)
   is_shift_starting = each(true, false)
   if not is_shift_starting {
-    for number in 2..=40 { rig.switch("m{number}", true) }
+    for number in 2..=40 { rig.switch(rig.machine("m{number}"), true) }
   }
 
-  rig.switch("m1", true)
+  rig.switch(rig.machine("m1"), true)
   rig.floor.set_health("large", :dead)
   _ = rig.run(10s)
-  rig.switch("planer", true)
+  rig.switch(rig.machine("planer"), true)
   _ = rig.run(25s)
   rig.floor.set_health("large", :sound)
 
   // The retry is due a minute after the fan was marked, and may wait 85 s more for a lull.
   for number in 2..=40 {
-    rig.switch("m{number}", is_shift_starting)
+    rig.switch(rig.machine("m{number}"), is_shift_starting)
     _ = rig.run(4s)
   }
 
-  expect rig.station("planer").is_cleared
+  expect rig.is_cleared("planer")
 }
 
 test "a machine that's too large for the fans keeps nobody waiting while gates close" {
@@ -1126,19 +1099,19 @@ test "a machine that's too large for the fans keeps nobody waiting while gates c
   if has_dead_fan { fans.push(Fan { name: "dead", capacity: 60_000 }) }
   var rig = with_slow_gates([Gate.machine("planer", 50_000), Gate.machine("saw")], 30, fans)
   if has_dead_fan { rig.floor.set_health("dead", :dead) }
-  for number in 1..=30 { rig.switch("m{number}", true) }
+  for number in 1..=30 { rig.switch(rig.machine("m{number}"), true) }
   expect rig.run(10s).count("+") == 30
-  rig.switch("planer", true)
+  rig.switch(rig.machine("planer"), true)
   _ = rig.run(30s)
-  rig.switch("planer", false)
+  rig.switch(rig.machine("planer"), false)
 
   began = rig.now
   while rig.now - began < 2m {
     for number in 1..=29 {
-      if rig.now - began == 4s * (number - 1) { rig.switch("m{number}", false) }
+      if rig.now - began == 4s * (number - 1) { rig.switch(rig.machine("m{number}"), false) }
     }
 
-    if rig.now - began == 5s { rig.switch("saw", true) }
+    if rig.now - began == 5s { rig.switch(rig.machine("saw"), true) }
     _ = rig.run(tick)
     expect not rig.status("saw").contains("too little air")
     if rig.now - began >= 20s { expect rig.status("saw") == "cleared to run" }
@@ -1149,9 +1122,9 @@ test "an idle, marked machine's gate closes while others keep being switched on"
   sander = Gate.machine("sander", shut_when_idle: true)
   var rig = with_slow_gates([sander], 40, [Fan { name: "fan", capacity: 100_000 }])
   expect rig.work("sander m1", 10s) == "sander m1 fan +sander +m1"
-  rig.switch("sander", false)
+  rig.switch(rig.machine("sander"), false)
   rig.start_a_shift(2, (seen, time) => {
-    expect seen.station("m1").is_cleared and (seen.status("sander") == "idle") == (time > 2s)
+    expect seen.is_cleared("m1") and (seen.status("sander") == "idle") == (time > 2s)
     if time >= 12s { expect not seen.floor.gates[0].is_ordered_on }
   })
 }
@@ -1168,7 +1141,7 @@ fn draw_busy_floor(blueprint: Blueprint, edit rng: random.Rng) -> (Rig, Duration
 fn Rig.bustle(edit self, edit rng: random.Rng, beat: Duration, first: Size, to_on: Bool) {
   if rng.below(beat.ms()) < tick.ms()
       and @floor.stations[first..].find_where(each => each.is_switched_on != to_on) is some(at) {
-    @switch(@plant.machines[first + at].name, to_on)
+    @switch(first + at, to_on)
   }
 
   _ = @run(tick)
@@ -1183,9 +1156,9 @@ test "whoever is switched on afterward, the first machine gets air about as soon
   var rng = random.new(seed)
   var (rig, travel, _) = draw_busy_floor(Blueprint.busy(edit rng), edit rng)
   earlier = 1 + rng.below(4)
-  for at in 1..earlier { rig.floor.stations[at].is_switched_on = true }
+  for at in 1..earlier { rig.switch(at, true) }
   if start is :beside_others { _ = rig.run(30s) }
-  rig.switch("machine0", true)
+  rig.switch(0, true)
   if start is :after_a_trip {
     _ = rig.run(30s)
     fan = rig.floor.fans.find_where(each => each.is_on()) else return
@@ -1229,14 +1202,13 @@ test "a machine that the usable fans can't supply makes no difference to the oth
 
   // It's switched on, and later off, in just one of two plants that are otherwise alike.
   var with_it = copy without
-  with_it.switch("machine0", true)
+  with_it.switch(0, true)
   for poll in 0..200 {
-    if poll == 100 { with_it.switch("machine0", false) }
+    if poll == 100 { with_it.switch(0, false) }
     if rng.below(3) == 0 {
-      name = "machine{1 + rng.below(23)}"
-      is_on = not without.station(name).is_switched_on
-      without.switch(name, is_on)
-      with_it.switch(name, is_on)
+      machine = 1 + rng.below(23)
+      without.toggle(machine)
+      with_it.toggle(machine)
     }
 
     expect with_it.run(tick) == without.run(tick)
@@ -1276,10 +1248,7 @@ fn expect_marked_gates_to_close(seed: u64) {
   var open_for = List.filled(24, 0s), waited_for = List.filled(24, 0s)
   odds = 1 + rng.below(6)
   for _ in 0..240 {
-    if rng.below(odds) == 0 {
-      name = "machine{rng.below(24)}"
-      rig.switch(name, not rig.station(name).is_switched_on)
-    }
+    if rng.below(odds) == 0 { rig.toggle(rng.below(24)) }
 
     _ = rig.run(tick)
     needless = if rig.can_do_without_marked_gates() {
@@ -1328,10 +1297,7 @@ fn Rig.take_a_turn(edit self, edit rng: random.Rng) {
   before = @keeper.verdicts()
   var late_for = List.filled(before.size, 0s)
   for poll in 0..1 + rng.below(60) {
-    if rng.below(8) == 0 {
-      edit station = @floor.stations[rng.below(@floor.stations.size)]
-      station.is_switched_on = not station.is_switched_on
-    }
+    if rng.below(8) == 0 { @toggle(rng.below(@floor.stations.size)) }
 
     reading = Reading { ..@floor.reading(), are_orders_ours: poll > 0 }
     (_, next) = @keeper.step(@plant, reading, @now)
@@ -1387,9 +1353,9 @@ fn Rig.live_through_events(edit self, edit rng: random.Rng, has_faults: Bool) {
   for _ in 0..30 {
     if has_faults and rng.below(3) == 0 {
       @floor.set_health(parts[rng.below(parts.size)], Health.all[rng.below(Health.all.size)])
+      @supervisor.note_an_event()
     } else {
-      edit station = @floor.stations[rng.below(@floor.stations.size)]
-      station.is_switched_on = not station.is_switched_on
+      @toggle(rng.below(@floor.stations.size))
     }
 
     match rng.below(10) {
@@ -1398,7 +1364,6 @@ fn Rig.live_through_events(edit self, edit rng: random.Rng, has_faults: Bool) {
       else => {}
     }
 
-    @supervisor.note_an_event()
     _ = @run(tick * if rng.below(4) == 0 { rng.below(60) } else { rng.below(6) })
   }
 }
@@ -1412,8 +1377,7 @@ fn Rig.mend_and_settle(edit self) {
 
 // Returns the machines whose dust is left in the ducts.
 fn Rig.shut_down(edit self) -> List<Text> {
-  @floor.switch_on("")
-  expect @run(2m) == ""
+  expect @work("", 2m) == ""
   var dusty = List<Text>()
   for at, machine in @floor.blueprint.machines() {
     if @floor.stations[at].dust > 0s { dusty.push(machine.name) }
@@ -1487,11 +1451,10 @@ fn expect_fans_to_settle(seed: u64) {
   var rng = random.new(seed)
   var rig = Rig(Blueprint.many_fans(edit rng))
   for _ in 0..20 {
-    for edit station in rig.floor.stations {
-      if rng.below(3) == 0 { station.is_switched_on = not station.is_switched_on }
+    for machine in 0..rig.floor.stations.size {
+      if rng.below(3) == 0 { rig.toggle(machine) }
     }
 
-    rig.supervisor.note_an_event()
     _ = rig.run(tick * (1 + rng.below(60)))
   }
 
@@ -1554,8 +1517,7 @@ test "in a tight plant, the fans are blamed exactly when they're too small" (see
   // The machine waits for air first to run, and then to be rid of its dust.
   var rig = Rig(drawn)
   for switched_on in ["machine0", ""] {
-    rig.floor.switch_on(switched_on)
-    _ = rig.run(2s)
+    _ = rig.work(switched_on, 2s)
     status = rig.supervisor.status_of("machine machine0")
     expect status.ends_with("the fans have too little air to spare") == (shortfall > 0)
   }
@@ -1565,12 +1527,12 @@ test "machines keep their air even if the search can't find the gates that give 
   var rng = random.new(1), kept_unfound = 0
   for _ in 0..20 {
     var rig = Rig(Blueprint.tight(edit rng))
-    rig.floor.stations[0].is_switched_on = true
+    rig.switch(0, true)
     is_found = rig.run(10s).contains("+machine0")
 
     // A new keeper finds the plant already running.
     rig = Rig(rig.floor.blueprint)
-    rig.floor.stations[0].is_switched_on = true
+    rig.switch(0, true)
     rig.floor.start_up(rig.floor.blueprint.even_gates())
     expect rig.run(tick).contains("+machine0") and rig.run(30s).contains("+machine0")
     if not is_found { kept_unfound += 1 }
@@ -1597,7 +1559,7 @@ test "mended gates and fans come back into use, whichever part keeps flickering"
     if rng.below(3) == 0 { rig.floor.set_health(part, :dead) }
   }
 
-  for edit station in rig.floor.stations { station.is_switched_on = true }
+  for machine in 0..rig.floor.stations.size { rig.switch(machine, true) }
   _ = rig.run(40s)
   rig.mend()
   rig.expect_nobody_left_out(4m, flickering: parts[rng.below(parts.size)])
@@ -1621,8 +1583,7 @@ test "whatever the plant's times, sound gates and fans get to stand in for broke
   }
 
   for machine in 0..rig.floor.stations.size {
-    rig.floor.stations[machine].is_switched_on = true
-    rig.supervisor.note_an_event()
+    rig.switch(machine, true)
     _ = rig.run(1s * rng.below(60))
   }
 
@@ -1660,16 +1621,15 @@ test "whichever gates are dead, the best of the others opens for a stray fan" (s
 // The others work in overlapping spells. None starts while its gate is open, since README.md lets
 // such a machine go first.
 fn Rig.take_turns(edit self, edit rng: random.Rng, besides: Size) {
-  for at, edit station in @floor.stations {
+  for at in 0..@floor.stations.size {
     if at == besides { continue }
-    if station.is_switched_on {
-      if rng.below(12) == 0 { station.is_switched_on = false }
-    } else if @floor.gates[at].sense().is_steadily_off() {
-      station.is_switched_on = true
+    if @floor.stations[at].is_switched_on {
+      @switch(at, rng.below(12) > 0)
+    } else {
+      @switch(at, @floor.gates[at].sense().is_steadily_off())
     }
   }
 
-  @supervisor.note_an_event()
   _ = @run(2s)
 }
 
@@ -1689,7 +1649,7 @@ fn expect_air_despite_turns(seed: u64) {
   }
 
   for _ in 0..5 { rig.take_turns(edit rng, besides: waiter) }
-  rig.floor.stations[waiter].is_switched_on = true
+  rig.switch(waiter, true)
   end = rig.now + 10m
   while not rig.floor.stations[waiter].is_cleared {
     expect rig.now < end
@@ -1722,13 +1682,12 @@ fn Rig.crowd_in(edit self, edit rng: random.Rng) -> List<Size> {
   var order = List.filled_by(@floor.stations.size, at => Size(at))
   rng.shuffle(edit order)
   for machine in order {
-    @floor.stations[machine].is_switched_on = true
-    @supervisor.note_an_event()
+    @switch(machine, true)
     _ = @run(4s)
   }
 
   leaving = rng.below(order.size / 2 + 1)
-  for machine in order[..leaving] { @floor.stations[machine].is_switched_on = false }
+  for machine in order[..leaving] { @switch(machine, false, excuses_waits: false) }
   _ = @run(1m)
   order[leaving..]
 }
@@ -1736,10 +1695,9 @@ fn Rig.crowd_in(edit self, edit rng: random.Rng) -> List<Size> {
 // Switches off those of these machines that are cleared, and lets the plant settle.
 fn Rig.finish(edit self, machines: [Size]) {
   for machine in machines {
-    if @floor.stations[machine].is_cleared { @floor.stations[machine].is_switched_on = false }
+    if @floor.stations[machine].is_cleared { @switch(machine, false) }
   }
 
-  @supervisor.note_an_event()
   _ = @run(1m)
 }
 
@@ -1792,8 +1750,7 @@ test "whichever gate or fan is jammed, machines that start in turn get air or a 
     var rig = Rig(blueprint)
     rig.floor.set_health(part, :jammed)
     for machine in 0..rig.floor.stations.size {
-      rig.floor.stations[machine].is_switched_on = true
-      rig.supervisor.note_an_event()
+      rig.switch(machine, true)
       _ = rig.run(8s)
     }
 

@@ -2,7 +2,7 @@
 // supervisor checks the board.
 import ./blueprint { Blueprint }
 import ./board { Board }
-import ./factory { Factory, Station, tick }
+import ./factory { Factory, tick }
 import ./keeper { Keeper }
 import ./plant { Plant }
 import ./supervisor { Supervisor }
@@ -51,15 +51,23 @@ pub fn Rig.run_until(edit self, clock: Duration) -> Text { @run(clock - @floor.c
 
 // ## Switching machines
 
-pub fn Rig.switch(edit self, machine: Str, is_on: Bool) {
-  @station(machine).is_switched_on = is_on
-  @supervisor.note_an_event()
+// The supervisor then gives the keeper its time to get ready afresh, unless `excuses_waits` is
+// false.
+pub fn Rig.switch(edit self, machine: Size, is_on: Bool, excuses_waits: Bool = true) {
+  @floor.stations[machine].is_switched_on = is_on
+  if excuses_waits { @supervisor.note_an_event() }
+}
+
+pub fn Rig.toggle(edit self, machine: Size) {
+  @switch(machine, not @floor.stations[machine].is_switched_on)
 }
 
 // Leaves just these machines switched on, for this long.
 pub fn Rig.work(edit self, machines: Str, time: Duration) -> Text {
-  @floor.switch_on(machines)
-  @supervisor.note_an_event()
+  for machine in 0..@floor.stations.size {
+    @switch(machine, machines.words().has(@floor.blueprint.gates[machine].name))
+  }
+
   @run(time)
 }
 
@@ -94,11 +102,12 @@ pub fn Rig.restart(edit self) {
 
 // ## Looking at the floor and the board
 
-pub fn Rig.station(self, machine: Str) -> edit Station {
-  at = @plant.machines.find_where(each => each.name == machine)
+pub fn Rig.machine(self, name: Str) -> Size {
+  @floor.blueprint.machines().find_where(each => each.name == name)
     else panic("there's no such machine")
-  @floor.stations[at]
 }
+
+pub fn Rig.is_cleared(self, machine: Str) -> Bool { @floor.stations[@machine(machine)].is_cleared }
 
 pub fn Rig.status(self, machine: Str) -> Text { @supervisor.status_of("machine {machine}") }
 
