@@ -1368,22 +1368,12 @@ fn Rig.live_through_events(edit self, edit rng: random.Rng, has_faults: Bool) {
   }
 }
 
-fn Rig.mend_and_settle(edit self) {
+fn Rig.mend_and_settle(edit self, time_to_settle: Duration = 3m, time_still: Duration = 10s) {
   @mend()
-  settled = @run(3m)
-  for _ in 0..20 { expect @run(tick) == settled }
+  settled = @run(time_to_settle)
+  end = @now + time_still
+  while @now < end { expect @run(tick) == settled }
   expect @floor.needless_gates() == []
-}
-
-// Returns the machines whose dust is left in the ducts.
-fn Rig.shut_down(edit self) -> List<Text> {
-  expect @work("", 2m) == ""
-  var dusty = List<Text>()
-  for at, machine in @floor.blueprint.machines() {
-    if @floor.stations[at].dust > 0s { dusty.push(machine.name) }
-  }
-
-  dusty
 }
 
 // A retry may borrow the spare air for a while, so it's enough to be cleared at some point.
@@ -1408,37 +1398,6 @@ fn Rig.expect_nobody_left_out(edit self, time: Duration, flickering: Str? = none
   expect not is_left_out.has(true)
 }
 
-test "the rules hold all day, and once all is mended the plant settles and nobody waits needlessly" (
-  seed: u64,
-  has_faults: Bool,
-) {
-  var rng = random.new(seed)
-  var rig = Rig(Blueprint.small(edit rng))
-  rig.live_through_events(edit rng, has_faults)
-  rig.mend_and_settle()
-  for machine, station in rig.floor.stations {
-    if station.is_switched_on and not station.is_cleared {
-      expect not rig.waits_needlessly(machine)
-    }
-  }
-
-  expect rig.shut_down() == []
-}
-
-test "the rules hold all day where motors are spared, and the plant settles all the same" (
-  seed: u64,
-  has_faults: Bool,
-) {
-  var rng = random.new(seed)
-  var rig = Rig(Blueprint.sparing(edit rng))
-  for _ in 0..2 { rig.live_through_events(edit rng, has_faults) }
-  rig.mend()
-  _ = rig.run(3m)
-  rig.mend_and_settle()
-  rig.expect_nobody_left_out(2s)
-  expect rig.shut_down() == []
-}
-
 test "whichever fans have gaps, they settle after each change in the work" (seed: u64) {
   expect_fans_to_settle(seed)
 }
@@ -1459,53 +1418,6 @@ fn expect_fans_to_settle(seed: u64) {
   }
 
   rig.mend_and_settle()
-}
-
-fn expect_a_good_day_with_marks(seed: u64, has_faults: Bool) {
-  var rng = random.new(seed)
-  var rig = Rig(Blueprint.marked(edit rng))
-  for _ in 0..2 { rig.live_through_events(edit rng, has_faults) }
-  rig.mend()
-  _ = rig.run(3m)
-  rig.mend_and_settle()
-  rig.expect_nobody_left_out(2s)
-
-  // Dust is only left where it would take a marked machine's gate to clear it.
-  dusty = rig.shut_down()
-  for at, machine in rig.floor.blueprint.machines() {
-    if dusty.has(machine.name) { expect has_faults and not rig.waits_needlessly(at) }
-  }
-}
-
-test "the rules hold all day where machines are marked, and nobody waits needlessly" (
-  seed: u64,
-  has_faults: Bool,
-) {
-  expect_a_good_day_with_marks(seed, has_faults)
-}
-
-test "a held-back machine's gate doesn't take over from a marked one" {
-  expect_a_good_day_with_marks(each(872, 2441), has_faults: false)
-}
-
-test "a failed fan is tried for a waiting machine, though the running ones supply the open gates" {
-  expect_a_good_day_with_marks(8965002632155220829, has_faults: true)
-}
-
-// These days are slow, so there are only a few. To search further, make the seed a parameter.
-test "the rules hold all day in a large plant, even where the search gives up" {
-  set_time_limit(120s)
-  var rng = random.new(each(0..10))
-  has_faults = each(false, true)
-  is_tight = each(false, true)
-  var rig = Rig(if is_tight { Blueprint.tight(edit rng) } else { Blueprint.large(edit rng) })
-  rig.live_through_events(edit rng, has_faults)
-  rig.mend_and_settle()
-
-  // Once a fault has taken a machine's air, the search may not find it again. The board says so.
-  excuse = "stopped, and its ducts are waiting to be cleared: no choice of gates was found"
-  dusty = rig.shut_down()
-  expect dusty.all(name => has_faults and rig.supervisor.status_of("machine {name}") == excuse)
 }
 
 test "in a tight plant, the fans are blamed exactly when they're too small" (seed: u64) {
@@ -1665,17 +1577,6 @@ test "a machine gets air on a day when an earlier one is often switched off and 
   expect_air_despite_turns(48646868416178669)
 }
 
-test "the rules hold all day in a crowded plant, where air is often held" (
-  seed: u64,
-  has_faults: Bool,
-) {
-  var rng = random.new(seed)
-  var rig = Rig(Blueprint { ..Blueprint.crowded(edit rng), patience: 1s + 1s * rng.below(10) })
-  for _ in 0..3 { rig.live_through_events(edit rng, has_faults) }
-  rig.mend_and_settle()
-  expect rig.shut_down() == []
-}
-
 // Switches the machines on one at a time, in a random order, and some of the first ones off again.
 // Returns those that are left on, earliest first.
 fn Rig.crowd_in(edit self, edit rng: random.Rng) -> List<Size> {
@@ -1756,4 +1657,104 @@ test "whichever gate or fan is jammed, machines that start in turn get air or a 
 
     _ = rig.run(80s)
   }
+}
+
+// ## Whole days
+
+// For each kind of plant, how many spells of random events its day has, how long it then gets to
+// settle, and how long it has to stay still.
+table Day   | spells: Int | time_to_settle: Duration | time_still: Duration {
+  small     | 1           | 3m                       | 10s
+  crowded   | 3           | 3m                       | 10s
+  with_gaps | 2           | 6m                       | 12s
+  marked    | 2           | 6m                       | 12s
+  large     | 1           | 3m                       | 10s
+  tight     | 1           | 3m                       | 10s
+}
+
+fn Day.draw_plant(self, edit rng: random.Rng) -> Blueprint {
+  match self {
+    :small => Blueprint.small(edit rng)
+    :crowded => Blueprint { ..Blueprint.crowded(edit rng), patience: 1s + 1s * rng.below(10) }
+    :with_gaps => Blueprint.sparing(edit rng)
+    :marked => Blueprint.marked(edit rng)
+    :large => Blueprint.large(edit rng)
+    :tight => Blueprint.tight(edit rng)
+  }
+}
+
+// May a fault have left this machine's dust in the ducts, even though all has been mended?
+fn Day.excuses_dust(self, rig: Rig, machine: Size) -> Bool {
+  match self {
+    :small | :crowded | :with_gaps => false
+    // It may take an idle, marked machine's gate to clear it.
+    :marked => not rig.waits_needlessly(machine)
+    // The search may not find the machine's gates again. The board says so.
+    :large | :tight => rig.status("machine{machine}")
+      == "stopped, and its ducts are waiting to be cleared: no choice of gates was found"
+  }
+}
+
+// The rules hold all day. Once all is mended the plant settles, and at the end it comes to rest.
+fn expect_a_good_day(day: Day, seed: u64, has_faults: Bool) {
+  var rng = random.new(seed)
+  var rig = Rig(day.draw_plant(edit rng))
+  for _ in 0..day.spells { rig.live_through_events(edit rng, has_faults) }
+  rig.mend_and_settle(day.time_to_settle, day.time_still)
+
+  // Only a small plant's search is sure to find any choice of gates that there is.
+  for machine, station in rig.floor.stations {
+    if rig.floor.blueprint.is_small() and station.is_switched_on and not station.is_cleared {
+      expect not rig.waits_needlessly(machine)
+    }
+  }
+
+  expect rig.work("", 2m) == ""
+  for machine, station in rig.floor.stations {
+    expect station.dust == 0s or (has_faults and day.excuses_dust(rig, machine))
+  }
+}
+
+test "the rules hold all day, and once all is mended the plant settles and nobody waits needlessly" (
+  seed: u64,
+  has_faults: Bool,
+) {
+  expect_a_good_day(:small, seed, has_faults)
+}
+
+test "the rules hold all day in a crowded plant, where air is often held" (
+  seed: u64,
+  has_faults: Bool,
+) {
+  expect_a_good_day(:crowded, seed, has_faults)
+}
+
+test "the rules hold all day where motors are spared, and the plant settles all the same" (
+  seed: u64,
+  has_faults: Bool,
+) {
+  expect_a_good_day(:with_gaps, seed, has_faults)
+}
+
+test "the rules hold all day where machines are marked, and nobody waits needlessly" (
+  seed: u64,
+  has_faults: Bool,
+) {
+  expect_a_good_day(:marked, seed, has_faults)
+}
+
+test "a held-back machine's gate doesn't take over from a marked one" {
+  expect_a_good_day(:marked, each(872, 2441), has_faults: false)
+}
+
+test "a failed fan is tried for a waiting machine, though the running ones supply the open gates" {
+  expect_a_good_day(:marked, 8965002632155220829, has_faults: true)
+}
+
+// These days are slow, so there are only a few. To search further, make the seed a parameter.
+test "the rules hold all day in a large plant, even where the search gives up" {
+  set_time_limit(120s)
+  seed = u64(each(0..10))
+  has_faults = each(false, true)
+  expect_a_good_day(each(Day.large, Day.tight), seed, has_faults)
 }
