@@ -1,8 +1,9 @@
 // A keeper that's wired straight to the model factory. That checks the rules as it runs, and a
 // supervisor checks the board.
+import random
 import ./blueprint { Blueprint }
 import ./board { Board }
-import ./factory { Factory, tick }
+import ./factory { Factory, Health, tick }
 import ./keeper { Keeper }
 import ./plant { Plant }
 import ./supervisor { Supervisor }
@@ -19,6 +20,13 @@ pub fn Rig.new(blueprint: Blueprint) -> Rig {
   parsed = plant.parse(blueprint.file())
   floor = Factory(blueprint)
   Rig { floor, plant: parsed, keeper: Keeper(parsed), supervisor: Supervisor(floor) }
+}
+
+// The demo, some time after these machines were switched on.
+pub fn running(machines: Str) -> Rig {
+  var rig = Rig(Blueprint.demo())
+  _ = rig.work(machines, 10s)
+  rig
 }
 
 // ## Passing time
@@ -98,6 +106,36 @@ pub fn Rig.restart(edit self) {
   }
 
   _ = @run(tick)
+}
+
+// ## Random days
+
+pub fn Rig.live_through_events(edit self, edit rng: random.Rng, has_faults: Bool) {
+  parts = @floor.blueprint.part_names()
+  for _ in 0..30 {
+    if has_faults and rng.below(3) == 0 {
+      @floor.set_health(parts[rng.below(parts.size)], Health.all[rng.below(Health.all.size)])
+      @supervisor.note_an_event()
+    } else {
+      @toggle(rng.below(@floor.stations.size))
+    }
+
+    match rng.below(10) {
+      0 => @restart()
+      1 => _ = @run(tick * (1 + rng.below(4)), are_orders_lost: true)
+      else => {}
+    }
+
+    _ = @run(tick * if rng.below(4) == 0 { rng.below(60) } else { rng.below(6) })
+  }
+}
+
+pub fn Rig.mend_and_settle(edit self, time_to_settle: Duration = 3m, time_still: Duration = 10s) {
+  @mend()
+  settled = @run(time_to_settle)
+  end = @now + time_still
+  while @now < end { expect @run(tick) == settled }
+  expect @floor.needless_gates() == []
 }
 
 // ## Looking at the floor and the board
