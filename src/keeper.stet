@@ -25,6 +25,7 @@ pub type Keeper {
   queue: Queue = Queue {},
   // For each machine that's switched on and has no air, since when every reading has shown it so.
   waiting_since: Map<Size, MonotonicTime> = Map(),
+  // These two are of the previous reading, all through a step.
   last_reading_at: MonotonicTime? = none,
   last_revision: Int? = none,
 }
@@ -184,14 +185,15 @@ pub fn Keeper.step(
     }
   }
 
-  if @new_orders(reading) is :anothers { @faults.take_over(reading) }
+  new_orders = @new_orders(reading)
+  if new_orders is :anothers { @faults.take_over(reading) }
   @faults.observe(plant, reading, now)
-  @update_motors(plant, reading, now)
-  fan_states = List.filled_by(plant.fans.size, at => @fan_state(plant, at, now))
+  @update_motors(plant, reading, new_orders, now)
   @update_needs(plant, reading, now)
   @update_queue()
   @update_overdue(plant, reading, now)
 
+  fan_states = List.filled_by(plant.fans.size, at => @fan_state(plant, at, now))
   plan = planner.make(plant, reading, @queue, @faults.set_aside(), fan_states)
   prove every at, need in @needs {
     if need is not :idle { (@queue.served + @queue.waiting).has(at) }
@@ -214,6 +216,8 @@ pub fn Keeper.step(
 
   next = orders.toward(plant, reading, plan.leg, plan.is_in_use)
   @note_fans(plan.fans.usual, next.lineup.fans, now)
+  @last_reading_at = now
+  @last_revision = reading.revision
 
   prove every at in 0..plant.gates.size {
     if plan.target.gates[at] { @can_use_gate(reading, at) }
@@ -226,7 +230,6 @@ pub fn Keeper.step(
   (plan, next)
 }
 
-// Call this before `last_revision` moves on to the present reading.
 fn Keeper.new_orders(self, reading: Reading) -> NewOrders {
   if @last_revision == reading.revision {
     :nobodys
@@ -237,26 +240,30 @@ fn Keeper.new_orders(self, reading: Reading) -> NewOrders {
   }
 }
 
-fn Keeper.update_motors(edit self, plant: Plant, reading: Reading, now: MonotonicTime) {
+fn Keeper.update_motors(
+  edit self,
+  plant: Plant,
+  reading: Reading,
+  new_orders: NewOrders,
+  now: MonotonicTime,
+) {
   require reading.fits(plant), @motors.size == plant.fans.size
-  claim @motors.size == plant.fans.size and @last_revision == reading.revision
+  claim @motors.size == plant.fans.size
   claim every at, motor in @motors {
     motors.counts_starts(
       (old @motors)[at],
       motor.free_at,
       plant.fans[at],
       reading.fans[at],
-      (old self).is_taken_over(reading),
+      new_orders is :anothers,
       now,
     ) and motor.was_ordered_on == reading.fans[at].is_ordered_on
   }
 
-  claim if old @last_revision == reading.revision {
+  claim if new_orders is :nobodys {
     every at, motor in @motors { motor.start_expires_at == (old @motors)[at].start_expires_at }
   }
 
-  new_orders = @new_orders(reading)
-  @last_revision = reading.revision
   for at, edit motor in @motors {
     motor.observe(plant.fans[at], reading.fans[at], new_orders, now)
   }
@@ -282,7 +289,6 @@ fn Keeper.note_fans(edit self, usual: [Size], is_to_run: [Bool], now: MonotonicT
   }
 }
 
-// Call this before `last_reading_at` moves on to the present reading.
 fn Keeper.fan_state(self, plant: Plant, fan: Size, now: MonotonicTime) -> FanState {
   FanState {
     missed: @faults.missed_by_fan(fan),
@@ -296,14 +302,12 @@ fn Keeper.fan_state(self, plant: Plant, fan: Size, now: MonotonicTime) -> FanSta
 
 fn Keeper.update_needs(edit self, plant: Plant, reading: Reading, now: MonotonicTime) {
   require reading.fits(plant), @needs.size == plant.machines.size
-  claim @needs.size == plant.machines.size and @last_reading_at == now
+  claim @needs.size == plant.machines.size
   claim every at, need in @needs {
     may_follow(old self, need, plant, reading, reading.lineup(), now, at)
   }
 
   was_watching = @last_reading_at is some(then) and now - then <= max_gap
-  @last_reading_at = now
-
   with_air = airflow.machines_with_air(plant, reading, reading.lineup())
   for at, machine in plant.machines {
     // Any machine whose gate is open may have run while nobody was looking.
