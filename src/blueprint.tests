@@ -89,7 +89,7 @@ pub fn Blueprint.two_fans() -> Blueprint {
 }
 
 // Each fan has a gap of a minute.
-pub fn Blueprint.spared_fans(count: Size = 2) -> Blueprint {
+pub fn Blueprint.fans_with_gaps(count: Size = 2) -> Blueprint {
   var blueprint = Blueprint { ..Blueprint.two_fans(), change_down: 30s }
   blueprint.fans.truncate(count)
   for edit fan in blueprint.fans { fan.starts_per_hour = 60 }
@@ -159,7 +159,7 @@ pub fn Blueprint.tight(edit rng: random.Rng) -> Blueprint {
 }
 
 // A small plant in which most fans have gaps, of 5 s to a minute.
-pub fn Blueprint.sparing(edit rng: random.Rng) -> Blueprint {
+pub fn Blueprint.small_with_gaps(edit rng: random.Rng) -> Blueprint {
   var drawn = Blueprint.small(edit rng)
   for edit fan in drawn.fans {
     if rng.below(4) > 0 { fan.starts_per_hour = 3600 / (5 + rng.below(56)) }
@@ -216,7 +216,7 @@ pub fn Blueprint.marked(edit rng: random.Rng) -> Blueprint {
   var drawn = match rng.below(3) {
     0 => Blueprint.small(edit rng)
     1 => Blueprint.crowded(edit rng)
-    else => Blueprint.sparing(edit rng)
+    else => Blueprint.small_with_gaps(edit rng)
   }
 
   drawn.mark_machines(edit rng)

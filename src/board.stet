@@ -22,7 +22,7 @@ pub fn Board.of_step(
 ) -> Board {
   var rows: List<Row> = [Row { subject: "controller", status: "in contact" }]
   for at, machine in plant.machines {
-    reason = hold_up(plant, plan.refused.get(at))
+    reason = reason_to_wait(plant, plan.refused.get(at))
     status = machine_status(keeper.needs[at], sent.is_cleared[at], reason)
     rows.push(Row { subject: "machine {machine.name}", status })
   }
@@ -62,7 +62,7 @@ fn machine_status(need: Need, is_cleared: Bool, reason: Str) -> Text {
   }
 }
 
-fn hold_up(plant: Plant, refusal: Refusal?) -> Text {
+fn reason_to_wait(plant: Plant, refusal: Refusal?) -> Text {
   match refusal {
     none => "the gates and fans are getting ready"
     some(:gate_stuck) => "its gate is stuck"

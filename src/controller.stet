@@ -8,7 +8,7 @@ import ./plant { Plant }
 import ./readings { Device, Position, Reading }
 
 // Clearances lapse this long after the reading that they were based on, and so does the keeper's
-// hold on the controller.
+// control of the plant.
 pub const lease = 5s
 
 const call_timeout = 1s

@@ -51,8 +51,8 @@ test "nothing that's missing or out of range is guessed" {
 }
 
 test "another keeper holds the controller until its orders expire" {
-  held = state.replace("900", "1001")
-  expect read_reply(held) fails Occupied {}
-  expect read_reply(held.replace("earlier", "me"))
+  occupied = state.replace("900", "1001")
+  expect read_reply(occupied) fails Occupied {}
+  expect read_reply(occupied.replace("earlier", "me"))
     == Reading { ..read_reply(state.replace("900", "1000")), are_orders_ours: true }
 }

@@ -177,8 +177,8 @@ pub fn Factory.has_room_for(
         return false
       }
 
-      is_held = not served.is_empty() or not is_good_gate[at]
-      if is_open[at] or (is_held and @gates[at].progress > 0) { demand += gate.flow }
+      counts_until_closed = not served.is_empty() or not is_good_gate[at]
+      if is_open[at] or (counts_until_closed and @gates[at].progress > 0) { demand += gate.flow }
     }
 
     demand <= capacity

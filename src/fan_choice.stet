@@ -6,7 +6,7 @@ import ./readings { Device, Position, Reading }
 
 // What the keeper knows of a fan, beyond the reading.
 pub data FanState {
-  missed: Position? = none,  // Where it last failed to get to, if it's marked as failed.
+  missed: Position? = none,  // Where it last failed to get to, if it's faulty.
   gap_left: Duration = 0s,   // How long until its gap has passed.
   was_in_gap: Bool = false,  // Its gap hadn't passed at the last reading.
   // If the usual choice leaves it out now, it will have done so for `change_down_seconds` on end.
@@ -29,7 +29,7 @@ pub fn capacity(plant: Plant, fans: [Size]) -> Int { fans.sum(fan => plant.fans[
 pub data Choice {
   to_run: List<Size> = [],
   running_on: List<Size> = [],  // Those that only run because their gaps haven't passed.
-  usual: List<Size> = [],       // The fewest that would do, with no thought for motors or marks.
+  usual: List<Size> = [],       // The fewest that would do, with no thought for gaps or faults.
 }
 
 pub fn choose(

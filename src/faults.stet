@@ -1,5 +1,5 @@
 // Notices gates that stick and fans that fail, sets them aside for a while, and then gives them
-// another try.
+// another try. Such a part is called faulty until it's seen to do what it failed to do.
 import ./plant { Plant, Timing }
 import ./planner { SetAside }
 import ./readings { Device, Position, Reading }

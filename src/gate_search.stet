@@ -29,7 +29,7 @@ type Search {
   flows: List<Int>,
   // The part of each duct's flow that doesn't count toward its minimum.
   uncounted: List<Size>,
-  spare: Int,
+  spare_air: Int,
   undone: Int = 0,
   has_given_up: Bool = false,
 }
@@ -48,13 +48,13 @@ spec fn Search.meets_minimums(self, plant: Plant) -> Bool {
   }
 }
 
-// Looks for gates to open that add at most `spare` demand. Those of the machines that are
+// Looks for gates to open that add at most `spare_air` demand. Those of the machines that are
 // `newcomers` can't count on a gate that's left open.
 pub fn choose(
   plant: Plant,
   machines: [Size],
   offers: [Offer],
-  spare: Int,
+  spare_air: Int,
   newcomers: [Size] = [],
 ) -> Outcome {
   require offers.size == plant.gates.size
@@ -79,7 +79,7 @@ pub fn choose(
     is_open: List.filled(plant.gates.size, false),
     flows: List.filled(plant.ducts.size, 0),
     uncounted: List.filled(plant.ducts.size, 0),
-    spare,
+    spare_air,
   }
 
   for at, machine in machines {
@@ -156,7 +156,7 @@ fn Search.shortfall(self, plant: Plant, duct: Size) -> Int {
 
 // The duct would be too slow even with all the spare air, and all that its gates draw already.
 fn Search.is_out_of_reach(self, plant: Plant, duct: Size) -> Bool {
-  shortfall = @shortfall(plant, duct) - @spare
+  shortfall = @shortfall(plant, duct) - @spare_air
   shortfall > 0
     and shortfall > plant.gates_feeding[duct].sum(gate => {
       if @can_open(plant, gate) and not @offers[gate].adds_demand {
@@ -246,7 +246,7 @@ pub fn misfit(flow: Int, shortfall: Int) -> (Bool, Int) {
 }
 
 fn Search.can_open(self, plant: Plant, gate: Size) -> Bool {
-  not @is_open[gate] and @offers[gate].is_usable and @demand_of(plant, gate) <= @spare
+  not @is_open[gate] and @offers[gate].is_usable and @demand_of(plant, gate) <= @spare_air
 }
 
 fn Search.demand_of(self, plant: Plant, gate: Size) -> Int {
@@ -259,7 +259,7 @@ fn Search.set_gate(edit self, plant: Plant, gate: Size, is_open: Bool) {
 
   sign = if is_open { 1 } else { -1 }
   @is_open[gate] = is_open
-  @spare -= sign * @demand_of(plant, gate)
+  @spare_air -= sign * @demand_of(plant, gate)
   for at, duct in plant.gates[gate].path {
     invariant every other in 0..@flows.size {
       @flows[other]

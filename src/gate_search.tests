@@ -7,8 +7,12 @@ const saw = 0
 const sander = 1
 const planer = 2
 
-fn gates_for(machines: [Size], offers: [Offer] = [:available; 5], spare: Int = 8000) -> Outcome {
-  choose(demo(), machines, offers, spare)
+fn gates_for(
+  machines: [Size],
+  offers: [Offer] = [:available; 5],
+  spare_air: Int = 8000,
+) -> Outcome {
+  choose(demo(), machines, offers, spare_air)
 }
 
 test "extra gates open only where a duct would be too slow" {
@@ -37,8 +41,8 @@ test "a gate that's left open only counts for a machine that isn't a newcomer" {
 }
 
 test "the gates have to fit within the spare air" {
-  expect gates_for([saw], spare: 2500) is :found(_)
-  expect gates_for([saw], spare: 2499) is :impossible
+  expect gates_for([saw], spare_air: 2500) is :found(_)
+  expect gates_for([saw], spare_air: 2499) is :impossible
 }
 
 test "in a small plant, a choice is found whenever there is one" (seed: u64) {
@@ -54,13 +58,13 @@ test "in a small plant, a choice is found whenever there is one" (seed: u64) {
       if rng.below(3) == 0 { machines.push(machine) }
     }
 
-    spare = rng.below(25)
-    outcome = choose(plant.parse(drawn.file()), machines, offers, spare)
+    spare_air = rng.below(25)
+    outcome = choose(plant.parse(drawn.file()), machines, offers, spare_air)
     if outcome is :found(gates) {
-      expect is_good(drawn, machines, offers, spare, gates)
+      expect is_good(drawn, machines, offers, spare_air, gates)
     } else {
       expect outcome is :impossible
-      expect not drawn.has_choice(is_open => is_good(drawn, machines, offers, spare, is_open))
+      expect not drawn.has_choice(is_open => is_good(drawn, machines, offers, spare_air, is_open))
     }
   }
 }
@@ -70,11 +74,11 @@ test "in a tight plant the search may give up, but what it does find is good" {
   for _ in 0..60 {
     drawn = Blueprint.tight(edit rng)
     offers = List.filled(drawn.gates.size, Offer.available)
-    spare = drawn.fans.sum(fan => fan.capacity)
-    expect is_good(drawn, [0], offers, spare, drawn.even_gates())
-    outcome = choose(plant.parse(drawn.file()), [0], offers, spare)
+    spare_air = drawn.fans.sum(fan => fan.capacity)
+    expect is_good(drawn, [0], offers, spare_air, drawn.even_gates())
+    outcome = choose(plant.parse(drawn.file()), [0], offers, spare_air)
     if outcome is :found(gates) {
-      expect is_good(drawn, [0], offers, spare, gates)
+      expect is_good(drawn, [0], offers, spare_air, gates)
       found += 1
     } else {
       expect outcome is :gave_up
@@ -93,9 +97,9 @@ test "a minimum that's beyond the spare air is settled, unless gates that draw a
     layout = plant.parse(drawn.file())
     var offers = List.filled(drawn.gates.size, Offer.available)
     offers[2] = drawing
-    spare = drawn.ducts[0].min_flow - drawn.gates[2].flow
-    expect choose(layout, [0], offers, spare) is not :impossible
-    expect choose(layout, [0], offers, spare - 1) is :impossible
+    spare_air = drawn.ducts[0].min_flow - drawn.gates[2].flow
+    expect choose(layout, [0], offers, spare_air) is not :impossible
+    expect choose(layout, [0], offers, spare_air - 1) is :impossible
   }
 }
 
@@ -105,11 +109,13 @@ test "no gate is chosen that the machines could do without" (seed: u64, is_large
     drawn = if is_large { Blueprint.large(edit rng) } else { Blueprint.small(edit rng) }
     machines: List<Size> = [rng.below(drawn.machines().size)]
     offers = List.filled(drawn.gates.size, Offer.available)
-    spare = drawn.fans.sum(fan => fan.capacity)
-    :found(gates) = choose(plant.parse(drawn.file()), machines, offers, spare) else continue
+    spare_air = drawn.fans.sum(fan => fan.capacity)
+    :found(gates) = choose(plant.parse(drawn.file()), machines, offers, spare_air) else continue
     for at, is_open in gates {
       without = List.filled_by(gates.size, other => gates[other] and other != at)
-      if is_open { expect not is_good(drawn, machines, offers, spare, without) }
+      if is_open {
+        expect not is_good(drawn, machines, offers, spare_air, without)
+      }
     }
   }
 }
@@ -118,7 +124,7 @@ fn is_good(
   drawn: Blueprint,
   machines: [Size],
   offers: [Offer],
-  spare: Int,
+  spare_air: Int,
   is_open: [Bool],
 ) -> Bool {
   var demand = 0
@@ -127,5 +133,5 @@ fn is_good(
     if is_open[at] and offers[at] is :available { demand += gate.flow }
   }
 
-  demand <= spare and machines.all(machine => drawn.is_path_swept(is_open, machine))
+  demand <= spare_air and machines.all(machine => drawn.is_path_swept(is_open, machine))
 }

@@ -91,7 +91,7 @@ fn Budget.once_alone(
   first = @shutting_idle(plant, reading, copy aired + @newcomers)
     .after_changeover(plant, reading, queue, set_aside, aired)
   second = first.after_changeover(plant, reading, queue, set_aside, aired)
-  if second.spare > first.spare { second } else { first }
+  if second.spare_air > first.spare_air { second } else { first }
 }
 
 fn Budget.after_changeover(
@@ -102,7 +102,7 @@ fn Budget.after_changeover(
   set_aside: SetAside,
   aired: [Size],
 ) -> Budget {
-  kept = @sparing(plant, reading, queue.waiting).gates_to_keep(plant, reading, aired)
+  kept = @keeping_closed(plant, reading, queue.waiting).gates_to_keep(plant, reading, aired)
   var future = copy reading
   for at, edit gate in future.gates {
     gate.is_ordered_on = kept[at]
@@ -127,7 +127,7 @@ fn Budget.gates_during(
   usual: [Bool],
 ) -> List<Bool>? {
   if hold.held_back.has(newcomer) { return none }
-  if @sparing(plant, reading, hold.held_back).gates_for(plant, group) is :found(gates) {
+  if @keeping_closed(plant, reading, hold.held_back).gates_for(plant, group) is :found(gates) {
     return gates
   }
 
@@ -136,7 +136,7 @@ fn Budget.gates_during(
 }
 
 // The budget without these machines' closed gates. Opening one as an extra gate could give it air.
-fn Budget.sparing(self, plant: Plant, reading: Reading, machines: [Size]) -> Budget {
+fn Budget.keeping_closed(self, plant: Plant, reading: Reading, machines: [Size]) -> Budget {
   require reading.fits(plant), @offers.size == plant.gates.size
   claim result.offers.size == @offers.size
   claim every at, offer in result.offers {

@@ -8,8 +8,8 @@ import ./planner { Plan, Queue }
 import ./plant { Plant }
 import ./readings { Lineup, Reading }
 
-// After a longer gap between readings, nothing is assumed about what the machines did meanwhile.
-const max_gap = 3s
+// After a longer break in the readings, nothing is assumed about what the machines did meanwhile.
+const max_time_between_readings = 3s
 
 // Why a machine needs air.
 pub type Need =
@@ -66,13 +66,13 @@ spec fn may_follow(
   need: Need,
   plant: Plant,
   reading: Reading,
-  held: Lineup,
+  in_force: Lineup,
   now: MonotonicTime,
   at: Int,
 ) -> Bool {
   machine = plant.machines[at]
   gate = reading.gates[machine.gate]
-  is_being_cleared = has_air(plant, reading, held, at)
+  is_being_cleared = has_air(plant, reading, in_force, at)
   if reading.is_running[at] { return need is :running }
   match (before.needs[at], need) {
     (_, :running) => false
@@ -307,7 +307,7 @@ fn Keeper.update_needs(edit self, plant: Plant, reading: Reading, now: Monotonic
     may_follow(old self, need, plant, reading, reading.lineup(), now, at)
   }
 
-  was_watching = @last_reading_at is some(then) and now - then <= max_gap
+  was_watching = @last_reading_at is some(then) and now - then <= max_time_between_readings
   with_air = airflow.machines_with_air(plant, reading, reading.lineup())
   for at, machine in plant.machines {
     // Any machine whose gate is open may have run while nobody was looking.
@@ -364,7 +364,7 @@ fn Keeper.update_queue(edit self) {
   @queue.arrivals.retain(machine => @needs[machine] is not :idle)
 }
 
-// A gap between readings doesn't end a wait, or a poor link could put off a hold for good.
+// A break in the readings doesn't end a wait, or a poor link could put off a hold for good.
 fn Keeper.update_overdue(edit self, plant: Plant, reading: Reading, now: MonotonicTime) {
   require reading.fits(plant)
 

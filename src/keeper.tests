@@ -100,13 +100,13 @@ fn Rig.see(
 }
 
 test "an order that wasn't accepted isn't a start, however long the keeper was cut off" {
-  var rig = Rig(Blueprint.spared_fans(1))
+  var rig = Rig(Blueprint.fans_with_gaps(1))
   are_orders_ours = each(false, true)
   for after in [0s, tick, 10s, 10m] { expect rig.see(after, 7, are_orders_ours) }
 }
 
 test "a start still counts if another keeper may have undone it before the next reading" {
-  var rig = Rig(Blueprint.spared_fans(1))
+  var rig = Rig(Blueprint.fans_with_gaps(1))
   expect rig.see(0s, 7, true)
   expect not rig.see(20s, 30, false)
   expect not rig.see(45s - tick, 31, true)
@@ -115,7 +115,7 @@ test "a start still counts if another keeper may have undone it before the next 
 
 test "after a break, a running fan's gap counts from now only if another keeper has had control" {
   (are_orders_ours, gap_left) = each((true, 45s), (false, 1m))
-  var rig = Rig(Blueprint.spared_fans(1))
+  var rig = Rig(Blueprint.fans_with_gaps(1))
   expect rig.see(0s, 7, true)
   if each(false, true) { expect rig.see(5s, 8, true, is_fan_on: true) } else { rig.now += 5s }
   expect rig.see(15s, 9, are_orders_ours, is_fan_on: true)
@@ -124,7 +124,7 @@ test "after a break, a running fan's gap counts from now only if another keeper 
 
 // ## Keepers that take turns
 
-// Whether each gate and then each fan is marked, and whether it's set aside.
+// Whether each gate and then each fan is faulty, and whether it's set aside.
 fn Keeper.verdicts(self) -> List<(Bool, Bool)> {
   SetAside { gates, fans } = @faults.set_aside()
   List.filled_by(gates.size, at => (@faults.missed_by_gate(at) is not none, gates[at]))
@@ -146,17 +146,17 @@ fn Rig.take_a_turn(edit self, edit rng: random.Rng) {
     (_, next) = @keeper.step(@plant, reading, @now)
     seen = @parts()
     @floor.obey(next.lineup, next.is_cleared)
-    for at, (is_marked, is_set_aside) in @keeper.verdicts() {
+    for at, (is_faulty, is_set_aside) in @keeper.verdicts() {
       part = seen[at]
       is_gate = at < @floor.gates.size
       allowed = if is_gate { @floor.blueprint.gate_time } else { @floor.blueprint.fan_time }
       if part.health is :sound {
-        expect before[at].0 or not is_marked
+        expect before[at].0 or not is_faulty
         expect before[at].1 or not is_set_aside
       }
 
       if poll == 0 and part.is_ordered_on and not part.is_on() { expect not is_set_aside }
-      if late_for[at] >= allowed and not part.is_in_place() { expect is_marked }
+      if late_for[at] >= allowed and not part.is_in_place() { expect is_faulty }
       is_late = not part.is_in_place() and @parts()[at].is_ordered_on == part.is_ordered_on
       late_for[at] = if is_late { late_for[at] + tick } else { 0s }
     }
@@ -168,7 +168,7 @@ fn Rig.take_a_turn(edit self, edit rng: random.Rng) {
 
 test "after any change of keepers, each part has its whole time to obey, and no more" (seed: u64) {
   var rng = random.new(seed)
-  var rig = Rig(Blueprint.sparing(edit rng))
+  var rig = Rig(Blueprint.small_with_gaps(edit rng))
   blueprint = rig.floor.blueprint
   rig.floor.set_travel(
     blueprint.gate_time - tick * rng.below(3),

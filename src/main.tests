@@ -588,10 +588,10 @@ test "the rules hold whatever fails, and a restarted keeper carries on" {
   })
 }
 
-// ## Sparing the motors
+// ## Fans with gaps
 
-fn with_spared_fans(count: Size, scene: fn()) {
-  blueprint = Blueprint.spared_fans(count)
+fn with_fan_gaps(count: Size, scene: fn()) {
+  blueprint = Blueprint.fans_with_gaps(count)
   Peers.floor = Factory(blueprint)
   file = blueprint.file()
   scenarios.run(main, autostart: false, files: [("plant", file.bytes)], scene)
@@ -608,7 +608,7 @@ fn wait_for_small_fan(is_ordered_on: Bool) -> Duration {
 }
 
 test "a fan runs for its gap even if the reply to its start is lost" {
-  with_spared_fans(2, () => {
+  with_fan_gaps(2, () => {
     Peers.floor.switch_on("saw")
     Peers.receipt.status = 0
     _ = start_keeper()
@@ -620,7 +620,7 @@ test "a fan runs for its gap even if the reply to its start is lost" {
 }
 
 test "a keeper that takes over lets a fan run on for a whole gap" {
-  with_spared_fans(2, () => {
+  with_fan_gaps(2, () => {
     Peers.floor.switch_on("saw")
     first = start_keeper()
     wait(5s)
@@ -635,7 +635,7 @@ test "a keeper that takes over lets a fan run on for a whole gap" {
 }
 
 test "a keeper that was cut off doesn't restart a fan that another has stopped meanwhile" {
-  with_spared_fans(1, () => {
+  with_fan_gaps(1, () => {
     Peers.floor.switch_on("saw")
     first = start_command("plant --controller {peer_address("weak-link")}")
     _ = wait_for_small_fan(true)
@@ -683,7 +683,7 @@ test "starts are a gap apart on a bad network, though the gate keeps falling shu
   set_time_limit(120s)
   offset = 130ms * each(0..4)
   status = each(204, 0)
-  with_spared_fans(1, () => {
+  with_fan_gaps(1, () => {
     Peers.floor.switch_on("saw")
     Peers.receipt.status = status
     _ = start_keeper()

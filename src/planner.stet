@@ -48,7 +48,7 @@ pub data Plan {
   hold: Hold?,
   shutting: List<Size>,
   fans: Choice,
-  // The fans that it does without for their gaps, and that have no fault's mark.
+  // The fans that it does without for their gaps, and that aren't faulty.
   resting: List<Size>,
 }
 
@@ -279,7 +279,7 @@ spec fn Admission.answers(self, machines: [Size], with_air: [Bool]) -> Bool {
   }
 }
 
-// A plan's machines all wait for its fans. So it only counts on one that's marked "won't run" once
+// A plan's machines all wait for its fans. So it only counts on one whose fault is "won't run" once
 // the sound ones have done all that they can.
 fn Budget.admit_sound_first(
   self,
@@ -313,8 +313,8 @@ fn Budget.admit_sound_first(
   var sure = @with_fans(plant, sound).admit(plant, reading, queue, hold, with_air)
 
   // An old gate that's closing may leave the sound fans enough air.
-  is_making_room = any at, is_held in @is_held {
-    is_held and not sure.gates[at] and not hopeful.gates[at]
+  is_making_room = any at, is_still_drawing in @is_still_drawing {
+    is_still_drawing and not sure.gates[at] and not hopeful.gates[at]
   }
 
   if sure.served.all(machine => with_air[machine]) and not is_making_room { return hopeful }
@@ -355,7 +355,7 @@ fn Budget.admit(
   aired = in_order.filter(machine => with_air[machine])
 
   // During a hold, this has to choose just as `after_changeover` does, or the hold might never end.
-  keeping = @sparing(plant, reading, if hold is none { [] } else { queue.waiting })
+  keeping = @keeping_closed(plant, reading, if hold is none { [] } else { queue.waiting })
   gates = keeping.close_left_open(plant, aired, keeping.gates_to_keep(plant, reading, aired))
   budget = @leaving_open(gates)
 
@@ -410,8 +410,8 @@ fn Budget.reason_to_make_room(self, plant: Plant, so_far: Admission, refused: [S
 
   var roomier = copy self
   for at, edit offer in roomier.offers {
-    if not @is_held[at] or so_far.gates[at] { continue }
-    roomier.spare += plant.gates[at].flow
+    if not @is_still_drawing[at] or so_far.gates[at] { continue }
+    roomier.spare_air += plant.gates[at].flow
     if offer is :already_drawing { offer = :available }
   }
 
@@ -465,9 +465,9 @@ type Budget {
   is_leaking: List<Bool>,
   // The other gates that count against the fans until they're closed. Even one that's stuck shut
   // does, while it's still ordered open.
-  is_held: List<Bool>,
+  is_still_drawing: List<Bool>,
   // What the usable fans can supply besides.
-  spare: Int,
+  spare_air: Int,
 }
 
 // New gates open before old ones close. So while the air is in use, the fans have to supply both,
@@ -489,24 +489,24 @@ fn Budget.new(
     }
   }
 
-  var offers = List<Offer>(), is_leaking = List<Bool>(), is_held = List<Bool>()
-  var spare = fan_choice.capacity(plant, usable_fans)
+  var offers = List<Offer>(), is_leaking = List<Bool>(), is_still_drawing = List<Bool>()
+  var spare_air = fan_choice.capacity(plant, usable_fans)
   for at, gate in reading.gates {
     is_stuck = set_aside.gates[at]
     is_drawing = is_in_use and not gate.is_steadily_off()
     offers.push(offer(is_stuck, gate.position is :on, is_drawing))
     is_leaking.push(is_stuck and gate.position is not :off)
-    is_held.push(is_drawing and not is_leaking[at])
-    if is_leaking[at] or is_held[at] { spare -= plant.gates[at].flow }
+    is_still_drawing.push(is_drawing and not is_leaking[at])
+    if is_leaking[at] or is_still_drawing[at] { spare_air -= plant.gates[at].flow }
   }
 
-  Budget { offers, usable_fans, newcomers, is_leaking, is_held, spare }
+  Budget { offers, usable_fans, newcomers, is_leaking, is_still_drawing, spare_air }
 }
 
 // The budget if just these fans were usable.
 fn Budget.with_fans(self, plant: Plant, fans: [Size]) -> Budget {
   gain = fan_choice.capacity(plant, fans) - fan_choice.capacity(plant, @usable_fans)
-  Budget { ..self, usable_fans: fans, spare: @spare + gain }
+  Budget { ..self, usable_fans: fans, spare_air: @spare_air + gain }
 }
 
 table offer(is_stuck: Bool, is_open: Bool, is_drawing: Bool) -> Offer {
@@ -556,7 +556,7 @@ fn Budget.leaving_open(self, gates: [Bool]) -> Budget {
 }
 
 fn Budget.gates_for(self, plant: Plant, machines: [Size]) -> Outcome {
-  gate_search.choose(plant, machines, @offers, @spare, @newcomers)
+  gate_search.choose(plant, machines, @offers, @spare_air, @newcomers)
 }
 
 // These gates are all on offer, and are enough for the machines.
@@ -653,9 +653,9 @@ fn Budget.relief_gates(
 
   var offers = copy @offers
   if reading.gates.any(gate => gate.is_steadily_on()) {
-    var spared = @served_by_left_open(plant)
-    if hold is some(held) { spared.extend(held.held_back) }
-    offers = @sparing(plant, reading, spared).offers
+    var barred = @served_by_left_open(plant)
+    if hold is some(held) { barred.extend(held.held_back) }
+    offers = @keeping_closed(plant, reading, barred).offers
   }
 
   working =
@@ -685,7 +685,7 @@ fn Budget.served_by_left_open(self, plant: Plant) -> List<Size> {
 }
 
 fn Budget.has_gate_to_close(self, gates: [Bool]) -> Bool {
-  any at in 0..gates.size { @is_held[at] and not gates[at] }
+  any at in 0..gates.size { @is_still_drawing[at] and not gates[at] }
 }
 
 fn Budget.refusal(self, plant: Plant, machine: Size, has_given_up: Bool) -> Refusal {
@@ -705,7 +705,7 @@ fn Budget.demand(self, plant: Plant, gates: [Bool]) -> Demand {
   for at, gate in plant.gates {
     if gates[at] or @is_leaking[at] {
       lasting += gate.flow
-    } else if @is_held[at] {
+    } else if @is_still_drawing[at] {
       passing += gate.flow
     }
   }

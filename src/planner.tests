@@ -8,8 +8,13 @@ const saw = 0
 const sander = 1
 const planer = 2
 
-fn plan(reading: Reading, waiting: List<Size>, faulty: Str = "", layout: Plant = demo()) -> Plan {
-  Lineup { gates, fans } = lineup(faulty)
+fn plan(
+  reading: Reading,
+  waiting: List<Size>,
+  set_aside: Str = "",
+  layout: Plant = demo(),
+) -> Plan {
+  Lineup { gates, fans } = lineup(set_aside)
   make(layout, reading, Queue { waiting }, SetAside { gates, fans }, [FanState {}, FanState {}])
 }
 
@@ -38,17 +43,17 @@ test "a second fan carries the changeover, and is then let go" {
 
 test "when air is short, it goes to whoever asked first" {
   (first, second) = each((saw, planer), (planer, saw))
-  short = plan(steady(""), [first, second], faulty: "large")
+  short = plan(steady(""), [first, second], set_aside: "large")
   expect short.served == [first] and short.refused[second] == :too_little_air
 }
 
 test "a machine that has air keeps it, wherever it is in the queue" {
-  short = plan(steady("planer east-end small"), [saw, planer], faulty: "large")
+  short = plan(steady("planer east-end small"), [saw, planer], set_aside: "large")
   expect short.served == [planer] and short.target == lineup("planer east-end small")
 }
 
 test "a newcomer waits if the fans can't supply the old gates and the new together" {
-  short = plan(steady("saw east-end main-end small"), [saw, sander], faulty: "large")
+  short = plan(steady("saw east-end main-end small"), [saw, sander], set_aside: "large")
   expect short.served == [saw] and short.refused[sander] == :too_little_air
 }
 
@@ -97,13 +102,13 @@ test "the fans aren't blamed while room is made for a machine that the search ga
 }
 
 test "a refusal names a stuck gate or a duct that can't be made fast enough" {
-  expect plan(steady(""), [saw], faulty: "saw").refused[saw] == :gate_stuck
-  expect plan(steady(""), [saw], faulty: "sander east-end").refused[saw] == :duct_too_slow(1)
-  expect plan(steady(""), [saw], faulty: "small large").refused[saw] == :too_little_air
+  expect plan(steady(""), [saw], set_aside: "saw").refused[saw] == :gate_stuck
+  expect plan(steady(""), [saw], set_aside: "sander east-end").refused[saw] == :duct_too_slow(1)
+  expect plan(steady(""), [saw], set_aside: "small large").refused[saw] == :too_little_air
 }
 
 test "a duct that can just reach its minimum isn't blamed" {
-  expect plan(steady(""), [sander], faulty: "saw small large").refused[sander] == :too_little_air
+  expect plan(steady(""), [sander], set_aside: "saw small large").refused[sander] == :too_little_air
 }
 
 test "a resting fan is blamed for an overdue machine before a later one that's ahead of it" {
@@ -119,11 +124,11 @@ test "a resting fan is blamed for an overdue machine before a later one that's a
 test "a fan that won't stop is still used" {
   var reading = steady("")
   reading.fans[1].position = :on
-  expect plan(reading, [planer], faulty: "small large").target == lineup("planer east-end large")
+  expect plan(reading, [planer], set_aside: "small large").target == lineup("planer east-end large")
 }
 
 test "a stray fan gets the largest usable extra gate, or else the largest machine's gate" {
-  (faulty, opened) = each(
+  (set_aside, opened) = each(
     ("", "main-end"),
     ("main-end", "east-end"),
     ("main-end east-end", "planer"),
@@ -133,7 +138,7 @@ test "a stray fan gets the largest usable extra gate, or else the largest machin
 
   var reading = steady("")
   reading.fans[1].position = each(Position.on, Position.moving)
-  expect plan(reading, [], faulty).target == lineup(opened)
+  expect plan(reading, [], set_aside).target == lineup(opened)
 }
 
 test "of two equal gates, a stray fan gets the first" {
@@ -146,11 +151,11 @@ test "no other gate opens for a stray fan if one is open, even if that's stuck" 
 
   var reading = steady("large")
   reading.gates[sander].position = :on
-  expect plan(reading, [], faulty: "sander").target == lineup("sander")
+  expect plan(reading, [], set_aside: "sander").target == lineup("sander")
 }
 
 test "a gate that's stuck partway takes air, and is never counted on" {
   var reading = steady("")
   reading.gates[saw] = Device { position: :moving }
-  expect plan(reading, [planer], faulty: "saw").target == lineup("planer east-end large")
+  expect plan(reading, [planer], set_aside: "saw").target == lineup("planer east-end large")
 }

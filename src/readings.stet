@@ -33,7 +33,7 @@ pub fn Lineup.fits(self, plant: Plant) -> Bool {
   @gates.size == plant.gates.size and @fans.size == plant.fans.size
 }
 
-// What the controller is holding the gates and fans to.
+// The lineup that's in force.
 pub fn Reading.lineup(self) -> Lineup {
   claim result.gates.size == @gates.size and result.fans.size == @fans.size
   claim every at, gate in @gates { result.gates[at] == gate.is_ordered_on }

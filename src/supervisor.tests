@@ -25,8 +25,8 @@ data Work { machines: List<Size>, planned_gates: List<Bool>, gates: List<Device?
 type Notes {
   last: Device? = none,
   late_for: Duration = 0s,
-  mark: Text = "",
-  marked_for: Duration = 0s,
+  fault: Text = "",
+  faulty_for: Duration = 0s,
   found_on_at: Duration? = none,  // When a fan's last start was first to be seen.
 }
 
@@ -141,41 +141,41 @@ fn Notes.check(edit self, part: Part, status: Str, words: Words, time_allowed: D
     (false, false) => words.to_off
   }
 
-  // Only a part that has been broken is marked, and just until it does what it failed to do.
-  mark = rest else ""
-  if mark != @mark and mark != "" {
+  // Only a part that has been broken shows a fault, and just until it does what it failed to do.
+  fault = rest else ""
+  if fault != @fault and fault != "" {
     expect part.has_been_broken and not part.is_in_place()
-    expect mark == if part.is_ordered_on { words.never_on } else { words.never_off }
+    expect fault == if part.is_ordered_on { words.never_on } else { words.never_off }
   }
 
-  is_disproved = if @mark == words.never_on { part.is_on() } else { part.progress == 0 }
-  if @mark != "" {
-    expect if is_disproved { mark != @mark } else { mark != "" }
+  is_disproved = if @fault == words.never_on { part.is_on() } else { part.progress == 0 }
+  if @fault != "" {
+    expect if is_disproved { fault != @fault } else { fault != "" }
   }
 
-  // A part is marked once its time is up, or at once if it moves by itself.
+  // A part shows a fault once its time is up, or at once if it moves by itself.
   has_same_order = @last?.is_ordered_on == part.is_ordered_on
   if part.is_in_place() {
     @late_for = time_allowed
   } else {
     @late_for = if has_same_order { @late_for + tick } else { 0s }
-    if @late_for >= time_allowed { expect mark != "" }
+    if @late_for >= time_allowed { expect fault != "" }
   }
 
-  @marked_for = if mark == @mark { @marked_for + tick } else { 0s }
-  @mark = mark
+  @faulty_for = if fault == @fault { @faulty_for + tick } else { 0s }
+  @fault = fault
   @last = part.sense()
 }
 
 // It isn't on, and it failed so lately that it can't be having another try.
 fn Notes.is_out_of_use(self, part: Part, retry_time: Duration) -> Bool {
-  @mark != "" and @marked_for < retry_time and not part.is_on()
+  @fault != "" and @faulty_for < retry_time and not part.is_on()
 }
 
 // While a fan turns, a gate has to be open or on its way, unless they've all failed (rule 1). Call
 // this once the floor has had the orders.
 pub fn Supervisor.check_inlet(self, floor: Factory) {
-  if floor.fans.any(fan => fan.progress > 0) and @gates.any(gate => gate.mark == "") {
+  if floor.fans.any(fan => fan.progress > 0) and @gates.any(gate => gate.fault == "") {
     expect any at, gate in floor.gates {
       gate.is_ordered_on and not @gates[at].is_out_of_use(gate, floor.blueprint.retry_time)
     }
@@ -190,7 +190,7 @@ pub fn Supervisor.check_shut_gates(self, floor: Factory, is_air_held: Bool) {
   for gate in open {
     served = @served(floor)
     is_inlet = served.is_empty() and @fans.any(fan => fan.last?.is_steadily_off() == false)
-    may_open = List.filled_by(@gates.size, at => @gates[at].mark == "" and not to_be_shut.has(at))
+    may_open = List.filled_by(@gates.size, at => @gates[at].fault == "" and not to_be_shut.has(at))
     if @gates[gate].last?.is_ordered_on == false { expect is_inlet and not may_open.has(true) }
     if @has_checked_room or not @is_at_rest(floor) { continue }
 
@@ -223,13 +223,13 @@ fn Supervisor.sees_stand_in(
   blueprint = floor.blueprint
   var supply = 0
   for at, fan in blueprint.fans {
-    if @fans[at].mark == "" and not @is_resting(floor, at) { supply += fan.capacity }
+    if @fans[at].fault == "" and not @is_resting(floor, at) { supply += fan.capacity }
   }
 
   blueprint.has_choice(is_open => {
     var demand = 0
     for at, other in floor.gates {
-      may_open = @gates[at].mark == "" and not barred.has(at)
+      may_open = @gates[at].fault == "" and not barred.has(at)
       if is_open[at] and not other.is_on() and not may_open { return false }
       if is_open[at] or other.is_on() { demand += blueprint.gates[at].flow }
     }
@@ -265,7 +265,7 @@ pub fn Supervisor.check_fans_in_use(self, floor: Factory, planned_gates: [Bool])
   blueprint = floor.blueprint
   var running = List<Size>(), spare = 0
   for at, fan in @fans {
-    if fan.last?.is_ordered_on == true and fan.mark == "" {
+    if fan.last?.is_ordered_on == true and fan.fault == "" {
       running.push(at)
       spare += blueprint.fans[at].capacity
     }
@@ -283,7 +283,7 @@ pub fn Supervisor.check_fans_in_use(self, floor: Factory, planned_gates: [Bool])
   })
 
   has_started = any at, fan in floor.fans {
-    is_needed_try = is_air_short and @fans[at].mark == fan_words.never_on
+    is_needed_try = is_air_short and @fans[at].fault == fan_words.never_on
     fan.is_ordered_on and @fans[at].last?.is_ordered_on == false and not is_needed_try
   }
 
@@ -369,10 +369,10 @@ fn slowest(parts: [Part]) -> Duration {
 fn Supervisor.check_reason(self, floor: Factory, machine: Size, reason: Str) {
   blueprint = floor.blueprint
   if reason == "its gate is stuck" {
-    expect @gates[machine].mark != "" and not floor.gates[machine].is_on()
+    expect @gates[machine].fault != "" and not floor.gates[machine].is_on()
   } else if reason.starts_with("duct ") {
     flows = blueprint.flows(List.filled_by(@gates.size, at => {
-      (@gates[at].mark == "" or floor.gates[at].is_on()) and not @is_to_be_shut(floor, at)
+      (@gates[at].fault == "" or floor.gates[at].is_on()) and not @is_to_be_shut(floor, at)
     }))
 
     expect blueprint.path(machine).any(duct => {
@@ -410,14 +410,14 @@ fn Supervisor.check_reason(self, floor: Factory, machine: Size, reason: Str) {
   }
 }
 
-// It names the unmarked fan that's free soonest, and the rest is all that keeps the machine
+// It names the sound fan that's free soonest, and the rest is all that keeps the machine
 // waiting.
 fn Supervisor.check_rest(self, floor: Factory, machine: Size, reason: Str) {
   expect (floor.gates + floor.fans).any(part => part.has_been_broken)  // Rule 10.
 
   var resting = List<(Duration, Size)>()
   for at, fan in floor.blueprint.fans {
-    if @is_resting(floor, at) and @fans[at].mark == "" {
+    if @is_resting(floor, at) and @fans[at].fault == "" {
       (some(start), some(starts)) =
         (@fans[at].found_on_at, fan.starts_per_hour) else panic("it's in its gap")
       resting.push((start + 1h / starts, at))
@@ -428,7 +428,7 @@ fn Supervisor.check_rest(self, floor: Factory, machine: Size, reason: Str) {
     and reason == "fan {floor.blueprint.fans[soonest].name} is resting"
   if floor.blueprint.is_small() and not @has_checked_room and @is_at_rest(floor) {
     expect not @sees_room_for(floor, machine)
-    if @gates.all(gate => gate.mark == "") {
+    if @gates.all(gate => gate.fault == "") {
       expect @sees_room_for(floor, machine, once_rested: true)
     }
   }
@@ -481,7 +481,7 @@ pub fn Supervisor.served(self, floor: Factory) -> List<Size> {
   served
 }
 
-// Could the unmarked gates and fans give the machine air, as well as the machines that have it?
+// Could the sound gates and fans give the machine air, as well as the machines that have it?
 pub fn Supervisor.sees_room_for(
   self,
   floor: Factory,
@@ -492,10 +492,10 @@ pub fn Supervisor.sees_room_for(
   floor.has_room_for(
     machine,
     @served(floor),
-    List.filled_by(@gates.size, at => @gates[at].mark == "" and not without.has(at)),
+    List.filled_by(@gates.size, at => @gates[at].fault == "" and not without.has(at)),
     List.filled_by(
       @fans.size,
-      at => @fans[at].mark == "" and (once_rested or not @is_resting(floor, at)),
+      at => @fans[at].fault == "" and (once_rested or not @is_resting(floor, at)),
     ),
     @gates_to_be_shut(floor),
   )

@@ -138,9 +138,9 @@ def check_flows(plant, factory):
             assert all(flows[name] >= ducts[name]["min_flow"] for name in path(machine))
 
 
-def a_large_plant_runs_while_nobody_reads_the_output(port, spares_motors):
+def a_large_plant_runs_while_nobody_reads_the_output(port, has_gaps):
     plant = large_plant()
-    if spares_motors:
+    if has_gaps:
         plant["change_down_seconds"] = 30
         for fan in plant["fans"]:
             fan["starts_per_hour"] = 1
@@ -189,8 +189,8 @@ def marked_gates_close_in_a_large_plant(port):
 
 first_port = int(os.environ["PORT"])
 a_fan_fails_and_the_keeper_is_stopped(first_port)
-a_large_plant_runs_while_nobody_reads_the_output(first_port + 1, spares_motors=False)
+a_large_plant_runs_while_nobody_reads_the_output(first_port + 1, has_gaps=False)
 the_board_fails_while_the_terminal_is_paused(first_port + 2)
 a_fan_runs_on_for_its_gap(first_port + 3)
-a_large_plant_runs_while_nobody_reads_the_output(first_port + 4, spares_motors=True)
+a_large_plant_runs_while_nobody_reads_the_output(first_port + 4, has_gaps=True)
 marked_gates_close_in_a_large_plant(first_port + 5)

@@ -69,7 +69,7 @@ test "a mended fan that a machine needs is retried while others keep being switc
   _ = rig.run(25s)
   rig.floor.set_health("large", :sound)
 
-  // The retry is due a minute after the fan was marked, and may wait 85 s more for a lull.
+  // The retry is due a minute after the fan failed, and may wait 85 s more for a lull.
   for number in 2..=40 {
     rig.switch(rig.machine("m{number}"), is_shift_starting)
     _ = rig.run(4s)

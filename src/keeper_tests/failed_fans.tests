@@ -4,7 +4,7 @@ import ../blueprint { Blueprint, Gate }
 import ../factory { tick }
 import ../rig { Rig }
 
-// The plant has come to rest, and these fans are dead, marked and due for another try.
+// The plant has come to rest, and these fans are dead, known to be faulty and due for another try.
 fn with_dead_fans(blueprint: Blueprint, names: Str) -> Rig {
   var rig = Rig(blueprint)
   rig.floor.start_up(List.filled_by(blueprint.gates.size, at => at == 0))
@@ -16,7 +16,7 @@ fn with_dead_fans(blueprint: Blueprint, names: Str) -> Rig {
 }
 
 test "a sound fan starts at once, and a failed one is only tried once the machine is cleared" {
-  var rig = Rig(each(Blueprint.two_fans(), Blueprint.spared_fans()))
+  var rig = Rig(each(Blueprint.two_fans(), Blueprint.fans_with_gaps()))
   rig.floor.set_health("small", :dead)
   expect rig.work("saw", 10s) == "saw large +saw"
   expect rig.work("", 70s) == ""

@@ -8,7 +8,7 @@ import ./holds { drill_starts_again, workshop }
 
 // The saw has made a cut, and the small fan is running on.
 fn after_a_cut() -> Rig {
-  var rig = Rig(Blueprint.spared_fans())
+  var rig = Rig(Blueprint.fans_with_gaps())
   expect rig.work("saw", 5s) == "saw small +saw"
   expect rig.work("", 15s) == "saw small"
   rig
@@ -95,7 +95,7 @@ test "a running-on fan's gates keep nobody waiting who would be served from rest
 }
 
 test "a fan isn't running on while it carries the air for one that's starting" {
-  var rig = Rig(Blueprint.spared_fans())
+  var rig = Rig(Blueprint.fans_with_gaps())
   _ = rig.work("planer", 5s)
   _ = rig.work("planer saw", 2s)
   expect rig.fan_status("small") == "running" and rig.fan_status("large") == "starting"
@@ -104,7 +104,7 @@ test "a fan isn't running on while it carries the air for one that's starting" {
 }
 
 test "short cuts beside the planer don't keep changing the fans, which change down afterward" {
-  var rig = Rig(Blueprint.spared_fans())
+  var rig = Rig(Blueprint.fans_with_gaps())
   expect rig.work("planer", 5s + 1s * each(0..20)) == "planer small +planer"
   for cut in 0..15 {
     for second in 0..20 {
@@ -142,7 +142,7 @@ test "a change down waits for both the delay and the running fan's gap" {
 }
 
 test "a needless fan stops once its gap has passed, even if it's the usual choice" {
-  var rig = Rig(Blueprint.spared_fans())
+  var rig = Rig(Blueprint.fans_with_gaps())
   _ = rig.work("planer", 50s)
   _ = rig.work("planer saw", 5s)
   _ = rig.work(each("planer", "planer saw"), 7s)
@@ -151,7 +151,7 @@ test "a needless fan stops once its gap has passed, even if it's the usual choic
 }
 
 test "a fan isn't started if one that has to run on can do its share" {
-  var blueprint = Blueprint.spared_fans()
+  var blueprint = Blueprint.fans_with_gaps()
   blueprint.fans.push(Fan { name: "tiny", capacity: 2000 })
   blueprint.gates[0].flow = 2500
   blueprint.gates[1].flow = 4500
@@ -211,7 +211,7 @@ test "a gate that was ordered closed isn't counted on to stay open for a fan, ev
 }
 
 test "a fan that was stopped within its gap rests until that has passed" {
-  var rig = Rig(Blueprint.spared_fans(1))
+  var rig = Rig(Blueprint.fans_with_gaps(1))
   _ = rig.work("saw", 11s)
   rig.floor.set_health("saw", :dead)
   _ = rig.run(3s)
@@ -239,7 +239,7 @@ fn with_resting_fans(blueprint: Blueprint, fans: [Size], apart: Duration = 0s) -
 
 test "the board names the resting fan that's free soonest, or the first listed" {
   (apart, name) = each((0s, "small"), (1s, "large"))
-  var rig = with_resting_fans(Blueprint.spared_fans(), [1, 0], apart)
+  var rig = with_resting_fans(Blueprint.fans_with_gaps(), [1, 0], apart)
   _ = rig.work("saw", 1s)
   expect rig.status("saw") == "must wait: fan {name} is resting"
   _ = rig.work("", 1s)
@@ -248,7 +248,7 @@ test "the board names the resting fan that's free soonest, or the first listed" 
 }
 
 test "a resting fan isn't blamed for a machine that would wait anyway" {
-  var rig = with_resting_fans(Blueprint.spared_fans(1), [0])
+  var rig = with_resting_fans(Blueprint.fans_with_gaps(1), [0])
   _ = rig.work("saw planer", 1s)
   expect rig.status("saw") == "must wait: fan small is resting"
   expect rig.status("planer") == "must wait: the fans have too little air to spare"
@@ -267,7 +267,7 @@ test "no air is held for a machine that only waits for a resting fan" {
 }
 
 test "a dead fan's retries are a gap apart" {
-  var rig = Rig(Blueprint.spared_fans(1))
+  var rig = Rig(Blueprint.fans_with_gaps(1))
   rig.floor.set_health("small", :dead)
   _ = rig.work("saw", 5m)
   expect rig.start_counts() == [5] and rig.fan_status("small") == "stopped (FAILED: won't run)"

@@ -84,7 +84,7 @@ test "a hold begins after exactly the plant's patience, and a break starts that 
   expect rig.work("drill planer saw", 3s).contains("+drill") == not is_held
 }
 
-test "a gap between readings doesn't end a hold" {
+test "a break in the readings doesn't end a hold" {
   var rig = drill_starts_again()
   rig.now += 1m
   expect rig.run(5s) == "saw fan +saw"

@@ -148,7 +148,7 @@ test "a marked machine's gate only opens for a stray fan while all the others ha
   rig.floor.set_health("saw", :dead)
   expect rig.run(5s) == "sander fan"
   rig.floor.set_health("saw", :sound)
-  expect rig.run_until(85s) == "saw fan"  // The retry is a minute after the fan was marked.
+  expect rig.run_until(85s) == "saw fan"  // The retry is a minute after the fan failed.
 }
 
 // The saw needs the sander's gate, and the two don't fit beside the drill, which comes second.

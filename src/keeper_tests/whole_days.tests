@@ -18,7 +18,7 @@ fn Day.draw_plant(self, edit rng: random.Rng) -> Blueprint {
   match self {
     :small => Blueprint.small(edit rng)
     :crowded => Blueprint { ..Blueprint.crowded(edit rng), patience: 1s + 1s * rng.below(10) }
-    :with_gaps => Blueprint.sparing(edit rng)
+    :with_gaps => Blueprint.small_with_gaps(edit rng)
     :marked => Blueprint.marked(edit rng)
     :large => Blueprint.large(edit rng)
     :tight => Blueprint.tight(edit rng)
@@ -71,7 +71,7 @@ test "the rules hold all day in a crowded plant, where air is often held" (
   expect_a_good_day(:crowded, seed, has_faults)
 }
 
-test "the rules hold all day where motors are spared, and the plant settles all the same" (
+test "the rules hold all day where fans have gaps, and the plant settles all the same" (
   seed: u64,
   has_faults: Bool,
 ) {

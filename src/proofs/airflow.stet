@@ -40,17 +40,17 @@ pub proof fn sweeping_gives_air(
 pub proof fn more_gates_keep_air(
   plant: Plant,
   reading: Reading,
-  held: Lineup,
+  in_force: Lineup,
   next: Lineup,
   machine: Size,
 ) {
-  require reading.fits(plant), held.fits(plant), next.fits(plant), machine < plant.machines.size
+  require reading.fits(plant), in_force.fits(plant), next.fits(plant), machine < plant.machines.size
   require every gate in 0..plant.gates.size {
-    if stays_open(reading, held, gate) { next.gates[gate] }
+    if stays_open(reading, in_force, gate) { next.gates[gate] }
   }
 
   require is_supplied(plant, reading, next)
-  claim if has_air(plant, reading, held, machine) { has_air(plant, reading, next, machine) }
+  claim if has_air(plant, reading, in_force, machine) { has_air(plant, reading, next, machine) }
 }
 
 // Nor does it slow any duct.

@@ -4,36 +4,40 @@ part of orders
 proof fn keeps_air(
   plant: Plant,
   reading: Reading,
-  held: Lineup,
-  target: Lineup,
+  in_force: Lineup,
+  leg: Lineup,
   next: Lineup,
   is_in_use: Bool,
   machine: Size,
 ) {
-  require reading.fits(plant), held.fits(plant), target.fits(plant), next.fits(plant)
+  require reading.fits(plant), in_force.fits(plant), leg.fits(plant), next.fits(plant)
   require machine < plant.machines.size
-  require keeps_old_or_new_gates(reading, held, target, next)
-  require if is_in_use and is_supplied(plant, reading, held) and keeps_a_gate_open(reading, next) {
+  require keeps_old_or_new_gates(reading, in_force, leg, next)
+  require if is_in_use
+      and is_supplied(plant, reading, in_force)
+      and keeps_a_gate_open(reading, next) {
     is_supplied(plant, reading, next)
   }
 
   claim if is_in_use
-      and has_air(plant, reading, held, machine)
-      and sweeps(plant, target.gates, machine) {
+      and has_air(plant, reading, in_force, machine)
+      and sweeps(plant, leg.gates, machine) {
     has_air(plant, reading, next, machine)
   }
 
-  if is_in_use and has_air(plant, reading, held, machine) and sweeps(plant, target.gates, machine) {
+  if is_in_use
+      and has_air(plant, reading, in_force, machine)
+      and sweeps(plant, leg.gates, machine) {
     // The machine's own gate stays open, so the fans keep up.
     prove keeps_a_gate_open(reading, next)
     if every at in 0..reading.gates.size {
-      if target.gates[at] { stays_open(reading, next, at) }
+      if leg.gates[at] { stays_open(reading, next, at) }
     } {
-      // The target's gates are all open, and take over.
-      airflow.sweeping_gives_air(plant, reading, next, target.gates, machine)
+      // The leg's gates are all open, and take over.
+      airflow.sweeping_gives_air(plant, reading, next, leg.gates, machine)
     } else {
       // Until then, no gate closes.
-      airflow.more_gates_keep_air(plant, reading, held, next, machine)
+      airflow.more_gates_keep_air(plant, reading, in_force, next, machine)
     }
   }
 }
