@@ -123,7 +123,7 @@ pub fn choose(
     return if search.has_given_up { :gave_up } else { :impossible }
   }
 
-  search.close_needless(plant, is_own)
+  search.prune_extra_gates(plant, is_own)
   :found(search.is_open)
 }
 
@@ -202,7 +202,7 @@ fn Search.top_up(edit self, plant: Plant) -> Bool {
 
 // A gate that was opened for one duct can make an earlier one needless. The largest go first, and
 // any that are stuck open last, since closing those saves no air.
-fn Search.close_needless(edit self, plant: Plant, is_own: [Bool]) {
+fn Search.prune_extra_gates(edit self, plant: Plant, is_own: [Bool]) {
   proved require @adds_up(plant) and @meets_minimums(plant) and is_own.size == plant.gates.size
   claim @adds_up(plant) and @meets_minimums(plant) and @ducts == old @ducts
   claim every gate in 0..plant.gates.size {

@@ -6,6 +6,7 @@ part proofs/orders
 import ./airflow { can_fans_keep_up, has_air, is_supplied, stays_open, sweeps }
 import ./plant { Plant }
 import ./readings { Lineup, Reading }
+import ./subsets { intersection, union }
 
 pub type Orders { pub readonly lineup: Lineup, pub readonly is_cleared: List<Bool> }
 
@@ -82,7 +83,7 @@ pub fn toward(plant: Plant, reading: Reading, leg: Lineup, is_in_use: Bool) -> O
 
   lineup = next_lineup(plant, reading, leg, is_in_use)
   with_air = airflow.machines_with_air(plant, reading, lineup)
-  Orders { lineup, is_cleared: both(reading.is_running, with_air) }
+  Orders { lineup, is_cleared: intersection(reading.is_running, with_air) }
 }
 
 // Every gate that's open stays open, or else all of the leg's are open and stay so.
@@ -129,7 +130,7 @@ fn next_lineup(plant: Plant, reading: Reading, leg: Lineup, is_in_use: Bool) -> 
   are_gates_ready = every at in 0..open.size { open[at] or not leg.gates[at] }
   may_close =
     are_gates_ready and (leg.gates.has(true) or reading.fans.all(fan => fan.is_steadily_off()))
-  gates = if may_close { leg.gates } else { either(in_force.gates, leg.gates) }
+  gates = if may_close { leg.gates } else { union(in_force.gates, leg.gates) }
 
   has_inlet = any at in 0..open.size { open[at] and gates[at] }
   if not has_inlet {
@@ -140,7 +141,7 @@ fn next_lineup(plant: Plant, reading: Reading, leg: Lineup, is_in_use: Bool) -> 
     // There's no flow to keep up, so no fan starts until all the gates are open.
     return Lineup {
       gates,
-      fans: if are_gates_ready { leg.fans } else { both(in_force.fans, leg.fans) },
+      fans: if are_gates_ready { leg.fans } else { intersection(in_force.fans, leg.fans) },
     }
   }
 
@@ -148,20 +149,8 @@ fn next_lineup(plant: Plant, reading: Reading, leg: Lineup, is_in_use: Bool) -> 
   on_new_fans = Lineup { gates, fans: leg.fans }
   if can_fans_keep_up(plant, reading, on_new_fans) { return on_new_fans }
 
-  on_all_fans = Lineup { gates, fans: either(in_force.fans, leg.fans) }
+  on_all_fans = Lineup { gates, fans: union(in_force.fans, leg.fans) }
   if can_fans_keep_up(plant, reading, on_all_fans) { return on_all_fans }
 
   Lineup { gates: in_force.gates, fans: on_all_fans.fans }
-}
-
-fn both(a: [Bool], b: [Bool]) -> List<Bool> {
-  require a.size == b.size
-
-  List.filled_by(a.size, at => a[at] and b[at])
-}
-
-fn either(a: [Bool], b: [Bool]) -> List<Bool> {
-  require a.size == b.size
-
-  List.filled_by(a.size, at => a[at] or b[at])
 }

@@ -55,10 +55,11 @@ fn Budget.next_leg(
   if not gates.has(true) { return target }
 
   // With nobody to give air to, these gates are no reason to start a fan.
-  fans = List.filled_by(
-    plant.fans.size,
-    at => target.fans[at] and (reading.fans[at].is_ordered_on or not aired.is_empty()),
-  )
+  fans = if aired.is_empty() {
+    intersection(target.fans, reading.lineup().fans)
+  } else {
+    target.fans
+  }
 
   Lineup { gates, fans }
 }
@@ -77,31 +78,23 @@ fn Budget.gates_while_shutting(
   claim opens_nothing_else(result, target, reading, @offers)
   claim keeps_air_by(plant, reading, target, @offers, aired, shutting, result)
 
-  ordered = List.filled_by(
-    plant.gates.size,
-    at => reading.gates[at].is_ordered_on and @offers[at] is not :unusable,
-  )
-
+  ordered = @ordered_for_aired(reading)
   prove every machine in aired { sweeps(plant, ordered, machine) } by {
     airflow.air_sweeps(plant, reading, reading.lineup(), ordered, machine)
   }
 
-  fewer = close_spare(plant, aired, ordered, shutting)
+  fewer = prune_listed_gates(plant, aired, ordered, shutting)
   if shutting.any(gate => not fewer[gate]) { return fewer }
 
   // Stand-ins have to open. The other new gates go with them, unless they'd wait for a fan.
   if is_within_supply(plant, reading, target.gates) { return target.gates }
 
-  all_gates = List.filled_by(
-    plant.gates.size,
-    at => target.gates[at] or (ordered[at] and not shutting.has(at)),
-  )
-
+  all_gates = union(target.gates, without(ordered, shutting))
   prove every machine in aired { sweeps(plant, all_gates, machine) } by {
     airflow.more_gates_sweep(plant, target.gates, all_gates, machine)
   }
 
-  close_spare(plant, aired, all_gates, only_in(plant, target.gates, ordered))
+  prune_listed_gates(plant, aired, all_gates, only_in(plant, target.gates, ordered))
 }
 
 // The gates to aim for, so that the next machine doesn't wait for the fans of those behind it.
@@ -118,31 +111,18 @@ fn Budget.gates_while_fans_start(
   claim opens_nothing_else(result, target, reading, @offers)
   claim keeps_air_by(plant, reading, target, @offers, aired, [], result)
 
-  ordered = @ordered_gates(plant, reading)
+  ordered = @ordered_for_newcomers(reading)
   is_swept = airflow.machines_swept(plant, ordered)
   next = served.first_where(machine => not is_swept[machine] and not aired.has(machine))
     else return target.gates
-  all_gates = List.filled_by(plant.gates.size, at => ordered[at] or target.gates[at])
-  needed = close_spare(plant, [next], all_gates, only_in(plant, target.gates, ordered))
-  gates = List.filled_by(
-    plant.gates.size,
-    at => needed[at] or (@offers[at] is :left_open and reading.gates[at].is_ordered_on),
-  )
+  all_gates = union(ordered, target.gates)
+  needed = prune_listed_gates(plant, [next], all_gates, only_in(plant, target.gates, ordered))
+  gates = union(needed, @ordered_for_aired(reading))
   prove every machine in aired { sweeps(plant, gates, machine) } by {
     airflow.air_sweeps(plant, reading, reading.lineup(), gates, machine)
   }
 
   gates
-}
-
-// The fans that are at speed can supply these gates, as well as those that aren't closed.
-fn is_within_supply(plant: Plant, reading: Reading, gates: [Bool]) -> Bool {
-  airflow.can_fans_keep_up(plant, reading, Lineup { ..reading.lineup(), gates })
-}
-
-// The gates that are ordered open, and that a newcomer may count on.
-fn Budget.ordered_gates(self, plant: Plant, reading: Reading) -> List<Bool> {
-  List.filled_by(plant.gates.size, at => reading.gates[at].is_ordered_on and @offers[at].is_usable)
 }
 
 // While nobody has air, the machines at the head of the queue get it by the gates that are ordered
@@ -158,7 +138,7 @@ fn Budget.leg_to_first_air(
   require reading.fits(plant), target.fits(plant), @offers.size == plant.gates.size
   claim if result is some(leg) { is_leg_toward(leg, target, reading, @offers, sound) }
 
-  ordered = @ordered_gates(plant, reading)
+  ordered = @ordered_for_newcomers(reading)
   is_swept = airflow.machines_swept(plant, ordered)
   first = served[..served.find_where(machine => not is_swept[machine]) else served.size]
   if first.is_empty() { return none }
@@ -169,42 +149,62 @@ fn Budget.leg_to_first_air(
     planned = @usable_fans.filter(fan => target.fans[fan])
   }
 
-  all_gates = List.filled_by(plant.gates.size, at => ordered[at] or target.gates[at])
+  all_gates = union(ordered, target.gates)
   if @can_supply(plant, planned.filter(fan => reading.fans[fan].is_ordered_on), all_gates) {
     return none
   }
 
-  gates = close_spare(plant, first, ordered, only_in(plant, ordered, target.gates))
+  gates = prune_listed_gates(plant, first, ordered, only_in(plant, ordered, target.gates))
   prove gates[plant.machines[first[0]].gate]
 
   // Fans that are on their way aren't changed for the sake of later machines.
   started = sound.filter(fan => reading.fans[fan].is_ordered_on)
   if @can_supply(plant, started, gates) {
-    fans = List.filled_by(
-      plant.fans.size,
-      at => reading.fans[at].is_ordered_on and (target.fans[at] or started.has(at)),
-    )
-
+    wanted = union(target.fans, subsets.of(plant.fans.size, started))
+    fans = intersection(wanted, reading.lineup().fans)
     return Lineup { gates, fans }
   }
 
   if @can_supply(plant, planned, gates) { Lineup { gates, fans: target.fans } } else { none }
 }
 
+// The gates that are ordered open, and that a machine with air may count on. That includes any
+// that are left open, since its air may depend on them (rule 5).
+fn Budget.ordered_for_aired(self, reading: Reading) -> List<Bool> {
+  List.filled_by(
+    reading.gates.size,
+    at => reading.gates[at].is_ordered_on and @offers[at] is not :unusable,
+  )
+}
+
+// The same for a newcomer, which is never let in on the strength of a gate that's left open.
+fn Budget.ordered_for_newcomers(self, reading: Reading) -> List<Bool> {
+  List.filled_by(
+    reading.gates.size,
+    at => reading.gates[at].is_ordered_on and @offers[at].is_usable,
+  )
+}
+
+// The fans that are at speed can supply these gates, as well as those that aren't closed.
+fn is_within_supply(plant: Plant, reading: Reading, gates: [Bool]) -> Bool {
+  airflow.can_fans_keep_up(plant, reading, Lineup { ..reading.lineup(), gates })
+}
+
 fn Budget.can_supply(self, plant: Plant, fans: [Size], gates: [Bool]) -> Bool {
   fan_choice.capacity(plant, fans) >= @demand(plant, gates).lasting
 }
 
-// Leaves out each of the `spare` gates in turn, if the machines can do without it.
-fn close_spare(plant: Plant, machines: [Size], gates: [Bool], spare: [Size]) -> List<Bool> {
+// Leaves out each of the `listed` gates in turn, if the machines can do without it. It never opens
+// a stand-in.
+fn prune_listed_gates(plant: Plant, machines: [Size], gates: [Bool], listed: [Size]) -> List<Bool> {
   require gates.size == plant.gates.size
   claim result.size == gates.size
-  claim every at, is_open in gates { result[at] == is_open or (is_open and spare.has(at)) }
+  claim every at, is_open in gates { result[at] == is_open or (is_open and listed.has(at)) }
   claim if sweeps_all(plant, gates, machines) { sweeps_all(plant, result, machines) }
 
   var kept = copy gates
-  for gate in spare {
-    fewer = List.filled_by(kept.size, at => kept[at] and at != gate)
+  for gate in listed {
+    fewer = without(kept, [gate])
     is_swept = airflow.machines_swept(plant, fewer)
     if machines.all(machine => is_swept[machine]) { kept = fewer }
   }
@@ -214,8 +214,6 @@ fn close_spare(plant: Plant, machines: [Size], gates: [Bool], spare: [Size]) -> 
 
 // Those of these gates that aren't among the others, largest first.
 fn only_in(plant: Plant, gates: [Bool], others: [Bool]) -> List<Size> {
-  List
-    .filled_by(plant.gates.size, at => Size(at))
-    .filter(at => gates[at] and not others[at])
+  numbers_where(plant.gates.size, at => gates[at] and not others[at])
     .sorted_by(at => -plant.gates[at].flow)
 }

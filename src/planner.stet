@@ -7,6 +7,7 @@ import ./fan_choice { Choice, Demand, FanState }
 import ./gate_search { Offer, Outcome }
 import ./plant { Plant }
 import ./readings { Lineup, Reading }
+import ./subsets { intersection, numbers_where, union, without }
 
 // The machines that need air, in the order that they get it.
 pub data Queue {
@@ -186,9 +187,10 @@ pub fn make(
   is_in_use = not aired.is_empty()
 
   // A fan that wouldn't stop is still good for air.
-  working = List
-    .filled_by(plant.fans.size, at => Size(at))
-    .filter(fan => not set_aside.fans[fan] or reading.fans[fan].position is :on)
+  working = numbers_where(
+    plant.fans.size,
+    fan => not set_aside.fans[fan] or reading.fans[fan].position is :on,
+  )
   usable_fans = working.filter(fan => not fan_states[fan].is_resting(reading.fans[fan]))
   resting = working.filter(fan => not usable_fans.has(fan) and fan_states[fan].missed is none)
   prove every at, fan in reading.fans {
@@ -225,7 +227,7 @@ pub fn make(
     }
   }
 
-  target = Lineup { gates: open, fans: List.filled_by(plant.fans.size, at => fans.to_run.has(at)) }
+  target = Lineup { gates: open, fans: subsets.of(plant.fans.size, fans.to_run) }
   shutting = gates_to_shut(plant, reading, queue, open)
   leg = budget.next_leg(plant, reading, queue, target, admitted.served, aired, sound, shutting)
 
@@ -356,7 +358,7 @@ fn Budget.admit(
 
   // During a hold, this has to choose just as `after_changeover` does, or the hold might never end.
   keeping = @keeping_closed(plant, reading, if hold is none { [] } else { queue.waiting })
-  gates = keeping.close_left_open(plant, aired, keeping.gates_to_keep(plant, reading, aired))
+  gates = keeping.replace_left_open(plant, aired, keeping.gates_to_keep(plant, reading, aired))
   budget = @leaving_open(gates)
 
   var so_far = Admission { served: copy aired, gates: copy gates }
@@ -595,15 +597,15 @@ fn Budget.gates_to_keep(self, plant: Plant, reading: Reading, aired: [Size]) -> 
   open
 }
 
-// Replaces each of these gates that's left open, if the machines can do without it.
-fn Budget.close_left_open(self, plant: Plant, aired: [Size], gates: [Bool]) -> List<Bool> {
+// Searches for stand-ins for each of these gates that's left open, and keeps it if none are found.
+fn Budget.replace_left_open(self, plant: Plant, aired: [Size], gates: [Bool]) -> List<Bool> {
   proved require @provides(plant, gates, aired)
   claim @provides(plant, result, aired)
 
   var kept = copy gates
   for at, offer in @offers {
     if offer is not :left_open or not kept[at] { continue }
-    others = List.filled_by(kept.size, other => kept[other] and other != at)
+    others = without(kept, [at])
     if @leaving_open(others).gates_for(plant, aired) is :found(fewer) { kept = fewer }
   }
 
@@ -658,8 +660,7 @@ fn Budget.relief_gates(
     offers = @keeping_closed(plant, reading, barred).offers
   }
 
-  working =
-    List.filled_by(plant.gates.size, at => at).filter(at => set_aside.leaves_gate(reading, at))
+  working = numbers_where(plant.gates.size, at => set_aside.leaves_gate(reading, at))
   var kept = working.filter(at => offers[at].is_usable and reading.gates[at].is_ordered_on)
   if kept.is_empty() {
     // One that's open already is best, then an extra gate, and then the largest.
@@ -672,7 +673,7 @@ fn Budget.relief_gates(
     if best is some(gate) { kept.push(gate) }
   }
 
-  List.filled_by(plant.gates.size, at => kept.has(at))
+  subsets.of(plant.gates.size, kept)
 }
 
 // The newcomers that could have air by counting on a gate that's left open. If one's gate took over
