@@ -1,7 +1,6 @@
 // Notices gates that stick and fans that fail, sets them aside for a while, and then gives them
 // another try. Such a part is called faulty until it's seen to do what it failed to do.
 import ./plant { Plant, Timing }
-import ./planner { SetAside }
 import ./readings { Device, Position, Reading }
 
 pub type Faults { gates: List<Watch>, fans: List<Watch> }
@@ -72,6 +71,14 @@ fn are_still(watches: [Watch], devices: [Device]) -> Bool {
 // poll between each and the next.
 fn longest_changeover(timing: Timing) -> Duration {
   timing.gate_travel * 3 + timing.fan_change * 2 + 15s
+}
+
+// The gates and fans that have failed lately, and aren't expected to obey.
+pub data SetAside { gates: List<Bool>, fans: List<Bool> }
+
+// A gate that has been set aside is only of use if it's open.
+pub fn SetAside.leaves_gate(self, reading: Reading, gate: Int) -> Bool {
+  reading.gates[gate].position is :on or not @gates[gate]
 }
 
 pub fn Faults.set_aside(self) -> SetAside {

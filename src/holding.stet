@@ -37,7 +37,8 @@ fn Budget.find_hold(
     hold.is_drawn_from(queue) and not kept_by_rest.has(hold.machine)
   }
 
-  last = try queue.arrivals.find_last_where(machine => queue.overdue.has(machine))
+  contenders = queue.up_to_last_overdue()
+  if contenders.is_empty() { return none }
 
   // Earlier dust that's waiting can't prevent a hold, as it could be there all day. Once a hold has
   // begun, an earlier machine only ends it by running with air, or the later ones would slip in
@@ -47,7 +48,7 @@ fn Budget.find_hold(
   // The earlier machines that have air, and those that would be let in first.
   var aired = List<Size>(), rivals = List<Size>()
   var alone = @once_alone(plant, reading, queue, set_aside, aired), is_stale = false
-  for place, machine in queue.arrivals[..=last] {
+  for place, machine in contenders {
     if with_air[machine] and (reading.is_running[machine] or not is_holding) {
       aired.push(machine)
       is_stale = true

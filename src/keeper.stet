@@ -4,8 +4,9 @@ import ./fan_choice { FanState }
 import ./faults { Faults }
 import ./motors { Motor, NewOrders }
 import ./orders { Orders }
-import ./planner { Plan, Queue }
+import ./planner { Plan }
 import ./plant { Plant }
+import ./queue { Queue }
 import ./readings { Lineup, Reading }
 
 // After a longer break in the readings, nothing is assumed about what the machines did meanwhile.
@@ -196,7 +197,7 @@ pub fn Keeper.step(
   fan_states = List.filled_by(plant.fans.size, at => @fan_state(plant, at, now))
   plan = planner.make(plant, reading, @queue, @faults.set_aside(), fan_states)
   prove every at, need in @needs {
-    if need is not :idle { (@queue.served + @queue.waiting).has(at) }
+    if need is not :idle { @queue.in_need().has(at) }
   }
 
   prove every at, need in @needs {
@@ -351,7 +352,7 @@ fn Keeper.update_queue(edit self) {
     (need is not :idle) == (@queue.served.has(at) or @queue.waiting.has(at))
   }
 
-  queued = Set.of(@queue.served + @queue.waiting)
+  queued = Set.of(@queue.in_need())
   for machine in 0..@needs.size {
     if not queued.has(machine) {
       @queue.waiting.push(machine)

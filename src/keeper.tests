@@ -3,7 +3,7 @@
 import random
 import ./blueprint { Blueprint, Duct, Fan, Gate }
 import ./factory { Part, tick }
-import ./planner { SetAside }
+import ./faults { SetAside }
 import ./readings { Device }
 import ./rig { Rig, running }
 

@@ -4,9 +4,9 @@ part of planner
 
 // The idle, marked machines' gates that are ordered open and aren't among these, oldest first.
 fn gates_to_shut(plant: Plant, reading: Reading, queue: Queue, gates: [Bool]) -> List<Size> {
-  claim every gate in result { is_to_be_shut(plant, queue.served + queue.waiting, gate) }
+  claim every gate in result { is_to_be_shut(plant, queue.in_need(), gate) }
 
-  in_need = queue.served + queue.waiting
+  in_need = queue.in_need()
   var shutting = List<Size>()
   for at, machine in plant.machines {
     is_unwanted = reading.gates[machine.gate].is_ordered_on and not gates[machine.gate]

@@ -4,32 +4,12 @@ part holding, pacing, proofs/pacing
 
 import ./airflow { has_air, sweeps }
 import ./fan_choice { Choice, Demand, FanState }
+import ./faults { SetAside }
 import ./gate_search { Offer, Outcome }
 import ./plant { Plant }
+import ./queue { Queue }
 import ./readings { Lineup, Reading }
 import ./subsets { intersection, numbers_where, union, without }
-
-// The machines that need air, in the order that they get it.
-pub data Queue {
-  served: List<Size> = [],   // Those that the last plan served.
-  waiting: List<Size> = [],  // The others, oldest first.
-  // All of them, by when they began to need air.
-  arrivals: List<Size> = [],
-  // Those that have been switched on, without air, for the plant's whole patience.
-  overdue: List<Size> = [],
-  // The one that the last plan held air for.
-  held_for: Size? = none,
-  // The idle, marked machines' gates that the last plan had yet to close, oldest first.
-  shutting: List<Size> = [],
-}
-
-// The gates and fans that have failed lately, and aren't expected to obey.
-pub data SetAside { gates: List<Bool>, fans: List<Bool> }
-
-// A gate that has been set aside is only of use if it's open.
-fn SetAside.leaves_gate(self, reading: Reading, gate: Int) -> Bool {
-  reading.gates[gate].position is :on or not @gates[gate]
-}
 
 pub type Refusal =
   | gate_stuck
@@ -93,7 +73,7 @@ pub fn make(
 
   // It's enough for whoever has air, and only closes a gate early if that one has failed, or is an
   // idle, marked machine's.
-  claim every machine in queue.served + queue.waiting {
+  claim every machine in queue.in_need() {
     if has_air(plant, reading, reading.lineup(), machine) {
       sweeps(plant, result.leg.gates, machine)
     }
@@ -102,13 +82,13 @@ pub fn make(
   claim if result.is_in_use and result.leg.gates != result.target.gates {
     every at, gate in reading.gates {
       if gate.is_ordered_on and not result.leg.gates[at] {
-        set_aside.gates[at] or is_to_be_shut(plant, queue.served + queue.waiting, at)
+        set_aside.gates[at] or is_to_be_shut(plant, queue.in_need(), at)
       }
     }
   }
 
   // Whoever is in the queue and has air is served, and the others are served or given a reason.
-  claim every machine in queue.served + queue.waiting {
+  claim every machine in queue.in_need() {
     machine < plant.machines.size
       and if has_air(plant, reading, reading.lineup(), machine) {
         result.is_in_use and result.served.has(machine)
@@ -166,22 +146,20 @@ pub fn make(
 
   // An idle, marked machine's gate is only opened for a stray fan that has no other (rule 11).
   claim every at, gate in reading.gates {
-    if is_to_be_shut(plant, queue.served + queue.waiting, at)
+    if is_to_be_shut(plant, queue.in_need(), at)
         and result.target.gates[at]
         and not gate.is_ordered_on {
       result.served.is_empty()
         and not result.target.fans.has(true)
         and reading.fans.any(fan => not fan.is_steadily_off())
         and every other in 0..plant.gates.size {
-          if set_aside.leaves_gate(reading, other) {
-            is_to_be_shut(plant, queue.served + queue.waiting, other)
-          }
+          if set_aside.leaves_gate(reading, other) { is_to_be_shut(plant, queue.in_need(), other) }
         }
     }
   }
 
   with_air = airflow.machines_with_air(plant, reading, reading.lineup())
-  in_need = queue.served + queue.waiting
+  in_need = queue.in_need()
   aired = in_need.filter(machine => with_air[machine])
   newcomers = in_need.filter(machine => not with_air[machine])
   is_in_use = not aired.is_empty()
@@ -305,7 +283,7 @@ fn Budget.admit_sound_first(
 
   proved require if hold is some(held) { held.is_drawn_from(queue) }
   claim result.is_whole(plant, reading, @offers, hold, with_air)
-  claim result.answers(queue.served + queue.waiting, with_air)
+  claim result.answers(queue.in_need(), with_air)
 
   hopeful = @admit(plant, reading, queue, hold, with_air)
   is_settled =
@@ -351,10 +329,10 @@ fn Budget.admit(
 
   proved require if hold is some(held) { held.is_drawn_from(queue) }
   claim result.is_whole(plant, reading, @offers, hold, with_air)
-  claim result.answers(queue.served + queue.waiting, with_air)
+  claim result.answers(queue.in_need(), with_air)
 
-  in_order = queue.served + queue.waiting
-  aired = in_order.filter(machine => with_air[machine])
+  in_need = queue.in_need()
+  aired = in_need.filter(machine => with_air[machine])
 
   // During a hold, this has to choose just as `after_changeover` does, or the hold might never end.
   keeping = @keeping_closed(plant, reading, if hold is none { [] } else { queue.waiting })
@@ -365,9 +343,9 @@ fn Budget.admit(
 
   // While room is being made for a machine, those behind it wait for the same reason as it does.
   var reason_to_yield: Refusal? = none, short_of_air = List<Size>()
-  for place, machine in in_order {
+  for place, machine in in_need {
     invariant so_far.is_whole(plant, reading, @offers, hold, with_air)
-    invariant so_far.answers(in_order[..place], with_air)
+    invariant so_far.answers(in_need[..place], with_air)
     invariant every each in aired { so_far.served.has(each) }
 
     if with_air[machine] { continue }
@@ -436,9 +414,7 @@ fn Budget.kept_by_rest(
   var served_now = copy aired, served_then = copy aired
 
   // A fault can leave a later machine ahead of an overdue one, which a hold would put right.
-  last = queue.arrivals.find_last_where(machine => queue.overdue.has(machine))
-  first = if last is some(place) { copy queue.arrivals[..=place] } else { [] }
-  for machine in Set.of(queue.served + first + queue.waiting) {
+  for machine in Set.of(queue.served + copy queue.up_to_last_overdue() + queue.waiting) {
     if aired.has(machine) or not rested.can_serve(plant, copy served_then + [machine]) { continue }
     served_then.push(machine)
     if @can_serve(plant, copy served_now + [machine]) { served_now.push(machine) }
