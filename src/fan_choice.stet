@@ -1,23 +1,9 @@
 // Chooses the fans that supply a plan's gates.
 import ./airflow
+import ./fan_roster { FanState }
 import ./gate_search
 import ./plant { Plant }
-import ./readings { Device, Position, Reading }
-
-// What the keeper knows of a fan, beyond the reading.
-pub data FanState {
-  missed: Position? = none,  // Where it last failed to get to, if it's faulty.
-  gap_left: Duration = 0s,   // How long until its gap has passed.
-  was_in_gap: Bool = false,  // Its gap hadn't passed at the last reading.
-  // If the usual choice leaves it out now, it will have done so for `change_down_seconds` on end.
-  is_change_due: Bool = true,
-}
-
-pub fn FanState.wont_run(self) -> Bool { @missed == :on }
-pub fn FanState.is_in_gap(self) -> Bool { @gap_left > 0s }
-
-// It was stopped within its gap, so it mustn't be started.
-pub fn FanState.is_resting(self, fan: Device) -> Bool { @is_in_gap() and not fan.is_ordered_on }
+import ./readings { Reading }
 
 // What a plan's gates draw, and what the old ones draw besides until they've closed.
 pub data Demand { lasting: Int, passing: Int = 0 }

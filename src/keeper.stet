@@ -1,6 +1,6 @@
 // What the keeper remembers from one poll to the next, and what it does with each reading.
 import ./airflow { has_air }
-import ./fan_choice { FanState }
+import ./fan_roster { FanState }
 import ./faults { Faults }
 import ./motors { Motor, NewOrders }
 import ./orders { Orders }

@@ -3,7 +3,8 @@
 part holding, pacing, proofs/pacing
 
 import ./airflow { has_air, sweeps }
-import ./fan_choice { Choice, Demand, FanState }
+import ./fan_choice { Choice, Demand }
+import ./fan_roster { FanState, Roster }
 import ./faults { SetAside }
 import ./gate_search { Offer, Outcome }
 import ./plant { Plant }
@@ -164,20 +165,9 @@ pub fn make(
   newcomers = in_need.filter(machine => not with_air[machine])
   is_in_use = not aired.is_empty()
 
-  // A fan that wouldn't stop is still good for air.
-  working = numbers_where(
-    plant.fans.size,
-    fan => not set_aside.fans[fan] or reading.fans[fan].position is :on,
-  )
-  usable_fans = working.filter(fan => not fan_states[fan].is_resting(reading.fans[fan]))
-  resting = working.filter(fan => not usable_fans.has(fan) and fan_states[fan].missed is none)
-  prove every at, fan in reading.fans {
-    if fan.is_ordered_on and not set_aside.fans[at] { working.has(at) and usable_fans.has(at) }
-  }
-
+  Roster { usable: usable_fans, sound, resting } = Roster(reading, set_aside, fan_states)
   budget = Budget.new(plant, reading, set_aside, usable_fans, newcomers, is_in_use)
     .shutting_idle(plant, reading, in_need)
-  sound = usable_fans.filter(fan => not fan_states[fan].wont_run())
   kept_by_rest = budget.kept_by_rest(plant, queue, aired, sound, resting)
   hold = budget.find_hold(plant, reading, queue, set_aside, with_air, kept_by_rest)
   var admitted = budget.admit_sound_first(plant, reading, queue, hold, with_air, sound)
