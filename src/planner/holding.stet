@@ -135,31 +135,3 @@ fn Budget.gates_during(
   // The held machine may need one of their gates itself. They then get air with it.
   if group.has(hold.machine) { usual } else { none }
 }
-
-// The budget without these machines' closed gates. Opening one as an extra gate could give it air.
-fn Budget.keeping_closed(self, plant: Plant, reading: Reading, machines: [Size]) -> Budget {
-  require reading.fits(plant), @offers.size == plant.gates.size
-  claim result.offers.size == @offers.size
-  claim every at, offer in result.offers {
-    offer == @offers[at] or (offer is :unusable and not reading.gates[at].is_ordered_on)
-  }
-
-  claim every machine in machines {
-    machine < plant.machines.size and {
-      gate = plant.machines[machine].gate
-      reading.gates[gate].is_ordered_on or result.offers[gate] is :unusable
-    }
-  }
-
-  var budget = copy self
-  for machine in machines {
-    gate = plant.machines[machine].gate
-    if not reading.gates[gate].is_ordered_on { budget.offers[gate] = :unusable }
-  }
-
-  budget
-}
-
-fn Budget.can_serve(self, plant: Plant, machines: [Size]) -> Bool {
-  @gates_for(plant, machines) is :found(_)
-}
