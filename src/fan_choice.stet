@@ -1,8 +1,8 @@
 // Chooses the fans that supply a plan's gates.
 import ./airflow
-import ./fan_roster { FanState }
 import ./gate_search
 import ./plant { Plant }
+import ./poll { Poll }
 import ./readings { Reading }
 
 // What a plan's gates draw, and what the old ones draw besides until they've closed.
@@ -18,30 +18,24 @@ pub data Choice {
   usual: List<Size> = [],       // The fewest that would do, with no thought for gaps or faults.
 }
 
-pub fn choose(
-  plant: Plant,
-  reading: Reading,
-  states: [FanState],
-  usable: [Size],
-  demand: Demand,
-  is_in_use: Bool,
-  hoped_for: Demand? = none,
-) -> Choice {
-  claim every fan in result.to_run { usable.has(fan) }
-  claim every fan in usable {
-    fan < states.size and if states[fan].gap_left > 0s { result.to_run.has(fan) }
+pub fn choose(poll: Poll, demand: Demand, hoped_for: Demand? = none) -> Choice {
+  claim every fan in result.to_run { poll.roster.usable.has(fan) }
+  claim every fan in poll.roster.usable {
+    fan < poll.fan_states.size and if poll.fan_states[fan].gap_left > 0s { result.to_run.has(fan) }
   }
 
+  Poll { plant, reading, .. } = poll
   lasting = Demand { lasting: demand.lasting }
-  usual = fewest(plant, reading, usable, lasting)
-  sound = usable.filter(fan => not states[fan].wont_run())
-  pool = if capacity(plant, sound) >= demand.peak() { sound[..] } else { usable }
+  usual = fewest(plant, reading, poll.roster.usable, lasting)
+  sound = poll.roster.sound
+  pool = if capacity(plant, sound) >= demand.peak() { sound[..] } else { poll.roster.usable }
   running = pool.filter(fan => reading.fans[fan].is_ordered_on)
-  in_gap = running.filter(fan => states[fan].is_in_gap())
+  in_gap = running.filter(fan => poll.fan_states[fan].is_in_gap())
 
   // No fan is started while the running ones will do, except to change down from one of them.
-  staying =
-    running.filter(fan => usual.has(fan) or in_gap.has(fan) or not states[fan].is_change_due)
+  staying = running.filter(
+    fan => usual.has(fan) or in_gap.has(fan) or not poll.fan_states[fan].is_change_due
+  )
   will_do = capacity(plant, running) >= demand.peak() and capacity(plant, staying) >= demand.lasting
   candidates = if will_do { copy running } else { fewest(plant, reading, pool, demand) }
 
@@ -60,23 +54,30 @@ pub fn choose(
 
   // A failed fan is retried for a waiting machine or as a change down, once nobody else would wait
   // for it. A try that has begun goes on, or a busy plant could call it off every time.
-  var wanted = if hoped_for is some(more) { fewest(plant, reading, usable, more) } else { [] }
+  var wanted = if hoped_for is some(more) {
+    fewest(plant, reading, poll.roster.usable, more)
+  } else {
+    []
+  }
+
   if suppliers.any(fan => not staying.has(fan)) { wanted.extend(usual) }
   may_retry =
     are_at_speed(reading, suppliers) and airflow.can_fans_keep_up(plant, reading, reading.lineup())
-  on_trial = usable.filter(fan => {
+  on_trial = poll.roster.usable.filter(fan => {
     is_under_way = reading.fans[fan].is_ordered_on and demand.lasting > 0
-    states[fan].wont_run() and (is_under_way or (may_retry and wanted.has(fan)))
+    poll.fan_states[fan].wont_run() and (is_under_way or (may_retry and wanted.has(fan)))
   })
 
-  to_run = usable.filter(fan => suppliers.has(fan) or on_trial.has(fan) or states[fan].is_in_gap())
+  to_run = poll.roster.usable.filter(
+    fan => suppliers.has(fan) or on_trial.has(fan) or poll.fan_states[fan].is_in_gap()
+  )
 
   // Until the needed fans are at speed, the others carry the air. A fan is still running on at the
   // reading that ends its gap.
   needed = fewest(plant, reading, suppliers, demand)
-  is_carrying = is_in_use and not are_at_speed(reading, needed)
+  is_carrying = poll.is_in_use() and not are_at_speed(reading, needed)
   running_on = running.filter(fan => {
-    (in_gap.has(fan) or states[fan].was_in_gap) and not is_carrying and not needed.has(fan)
+    (in_gap.has(fan) or poll.fan_states[fan].was_in_gap) and not is_carrying and not needed.has(fan)
   })
 
   Choice { to_run, running_on, usual }

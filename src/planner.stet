@@ -5,10 +5,11 @@ part proofs/pacing
 
 import ./airflow { has_air, sweeps }
 import ./fan_choice { Choice, Demand }
-import ./fan_roster { FanState, Roster }
+import ./fan_roster { FanState }
 import ./faults { SetAside }
 import ./gate_search { Offer, Outcome }
 import ./plant { Plant }
+import ./poll { Poll }
 import ./queue { Queue }
 import ./readings { Lineup, Reading }
 import ./subsets { intersection, numbers_where, union, without }
@@ -52,6 +53,7 @@ pub fn make(
   require reading.fits(plant),
     fan_states.size == plant.fans.size,
     set_aside.fans.size == plant.fans.size
+  spec in_need = queue.served + queue.waiting
   claim result.target.fits(plant) and result.leg.fits(plant)
 
   // A leg opens and starts nothing that the target doesn't, and stops none of the target's fans.
@@ -75,7 +77,7 @@ pub fn make(
 
   // It's enough for whoever has air, and only closes a gate early if that one has failed, or is an
   // idle, marked machine's.
-  claim every machine in queue.in_need() {
+  claim every machine in in_need {
     if has_air(plant, reading, reading.lineup(), machine) {
       sweeps(plant, result.leg.gates, machine)
     }
@@ -84,13 +86,13 @@ pub fn make(
   claim if result.is_in_use and result.leg.gates != result.target.gates {
     every at, gate in reading.gates {
       if gate.is_ordered_on and not result.leg.gates[at] {
-        set_aside.gates[at] or is_to_be_shut(plant, queue.in_need(), at)
+        set_aside.gates[at] or is_to_be_shut(plant, in_need, at)
       }
     }
   }
 
   // Whoever is in the queue and has air is served, and the others are served or given a reason.
-  claim every machine in queue.in_need() {
+  claim every machine in in_need {
     machine < plant.machines.size
       and if has_air(plant, reading, reading.lineup(), machine) {
         result.is_in_use and result.served.has(machine)
@@ -148,31 +150,22 @@ pub fn make(
 
   // An idle, marked machine's gate is only opened for a stray fan that has no other (rule 11).
   claim every at, gate in reading.gates {
-    if is_to_be_shut(plant, queue.in_need(), at)
-        and result.target.gates[at]
-        and not gate.is_ordered_on {
+    if is_to_be_shut(plant, in_need, at) and result.target.gates[at] and not gate.is_ordered_on {
       result.served.is_empty()
         and not result.target.fans.has(true)
         and reading.fans.any(fan => not fan.is_steadily_off())
         and every other in 0..plant.gates.size {
-          if set_aside.leaves_gate(reading, other) { is_to_be_shut(plant, queue.in_need(), other) }
+          if set_aside.leaves_gate(reading, other) { is_to_be_shut(plant, in_need, other) }
         }
     }
   }
 
-  with_air = airflow.machines_with_air(plant, reading, reading.lineup())
-  in_need = queue.in_need()
-  aired = in_need.filter(machine => with_air[machine])
-  newcomers = in_need.filter(machine => not with_air[machine])
-  is_in_use = not aired.is_empty()
-
-  Roster { usable: usable_fans, sound, resting } = Roster(reading, set_aside, fan_states)
-  budget = Budget.new(plant, reading, set_aside, usable_fans, newcomers, is_in_use)
-    .shutting_idle(plant, reading, in_need)
-  kept_by_rest = budget.kept_by_rest(plant, queue, aired, sound, resting)
-  hold = budget.find_hold(plant, reading, queue, set_aside, with_air, kept_by_rest)
-  var admitted = budget.admit_sound_first(plant, reading, queue, hold, with_air, sound)
-  if resting.min_by(fan => fan_states[fan].gap_left) is some(soonest) {
+  poll = Poll(plant, reading, queue, set_aside, fan_states)
+  budget = Budget.new(poll, reading, poll.is_in_use()).shutting_idle(plant, reading, poll.in_need)
+  kept_by_rest = budget.kept_by_rest(poll)
+  hold = budget.find_hold(poll, kept_by_rest)
+  var admitted = budget.admit_sound_first(poll, hold)
+  if poll.roster.resting.min_by(fan => fan_states[fan].gap_left) is some(soonest) {
     admitted.blame_rest(soonest, kept_by_rest, hold)
   }
 
@@ -182,33 +175,29 @@ pub fn make(
 
   var open = admitted.gates, fans = Choice {}
   if not admitted.served.is_empty() {
-    demand = budget.demand(plant, open)
-    fans = fan_choice.choose(
-      plant, reading, fan_states, usable_fans, demand, is_in_use, admitted.hoped_for,
-    )
+    fans = fan_choice.choose(poll, budget.demand(plant, open), admitted.hoped_for)
   } else if not reading.fans.all(fan => fan.is_steadily_off()) {
-    open = budget.relief_gates(plant, reading, set_aside, hold)
+    open = budget.relief_gates(poll, hold)
 
     // A fan only runs on if a gate stays open for it.
     if reading.gates.any(gate => gate.is_steadily_on()) {
-      fans =
-        fan_choice.choose(plant, reading, fan_states, usable_fans, Demand { lasting: 0 }, is_in_use)
+      fans = fan_choice.choose(poll, Demand { lasting: 0 })
     }
   }
 
   target = Lineup { gates: open, fans: subsets.of(plant.fans.size, fans.to_run) }
-  shutting = gates_to_shut(plant, reading, queue, open)
-  leg = budget.next_leg(plant, reading, queue, target, admitted.served, aired, sound, shutting)
+  shutting = gates_to_shut(poll, open)
+  leg = budget.next_leg(poll, target, admitted.served, shutting)
 
   Plan {
     target,
     leg,
-    is_in_use,
+    is_in_use: poll.is_in_use(),
     served: admitted.served,
     refused: admitted.refused,
     hold,
     shutting,
     fans,
-    resting,
+    resting: poll.roster.resting,
   }
 }

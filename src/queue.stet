@@ -13,11 +13,7 @@ pub data Queue {
   shutting: List<Size> = [],
 }
 
-pub fn Queue.in_need(self) -> List<Size> {
-  claim result == @served + @waiting
-
-  @served + @waiting
-}
+pub fn Queue.in_need(self) -> List<Size> { @served + @waiting }
 
 // The overdue machines and all that arrived before any of them, earliest first.
 pub fn Queue.up_to_last_overdue(self) -> [Size] {

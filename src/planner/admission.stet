@@ -12,14 +12,8 @@ type Admission {
 }
 
 // Its gates are usable and enough, and it keeps to the hold.
-spec fn Admission.is_whole(
-  self,
-  plant: Plant,
-  reading: Reading,
-  offers: [Offer],
-  hold: Hold?,
-  with_air: [Bool],
-) -> Bool {
+spec fn Admission.is_whole(self, poll: Poll, offers: [Offer], hold: Hold?) -> Bool {
+  Poll { plant, reading, with_air, .. } = poll
   @gates.size == plant.gates.size
     and (every each in @served { each < plant.machines.size and sweeps(plant, @gates, each) })
     and (every at, offer in offers {
@@ -40,36 +34,23 @@ spec fn Admission.answers(self, machines: [Size], with_air: [Bool]) -> Bool {
 
 // A plan's machines all wait for its fans. So it only counts on one whose fault is "won't run" once
 // the sound ones have done all that they can.
-fn Budget.admit_sound_first(
-  self,
-  plant: Plant,
-  reading: Reading,
-  queue: Queue,
-  hold: Hold?,
-  with_air: [Bool],
-  sound: [Size],
-) -> Admission {
-  require reading.fits(plant),
-    @offers.size == plant.gates.size,
-    with_air.size == plant.machines.size
-  proved require every at, is_aired in with_air {
-    is_aired == has_air(plant, reading, reading.lineup(), at)
-  }
-
-  proved require every at, gate in reading.gates {
+fn Budget.admit_sound_first(self, poll: Poll, hold: Hold?) -> Admission {
+  require @offers.size == poll.plant.gates.size
+  proved require every at, gate in poll.reading.gates {
     if gate.is_steadily_on() { @offers[at] is not :unusable }
   }
 
-  proved require if hold is some(held) { held.is_drawn_from(queue) }
-  claim result.is_whole(plant, reading, @offers, hold, with_air)
-  claim result.answers(queue.in_need(), with_air)
+  proved require if hold is some(held) { held.is_drawn_from(poll.queue) }
+  claim result.is_whole(poll, @offers, hold)
+  claim result.answers(poll.in_need, poll.with_air)
 
-  hopeful = @admit(plant, reading, queue, hold, with_air)
+  Poll { plant, with_air, .. } = poll
+  hopeful = @admit(poll, hold)
   is_settled =
     hopeful.served.all(machine => with_air[machine]) and not @has_gate_to_close(hopeful.gates)
-  if sound == @usable_fans or is_settled { return hopeful }
+  if poll.roster.sound == @usable_fans or is_settled { return hopeful }
 
-  var sure = @with_fans(plant, sound).admit(plant, reading, queue, hold, with_air)
+  var sure = @with_fans(plant, poll.roster.sound).admit(poll, hold)
 
   // An old gate that's closing may leave the sound fans enough air.
   is_making_room = any at, is_still_drawing in @is_still_drawing {
@@ -87,35 +68,21 @@ fn Budget.admit_sound_first(
 }
 
 // Lets in each machine that fits, in the queue's order, beside those that have air.
-fn Budget.admit(
-  self,
-  plant: Plant,
-  reading: Reading,
-  queue: Queue,
-  hold: Hold?,
-  with_air: [Bool],
-) -> Admission {
-  require reading.fits(plant),
-    @offers.size == plant.gates.size,
-    with_air.size == plant.machines.size
-  proved require every at, is_aired in with_air {
-    is_aired == has_air(plant, reading, reading.lineup(), at)
-  }
-
-  proved require every at, gate in reading.gates {
+fn Budget.admit(self, poll: Poll, hold: Hold?) -> Admission {
+  require @offers.size == poll.plant.gates.size
+  proved require every at, gate in poll.reading.gates {
     if gate.is_steadily_on() { @offers[at] is not :unusable }
   }
 
-  proved require if hold is some(held) { held.is_drawn_from(queue) }
-  claim result.is_whole(plant, reading, @offers, hold, with_air)
-  claim result.answers(queue.in_need(), with_air)
+  proved require if hold is some(held) { held.is_drawn_from(poll.queue) }
+  claim result.is_whole(poll, @offers, hold)
+  claim result.answers(poll.in_need, poll.with_air)
 
-  in_need = queue.in_need()
-  aired = in_need.filter(machine => with_air[machine])
+  Poll { plant, queue, with_air, in_need, aired, .. } = poll
 
   // During a hold, this has to choose just as `after_changeover` does, or the hold might never end.
-  keeping = @keeping_closed(plant, reading, if hold is none { [] } else { queue.waiting })
-  gates = keeping.replace_left_open(plant, aired, keeping.gates_to_keep(plant, reading, aired))
+  keeping = @keeping_closed(poll, if hold is none { [] } else { queue.waiting })
+  gates = keeping.replace_left_open(plant, aired, keeping.gates_to_keep(poll, aired))
   budget = @leaving_open(gates)
 
   var so_far = Admission { served: copy aired, gates: copy gates }
@@ -123,7 +90,7 @@ fn Budget.admit(
   // While room is being made for a machine, those behind it wait for the same reason as it does.
   var reason_to_yield: Refusal? = none, short_of_air = List<Size>()
   for place, machine in in_need {
-    invariant so_far.is_whole(plant, reading, @offers, hold, with_air)
+    invariant so_far.is_whole(poll, @offers, hold)
     invariant so_far.answers(in_need[..place], with_air)
     invariant every each in aired { so_far.served.has(each) }
 
@@ -131,16 +98,16 @@ fn Budget.admit(
 
     group = copy so_far.served + [machine]
     outcome = budget.gates_for(plant, group)
-    :found(usual) = outcome else {
+    :found(without_hold) = outcome else {
       refusal = @refusal(plant, machine, has_given_up: outcome is :gave_up)
       so_far.refused[machine] = refusal
       if refusal is :too_little_air | :no_choice_found { short_of_air.push(machine) }
       continue
     }
 
-    var wider = usual
+    var wider = without_hold
     if hold is some(held) {
-      wider = budget.gates_during(held, plant, reading, group, machine, usual) else {
+      wider = budget.gates_during(poll, held, group, machine, without_hold) else {
         so_far.refused[machine] = :held_for(held.machine)
         continue
       }
@@ -174,17 +141,19 @@ spec fn Budget.provides(self, plant: Plant, gates: [Bool], machines: [Size]) -> 
 }
 
 // Machines that have air keep it, if need be with the very gates that are open now.
-fn Budget.gates_to_keep(self, plant: Plant, reading: Reading, aired: [Size]) -> List<Bool> {
-  require reading.fits(plant), @offers.size == plant.gates.size
+fn Budget.gates_to_keep(self, poll: Poll, aired: [Size]) -> List<Bool> {
+  require @offers.size == poll.plant.gates.size
   claim if (every each in aired {
-    each < plant.machines.size and has_air(plant, reading, reading.lineup(), each)
+    each < poll.plant.machines.size
+      and has_air(poll.plant, poll.reading, poll.reading.lineup(), each)
   })
-      and every at, gate in reading.gates {
+      and every at, gate in poll.reading.gates {
         not gate.is_steadily_on() or @offers[at] is not :unusable
       } {
-    @provides(plant, result, aired)
+    @provides(poll.plant, result, aired)
   }
 
+  Poll { plant, reading, .. } = poll
   all_shut = @leaving_open(List.filled(plant.gates.size, false))
   if all_shut.gates_for(plant, aired) is :found(gates) { return gates }
   if @gates_for(plant, aired) is :found(gates) { return gates }
@@ -242,17 +211,11 @@ fn Budget.reason_to_make_room(self, plant: Plant, so_far: Admission, refused: [S
 }
 
 // The machines that don't fit, and that would be let in if the resting fans joined the sound ones.
-fn Budget.kept_by_rest(
-  self,
-  plant: Plant,
-  queue: Queue,
-  aired: [Size],
-  sound: [Size],
-  resting: [Size],
-) -> List<Size> {
-  if resting.is_empty() { return [] }
+fn Budget.kept_by_rest(self, poll: Poll) -> List<Size> {
+  Poll { plant, queue, aired, .. } = poll
+  if poll.roster.resting.is_empty() { return [] }
 
-  rested = @with_fans(plant, copy sound + copy resting)
+  rested = @with_fans(plant, copy poll.roster.sound + copy poll.roster.resting)
   var served_now = copy aired, served_then = copy aired
 
   // A fault can leave a later machine ahead of an overdue one, which a hold would put right.

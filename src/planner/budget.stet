@@ -16,18 +16,12 @@ type Budget {
 }
 
 // New gates open before old ones close. So while the air is in use, the fans have to supply both,
-// and every gate that isn't closed yet counts against the budget.
-fn Budget.new(
-  plant: Plant,
-  reading: Reading,
-  set_aside: SetAside,
-  usable_fans: [Size],
-  newcomers: [Size],
-  is_in_use: Bool,
-) -> Budget {
-  claim result.offers.size == reading.gates.size and set_aside.gates.size >= reading.gates.size
+// and every gate that isn't closed yet counts against the budget. The reading is the poll's own,
+// or a forecast.
+fn Budget.new(poll: Poll, reading: Reading, is_in_use: Bool) -> Budget {
+  claim result.offers.size == reading.gates.size and poll.set_aside.gates.size >= reading.gates.size
   claim every at, gate in reading.gates {
-    if set_aside.gates[at] and gate.position is not :on {
+    if poll.set_aside.gates[at] and gate.position is not :on {
       result.offers[at] is :unusable
     } else {
       result.offers[at].is_usable
@@ -35,17 +29,24 @@ fn Budget.new(
   }
 
   var offers = List<Offer>(), is_leaking = List<Bool>(), is_still_drawing = List<Bool>()
-  var spare_air = fan_choice.capacity(plant, usable_fans)
+  var spare_air = fan_choice.capacity(poll.plant, poll.roster.usable)
   for at, gate in reading.gates {
-    is_stuck = set_aside.gates[at]
+    is_stuck = poll.set_aside.gates[at]
     is_drawing = is_in_use and not gate.is_steadily_off()
     offers.push(offer(is_stuck, gate.position is :on, is_drawing))
     is_leaking.push(is_stuck and gate.position is not :off)
     is_still_drawing.push(is_drawing and not is_leaking[at])
-    if is_leaking[at] or is_still_drawing[at] { spare_air -= plant.gates[at].flow }
+    if is_leaking[at] or is_still_drawing[at] { spare_air -= poll.plant.gates[at].flow }
   }
 
-  Budget { offers, usable_fans, newcomers, is_leaking, is_still_drawing, spare_air }
+  Budget {
+    offers,
+    usable_fans: poll.roster.usable,
+    newcomers: poll.newcomers,
+    is_leaking,
+    is_still_drawing,
+    spare_air,
+  }
 }
 
 // The budget if just these fans were usable.
@@ -101,24 +102,24 @@ fn Budget.leaving_open(self, gates: [Bool]) -> Budget {
 }
 
 // The budget without these machines' closed gates. Opening one as an extra gate could give it air.
-fn Budget.keeping_closed(self, plant: Plant, reading: Reading, machines: [Size]) -> Budget {
-  require reading.fits(plant), @offers.size == plant.gates.size
+fn Budget.keeping_closed(self, poll: Poll, machines: [Size]) -> Budget {
+  require @offers.size == poll.plant.gates.size
   claim result.offers.size == @offers.size
   claim every at, offer in result.offers {
-    offer == @offers[at] or (offer is :unusable and not reading.gates[at].is_ordered_on)
+    offer == @offers[at] or (offer is :unusable and not poll.reading.gates[at].is_ordered_on)
   }
 
   claim every machine in machines {
-    machine < plant.machines.size and {
-      gate = plant.machines[machine].gate
-      reading.gates[gate].is_ordered_on or result.offers[gate] is :unusable
+    machine < poll.plant.machines.size and {
+      gate = poll.plant.machines[machine].gate
+      poll.reading.gates[gate].is_ordered_on or result.offers[gate] is :unusable
     }
   }
 
   var budget = copy self
   for machine in machines {
-    gate = plant.machines[machine].gate
-    if not reading.gates[gate].is_ordered_on { budget.offers[gate] = :unusable }
+    gate = poll.plant.machines[machine].gate
+    if not poll.reading.gates[gate].is_ordered_on { budget.offers[gate] = :unusable }
   }
 
   budget

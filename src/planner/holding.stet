@@ -24,19 +24,12 @@ pub spec fn opens_none_of(plant: Plant, reading: Reading, gates: [Bool], machine
 
 // Finds the earliest overdue machine that would be let in once the later ones had finished. A hold
 // for any other would only keep back machines that this one keeps back already.
-fn Budget.find_hold(
-  self,
-  plant: Plant,
-  reading: Reading,
-  queue: Queue,
-  set_aside: SetAside,
-  with_air: [Bool],
-  kept_by_rest: [Size],
-) -> Hold? {
+fn Budget.find_hold(self, poll: Poll, kept_by_rest: [Size]) -> Hold? {
   claim if result is some(hold) {
-    hold.is_drawn_from(queue) and not kept_by_rest.has(hold.machine)
+    hold.is_drawn_from(poll.queue) and not kept_by_rest.has(hold.machine)
   }
 
+  Poll { plant, reading, queue, with_air, .. } = poll
   contenders = queue.up_to_last_overdue()
   if contenders.is_empty() { return none }
 
@@ -47,14 +40,14 @@ fn Budget.find_hold(
 
   // The earlier machines that have air, and those that would be let in first.
   var aired = List<Size>(), rivals = List<Size>()
-  var alone = @once_alone(plant, reading, queue, set_aside, aired), is_stale = false
+  var alone = @once_alone(poll, aired), is_stale = false
   for place, machine in contenders {
     if with_air[machine] and (reading.is_running[machine] or not is_holding) {
       aired.push(machine)
       is_stale = true
     } else if reading.is_running[machine] {
       if is_stale {
-        alone = @once_alone(plant, reading, queue, set_aside, aired)
+        alone = @once_alone(poll, aired)
         while not rivals.is_empty() and not alone.can_serve(plant, copy aired + copy rivals) {
           _ = rivals.pop()
         }
@@ -80,58 +73,43 @@ fn Budget.find_hold(
 
 // What a plan would have to work with, once all but these machines had finished. The gates that
 // they then keep open still count, since they're never swapped to make room.
-fn Budget.once_alone(
-  self,
-  plant: Plant,
-  reading: Reading,
-  queue: Queue,
-  set_aside: SetAside,
-  aired: [Size],
-) -> Budget {
+fn Budget.once_alone(self, poll: Poll, aired: [Size]) -> Budget {
   // The first changeover frees air, with which the next plan may find smaller gates.
-  first = @shutting_idle(plant, reading, copy aired + @newcomers)
-    .after_changeover(plant, reading, queue, set_aside, aired)
-  second = first.after_changeover(plant, reading, queue, set_aside, aired)
+  first =
+    @shutting_idle(poll.plant, poll.reading, copy aired + @newcomers).after_changeover(poll, aired)
+  second = first.after_changeover(poll, aired)
   if second.spare_air > first.spare_air { second } else { first }
 }
 
-fn Budget.after_changeover(
-  self,
-  plant: Plant,
-  reading: Reading,
-  queue: Queue,
-  set_aside: SetAside,
-  aired: [Size],
-) -> Budget {
-  kept = @keeping_closed(plant, reading, queue.waiting).gates_to_keep(plant, reading, aired)
-  var future = copy reading
+fn Budget.after_changeover(self, poll: Poll, aired: [Size]) -> Budget {
+  kept = @keeping_closed(poll, poll.queue.waiting).gates_to_keep(poll, aired)
+  var future = copy poll.reading
   for at, edit gate in future.gates {
     gate.is_ordered_on = kept[at]
-    if not set_aside.gates[at] {
+    if not poll.set_aside.gates[at] {
       gate.position = if kept[at] { :on } else { :off }
     }
   }
 
-  Budget.new(plant, future, set_aside, @usable_fans, @newcomers, is_in_use: true)
-    .shutting_idle(plant, future, copy aired + @newcomers)
+  Budget.new(poll, future, is_in_use: true)
+    .shutting_idle(poll.plant, future, copy aired + @newcomers)
 }
 
-// Chooses gates for a group in place of `usual`, so that no held-back machine gets new air. Returns
-// none if the hold keeps its newcomer out.
+// Chooses gates for a group in place of `without_hold`, so that no held-back machine gets new air.
+// Returns none if the hold keeps its newcomer out.
 fn Budget.gates_during(
   self,
+  poll: Poll,
   hold: Hold,
-  plant: Plant,
-  reading: Reading,
   group: [Size],
   newcomer: Size,
-  usual: [Bool],
+  without_hold: [Bool],
 ) -> List<Bool>? {
   if hold.held_back.has(newcomer) { return none }
-  if @keeping_closed(plant, reading, hold.held_back).gates_for(plant, group) is :found(gates) {
+  if @keeping_closed(poll, hold.held_back).gates_for(poll.plant, group) is :found(gates) {
     return gates
   }
 
   // The held machine may need one of their gates itself. They then get air with it.
-  if group.has(hold.machine) { usual } else { none }
+  if group.has(hold.machine) { without_hold } else { none }
 }

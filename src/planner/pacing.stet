@@ -3,10 +3,10 @@
 part of planner
 
 // The idle, marked machines' gates that are ordered open and aren't among these, oldest first.
-fn gates_to_shut(plant: Plant, reading: Reading, queue: Queue, gates: [Bool]) -> List<Size> {
-  claim every gate in result { is_to_be_shut(plant, queue.in_need(), gate) }
+fn gates_to_shut(poll: Poll, gates: [Bool]) -> List<Size> {
+  claim every gate in result { is_to_be_shut(poll.plant, poll.in_need, gate) }
 
-  in_need = queue.in_need()
+  Poll { plant, reading, queue, in_need, .. } = poll
   var shutting = List<Size>()
   for at, machine in plant.machines {
     is_unwanted = reading.gates[machine.gate].is_ordered_on and not gates[machine.gate]
@@ -19,35 +19,23 @@ fn gates_to_shut(plant: Plant, reading: Reading, queue: Queue, gates: [Bool]) ->
 }
 
 // Returns the target itself, unless its new gates would hold up a fan, a machine or a marked gate.
-fn Budget.next_leg(
-  self,
-  plant: Plant,
-  reading: Reading,
-  queue: Queue,
-  target: Lineup,
-  served: [Size],
-  aired: [Size],
-  sound: [Size],
-  shutting: [Size],
-) -> Lineup {
-  require reading.fits(plant), target.fits(plant), @offers.size == plant.gates.size
-  proved require can_keep_air(plant, reading, target, @offers, aired)
-  claim is_leg_toward(result, target, reading, @offers, sound)
-  claim aired.is_empty()
-    or keeps_air_by(plant, reading, target, @offers, aired, shutting, result.gates)
+fn Budget.next_leg(self, poll: Poll, target: Lineup, served: [Size], shutting: [Size]) -> Lineup {
+  require target.fits(poll.plant), @offers.size == poll.plant.gates.size
+  proved require can_keep_air(poll, target, @offers)
+  claim is_leg_toward(poll, result, target, @offers)
+  claim poll.aired.is_empty() or keeps_air_by(poll, target, @offers, shutting, result.gates)
 
+  Poll { reading, queue, aired, .. } = poll
   has_new_gate = any at, gate in reading.gates { target.gates[at] and not gate.is_ordered_on }
   if not has_new_gate { return target }
-  if aired.is_empty() and @leg_to_first_air(plant, reading, target, served, sound) is some(leg) {
-    return leg
-  }
+  if aired.is_empty() and @leg_to_first_air(poll, target, served) is some(leg) { return leg }
 
   // The gates that were put off while a marked one closed go next, even if another is to close.
   has_shut_one = queue.shutting.any(gate => not reading.gates[gate].is_ordered_on)
   gates = if not shutting.is_empty() and not has_shut_one {
-    @gates_while_shutting(plant, reading, target, aired, shutting)
-  } else if not aired.is_empty() and not is_within_supply(plant, reading, target.gates) {
-    @gates_while_fans_start(plant, reading, target, served, aired)
+    @gates_while_shutting(poll, target, shutting)
+  } else if not aired.is_empty() and not is_within_supply(poll, target.gates) {
+    @gates_while_fans_start(poll, target, served)
   } else {
     return target
   }
@@ -65,19 +53,13 @@ fn Budget.next_leg(
 }
 
 // The gates to aim for, so that marked ones only wait for stand-ins and those that are opening.
-fn Budget.gates_while_shutting(
-  self,
-  plant: Plant,
-  reading: Reading,
-  target: Lineup,
-  aired: [Size],
-  shutting: [Size],
-) -> List<Bool> {
-  require reading.fits(plant), target.fits(plant), @offers.size == plant.gates.size
-  proved require can_keep_air(plant, reading, target, @offers, aired)
-  claim opens_nothing_else(result, target, reading, @offers)
-  claim keeps_air_by(plant, reading, target, @offers, aired, shutting, result)
+fn Budget.gates_while_shutting(self, poll: Poll, target: Lineup, shutting: [Size]) -> List<Bool> {
+  require target.fits(poll.plant), @offers.size == poll.plant.gates.size
+  proved require can_keep_air(poll, target, @offers)
+  claim opens_nothing_else(result, target, poll.reading, @offers)
+  claim keeps_air_by(poll, target, @offers, shutting, result)
 
+  Poll { plant, reading, aired, .. } = poll
   ordered = @ordered_for_aired(reading)
   prove every machine in aired { sweeps(plant, ordered, machine) } by {
     airflow.air_sweeps(plant, reading, reading.lineup(), ordered, machine)
@@ -87,7 +69,7 @@ fn Budget.gates_while_shutting(
   if shutting.any(gate => not fewer[gate]) { return fewer }
 
   // Stand-ins have to open. The other new gates go with them, unless they'd wait for a fan.
-  if is_within_supply(plant, reading, target.gates) { return target.gates }
+  if is_within_supply(poll, target.gates) { return target.gates }
 
   all_gates = union(target.gates, without(ordered, shutting))
   prove every machine in aired { sweeps(plant, all_gates, machine) } by {
@@ -98,19 +80,13 @@ fn Budget.gates_while_shutting(
 }
 
 // The gates to aim for, so that the next machine doesn't wait for the fans of those behind it.
-fn Budget.gates_while_fans_start(
-  self,
-  plant: Plant,
-  reading: Reading,
-  target: Lineup,
-  served: [Size],
-  aired: [Size],
-) -> List<Bool> {
-  require reading.fits(plant), target.fits(plant), @offers.size == plant.gates.size
-  proved require can_keep_air(plant, reading, target, @offers, aired)
-  claim opens_nothing_else(result, target, reading, @offers)
-  claim keeps_air_by(plant, reading, target, @offers, aired, [], result)
+fn Budget.gates_while_fans_start(self, poll: Poll, target: Lineup, served: [Size]) -> List<Bool> {
+  require target.fits(poll.plant), @offers.size == poll.plant.gates.size
+  proved require can_keep_air(poll, target, @offers)
+  claim opens_nothing_else(result, target, poll.reading, @offers)
+  claim keeps_air_by(poll, target, @offers, [], result)
 
+  Poll { plant, reading, aired, .. } = poll
   ordered = @ordered_for_newcomers(reading)
   is_swept = airflow.machines_swept(plant, ordered)
   next = served.first_where(machine => not is_swept[machine] and not aired.has(machine))
@@ -127,24 +103,18 @@ fn Budget.gates_while_fans_start(
 
 // While nobody has air, the machines at the head of the queue get it by the gates that are ordered
 // open already. Returns none if they can't, or if the rest of the target wouldn't hold them up.
-fn Budget.leg_to_first_air(
-  self,
-  plant: Plant,
-  reading: Reading,
-  target: Lineup,
-  served: [Size],
-  sound: [Size],
-) -> Lineup? {
-  require reading.fits(plant), target.fits(plant), @offers.size == plant.gates.size
-  claim if result is some(leg) { is_leg_toward(leg, target, reading, @offers, sound) }
+fn Budget.leg_to_first_air(self, poll: Poll, target: Lineup, served: [Size]) -> Lineup? {
+  require target.fits(poll.plant), @offers.size == poll.plant.gates.size
+  claim if result is some(leg) { is_leg_toward(poll, leg, target, @offers) }
 
+  Poll { plant, reading, .. } = poll
   ordered = @ordered_for_newcomers(reading)
   is_swept = airflow.machines_swept(plant, ordered)
   first = served[..served.find_where(machine => not is_swept[machine]) else served.size]
   if first.is_empty() { return none }
 
   // A failed fan that's being retried is only counted on if the target can't do without it.
-  var planned = sound.filter(fan => target.fans[fan])
+  var planned = poll.roster.sound.filter(fan => target.fans[fan])
   if not @can_supply(plant, planned, target.gates) {
     planned = @usable_fans.filter(fan => target.fans[fan])
   }
@@ -158,7 +128,7 @@ fn Budget.leg_to_first_air(
   prove gates[plant.machines[first[0]].gate]
 
   // Fans that are on their way aren't changed for the sake of later machines.
-  started = sound.filter(fan => reading.fans[fan].is_ordered_on)
+  started = poll.roster.sound.filter(fan => reading.fans[fan].is_ordered_on)
   if @can_supply(plant, started, gates) {
     wanted = union(target.fans, subsets.of(plant.fans.size, started))
     fans = intersection(wanted, reading.lineup().fans)
@@ -186,8 +156,8 @@ fn Budget.ordered_for_newcomers(self, reading: Reading) -> List<Bool> {
 }
 
 // The fans that are at speed can supply these gates, as well as those that aren't closed.
-fn is_within_supply(plant: Plant, reading: Reading, gates: [Bool]) -> Bool {
-  airflow.can_fans_keep_up(plant, reading, Lineup { ..reading.lineup(), gates })
+fn is_within_supply(poll: Poll, gates: [Bool]) -> Bool {
+  airflow.can_fans_keep_up(poll.plant, poll.reading, Lineup { ..poll.reading.lineup(), gates })
 }
 
 fn Budget.can_supply(self, plant: Plant, fans: [Size], gates: [Bool]) -> Bool {

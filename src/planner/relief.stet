@@ -3,50 +3,46 @@ part of planner
 
 // The gates that let air in to a fan that no machine needs, until it has stopped. It only falls
 // back on one that the budget leaves out if there's no other (rule 1).
-fn Budget.relief_gates(
-  self,
-  plant: Plant,
-  reading: Reading,
-  set_aside: SetAside,
-  hold: Hold?,
-) -> List<Bool> {
-  require reading.fits(plant),
-    @offers.size == plant.gates.size,
-    set_aside.gates.size >= plant.gates.size
-  claim result.size == plant.gates.size
-  claim result.has(true) == any at in 0..plant.gates.size { set_aside.leaves_gate(reading, at) }
-  claim every at in 0..plant.gates.size {
-    if result[at] { set_aside.leaves_gate(reading, at) }
+fn Budget.relief_gates(self, poll: Poll, hold: Hold?) -> List<Bool> {
+  require @offers.size == poll.plant.gates.size, poll.set_aside.gates.size >= poll.plant.gates.size
+  claim result.size == poll.plant.gates.size
+  claim result.has(true)
+    == any at in 0..result.size { poll.set_aside.leaves_gate(poll.reading, at) }
+  claim every at in 0..result.size {
+    if result[at] { poll.set_aside.leaves_gate(poll.reading, at) }
   }
 
-  claim every at, gate in reading.gates {
+  claim every at, gate in poll.reading.gates {
     if result[at] and not gate.is_ordered_on and not @offers[at].is_usable {
       every other, offer in @offers {
-        not reading.gates[other].is_steadily_on()
-          and not (offer.is_usable and set_aside.leaves_gate(reading, other))
+        not poll.reading.gates[other].is_steadily_on()
+          and not (offer.is_usable and poll.set_aside.leaves_gate(poll.reading, other))
       }
     }
   }
 
   // It opens no gate if a usable one is ordered open.
   claim if any at, offer in @offers {
-    offer.is_usable and set_aside.leaves_gate(reading, at) and reading.gates[at].is_ordered_on
+    offer.is_usable
+      and poll.set_aside.leaves_gate(poll.reading, at)
+      and poll.reading.gates[at].is_ordered_on
   } {
-    every at, gate in reading.gates {
+    every at, gate in poll.reading.gates {
       if result[at] { gate.is_ordered_on }
     }
   }
 
   // No held-back machine's gate opens for a fan that may run on.
-  claim if hold is some(held) and reading.gates.any(gate => gate.is_steadily_on()) {
-    opens_none_of(plant, reading, result, held.held_back)
+  claim if hold is some(held) and poll.reading.gates.any(gate => gate.is_steadily_on()) {
+    opens_none_of(poll.plant, poll.reading, result, held.held_back)
   }
 
+  Poll { plant, reading, set_aside, .. } = poll
   var offers = copy @offers
   if reading.gates.any(gate => gate.is_steadily_on()) {
     var barred = @served_by_left_open(plant)
     if hold is some(held) { barred.extend(held.held_back) }
-    offers = @keeping_closed(plant, reading, barred).offers
+    offers = @keeping_closed(poll, barred).offers
   }
 
   working = numbers_where(plant.gates.size, at => set_aside.leaves_gate(reading, at))
