@@ -1,5 +1,5 @@
 # Notes
-README.md explains the terms, and its limits say where these rules end.
+README.md explains the terms.
 
 ## Rules that must always hold
 1. A fan is never started or kept running against closed gates, and the last open gate is never closed on a turning fan. Nor is a turning fan left against closed gates while a gate could be opened.
@@ -22,7 +22,7 @@ README.md explains the terms, and its limits say where these rules end.
 - **During a hold.** Later machines get no new air for their dust either, and one that would fit is told of the earliest machine that air is held for. An earlier machine only ends the hold by running with air, though it still goes first when there's room.
 - **A held-back machine's gate** only opens as an extra gate if the held machine can't do without it, and the later one may then be cleared a moment sooner. Any other machine that needs that gate waits, even an earlier one, and if only such a gate could free the air, none is held. During a hold, no waiting machine's gate opens just to take over from a marked one.
 - **Extra gates.** Only ducts that carry dust have to meet their minimums. For a slow one, the keeper takes a gate that's stuck open, then the smallest that's enough, and failing that the largest, and leaves out any that a later one has made needless. It undoes up to 256 choices to fit the fans. A marked machine's gate may serve while that machine isn't idle, even if it's waiting.
-- **An idle, marked machine's gate** closes as soon as the gates that are open or opening can do without it, the one that has waited longest first. Other new gates wait for that and open next, even ahead of a marked gate that falls idle at that very poll. A stand-in opens together with the other new gates, unless those would have to wait for a fan. If the marked gate is stuck open, it stays ordered closed, and counts against the fans and toward no duct's minimum.
+- **An idle, marked machine's gate** closes as soon as the gates that are open or opening can do without it, the one that has waited longest first. Other new gates wait for that and open next, even ahead of a marked gate that falls idle at that very poll. A stand-in opens together with the other new gates, unless those would have to wait for a fan. Of several marked gates that machines with air depend on, only those that can't be done without stay open. If one is stuck open, it stays ordered closed, and counts against the fans and toward no duct's minimum.
 - **The gate for a turning fan.** If no usable gate is open or opening, the largest usable gate with no machine opens at once, or failing that the largest machine's, and the first listed on a tie. One that's stuck fully open will do, and is ordered open. It closes once every fan has stopped, or a machine's gates have taken over. An idle, marked machine's gate comes last even if it's open, so another takes over, though never that of a waiting machine that could get air by the marked one. If there's no other, just the largest stays open.
 - **The choice of fans.** Fans are chosen by size, as gates are. When the running ones won't do, or it's time to change down, the usual choice is started, less any fan that's made needless by those within their gaps and those of it that are running. So a small fan that stopped while a large one ran on is started again if the work goes on. Another may be started to carry a changeover of gates, even from a stuck one. Time spent on that, or with no machine to serve, counts toward `change_down_seconds`.
 - **While fans start.** Until the first machine has air, no fan is changed for later ones, and their gates only replace its extra gates if the fans chosen for them all couldn't supply those. While air is in use, an added fan starts first, against the gates that are open. Until it's at speed, the machines that the others can supply are let in one at each poll, in their order, up to the first that they can't.

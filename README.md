@@ -150,7 +150,7 @@ You can run a second keeper as a backup. It stands by while the first one's orde
 - **Air is held for a machine whose stuck gate or failed fan is due for another try,** or it could wait all day once the part was mended. So a large machine that's left switched on with a stuck gate holds the others back after each retry, until there's room to try it. Switching it off ends that.
 
 ### The size of the plant
-- **The largest plant that's promised has 500 machines.** At worst, with all of them waiting and every search giving up, a plan took about 1.5 s, and it takes up to 70% longer while a fan rests. It takes up to twice as long at a poll where another machine would fit while a gate is closing. If a plan takes over 2.5 s, clearing never ends, and at over 5 s the controller refuses every order.
+- **The largest plant that's promised has 500 machines.** At worst, with all of them waiting and every search giving up, a plan took about 1.5 s, or 2 s with 500 ducts in a row. It takes up to 70% longer while a fan rests. It takes up to twice as long at a poll where another machine would fit while a gate is closing. If a plan takes over 2.5 s, clearing never ends, and at over 5 s the controller refuses every order.
 
 ## What's proved
 Stet's prover shows that these rules are true for any plant and any reading. `stet prove` checks the proofs.
